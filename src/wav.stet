@@ -1,0 +1,101 @@
+// Reads and writes WAV files.
+must not panic
+
+// Frames in a second.
+pub type Rate = Int where 1000 <= it <= 768_000
+
+// A mono or stereo recording, in which full scale is 1.
+pub data Sound { rate: Rate, left: List<F32>, right: List<F32>? = none }
+  where left.size > 0 and (right?.size else left.size) == left.size
+
+pub table Problem | message: Str {
+  not_wav         | "it isn't a WAV file"
+  cut_short       | "it's cut short"
+  no_format       | "it doesn't say what format its samples are in"
+  unknown_format  | "its samples aren't 8, 16, 24 or 32-bit PCM, or 32 or 64-bit floats"
+  bad_channels    | "it isn't mono or stereo"
+  bad_rate        | "its sample rate isn't between 1,000 and 768,000 Hz"
+  empty           | "it has no samples"
+  not_finite      | "one of its samples is infinite or isn't a number"
+}
+
+const pcm_tag = 1
+const float_tag = 3
+const extensible_tag = 0xfffe
+
+table Encoding | tag: u16  | size: u8 {
+  pcm8         | pcm_tag   | 1
+  pcm16        | pcm_tag   | 2
+  pcm24        | pcm_tag   | 3
+  pcm32        | pcm_tag   | 4
+  float32      | float_tag | 4
+  float64      | float_tag | 8
+}
+
+type Layout { encoding: Encoding, is_stereo: Bool, rate: Rate }
+
+pub fn decode(file: [u8]) -> Sound {
+  if file.slice(0, 4) != "RIFF".bytes or file.slice(8, 12) != "WAVE".bytes { fail Problem.not_wav }
+
+  layout = read_layout(find_chunk(file, "fmt ") else fail Problem.no_format)
+  bytes = find_chunk(file, "data") else fail Problem.cut_short
+  size = Int(layout.encoding.size)
+  stride = if layout.is_stereo { 2 * size } else { size }
+  if bytes.size % stride != 0 { fail Problem.cut_short }
+  if bytes.is_empty() { fail Problem.empty }
+
+  left = read_channel(bytes, layout.encoding, 0, stride)
+  if not layout.is_stereo { return Sound { rate: layout.rate, left } }
+  Sound { rate: layout.rate, left, right: read_channel(bytes, layout.encoding, size, stride) }
+}
+
+// Returns the contents of the first chunk that has this name.
+fn find_chunk(file: [u8], name: [u8]) -> [u8]? {
+  var at = 12
+  while at <= file.size - 8 {
+    size = Int(file.load_le32(at + 4))
+    contents = file.slice(at + 8, at + 8 + size) else fail Problem.cut_short
+    if file[at..at + 4] == name { return contents }
+    at += 8 + size + size % 2
+  }
+
+  none
+}
+
+fn read_layout(chunk: [u8]) -> Layout {
+  if chunk.size < 16 { fail Problem.no_format }
+  var tag = chunk.load_le16(0)
+  if tag == extensible_tag { tag = chunk.le16(24) else fail Problem.no_format }
+  channels = Int(chunk.load_le16(2))
+  if channels is not 1 | 2 { fail Problem.bad_channels }
+  rate = Rate.of(Int(chunk.load_le32(4))) else fail Problem.bad_rate
+  bits = Int(chunk.load_le16(14))
+  encoding = Encoding.all.first_where(it => it.tag == tag and 8 * Int(it.size) == bits)
+    else fail Problem.unknown_format
+  if Int(chunk.load_le16(12)) != channels * Int(encoding.size) { fail Problem.unknown_format }
+
+  Layout { encoding, is_stereo: channels == 2, rate }
+}
+
+fn read_channel(bytes: [u8], encoding: Encoding, offset: Size, stride: Size) -> List<F32> {
+  require stride > 0, offset + Int(encoding.size) <= stride
+  claim if succeeds { result.size == bytes.size / stride }
+
+  samples =
+    List.filled_by(bytes.size / stride, i => read_sample(bytes, i * stride + offset, encoding))
+  if samples.any(sample => not sample.is_finite()) { fail Problem.not_finite }
+  samples
+}
+
+inline fn read_sample(bytes: [u8], at: Size, encoding: Encoding) -> F32 {
+  require at + Int(encoding.size) <= bytes.size
+
+  match encoding {
+    :pcm8 => F32(Int(bytes[at]) - 128) / 128.0
+    :pcm16 => F32(i16.wrap(bytes.load_le16(at))) / 32_768.0
+    :pcm24 => F32(Int(i8.wrap(bytes[at + 2])) * 65_536 + Int(bytes.load_le16(at))) / 8_388_608.0
+    :pcm32 => F32(i32.wrap(bytes.load_le32(at))) / 2_147_483_648.0
+    :float32 => F32.from_bits(bytes.load_le32(at))
+    :float64 => F32(F64.from_bits(bytes.load_le64(at)))
+  }
+}

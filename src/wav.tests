@@ -1,0 +1,61 @@
+fn chunk(name: Str, contents: [u8]) -> List<u8> {
+  var out = copy name.bytes
+  out.put_le32(u32(contents.size))
+  out.extend(contents)
+  if contents.size % 2 == 1 { out.push(0) }
+  out
+}
+
+fn format_fields(tag: u16, channels: u16, bits: u16, rate: u32 = 8000) -> List<u8> {
+  var out = List<u8>()
+  out.put_le16(tag)
+  out.put_le16(channels)
+  out.put_le32(rate)
+  out.put_le32(rate * channels * bits / 8)
+  out.put_le16(channels * bits / 8)
+  out.put_le16(bits)
+  out
+}
+
+fn riff(chunks: [u8]) -> List<u8> { chunk("RIFF", concat(["WAVE", chunks])) }
+
+fn file_of(format: [u8], samples: [u8]) -> List<u8> {
+  riff(chunk("fmt ", format) + chunk("data", samples))
+}
+
+fn mono(tag: u16, bits: u16, samples: [u8]) -> List<F32> {
+  decode(file_of(format_fields(tag, 1, bits), samples)).left
+}
+
+test "every encoding has the same full scale" {
+  expect mono(1, 8, [0, 128, 192]) == [-1.0, 0.0, 0.5]
+  expect mono(1, 16, [0, 0x80, 0xff, 0xff, 0, 0x40]) == [-1.0, -1.0 / 32_768.0, 0.5]
+  expect mono(1, 24, [0, 0, 0x80, 0xff, 0xff, 0xff, 0, 0, 0x40]) == [-1.0, -1.0 / 8_388_608.0, 0.5]
+  expect mono(1, 32, [0, 0, 0, 0x80, 0, 0, 0, 0x40]) == [-1.0, 0.5]
+  expect mono(3, 32, [0, 0, 0x80, 0xbf, 0, 0, 0, 0x40]) == [-1.0, 2.0]
+  expect mono(3, 64, [0, 0, 0, 0, 0, 0, 0xe0, 0x3f]) == [0.5]
+}
+
+test "an extensible stereo file, with a chunk of odd size before its samples" {
+  extension: List<u8> = [22, 0, 8, 0, 3, 0, 0, 0, 1, 0]
+  format = format_fields(0xfffe, 2, 8, 44_100) + extension + List<u8>.filled(14, 0)
+  file = riff(chunk("fmt ", format) + chunk("LIST", "odd") + chunk("data", [0, 64, 128, 192]))
+  expect decode(file) == Sound { rate: 44_100, left: [-1.0, 0.0], right: [-0.5, 0.5] }
+}
+
+test "each kind of bad file is named" {
+  pcm = format_fields(1, 1, 16)
+  whole = file_of(pcm, [1, 2, 3, 4])
+  expect decode("OggS and so on") fails :not_wav
+  expect decode(whole[..whole.size - 2]) fails :cut_short
+  expect decode(file_of(pcm, [1, 2, 3])) fails :cut_short
+  expect decode(riff(chunk("fmt ", pcm))) fails :cut_short
+  expect decode(riff(chunk("data", [1, 2]))) fails :no_format
+  expect decode(file_of(pcm[..14], [1, 2])) fails :no_format
+  expect decode(file_of(format_fields(7, 1, 8), [1])) fails :unknown_format
+  expect decode(file_of(format_fields(1, 6, 8), [1, 2, 3, 4, 5, 6])) fails :bad_channels
+  expect decode(file_of(format_fields(1, 1, 8, 0), [1])) fails :bad_rate
+  expect decode(file_of(pcm, [])) fails :empty
+  expect mono(3, 32, [0, 0, 0xc0, 0x7f]) fails :not_finite
+  expect mono(3, 64, F64.max_value().bits().le_bytes()) fails :not_finite
+}
