@@ -1,5 +1,5 @@
 // Reads and writes WAV files.
-must not panic
+must only panic explicitly
 
 // Frames in a second.
 pub type Rate = Int where 1000 <= it <= 768_000
@@ -23,18 +23,20 @@ const pcm_tag = 1
 const float_tag = 3
 const extensible_tag = 0xfffe
 
-table Encoding | tag: u16  | size: u8 {
-  pcm8         | pcm_tag   | 1
-  pcm16        | pcm_tag   | 2
-  pcm24        | pcm_tag   | 3
-  pcm32        | pcm_tag   | 4
-  float32      | float_tag | 4
-  float64      | float_tag | 8
+pub table Encoding | tag: u16  | size: u8 {
+  pcm8             | pcm_tag   | 1
+  pcm16            | pcm_tag   | 2
+  pcm24            | pcm_tag   | 3
+  pcm32            | pcm_tag   | 4
+  float32          | float_tag | 4
+  float64          | float_tag | 8
 }
 
 type Layout { encoding: Encoding, is_stereo: Bool, rate: Rate }
 
 pub fn decode(file: [u8]) -> Sound {
+  claim never panics
+
   if file.slice(0, 4) != "RIFF".bytes or file.slice(8, 12) != "WAVE".bytes { fail Problem.not_wav }
 
   layout = read_layout(find_chunk(file, "fmt ") else fail Problem.no_format)
@@ -98,4 +100,88 @@ inline fn read_sample(bytes: [u8], at: Size, encoding: Encoding) -> F32 {
     :float32 => F32.from_bits(bytes.load_le32(at))
     :float64 => F32(F64.from_bits(bytes.load_le64(at)))
   }
+}
+
+// The encodings that can be written.
+pub table Format | encoding: Encoding {
+  pcm16          | :pcm16
+  pcm24          | :pcm24
+  float32        | :float32
+}
+
+// A WAV file records its size in 32 bits, and this leaves room for the longest header.
+const max_sample_bytes = (1 << 32) - 64
+
+// The most stereo frames that fit in a file.
+pub fn Format.max_frames(self) -> Size { max_sample_bytes / (2 * Int(@encoding.size)) }
+
+// Passes a file to `add`, a piece at a time. Stereo samples are in pairs, left and then right.
+pub fn write<E>(
+  samples: [F32],
+  is_stereo: Bool,
+  rate: Rate,
+  format: Format,
+  add: fn([u8]) fails E,
+) {
+  require samples.size <= 2 * format.max_frames()
+
+  size = Int(format.encoding.size)
+  add(header(Layout { encoding: format.encoding, is_stereo, rate }, samples.size * size))
+  for piece in samples.chunks(1 << 16) { add(encode(piece, format)) }
+  if samples.size * size % 2 == 1 { add([0]) }
+}
+
+fn header(layout: Layout, sample_bytes: Size) -> List<u8> {
+  require sample_bytes <= max_sample_bytes
+
+  channels = if layout.is_stereo { 2 } else { 1 }
+  frame_bytes = channels * Int(layout.encoding.size)
+  is_float = layout.encoding.tag == float_tag
+  var out = copy "RIFF".bytes
+  out.put_le32(u32((if is_float { 50 } else { 36 }) + sample_bytes + sample_bytes % 2))
+  out.extend("WAVEfmt ")
+  out.put_le32(if is_float { 18 } else { 16 })
+  out.put_le16(layout.encoding.tag)
+  out.put_le16(u16(channels))
+  out.put_le32(u32(layout.rate))
+  out.put_le32(u32(layout.rate * frame_bytes))
+  out.put_le16(u16(frame_bytes))
+  out.put_le16(8 * u16(layout.encoding.size))
+
+  // Any format but PCM also has to give the size of its extension, and its number of frames.
+  if is_float {
+    out.put_le16(0)
+    out.extend("fact")
+    out.put_le32(4)
+    out.put_le32(u32(sample_bytes / frame_bytes))
+  }
+
+  out.extend("data")
+  out.put_le32(u32(sample_bytes))
+  out
+}
+
+fn encode(samples: [F32], format: Format) -> List<u8> {
+  var out = List<u8>.filled(samples.size * Int(format.encoding.size), 0)
+  match format {
+    :pcm16 => for i, sample in samples {
+      out.store_le16(2 * i, u16.wrap(quantize(sample, 1 << 15)))
+    }
+    :pcm24 => for i, sample in samples {
+      steps = quantize(sample, 1 << 23)
+      out.store_le16(3 * i, u16.wrap(steps))
+      out[3 * i + 2] = u8.wrap(steps >> 16)
+    }
+    :float32 => for i, sample in samples { out.store_le32(4 * i, sample.bits()) }
+  }
+
+  out
+}
+
+// Rounds a sample to the nearest step. The result is stored in two's complement.
+inline fn quantize(sample: F32, full_scale: Size) -> Int {
+  require full_scale > 0
+
+  (sample * F32(full_scale)).round_half_even().to_int(-full_scale, full_scale - 1)
+    else panic("a sample is protected from clipping before it's written")
 }

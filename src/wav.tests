@@ -59,3 +59,42 @@ test "each kind of bad file is named" {
   expect mono(3, 32, [0, 0, 0xc0, 0x7f]) fails :not_finite
   expect mono(3, 64, F64.max_value().bits().le_bytes()) fails :not_finite
 }
+
+fn written(samples: [F32], is_stereo: Bool, format: Format) -> List<u8> {
+  var file = List<u8>()
+  write(samples, is_stereo, 8000, format, piece => file.extend(piece))
+  file
+}
+
+test "a PCM file has the standard header, and is padded to an even size" {
+  expect written([0.5, -0.5], true, :pcm16) == file_of(format_fields(1, 2, 16), [0, 0x40, 0, 0xc0])
+  expect written([-0.5], false, :pcm24) == file_of(format_fields(1, 1, 24), [0, 0, 0xc0])
+}
+
+test "a float file also says how many frames it has" {
+  format = chunk("fmt ", format_fields(3, 2, 32) + [0, 0])
+  samples = chunk("data", [0, 0, 0, 0x3f, 0, 0, 0, 0])
+  expect written([0.5, 0.0], true, :float32) == riff(format + chunk("fact", [1, 0, 0, 0]) + samples)
+}
+
+test "what's written reads back, to within half a step" (a: i16, b: i16, format: Format) {
+  left = F32(a) / 36_777.0
+  right = F32(b) / 36_777.0
+  sound = decode(written([left, right, 0.0, 0.0], true, format))
+  half_step: F32 = match format {
+    :pcm16 => 0.5 / 32_768.0
+    :pcm24 => 0.5 / 8_388_608.0
+    :float32 => 0.0
+  }
+
+  expect sound.rate == 8000 and sound.left.size == 2
+  expect (sound.left[0] - left).abs() <= half_step
+  expect sound.right is some(samples) and (samples[0] - right).abs() <= half_step
+}
+
+test "the largest file's size fits in its header" {
+  format = each(Format.all)
+  sample_bytes = format.max_frames() * 2 * Int(format.encoding.size)
+  start = header(Layout { encoding: format.encoding, is_stereo: true, rate: 768_000 }, sample_bytes)
+  expect Int(start.load_le32(4)) == start.size + sample_bytes - 8
+}

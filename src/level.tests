@@ -1,0 +1,26 @@
+fn protected(samples: [F32]) -> List<F32> {
+  var out = copy samples
+  _ = protect(edit out)
+  out
+}
+
+test "a quiet mix is left alone" {
+  expect protected([0.5, -ceiling, 0.0]) == [0.5, -ceiling, 0.0]
+  expect protected([]).is_empty()
+}
+
+test "a loud mix is turned down evenly, until its peak is at the ceiling" {
+  expect protected([1.0, -4.0, 2.0]) == [ceiling / 4.0, -ceiling, ceiling / 2.0]
+  expect protected([F32.max_value()]) == [ceiling]
+}
+
+test "a mix that has overflowed is refused" {
+  expect protected([0.5, each(F32.nan(), F32.infinity(), -F32.infinity()), 0.5]) fails Overflow {}
+}
+
+test "no mix is left above the ceiling" (samples: List<F32>) {
+  finite = samples.filter(sample => sample.is_finite())
+  expect protected(finite).all(sample => sample.abs() <= ceiling)
+}
+
+expect decibels(0.1).is_near(-20.0, 1e-9) and ratio_of(-20.0).is_near(0.1, 1e-9)
