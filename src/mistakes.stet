@@ -1,0 +1,39 @@
+// Mistakes in a script, and how they're shown.
+import printf
+
+// A part of one line. Lines count from 1, and `start` and `end` are byte offsets in the line.
+pub data Span { line: Size, start: Size, end: Size }
+
+pub data Mistake { span: Span, message: Text }
+
+// All that one pass over a script found wrong.
+pub data Mistakes { all: List<Mistake> }
+
+pub fn Span.mistake(self, message: Str) -> Mistake { Mistake { span: self, message } }
+
+// Splits a script into lines. Some editors begin a file with a byte-order mark, which is dropped.
+pub fn lines_of(script: [u8]) -> List<[u8]> {
+  (script.strip_prefix([0xef, 0xbb, 0xbf]) else script).lines()
+}
+
+// Shows each mistake as a compiler would, with its line underlined, in the script's order.
+pub fn Mistakes.report(self, file_name: Str, script: [u8]) -> Text {
+  lines = lines_of(script)
+  @all
+    .sorted_by(mistake => (mistake.span.line, mistake.span.start))
+    .map(mistake => mistake.report(file_name, lines[mistake.span.line - 1]))
+    .join("\n")
+}
+
+fn Mistake.report(self, file_name: Str, line: [u8]) -> Text {
+  column = line[..@span.start].utf8_lossy().char_count() + 1
+  indent = " ".repeat(shown(line[..@span.start]).char_count())
+  underline = "^".repeat(max(shown(line[@span.start..@span.end]).char_count(), 1))
+  heading = "{file_name}:{@span.line}:{column}: {shown(@message)}"
+  "{heading}\n    {shown(line)}\n    {indent}{underline}"
+}
+
+// Tabs become spaces so that an underline lines up.
+fn shown(text: [u8]) -> Text {
+  printf.replace_control_chars(text.utf8_lossy().replace("\t", " "))
+}
