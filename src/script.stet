@@ -1,0 +1,155 @@
+// The script language, which README.md describes. This module checks what each line says, and
+// stage.stet checks that the cues make sense together.
+import ./floor { Point }
+import ./mistakes { Mistake, Mistakes, Span }
+import ./words { Word, Words }
+
+pub data Script { spaces: List<Space> = [], cues: List<Cue> = [] }
+
+pub data Space { name: Word, spots: List<Spot> = [] }
+
+pub data Spot { name: Word, point: Point, file: Word }
+
+pub data Cue { time: Time, actor: Word, action: Action }
+
+// A time in seconds. A relative one counts from the end of the last line that's spoken above it.
+pub data Time { seconds: F64, is_relative: Bool, span: Span }
+
+pub type Action =
+  | enters(target: Target, space: Word)
+  | says(file: Word, decibels: F64)
+  | walks(target: Target, space: Word?, seconds: F64)
+  | exits
+
+pub type Target = spot(Word) | point(Point)
+
+const max_decibels = 120.0
+
+// Fails with the first mistake on each line that has one.
+pub fn parse(text: [u8]) -> Script {
+  var script = Script {}, found = List<Mistake>()
+  for i, line in mistakes.lines_of(text) {
+    script.add_line(i + 1, line) catch mistake { found.push(mistake) }
+  }
+
+  if not found.is_empty() { fail Mistakes { all: found } }
+  script
+}
+
+fn Script.add_line(edit self, number: Size, text: [u8]) {
+  var line = Words.new(number, text)
+  first = copy line.peek() else return
+  if line.accept("space") {
+    @add_space(first.span, edit line)
+  } else if line.accept("spot") {
+    spot = read_spot(edit line)
+    edit space = @spaces.last()
+      else fail first.span.mistake("a spot needs a line such as 'space hall' above it")
+    space.add_spot(spot)
+  } else {
+    @cues.push(read_cue(edit line))
+  }
+
+  line.finish()
+}
+
+fn Script.add_space(edit self, span: Span, edit line: Words) {
+  // The space is added even if its name is wrong, so that the spots below aren't blamed too.
+  @spaces.push(Space { name: Word { text: "", span } })
+  name = line.read("a name for the space", as_name)
+  if @spaces.first_where(space => space.name.text == name.text) is some(earlier) {
+    fail name.span.mistake("line {earlier.name.span.line} already has a space named '{name.text}'")
+  }
+
+  @spaces[@spaces.size - 1].name = name
+}
+
+fn Space.add_spot(edit self, take spot: Spot) {
+  name = spot.name
+  for earlier in @spots {
+    line = earlier.name.span.line
+    if earlier.name.text == name.text {
+      fail name.span.mistake("line {line} already has a spot named '{name.text}' in this space")
+    }
+
+    if earlier.point.distance_to(spot.point) < floor.min_spacing {
+      fail name.span.mistake(
+        "this spot is in the same place as '{earlier.name.text}' on line {line}"
+      )
+    }
+  }
+
+  @spots.push(spot)
+}
+
+fn read_spot(edit line: Words) -> Spot {
+  name = line.read("a name for the spot", as_name)
+  line.keyword("at", "the spot's position")
+  point = read_point(edit line)
+  line.keyword("uses", "the spot's impulse response")
+  Spot { name, point, file: line.read("the name of a WAV file", word => word) }
+}
+
+fn read_cue(edit line: Words) -> Cue {
+  time = line.read("'space', 'spot' or a time such as 1:02.5 or +0.5", as_time)
+  actor = line.read("an actor's name", as_name)
+  verb = line.read("'enters', 'says', 'walks' or 'exits'", word => Verb.from_name(word.text))
+  Cue { time, actor, action: read_action(verb, edit line) }
+}
+
+type Verb = enters | says | walks | exits
+
+fn read_action(verb: Verb, edit line: Words) -> Action {
+  match verb {
+    :enters => {
+      line.keyword("at", "a spot or a position")
+      target = read_target(edit line)
+      line.keyword("in", "the name of a space")
+      :enters(target, line.read("the name of a space", as_name))
+    }
+    :says => {
+      file = line.read("the name of a WAV file", word => word)
+      if not line.accept("at") { return :says(file, 0.0) }
+      :says(file, line.read("a level from -120dB to 120dB, such as -6dB", as_decibels))
+    }
+    :walks => {
+      line.keyword("to", "a spot or a position")
+      target = read_target(edit line)
+      space = if line.accept("in") { line.read("the name of a space", as_name) } else { none }
+      line.keyword("over", "how long the walk takes")
+      :walks(target, space, line.read("a duration such as 4s", as_duration))
+    }
+    :exits => :exits
+  }
+}
+
+fn read_target(edit line: Words) -> Target {
+  if line.peek() is some(word) and starts_like_a_number(word.text) {
+    return :point(read_point(edit line))
+  }
+
+  :spot(line.read("a spot or a position", as_name))
+}
+
+fn read_point(edit line: Words) -> Point {
+  x = line.read("a position's x, in meters from -100000 to 100000", as_coordinate)
+  y = line.read("a position's y, in meters from -100000 to 100000", as_coordinate)
+  Point { x, y }
+}
+
+fn starts_like_a_number(text: Str) -> Bool { text.get(0) is some('0'..='9' | '-' | '+' | '.') }
+
+fn as_name(word: Word) -> Word? {
+  if word.text.is_empty() or starts_like_a_number(word.text) { none } else { word }
+}
+
+fn as_time(word: Word) -> Time? {
+  seconds = try words.clock_time(word.text.trim_prefix("+"))
+  Time { seconds, is_relative: word.text.starts_with("+"), span: word.span }
+}
+
+fn as_duration(word: Word) -> F64? { words.unsigned(try word.text.strip_suffix("s")) }
+
+fn as_decibels(word: Word) -> F64? { words.signed(try word.text.strip_suffix("dB"), max_decibels) }
+
+fn as_coordinate(word: Word) -> F64? { words.signed(word.text, floor.max_coordinate) }

@@ -1,0 +1,86 @@
+const every_kind_of_line = """
+  # A comment.
+  space hall
+    spot door at -6 10.5 uses "rooms/the door.wav"
+
+  0:01  ann enters at door in hall
+  +0.5  ann says hello.wav at -6dB  # Hello!
+  2     ann walks to 1 -2 over 4.5s
+  1:00  ann walks to mouth in cave over 0s
+  +0    ann says bye.wav
+  +0    ann exits
+  """
+
+test "every kind of line is read" {
+  script = parse(every_kind_of_line)
+  [hall] = script.spaces else panic("expected one space")
+  [door] = hall.spots else panic("expected one spot")
+  expect hall.name.text == "hall" and door.name.text == "door"
+  expect door.point == Point { x: -6.0, y: 10.5 } and door.file.text == "rooms/the door.wav"
+
+  cues = script.cues
+  expect cues.all(cue => cue.actor.text == "ann")
+  expect cues.map(cue => cue.time.seconds) == [1.0, 0.5, 2.0, 60.0, 0.0, 0.0]
+  expect cues.map(cue => cue.time.is_relative) == [false, true, false, false, true, true]
+  expect cues[0].action is :enters(:spot(Word { text: "door", .. }), Word { text: "hall", .. })
+  expect cues[1].action is :says(Word { text: "hello.wav", .. }, quiet) and quiet == -6.0
+  expect cues[2].action == :walks(:point(Point { x: 1.0, y: -2.0 }), none, 4.5)
+  expect cues[3].action is :walks(:spot(_), some(Word { text: "cave", .. }), _)
+  expect cues[4].action is :says(_, plain) and plain == 0.0
+  expect cues[5].action == :exits
+}
+
+// Lists each mistake's line, the text that it points to, and its message.
+fn mistakes_in(text: Str) -> List<Text> {
+  _ = parse(text) catch found {
+    return found.all.map(mistake => {
+      span = mistake.span
+      "{span.line} [{text.lines()[span.line - 1][span.start..span.end]}] {mistake.message}"
+    })
+  }
+
+  []
+}
+
+table Slip  | line: Str                      | report: Str {
+  time      | "soon ann exits"               | "[soon] expected 'space', 'spot' or a time such as 1:02.5 or +0.5, but found 'soon'"
+  actor     | "1 2 exits"                    | "[2] expected an actor's name, but found '2'"
+  verb      | "1 ann sings a.wav"            | "[sings] expected 'enters', 'says', 'walks' or 'exits', but found 'sings'"
+  no_space  | "1 ann enters at door"         | "[] expected 'in' and the name of a space at the end of this line"
+  level     | "1 ann says a.wav at 121dB"    | "[121dB] expected a level from -120dB to 120dB, such as -6dB, but found '121dB'"
+  duration  | "1 ann walks to door over -1s" | "[-1s] expected a duration such as 4s, but found '-1s'"
+  point     | "1 ann walks to 3 over 1s"     | "[over] expected a position's y, in meters from -100000 to 100000, but found 'over'"
+  extra     | "1 ann says my line.wav"       | "[line.wav] expected the end of the line, but found 'line.wav'"
+  lone_spot | "spot a at 0 0 uses a.wav"     | "[spot] a spot needs a line such as 'space hall' above it"
+}
+
+test "a mistake points to its word, and says what was expected" {
+  slip = each(Slip.all)
+  expect mistakes_in(slip.line) == ["1 {slip.report}"]
+}
+
+test "names and positions can't be used twice, and every bad line is reported" {
+  script = """
+    space hall
+    spot a at 0 0 uses a.wav
+    spot a at 1 0 uses a.wav
+    spot b at 0 0.0001 uses a.wav
+    space hall
+    spot a at 0 0 uses a.wav
+    """
+  expect mistakes_in(script) == [
+    "3 [a] line 2 already has a spot named 'a' in this space",
+    "4 [b] this spot is in the same place as 'a' on line 2",
+    "5 [hall] line 1 already has a space named 'hall'",
+  ]
+}
+
+test "any damage to a script gives a script or a report" (position: u16, byte: u8?) {
+  var text = copy every_kind_of_line.bytes
+  at = Int(position) % text.size
+  if byte is some(other) { text[at] = other } else { text.truncate(at) }
+  _ = parse(text) catch found {
+    expect found.report("s", text).starts_with("s:")
+    return
+  }
+}
