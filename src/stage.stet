@@ -1,0 +1,172 @@
+// Follows a script's cues, to find when each line is spoken and where its actor is.
+import ./floor { Point }
+import ./mistakes { Mistake, Mistakes, Span }
+import ./script { Cue, Script, Space, Target }
+import ./wav { Rate }
+import ./words { Word }
+
+// A time, counted in samples from the start of the scene. No WAV file is longer than this.
+pub type Frame = Int where 0 <= it <= 1 << 32
+
+// `space` is a position in the script's list of spaces.
+pub data Place { space: Size, point: Point }
+
+// A walk at a steady pace. An entrance is a walk that takes no time.
+pub data Walk { start: Frame, end: Frame, from: Place, to: Place }
+
+pub data Line { actor: Text, file: Word, decibels: F64, start: Frame, frames: Size }
+
+// The lines are in the script's order, and each actor's walks are in order of time.
+pub data Scene { lines: List<Line> = [], walks: Map<Text, List<Walk>> = Map() }
+
+// When something that an actor does is over, and the script's line that began it.
+type Ending { frame: Frame = 0, line: Size = 0 }
+
+type Actor {
+  place: Place? = none,
+  last_cue: Ending = Ending {},
+  speech: Ending = Ending {},
+  walk: Ending = Ending {},
+}
+
+type Stage {
+  spaces: [Space],
+  rate: Rate,
+  scene: Scene = Scene {},
+  actors: Map<Text, Actor> = Map(),
+  last_line_end: Frame = 0,
+}
+
+// `length_of` gives the number of frames in a voice file. Only each actor's first mistake is
+// reported, since the rest often follow from it.
+pub fn follow(script: Script, rate: Rate, length_of: fn(Word) -> Size) -> Scene {
+  var stage = Stage { spaces: script.spaces, rate }
+  var found = Map<Text, Mistake>()
+  for cue in script.cues {
+    stage.follow(cue, length_of) catch mistake { _ = found.get_or_insert(cue.actor.text, mistake) }
+  }
+
+  if not found.is_empty() { fail Mistakes { all: found.values() } }
+  stage.scene
+}
+
+fn Stage.follow(edit self, cue: Cue, length_of: fn(Word) -> Size) {
+  name = cue.actor.text
+  span = cue.time.span
+  base = if cue.time.is_relative { @last_line_end } else { 0 }
+  time = later(base, cue.time.seconds * F64(@rate), span)
+  var actor = @actors.get(name) else Actor {}
+  if time < actor.last_cue.frame {
+    earlier =
+      "{name}'s cue on line {actor.last_cue.line} at {timecode(actor.last_cue.frame, @rate)}"
+    fail span.mistake("this is at {timecode(time, @rate)}, before {earlier}")
+  }
+
+  match cue.action {
+    :enters(target, space) => {
+      if actor.place is not none {
+        fail cue.actor.span.mistake("{name} has already entered, and has to exit first")
+      }
+
+      place = @find_place(target, @find_space(space))
+      start = max(time, max(actor.speech.frame, actor.walk.frame))
+      @scene.walks.get_or_insert(name, []).push(Walk { start, end: start, from: place, to: place })
+      actor.place = place
+      actor.speech.frame = start
+      actor.walk.frame = start
+    }
+    :says(file, decibels) => {
+      _ = actor.place_for(cue)
+      start = @once_over(actor.speech, "speaking", cue, time)
+      frames = length_of(file)
+      @last_line_end = later(start, F64(frames), span)
+      @scene.lines.push(Line { actor: name, file, decibels, start, frames })
+      actor.speech = Ending { frame: @last_line_end, line: span.line }
+    }
+    :walks(target, space, seconds) => {
+      from = actor.place_for(cue)
+      to = @find_place(target, if space is some(word) { @find_space(word) } else { from.space })
+      start = @once_over(actor.walk, "walking", cue, time)
+      end = max(start, later(time, seconds * F64(@rate), span))
+      @scene.walks.get_or_insert(name, []).push(Walk { start, end, from, to })
+      actor.place = to
+      actor.walk = Ending { frame: end, line: span.line }
+    }
+    :exits => {
+      _ = actor.place_for(cue)
+      _ = @once_over(actor.speech, "speaking", cue, time)
+      _ = @once_over(actor.walk, "walking", cue, time)
+      actor.place = none
+    }
+  }
+
+  actor.last_cue = Ending { frame: time, line: span.line }
+  @actors[name] = actor
+}
+
+fn Actor.place_for(self, cue: Cue) -> Place {
+  if @place is some(place) { return place }
+  fail cue.actor.span.mistake(
+    if @last_cue.line == 0 {
+      "{cue.actor.text} hasn't entered yet"
+    } else {
+      "{cue.actor.text} has left, on line {@last_cue.line}"
+    }
+  )
+}
+
+// Returns the frame at which a cue starts, if what its actor was doing is over. Times are rounded
+// to frames, so a cue that's written to follow at once may be a frame early, and waits for it.
+fn Stage.once_over(self, ending: Ending, activity: Str, cue: Cue, time: Frame) -> Frame {
+  if time < ending.frame - 1 {
+    until = timecode(ending.frame, @rate)
+    fail cue.time.span.mistake(
+      "{cue.actor.text} is still {activity} until {until}, from line {ending.line}"
+    )
+  }
+
+  max(time, ending.frame)
+}
+
+fn later(start: Frame, frames: F64, span: Span) -> Frame {
+  (F64(start) + frames).round().to_int(0, 1 << 32)
+    else fail span.mistake("this goes on for longer than a WAV file can hold")
+}
+
+fn Stage.find_space(self, name: Word) -> Size {
+  index = @spaces.find_where(space => space.name.text == name.text) else {
+    known = listed(@spaces.map(space => space.name.text))
+    fail name.span.mistake("there's no space named '{name.text}' (the script has {known})")
+  }
+
+  if @spaces[index].spots.is_empty() { fail name.span.mistake("'{name.text}' has no spots") }
+  index
+}
+
+fn Stage.find_place(self, target: Target, space: Size) -> Place {
+  match target {
+    :point(point) => Place { space, point }
+    :spot(name) => {
+      within = @spaces[space]
+      spot = within.spots.first_where(spot => spot.name.text == name.text) else {
+        known = listed(within.spots.map(spot => spot.name.text))
+        fail name.span.mistake(
+          "'{within.name.text}' has no spot named '{name.text}' (it has {known})"
+        )
+      }
+
+      Place { space, point: spot.point }
+    }
+  }
+}
+
+fn listed(names: [Text]) -> Text {
+  if names.is_empty() { "none" } else { names.join(", ") }
+}
+
+// Shows a time as minutes:seconds. It's rounded up, so that a cue at the time shown isn't too
+// early.
+pub fn timecode(frame: Size, rate: Rate) -> Text {
+  ms = (frame * 1000).ceil_div(rate)
+  "{ms / 60_000}:{(ms / 1000 % 60).zero_pad(2)}.{(ms % 1000).zero_pad(3)}"
+}

@@ -1,0 +1,93 @@
+const set = """
+  space hall
+  spot door at 0 0 uses a
+  spot fire at 4 0 uses b
+  space cave
+  spot mouth at 1 1 uses c
+  space void
+  """
+
+// The cues start on line 7, and a voice file's name is its length in frames.
+fn staged(cues: [Str], rate: Rate = 1000) -> Scene {
+  follow(script.parse("{set}\n{cues.join("\n")}"), rate, file => Size(file.text.to_int() else 0))
+}
+
+fn mistakes_in(cues: [Str]) -> List<Text> {
+  _ = staged(cues) catch found {
+    return found.all.map(mistake => "{mistake.span.line}: {mistake.message}")
+  }
+
+  []
+}
+
+const enter = "0 ann enters at door in hall"
+
+test "a relative time counts from the end of the last line above it" {
+  scene = staged([
+    enter,
+    "+0.25 bo enters at fire in hall",
+    "+1 ann says 500",
+    "+0.5 bo walks to door over 1s",
+    "+0.5 bo says 100",
+    "0:01.6 ann says 10",
+    "+0 ann says 10",
+  ])
+
+  expect scene.lines.map(line => line.start) == [1000, 2000, 1600, 1610]
+  expect scene.walks["bo"].map(walk => (walk.start, walk.end)) == [(250, 250), (2000, 3000)]
+}
+
+test "each walk starts where the last one ended, and stays in its space unless it names another" {
+  scene = staged([enter, "1 ann walks to mouth in cave over 1s", "2 ann walks to 5 6 over 0s"])
+  door = Place { space: 0, point: Point { x: 0.0, y: 0.0 } }
+  mouth = Place { space: 1, point: Point { x: 1.0, y: 1.0 } }
+  deep = Place { space: 1, point: Point { x: 5.0, y: 6.0 } }
+  expect scene.walks["ann"].map(walk => (walk.from, walk.to))
+    == [(door, door), (door, mouth), (mouth, deep)]
+}
+
+test "rounding doesn't make a cue overlap the one that it follows" {
+  // The walk starts at 220.5 frames and takes 220.5, and both round up.
+  scene =
+    staged([enter, "0.005 ann walks to fire over 0.005s", "0.01 ann walks to door over 1s"], 44_100)
+  expect scene.walks["ann"].map(walk => (walk.start, walk.end))
+    == [(0, 0), (221, 442), (442, 44_541)]
+}
+
+test "an actor has to be on stage" {
+  expect mistakes_in(["0 ann says 5"]) == ["7: ann hasn't entered yet"]
+  expect mistakes_in([enter, "1 ann exits", "2 ann walks to fire over 1s"])
+    == ["9: ann has left, on line 8"]
+  expect mistakes_in([enter, enter]) == ["8: ann has already entered, and has to exit first"]
+  expect mistakes_in([enter, "0 ann exits", enter]).is_empty()
+}
+
+test "an actor says one line and takes one walk at a time, and finishes both before leaving" {
+  expect mistakes_in([enter, "1 ann says 1500", each("2 ann says 5", "2.498 ann exits")])
+    == ["9: ann is still speaking until 0:02.500, from line 8"]
+  expect mistakes_in([
+    enter,
+    "1 ann walks to fire over 60s",
+    each("2 ann walks to door over 1s", "2 ann exits"),
+  ]) == ["9: ann is still walking until 1:01.000, from line 8"]
+  expect mistakes_in(["5 ann enters at door in hall", "4 ann says 5"])
+    == ["8: this is at 0:04.000, before ann's cue on line 7 at 0:05.000"]
+}
+
+test "an unknown name is shown beside the known ones" {
+  expect mistakes_in(["0 ann enters at dor in hall"])
+    == ["7: 'hall' has no spot named 'dor' (it has door, fire)"]
+  expect mistakes_in(["0 ann enters at door in hal"])
+    == ["7: there's no space named 'hal' (the script has hall, cave, void)"]
+  expect mistakes_in(["0 ann enters at 0 0 in void"]) == ["7: 'void' has no spots"]
+}
+
+test "a time far in the future is a mistake" {
+  cue = each("{"9".repeat(307)} ann exits", "1 ann walks to fire over 9999999999s")
+  expect mistakes_in([enter, cue]) == ["8: this goes on for longer than a WAV file can hold"]
+}
+
+test "each actor's first mistake is reported" {
+  expect mistakes_in(["0 ann says 5", "1 ann says 5", "2 bo exits"])
+    == ["7: ann hasn't entered yet", "9: bo hasn't entered yet"]
+}
