@@ -1,0 +1,92 @@
+// Fades a voice from spot to spot as its actor moves.
+//
+// The actor's position is looked up once in each step of 20 ms, and each spot's share of the voice
+// moves in a straight line from one step to the next. So even a leap takes a whole step.
+import ./floor { Point }
+import ./stage { Line, Place, Walk }
+import ./wav { Rate }
+
+pub type Share = F32 where 0.0 <= it <= 1.0
+
+// The number of frames in a step.
+pub type Step = Int where 20 <= it <= 15_360
+
+pub fn step_at(rate: Rate) -> Step { rate / 50 }
+
+// Positions in the script's list of spaces, and in that space's list of spots.
+pub data SpotId { space: Size, spot: Size }
+
+// Returns each spot's share of a line at the start of each step, and at the end of the last one.
+// Spots that never have a share are left out. `plans` has the points of each space's spots.
+pub fn shares_of(
+  line: Line,
+  walks: [Walk],
+  plans: [List<Point>],
+  step: Step,
+) -> Map<SpotId, List<Share>> {
+  count = line.frames.ceil_div(step) + 1
+  var by_spot = Map<SpotId, List<Share>>()
+  for k in 0..count {
+    // What the actor does after the line's last sample mustn't affect it.
+    frame = line.start + min(k * step, line.frames - 1)
+    for (place, weight) in places_at(walks, frame) {
+      for spot, share in floor.shares(plans[place.space], place.point) {
+        if share * weight == 0.0 { continue }
+        id = SpotId { space: place.space, spot }
+        by_spot.get_or_insert_by(id, () => List<Share>.filled(count, 0.0))[k] = F32(share * weight)
+      }
+    }
+  }
+
+  by_spot
+}
+
+// Returns where an actor is, with weights that add up to 1. Spaces have no floor plan in common, so
+// an actor who's walking from one to another is partly at each end of the walk.
+fn places_at(walks: [Walk], frame: Int) -> List<(Place, F64)> {
+  walk = walks[walks.partition_point(walk => walk.start <= frame) - 1]
+  if frame >= walk.end { return [(walk.to, 1.0)] }
+
+  done = F64(frame - walk.start) / F64(walk.end - walk.start)
+  if walk.from.space != walk.to.space { return [(walk.from, 1.0 - done), (walk.to, done)] }
+  [(Place { ..walk.from, point: walk.from.point.toward(walk.to.point, done) }, 1.0)]
+}
+
+// Adds a spot's share of a voice to `out`, which starts at frame `offset` of the voice. The two may
+// overlap in part, or not at all.
+pub fn add_faded(
+  edit out: [F32],
+  offset: Int,
+  voice: [F32],
+  level: F32,
+  shares: [Share],
+  step: Step,
+) {
+  var at = max(offset, 0)
+  end = min(offset + out.size, voice.size)
+  while at < end {
+    k = at / step
+    size = min(step - at % step, end - at)
+    if shares[k] > 0.0 or shares[k + 1] > 0.0 {
+      ramp = Ramp { from: shares[k], to: shares[k + 1], step }
+      add_ramp(edit out[at - offset..][..size], voice[at..][..size], level, ramp, at % step)
+    }
+
+    at += size
+  }
+}
+
+// A share's path through one step.
+data Ramp { from: Share, to: Share, step: Step }
+
+inline fn Ramp.share_at(self, frame: Int) -> F32 {
+  require 0 <= frame <= @step
+
+  @from + (@to - @from) * (F32(i32(frame)) / F32(@step))
+}
+
+simd fn add_ramp(edit out: [F32], voice: [F32], level: F32, ramp: Ramp, first: Size) {
+  require voice.size == out.size, first + out.size <= ramp.step
+
+  for i in 0..out.size { out[i] += voice[i] * level * ramp.share_at(first + i) }
+}

@@ -1,0 +1,57 @@
+import ./mistakes { Span }
+import ./words { Word }
+
+const plans: List<List<Point>> = [
+  [Point { x: 0.0, y: 0.0 }, Point { x: 4.0, y: 0.0 }, Point { x: 8.0, y: 0.0 }],
+  [Point { x: 0.0, y: 0.0 }],
+]
+
+fn place(space: Size, x: F64) -> Place { Place { space, point: Point { x, y: 0.0 } } }
+
+// The shares of a line that's spoken from frame 100 to 180, by an actor who enters on the first
+// spot and takes one walk.
+fn shares_for(start: stage.Frame, end: stage.Frame, to: Place) -> List<(Size, Size, List<Share>)> {
+  file = Word { text: "", span: Span { line: 1, start: 0, end: 0 } }
+  line = Line { actor: "ann", file, decibels: 0.0, start: 100, frames: 80 }
+  from = place(0, 0.0)
+  walks = [Walk { start: 0, end: 0, from, to: from }, Walk { start, end, from, to }]
+  shares_of(line, walks, plans, 20).map((id, shares) => (id.space, id.spot, shares))
+}
+
+test "a walk passes the voice from each spot to the next" {
+  expect shares_for(80, 160, place(0, 8.0)) == [
+    (0, 0, [0.5, 0.0, 0.0, 0.0, 0.0]),
+    (0, 1, [0.5, 1.0, 0.5, 0.0, 0.0]),
+    (0, 2, [0.0, 0.0, 0.5, 1.0, 1.0]),
+  ]
+}
+
+test "a walk to another space fades from one end to the other" {
+  expect shares_for(120, 160, place(1, 3.0))
+    == [(0, 0, [1.0, 1.0, 0.5, 0.0, 0.0]), (1, 0, [0.0, 0.0, 0.5, 1.0, 1.0])]
+}
+
+test "a move just before or after a line isn't heard in it" {
+  expect shares_for(100, 100, place(1, 0.0)) == [(1, 0, [1.0, 1.0, 1.0, 1.0, 1.0])]
+  expect shares_for(180, 180, place(1, 0.0)) == [(0, 0, [1.0, 1.0, 1.0, 1.0, 1.0])]
+}
+
+test "a fade is the same however it's cut into pieces" (piece: u8) {
+  size = Int(piece) + 1
+  voice = List<F32>.filled(70, 0.5)
+  var out = List<F32>.filled(90, 0.0)
+  for at in 0..out.size by size {
+    add_faded(edit out[at..min(at + size, 90)], at - 10, voice, 2.0, [0.0, 0.0, 1.0, 1.0, 0.0], 20)
+  }
+
+  for i, sample in out {
+    t = F32(i - 10)
+    expected = if 20.0 <= t < 70.0 {
+      min(min((t - 20.0) / 20.0, 1.0), (80.0 - t) / 20.0)
+    } else {
+      0.0
+    }
+
+    expect sample.is_near(expected, 1e-6)
+  }
+}
