@@ -1,0 +1,113 @@
+// These tests run the real main on a simulated machine.
+import server/scenarios {
+  CommandResult, check_all_or_nothing, read_file_bytes, run_command, write_file,
+}
+
+import ./signals
+
+const scene = """
+  space hall
+  spot door at 0 0 uses rooms/door.wav
+  0 ann enters at door in hall
+  0.002 ann says "./line one.wav"
+  """
+
+fn wav_of(samples: [F32], is_stereo: Bool) -> List<u8> {
+  var file = List<u8>()
+  wav.write(samples, is_stereo, 1000, :float32, piece => file.extend(piece))
+  file
+}
+
+fn with_scene(steps: fn()) {
+  scenarios.run(main, autostart: false, files: [("play/scene.txt", scene)], () => {
+    write_file("play/line one.wav", wav_of([0.5, -0.25], false))
+    write_file("play/rooms/door.wav", wav_of([1.0, 0.5, 0.0, 0.0, 0.25, -0.5], true))
+    steps()
+  })
+}
+
+const render_scene = "render play/scene.txt mix.wav"
+
+fn expect_saved_mix(scale: F64) {
+  sound = wav.decode(read_file_bytes("mix.wav") else panic("there's no mix"))
+  left = [0.0, 0.0, 0.5, -0.25, 0.125, -0.0625].map(x => x * scale)
+  right = [0.0, 0.0, 0.25, -0.125, -0.25, 0.125].map(x => x * scale)
+  expect sound.rate == 1000 and signals.worst_error(sound.left, left) < 2e-5
+  expect sound.right is some(samples) and signals.worst_error(samples, right) < 2e-5
+}
+
+test "a scene is rendered in each format" with scenarios {
+  (option, size) = each(("", 80), (" --format pcm16", 68), (" --format float32", 106))
+  with_scene(() => {
+    expect run_command("{render_scene}{option}")
+      == CommandResult { stderr: "wrote mix.wav: 0:00.006 at 1000 Hz, peak -6.0 dBFS\n" }
+    expect read_file_bytes("mix.wav")?.size == size
+    expect_saved_mix(1.0)
+  })
+}
+
+test "a loud scene is turned down, and says by how much" with scenarios {
+  with_scene(() => {
+    write_file("play/scene.txt", "{scene} at 20dB")
+    expect run_command(render_scene).stderr
+      == "wrote mix.wav: 0:00.006 at 1000 Hz, peak -1.0 dBFS, turned down 15.0 dB to avoid clipping\n"
+    expect_saved_mix(2.0 * 0.891)
+  })
+}
+
+// Adds a line to the scene, and returns the first line of the report. The old mix has to survive.
+fn report_after(line: Str) -> Text {
+  write_file("mix.wav", "old")
+  write_file("play/scene.txt", "{scene}\n{line}")
+  result = run_command(render_scene)
+  expect result.exit_code == 1 and read_file_bytes("mix.wav") == copy "old".bytes
+  result.stderr.lines()[0]
+}
+
+test "a mistake of any kind is reported, and nothing is written" with scenarios {
+  with_scene(() => {
+    write_file("secret.wav", wav_of([0.5], false))
+    write_file("play/huge.wav", wav_of([3e38], false))
+    expect report_after("1 ann exits now")
+      == "play/scene.txt:5:13: expected the end of the line, but found 'now'"
+    expect report_after("1 bo exits") == "play/scene.txt:5:3: bo hasn't entered yet"
+    expect report_after("1 ann says x.wav")
+      == "play/scene.txt:5:12: can't use 'x.wav': no such file or folder"
+    expect report_after("1 ann says ../secret.wav")
+      == "play/scene.txt:5:12: can't use '../secret.wav': it isn't inside the script's folder"
+    expect report_after("1 ann says huge.wav at 100dB")
+      == "play/scene.txt: the mix is too loud to compute, so check its files' levels"
+    expect report_after("200:00:00 ann says huge.wav")
+      == "play/scene.txt:5:20: this line rings on past 11930:27.872, which is all that a pcm24 WAV file can hold"
+  })
+}
+
+test "an empty script, and a missing one" with scenarios {
+  with_scene(() => {
+    write_file("empty.txt", "")
+    expect run_command("render empty.txt mix.wav") == CommandResult {
+      exit_code: 1,
+      stderr: "empty.txt: nobody says anything, so there's nothing to mix\n",
+    }
+
+    expect run_command("render none.txt mix.wav").exit_code == 2
+    expect run_command("render play/scene.txt nowhere/mix.wav").exit_code == 3
+  })
+}
+
+test "the mix never replaces one of the scene's own files" with scenarios {
+  out = each("play/scene.txt", "play/rooms/door.wav", "play/rooms/../voice.wav")
+  with_scene(() => {
+    write_file("play/voice.wav", wav_of([0.5], false))
+    write_file("play/scene.txt", "{scene}\n1 ann says voice.wav")
+    expect run_command("render play/scene.txt {out}")
+      == CommandResult { exit_code: 2, stderr: "rooms: {out} is one of the scene's own files\n" }
+  })
+}
+
+test "whatever fails, the mix is the old one or the new one" with scenarios {
+  with_scene(() => {
+    write_file("mix.wav", "old")
+    check_all_or_nothing(render_scene)
+  })
+}
