@@ -2,6 +2,7 @@
 import cli
 import io
 import system
+import ./cue_sheet
 import ./level
 import ./library { Library, NobodySpeaks, Unreadable }
 import ./mistakes { Mistakes }
@@ -15,6 +16,7 @@ data Options { command: Command }
 
 type Command =
   | render(script: cli.File, out: cli.File, Render)  // write a script's stereo mix to a WAV file
+  | check(script: cli.File)  // look for mistakes in a script, and list when its lines are spoken
 
 data Render {
   format: Format = :pcm24,  // how the mix's samples are stored
@@ -45,6 +47,7 @@ fn main() -> u8 {
 fn run(command: Command) {
   match command {
     :render(script, out, options) => render(read_source(script), out.path(), options.format)
+    :check(script) => check(read_source(script))
   }
 }
 
@@ -83,6 +86,15 @@ fn Source.prepare(self) -> Production {
       NobodySpeaks(_) =>
         Failure.mistakes("{@name}: nobody says anything, so there's nothing to mix")
     }
+  }
+}
+
+fn check(source: Source) {
+  production = source.prepare()
+  rate = production.library.rate
+  mix = Mix.new(production.script.spaces, production.scene, production.library)
+  io.write_stdout(cue_sheet.of(production.scene, mix.frames(), rate)) catch e {
+    fail Failure.not_written("{e}")
   }
 }
 

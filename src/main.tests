@@ -111,3 +111,34 @@ test "whatever fails, the mix is the old one or the new one" with scenarios {
     check_all_or_nothing(render_scene)
   })
 }
+
+test "check lists the lines in order of time" with scenarios {
+  with_scene(() => {
+    more = "0 beatrix enters at door in hall\n0 beatrix says rooms/door.wav"
+    write_file("play/scene.txt", "{scene}\n{more}")
+    expect run_command("check play/scene.txt") == CommandResult {
+      stdout: """
+        start     end       actor    voice
+        0:00.000  0:00.003  beatrix  rooms/door.wav
+        0:00.002  0:00.004  ann      ./line one.wav
+        The last echo ends at 0:00.006.
+
+        """,
+    }
+  })
+}
+
+test "check shows a mistake under its line" with scenarios {
+  with_scene(() => {
+    write_file("play/scene.txt", "{scene}\n1 ann walks to dor over 2s")
+    expect run_command("check play/scene.txt") == CommandResult {
+      exit_code: 1,
+      stderr: """
+        play/scene.txt:5:16: 'hall' has no spot named 'dor' (it has door)
+            1 ann walks to dor over 2s
+                           ^^^
+
+        """,
+    }
+  })
+}
