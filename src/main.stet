@@ -7,6 +7,7 @@ import ./level
 import ./library { Library, NobodySpeaks, Unreadable }
 import ./mistakes { Mistakes }
 import ./mix { Mix }
+import ./sample/files as sample
 import ./script { Script }
 import ./stage { Scene }
 import ./wav { Format }
@@ -17,6 +18,7 @@ data Options { command: Command }
 type Command =
   | render(script: cli.File, out: cli.File, Render)  // write a script's stereo mix to a WAV file
   | check(script: cli.File)  // look for mistakes in a script, and list when its lines are spoken
+  | sample(folder: cli.File)  // make a sample scene, with its voices and rooms
 
 data Render {
   format: Format = :pcm24,  // how the mix's samples are stored
@@ -48,6 +50,9 @@ fn run(command: Command) {
   match command {
     :render(script, out, options) => render(read_source(script), out.path(), options.format)
     :check(script) => check(read_source(script))
+    :sample(folder) => write_sample(folder.path()) catch io.Error(e) {
+      fail Failure.not_written("{e}")
+    }
   }
 }
 
@@ -144,4 +149,22 @@ fn describe_level(peak: F32) -> Text {
   if peak <= level.ceiling { return "peak {level.decibels(peak).to_fixed(1)} dBFS" }
   reduction = level.decibels(F64(peak) / level.ceiling).to_fixed(1)
   "peak {level.decibels(level.ceiling).to_fixed(1)} dBFS, turned down {reduction} dB to avoid clipping"
+}
+
+fn write_sample(folder: Path) {
+  if io.exists(folder) and not io.list_names(folder).is_empty() {
+    fail Failure.refused("{folder.display()} isn't empty, so choose a new folder for the sample")
+  }
+
+  for name in sample.folders { io.make_folders("{folder}/{name}") }
+  for file in sample.all() {
+    io.save_new(
+      folder.inside(file.name) else panic("the sample's names are relative"),
+      file.contents,
+    )
+  }
+
+  Log.line(
+    system.unquoted_line("wrote {folder.display()}/{sample.script_name}, with its voices and rooms")
+  )
 }

@@ -142,3 +142,12 @@ test "check shows a mistake under its line" with scenarios {
     }
   })
 }
+
+test "the sample isn't written over other files" with scenarios {
+  with_scene(() => {
+    expect run_command("sample play") == CommandResult {
+      exit_code: 2,
+      stderr: "rooms: play isn't empty, so choose a new folder for the sample\n",
+    }
+  })
+}
