@@ -52,7 +52,7 @@ type Loader { first: (Text, Rate)? = none, found: Map<Text, Mistake> = Map() }
 
 fn Loader.load(edit self, file: Word, read: fn(Str) -> List<u8> fails Unreadable) -> Sound? {
   if @found.has(file.text) { return none }
-  sound = wav.decode(read(file.text)) catch failure {
+  var sound = wav.decode(read(file.text)) catch failure {
     @reject(file, match failure {
       Unreadable(unreadable) => unreadable.reason
       wav.Problem(problem) => problem.message
@@ -63,9 +63,22 @@ fn Loader.load(edit self, file: Word, read: fn(Str) -> List<u8> fails Unreadable
 
   (first, rate) = copy @first else (file.text, sound.rate)
   @first = (first, rate)
-  if sound.rate == rate { return sound }
-  @reject(file, "its sample rate is {sound.rate} Hz, but that of '{first}' is {rate} Hz")
-  none
+  if sound.rate != rate {
+    @reject(file, "its sample rate is {sound.rate} Hz, but that of '{first}' is {rate} Hz")
+    return none
+  }
+
+  drop_dust(edit sound.left)
+  if edit sound.right is some(right) { drop_dust(edit right) }
+  sound
+}
+
+// A float file's echo can decay into subnormal numbers, which make a render ten times slower. So
+// anything that's 300 dB below full scale counts as silence.
+simd fn drop_dust(edit samples: [F32]) {
+  for edit sample in samples {
+    sample = if sample.abs() < 1e-15 { 0.0 } else { sample }
+  }
 }
 
 fn Loader.reject(edit self, file: Word, reason: Str) {

@@ -1,9 +1,10 @@
 fn read_fake(name: Str) -> List<u8> {
   if name == "text" { return copy "hello".bytes }
-  if name is not "mono" | "stereo" | "fast" { fail Unreadable { reason: "it's missing" } }
+  if name is not "mono" | "stereo" | "fast" | "faint" { fail Unreadable { reason: "it's missing" } }
   var file = List<u8>()
   rate: Rate = if name == "fast" { 9000 } else { 8000 }
-  wav.write([0.5, 0.25], name == "stereo", rate, :pcm16, piece => file.extend(piece))
+  samples: [F32; 2] = if name == "faint" { [-1e-14, 1e-40] } else { [0.5, 0.25] }
+  wav.write(samples, name == "stereo", rate, :float32, piece => file.extend(piece))
   file
 }
 
@@ -39,4 +40,8 @@ test "each bad file is reported once, where it's first named" {
 
 test "a script needs a line" {
   expect loaded(["space hall", each("", "spot a at 0 0 uses mono")]) fails NobodySpeaks {}
+}
+
+test "a subnormal sample is silence, but a very quiet one is kept" {
+  expect loaded(["0 ann says faint"]).voices["faint"] == [-1e-14, 0.0]
 }
