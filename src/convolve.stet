@@ -39,6 +39,8 @@ pub fn convolve(
   block: BlockSize,
   feed: pure fn(Int, Int, edit [F32]),
 ) -> List<F32> {
+  claim result.size == 2 * frames
+
   plan = Plan.new(block)
   partitioned = parallel.map(responses, response => partition(plan, response))
   var mix = List<F32>.filled(2 * frames, 0.0)

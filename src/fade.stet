@@ -77,12 +77,21 @@ pub fn add_faded(
 }
 
 // A share's path through one step.
-data Ramp { from: Share, to: Share, step: Step }
+pub data Ramp { from: Share, to: Share, step: Step }
 
 inline fn Ramp.share_at(self, frame: Int) -> F32 {
   require 0 <= frame <= @step
 
   @from + (@to - @from) * (F32(i32(frame)) / F32(@step))
+}
+
+// A share never changes by more than one step's worth between two samples, and each ramp ends where
+// the next one begins. Both hold to within rounding.
+pub proof fn ramps_never_jump(ramp: Ramp, frame: Int) {
+  require 0 <= frame < ramp.step
+  claim (F64(ramp.share_at(frame + 1)) - ramp.share_at(frame)).abs() <= 1.0 / F64(ramp.step) + 2e-6
+  claim (ramp.share_at(0) - ramp.from).abs() <= 1e-6
+  claim (ramp.share_at(ramp.step) - ramp.to).abs() <= 1e-6
 }
 
 simd fn add_ramp(edit out: [F32], voice: [F32], level: F32, ramp: Ramp, first: Size) {

@@ -10,6 +10,18 @@ pub type Overflow {}
 
 // Turns the samples down if any is above the ceiling, and returns the peak that they had before.
 pub fn protect(edit samples: [F32]) -> F32 {
+  // Nothing clips, and only a mix that has overflowed is refused.
+  claim if succeeds {
+    every sample in samples { sample.abs() <= ceiling }
+  }
+
+  claim succeeds == every sample in old samples { sample.is_finite() }
+
+  // A mix that's quiet enough is left as it is.
+  claim if every sample in old samples { sample.abs() <= ceiling } {
+    identical(samples, old samples)
+  }
+
   loudest = peak(samples)
   if not loudest.is_finite() { fail Overflow {} }
   if loudest > ceiling { scale_down(edit samples, loudest) }
@@ -17,7 +29,11 @@ pub fn protect(edit samples: [F32]) -> F32 {
 }
 
 // Returns the largest magnitude, or infinity if a sample isn't a number.
-pub fn peak(samples: [F32]) -> F32 {
+fn peak(samples: [F32]) -> F32 {
+  claim if result.is_finite() {
+    every sample in samples { sample.abs() <= result }
+  }
+
   var loudest: F32 = 0.0
   for sample in samples {
     if sample.is_nan() { return F32.infinity() }
@@ -29,6 +45,10 @@ pub fn peak(samples: [F32]) -> F32 {
 
 // Dividing first makes the loudest sample exactly 1, so rounding can't lift it above the ceiling.
 simd fn scale_down(edit samples: [F32], loudest: F32) {
+  proved require ceiling < loudest <= F32.max_value()
+  proved require every sample in samples { sample.abs() <= loudest }
+  claim every sample in samples { sample.abs() <= ceiling }
+
   for edit sample in samples { sample = sample / loudest * ceiling }
 }
 

@@ -7,7 +7,7 @@ import ./level
 import ./library { Library, NobodySpeaks, Unreadable }
 import ./mistakes { Mistakes }
 import ./mix { Mix }
-import ./sample/files as sample
+import ./sample/files as sample_files
 import ./script { Script }
 import ./stage { Scene }
 import ./wav { Format }
@@ -104,6 +104,15 @@ fn check(source: Source) {
 }
 
 fn render(source: Source, out: Path, format: Format) {
+  // The only write is one atomic save, to a path that was found not to be an input.
+  claim before io.save_with(path, _, _) { refuse_if_input(out: path) returned _ }
+  claim never uses files except [files.read, io.save_with]
+
+  // What's written is below the ceiling.
+  claim before wav.write(written, _, _, _, _) {
+    every sample in written { sample.abs() <= level.ceiling }
+  }
+
   production = source.prepare()
   rate = production.library.rate
   refuse_if_input(out, source, production.library)
@@ -152,12 +161,15 @@ fn describe_level(peak: F32) -> Text {
 }
 
 fn write_sample(folder: Path) {
+  // It only adds files, and can't replace one.
+  claim never uses files except [files.read, io.make_folders, io.save_new]
+
   if io.exists(folder) and not io.list_names(folder).is_empty() {
     fail Failure.refused("{folder.display()} isn't empty, so choose a new folder for the sample")
   }
 
-  for name in sample.folders { io.make_folders("{folder}/{name}") }
-  for file in sample.all() {
+  for name in sample_files.folders { io.make_folders("{folder}/{name}") }
+  for file in sample_files.all() {
     io.save_new(
       folder.inside(file.name) else panic("the sample's names are relative"),
       file.contents,
@@ -165,6 +177,8 @@ fn write_sample(folder: Path) {
   }
 
   Log.line(
-    system.unquoted_line("wrote {folder.display()}/{sample.script_name}, with its voices and rooms")
+    system.unquoted_line(
+      "wrote {folder.display()}/{sample_files.script_name}, with its voices and rooms"
+    )
   )
 }

@@ -58,6 +58,14 @@ fn echo_end(line: Line, response: Response) -> Size {
 
 // Returns pairs of left and right samples, which may be above full scale.
 pub fn Mix.render(self) -> List<F32> {
+  // There's room for the last sample of every line to sound through the whole of each response.
+  claim every bus in @buses {
+    every send in bus.sends {
+      2 * (send.line.start + (send.line.frames - 1) + (bus.response.left.size - 1)) + 1
+        < result.size
+    }
+  }
+
   responses = @buses.map(bus => bus.response)
   longest = responses.map(response => response.left.size).max() else 0
   step = fade.step_at(@library.rate)

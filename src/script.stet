@@ -27,6 +27,8 @@ const max_decibels = 120.0
 
 // Fails with the first mistake on each line that has one.
 pub fn parse(text: [u8]) -> Script {
+  claim never panics
+
   var script = Script {}, found = List<Mistake>()
   for i, line in mistakes.lines_of(text) {
     script.add_line(i + 1, line) catch mistake { found.push(mistake) }
