@@ -123,3 +123,33 @@ test "the line that's too long for a file is the first whose echo passes the lim
   expect mix.frames() == 2309 and mix.line_beyond(2309) is none
   expect mix.line_beyond(2308)?.start == 2000 and mix.line_beyond(1308)?.start == 1000
 }
+
+type Deed = enters | says | walks | exits
+type Tick = Int where 0 <= it <= 6
+type AnyCue { is_ann: Bool, is_relative: Bool, ticks: Tick, deed: Deed, goal: Goal, walk: Tick }
+type AnyCues = List<AnyCue> where it.size <= 24
+
+// A tick is half a frame, so times often tie, or differ only by how they're rounded. A cue that's
+// reported as a mistake is left out, and the script grows by the others.
+test "any cues that are accepted give each line exactly once, at its full level" (cues: AnyCues) {
+  unit = Response { left: [1.0], right: [1.0] }
+  responses: Map<Text, Response> = Map.of(["door", "fire", "stairs", "deep"], name => (name, unit))
+  library = Library { rate: 1000, voices: Map.of_pairs([("line", [1.0, 1.0])]), responses }
+  var accepted: List<Text> = ["0 ann enters at door in hall"], now = 0, lines = 0
+  for cue in cues {
+    now += cue.ticks
+    time = if cue.is_relative { "+{F64(cue.ticks) / 2000.0}" } else { "{F64(now) / 2000.0}" }
+    action = match cue.deed {
+      :enters => "enters at {cue.goal.text}"
+      :says => "says line"
+      :walks => "walks to {cue.goal.text} over {F64(cue.walk) / 2000.0}s"
+      :exits => "exits"
+    }
+
+    text = "{time} {if cue.is_ann { "ann" } else { "bo" }} {action}"
+    samples = mix_of(accepted.map(it => it[..]) + [text[..]], library).render() catch _ { continue }
+    accepted.push(text)
+    if cue.deed is :says { lines += 1 }
+    expect samples.sum(sample => F64(sample)).is_near(4.0 * F64(lines), 1e-3)
+  }
+}
