@@ -11,3 +11,15 @@
 4. The mix never clips, and a mix that's quiet enough is left as it is.
 5. A mistake in a script, or a bad sound file, gets a message that points to its line. It never gets a crash or a wrong mix.
 6. My recordings and my script are never overwritten, and a render that fails leaves the earlier mix as it was.
+
+## Other rules
+- The shares of a voice add up to 1 in amplitude. So the direct sound keeps its level between two spots, and unrelated reverberation dips by up to 3 dB. Responses blend best when their direct sounds start at the same sample.
+- Beyond a space's outermost spots, a voice gets no fainter, since all distance and direction come from the responses.
+- A stereo voice is averaged to mono, and a mono response is heard in both ears.
+- An actor says one line and takes one walk at a time, and finishes both before exiting. A cue that's one sample early waits for that sample.
+- The mix starts at 0:00 and ends with the last sample of the last echo. Later walks and exits don't lengthen it. A script with no `says` is a mistake.
+- Mistakes come in three rounds: wording, then files, then cues. In the last, only each actor's first is shown.
+- Names can't start with a digit, a sign or a period. Coordinates are within 100 km, spots are at least 1 mm apart, levels are within 120 dB, and sample rates are from 1,000 to 768,000 Hz.
+- A sample that's 300 dB below full scale is read as silence. PCM output is rounded, with no dither.
+- The mix has to be a plain file, and not a pipe. Only `render` knows the format, so only it refuses a scene that's too long for one.
+- `sample` refuses a folder that has anything in it.
