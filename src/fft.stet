@@ -12,11 +12,9 @@
 //
 // A stereo signal is one complex signal, left + i * right. Multiplying its spectrum by a mono
 // signal's convolves both channels at once.
-import arrays
 import math { tau }
 
 const lanes = 8
-const lane_numbers = [0, 1, 2, 3, 4, 5, 6, 7]
 
 type Lanes = [F32; lanes]
 
@@ -38,13 +36,18 @@ pub fn Plan.new(block: BlockSize) -> Plan {
   var twiddles = List<Twiddles>()
 
   // Each remainder is by z^size - root. These are the roots' angles, in turns, for each lane.
-  var angles: List<[F64; lanes]> = [arrays.map(lane_numbers, k => F64(k) / 8.0)]
+  var angles: List<List<F64>> = [List.filled_by(lanes, k => F64(k) / 8.0)]
   rounds = (block / 4).trailing_zeros() / 2
   for _ in 0..rounds {
-    var next = List<[F64; lanes]>()
+    var next = List<List<F64>>()
     for angle in angles {
-      twiddles.push(arrays.map([0.25, 0.5, 0.75], power => roots(k => angle[k] * power)))
-      for quarter in 0..4 { next.push(arrays.map(angle, a => (a + F64(quarter)) / 4.0)) }
+      twiddles.push([
+        roots(k => 0.25 * angle[k]),
+        roots(k => 0.5 * angle[k]),
+        roots(k => 0.75 * angle[k]),
+      ])
+
+      for quarter in 0..4 { next.push(angle.map(a => (a + F64(quarter)) / 4.0)) }
     }
 
     angles = next
@@ -114,7 +117,9 @@ fn roots(turns: fn(Int) -> F64) -> Row {
 }
 
 fn row_table(turns: fn(Int, Int) -> F64) -> [Row; lanes] {
-  arrays.map(lane_numbers, i => roots(k => turns(i, k)))
+  var rows = [zero; lanes]
+  for i in 0..lanes { rows[i] = roots(k => turns(i, k)) }
+  rows
 }
 
 // What a sample of each strip adds to each lane. In stereo, the last four strips are the right
