@@ -4,48 +4,89 @@ fn noisy_response(seed: Int, size: Size) -> Response {
   Response { left: noise(seed, size), right: noise(seed + 1000, size) }
 }
 
+const stretch_blocks = 3
+
+fn filter_of(convolver: Convolver, response: Response) -> Filter {
+  var filter = Filter.empty()
+  convolver.prepare(edit filter, response.left.size, (ear, from, edit samples) => {
+    channel = if ear == 0 { response.left[..] } else { response.right[..] }
+    samples.copy_from(channel[from..][..samples.size])
+  })
+
+  filter
+}
+
 fn expect_direct_convolution(inputs: [List<F32>], responses: [Response], block: BlockSize) {
   var expected = List<F64>()
   for n, response in responses {
     add_direct(edit expected, 0, inputs[n], response.left, response.right)
   }
 
-  mix = convolve(responses, expected.size / 2, block, (n, from, edit samples) => {
-    for t in max(from, 0)..min(from + samples.size, inputs[n].size) {
-      samples[t - from] += inputs[n][t]
-    }
-  })
+  longest = responses.map(response => response.left.size).max() else 0
+  var convolver = Convolver.new(block, stretch_blocks, longest)
+  filters = responses.map(response => filter_of(convolver, response))
+  var mix = List<F32>.filled(expected.size, 0.0)
+  for start in 0..mix.size / 2 by stretch_blocks * block {
+    all = List.filled_by(inputs.size * stretch_blocks, n => Input {
+      filter: n / stretch_blocks,
+      block: n % stretch_blocks,
+    })
+
+    convolver.add(all, filters, (n, edit samples) => {
+      for t in 0..block {
+        samples[t] += inputs[all[n].filter].get(start + all[n].block * block + t) else 0.0
+      }
+    })
+
+    end = min(2 * (start + stretch_blocks * block), mix.size)
+    _ = convolver.finish(edit mix[2 * start..end], 2, (left, right, edit out) => {
+      for t in 0..left.size { (out[2 * t], out[2 * t + 1]) = (left[t], right[t]) }
+    })
+  }
 
   expect worst_error(mix, expected) <= tolerance(expected)
 }
 
 test "it matches direct convolution on each side of a block's and a stretch's end" {
-  edge = 16 * stretch_blocks
-  input = noise(1, each(1, 15, 16, 17, edge - 1, edge, edge + 1))
-  expect_direct_convolution([input], [noisy_response(2, each(1, 15, 16, 17, 33, edge + 1))], 16)
+  edge = 128 * stretch_blocks
+  input = noise(1, each(1, 127, 128, 129, edge - 1, edge, edge + 1))
+  expect_direct_convolution(
+    [input],
+    [noisy_response(2, each(1, 127, 128, 129, 257, edge + 1))],
+    128,
+  )
 }
 
-type Length = Int where 1 <= it <= 120
+test "it matches direct convolution for any number of partitions" {
+  expect_direct_convolution(
+    [noise(1, 300)],
+    [noisy_response(2, 128 * each(1..=2 * group_parts + 1))],
+    128,
+  )
+}
+
+type Length = Int where 1 <= it <= 400
 type Burst { delay: u8, size: Length, response_size: Length }
 type Bursts = List<Burst> where it.size <= 4
 
 test "bursts between silences, in different responses, add up" (bursts: Bursts, seed: u8) {
   inputs =
-    bursts.map(burst => List<F32>.filled(4 * Int(burst.delay), 0.0) + noise(seed, burst.size))
+    bursts.map(burst => List<F32>.filled(8 * Int(burst.delay), 0.0) + noise(seed, burst.size))
   responses = List.filled_by(bursts.size, n => noisy_response(n, bursts[n].response_size))
-  expect_direct_convolution(inputs, responses, 16)
+  expect_direct_convolution(inputs, responses, 128)
 }
 
-test "it matches direct convolution when a spectrum has several tiles" {
+test "it matches direct convolution when a spectrum has several bands" {
   var input = List<F32>.filled(9000, 0.0)
   for t in 0..input.size by 397 { input[t] = 0.5 }
   expect_direct_convolution([input], [noisy_response(3, 9000)], 4096)
 }
 
 test block_size_for {
-  1          => 256
-  4096       => 256
-  4097       => 1024
-  144_000    => 16_384
-  10_000_000 => 65_536
+  1, 100                 => 128
+  640, 640               => 128
+  641, 641               => 256
+  1, 1_000_000           => 4096
+  144_000, 144_000       => 32_768
+  10_000_000, 10_000_000 => 65_536
 }

@@ -52,6 +52,12 @@ fn places_at(walks: [Walk], frame: Int) -> List<(Place, F64)> {
   [(Place { ..walk.from, point: walk.from.point.toward(walk.to.point, done) }, 1.0)]
 }
 
+// Whether a spot has a share of any of the `size` frames from `offset`, in a voice of `frames`.
+pub fn has_share(shares: [Share], offset: Int, size: Size, frames: Size, step: Step) -> Bool {
+  (first, end) = (max(offset, 0), min(offset + size, frames))
+  first < end and shares[first / step..end.ceil_div(step) + 1].any(share => share > 0.0)
+}
+
 // Adds a spot's share of a voice to `out`, which starts at frame `offset` of the voice. The two may
 // overlap in part, or not at all.
 pub fn add_faded(

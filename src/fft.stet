@@ -1,223 +1,335 @@
-// Fourier transforms for convolution, eight frequencies at a time.
+// Fourier transforms for convolution, sixteen frequencies at a time.
 //
-// A signal of n samples is a polynomial, and its spectrum is that polynomial's value at each nth
-// root of 1. The transform finds those values by taking remainders, in two phases:
+// A block of n samples is a polynomial, and its spectrum is that polynomial's value at each root of
+// z^n - i. The product of two blocks has two blocks of real samples. Since z^n is i at those roots,
+// the inverse gives the first as its real parts, and the second as its imaginary parts. So a block
+// needs no padding, and no frequency is a mirror image of another.
 //
-// 1. It cuts the signal into eight strips, and takes its remainder by z^(n/8) - w for each eighth
-//    root w. Each remainder goes in its own lane, so lane k gets frequencies k, k + 8, k + 16, ...
-// 2. Each round of butterflies splits every remainder into four shorter ones, in all lanes at once.
-//
-// So no number ever moves between lanes. The frequencies end up out of order, which doesn't matter
-// to a product, and the inverse takes them in that same order.
-//
-// A stereo signal is one complex signal, left + i * right. Multiplying its spectrum by a mono
-// signal's convolves both channels at once.
+// The transform finds the values by taking remainders. A butterfly splits a remainder by
+// z^2m - w^2 into those by z^m - w and z^m + w. That makes a binary tree, whose root is node 1, and
+// in which node k's children are 2k and 2k + 1. The frequencies end up out of order, which doesn't
+// matter to a product, and the inverse takes them in that same order.
 import math { tau }
 
-const lanes = 8
+pub const lanes = 16
 
-type Lanes = [F32; lanes]
+pub type Lanes = [F32; lanes]
 
-// Eight complex numbers, which fill two vectors.
-pub type Row { re: Lanes, im: Lanes }
+// Sixteen complex numbers.
+pub data Row { re: Lanes, im: Lanes }
 
-const zero = Row { re: [0.0; lanes], im: [0.0; lanes] }
+pub const zero = Row { re: [0.0; lanes], im: [0.0; lanes] }
 
-// The number of frames in a block, which is half of a transform.
-pub type BlockSize = Int where it is 16 | 64 | 256 | 1024 | 4096 | 16_384 | 65_536
+// The number of frames in a block.
+pub type BlockSize = Int where 128 <= it <= 65_536 and it.is_power_of_two()
 
-// The factors for the second, third and fourth quarters of one remainder.
-type Twiddles = [Row; 3]
+// A remainder of this many rows is a leaf, whose splits are all done in registers.
+const leaf_rows = 4
 
-// The tables for transforms of two blocks. The twiddles are listed round by round.
-pub type Plan { pub readonly block: BlockSize, twiddles: List<Twiddles> }
+// The w of a node and of those below it, numbered as if that node were the root.
+type Twiddles<n> { re: [F32; n], im: [F32; n] }
+
+// The tables for one size. `branches` is indexed by node, and `pairs` has an item for each two
+// rows.
+pub type Plan {
+  pub readonly block: BlockSize,
+  branches: List<Twiddles<8>>,
+  pairs: List<Twiddles<32>>,
+}
 
 pub fn Plan.new(block: BlockSize) -> Plan {
-  var twiddles = List<Twiddles>()
-
-  // Each remainder is by z^size - root. These are the roots' angles, in turns, for each lane.
-  var angles: List<List<F64>> = [List.filled_by(lanes, k => F64(k) / 8.0)]
-  rounds = (block / 4).trailing_zeros() / 2
-  for _ in 0..rounds {
-    var next = List<List<F64>>()
-    for angle in angles {
-      twiddles.push([
-        roots(k => 0.25 * angle[k]),
-        roots(k => 0.5 * angle[k]),
-        roots(k => 0.75 * angle[k]),
-      ])
-
-      for quarter in 0..4 { next.push(angle.map(a => (a + F64(quarter)) / 4.0)) }
-    }
-
-    angles = next
+  // A left child's w is the square root of its parent's, and a right child's is i times that.
+  var w = List.filled(block, (F64(0.5).sqrt(), F64(0.5).sqrt())), turns = List.filled(block, 0.125)
+  for node in 2..block by 2 {
+    turns[node] = 0.5 * turns[node / 2]
+    turns[node + 1] = turns[node] + 0.25
+    (cos, sin) = ((tau * turns[node]).cos(), (tau * turns[node]).sin())
+    w[node] = (cos, sin)
+    w[node + 1] = (-sin, cos)
   }
 
-  Plan { block, twiddles }
+  pairs = block / lanes / 2
+  Plan {
+    block,
+    branches: List.filled_by(pairs, node => twiddles_below<8>(w, node)),
+    pairs: List.filled_by(pairs, pair => twiddles_below<32>(w, pairs + pair)),
+  }
+}
+
+fn twiddles_below<n>(w: [(F64, F64)], node: Size) -> Twiddles<n> {
+  var below = Twiddles<n> { re: [0.0; n], im: [0.0; n] }
+  for i in 1..n {
+    first = 1 << (i.bit_width() - 1)
+    (re, im) = w[node * first + i - first]
+    (below.re[i], below.im[i]) = (F32(re), F32(im))
+  }
+
+  below
 }
 
 // The number of rows in a spectrum.
-pub fn Plan.rows(self) -> Size { 2 * @block / lanes }
+pub fn Plan.rows(self) -> Size { @block / lanes }
 
-pub fn Plan.empty_spectrum(self) -> List<Row> { List.filled(@rows(), zero) }
-
-// Transforms two consecutive blocks of a mono signal.
-pub fn Plan.forward_mono(self, blocks: [F32], edit spectrum: [Row]) {
-  require blocks.size == 2 * @block, spectrum.size == @rows()
-
-  spread(blocks, mono_strips, edit spectrum)
-  split_all(@twiddles, edit spectrum)
+// Each pass over a remainder splits it in eight. The first pass does what's left over.
+fn Plan.first_parts(self) -> Size {
+  match (@rows() / leaf_rows).trailing_zeros() % 3 {
+    1 => 2
+    2 => 4
+    else => 8
+  }
 }
 
-// Transforms one stereo block that's followed by a block of silence. The left channel's samples
-// come first, and then the right's.
-pub fn Plan.forward_stereo(self, channels: [F32], edit spectrum: [Row]) {
-  require channels.size == 2 * @block, spectrum.size == @rows()
+pub fn Plan.forward(self, samples: [F32], edit spectrum: [Row]) {
+  require samples.size == @block, spectrum.size == @rows()
 
-  spread(channels, stereo_strips, edit spectrum)
-  split_all(@twiddles, edit spectrum)
+  parts = @first_parts()
+  match parts {
+    2 => split_samples<2>(@branches[1], samples, edit spectrum)
+    4 => split_samples<4>(@branches[1], samples, edit spectrum)
+    else => split_samples<8>(@branches[1], samples, edit spectrum)
+  }
+
+  for k in 0..parts { @split(parts + k, edit spectrum.chunk(k, @rows() / parts)) }
 }
 
-// Transforms a spectrum back, using it as scratch space, and writes the second of its two blocks
-// as pairs of left and right samples. The first block isn't needed, since a product wraps into it.
-pub fn Plan.inverse_stereo(self, edit spectrum: [Row], edit frames: [F32]) {
-  require frames.size == 2 * @block, spectrum.size == @rows()
+// Writes the real parts of the inverse transform. `read(first, edit rows)` supplies the spectrum a
+// piece at a time, just before each piece is needed.
+pub fn Plan.inverse(self, read: fn(Size, edit [Row]), edit scratch: [Row], edit samples: [F32]) {
+  require samples.size == @block, scratch.size == @rows()
 
-  join_all(@twiddles, edit spectrum)
-  gather(spectrum, 1.0 / F32(2 * @block), edit frames)
+  parts = @first_parts()
+  size = @rows() / parts
+  for k in 0..parts {
+    edit rows = scratch.chunk(k, size)
+    read(k * size, edit rows)
+    @join(parts + k, edit rows)
+  }
+
+  match parts {
+    2 => join_samples<2>(@branches[1], scratch, edit samples)
+    4 => join_samples<4>(@branches[1], scratch, edit samples)
+    else => join_samples<8>(@branches[1], scratch, edit samples)
+  }
 }
 
-// Adds the product of two spectra to a third.
-pub simd fn add_product(edit sum: [Row], a: [Row], b: [Row]) {
-  require a.size == sum.size, b.size == sum.size
+// A remainder of up to this many rows fits in the fastest cache.
+const cached_rows = 256
 
-  for i in 0..sum.size {
-    x = a[i]
-    y = b[i]
-    var row = sum[i]
-    for k in 0..lanes {
-      row.re[k] = x.re[k].mul_add(y.re[k], (-x.im[k]).mul_add(y.im[k], row.re[k]))
-      row.im[k] = x.re[k].mul_add(y.im[k], x.im[k].mul_add(y.re[k], row.im[k]))
+// Finishes the transform of one node's remainder.
+simd fn Plan.split(self, node: Size, edit rows: [Row]) {
+  if rows.size > cached_rows {
+    split_rows(@branches[node], edit rows)
+    for k in 0..8 { @split(8 * node + k, edit rows.chunk(k, rows.size / 8)) }
+    return
+  }
+
+  var count = 1
+  while count * leaf_rows < rows.size {
+    size = rows.size / count
+    for k in 0..count {
+      split_rows(@branches[node * count + k], edit rows.chunk(k, size))
     }
 
-    sum[i] = row
+    count *= 8
+  }
+
+  for k in 0..count {
+    leaf = node * count + k
+    first_pair = 2 * leaf - @pairs.size
+    split_leaf(@branches[leaf], @pairs[first_pair..][..2], edit rows.chunk(k, leaf_rows))
   }
 }
 
-// Returns the point on the unit circle that's so many turns clockwise from 1, for each lane.
-fn roots(turns: fn(Int) -> F64) -> Row {
-  var row = zero
-  for k in 0..lanes {
-    angle = -tau * turns(k)
-    row.re[k] = F32(angle.cos())
-    row.im[k] = F32(angle.sin())
+// Undoes `split`, apart from a factor of 2 for each level of the tree.
+simd fn Plan.join(self, node: Size, edit rows: [Row]) {
+  if rows.size > cached_rows {
+    for k in 0..8 { @join(8 * node + k, edit rows.chunk(k, rows.size / 8)) }
+    join_rows(@branches[node], edit rows)
+    return
   }
 
-  row
+  var count = rows.size / leaf_rows
+  for k in 0..count {
+    leaf = node * count + k
+    first_pair = 2 * leaf - @pairs.size
+    join_leaf(@branches[leaf], @pairs[first_pair..][..2], edit rows.chunk(k, leaf_rows))
+  }
+
+  while count > 1 {
+    count /= 8
+    size = rows.size / count
+    for k in 0..count {
+      join_rows(@branches[node * count + k], edit rows.chunk(k, size))
+    }
+  }
 }
 
-fn row_table(turns: fn(Int, Int) -> F64) -> [Row; lanes] {
-  var rows = [zero; lanes]
-  for i in 0..lanes { rows[i] = roots(k => turns(i, k)) }
-  rows
-}
-
-// What a sample of each strip adds to each lane. In stereo, the last four strips are the right
-// channel's first four, times i.
-const mono_strips = row_table((strip, k) => F64(strip * k) / 8.0)
-const stereo_strips = row_table((strip, k) => F64((strip % 4) * k) / 8.0 - F64(strip / 4) / 4.0)
-
-// What each lane adds to the left and the right of strips 4 to 7, in the order L4 R4 L5 R5 ...
-const output_strips = row_table((k, out) => F64((4 + out / 2) * k) / 8.0 - F64(out % 2) / 4.0)
-
-// The first phase of a forward transform.
-simd fn spread(samples: [F32], strips: [Row; lanes], edit rows: [Row]) {
+// The first pass of a forward transform, which splits real samples into n remainders.
+simd fn split_samples<n>(w: Twiddles<8>, samples: [F32], edit rows: [Row]) {
   require samples.size == lanes * rows.size
 
-  for i in 0..rows.size {
-    var row = zero
-    for strip in 0..lanes {
-      sample = samples[strip * rows.size + i]
-      for k in 0..lanes {
-        row.re[k] = sample.mul_add(strips[strip].re[k], row.re[k])
-        row.im[k] = sample.mul_add(strips[strip].im[k], row.im[k])
-      }
+  size = rows.size / n
+  for i in 0..size {
+    var x = [zero; n]
+    for j in 0..n / 2 {
+      low = samples[lanes * (i + j * size)..][..lanes]
+      high = samples[lanes * (i + (j + n / 2) * size)..][..lanes]
+      x[j] = each_lane(k => (high[k].mul_add(w.re[1], low[k]), high[k] * w.im[1]))
+      x[j + n / 2] = each_lane(k => (high[k].mul_add(-w.re[1], low[k]), high[k] * -w.im[1]))
     }
 
-    rows[i] = row
+    if n >= 4 { split_level(w, 2, edit x) }
+    if n >= 8 { split_level(w, 4, edit x) }
+    for j in 0..n { rows[i + j * size] = x[j] }
   }
 }
 
-// The last phase of an inverse transform. Each row gives one frame in each of four strips.
-simd fn gather(rows: [Row], scale: F32, edit frames: [F32]) {
-  require frames.size == lanes * rows.size
+// The last pass of an inverse transform.
+simd fn join_samples<n>(w: Twiddles<8>, rows: [Row], edit samples: [F32]) {
+  require samples.size == lanes * rows.size
 
-  for i in 0..rows.size {
-    var out: Lanes = [0.0; lanes]
-    for k in 0..lanes {
-      re = rows[i].re[k]
-      im = rows[i].im[k]
-      for j in 0..lanes {
-        out[j] += re.mul_add(output_strips[k].re[j], im * output_strips[k].im[j])
-      }
-    }
-
-    for j in 0..lanes { out[j] *= scale }
-    for strip in 0..4 {
-      at = 2 * (strip * rows.size + i)
-      frames[at] = out[2 * strip]
-      frames[at + 1] = out[2 * strip + 1]
+  size = rows.size / n
+  scale = 1.0 / F32(samples.size)
+  for i in 0..size {
+    var x = [zero; n]
+    for j in 0..n { x[j] = rows[i + j * size] }
+    if n >= 8 { join_level(w, 4, edit x) }
+    if n >= 4 { join_level(w, 2, edit x) }
+    join_level(w, 1, edit x)
+    for j in 0..n {
+      edit out = samples[lanes * (i + j * size)..][..lanes]
+      for k in 0..lanes { out[k] = x[j].re[k] * scale }
     }
   }
 }
 
-// The rounds of forward butterflies. Before a round with n remainders, (n - 1) / 3 have been split.
-simd fn split_all(twiddles: [Twiddles], edit rows: [Row]) {
-  var count = 1
-  while count < rows.size {
-    quarter = rows.size / count / 4
-    for group in 0..count {
-      w = twiddles[(count - 1) / 3 + group]
-      edit part = rows.chunk(group, 4 * quarter)
-      for i in 0..quarter {
-        a = part[i]
-        b = part[i + quarter].times(w[0])
-        c = part[i + 2 * quarter].times(w[1])
-        d = part[i + 3 * quarter].times(w[2])
-        part[i] = a.plus(c).plus(b.plus(d))
-        part[i + quarter] = a.minus(c).minus_i_times(b.minus(d))
-        part[i + 2 * quarter] = a.plus(c).minus(b.plus(d))
-        part[i + 3 * quarter] = a.minus(c).plus_i_times(b.minus(d))
-      }
-    }
-
-    count *= 4
+inline fn split_rows(w: Twiddles<8>, edit rows: [Row]) {
+  size = rows.size / 8
+  for i in 0..size {
+    var x = [zero; 8]
+    for j in 0..8 { x[j] = rows[i + j * size] }
+    split_level(w, 1, edit x)
+    split_level(w, 2, edit x)
+    split_level(w, 4, edit x)
+    for j in 0..8 { rows[i + j * size] = x[j] }
   }
 }
 
-// Undoes split_all, apart from a factor of 4 for each round.
-simd fn join_all(twiddles: [Twiddles], edit rows: [Row]) {
-  var count = rows.size / 4
-  while count > 0 {
-    quarter = rows.size / count / 4
-    for group in 0..count {
-      w = twiddles[(count - 1) / 3 + group]
-      edit part = rows.chunk(group, 4 * quarter)
-      for i in 0..quarter {
-        even_sum = part[i].plus(part[i + 2 * quarter])
-        even_difference = part[i].minus(part[i + 2 * quarter])
-        odd_sum = part[i + quarter].plus(part[i + 3 * quarter])
-        odd_difference = part[i + quarter].minus(part[i + 3 * quarter])
-        part[i] = even_sum.plus(odd_sum)
-        part[i + quarter] = even_difference.plus_i_times(odd_difference).times_conjugate(w[0])
-        part[i + 2 * quarter] = even_sum.minus(odd_sum).times_conjugate(w[1])
-        part[i + 3 * quarter] = even_difference.minus_i_times(odd_difference).times_conjugate(w[2])
-      }
-    }
-
-    count /= 4
+inline fn join_rows(w: Twiddles<8>, edit rows: [Row]) {
+  size = rows.size / 8
+  for i in 0..size {
+    var x = [zero; 8]
+    for j in 0..8 { x[j] = rows[i + j * size] }
+    join_level(w, 4, edit x)
+    join_level(w, 2, edit x)
+    join_level(w, 1, edit x)
+    for j in 0..8 { rows[i + j * size] = x[j] }
   }
 }
+
+inline fn split_leaf(w: Twiddles<8>, pairs: [Twiddles<32>], edit rows: [Row]) {
+  require pairs.size == 2, rows.size == leaf_rows
+
+  var x = [rows[0], rows[1], rows[2], rows[3]]
+  split_level(w, 1, edit x)
+  split_level(w, 2, edit x)
+  split_lanes(pairs, 2, edit x)
+  split_lanes(pairs, 4, edit x)
+  split_lanes(pairs, 8, edit x)
+  split_lanes(pairs, 16, edit x)
+  for j in 0..leaf_rows { rows[j] = x[j] }
+}
+
+inline fn join_leaf(w: Twiddles<8>, pairs: [Twiddles<32>], edit rows: [Row]) {
+  require pairs.size == 2, rows.size == leaf_rows
+
+  var x = [rows[0], rows[1], rows[2], rows[3]]
+  join_lanes(pairs, 16, edit x)
+  join_lanes(pairs, 8, edit x)
+  join_lanes(pairs, 4, edit x)
+  join_lanes(pairs, 2, edit x)
+  join_level(w, 2, edit x)
+  join_level(w, 1, edit x)
+  for j in 0..leaf_rows { rows[j] = x[j] }
+}
+
+// Splits each of `count` remainders, which follow one another in x.
+inline fn split_level<n>(w: Twiddles<8>, count: Size, edit x: [Row; n]) {
+  half = n / count / 2
+  for pair in 0..n / 2 {
+    low = pair + pair / half * half
+    (x[low], x[low + half]) = butterfly(x[low], x[low + half], w.in_turn(count + pair / half, 1))
+  }
+}
+
+inline fn join_level<n>(w: Twiddles<8>, count: Size, edit x: [Row; n]) {
+  half = n / count / 2
+  for pair in 0..n / 2 {
+    low = pair + pair / half * half
+    (x[low], x[low + half]) = unbutterfly(x[low], x[low + half], w.in_turn(count + pair / half, 1))
+  }
+}
+
+// Splits remainders that are no longer than a row. Each pair of rows holds `count` of them, whose
+// terms take turns in its lanes. A shuffle puts all their low halves in one row, and their high
+// halves in the other.
+inline fn split_lanes(pairs: [Twiddles<32>], count: Size, edit x: [Row; leaf_rows]) {
+  require pairs.size == 2
+
+  for p in 0..2 {
+    (a, b) = (x[2 * p], x[2 * p + 1])
+    (x[2 * p], x[2 * p + 1]) = butterfly(zip(a, b, 0), zip(a, b, 8), pairs[p].in_turn(count, count))
+  }
+}
+
+inline fn join_lanes(pairs: [Twiddles<32>], count: Size, edit x: [Row; leaf_rows]) {
+  require pairs.size == 2
+
+  for p in 0..2 {
+    (low, high) = unbutterfly(x[2 * p], x[2 * p + 1], pairs[p].in_turn(count, count))
+    (x[2 * p], x[2 * p + 1]) = (unzip(low, high, 0), unzip(low, high, 1))
+  }
+}
+
+// Returns low + w * high and low - w * high. The second is found from the first, in fewer steps.
+inline fn butterfly(low: Row, high: Row, w: Row) -> (Row, Row) {
+  sum = low.plus_product(high, w)
+  (sum, each_lane(k => (low.re[k].mul_add(2.0, -sum.re[k]), low.im[k].mul_add(2.0, -sum.im[k]))))
+}
+
+// Undoes a butterfly, apart from a factor of 2.
+inline fn unbutterfly(a: Row, b: Row, w: Row) -> (Row, Row) {
+  d = each_lane(k => (a.re[k] - b.re[k], a.im[k] - b.im[k]))
+  high = each_lane(
+    k => (
+      d.re[k].mul_add(w.re[k], d.im[k] * w.im[k]),
+      d.im[k].mul_add(w.re[k], -(d.re[k] * w.im[k])),
+    )
+  )
+
+  (a.plus(b), high)
+}
+
+// Returns a row in which `count` twiddles take turns.
+inline fn Twiddles.in_turn<n>(self, first: Size, count: Size) -> Row {
+  each_lane(k => (@re[first + k % count], @im[first + k % count]))
+}
+
+// Takes lanes from each row in turn, starting at lane `from`.
+inline fn zip(a: Row, b: Row, from: Size) -> Row {
+  each_lane(k => if k % 2 == 0 { a.lane(from + k / 2) } else { b.lane(from + k / 2) })
+}
+
+// Takes every other lane of one row and then the other, starting at lane `from`.
+inline fn unzip(a: Row, b: Row, from: Size) -> Row {
+  each_lane(k => if k < 8 {
+    a.lane((from + 2 * k) % lanes)
+  } else {
+    b.lane((from + 2 * k) % lanes)
+  })
+}
+
+inline fn Row.lane(self, k: Size) -> (F32, F32) { (@re[k], @im[k]) }
 
 // Builds a row from each lane's real and imaginary parts.
 inline fn each_lane(value: fn(Int) -> (F32, F32)) -> Row {
@@ -226,26 +338,21 @@ inline fn each_lane(value: fn(Int) -> (F32, F32)) -> Row {
   row
 }
 
-inline fn Row.plus(self, b: Row) -> Row { each_lane(k => (@re[k] + b.re[k], @im[k] + b.im[k])) }
+pub inline fn Row.plus(self, b: Row) -> Row { each_lane(k => (@re[k] + b.re[k], @im[k] + b.im[k])) }
 
-inline fn Row.minus(self, b: Row) -> Row { each_lane(k => (@re[k] - b.re[k], @im[k] - b.im[k])) }
-
-inline fn Row.plus_i_times(self, b: Row) -> Row {
-  each_lane(k => (@re[k] - b.im[k], @im[k] + b.re[k]))
-}
-
-inline fn Row.minus_i_times(self, b: Row) -> Row {
+pub inline fn Row.minus_i_times(self, b: Row) -> Row {
   each_lane(k => (@re[k] + b.im[k], @im[k] - b.re[k]))
 }
 
-inline fn Row.times(self, b: Row) -> Row {
+pub inline fn Row.plus_product(self, a: Row, b: Row) -> Row {
   each_lane(
-    k => (@re[k].mul_add(b.re[k], -(@im[k] * b.im[k])), @im[k].mul_add(b.re[k], @re[k] * b.im[k]))
+    k => (
+      a.re[k].mul_add(b.re[k], (-a.im[k]).mul_add(b.im[k], @re[k])),
+      a.re[k].mul_add(b.im[k], a.im[k].mul_add(b.re[k], @im[k])),
+    )
   )
 }
 
-inline fn Row.times_conjugate(self, b: Row) -> Row {
-  each_lane(
-    k => (@re[k].mul_add(b.re[k], @im[k] * b.im[k]), @im[k].mul_add(b.re[k], -(@re[k] * b.im[k])))
-  )
+pub inline fn Row.plus_scaled(self, b: Row, scale: F32) -> Row {
+  each_lane(k => (b.re[k].mul_add(scale, @re[k]), b.im[k].mul_add(scale, @im[k])))
 }

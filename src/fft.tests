@@ -1,74 +1,56 @@
 import ./signals { noise, worst_error }
 
-// One frequency of the discrete Fourier transform, by its definition.
-fn plain_transform(re: [F32], im: [F32], frequency: Int) -> (F64, F64) {
-  var sum_re = 0.0, sum_im = 0.0
-  for t in 0..re.size {
-    angle = -tau * F64(t * frequency % re.size) / F64(re.size)
-    sum_re += re[t] * angle.cos() - im[t] * angle.sin()
-    sum_im += re[t] * angle.sin() + im[t] * angle.cos()
+// A polynomial's value at the point that's so many turns around the unit circle, by its definition.
+fn plain_value(samples: [F32], turns: F64) -> (F64, F64) {
+  var re = 0.0, im = 0.0
+  for t, sample in samples {
+    re += sample * (tau * turns * F64(t)).cos()
+    im += sample * (tau * turns * F64(t)).sin()
   }
 
-  (sum_re, sum_im)
+  (re, im)
 }
 
-// The rows are in the order of their numbers' base-4 digits, reversed.
-fn frequency_at(rows: Int, row: Int, lane: Int) -> Int {
-  var reversed = 0, place = 1
-  while place < rows {
-    reversed = 4 * reversed + row / place % 4
-    place *= 4
-  }
-
-  lanes * reversed + lane
+// A node has the remainder by z^m - c, and this is the angle of c, in turns.
+fn turns_at(node: Int) -> F64 {
+  if node == 1 { 0.25 } else { (turns_at(node / 2) + F64(node % 2)) / 2.0 }
 }
 
-fn expect_transform(spectrum: [Row], re: [F32], im: [F32]) {
+test "a spectrum has the block's value at each root of z^n - i" {
+  plan = Plan.new(each(128, 256, 512))
+  samples = noise(1, plan.block)
+  var spectrum = List.filled(plan.rows(), zero)
+  plan.forward(samples, edit spectrum)
   for i, row in spectrum {
     for k in 0..lanes {
-      (plain_re, plain_im) = plain_transform(re, im, frequency_at(spectrum.size, i, k))
-      expect worst_error([row.re[k], row.im[k]], [plain_re, plain_im]) < 2e-5
+      (re, im) = plain_value(samples, turns_at(plan.block + i / 2 * 2 * lanes + 2 * k + i % 2))
+      expect worst_error([row.re[k], row.im[k]], [re, im]) < 2e-5
     }
   }
 }
 
-test "a mono spectrum is the discrete Fourier transform" {
-  plan = Plan.new(each(16, 64, 256))
-  signal = noise(1, 2 * plan.block)
-  var spectrum = plan.empty_spectrum()
-  plan.forward_mono(signal, edit spectrum)
-  expect_transform(spectrum, signal, List.filled(signal.size, 0.0))
-}
-
-test "a stereo spectrum is the transform of left + i * right, padded with silence" {
-  plan = Plan.new(each(16, 64, 256))
-  left = noise(2, plan.block)
-  right = noise(3, plan.block)
-  silence = List<F32>.filled(plan.block, 0.0)
-  var spectrum = plan.empty_spectrum()
-  plan.forward_stereo(left + right, edit spectrum)
-  expect_transform(spectrum, left + silence, right + silence)
-}
-
-test "at every size, a product with two impulses delays and scales each channel" {
-  plan = Plan.new(each(16, 64, 256, 1024, 4096, 16_384, 65_536))
+test "at every size, a product with an impulse delays and scales a block" {
+  plan = Plan.new(1 << each(7..=16))
   block = plan.block
-  signal = noise(4, 2 * block)
-  var impulses = List<F32>.filled(2 * block, 0.0)
-  impulses[3] = 1.0
-  impulses[2 * block - 1] = -0.5
+  signal = noise(4, block)
+  (delay, gain) = each((3, F32(1.0)), (block - 1, F32(-0.5)))
+  var impulse = List<F32>.filled(block, 0.0)
+  impulse[delay] = gain
 
-  var a = plan.empty_spectrum(), b = plan.empty_spectrum(), sum = plan.empty_spectrum()
-  plan.forward_mono(signal, edit a)
-  plan.forward_stereo(impulses, edit b)
-  add_product(edit sum, a, b)
-  var frames = List<F32>.filled(2 * block, 0.0)
-  plan.inverse_stereo(edit sum, edit frames)
-
-  var expected = List<F64>()
-  for t in 0..block {
-    expected.extend([F64(signal[block + t - 3]), -0.5 * F64(signal[t + 1])])
+  var a = List.filled(plan.rows(), zero), b = List.filled(plan.rows(), zero)
+  plan.forward(signal, edit a)
+  plan.forward(impulse, edit b)
+  product = List.filled_by(plan.rows(), i => zero.plus_product(a[i], b[i]))
+  spectra = product + product.map(row => zero.minus_i_times(row))
+  var samples = List<F32>.filled(2 * block, 0.0)
+  for half in 0..2 {
+    plan.inverse(
+      (first, edit rows) => rows.copy_from(spectra[half * plan.rows() + first..][..rows.size]),
+      edit a,
+      edit samples.chunk(half, block),
+    )
   }
 
-  expect worst_error(frames, expected) < 2e-6
+  expected = List.filled_by(2 * block, t => F64(gain * (signal.get(t - delay) else 0.0)))
+  expect worst_error(samples, expected) < 2e-6
 }
