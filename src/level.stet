@@ -5,42 +5,53 @@
 // peaks that a player finds between samples.
 pub const ceiling: F32 = 0.891
 
-// The mix is so loud that its samples have overflowed.
-pub type Overflow {}
+// Part of a mix is louder than the whole was said to be.
+pub type TooLoud {}
 
-// Turns the samples down if any is above the ceiling, and returns the peak that they had before.
-pub fn protect(edit samples: [F32]) -> F32 {
-  // Nothing clips, and only a mix that has overflowed is refused.
-  claim if succeeds {
+// Turns part of a mix down by as much as the whole needs, given that none of it is above `loudest`.
+pub fn protect(edit samples: [F32], loudest: F32) {
+  require loudest.is_finite()
+
+  // Nothing clips, and a part is only refused if it's above `loudest`.
+  tested claim if succeeds {
     every sample in samples { sample.abs() <= ceiling }
   }
 
-  claim succeeds == every sample in old samples { sample.is_finite() }
+  tested claim succeeds == every sample in old samples { sample.abs() <= loudest }
 
   // A mix that's quiet enough is left as it is.
-  claim if every sample in old samples { sample.abs() <= ceiling } {
-    identical(samples, old samples)
-  }
+  tested claim if loudest <= ceiling { identical(samples, old samples) }
 
-  loudest = peak(samples)
-  if not loudest.is_finite() { fail Overflow {} }
+  if not is_within(samples, loudest) { fail TooLoud {} }
   if loudest > ceiling { scale_down(edit samples, loudest) }
-  loudest
 }
 
-// Returns the largest magnitude, or infinity if a sample isn't a number.
-fn peak(samples: [F32]) -> F32 {
-  claim if result.is_finite() {
-    every sample in samples { sample.abs() <= result }
+// Returns the peak of a mix once it has these samples too, or infinity if one isn't a number.
+pub fn peak_with(samples: [F32], so_far: F32) -> F32 {
+  tested claim if result.is_finite() {
+    result >= so_far and every sample in samples { sample.abs() <= result }
   }
 
-  var loudest: F32 = 0.0
+  // A new peak is rare, and much slower to find than to rule out.
+  if is_within(samples, so_far) { return so_far }
+
+  var loudest = so_far
   for sample in samples {
     if sample.is_nan() { return F32.infinity() }
     if sample.abs() > loudest { loudest = sample.abs() }
   }
 
   loudest
+}
+
+simd fn is_within(samples: [F32], limit: F32) -> Bool {
+  tested claim result == every sample in samples { sample.abs() <= limit }
+
+  for sample in samples {
+    if not (sample.abs() <= limit) { return false }
+  }
+
+  true
 }
 
 // Dividing first makes the loudest sample exactly 1, so rounding can't lift it above the ceiling.

@@ -1,6 +1,7 @@
 fn protected(samples: [F32]) -> List<F32> {
   var out = copy samples
-  _ = protect(edit out)
+  loudest = peak_with(samples, 0.0)
+  for k in 0..out.size.ceil_div(2) { protect(edit out.chunk_up_to(k, 2), loudest) }
   out
 }
 
@@ -14,8 +15,15 @@ test "a loud mix is turned down evenly, until its peak is at the ceiling" {
   expect protected([F32.max_value()]) == [ceiling]
 }
 
-test "a mix that has overflowed is refused" {
-  expect protected([0.5, each(F32.nan(), F32.infinity(), -F32.infinity()), 0.5]) fails Overflow {}
+test "a mix that has overflowed has an infinite peak, and is refused" {
+  var samples: List<F32> = [0.5, each(F32.nan(), F32.infinity(), -F32.infinity()), 0.5]
+  expect peak_with(samples, 0.0) == F32.infinity()
+  expect protect(edit samples, F32.max_value()) fails TooLoud {}
+}
+
+test "a peak is never forgotten" {
+  expect peak_with([0.25], 0.5) == 0.5 and peak_with([0.25, -0.75], 0.5) == 0.75
+  expect peak_with([0.25], F32.infinity()) == F32.infinity()
 }
 
 test "no mix is left above the ceiling" (samples: List<F32>) {

@@ -1,5 +1,6 @@
 // The command line, and all reading and writing of files.
 import cli
+import file_changes
 import io
 import system
 import ./cue_sheet
@@ -7,6 +8,7 @@ import ./level
 import ./library { Library, NobodySpeaks, Unreadable }
 import ./mistakes { Mistakes }
 import ./mix { Mix }
+import ./render
 import ./sample/files as sample_files
 import ./script { Script }
 import ./stage { Scene }
@@ -48,7 +50,7 @@ fn main() -> u8 {
 
 fn run(command: Command) {
   match command {
-    :render(script, out, options) => render(read_source(script), out.path(), options.format)
+    :render(script, out, options) => render_to_file(read_source(script), out.path(), options.format)
     :check(script) => check(read_source(script))
     :sample(folder) => write_sample(folder.path()) catch io.Error(e) {
       fail Failure.not_written("{e}")
@@ -103,15 +105,13 @@ fn check(source: Source) {
   }
 }
 
-fn render(source: Source, out: Path, format: Format) {
-  // The only write is one atomic save, to a path that was found not to be an input.
-  claim before io.save_with(path, _, _) { refuse_if_input(out: path) returned _ }
-  claim never uses files except [files.read, io.save_with]
-
-  // What's written is below the ceiling.
-  claim before wav.write(written, _, _, _, _) {
-    every sample in written { sample.abs() <= level.ceiling }
+fn render_to_file(source: Source, out: Path, format: Format) {
+  // The only writes are atomic saves, to a path that was found not to be an input.
+  tested claim before file_changes.save_by_writer(path, _, _) {
+    refuse_if_input(out: path) returned _
   }
+
+  claim never uses files except [files.read, file_changes.save_by_writer, file_changes.Writer.add]
 
   production = source.prepare()
   rate = production.library.rate
@@ -124,21 +124,44 @@ fn render(source: Source, out: Path, format: Format) {
     fail source.failure(Mistakes { all: [line.file.span.mistake(message)] })
   }
 
-  var samples = mix.render()
-  peak = level.protect(edit samples) catch _ {
+  // Most mixes aren't too loud, and are saved at the first try. The others' peaks are then known.
+  peak = save_mix(source, mix, out, format, level.ceiling)
+  if peak > level.ceiling and save_mix(source, mix, out, format, peak) > peak {
+    panic("a mix is the same each time")
+  }
+
+  length = stage.timecode(mix.frames(), rate)
+  Log.line(
+    system.unquoted_line("wrote {out.display()}: {length} at {rate} Hz, {describe_level(peak)}")
+  )
+}
+
+// Abandons a save whose mix is louder than was allowed for.
+type Louder {}
+
+// Returns the mix's peak, and saves the mix only if that isn't above `loudest`.
+fn save_mix(source: Source, mix: Mix, out: Path, format: Format, loudest: F32) -> F32 {
+  sizes = render.sizes_for(mix)
+  var peak: F32 = 0.0, unwritten: io.Error? = none
+  file_changes.save_by_writer(out, (edit file) => {
+    peak = render.write(mix, sizes, format, loudest, bytes => file.add(bytes))
+    if peak > loudest { fail Louder {} }
+  }) catch failure {
+    // A mistake in the scene comes before a failure to write it, and /dev/null only wants its peak.
+    if failure is io.Error(e) {
+      peak = render.write(mix, sizes, format, loudest, _ => {})
+      if not (io.is_same_file(out, "/dev/null") catch _ { false }) { unwritten = e }
+    }
+  }
+
+  if not peak.is_finite() {
     fail Failure.mistakes(
       "{source.name}: the mix is too loud to compute, so check its files' levels"
     )
   }
 
-  io.save_with(out, add => wav.write(samples, true, rate, format, add)) catch e {
-    fail Failure.not_written("{e}")
-  }
-
-  length = stage.timecode(samples.size / 2, rate)
-  Log.line(
-    system.unquoted_line("wrote {out.display()}: {length} at {rate} Hz, {describe_level(peak)}")
-  )
+  if unwritten is some(e) { fail Failure.not_written("{e}") }
+  peak
 }
 
 fn refuse_if_input(out: Path, source: Source, library: Library) {

@@ -55,6 +55,19 @@ test "a loud scene is turned down, and says by how much" with scenarios {
   })
 }
 
+test "a scene that only gets loud after a stretch has been written is turned down from its start"
+    with scenarios {
+  with_scene(() => {
+    write_file("play/scene.txt", "{scene}\n20:00 ann says \"line one.wav\" at 20dB")
+    expect run_command("{render_scene} --format pcm16").stderr
+      .ends_with("turned down 15.0 dB to avoid clipping\n")
+    left = wav.decode(read_file_bytes("mix.wav") else panic("there's no mix")).left
+    expect left.size == 1_200_004
+      and left[2].is_near(0.0891, 2e-5)
+      and left[1_200_000].is_near(0.891, 2e-5)
+  })
+}
+
 // Adds a line to the scene, and returns the first line of the report. The old mix has to survive.
 fn report_after(line: Str) -> Text {
   write_file("mix.wav", "old")
@@ -77,6 +90,7 @@ test "a mistake of any kind is reported, and nothing is written" with scenarios 
       == "play/scene.txt:5:12: can't use '../secret.wav': it isn't inside the script's folder"
     expect report_after("1 ann says huge.wav at 100dB")
       == "play/scene.txt: the mix is too loud to compute, so check its files' levels"
+    expect run_command("render play/scene.txt nowhere/mix.wav").exit_code == 1
     expect report_after("200:00:00 ann says huge.wav")
       == "play/scene.txt:5:20: this line rings on past 11930:27.872, which is all that a pcm24 WAV file can hold"
   })

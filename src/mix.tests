@@ -1,3 +1,6 @@
+import ./convolve { Response }
+import ./level
+import ./render { Sizes }
 import ./signals { add_direct, noise, tolerance, worst_error }
 import ./wav { Rate }
 
@@ -18,6 +21,23 @@ fn mix_of(cues: [Str], library: Library) -> Mix {
   Mix.new(parsed.spaces, scene, library)
 }
 
+// Returns pairs of left and right samples, as they were before any protection from clipping.
+fn Mix.render(self, sizes: Sizes? = none) -> List<F32> {
+  chosen = sizes else render.sizes_for(self)
+  peak = render.write(self, chosen, :float32, 0.0, _ => {})
+  var file = List<u8>()
+  expect render.write(self, chosen, :float32, peak, bytes => file.extend(bytes)) == peak
+  if @frames() == 0 { return [] }
+
+  sound = wav.decode(file)
+  right = sound.right else panic("a mix is stereo")
+  gain = max(peak / level.ceiling, 1.0)
+  List.filled_by(
+    2 * right.size,
+    i => gain * if i % 2 == 0 { sound.left[i / 2] } else { right[i / 2] },
+  )
+}
+
 // Every spot's response is noise that's loud up to its last sample, and has its own length.
 fn library_of(rate: Rate, voice: [F32]) -> Library {
   sizes = [("door", 300), ("fire", 1), ("stairs", 257), ("deep", 700)]
@@ -34,7 +54,7 @@ fn add_spot(edit mix: List<F64>, library: Library, spot: Str, start: Int, signal
 }
 
 fn expect_mix(cues: [Str], library: Library, expected: [F64]) {
-  actual = mix_of(cues, library).render()
+  actual = mix_of(cues, library).render(each(none, Sizes { block: 128, blocks: 1 }))
   expect actual.size == expected.size
   expect worst_error(actual, expected) <= tolerance(expected)
 }

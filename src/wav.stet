@@ -112,8 +112,11 @@ pub table Format | encoding: Encoding {
 // A WAV file records its size in 32 bits, and this leaves room for the longest header.
 const max_sample_bytes = (1 << 32) - 64
 
+// The number of bytes in a stereo frame.
+pub fn Format.frame_size(self) -> Size { 2 * Int(@encoding.size) }
+
 // The most stereo frames that fit in a file.
-pub fn Format.max_frames(self) -> Size { max_sample_bytes / (2 * Int(@encoding.size)) }
+pub fn Format.max_frames(self) -> Size { max_sample_bytes / @frame_size() }
 
 // Passes a file to `add`, a piece at a time. Stereo samples are in pairs, left and then right.
 pub fn write<E>(
@@ -127,8 +130,20 @@ pub fn write<E>(
 
   size = Int(format.encoding.size)
   add(header(Layout { encoding: format.encoding, is_stereo, rate }, samples.size * size))
-  for piece in samples.chunks(1 << 16) { add(encode(piece, format)) }
+  for piece in samples.chunks(1 << 16) {
+    var bytes = List<u8>.filled(piece.size * size, 0)
+    encode(piece, format, edit bytes)
+    add(bytes)
+  }
+
   if samples.size * size % 2 == 1 { add([0]) }
+}
+
+// The start of a stereo file, which has to be followed by exactly so many frames.
+pub fn stereo_header(frames: Size, rate: Rate, format: Format) -> List<u8> {
+  require frames <= format.max_frames()
+
+  header(Layout { encoding: format.encoding, is_stereo: true, rate }, frames * format.frame_size())
 }
 
 fn header(layout: Layout, sample_bytes: Size) -> List<u8> {
@@ -161,27 +176,52 @@ fn header(layout: Layout, sample_bytes: Size) -> List<u8> {
   out
 }
 
-fn encode(samples: [F32], format: Format) -> List<u8> {
-  var out = List<u8>.filled(samples.size * Int(format.encoding.size), 0)
-  match format {
-    :pcm16 => for i, sample in samples {
-      out.store_le16(2 * i, u16.wrap(quantize(sample, 1 << 15)))
-    }
-    :pcm24 => for i, sample in samples {
-      steps = quantize(sample, 1 << 23)
-      out.store_le16(3 * i, u16.wrap(steps))
-      out[3 * i + 2] = u8.wrap(steps >> 16)
-    }
-    :float32 => for i, sample in samples { out.store_le32(4 * i, sample.bits()) }
-  }
+// Stores samples as a file does. For PCM they have to be within full scale.
+pub fn encode(samples: [F32], format: Format, edit out: [u8]) {
+  require out.size == samples.size * Int(format.encoding.size)
 
-  out
+  match format {
+    :pcm16 => encode_pcm<2>(samples, edit out)
+    :pcm24 => encode_pcm<3>(samples, edit out)
+    :float32 => encode_floats(samples, edit out)
+  }
 }
 
-// Rounds a sample to the nearest step. The result is stored in two's complement.
-inline fn quantize(sample: F32, full_scale: Size) -> Int {
-  require full_scale > 0
+const lanes = 16
 
-  (sample * F32(full_scale)).round_half_even().to_int(-full_scale, full_scale - 1)
-    else panic("a sample is protected from clipping before it's written")
+// Rounds each sample to the nearest step, and stores that in two's complement, in n bytes.
+simd fn encode_pcm<n>(samples: [F32], edit out: [u8]) {
+  require 2 <= n <= 3, out.size == n * samples.size
+
+  whole = samples.size / lanes
+  for row in 0..whole {
+    var steps = [i32(0); lanes]
+    for k in 0..lanes {
+      steps[k] = quantize(samples[lanes * row + k], 1 << (8 * n - 1))
+    }
+
+    for k in 0..lanes {
+      for j in 0..n {
+        out[n * (lanes * row + k) + j] = u8.wrap(steps[k] >> (8 * j))
+      }
+    }
+  }
+
+  for i in lanes * whole..samples.size {
+    steps = quantize(samples[i], 1 << (8 * n - 1))
+    for j in 0..n { out[n * i + j] = u8.wrap(steps >> (8 * j)) }
+  }
+}
+
+inline fn quantize(sample: F32, full_scale: Size) -> i32 {
+  require 0 < full_scale <= 1 << 23
+
+  steps = (sample * F32(full_scale)).round_half_even().to_int(-full_scale, full_scale - 1)
+  i32(steps else panic("a sample is protected from clipping before it's written"))
+}
+
+simd fn encode_floats(samples: [F32], edit out: [u8]) {
+  require out.size == 4 * samples.size
+
+  for i, sample in samples { out.store_le32(4 * i, sample.bits()) }
 }

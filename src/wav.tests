@@ -1,3 +1,5 @@
+import ./signals
+
 fn chunk(name: Str, contents: [u8]) -> List<u8> {
   var out = copy name.bytes
   out.put_le32(u32(contents.size))
@@ -97,4 +99,32 @@ test "the largest file's size fits in its header" {
   sample_bytes = format.max_frames() * 2 * Int(format.encoding.size)
   start = header(Layout { encoding: format.encoding, is_stereo: true, rate: 768_000 }, sample_bytes)
   expect Int(start.load_le32(4)) == start.size + sample_bytes - 8
+}
+
+// The encoder as it was first written, a sample at a time.
+fn plain_encode(samples: [F32], format: Format) -> List<u8> {
+  var out = List<u8>()
+  for sample in samples {
+    match format {
+      :pcm16 => out.put_le16(u16.wrap(plain_steps(sample, 32_768.0)))
+      :pcm24 => out.extend(u32.wrap(plain_steps(sample, 8_388_608.0)).le_bytes()[..3])
+      :float32 => out.put_le32(sample.bits())
+    }
+  }
+
+  out
+}
+
+fn plain_steps(sample: F32, full_scale: F32) -> Int {
+  (sample * full_scale).round_half_even().to_int() else panic("it's finite")
+}
+
+test "the encoder matches a plain one" (numbers: List<i32>, format: Format, size: u8) {
+  // Some are halfway between two steps, and one is at full scale.
+  samples = numbers.map(n => F32(n) / 2.2e9)
+    + signals.noise(size, size).map(x => 0.99 * x)
+    + [1.0 / 65_536.0, -3.0 / 65_536.0, 1.0 / 16_777_216.0, -3.0 / 16_777_216.0, -1.0]
+  var out = List<u8>.filled(samples.size * Int(format.encoding.size), 0)
+  encode(samples.reversed(), format, edit out)
+  expect out == plain_encode(samples.reversed(), format)
 }

@@ -14,6 +14,10 @@ grep -q '^wrote mix.wav: 1:58.* at 48000 Hz, peak -[0-9.]* dBFS$' log
 (cd demo && STET_CORES=1 "$PROGRAM" render scene.txt ../again.wav --format float32)
 cmp mix.wav again.wav
 
+# Writing to /dev/null only finds the peak.
+"$PROGRAM" render demo/scene.txt /dev/null 2> log
+grep -q '^wrote /dev/null: 1:58.* at 48000 Hz, peak -[0-9.]* dBFS$' log
+
 # A link to a recording is still that recording.
 ln -s demo/voices/pip-01.wav link.wav
 code=0
