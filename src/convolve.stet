@@ -22,9 +22,6 @@ const tile_rows = 2
 // for one place in the cache.
 const gap_rows = 1
 
-// An impulse response, from one mono source to two ears.
-pub data Response { left: List<F32>, right: List<F32> } where left.size == right.size > 0
-
 // Chooses the block size for a mix of so many frames, with responses of up to `longest`.
 pub fn block_size_for(longest: Size, frames: Size) -> BlockSize {
   sizes: [BlockSize; 9] = [128, 256, 512, 1024, 2048, 4096, 8192, 16_384, 32_768]

@@ -1,4 +1,4 @@
-import ./signals { add_direct, noise, tolerance, worst_error }
+import ./signals { Response, add_direct, noise, tolerance, worst_error }
 
 fn noisy_response(seed: Int, size: Size) -> Response {
   Response { left: noise(seed, size), right: noise(seed + 1000, size) }

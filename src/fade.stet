@@ -59,23 +59,25 @@ pub fn has_share(shares: [Share], offset: Int, size: Size, frames: Size, step: S
 }
 
 // Adds a spot's share of a voice to `out`, which starts at frame `offset` of the voice. The two may
-// overlap in part, or not at all.
+// overlap in part, or not at all. `read(from, edit samples)` supplies the frames that have a share.
 pub fn add_faded(
   edit out: [F32],
   offset: Int,
-  voice: [F32],
+  frames: Size,
+  read: fn(Size, edit [F32]),
   level: F32,
   shares: [Share],
   step: Step,
 ) {
-  var at = max(offset, 0)
-  end = min(offset + out.size, voice.size)
+  var at = max(offset, 0), buffer = [F32(0.0); 1024]
+  end = min(offset + out.size, frames)
   while at < end {
     k = at / step
-    size = min(step - at % step, end - at)
+    size = min(min(step - at % step, end - at), buffer.size)
     if shares[k] > 0.0 or shares[k + 1] > 0.0 {
       ramp = Ramp { from: shares[k], to: shares[k + 1], step }
-      add_ramp(edit out[at - offset..][..size], voice[at..][..size], level, ramp, at % step)
+      read(at, edit buffer[..size])
+      add_ramp(edit out[at - offset..][..size], buffer[..size], level, ramp, at % step)
     }
 
     at += size

@@ -41,7 +41,15 @@ test "a fade is the same however it's cut into pieces" (piece: u8) {
   voice = List<F32>.filled(70, 0.5)
   var out = List<F32>.filled(90, 0.0)
   for at in 0..out.size by size {
-    add_faded(edit out[at..min(at + size, 90)], at - 10, voice, 2.0, [0.0, 0.0, 1.0, 1.0, 0.0], 20)
+    add_faded(
+      edit out[at..min(at + size, 90)],
+      at - 10,
+      70,
+      (from, edit samples) => samples.copy_from(voice[from..][..samples.size]),
+      2.0,
+      [0.0, 0.0, 1.0, 1.0, 0.0],
+      20,
+    )
   }
 
   for i, sample in out {

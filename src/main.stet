@@ -1,16 +1,18 @@
-// The command line, and all reading and writing of files.
+// The command line, and all writing of files.
 import cli
 import file_changes
 import io
 import system
 import ./cue_sheet
 import ./level
-import ./library { Library, NobodySpeaks, Unreadable }
+import ./library { Library, NobodySpeaks }
 import ./mistakes { Mistakes }
 import ./mix { Mix }
 import ./render
 import ./sample/files as sample_files
+import ./schedule
 import ./script { Script }
+import ./sound_files { SoundFiles }
 import ./stage { Scene }
 import ./wav { Format }
 
@@ -66,27 +68,18 @@ fn read_source(file: cli.File) -> Source {
   Source { name: file.text(), path: file.path(), folder: "{file.setting().parent_folder()}", text }
 }
 
-fn Source.find(self, name: Str) -> Path {
-  @folder.resolve_inside(name) catch _ {
-    fail Unreadable { reason: "it isn't inside the script's folder" }
-  }
-}
-
-fn Source.read_sound(self, name: Str) -> List<u8> {
-  io.read(@find(name)) catch io.Error(e) { fail Unreadable { reason: "{e.reason}" } }
-}
-
 fn Source.failure(self, found: Mistakes) -> Failure { :mistakes(found.report(@name, @text)) }
 
 // A script that has passed every check, with its sounds.
-type Production { script: Script, library: Library, scene: Scene }
+type Production { script: Script, sounds: SoundFiles, library: Library, scene: Scene }
 
 fn Source.prepare(self) -> Production {
   {
     script = script.parse(@text)
-    library = library.load(script, name => @read_sound(name))
-    scene = stage.follow(script, library.rate, file => library.voice(file).size)
-    Production { script, library, scene }
+    sounds = SoundFiles.inspect(@folder, library.files_in(script))
+    library = library.load(script, name => sounds.header(name))
+    scene = stage.follow(script, library.rate, file => library.header(file).frames)
+    Production { script, sounds, library, scene }
   } catch failure {
     fail match failure {
       Mistakes(found) => @failure(found)
@@ -115,7 +108,7 @@ fn render_to_file(source: Source, out: Path, format: Format) {
 
   production = source.prepare()
   rate = production.library.rate
-  refuse_if_input(out, source, production.library)
+  refuse_if_input(out, source, production.sounds)
 
   mix = Mix.new(production.script.spaces, production.scene, production.library)
   if mix.line_beyond(format.max_frames()) is some(line) {
@@ -125,9 +118,9 @@ fn render_to_file(source: Source, out: Path, format: Format) {
   }
 
   // Most mixes aren't too loud, and are saved at the first try. The others' peaks are then known.
-  peak = save_mix(source, mix, out, format, level.ceiling)
-  if peak > level.ceiling and save_mix(source, mix, out, format, peak) > peak {
-    panic("a mix is the same each time")
+  peak = save_mix(source, production.sounds, mix, out, format, level.ceiling)
+  if peak > level.ceiling and save_mix(source, production.sounds, mix, out, format, peak) > peak {
+    fail Failure.mistakes("{source.name}: one of its sounds changed while it was being mixed")
   }
 
   length = stage.timecode(mix.frames(), rate)
@@ -140,18 +133,42 @@ fn render_to_file(source: Source, out: Path, format: Format) {
 type Louder {}
 
 // Returns the mix's peak, and saves the mix only if that isn't above `loudest`.
-fn save_mix(source: Source, mix: Mix, out: Path, format: Format, loudest: F32) -> F32 {
-  sizes = render.sizes_for(mix)
+fn save_mix(
+  source: Source,
+  sounds: SoundFiles,
+  mix: Mix,
+  out: Path,
+  format: Format,
+  loudest: F32,
+) -> F32 {
+  sizes = schedule.sizes_for(mix)
   var peak: F32 = 0.0, unwritten: io.Error? = none
-  file_changes.save_by_writer(out, (edit file) => {
-    peak = render.write(mix, sizes, format, loudest, bytes => file.add(bytes))
-    if peak > loudest { fail Louder {} }
-  }) catch failure {
-    // A mistake in the scene comes before a failure to write it, and /dev/null only wants its peak.
-    if failure is io.Error(e) {
-      peak = render.write(mix, sizes, format, loudest, _ => {})
+  {
+    file_changes.save_by_writer(out, (edit file) => {
+      peak = render.write(
+        mix,
+        sizes,
+        format,
+        loudest,
+        (name, at, count) => sounds.read(name, at, count),
+        bytes => file.add(bytes),
+      )
+      if peak > loudest { fail Louder {} }
+    }) catch io.Error(e) {
+      // A mistake in the scene comes before a failure to write it, and /dev/null only wants its
+      // peak.
+      peak = render.write(
+        mix,
+        sizes,
+        format,
+        loudest,
+        (name, at, count) => sounds.read(name, at, count),
+        _ => {},
+      )
       if not (io.is_same_file(out, "/dev/null") catch _ { false }) { unwritten = e }
     }
+  } catch failure {
+    if failure is Mistakes(found) { fail source.failure(found) }
   }
 
   if not peak.is_finite() {
@@ -164,10 +181,8 @@ fn save_mix(source: Source, mix: Mix, out: Path, format: Format, loudest: F32) -
   peak
 }
 
-fn refuse_if_input(out: Path, source: Source, library: Library) {
-  names = library.voices.keys() + library.responses.keys()
-  is_input = (io.is_same_file(out, source.path)
-      or names.any(name => io.is_same_file(out, source.find(name)))) catch e {
+fn refuse_if_input(out: Path, source: Source, sounds: SoundFiles) {
+  is_input = (io.is_same_file(out, source.path) or sounds.has_file(out)) catch e {
     fail Failure.not_written("{e}")
   }
 

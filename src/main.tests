@@ -13,9 +13,7 @@ const scene = """
   """
 
 fn wav_of(samples: [F32], is_stereo: Bool) -> List<u8> {
-  var file = List<u8>()
-  wav.write(samples, is_stereo, 1000, :float32, piece => file.extend(piece))
-  file
+  signals.float_file(samples, is_stereo, 1000)
 }
 
 fn with_scene(steps: fn()) {
@@ -29,7 +27,7 @@ fn with_scene(steps: fn()) {
 const render_scene = "render play/scene.txt mix.wav"
 
 fn expect_saved_mix(scale: F64) {
-  sound = wav.decode(read_file_bytes("mix.wav") else panic("there's no mix"))
+  sound = signals.sound_of(read_file_bytes("mix.wav") else panic("there's no mix"))
   left = [0.0, 0.0, 0.5, -0.25, 0.125, -0.0625].map(x => x * scale)
   right = [0.0, 0.0, 0.25, -0.125, -0.25, 0.125].map(x => x * scale)
   expect sound.rate == 1000 and signals.worst_error(sound.left, left) < 2e-5
@@ -61,7 +59,7 @@ test "a scene that only gets loud after a stretch has been written is turned dow
     write_file("play/scene.txt", "{scene}\n20:00 ann says \"line one.wav\" at 20dB")
     expect run_command("{render_scene} --format pcm16").stderr
       .ends_with("turned down 15.0 dB to avoid clipping\n")
-    left = wav.decode(read_file_bytes("mix.wav") else panic("there's no mix")).left
+    left = signals.sound_of(read_file_bytes("mix.wav") else panic("there's no mix")).left
     expect left.size == 1_200_004
       and left[2].is_near(0.0891, 2e-5)
       and left[1_200_000].is_near(0.891, 2e-5)
@@ -86,6 +84,10 @@ test "a mistake of any kind is reported, and nothing is written" with scenarios 
     expect report_after("1 bo exits") == "play/scene.txt:5:3: bo hasn't entered yet"
     expect report_after("1 ann says x.wav")
       == "play/scene.txt:5:12: can't use 'x.wav': no such file or folder"
+    expect report_after("1 ann says scene.txt")
+      == "play/scene.txt:5:12: can't use 'scene.txt': it isn't a WAV file"
+    expect report_after("1 ann says rooms")
+      == "play/scene.txt:5:12: can't use 'rooms': it's a folder"
     expect report_after("1 ann says ../secret.wav")
       == "play/scene.txt:5:12: can't use '../secret.wav': it isn't inside the script's folder"
     expect report_after("1 ann says huge.wav at 100dB")
@@ -93,6 +95,24 @@ test "a mistake of any kind is reported, and nothing is written" with scenarios 
     expect run_command("render play/scene.txt nowhere/mix.wav").exit_code == 1
     expect report_after("200:00:00 ann says huge.wav")
       == "play/scene.txt:5:20: this line rings on past 11930:27.872, which is all that a pcm24 WAV file can hold"
+  })
+}
+
+test "a long recording is read in pieces, but a bad float at its end is found first"
+    with scenarios {
+  with_scene(() => {
+    var voice = List<F32>.filled(70_000, 0.0)
+    voice[69_999] = F32.nan()
+    write_file("play/long.wav", wav_of(voice, false))
+    expect report_after("1 ann says long.wav")
+      == "play/scene.txt:5:12: can't use 'long.wav': one of its samples is infinite or isn't a number"
+
+    voice[69_999] = 0.25
+    write_file("play/long.wav", wav_of(voice, false))
+    write_file("play/scene.txt", "{scene}\n9:00 ann says long.wav")
+    expect run_command(render_scene).exit_code == 0
+    left = signals.sound_of(read_file_bytes("mix.wav") else panic("there's no mix")).left
+    expect left.size == 610_002 and left[609_999].is_near(0.25, 1e-6)
   })
 }
 

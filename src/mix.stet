@@ -32,7 +32,7 @@ pub fn Mix.new(spaces: [Space], scene: Scene, library: Library) -> Mix {
 
   buses = numbers.map((id, _) => {
     file = spaces[id.space].spots[id.spot].file
-    Bus { file, frames: library.response(file).left.size }
+    Bus { file, frames: library.header(file).frames }
   })
 
   Mix { library, buses, speeches }
@@ -55,6 +55,8 @@ pub fn Mix.frames(self) -> Size {
   frames
 }
 
+pub fn Mix.longest_response(self) -> Size { @buses.map(bus => bus.frames).max() else 0 }
+
 // Returns the first line whose echo goes on past so many frames.
 pub fn Mix.line_beyond(self, frames: Size) -> Line? {
   var late = List<(Size, Line)>()
@@ -67,6 +69,4 @@ pub fn Mix.line_beyond(self, frames: Size) -> Line? {
   late.min_by(((bus, line)) => (line.start, bus))?.1
 }
 
-fn Mix.echo_end(self, line: Line, send: Send) -> Size {
-  line.start + line.frames + @buses[send.bus].frames - 1
-}
+fn Mix.echo_end(self, line: Line, send: Send) -> Size { line.end() + @buses[send.bus].frames - 1 }

@@ -1,7 +1,7 @@
-import ./convolve { Response }
 import ./level
-import ./render { Sizes }
-import ./signals { add_direct, noise, tolerance, worst_error }
+import ./render
+import ./schedule { Sizes }
+import ./signals { Response, add_direct, noise, tolerance, worst_error }
 import ./wav { Rate }
 
 const set = """
@@ -13,23 +13,60 @@ const set = """
   spot deep at 0 0 uses deep
   """
 
+type Sounds { rate: Rate, voices: Map<Text, List<F32>>, responses: Map<Text, Response> }
+
+fn Sounds.files(self) -> Map<Text, List<u8>> {
+  var files = Map<Text, List<u8>>()
+  for name, voice in @voices { files[name] = signals.float_file(voice, false, @rate) }
+  for name, response in @responses {
+    pairs = List.filled_by(2 * response.left.size, i => if i % 2 == 0 {
+      response.left[i / 2]
+    } else {
+      response.right[i / 2]
+    })
+
+    files[name] = signals.float_file(pairs, true, @rate)
+  }
+
+  files
+}
+
+fn Sounds.library(self) -> Library {
+  Library {
+    rate: @rate,
+    headers: Map.of_pairs(@files().map((name, file) => (copy name, signals.header_of(file)))),
+  }
+}
+
 fn mix_of(cues: [Str], library: Library) -> Mix {
   from library
 
   parsed = script.parse("{set}\n{cues.join("\n")}")
-  scene = stage.follow(parsed, library.rate, file => library.voice(file).size)
+  scene = stage.follow(parsed, library.rate, file => library.header(file).frames)
   Mix.new(parsed.spaces, scene, library)
 }
 
 // Returns pairs of left and right samples, as they were before any protection from clipping.
-fn Mix.render(self, sizes: Sizes? = none) -> List<F32> {
-  chosen = sizes else render.sizes_for(self)
-  peak = render.write(self, chosen, :float32, 0.0, _ => {})
-  var file = List<u8>()
-  expect render.write(self, chosen, :float32, peak, bytes => file.extend(bytes)) == peak
-  if @frames() == 0 { return [] }
+fn rendered(cues: [Str], sounds: Sounds, sizes: Sizes? = none) -> List<F32> {
+  library = sounds.library()
+  mix = mix_of(cues, library)
+  chosen = sizes else schedule.sizes_for(mix)
+  files = sounds.files()
+  var file = List<u8>(), peak: F32 = 0.0
+  for _ in 0..2 {
+    file.clear()
+    peak = render.write(
+      mix,
+      chosen,
+      :float32,
+      peak,
+      (name, at, count) => copy files[name.text][at..at + count],
+      bytes => file.extend(bytes),
+    )
+  }
 
-  sound = wav.decode(file)
+  if mix.frames() == 0 { return [] }
+  sound = signals.sound_of(file)
   right = sound.right else panic("a mix is stereo")
   gain = max(peak / level.ceiling, 1.0)
   List.filled_by(
@@ -39,22 +76,22 @@ fn Mix.render(self, sizes: Sizes? = none) -> List<F32> {
 }
 
 // Every spot's response is noise that's loud up to its last sample, and has its own length.
-fn library_of(rate: Rate, voice: [F32]) -> Library {
+fn sounds_of(rate: Rate, voice: [F32]) -> Sounds {
   sizes = [("door", 300), ("fire", 1), ("stairs", 257), ("deep", 700)]
   responses: Map<Text, Response> = Map.of(
     sizes,
     ((name, size)) => (name, Response { left: noise(size, size), right: noise(-size, size) }),
   )
-  Library { rate, voices: Map.of_pairs([("line", copy voice)]), responses }
+  Sounds { rate, voices: Map.of_pairs([("line", copy voice)]), responses }
 }
 
-fn add_spot(edit mix: List<F64>, library: Library, spot: Str, start: Int, signal: [F32]) {
-  response = library.responses[spot]
+fn add_spot(edit mix: List<F64>, sounds: Sounds, spot: Str, start: Int, signal: [F32]) {
+  response = sounds.responses[spot]
   add_direct(edit mix, start, signal, response.left, response.right)
 }
 
-fn expect_mix(cues: [Str], library: Library, expected: [F64]) {
-  actual = mix_of(cues, library).render(each(none, Sizes { block: 128, blocks: 1 }))
+fn expect_mix(cues: [Str], sounds: Sounds, expected: [F64]) {
+  actual = rendered(cues, sounds, each(none, Sizes { block: 128, blocks: 1 }))
   expect actual.size == expected.size
   expect worst_error(actual, expected) <= tolerance(expected)
 }
@@ -62,24 +99,24 @@ fn expect_mix(cues: [Str], library: Library, expected: [F64]) {
 test "a motionless actor matches direct convolution, to the end of the echo" {
   (spot, space) = each(("door", "hall"), ("fire", "hall"), ("stairs", "hall"), ("deep", "cave"))
   voice = noise(1, each(1, 20, 555))
-  library = library_of(1000, voice)
+  sounds = sounds_of(1000, voice)
   var expected = List<F64>()
-  add_spot(edit expected, library, spot, 6007, voice)
+  add_spot(edit expected, sounds, spot, 6007, voice)
   expect_mix(
     ["0 ann enters at {spot} in {space}", "6.007 ann says line", "+0 ann exits"],
-    library,
+    sounds,
     expected,
   )
 }
 
 test "voices add up, each at its own level, and the longest echo sets the end" {
   voice = noise(2, 200)
-  library = library_of(1000, voice)
+  sounds = sounds_of(1000, voice)
   var expected = List<F64>()
-  add_spot(edit expected, library, "deep", 0, voice)
-  add_spot(edit expected, library, "door", 100, voice.map(x => 0.1 * x))
-  add_spot(edit expected, library, "door", 250, voice.map(x => 0.75 * x))
-  add_spot(edit expected, library, "fire", 250, voice.map(x => 0.25 * x))
+  add_spot(edit expected, sounds, "deep", 0, voice)
+  add_spot(edit expected, sounds, "door", 100, voice.map(x => 0.1 * x))
+  add_spot(edit expected, sounds, "door", 250, voice.map(x => 0.75 * x))
+  add_spot(edit expected, sounds, "fire", 250, voice.map(x => 0.25 * x))
   cues = [
     "0 ann enters at deep in cave",
     "0 bo enters at door in hall",
@@ -89,19 +126,35 @@ test "voices add up, each at its own level, and the longest echo sets the end" {
     "0.25 cy says line",
   ]
 
-  expect_mix(cues, library, expected)
+  expect_mix(cues, sounds, expected)
 }
 
 test "each sample of a walking voice echoes from where it was spoken" {
   voice = noise(3, 500)
-  library = library_of(1000, voice)
+  sounds = sounds_of(1000, voice)
   (target, spot) = each(("fire", "fire"), ("deep in cave", "deep"))
   done = List.filled_by(voice.size, t => (F32(t - 100) / 200.0).clamp(0.0, 1.0))
   var expected = List<F64>()
-  add_spot(edit expected, library, "door", 0, List.filled_by(500, t => voice[t] * (1.0 - done[t])))
-  add_spot(edit expected, library, spot, 0, List.filled_by(500, t => voice[t] * done[t]))
+  add_spot(edit expected, sounds, "door", 0, List.filled_by(500, t => voice[t] * (1.0 - done[t])))
+  add_spot(edit expected, sounds, spot, 0, List.filled_by(500, t => voice[t] * done[t]))
   cues = ["0 ann enters at door in hall", "0 ann says line", "0.1 ann walks to {target} over 0.2s"]
-  expect_mix(cues, library, expected)
+  expect_mix(cues, sounds, expected)
+}
+
+test "a response that was dropped from memory is loaded again" {
+  voice = noise(5, 200)
+  sounds = sounds_of(1000, voice)
+  var expected = List<F64>(), cues: List<Text> = []
+  for n, (spot, space) in [("deep", "cave"), ("door", "hall"), ("deep", "cave")] {
+    add_spot(edit expected, sounds, spot, 40_000 * n, voice)
+    cues.extend([
+      "{40 * n} ann enters at {spot} in {space}",
+      "{40 * n} ann says line",
+      "+0 ann exits",
+    ])
+  }
+
+  expect_mix(cues.map(cue => cue[..]), sounds, expected)
 }
 
 table Goal | text: Str {
@@ -130,15 +183,15 @@ test "no move, however sudden, makes the mix jump or drop out" (moves: Moves) {
     ms += move.walk_ms
   }
 
-  library = Library { rate: 4000, voices, responses }
-  mix = mix_of(cues.map(cue => cue[..]), library).render()
+  sounds = Sounds { rate: 4000, voices, responses }
+  mix = rendered(cues.map(cue => cue[..]), sounds)
   expect mix.size == 2 * 8000
   expect every t in 1..8000 { (mix[2 * t] - mix[2 * t - 2]).abs() <= 2.0 / 80.0 + 1e-5 }
   expect every t in 0..8000 { mix[2 * t + 1].is_near(1.0, 1e-5) }
 }
 
 test "the line that's too long for a file is the first whose echo passes the limit" {
-  library = library_of(1000, noise(4, 10))
+  library = sounds_of(1000, noise(4, 10)).library()
   mix = mix_of(["0 ann enters at door in hall", "1 ann says line", "2 ann says line"], library)
   expect mix.frames() == 2309 and mix.line_beyond(2309) is none
   expect mix.line_beyond(2308)?.start == 2000 and mix.line_beyond(1308)?.start == 1000
@@ -154,7 +207,7 @@ type AnyCues = List<AnyCue> where it.size <= 24
 test "any cues that are accepted give each line exactly once, at its full level" (cues: AnyCues) {
   unit = Response { left: [1.0], right: [1.0] }
   responses: Map<Text, Response> = Map.of(["door", "fire", "stairs", "deep"], name => (name, unit))
-  library = Library { rate: 1000, voices: Map.of_pairs([("line", [1.0, 1.0])]), responses }
+  sounds = Sounds { rate: 1000, voices: Map.of_pairs([("line", [1.0, 1.0])]), responses }
   var accepted: List<Text> = ["0 ann enters at door in hall"], now = 0, lines = 0
   for cue in cues {
     now += cue.ticks
@@ -167,7 +220,7 @@ test "any cues that are accepted give each line exactly once, at its full level"
     }
 
     text = "{time} {if cue.is_ann { "ann" } else { "bo" }} {action}"
-    samples = mix_of(accepted.map(it => it[..]) + [text[..]], library).render() catch _ { continue }
+    samples = rendered(accepted.map(it => it[..]) + [text[..]], sounds) catch _ { continue }
     accepted.push(text)
     if cue.deed is :says { lines += 1 }
     expect samples.sum(sample => F64(sample)).is_near(4.0 * F64(lines), 1e-3)

@@ -1,5 +1,38 @@
 // Test signals, and the plain models that the fast code is compared with.
 import random
+import ./wav { Channel, Rate }
+
+// An impulse response, from one mono source to two ears.
+pub data Response { left: List<F32>, right: List<F32> } where left.size == right.size > 0
+
+// A mono or stereo recording, in which full scale is 1.
+pub data Sound { rate: Rate, left: List<F32>, right: List<F32>? = none }
+
+pub fn header_of(file: [u8]) -> wav.Header {
+  wav.read_header(file.size, (at, count) => copy file[at..at + count])
+}
+
+pub fn channel_of(file: [u8], channel: Channel) -> List<F32> {
+  header = header_of(file)
+  bytes = file[header.start..][..header.frames * header.layout.frame_size()]
+  wav.check_samples(bytes, header.layout.encoding)
+  var samples = List<F32>.filled(header.frames, 0.0)
+  wav.decode(bytes, header.layout, channel, edit samples)
+  samples
+}
+
+// Reads a whole WAV file.
+pub fn sound_of(file: [u8]) -> Sound {
+  layout = header_of(file).layout
+  right = if layout.is_stereo { channel_of(file, :right) } else { none }
+  Sound { rate: layout.rate, left: channel_of(file, :left), right }
+}
+
+pub fn float_file(samples: [F32], is_stereo: Bool, rate: Rate) -> List<u8> {
+  var file = List<u8>()
+  wav.write(samples, is_stereo, rate, :float32, piece => file.extend(piece))
+  file
+}
 
 // Returns samples from -1 to 1.
 pub fn noise(seed: Int, size: Size) -> List<F32> {

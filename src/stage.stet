@@ -16,6 +16,8 @@ pub data Walk { start: Frame, end: Frame, from: Place, to: Place }
 
 pub data Line { actor: Text, file: Word, decibels: F64, start: Frame, frames: Size }
 
+pub fn Line.end(self) -> Size { @start + @frames }
+
 // The lines are in the script's order, and each actor's walks are in order of time.
 pub data Scene { lines: List<Line> = [], walks: Map<Text, List<Walk>> = Map() }
 

@@ -4,10 +4,6 @@ must only panic explicitly
 // Frames in a second.
 pub type Rate = Int where 1000 <= it <= 768_000
 
-// A mono or stereo recording, in which full scale is 1.
-pub data Sound { rate: Rate, left: List<F32>, right: List<F32>? = none }
-  where left.size > 0 and (right?.size else left.size) == left.size
-
 pub table Problem | message: Str {
   not_wav         | "it isn't a WAV file"
   cut_short       | "it's cut short"
@@ -32,33 +28,51 @@ pub table Encoding | tag: u16  | size: u8 {
   float64          | float_tag | 8
 }
 
-type Layout { encoding: Encoding, is_stereo: Bool, rate: Rate }
+pub data Layout { encoding: Encoding, is_stereo: Bool, rate: Rate }
 
-pub fn decode(file: [u8]) -> Sound {
-  claim never panics
-
-  if file.slice(0, 4) != "RIFF".bytes or file.slice(8, 12) != "WAVE".bytes { fail Problem.not_wav }
-
-  layout = read_layout(find_chunk(file, "fmt ") else fail Problem.no_format)
-  bytes = find_chunk(file, "data") else fail Problem.cut_short
-  size = Int(layout.encoding.size)
-  stride = if layout.is_stereo { 2 * size } else { size }
-  if bytes.size % stride != 0 { fail Problem.cut_short }
-  if bytes.is_empty() { fail Problem.empty }
-
-  left = read_channel(bytes, layout.encoding, 0, stride)
-  if not layout.is_stereo { return Sound { rate: layout.rate, left } }
-  Sound { rate: layout.rate, left, right: read_channel(bytes, layout.encoding, size, stride) }
+// The number of bytes in a frame.
+pub fn Layout.frame_size(self) -> Size {
+  Int(@encoding.size) * if @is_stereo { 2 } else { 1 }
 }
 
-// Returns the contents of the first chunk that has this name.
-fn find_chunk(file: [u8], name: [u8]) -> [u8]? {
+// What a file holds. Its first sample is at byte `start`.
+pub data Header { layout: Layout, start: Size, frames: Size } where frames > 0
+
+// Finds the samples in a file of so many bytes. `read(at, count)` returns bytes of it, and is never
+// asked for any past its end. Floats still have to pass `check_samples`.
+pub fn read_header<E>(size: Size, read: fn(Size, Size) -> List<u8> fails E) -> Header {
+  tested claim never panics
+
+  riff = read(0, min(size, 12))
+  if riff.slice(0, 4) != "RIFF".bytes or riff.slice(8, 12) != "WAVE".bytes { fail Problem.not_wav }
+
+  format = find_chunk(size, read, "fmt ") else fail Problem.no_format
+  layout = read_layout(read(format.start, min(format.size, page_size)))
+  samples = find_chunk(size, read, "data") else fail Problem.cut_short
+  if samples.size % layout.frame_size() != 0 { fail Problem.cut_short }
+  if samples.size == 0 { fail Problem.empty }
+  Header { layout, start: samples.start, frames: samples.size / layout.frame_size() }
+}
+
+// Where a chunk's contents are in its file.
+type Chunk { start: Size, size: Size }
+
+// A header is read this many bytes at a time.
+const page_size = 1024
+
+// Returns the first chunk that has this name.
+fn find_chunk<E>(file_size: Size, read: fn(Size, Size) -> List<u8> fails E, name: [u8]) -> Chunk? {
   var at = 12
-  while at <= file.size - 8 {
-    size = Int(file.load_le32(at + 4))
-    contents = file.slice(at + 8, at + 8 + size) else fail Problem.cut_short
-    if file[at..at + 4] == name { return contents }
-    at += 8 + size + size % 2
+  while at <= file_size - 8 {
+    first = at
+    page = read(first, min(file_size - first, page_size))
+    if page.size < 8 { fail Problem.cut_short }
+    while at - first <= page.size - 8 {
+      size = Int(page.load_le32(at - first + 4))
+      if at + 8 + size > file_size { fail Problem.cut_short }
+      if page[at - first..][..4] == name { return Chunk { start: at + 8, size } }
+      at += 8 + size + size % 2
+    }
   }
 
   none
@@ -79,23 +93,94 @@ fn read_layout(chunk: [u8]) -> Layout {
   Layout { encoding, is_stereo: channels == 2, rate }
 }
 
-fn read_channel(bytes: [u8], encoding: Encoding, offset: Size, stride: Size) -> List<F32> {
-  require stride > 0, offset + Int(encoding.size) <= stride
-  claim if succeeds { result.size == bytes.size / stride }
+// Whether a file's samples have to be read to tell if they're good.
+pub fn Encoding.is_float(self) -> Bool { @tag == float_tag }
 
-  samples =
-    List.filled_by(bytes.size / stride, i => read_sample(bytes, i * stride + offset, encoding))
-  if samples.any(sample => not sample.is_finite()) { fail Problem.not_finite }
-  samples
+// Fails unless each of these samples is a finite F32.
+pub simd fn check_samples(bytes: [u8], encoding: Encoding) {
+  tested claim never panics
+
+  var bad: u32 = 0
+  if encoding is :float32 {
+    for i in 0..bytes.size / 4 {
+      bad |= u32(not F32.from_bits(bytes.load_le32(4 * i)).is_finite())
+    }
+  } else if encoding is :float64 {
+    for i in 0..bytes.size / 8 {
+      bad |= u32(not F32(F64.from_bits(bytes.load_le64(8 * i))).is_finite())
+    }
+  }
+
+  if bad != 0 { fail Problem.not_finite }
+}
+
+// Which part of a stereo frame to read. They're all the same in a mono one.
+pub type Channel = left | right | average
+
+// Reads one number from each frame. Full scale is 1.
+pub simd fn decode(frames: [u8], layout: Layout, channel: Channel, edit out: [F32]) {
+  require frames.size == out.size * layout.frame_size()
+  tested claim never panics
+
+  is_stereo = layout.is_stereo
+  match layout.encoding {
+    :pcm8 => decode_as(frames, :pcm8, is_stereo, channel, edit out)
+    :pcm16 => decode_as(frames, :pcm16, is_stereo, channel, edit out)
+    :pcm24 => decode_as(frames, :pcm24, is_stereo, channel, edit out)
+    :pcm32 => decode_as(frames, :pcm32, is_stereo, channel, edit out)
+    :float32 => decode_as(frames, :float32, is_stereo, channel, edit out)
+    :float64 => decode_as(frames, :float64, is_stereo, channel, edit out)
+  }
+}
+
+// This is inlined so that each encoding gets vector loops of its own.
+inline fn decode_as(
+  frames: [u8],
+  encoding: Encoding,
+  is_stereo: Bool,
+  channel: Channel,
+  edit out: [F32],
+) {
+  require frames.size == out.size * Int(encoding.size) * if is_stereo { 2 } else { 1 }
+
+  size = Int(encoding.size)
+  if not is_stereo {
+    for i in 0..out.size { out[i] = audible_sample(frames, i * size, encoding) }
+    return
+  }
+
+  for i in 0..out.size {
+    left = audible_sample(frames, 2 * i * size, encoding)
+    right = audible_sample(frames, 2 * i * size + size, encoding)
+    out[i] = if channel is :left {
+      left
+    } else if channel is :right {
+      right
+    } else {
+      0.5 * left + 0.5 * right
+    }
+  }
+}
+
+// A float file's echo can decay into subnormal numbers, which make a render ten times slower. So
+// anything that's 300 dB below full scale counts as silence.
+inline fn audible_sample(bytes: [u8], at: Size, encoding: Encoding) -> F32 {
+  require at + Int(encoding.size) <= bytes.size
+
+  sample = read_sample(bytes, at, encoding)
+  if encoding.is_float() and sample.abs() < 1e-15 { 0.0 } else { sample }
 }
 
 inline fn read_sample(bytes: [u8], at: Size, encoding: Encoding) -> F32 {
   require at + Int(encoding.size) <= bytes.size
 
   match encoding {
-    :pcm8 => F32(Int(bytes[at]) - 128) / 128.0
+    :pcm8 => F32(i32(bytes[at]) - 128) / 128.0
     :pcm16 => F32(i16.wrap(bytes.load_le16(at))) / 32_768.0
-    :pcm24 => F32(Int(i8.wrap(bytes[at + 2])) * 65_536 + Int(bytes.load_le16(at))) / 8_388_608.0
+    :pcm24 => {
+      high_bits = u32(bytes[at]) << 8 | u32(bytes[at + 1]) << 16 | u32(bytes[at + 2]) << 24
+      F32(i32.wrap(high_bits)) / 2_147_483_648.0
+    }
     :pcm32 => F32(i32.wrap(bytes.load_le32(at))) / 2_147_483_648.0
     :float32 => F32.from_bits(bytes.load_le32(at))
     :float64 => F32(F64.from_bits(bytes.load_le64(at)))
@@ -150,8 +235,8 @@ fn header(layout: Layout, sample_bytes: Size) -> List<u8> {
   require sample_bytes <= max_sample_bytes
 
   channels = if layout.is_stereo { 2 } else { 1 }
-  frame_bytes = channels * Int(layout.encoding.size)
-  is_float = layout.encoding.tag == float_tag
+  frame_bytes = layout.frame_size()
+  is_float = layout.encoding.is_float()
   var out = copy "RIFF".bytes
   out.put_le32(u32((if is_float { 50 } else { 36 }) + sample_bytes + sample_bytes % 2))
   out.extend("WAVEfmt ")

@@ -1,4 +1,5 @@
-import ./signals
+import random
+import ./signals { Sound, channel_of, sound_of }
 
 fn chunk(name: Str, contents: [u8]) -> List<u8> {
   var out = copy name.bytes
@@ -26,7 +27,7 @@ fn file_of(format: [u8], samples: [u8]) -> List<u8> {
 }
 
 fn mono(tag: u16, bits: u16, samples: [u8]) -> List<F32> {
-  decode(file_of(format_fields(tag, 1, bits), samples)).left
+  sound_of(file_of(format_fields(tag, 1, bits), samples)).left
 }
 
 test "every encoding has the same full scale" {
@@ -42,22 +43,78 @@ test "an extensible stereo file, with a chunk of odd size before its samples" {
   extension: List<u8> = [22, 0, 8, 0, 3, 0, 0, 0, 1, 0]
   format = format_fields(0xfffe, 2, 8, 44_100) + extension + List<u8>.filled(14, 0)
   file = riff(chunk("fmt ", format) + chunk("LIST", "odd") + chunk("data", [0, 64, 128, 192]))
-  expect decode(file) == Sound { rate: 44_100, left: [-1.0, 0.0], right: [-0.5, 0.5] }
+  expect sound_of(file) == Sound { rate: 44_100, left: [-1.0, 0.0], right: [-0.5, 0.5] }
+}
+
+test "a header can be longer than a page" {
+  padding =
+    chunk("JUNK", List<u8>.filled(each(0..12) + page_size - 20, 0)) + List<u8>.filled(2000, 0)
+  file = riff(padding + chunk("data", [192]) + chunk("fmt ", format_fields(1, 1, 8)))
+  expect sound_of(file).left == [0.5]
+}
+
+test "a mono file is the same in each channel, and a stereo one can be averaged" {
+  expect channel_of(file_of(format_fields(1, 1, 8), [192]), each(Channel.all)) == [0.5]
+  expect channel_of(file_of(format_fields(1, 2, 8), [192, 160]), :average) == [0.375]
+}
+
+test "a subnormal sample is silence, but a very quiet one is kept" {
+  expect sound_of(signals.float_file([-1e-14, 1e-40], false, 8000)).left == [-1e-14, 0.0]
+}
+
+// One sample, by the format's definition.
+fn plain_sample(bytes: [u8], encoding: Encoding) -> F32 {
+  if encoding is :pcm8 { return F32(Int(bytes[0]) - 128) / 128.0 }
+  var number: i128 = 0
+  for byte in reverse bytes { number = 256 * number + byte }
+  if encoding is :float32 { return F32.from_bits(u32(number)) }
+  if encoding is :float64 { return F32(F64.from_bits(u64(number))) }
+  half = 1 << (8 * bytes.size - 1)
+  F32(F64((Int(number) + half) % (2 * half) - half) / F64(half))
+}
+
+test "the decoder matches a plain one" (encoding: Encoding, is_stereo: Bool, frames: u8, seed: u8) {
+  layout = Layout { encoding, is_stereo, rate: 8000 }
+  var rng = random.new(seed)
+  bytes = List.filled_by(Int(frames) * layout.frame_size(), _ => u8(rng.below(256)))
+  plain = bytes.chunks(Int(encoding.size)).map(sample => plain_sample(sample, encoding))
+  is_good = {
+    check_samples(bytes, encoding)
+    true
+  } catch _ {
+    false
+  }
+
+  expect is_good == plain.all(sample => sample.is_finite())
+  for channel in Channel.all {
+    var out = List<F32>.filled(frames, 9.0)
+    decode(bytes, layout, channel, edit out)
+    for i, sample in out {
+      pair = (if is_stereo { [plain[2 * i], plain[2 * i + 1]] } else { [plain[i], plain[i]] }).map(
+        x => if x.abs() < 1e-15 { F32(0.0) } else { x }
+      )
+      expect sample.bits() == match channel {
+        :left => pair[0].bits()
+        :right => pair[1].bits()
+        :average => (0.5 * pair[0] + 0.5 * pair[1]).bits()
+      }
+    }
+  }
 }
 
 test "each kind of bad file is named" {
   pcm = format_fields(1, 1, 16)
   whole = file_of(pcm, [1, 2, 3, 4])
-  expect decode("OggS and so on") fails :not_wav
-  expect decode(whole[..whole.size - 2]) fails :cut_short
-  expect decode(file_of(pcm, [1, 2, 3])) fails :cut_short
-  expect decode(riff(chunk("fmt ", pcm))) fails :cut_short
-  expect decode(riff(chunk("data", [1, 2]))) fails :no_format
-  expect decode(file_of(pcm[..14], [1, 2])) fails :no_format
-  expect decode(file_of(format_fields(7, 1, 8), [1])) fails :unknown_format
-  expect decode(file_of(format_fields(1, 6, 8), [1, 2, 3, 4, 5, 6])) fails :bad_channels
-  expect decode(file_of(format_fields(1, 1, 8, 0), [1])) fails :bad_rate
-  expect decode(file_of(pcm, [])) fails :empty
+  expect sound_of("OggS and so on") fails :not_wav
+  expect sound_of(whole[..whole.size - 2]) fails :cut_short
+  expect sound_of(file_of(pcm, [1, 2, 3])) fails :cut_short
+  expect sound_of(riff(chunk("fmt ", pcm))) fails :cut_short
+  expect sound_of(riff(chunk("data", [1, 2]))) fails :no_format
+  expect sound_of(file_of(pcm[..14], [1, 2])) fails :no_format
+  expect sound_of(file_of(format_fields(7, 1, 8), [1])) fails :unknown_format
+  expect sound_of(file_of(format_fields(1, 6, 8), [1, 2, 3, 4, 5, 6])) fails :bad_channels
+  expect sound_of(file_of(format_fields(1, 1, 8, 0), [1])) fails :bad_rate
+  expect sound_of(file_of(pcm, [])) fails :empty
   expect mono(3, 32, [0, 0, 0xc0, 0x7f]) fails :not_finite
   expect mono(3, 64, F64.max_value().bits().le_bytes()) fails :not_finite
 }
@@ -82,7 +139,7 @@ test "a float file also says how many frames it has" {
 test "what's written reads back, to within half a step" (a: i16, b: i16, format: Format) {
   left = F32(a) / 36_777.0
   right = F32(b) / 36_777.0
-  sound = decode(written([left, right, 0.0, 0.0], true, format))
+  sound = sound_of(written([left, right, 0.0, 0.0], true, format))
   half_step: F32 = match format {
     :pcm16 => 0.5 / 32_768.0
     :pcm24 => 0.5 / 8_388_608.0

@@ -1,0 +1,108 @@
+// Reads a script's sound files. Each is inspected first, and its samples are read later, as the mix
+// comes to them.
+import cores
+import io
+import ./library { Unreadable }
+import ./mistakes { Mistakes }
+import ./wav { Header }
+import ./words { Word }
+
+// A file of up to this many bytes is kept in memory, since that's cheaper than opening it again.
+const small_file = 8192
+
+// Floats are checked this many bytes at a time.
+const check_bytes = 1 << 18
+
+// `stat` is what the file was like when it was inspected. A pipe can only be read once, so its
+// bytes are `held`, like a small file's.
+type SoundFile { path: Path, stat: io.Stat, header: Header, held: List<u8>? }
+
+type Inspection = good(SoundFile) | bad(Unreadable)
+
+// The files, by the names that the script gives them.
+pub type SoundFiles { by_name: Map<Text, Inspection> }
+
+pub fn SoundFiles.inspect(folder: Path, files: [Word]) -> SoundFiles {
+  found = cores.map(files, file => inspect(folder, file.text))
+  var by_name = Map<Text, Inspection>()
+  for n, inspection in take found { by_name[files[n].text] = inspection }
+  SoundFiles { by_name }
+}
+
+fn inspect(folder: Path, name: Str) -> Inspection {
+  path = folder.resolve_inside(name) catch _ {
+    return :bad(Unreadable { reason: "it isn't inside the script's folder" })
+  }
+
+  :good(open(path) catch failure {
+    return :bad(Unreadable {
+      reason: match failure {
+        io.Error(e) => "{e.reason}"
+        wav.Problem(problem) => problem.message
+      },
+    })
+  })
+}
+
+fn open(path: Path) -> SoundFile {
+  stat = io.stat(path) else fail io.error(path, :missing)
+  if stat.kind is not :file or stat.size <= small_file {
+    bytes = io.read(path)
+    header = check(bytes.size, (at, count) => copy bytes[at..at + count])
+    return SoundFile { path, stat, header, held: bytes }
+  }
+
+  file = io.open(path)
+  SoundFile {
+    path,
+    stat,
+    header: check(stat.size, (at, count) => read_part(file, at, count)),
+    held: none,
+  }
+}
+
+fn check<E>(size: Size, read: fn(Size, Size) -> List<u8> fails E) -> Header {
+  header = wav.read_header(size, read)
+  if header.layout.encoding.is_float() {
+    end = header.start + header.frames * header.layout.frame_size()
+    for at in header.start..end by check_bytes {
+      wav.check_samples(read(at, min(check_bytes, end - at)), header.layout.encoding)
+    }
+  }
+
+  header
+}
+
+fn read_part(file: io.File, at: Size, count: Size) -> List<u8> {
+  file.read_exact(at, count) else fail file.error(:changed)
+}
+
+fn SoundFiles.find(self, name: Str) -> read SoundFile {
+  match @by_name[name] {
+    :good(sound) => sound
+    :bad(unreadable) => fail unreadable
+  }
+}
+
+pub fn SoundFiles.header(self, name: Str) -> Header { @find(name).header }
+
+// Whether this path leads to one of the sounds.
+pub fn SoundFiles.has_file(self, path: Path) -> Bool {
+  stat = io.stat(path) else return false
+  @by_name.any((_, found) => found is :good(sound) and sound.stat.is_same_file(stat))
+}
+
+// Returns bytes of a file. One that has changed since it was inspected is a mistake.
+pub fn SoundFiles.read(self, name: Word, at: Size, count: Size) -> List<u8> {
+  sound = @find(name.text) catch _ { panic("a bad file is reported before any is mixed") }
+  if sound.held is some(bytes) { return copy bytes[at..at + count] }
+
+  {
+    file = io.open(sound.path)
+    bytes = read_part(file, at, count)
+    if file.stat() != sound.stat { fail file.error(:changed) }
+    bytes
+  } catch e {
+    fail Mistakes { all: [library.unusable(name, "{e.reason}")] }
+  }
+}

@@ -1,0 +1,18 @@
+import system { FakeDisk }
+import ./mistakes { Span }
+import ./signals
+
+with Fs, Disk, FileInfo, FileControl = FakeDisk.new()
+
+test "a file that changes after it's inspected is a mistake at its line" {
+  name = Word { text: "a.wav", span: Span { line: 3, start: 0, end: 5 } }
+  file = signals.float_file(signals.noise(1, 5000), false, 8000)
+  io.make_folders("play")
+  io.save("play/a.wav", file)
+  sounds = SoundFiles.inspect("play", [name])
+  expect sounds.read(name, 9000, 100) == file[9000..9100]
+
+  io.save("play/a.wav", signals.float_file(signals.noise(2, each(10, 5000)), false, 8000))
+  expect sounds.read(name, 9000, 100) fails Mistakes { all }
+    and all == [name.span.mistake("can't use 'a.wav': {system.FsError.changed}")]
+}
