@@ -34,11 +34,15 @@ pub type Filter { parts: Size, rows: List<Row> }
 
 pub fn Filter.empty() -> Filter { Filter { parts: 0, rows: [] } }
 
-// A block of input to one filter. Blocks count from the start of their stretch.
-pub data Input { filter: Size, block: Size }
+// A bus convolves its input with a blend of filters, each of which has a tap.
+pub data Tap { filter: Size, weight: F32 }
 
-// Inputs to one filter that are in consecutive blocks. `first` is a position in the list of inputs.
-type Run { filter: Size, block: Size, first: Size, count: Size }
+// A block of input to one bus. Blocks count from the start of their stretch.
+pub data Input { bus: Size, block: Size }
+
+// Inputs to one bus that are in consecutive blocks. `first` is a position in the list of inputs,
+// and `parts` is the most that any of the bus's filters has.
+type Run { bus: Size, parts: Size, block: Size, first: Size, count: Size }
 
 // `sums` has the spectra of the output, in a ring of `slots` blocks that starts at `first_slot`.
 // They're stored by band, then slot, then ear. Only the first `sounding` blocks have anything in
@@ -84,11 +88,12 @@ pub fn Convolver.prepare(
   })
 }
 
-// Convolves a stretch's inputs, which go fastest if they're sorted by filter and then block.
+// Convolves a stretch's inputs, which go fastest if they're sorted by bus and then block.
 // `feed(n, edit samples)` supplies input n, by adding it to a block that begins as silence.
 pub fn Convolver.add(
   edit self,
   inputs: [Input],
+  buses: [List<Tap>],
   filters: [Filter],
   feed: pure fn(Size, edit [F32]),
 ) {
@@ -108,18 +113,19 @@ pub fn Convolver.add(
   var runs = List<Run>(), reach = 0
   for n, input in inputs {
     if not sounds[n] { continue }
-    reach = max(reach, input.block + filters[input.filter].parts + 1)
+    parts = buses[input.bus].map(tap => filters[tap.filter].parts).max() else 0
+    reach = max(reach, input.block + parts + 1)
     if edit runs.last() is some(run) and run.continues_with(n, input) {
       run.count += 1
     } else {
-      runs.push(Run { filter: input.filter, block: input.block, first: n, count: 1 })
+      runs.push(Run { bus: input.bus, parts, block: input.block, first: n, count: 1 })
     }
   }
 
   if runs.is_empty() { return }
   ring = Ring { slots: @slots, first_slot: @first_slot, sounding: @sounding }
   band = @band()
-  products = Products { runs, filters, inputs: @inputs, stride, reach }
+  products = Products { runs, buses, filters, inputs: @inputs, stride, reach }
   @sums.parallel_chunks(@slots * 2 * band, (start, edit sums) => {
     products.add_band(start / (2 * ring.slots), band, ring, edit sums)
   })
@@ -128,27 +134,33 @@ pub fn Convolver.add(
 }
 
 fn Run.continues_with(self, n: Size, input: Input) -> Bool {
-  input.filter == @filter and input.block == @block + @count and n == @first + @count
+  input.bus == @bus and input.block == @block + @count and n == @first + @count
 }
 
 type Ring { slots: Size, first_slot: Size, sounding: Size }
 
 // All that a stretch has to multiply, which sounds in its first `reach` blocks.
-type Products { runs: [Run], filters: [Filter], inputs: [Row], stride: Size, reach: Size }
+type Products {
+  runs: [Run],
+  buses: [List<Tap>],
+  filters: [Filter],
+  inputs: [Row],
+  stride: Size,
+  reach: Size,
+}
 
 simd fn Products.add_band(self, first_row: Size, band: Size, ring: Ring, edit sums: [Row]) {
   var tile = List.filled(tile_rows * 2 * @reach, zero)
   for at in 0..band by tile_rows {
     for run in @runs {
-      filter = @filters[run.filter]
-      for part in 0..filter.parts by group_parts {
+      for part in 0..run.parts by group_parts {
         row = first_row + at
-        match filter.parts - part {
-          1 => @add_run<1>(run, filter, part, row, edit tile)
-          2 => @add_run<2>(run, filter, part, row, edit tile)
-          3 => @add_run<3>(run, filter, part, row, edit tile)
-          4 => @add_run<4>(run, filter, part, row, edit tile)
-          else => @add_run<group_parts>(run, filter, part, row, edit tile)
+        match run.parts - part {
+          1 => @add_run<1>(run, part, row, edit tile)
+          2 => @add_run<2>(run, part, row, edit tile)
+          3 => @add_run<3>(run, part, row, edit tile)
+          4 => @add_run<4>(run, part, row, edit tile)
+          else => @add_run<group_parts>(run, part, row, edit tile)
         }
       }
     }
@@ -174,21 +186,19 @@ simd fn Products.add_band(self, first_row: Size, band: Size, ring: Ring, edit su
 
 // Multiplies a run by n partitions, starting at `part`. The sums for the n blocks that an input
 // reaches stay in registers, and move along by one for each input.
-inline fn Products.add_run<n>(
-  self,
-  run: Run,
-  filter: Filter,
-  part: Size,
-  row: Size,
-  edit tile: [Row],
-) {
+inline fn Products.add_run<n>(self, run: Run, part: Size, row: Size, edit tile: [Row]) {
   for i in 0..tile_rows {
     for ear in 0..2 {
       var h = [zero; n], sums = [zero; n]
-      for p in 0..n {
-        at = (ear * filter.parts + part + p) * @stride + row + i
-        filter.rows.prefetch(at + tile_rows)
-        h[p] = filter.rows[at]
+      for tap in @buses[run.bus] {
+        filter = @filters[tap.filter]
+        for p in 0..n {
+          if part + p < filter.parts {
+            at = (ear * filter.parts + part + p) * @stride + row + i
+            filter.rows.prefetch(at + tile_rows)
+            h[p] = h[p].plus_scaled(filter.rows[at], tap.weight)
+          }
+        }
       }
 
       edit out = tile[(2 * i + ear) * @reach + run.block + part..][..run.count + n - 1]

@@ -25,16 +25,17 @@ fn expect_direct_convolution(inputs: [List<F32>], responses: [Response], block: 
   longest = responses.map(response => response.left.size).max() else 0
   var convolver = Convolver.new(block, stretch_blocks, longest)
   filters = responses.map(response => filter_of(convolver, response))
+  buses = List<List<Tap>>.filled_by(filters.size, filter => [Tap { filter, weight: 1.0 }])
   var mix = List<F32>.filled(expected.size, 0.0)
   for start in 0..mix.size / 2 by stretch_blocks * block {
     all = List.filled_by(inputs.size * stretch_blocks, n => Input {
-      filter: n / stretch_blocks,
+      bus: n / stretch_blocks,
       block: n % stretch_blocks,
     })
 
-    convolver.add(all, filters, (n, edit samples) => {
+    convolver.add(all, buses, filters, (n, edit samples) => {
       for t in 0..block {
-        samples[t] += inputs[all[n].filter].get(start + all[n].block * block + t) else 0.0
+        samples[t] += inputs[all[n].bus].get(start + all[n].block * block + t) else 0.0
       }
     })
 

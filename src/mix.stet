@@ -7,16 +7,27 @@ import ./script { Space }
 import ./stage { Line, Scene }
 import ./words { Word }
 
-// The part of a line that goes to one spot. `bus` is a position in the mix's list of buses.
+// At most this many lines at once get a bus of their own. A crowd does better to share its spots'.
+const max_blends = 3
+
+// The response of a spot that has a part of some line.
+pub data Response { file: Word, frames: Size }
+
+// A bus is convolved with a blend of responses, and this is one of them.
+pub data Part { response: Size, share: Share }
+
+// The part of a line that goes to one bus.
 pub data Send { bus: Size, shares: List<Share> }
 
 pub data Speech { line: Line, sends: List<Send> }
 
-// A spot that has a part of some line, with its response's file and length.
-pub data Bus { file: Word, frames: Size }
-
-// The speeches are in the script's order.
-pub data Mix { library: read Library, buses: List<Bus>, speeches: List<Speech> }
+// Bus n is just response n, and any later ones are blends. The speeches are in order of time.
+pub data Mix {
+  library: read Library,
+  responses: List<Response>,
+  buses: List<List<Part>>,
+  speeches: List<Speech>,
+}
 
 pub fn Mix.new(spaces: [Space], scene: Scene, library: Library) -> Mix {
   from library
@@ -30,12 +41,32 @@ pub fn Mix.new(spaces: [Space], scene: Scene, library: Library) -> Mix {
     speeches.push(Speech { line, sends })
   }
 
-  buses = numbers.map((id, _) => {
+  responses = numbers.map((id, _) => {
     file = spaces[id.space].spots[id.spot].file
-    Bus { file, frames: library.header(file).frames }
+    Response { file, frames: library.header(file).frames }
   })
 
-  Mix { library, buses, speeches }
+  var buses =
+    List<List<Part>>.filled_by(responses.size, response => [Part { response, share: 1.0 }])
+  speeches.sort_by_int(speech => speech.line.start)
+  blend_still_speeches(edit speeches, edit buses)
+  Mix { library, responses, buses, speeches }
+}
+
+// An actor who stands between spots needs only one convolution, with a blend of their responses.
+fn blend_still_speeches(edit speeches: [Speech], edit buses: List<List<Part>>) {
+  var ends = List<Size>()
+  for edit speech in speeches {
+    ends.retain(end => end > speech.line.start)
+    is_still = speech.sends.all(send => send.shares.all(share => share == send.shares[0]))
+    if speech.sends.size < 2 or not is_still or ends.size == max_blends { continue }
+
+    buses.push(speech.sends.map(send => Part { response: send.bus, share: send.shares[0] }))
+    speech.sends = [
+      Send { bus: buses.size - 1, shares: List<Share>.filled(speech.sends[0].shares.size, 1.0) },
+    ]
+    ends.push(speech.line.end())
+  }
 }
 
 // The length of the mix, which ends with the last sample of the last echo.
@@ -43,30 +74,41 @@ pub fn Mix.frames(self) -> Size {
   // There's room for the last sample of every line to sound through the whole of each response.
   tested claim every speech in @speeches {
     every send in speech.sends {
-      speech.line.start + (speech.line.frames - 1) + (@buses[send.bus].frames - 1) < result
+      every part in @buses[send.bus] {
+        speech.line.start + (speech.line.frames - 1) + (@responses[part.response].frames - 1)
+          < result
+      }
     }
   }
 
   var frames = 0
   for speech in @speeches {
-    for send in speech.sends { frames = max(frames, @echo_end(speech.line, send)) }
+    for send in speech.sends {
+      for part in @buses[send.bus] { frames = max(frames, @echo_end(speech.line, part)) }
+    }
   }
 
   frames
 }
 
-pub fn Mix.longest_response(self) -> Size { @buses.map(bus => bus.frames).max() else 0 }
+pub fn Mix.longest_response(self) -> Size {
+  @responses.map(response => response.frames).max() else 0
+}
 
 // Returns the first line whose echo goes on past so many frames.
 pub fn Mix.line_beyond(self, frames: Size) -> Line? {
   var late = List<(Size, Line)>()
   for speech in @speeches {
     for send in speech.sends {
-      if @echo_end(speech.line, send) > frames { late.push((send.bus, speech.line)) }
+      for part in @buses[send.bus] {
+        if @echo_end(speech.line, part) > frames { late.push((part.response, speech.line)) }
+      }
     }
   }
 
-  late.min_by(((bus, line)) => (line.start, bus))?.1
+  late.min_by(((response, line)) => (line.start, response))?.1
 }
 
-fn Mix.echo_end(self, line: Line, send: Send) -> Size { line.end() + @buses[send.bus].frames - 1 }
+fn Mix.echo_end(self, line: Line, part: Part) -> Size {
+  line.end() + @responses[part.response].frames - 1
+}

@@ -129,6 +129,22 @@ test "voices add up, each at its own level, and the longest echo sets the end" {
   expect_mix(cues, sounds, expected)
 }
 
+test "a few actors who stand between spots get blends, and the rest of a crowd sounds the same" {
+  voice = noise(6, 200)
+  sounds = sounds_of(1000, voice)
+  var expected = List<F64>(), cues: List<Text> = []
+  for n in 0..5 {
+    share = F32(n + 1) / 8.0
+    add_spot(edit expected, sounds, "door", 10 * n, voice.map(x => (1.0 - share) * x))
+    add_spot(edit expected, sounds, "fire", 10 * n, voice.map(x => share * x))
+    cues.extend(["0 a{n} enters at {4.0 * share} 0 in hall", "0.0{n} a{n} says line"])
+  }
+
+  library = sounds.library()
+  expect mix_of(cues.map(cue => cue[..]), library).buses.size == 2 + max_blends
+  expect_mix(cues.map(cue => cue[..]), sounds, expected)
+}
+
 test "each sample of a walking voice echoes from where it was spoken" {
   voice = noise(3, 500)
   sounds = sounds_of(1000, voice)

@@ -40,6 +40,7 @@ pub fn write<E>(
         job.prepare_filters(mix, convolver, edit filters)
         convolver.add(
           job.stretch.inputs,
+          job.stretch.buses,
           filters,
           (n, edit samples) => job.feed(mix, n, edit samples),
         )
@@ -80,7 +81,13 @@ fn next_job<E>(
   )
 
   responses = stretch.loads.map(
-    load => read_frames(mix, mix.buses[load.bus].file, 0, mix.buses[load.bus].frames, read)
+    load => read_frames(
+      mix,
+      mix.responses[load.response].file,
+      0,
+      mix.responses[load.response].frames,
+      read,
+    )
   )
   Job { stretch, voices, responses }
 }
@@ -110,7 +117,7 @@ fn decode_from(
 
 fn Job.prepare_filters(self, mix: Mix, convolver: Convolver, edit filters: List<Filter>) {
   for n, load in @stretch.loads {
-    header = mix.library.header(mix.buses[load.bus].file)
+    header = mix.library.header(mix.responses[load.response].file)
     filters.grow_to(load.filter + 1, Filter.empty())
     convolver.prepare(edit filters[load.filter], header.frames, (ear, from, edit samples) => {
       decode_from(

@@ -1,5 +1,5 @@
 // Cuts a mix into stretches, and works out which voices and responses each one needs.
-import ./convolve { Input }
+import ./convolve { Input, Tap }
 import ./fade
 import ./fft { BlockSize }
 import ./mix { Mix }
@@ -24,11 +24,11 @@ pub fn sizes_for(mix: Mix) -> Sizes {
 // The frames of a speech's recording that fall in one stretch.
 pub data Excerpt { speech: Size, from: Size, frames: Size }
 
-// A bus's response has to be loaded into this filter, in place of whatever is there.
-pub data Load { bus: Size, filter: Size }
+// A response has to be loaded into this filter, in place of whatever is there.
+pub data Load { response: Size, filter: Size }
 
 // What one of an excerpt's sends adds to a block.
-pub data Feed { filter: Size, block: Size, excerpt: Size, send: Size }
+pub data Feed { bus: Size, block: Size, excerpt: Size, send: Size }
 
 // Frames of the mix, and what's spoken in them. Input n is the sum of the feeds from `bounds[n]` up
 // to `bounds[n + 1]`.
@@ -37,6 +37,7 @@ pub data Stretch {
   frames: Size = 0,
   excerpts: List<Excerpt> = [],
   loads: List<Load> = [],
+  buses: List<List<Tap>> = [],
   inputs: List<Input> = [],
   feeds: List<Feed> = [],
   bounds: List<Size> = [],
@@ -44,15 +45,13 @@ pub data Stretch {
 
 pub fn Stretch.feeds_of(self, input: Size) -> [Feed] { @feeds[@bounds[input]..@bounds[input + 1]] }
 
-// `order` has the speeches by when they start. The first `begun` have, and the first `foreseen`
-// have been counted in `wanted_until`, which says when each bus's last speech ends. `speaking` has
-// those that aren't over. `filters` gives the filter of each bus that has one, and `spare` has the
-// others.
+// The first `begun` speeches have started, and `speaking` has those that aren't over. The first
+// `foreseen` are counted in `wanted_until`, which says when each response's last speech ends.
+// `filters` gives the filter of each response that has one, and `spare` has the other filters.
 pub type Schedule {
   mix: read Mix,
   sizes: Sizes,
   end: Size,
-  order: List<Size>,
   wanted_until: List<Size>,
   at: Size = 0,
   begun: Size = 0,
@@ -65,15 +64,7 @@ pub type Schedule {
 pub fn Schedule.new(mix: Mix, sizes: Sizes) -> Schedule {
   from mix
 
-  var order = List<Size>.filled_by(mix.speeches.size, n => n)
-  order.sort_by_int(n => mix.speeches[n].line.start)
-  Schedule {
-    mix,
-    sizes,
-    end: mix.frames(),
-    order,
-    wanted_until: List<Size>.filled(mix.buses.size, 0),
-  }
+  Schedule { mix, sizes, end: mix.frames(), wanted_until: List<Size>.filled(mix.responses.size, 0) }
 }
 
 pub fn Schedule.next(edit self) -> Stretch? {
@@ -97,32 +88,44 @@ pub fn Schedule.next(edit self) -> Stretch? {
     })
   }
 
-  stretch.feeds.sort_by_int(feed => feed.filter)
-  for n, feed in stretch.feeds {
-    input = Input { filter: feed.filter, block: feed.block }
-    if stretch.inputs.last() == input { continue }
-    stretch.inputs.push(input)
-    stretch.bounds.push(n)
+  // The feeds of one bus in one block make an input.
+  stretch.feeds.sort_by_int(feed => feed.bus)
+  for n, feed in copy stretch.feeds {
+    is_new_bus = n == 0 or feed.bus != stretch.feeds[n - 1].bus
+    if is_new_bus {
+      taps = @mix.buses[feed.bus].map(part => Tap {
+        filter: @filter_for(part.response, edit stretch.loads),
+        weight: part.share,
+      })
+
+      stretch.buses.push(taps)
+    }
+
+    if is_new_bus or feed.block != stretch.feeds[n - 1].block {
+      stretch.inputs.push(Input { bus: stretch.buses.size - 1, block: feed.block })
+      stretch.bounds.push(n)
+    }
   }
 
   stretch.bounds.push(stretch.feeds.size)
   stretch
 }
 
-// Takes their filters from the buses that won't be used for a while.
+// Takes their filters from the responses that won't be used for a while.
 fn Schedule.release_filters(edit self) {
   horizon = @at + blocks_ahead * @sizes.block
-  while @order.get(@foreseen) is some(n) and @mix.speeches[n].line.start < horizon {
-    speech = @mix.speeches[n]
+  while @mix.speeches.get(@foreseen) is some(speech) and speech.line.start < horizon {
     for send in speech.sends {
-      @wanted_until[send.bus] = max(@wanted_until[send.bus], speech.line.end())
+      for part in @mix.buses[send.bus] {
+        @wanted_until[part.response] = max(@wanted_until[part.response], speech.line.end())
+      }
     }
 
     @foreseen += 1
   }
 
-  for bus in @filters.keys() {
-    if @wanted_until[bus] <= @at and @filters.swap_remove(bus) is some(filter) {
+  for response in @filters.keys() {
+    if @wanted_until[response] <= @at and @filters.swap_remove(response) is some(filter) {
       @spare.push(filter)
     }
   }
@@ -137,8 +140,8 @@ fn Schedule.add_block(
 ) {
   mix = @mix
   at = @at
-  while @order.get(@begun) is some(n) and mix.speeches[n].line.start < at + @sizes.block {
-    @speaking.push(n)
+  while mix.speeches.get(@begun) is some(speech) and speech.line.start < at + @sizes.block {
+    @speaking.push(@begun)
     @begun += 1
   }
 
@@ -155,17 +158,16 @@ fn Schedule.add_block(
         speech.line.frames,
         step,
       ) {
-        filter = @filter_for(send.bus, edit stretch.loads)
-        stretch.feeds.push(Feed { filter, block, excerpt, send: k })
+        stretch.feeds.push(Feed { bus: send.bus, block, excerpt, send: k })
       }
     }
   }
 }
 
-fn Schedule.filter_for(edit self, bus: Size, edit loads: List<Load>) -> Size {
-  if @filters.get(bus) is some(filter) { return filter }
+fn Schedule.filter_for(edit self, response: Size, edit loads: List<Load>) -> Size {
+  if @filters.get(response) is some(filter) { return filter }
   filter = @spare.pop() else @filters.size
-  @filters[bus] = filter
-  loads.push(Load { bus, filter })
+  @filters[response] = filter
+  loads.push(Load { response, filter })
   filter
 }
