@@ -15,16 +15,15 @@ const group_parts = 5
 // Each core multiplies this many rows of every spectrum at a time.
 const band_rows = 32
 
-// It adds up their products this many rows at a time, so that the sums stay in the fastest cache.
-const tile_rows = 2
-
 // Spectra are stored with this many rows between them. Otherwise the same row of each would compete
 // for one place in the cache.
 const gap_rows = 1
 
+const band_stride = band_rows + gap_rows
+
 // Chooses the block size for a mix of so many frames, with responses of up to `longest`.
 pub fn block_size_for(longest: Size, frames: Size) -> BlockSize {
-  sizes: [BlockSize; 9] = [128, 256, 512, 1024, 2048, 4096, 8192, 16_384, 32_768]
+  sizes: [BlockSize; 6] = [1024, 2048, 4096, 8192, 16_384, 32_768]
   sizes.first_where(size => longest <= size * group_parts and size >= min(frames / 64, 4096))
     else 65_536
 }
@@ -60,12 +59,14 @@ pub type Convolver {
 pub fn Convolver.new(block: BlockSize, stretch_blocks: Size, longest: Size) -> Convolver {
   plan = Plan.new(block)
   slots = stretch_blocks + longest.ceil_div(block)
-  Convolver { plan, slots, sums: List.filled(slots * 2 * plan.rows(), zero) }
+  Convolver {
+    plan,
+    slots,
+    sums: List.filled(slots * 2 * plan.rows() / band_rows * band_stride, zero),
+  }
 }
 
 fn Convolver.stride(self) -> Size { @plan.rows() + gap_rows }
-
-fn Convolver.band(self) -> Size { min(band_rows, @plan.rows()) }
 
 // Makes a filter from a response of so many frames. `read(ear, from, edit samples)` supplies them.
 pub fn Convolver.prepare(
@@ -77,14 +78,22 @@ pub fn Convolver.prepare(
   block = @plan.block
   parts = frames.ceil_div(block)
   filter.parts = parts
-  filter.rows.truncate(2 * parts * @stride())
-  filter.rows.grow_to(2 * parts * @stride(), zero)
-  filter.rows.parallel_chunks(@stride(), (start, edit spectrum) => {
-    n = start / @stride()
-    from = n % parts * block
-    var samples = List<F32>.filled(block, 0.0)
-    read(n / parts, from, edit samples[..min(block, frames - from)])
-    @plan.forward(samples, edit spectrum[..@plan.rows()])
+  spectra = parallel.filled_by(2 * parts, n => {
+    from = n / 2 * block
+    var samples = List<F32>.filled(block, 0.0), spectrum = List.filled(@plan.rows(), zero)
+    read(n % 2, from, edit samples[..min(block, frames - from)])
+    @plan.forward(samples, edit spectrum)
+    spectrum
+  })
+
+  filter.rows.truncate(2 * parts * @plan.rows())
+  filter.rows.grow_to(2 * parts * @plan.rows(), zero)
+  filter.rows.parallel_chunks(2 * parts * band_rows, (start, edit rows) => {
+    for n, spectrum in spectra {
+      for i in 0..band_rows {
+        rows[i * spectra.size + n] = spectrum[start / spectra.size + i]
+      }
+    }
   })
 }
 
@@ -124,10 +133,9 @@ pub fn Convolver.add(
 
   if runs.is_empty() { return }
   ring = Ring { slots: @slots, first_slot: @first_slot, sounding: @sounding }
-  band = @band()
   products = Products { runs, buses, filters, inputs: @inputs, stride, reach }
-  @sums.parallel_chunks(@slots * 2 * band, (start, edit sums) => {
-    products.add_band(start / (2 * ring.slots), band, ring, edit sums)
+  @sums.parallel_chunks(@slots * 2 * band_stride, (start, edit sums) => {
+    products.add_band(start / sums.size * band_rows, ring, edit sums)
   })
 
   @sounding = max(@sounding, reach)
@@ -149,72 +157,105 @@ type Products {
   reach: Size,
 }
 
-simd fn Products.add_band(self, first_row: Size, band: Size, ring: Ring, edit sums: [Row]) {
-  var tile = List.filled(tile_rows * 2 * @reach, zero)
-  for at in 0..band by tile_rows {
+simd fn Products.add_band(self, first_row: Size, ring: Ring, edit sums: [Row]) {
+  var products = List.filled(2 * @reach, zero), blend = List.filled(2 * @reach, zero)
+  for at in 0..band_rows {
+    row = first_row + at
     for run in @runs {
+      taps = @buses[run.bus]
+      spectra = if taps.size == 1 and taps[0].weight == 1.0 {
+        @filters[taps[0].filter].row(row)
+      } else {
+        @blend(taps, row, edit blend[..2 * run.parts])
+        blend[..2 * run.parts]
+      }
+
       for part in 0..run.parts by group_parts {
-        row = first_row + at
         match run.parts - part {
-          1 => @add_run<1>(run, part, row, edit tile)
-          2 => @add_run<2>(run, part, row, edit tile)
-          3 => @add_run<3>(run, part, row, edit tile)
-          4 => @add_run<4>(run, part, row, edit tile)
-          else => @add_run<group_parts>(run, part, row, edit tile)
+          1 => @add_run<1>(run, spectra, part, row, edit products)
+          2 => @add_run<2>(run, spectra, part, row, edit products)
+          3 => @add_run<3>(run, spectra, part, row, edit products)
+          4 => @add_run<4>(run, spectra, part, row, edit products)
+          else => @add_run<group_parts>(run, spectra, part, row, edit products)
         }
       }
     }
 
     // The imaginary parts of one block's products belong to the next block's real parts.
-    for i in 0..tile_rows {
+    var slot = ring.first_slot, before = [zero; 2]
+    for b in 0..@reach {
       for ear in 0..2 {
-        edit products = tile.chunk(2 * i + ear, @reach)
-        var before = zero, slot = ring.first_slot
-        for b, edit product in products {
-          to = (2 * slot + ear) * band + at + i
-          sums.prefetch(to + tile_rows)
-          sum = product.minus_i_times(before)
-          sums[to] = if b < ring.sounding { sums[to].plus(sum) } else { sum }
-          before = product
-          product = zero
-          slot = if slot + 1 == ring.slots { 0 } else { slot + 1 }
-        }
+        to = (2 * slot + ear) * band_stride + at
+        sums.prefetch(to + 1)
+        product = products[2 * b + ear].plus(zero)
+        var sum = product.minus_i_times(before[ear])
+        if b < ring.sounding { sum = sum.plus(sums[to]) }
+        sums[to] = sum
+        before[ear] = product
+        products[2 * b + ear] = zero
       }
+
+      slot = if slot + 1 == ring.slots { 0 } else { slot + 1 }
+    }
+  }
+}
+
+inline fn Filter.row(self, row: Size) -> [Row] { @rows.chunk(row, 2 * @parts) }
+
+inline fn Products.blend(self, taps: [Tap], row: Size, edit out: [Row]) {
+  for edit sum in out { sum = zero }
+  for tap in taps {
+    from = @filters[tap.filter].row(row)
+    edit to = out[..from.size]
+    for p in 0..from.size {
+      from.prefetch(p + from.size)
+      to[p] = to[p].plus_scaled(from[p], tap.weight)
     }
   }
 }
 
 // Multiplies a run by n partitions, starting at `part`. The sums for the n blocks that an input
 // reaches stay in registers, and move along by one for each input.
-inline fn Products.add_run<n>(self, run: Run, part: Size, row: Size, edit tile: [Row]) {
-  for i in 0..tile_rows {
-    for ear in 0..2 {
-      var h = [zero; n], sums = [zero; n]
-      for tap in @buses[run.bus] {
-        filter = @filters[tap.filter]
-        for p in 0..n {
-          if part + p < filter.parts {
-            at = (ear * filter.parts + part + p) * @stride + row + i
-            filter.rows.prefetch(at + tile_rows)
-            h[p] = h[p].plus_scaled(filter.rows[at], tap.weight)
-          }
-        }
-      }
+inline fn Products.add_run<n>(
+  self,
+  run: Run,
+  spectra: [Row],
+  part: Size,
+  row: Size,
+  edit products: [Row],
+) {
+  h = spectra[2 * part..][..2 * n]
+  edit out = products[2 * (run.block + part)..][..2 * (run.count + n - 1)]
+  @add_ear<n>(run, h, spectra.size, row, 0, edit out)
+  @add_ear<n>(run, h, spectra.size, row, 1, edit out)
+}
 
-      edit out = tile[(2 * i + ear) * @reach + run.block + part..][..run.count + n - 1]
-      for p in 1..n { sums[p] = out[p - 1] }
-      for t in 0..run.count {
-        at = (run.first + t) * @stride + row + i
-        if ear == 1 { @inputs.prefetch(at + tile_rows) }
-        x = @inputs[at]
-        for p in 1..n { sums[p - 1] = sums[p].plus_product(x, h[p - 1]) }
-        sums[n - 1] = out[t + n - 1].plus_product(x, h[n - 1])
-        out[t] = sums[0]
-      }
-
-      for p in 1..n { out[run.count + p - 1] = sums[p] }
-    }
+inline fn Products.add_ear<n>(
+  self,
+  run: Run,
+  h: [Row],
+  next: Size,
+  row: Size,
+  ear: Size,
+  edit out: [Row],
+) {
+  inputs = @inputs
+  stride = @stride
+  var sums = [zero; n], g = [zero; n], at = run.first * stride + row
+  for p in 0..n { g[p] = h[2 * p + ear] }
+  for p in 1..n { sums[p] = out[2 * (p - 1) + ear] }
+  for t in 0..run.count {
+    if ear == 1 { inputs.prefetch(at + 1) }
+    h.prefetch(next + ear * n + min(t, n - 1))
+    x = inputs[at]
+    for p in 1..n { sums[p - 1] = sums[p].plus_product(x, g[p - 1]) }
+    sums[n - 1] = out[2 * (t + n - 1) + ear].plus_product(x, g[n - 1])
+    out[2 * t + ear] = sums[0]
+    at += stride
   }
+
+  for t in run.count..n { h.prefetch(next + ear * n + t) }
+  for p in 1..n { out[2 * (run.count + p - 1) + ear] = sums[p] }
 }
 
 // Ends a stretch, whose output fills `out` with `frame_size` items for each frame. The last block
@@ -223,26 +264,13 @@ pub fn Convolver.finish<T: Plain, R: Owned, E>(
   edit self,
   edit out: [T],
   frame_size: Size,
-  put: pure fn([F32], [F32], edit [T]) -> R fails E,
+  put: pure fn([Row], [Row], edit [T]) -> R fails E,
 ) -> List<R> {
   block = @plan.block
   blocks = out.size.ceil_div(block * frame_size)
   bounds = List.filled_by(blocks + 1, b => min(b * block * frame_size, out.size))
   results = parallel.map_parts(edit out, bounds, (b, edit items) => {
-    var samples = List<F32>.filled(2 * block, 0.0)
-    if b < @sounding {
-      var scratch = List.filled(@plan.rows(), zero)
-      for ear in 0..2 {
-        @plan.inverse(
-          (first, edit rows) => @read_sums(b, ear, first, edit rows),
-          edit scratch,
-          edit samples.chunk(ear, block),
-        )
-      }
-    }
-
-    frames = items.size / frame_size
-    put(samples[..frames], samples[block..][..frames], edit items)
+    put(@samples_of(b, 0), @samples_of(b, 1), edit items)
   })
 
   @first_slot = (@first_slot + blocks) % @slots
@@ -250,15 +278,19 @@ pub fn Convolver.finish<T: Plain, R: Owned, E>(
   results
 }
 
-fn Convolver.read_sums(self, b: Size, ear: Size, first: Size, edit rows: [Row]) {
-  band = @band()
-  slot = (@first_slot + b) % @slots
-  size = min(band, rows.size)
-  for at in 0..rows.size by size {
-    row = first + at
-    from = ((row / band * @slots + slot) * 2 + ear) * band + row % band
-    rows[at..][..size].copy_from(@sums[from..][..size])
-  }
+// Transforms one ear of a block back.
+fn Convolver.samples_of(self, b: Size, ear: Size) -> List<Row> {
+  if b >= @sounding { return List.filled(@plan.rows(), zero) }
+
+  first = (2 * ((@first_slot + b) % @slots) + ear) * band_stride
+  band_size = 2 * @slots * band_stride
+  sums = @sums[..]
+  @plan.inverse(row => {
+    later =
+      first + (row + fft.rows_ahead) / band_rows * band_size + (row + fft.rows_ahead) % band_rows
+    for j in 0..fft.batch_rows { sums.prefetch(later + j) }
+    fft.batch_of(sums[first + row / band_rows * band_size + row % band_rows..][..fft.batch_rows])
+  })
 }
 
 simd fn is_silent(samples: [F32]) -> Bool {

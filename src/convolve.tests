@@ -1,10 +1,20 @@
 import ./signals { Response, add_direct, noise, tolerance, worst_error }
 
+// Noise that's silent in most samples but its last, which makes direct convolution quick.
+fn clicks(size: Size) -> List<F32> {
+  var samples = noise(1, size)
+  for t in 0..size - 1 {
+    if t % 31 != 0 { samples[t] = 0.0 }
+  }
+
+  samples
+}
+
 fn noisy_response(seed: Int, size: Size) -> Response {
   Response { left: noise(seed, size), right: noise(seed + 1000, size) }
 }
 
-const stretch_blocks = 3
+const stretch_blocks = 2
 
 fn filter_of(convolver: Convolver, response: Response) -> Filter {
   var filter = Filter.empty()
@@ -41,7 +51,9 @@ fn expect_direct_convolution(inputs: [List<F32>], responses: [Response], block: 
 
     end = min(2 * (start + stretch_blocks * block), mix.size)
     _ = convolver.finish(edit mix[2 * start..end], 2, (left, right, edit out) => {
-      for t in 0..left.size { (out[2 * t], out[2 * t + 1]) = (left[t], right[t]) }
+      for t in 0..out.size / 2 {
+        (out[2 * t], out[2 * t + 1]) = (left[t / 16].re[t % 16], right[t / 16].re[t % 16])
+      }
     })
   }
 
@@ -49,32 +61,32 @@ fn expect_direct_convolution(inputs: [List<F32>], responses: [Response], block: 
 }
 
 test "it matches direct convolution on each side of a block's and a stretch's end" {
-  edge = 128 * stretch_blocks
-  input = noise(1, each(1, 127, 128, 129, edge - 1, edge, edge + 1))
+  edge = 1024 * stretch_blocks
+  input = clicks(each(1, 1023, 1024, 1025, edge - 1, edge, edge + 1))
   expect_direct_convolution(
     [input],
-    [noisy_response(2, each(1, 127, 128, 129, 257, edge + 1))],
-    128,
+    [noisy_response(2, each(1, 1023, 1024, 1025, 2049, edge + 1))],
+    1024,
   )
 }
 
 test "it matches direct convolution for any number of partitions" {
   expect_direct_convolution(
-    [noise(1, 300)],
-    [noisy_response(2, 128 * each(1..=2 * group_parts + 1))],
-    128,
+    [clicks(2500)],
+    [noisy_response(2, 1024 * each(1..=2 * group_parts + 1))],
+    1024,
   )
 }
 
-type Length = Int where 1 <= it <= 400
+type Length = Int where 1 <= it <= 1500
 type Burst { delay: u8, size: Length, response_size: Length }
 type Bursts = List<Burst> where it.size <= 4
 
 test "bursts between silences, in different responses, add up" (bursts: Bursts, seed: u8) {
   inputs =
-    bursts.map(burst => List<F32>.filled(8 * Int(burst.delay), 0.0) + noise(seed, burst.size))
+    bursts.map(burst => List<F32>.filled(32 * Int(burst.delay), 0.0) + noise(seed, burst.size))
   responses = List.filled_by(bursts.size, n => noisy_response(n, bursts[n].response_size))
-  expect_direct_convolution(inputs, responses, 128)
+  expect_direct_convolution(inputs, responses, 1024)
 }
 
 test "it matches direct convolution when a spectrum has several bands" {
@@ -84,9 +96,9 @@ test "it matches direct convolution when a spectrum has several bands" {
 }
 
 test block_size_for {
-  1, 100                 => 128
-  640, 640               => 128
-  641, 641               => 256
+  1, 100                 => 1024
+  5120, 5120             => 1024
+  5121, 5121             => 2048
   1, 1_000_000           => 4096
   144_000, 144_000       => 32_768
   10_000_000, 10_000_000 => 65_536

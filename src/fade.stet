@@ -90,7 +90,7 @@ pub data Ramp { from: Share, to: Share, step: Step }
 inline fn Ramp.share_at(self, frame: Int) -> F32 {
   require 0 <= frame <= @step
 
-  @from + (@to - @from) * (F32(i32(frame)) / F32(@step))
+  @from + (@to - @from) * (F32(i32(frame)) * (1.0 / F32(@step)))
 }
 
 // A share never changes by more than one step's worth between two samples, and each ramp ends where

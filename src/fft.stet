@@ -21,10 +21,21 @@ pub data Row { re: Lanes, im: Lanes }
 pub const zero = Row { re: [0.0; lanes], im: [0.0; lanes] }
 
 // The number of frames in a block.
-pub type BlockSize = Int where 128 <= it <= 65_536 and it.is_power_of_two()
+pub type BlockSize = Int where 1024 <= it <= 65_536 and it.is_power_of_two()
 
 // A remainder of this many rows is a leaf, whose splits are all done in registers.
 const leaf_rows = 4
+
+// A twig is the remainder that's split into leaves.
+const twig_rows = 8 * leaf_rows
+
+// Each step of a leaf waits for the last, so two leaves are done side by side.
+pub const batch_rows = 2 * leaf_rows
+
+pub type Batch = [Row; batch_rows]
+
+// A spectrum's rows are fetched into the cache this far ahead of their use.
+pub const rows_ahead = 16
 
 // The w of a node and of those below it, numbered as if that node were the root.
 type Twiddles<n> { re: [F32; n], im: [F32; n] }
@@ -79,96 +90,99 @@ fn Plan.first_parts(self) -> Size {
   }
 }
 
-pub fn Plan.forward(self, samples: [F32], edit spectrum: [Row]) {
+// The spectrum is far away in memory, so it's only written by the leaves, whose arithmetic hides
+// the wait. Until then, each remainder of the first pass is split in the fastest cache.
+pub simd fn Plan.forward(self, samples: [F32], edit spectrum: [Row]) {
   require samples.size == @block, spectrum.size == @rows()
 
   parts = @first_parts()
-  match parts {
-    2 => split_samples<2>(@branches[1], samples, edit spectrum)
-    4 => split_samples<4>(@branches[1], samples, edit spectrum)
-    else => split_samples<8>(@branches[1], samples, edit spectrum)
+  heads = match parts {
+    2 => split_samples<2>(@branches[1], samples)
+    4 => split_samples<4>(@branches[1], samples)
+    else => split_samples<8>(@branches[1], samples)
   }
 
-  for k in 0..parts { @split(parts + k, edit spectrum.chunk(k, @rows() / parts)) }
+  size = @rows() / parts
+  var rows = List.filled(size, zero)
+  for part in 0..parts {
+    node = parts + part
+    split_rows(@branches[node], edit rows, (_, i) => heads[i * parts + part])
+    var count = 8
+    while count * twig_rows < size {
+      for k in 0..count {
+        split_rows(
+          @branches[node * count + k],
+          edit rows.chunk(k, size / count),
+          (own, i) => own[i],
+        )
+      }
+
+      count *= 8
+    }
+
+    for k in 0..size / twig_rows {
+      edit twig = rows.chunk(k, twig_rows)
+      if size > twig_rows {
+        split_rows(@branches[node * count + k], edit twig, (own, i) => own[i])
+      }
+
+      for i in 0..twig_rows by batch_rows {
+        at = part * size + k * twig_rows + i
+        for j in 0..batch_rows { spectrum.prefetch(at + rows_ahead + j) }
+        x = @split_leaves(at, batch_of(twig[i..][..batch_rows]))
+        edit out = spectrum[at..][..batch_rows]
+        for j in 0..batch_rows { out[j] = x[j] }
+      }
+    }
+  }
 }
 
-// Writes the real parts of the inverse transform. `read(first, edit rows)` supplies the spectrum a
-// piece at a time, just before each piece is needed.
-pub fn Plan.inverse(self, read: fn(Size, edit [Row]), edit scratch: [Row], edit samples: [F32]) {
-  require samples.size == @block, scratch.size == @rows()
-
+// Returns the inverse transform's real parts, in the rows' `re`. `batch_at(first)` supplies
+// the spectrum's rows, in order.
+pub simd fn Plan.inverse(self, batch_at: fn(Size) -> Batch) -> List<Row> {
   parts = @first_parts()
   size = @rows() / parts
-  for k in 0..parts {
-    edit rows = scratch.chunk(k, size)
-    read(k * size, edit rows)
-    @join(parts + k, edit rows)
+  var all = List<Row>()
+  all.reserve(@rows())
+  for part in 0..parts {
+    for at in part * size..(part + 1) * size by batch_rows {
+      x = @join_leaves(at, batch_at(at))
+      for j in 0..batch_rows { all.push(x[j]) }
+    }
+
+    edit rows = all[part * size..]
+    var count = size / leaf_rows
+    while count > 1 {
+      count /= 8
+      for k in 0..count {
+        join_rows(@branches[(parts + part) * count + k], edit rows.chunk(k, size / count))
+      }
+    }
   }
 
   match parts {
-    2 => join_samples<2>(@branches[1], scratch, edit samples)
-    4 => join_samples<4>(@branches[1], scratch, edit samples)
-    else => join_samples<8>(@branches[1], scratch, edit samples)
+    2 => join_samples<2>(@branches[1], edit all)
+    4 => join_samples<4>(@branches[1], edit all)
+    else => join_samples<8>(@branches[1], edit all)
   }
+
+  all
 }
 
-// A remainder of up to this many rows fits in the fastest cache.
-const cached_rows = 256
+pub inline fn batch_of(rows: [Row]) -> Batch {
+  require rows.size == batch_rows
 
-// Finishes the transform of one node's remainder.
-simd fn Plan.split(self, node: Size, edit rows: [Row]) {
-  if rows.size > cached_rows {
-    split_rows(@branches[node], edit rows)
-    for k in 0..8 { @split(8 * node + k, edit rows.chunk(k, rows.size / 8)) }
-    return
-  }
-
-  var count = 1
-  while count * leaf_rows < rows.size {
-    size = rows.size / count
-    for k in 0..count {
-      split_rows(@branches[node * count + k], edit rows.chunk(k, size))
-    }
-
-    count *= 8
-  }
-
-  for k in 0..count {
-    leaf = node * count + k
-    first_pair = 2 * leaf - @pairs.size
-    split_leaf(@branches[leaf], @pairs[first_pair..][..2], edit rows.chunk(k, leaf_rows))
-  }
+  var batch = [zero; batch_rows]
+  for j in 0..batch_rows { batch[j] = rows[j] }
+  batch
 }
 
-// Undoes `split`, apart from a factor of 2 for each level of the tree.
-simd fn Plan.join(self, node: Size, edit rows: [Row]) {
-  if rows.size > cached_rows {
-    for k in 0..8 { @join(8 * node + k, edit rows.chunk(k, rows.size / 8)) }
-    join_rows(@branches[node], edit rows)
-    return
-  }
-
-  var count = rows.size / leaf_rows
-  for k in 0..count {
-    leaf = node * count + k
-    first_pair = 2 * leaf - @pairs.size
-    join_leaf(@branches[leaf], @pairs[first_pair..][..2], edit rows.chunk(k, leaf_rows))
-  }
-
-  while count > 1 {
-    count /= 8
-    size = rows.size / count
-    for k in 0..count {
-      join_rows(@branches[node * count + k], edit rows.chunk(k, size))
-    }
-  }
-}
-
-// The first pass of a forward transform, which splits real samples into n remainders.
-simd fn split_samples<n>(w: Twiddles<8>, samples: [F32], edit rows: [Row]) {
-  require samples.size == lanes * rows.size
-
-  size = rows.size / n
+// The first pass of a forward transform, which splits real samples into n remainders. Their rows
+// take turns in the result, so that it's written in order and needn't be cleared first.
+simd fn split_samples<n>(w: Twiddles<8>, samples: [F32]) -> List<Row> {
+  size = samples.size / lanes / n
+  var rows = List<Row>()
+  rows.reserve(n * size)
   for i in 0..size {
     var x = [zero; n]
     for j in 0..n / 2 {
@@ -180,16 +194,16 @@ simd fn split_samples<n>(w: Twiddles<8>, samples: [F32], edit rows: [Row]) {
 
     if n >= 4 { split_level(w, 2, edit x) }
     if n >= 8 { split_level(w, 4, edit x) }
-    for j in 0..n { rows[i + j * size] = x[j] }
+    for j in 0..n { rows.push(x[j]) }
   }
+
+  rows
 }
 
 // The last pass of an inverse transform.
-simd fn join_samples<n>(w: Twiddles<8>, rows: [Row], edit samples: [F32]) {
-  require samples.size == lanes * rows.size
-
+simd fn join_samples<n>(w: Twiddles<8>, edit rows: [Row]) {
   size = rows.size / n
-  scale = 1.0 / F32(samples.size)
+  scale = 1.0 / F32(lanes * rows.size)
   for i in 0..size {
     var x = [zero; n]
     for j in 0..n { x[j] = rows[i + j * size] }
@@ -197,17 +211,17 @@ simd fn join_samples<n>(w: Twiddles<8>, rows: [Row], edit samples: [F32]) {
     if n >= 4 { join_level(w, 2, edit x) }
     join_level(w, 1, edit x)
     for j in 0..n {
-      edit out = samples[lanes * (i + j * size)..][..lanes]
-      for k in 0..lanes { out[k] = x[j].re[k] * scale }
+      for k in 0..lanes { rows[i + j * size].re[k] = x[j].re[k] * scale }
     }
   }
 }
 
-inline fn split_rows(w: Twiddles<8>, edit rows: [Row]) {
+// Splits a remainder in eight. `row_at(rows, i)` supplies its rows, which may be elsewhere.
+inline fn split_rows(w: Twiddles<8>, edit rows: [Row], row_at: fn([Row], Size) -> Row) {
   size = rows.size / 8
   for i in 0..size {
     var x = [zero; 8]
-    for j in 0..8 { x[j] = rows[i + j * size] }
+    for j in 0..8 { x[j] = row_at(rows, i + j * size) }
     split_level(w, 1, edit x)
     split_level(w, 2, edit x)
     split_level(w, 4, edit x)
@@ -227,30 +241,45 @@ inline fn join_rows(w: Twiddles<8>, edit rows: [Row]) {
   }
 }
 
-inline fn split_leaf(w: Twiddles<8>, pairs: [Twiddles<32>], edit rows: [Row]) {
-  require pairs.size == 2, rows.size == leaf_rows
+// Finishes the two leaves that start at row `at`.
+inline fn Plan.split_leaves(self, at: Size, batch: Batch) -> Batch {
+  leaves = @branches[(@rows() + at) / leaf_rows..][..2]
+  pairs = @pairs[at / 2..][..4]
+  var x = batch
+  for p in 0..4 {
+    low = p + p / 2 * 2
+    (x[low], x[low + 2]) = butterfly(x[low], x[low + 2], leaves[p / 2].in_turn(1, 1))
+  }
 
-  var x = [rows[0], rows[1], rows[2], rows[3]]
-  split_level(w, 1, edit x)
-  split_level(w, 2, edit x)
+  for p in 0..4 {
+    (x[2 * p], x[2 * p + 1]) = butterfly(x[2 * p], x[2 * p + 1], pairs[p].in_turn(1, 1))
+  }
+
   split_lanes(pairs, 2, edit x)
   split_lanes(pairs, 4, edit x)
   split_lanes(pairs, 8, edit x)
   split_lanes(pairs, 16, edit x)
-  for j in 0..leaf_rows { rows[j] = x[j] }
+  x
 }
 
-inline fn join_leaf(w: Twiddles<8>, pairs: [Twiddles<32>], edit rows: [Row]) {
-  require pairs.size == 2, rows.size == leaf_rows
-
-  var x = [rows[0], rows[1], rows[2], rows[3]]
+inline fn Plan.join_leaves(self, at: Size, batch: Batch) -> Batch {
+  leaves = @branches[(@rows() + at) / leaf_rows..][..2]
+  pairs = @pairs[at / 2..][..4]
+  var x = batch
   join_lanes(pairs, 16, edit x)
   join_lanes(pairs, 8, edit x)
   join_lanes(pairs, 4, edit x)
   join_lanes(pairs, 2, edit x)
-  join_level(w, 2, edit x)
-  join_level(w, 1, edit x)
-  for j in 0..leaf_rows { rows[j] = x[j] }
+  for p in 0..4 {
+    (x[2 * p], x[2 * p + 1]) = unbutterfly(x[2 * p], x[2 * p + 1], pairs[p].in_turn(1, 1))
+  }
+
+  for p in 0..4 {
+    low = p + p / 2 * 2
+    (x[low], x[low + 2]) = unbutterfly(x[low], x[low + 2], leaves[p / 2].in_turn(1, 1))
+  }
+
+  x
 }
 
 // Splits each of `count` remainders, which follow one another in x.
@@ -273,19 +302,19 @@ inline fn join_level<n>(w: Twiddles<8>, count: Size, edit x: [Row; n]) {
 // Splits remainders that are no longer than a row. Each pair of rows holds `count` of them, whose
 // terms take turns in its lanes. A shuffle puts all their low halves in one row, and their high
 // halves in the other.
-inline fn split_lanes(pairs: [Twiddles<32>], count: Size, edit x: [Row; leaf_rows]) {
-  require pairs.size == 2
+inline fn split_lanes(pairs: [Twiddles<32>], count: Size, edit x: Batch) {
+  require pairs.size == 4
 
-  for p in 0..2 {
+  for p in 0..4 {
     (a, b) = (x[2 * p], x[2 * p + 1])
     (x[2 * p], x[2 * p + 1]) = butterfly(zip(a, b, 0), zip(a, b, 8), pairs[p].in_turn(count, count))
   }
 }
 
-inline fn join_lanes(pairs: [Twiddles<32>], count: Size, edit x: [Row; leaf_rows]) {
-  require pairs.size == 2
+inline fn join_lanes(pairs: [Twiddles<32>], count: Size, edit x: Batch) {
+  require pairs.size == 4
 
-  for p in 0..2 {
+  for p in 0..4 {
     (low, high) = unbutterfly(x[2 * p], x[2 * p + 1], pairs[p].in_turn(count, count))
     (x[2 * p], x[2 * p + 1]) = (unzip(low, high, 0), unzip(low, high, 1))
   }

@@ -17,7 +17,7 @@ fn turns_at(node: Int) -> F64 {
 }
 
 test "a spectrum has the block's value at each root of z^n - i" {
-  plan = Plan.new(each(128, 256, 512))
+  plan = Plan.new(each(1024, 2048, 4096))
   samples = noise(1, plan.block)
   var spectrum = List.filled(plan.rows(), zero)
   plan.forward(samples, edit spectrum)
@@ -30,7 +30,7 @@ test "a spectrum has the block's value at each root of z^n - i" {
 }
 
 test "at every size, a product with an impulse delays and scales a block" {
-  plan = Plan.new(1 << each(7..=16))
+  plan = Plan.new(1 << each(10..=16))
   block = plan.block
   signal = noise(4, block)
   (delay, gain) = each((3, F32(1.0)), (block - 1, F32(-0.5)))
@@ -42,13 +42,11 @@ test "at every size, a product with an impulse delays and scales a block" {
   plan.forward(impulse, edit b)
   product = List.filled_by(plan.rows(), i => zero.plus_product(a[i], b[i]))
   spectra = product + product.map(row => zero.minus_i_times(row))
-  var samples = List<F32>.filled(2 * block, 0.0)
-  for half in 0..2 {
-    plan.inverse(
-      (first, edit rows) => rows.copy_from(spectra[half * plan.rows() + first..][..rows.size]),
-      edit a,
-      edit samples.chunk(half, block),
-    )
+  var samples = List<F32>()
+  for first in [0, plan.rows()] {
+    for row in plan.inverse(at => batch_of(spectra[first + at..][..batch_rows])) {
+      samples.extend(row.re)
+    }
   }
 
   expected = List.filled_by(2 * block, t => F64(gain * (signal.get(t - delay) else 0.0)))

@@ -91,7 +91,7 @@ fn add_spot(edit mix: List<F64>, sounds: Sounds, spot: Str, start: Int, signal: 
 }
 
 fn expect_mix(cues: [Str], sounds: Sounds, expected: [F64]) {
-  actual = rendered(cues, sounds, each(none, Sizes { block: 128, blocks: 1 }))
+  actual = rendered(cues, sounds, each(none, Sizes { block: 1024, blocks: 1 }))
   expect actual.size == expected.size
   expect worst_error(actual, expected) <= tolerance(expected)
 }
@@ -162,10 +162,10 @@ test "a response that was dropped from memory is loaded again" {
   sounds = sounds_of(1000, voice)
   var expected = List<F64>(), cues: List<Text> = []
   for n, (spot, space) in [("deep", "cave"), ("door", "hall"), ("deep", "cave")] {
-    add_spot(edit expected, sounds, spot, 40_000 * n, voice)
+    add_spot(edit expected, sounds, spot, 300_000 * n, voice)
     cues.extend([
-      "{40 * n} ann enters at {spot} in {space}",
-      "{40 * n} ann says line",
+      "{300 * n} ann enters at {spot} in {space}",
+      "{300 * n} ann says line",
       "+0 ann exits",
     ])
   }

@@ -3,6 +3,7 @@
 import parallel
 import ./convolve { Convolver, Filter }
 import ./fade
+import ./fft { Row, lanes }
 import ./level
 import ./mix { Mix }
 import ./schedule { Schedule, Sizes, Stretch }
@@ -157,8 +158,8 @@ fn Job.feed(self, mix: Mix, n: Size, edit samples: [F32]) {
 
 // Encodes one block, unless the mix has passed `loudest`, and returns the mix's peak so far.
 fn write_block(
-  left: [F32],
-  right: [F32],
+  left: [Row],
+  right: [Row],
   format: Format,
   loudest: F32,
   so_far: F32,
@@ -170,10 +171,16 @@ fn write_block(
   }
 
   var peak = so_far, buffer = [F32(0.0); 2 * piece_frames]
-  for at in 0..left.size by piece_frames {
-    size = min(piece_frames, left.size - at)
+  frames = out.size / format.frame_size()
+  for at in 0..frames by piece_frames {
+    size = min(piece_frames, frames - at)
+    rows = size.ceil_div(lanes)
+    interleave(
+      left[at / lanes..][..rows],
+      right[at / lanes..][..rows],
+      edit buffer[..2 * lanes * rows],
+    )
     edit samples = buffer[..2 * size]
-    interleave(left[at..][..size], right[at..][..size], edit samples)
     peak = level.peak_with(samples, peak)
     if peak > loudest { continue }
     level.protect(edit samples, loudest) catch _ { panic("no sample is above the peak") }
@@ -183,8 +190,16 @@ fn write_block(
   peak
 }
 
-simd fn interleave(left: [F32], right: [F32], edit out: [F32]) {
-  require right.size == left.size, out.size == 2 * left.size
+simd fn interleave(left: [Row], right: [Row], edit out: [F32]) {
+  require right.size == left.size, out.size == 2 * lanes * left.size
 
-  for i in 0..left.size { (out[2 * i], out[2 * i + 1]) = (left[i], right[i]) }
+  for i in 0..left.size {
+    var pairs = [F32(0.0); 2 * lanes]
+    (a, b) = (left[i].re, right[i].re)
+    for k in 0..2 * lanes {
+      pairs[k] = if k % 2 == 0 { a[k / 2] } else { b[k / 2] }
+    }
+
+    for k in 0..2 * lanes { out[2 * lanes * i + k] = pairs[k] }
+  }
 }

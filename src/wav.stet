@@ -278,11 +278,15 @@ const lanes = 16
 simd fn encode_pcm<n>(samples: [F32], edit out: [u8]) {
   require 2 <= n <= 3, out.size == n * samples.size
 
+  full_scale = 1 << (8 * n - 1)
   whole = samples.size / lanes
+  var misfits = [u32(0); lanes]
   for row in 0..whole {
     var steps = [i32(0); lanes]
     for k in 0..lanes {
-      steps[k] = quantize(samples[lanes * row + k], 1 << (8 * n - 1))
+      rounded = (samples[lanes * row + k] * F32(full_scale)).round_half_even()
+      steps[k] = i32(rounded.to_int_clamped(-full_scale, full_scale - 1))
+      misfits[k] = if F32(steps[k]) == rounded { misfits[k] } else { 1 }
     }
 
     for k in 0..lanes {
@@ -292,18 +296,15 @@ simd fn encode_pcm<n>(samples: [F32], edit out: [u8]) {
     }
   }
 
+  if misfits.has(1) { panic(clipped) }
   for i in lanes * whole..samples.size {
-    steps = quantize(samples[i], 1 << (8 * n - 1))
+    steps = (samples[i] * F32(full_scale)).round_half_even().to_int(-full_scale, full_scale - 1)
+      else panic(clipped)
     for j in 0..n { out[n * i + j] = u8.wrap(steps >> (8 * j)) }
   }
 }
 
-inline fn quantize(sample: F32, full_scale: Size) -> i32 {
-  require 0 < full_scale <= 1 << 23
-
-  steps = (sample * F32(full_scale)).round_half_even().to_int(-full_scale, full_scale - 1)
-  i32(steps else panic("a sample is protected from clipping before it's written"))
-}
+const clipped = "a sample is protected from clipping before it's written"
 
 simd fn encode_floats(samples: [F32], edit out: [u8]) {
   require out.size == 4 * samples.size
