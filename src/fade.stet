@@ -58,52 +58,41 @@ pub fn has_share(shares: [Share], offset: Int, size: Size, frames: Size, step: S
   first < end and shares[first / step..end.ceil_div(step) + 1].any(share => share > 0.0)
 }
 
-// Adds a spot's share of a voice to `out`, which starts at frame `offset` of the voice. The two may
-// overlap in part, or not at all. `read(from, edit samples)` supplies the frames that have a share.
-pub fn add_faded(
-  edit out: [F32],
-  offset: Int,
-  frames: Size,
-  read: fn(Size, edit [F32]),
-  level: F32,
+// Divides the `size` frames from `offset`, in a voice of `frames`, into the steps in which a spot
+// has a share. `add(from, count, ramp)` is called for each, with frames that count from the voice's
+// start.
+pub fn each_ramp(
   shares: [Share],
+  offset: Int,
+  size: Size,
+  frames: Size,
   step: Step,
+  add: fn(Size, Size, Ramp),
 ) {
-  var at = max(offset, 0), buffer = [F32(0.0); 1024]
-  end = min(offset + out.size, frames)
+  var at = max(offset, 0)
+  end = min(offset + size, frames)
   while at < end {
     k = at / step
-    size = min(min(step - at % step, end - at), buffer.size)
+    count = min(step - at % step, end - at)
     if shares[k] > 0.0 or shares[k + 1] > 0.0 {
-      ramp = Ramp { from: shares[k], to: shares[k + 1], step }
-      read(at, edit buffer[..size])
-      add_ramp(edit out[at - offset..][..size], buffer[..size], level, ramp, at % step)
+      add(at, count, Ramp { from: shares[k], to: shares[k + 1], step })
     }
 
-    at += size
+    at += count
   }
 }
 
 // A share's path through one step.
 pub data Ramp { from: Share, to: Share, step: Step }
 
-inline fn Ramp.share_at(self, frame: Int) -> F32 {
-  require 0 <= frame <= @step
-
-  @from + (@to - @from) * (F32(i32(frame)) * (1.0 / F32(@step)))
-}
+pub inline fn Ramp.share_at(self, frame: F32) -> F32 { @from + (@to - @from) / F32(@step) * frame }
 
 // A share never changes by more than one step's worth between two samples, and each ramp ends where
 // the next one begins. Both hold to within rounding.
 pub proof fn ramps_never_jump(ramp: Ramp, frame: Int) {
   require 0 <= frame < ramp.step
-  claim (F64(ramp.share_at(frame + 1)) - ramp.share_at(frame)).abs() <= 1.0 / F64(ramp.step) + 2e-6
-  claim (ramp.share_at(0) - ramp.from).abs() <= 1e-6
-  claim (ramp.share_at(ramp.step) - ramp.to).abs() <= 1e-6
-}
-
-simd fn add_ramp(edit out: [F32], voice: [F32], level: F32, ramp: Ramp, first: Size) {
-  require voice.size == out.size, first + out.size <= ramp.step
-
-  for i in 0..out.size { out[i] += voice[i] * level * ramp.share_at(first + i) }
+  claim (F64(ramp.share_at(F32(frame + 1))) - ramp.share_at(F32(frame))).abs()
+    <= 1.0 / F64(ramp.step) + 2e-6
+  claim (ramp.share_at(0.0) - ramp.from).abs() <= 1e-6
+  claim (ramp.share_at(F32(ramp.step)) - ramp.to).abs() <= 1e-6
 }

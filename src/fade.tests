@@ -38,17 +38,17 @@ test "a move just before or after a line isn't heard in it" {
 
 test "a fade is the same however it's cut into pieces" (piece: u8) {
   size = Int(piece) + 1
-  voice = List<F32>.filled(70, 0.5)
   var out = List<F32>.filled(90, 0.0)
   for at in 0..out.size by size {
-    add_faded(
-      edit out[at..min(at + size, 90)],
-      at - 10,
-      70,
-      (from, edit samples) => samples.copy_from(voice[from..][..samples.size]),
-      2.0,
+    each_ramp(
       [0.0, 0.0, 1.0, 1.0, 0.0],
+      at - 10,
+      min(size, 90 - at),
+      70,
       20,
+      (from, count, ramp) => {
+        for t in from..from + count { out[t + 10] += ramp.share_at(F32(t % 20)) }
+      },
     )
   }
 

@@ -5,29 +5,30 @@
 // peaks that a player finds between samples.
 pub const ceiling: F32 = 0.891
 
-// Part of a mix is louder than the whole was said to be.
-pub type TooLoud {}
+// Turns part of a mix down by as much as the whole needs, if the whole's peak is `loudest`. Returns
+// the mix's peak with this part, given its peak `so_far`. If that's above `loudest`, it does
+// nothing.
+pub fn protect(edit samples: [F32], loudest: F32, so_far: F32) -> F32 {
+  require loudest.is_finite(), so_far >= 0.0
 
-// Turns part of a mix down by as much as the whole needs, given that none of it is above `loudest`.
-pub fn protect(edit samples: [F32], loudest: F32) {
-  require loudest.is_finite()
-
-  // Nothing clips, and a part is only refused if it's above `loudest`.
-  tested claim if succeeds {
+  // Nothing clips, and a part is only refused if the mix is above `loudest`.
+  tested claim if result <= loudest {
     every sample in samples { sample.abs() <= ceiling }
   }
 
-  tested claim succeeds == every sample in old samples { sample.abs() <= loudest }
+  tested claim (result <= loudest)
+    == (so_far <= loudest and every sample in old samples { sample.abs() <= loudest })
 
   // A mix that's quiet enough is left as it is.
   tested claim if loudest <= ceiling { identical(samples, old samples) }
 
-  if not is_within(samples, loudest) { fail TooLoud {} }
-  if loudest > ceiling { scale_down(edit samples, loudest) }
+  peak = peak_with(samples, so_far)
+  if peak <= loudest and loudest > ceiling { scale_down(edit samples, loudest) }
+  peak
 }
 
 // Returns the peak of a mix once it has these samples too, or infinity if one isn't a number.
-pub fn peak_with(samples: [F32], so_far: F32) -> F32 {
+fn peak_with(samples: [F32], so_far: F32) -> F32 {
   tested claim if result.is_finite() {
     result >= so_far and every sample in samples { sample.abs() <= result }
   }

@@ -1,7 +1,10 @@
 fn protected(samples: [F32]) -> List<F32> {
   var out = copy samples
   loudest = peak_with(samples, 0.0)
-  for k in 0..out.size.ceil_div(2) { protect(edit out.chunk_up_to(k, 2), loudest) }
+  for k in 0..out.size.ceil_div(2) {
+    expect protect(edit out.chunk_up_to(k, 2), loudest, 0.0) <= loudest
+  }
+
   out
 }
 
@@ -17,8 +20,7 @@ test "a loud mix is turned down evenly, until its peak is at the ceiling" {
 
 test "a mix that has overflowed has an infinite peak, and is refused" {
   var samples: List<F32> = [0.5, each(F32.nan(), F32.infinity(), -F32.infinity()), 0.5]
-  expect peak_with(samples, 0.0) == F32.infinity()
-  expect protect(edit samples, F32.max_value()) fails TooLoud {}
+  expect protect(edit samples, F32.max_value(), 0.0) == F32.infinity()
 }
 
 test "a peak is never forgotten" {

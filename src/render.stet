@@ -105,27 +105,19 @@ fn read_frames<E>(
   read(file, header.start + from * size, frames * size)
 }
 
-fn decode_from(
-  bytes: [u8],
-  layout: wav.Layout,
-  channel: wav.Channel,
-  from: Size,
-  edit samples: [F32],
-) {
-  size = layout.frame_size()
-  wav.decode(bytes[from * size..][..samples.size * size], layout, channel, edit samples)
-}
-
 fn Job.prepare_filters(self, mix: Mix, convolver: Convolver, edit filters: List<Filter>) {
   for n, load in @stretch.loads {
     header = mix.library.header(mix.responses[load.response].file)
+    size = header.layout.frame_size()
     filters.grow_to(load.filter + 1, Filter.empty())
     convolver.prepare(edit filters[load.filter], header.frames, (ear, from, edit samples) => {
-      decode_from(
-        @responses[n],
+      bytes = @responses[n][from * size..][..samples.size * size]
+      wav.add_samples(
+        bytes,
         header.layout,
         if ear == 0 { :left } else { :right },
-        from,
+        1.0,
+        _ => 1.0,
         edit samples,
       )
     })
@@ -134,24 +126,32 @@ fn Job.prepare_filters(self, mix: Mix, convolver: Convolver, edit filters: List<
 
 // Adds up one of the stretch's inputs. An actor is in one place, so a stereo voice is averaged.
 fn Job.feed(self, mix: Mix, n: Size, edit samples: [F32]) {
+  step = fade.step_at(mix.library.rate)
   for feed in @stretch.feeds_of(n) {
     excerpt = @stretch.excerpts[feed.excerpt]
     speech = mix.speeches[excerpt.speech]
     layout = mix.library.header(speech.line.file).layout
-    fade.add_faded(
-      edit samples,
-      @stretch.start + feed.block * samples.size - speech.line.start,
-      speech.line.frames,
-      (from, edit voice) => decode_from(
-        @voices[feed.excerpt],
-        layout,
-        :average,
-        from - excerpt.from,
-        edit voice,
-      ),
-      F32(level.ratio_of(speech.line.decibels)),
+    size = layout.frame_size()
+    gain = F32(level.ratio_of(speech.line.decibels))
+    offset = @stretch.start + feed.block * samples.size - speech.line.start
+    fade.each_ramp(
       speech.sends[feed.send].shares,
-      fade.step_at(mix.library.rate),
+      offset,
+      samples.size,
+      speech.line.frames,
+      step,
+      (from, count, ramp) => {
+        bytes = @voices[feed.excerpt][(from - excerpt.from) * size..][..count * size]
+        first = F32(from % step)
+        wav.add_samples(
+          bytes,
+          layout,
+          :average,
+          gain,
+          i => ramp.share_at(first + i),
+          edit samples[from - offset..][..count],
+        )
+      },
     )
   }
 }
@@ -181,9 +181,8 @@ fn write_block(
       edit buffer[..2 * lanes * rows],
     )
     edit samples = buffer[..2 * size]
-    peak = level.peak_with(samples, peak)
+    peak = level.protect(edit samples, loudest, peak)
     if peak > loudest { continue }
-    level.protect(edit samples, loudest) catch _ { panic("no sample is above the peak") }
     wav.encode(samples, format, edit out[at * format.frame_size()..][..size * format.frame_size()])
   }
 

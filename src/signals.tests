@@ -17,7 +17,7 @@ pub fn channel_of(file: [u8], channel: Channel) -> List<F32> {
   bytes = file[header.start..][..header.frames * header.layout.frame_size()]
   wav.check_samples(bytes, header.layout.encoding)
   var samples = List<F32>.filled(header.frames, 0.0)
-  wav.decode(bytes, header.layout, channel, edit samples)
+  wav.add_samples(bytes, header.layout, channel, 1.0, _ => 1.0, edit samples)
   samples
 }
 

@@ -117,48 +117,79 @@ pub simd fn check_samples(bytes: [u8], encoding: Encoding) {
 // Which part of a stereo frame to read. They're all the same in a mono one.
 pub type Channel = left | right | average
 
-// Reads one number from each frame. Full scale is 1.
-pub simd fn decode(frames: [u8], layout: Layout, channel: Channel, edit out: [F32]) {
+// Adds one sample from each frame to `out`, times `level`, and times `gain(i)` for frame i. Full
+// scale is 1.
+pub simd fn add_samples(
+  frames: [u8],
+  layout: Layout,
+  channel: Channel,
+  level: F32,
+  gain: fn(F32) -> F32,
+  edit out: [F32],
+) {
   require frames.size == out.size * layout.frame_size()
+  require out.size <= 1 << 24  // An F32 counts exactly up to here.
   tested claim never panics
 
   is_stereo = layout.is_stereo
   match layout.encoding {
-    :pcm8 => decode_as(frames, :pcm8, is_stereo, channel, edit out)
-    :pcm16 => decode_as(frames, :pcm16, is_stereo, channel, edit out)
-    :pcm24 => decode_as(frames, :pcm24, is_stereo, channel, edit out)
-    :pcm32 => decode_as(frames, :pcm32, is_stereo, channel, edit out)
-    :float32 => decode_as(frames, :float32, is_stereo, channel, edit out)
-    :float64 => decode_as(frames, :float64, is_stereo, channel, edit out)
+    :pcm8 => add_as(frames, :pcm8, is_stereo, channel, level, gain, edit out)
+    :pcm16 => add_as(frames, :pcm16, is_stereo, channel, level, gain, edit out)
+    :pcm24 => add_as(frames, :pcm24, is_stereo, channel, level, gain, edit out)
+    :pcm32 => add_as(frames, :pcm32, is_stereo, channel, level, gain, edit out)
+    :float32 => add_as(frames, :float32, is_stereo, channel, level, gain, edit out)
+    :float64 => add_as(frames, :float64, is_stereo, channel, level, gain, edit out)
   }
 }
 
 // This is inlined so that each encoding gets vector loops of its own.
-inline fn decode_as(
+inline fn add_as(
   frames: [u8],
   encoding: Encoding,
   is_stereo: Bool,
   channel: Channel,
+  level: F32,
+  gain: fn(F32) -> F32,
   edit out: [F32],
 ) {
   require frames.size == out.size * Int(encoding.size) * if is_stereo { 2 } else { 1 }
+  require out.size <= 1 << 24
 
   size = Int(encoding.size)
   if not is_stereo {
-    for i in 0..out.size { out[i] = audible_sample(frames, i * size, encoding) }
+    whole = out.size / lanes
+    var at = [F32(0.0); lanes]
+    for k in 0..lanes { at[k] = F32(k) }
+    for row in 0..whole {
+      var samples = [F32(0.0); lanes]
+      bytes = frames[lanes * size * row..][..lanes * size]
+      frames.prefetch(lanes * size * row + 1024)
+      for k in 0..lanes { samples[k] = audible_sample(bytes, k * size, encoding) }
+      edit sums = out[lanes * row..][..lanes]
+      for k in 0..lanes { sums[k] = (samples[k] * level).mul_add(gain(at[k]), sums[k]) }
+      for k in 0..lanes { at[k] += F32(lanes) }
+    }
+
+    for i in lanes * whole..out.size {
+      out[i] =
+        (audible_sample(frames, i * size, encoding) * level).mul_add(gain(F32(i32(i))), out[i])
+    }
+
     return
   }
 
   for i in 0..out.size {
     left = audible_sample(frames, 2 * i * size, encoding)
     right = audible_sample(frames, 2 * i * size + size, encoding)
-    out[i] = if channel is :left {
+    sample = if channel is :left {
       left
     } else if channel is :right {
       right
     } else {
       0.5 * left + 0.5 * right
     }
+
+    out[i] = (sample * level).mul_add(gain(F32(i32(i))), out[i])
   }
 }
 

@@ -87,8 +87,8 @@ test "the decoder matches a plain one" (encoding: Encoding, is_stereo: Bool, fra
 
   expect is_good == plain.all(sample => sample.is_finite())
   for channel in Channel.all {
-    var out = List<F32>.filled(frames, 9.0)
-    decode(bytes, layout, channel, edit out)
+    var out = List<F32>.filled(frames, 0.0)
+    add_samples(bytes, layout, channel, 1.0, _ => 1.0, edit out)
     for i, sample in out {
       pair = (if is_stereo { [plain[2 * i], plain[2 * i + 1]] } else { [plain[i], plain[i]] }).map(
         x => if x.abs() < 1e-15 { F32(0.0) } else { x }
@@ -100,6 +100,20 @@ test "the decoder matches a plain one" (encoding: Encoding, is_stereo: Bool, fra
       }
     }
   }
+}
+
+test "samples are added at their level, each with its own gain" {
+  layout = Layout { encoding: :pcm8, is_stereo: each(false, true), rate: 8000 }
+  var out = List<F32>.filled(40, 1.0)
+  add_samples(
+    List<u8>.filled(40 * layout.frame_size(), 192),
+    layout,
+    :average,
+    6.0,
+    i => i,
+    edit out,
+  )
+  expect out == List.filled_by(40, i => F32(1 + 3 * i))
 }
 
 test "each kind of bad file is named" {
