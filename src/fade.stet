@@ -25,17 +25,24 @@ pub fn shares_of(
   step: Step,
 ) -> Map<SpotId, List<Share>> {
   count = line.frames.ceil_div(step) + 1
-  var by_spot = Map<SpotId, List<Share>>()
+  var by_spot = Map<SpotId, List<Share>>(), before = List<(Place, F64)>()
   for k in 0..count {
     // What the actor does after the line's last sample mustn't affect it.
-    frame = line.start + min(k * step, line.frames - 1)
-    for (place, weight) in places_at(walks, frame) {
+    places = places_at(walks, line.start + min(k * step, line.frames - 1))
+    if places == before {
+      for _, edit of_spot in by_spot { of_spot[k] = of_spot[k - 1] }
+      continue
+    }
+
+    for (place, weight) in places {
       for spot, share in floor.shares(plans[place.space], place.point) {
         if share * weight == 0.0 { continue }
         id = SpotId { space: place.space, spot }
         by_spot.get_or_insert_by(id, () => List<Share>.filled(count, 0.0))[k] = F32(share * weight)
       }
     }
+
+    before = places
   }
 
   by_spot

@@ -1,6 +1,7 @@
 // Plans a scene's mix. Each line is divided between spots first, and each spot's input is convolved
 // afterward. So an echo rings on from where its word was spoken, a move never changes a sound
 // that's already in the air, and actors who share a spot share its convolution.
+import parallel
 import ./fade { Share, SpotId }
 import ./library { Library }
 import ./script { Space }
@@ -35,10 +36,15 @@ pub fn Mix.new(spaces: [Space], scene: Scene, library: Library) -> Mix {
   plans = spaces.map(space => space.spots.map(spot => spot.point))
   step = fade.step_at(library.rate)
   var numbers = Map<SpotId, Size>(), speeches = List<Speech>()
-  for line in scene.lines {
-    sends = fade.shares_of(line, scene.walks[line.actor], plans, step)
-      .map((id, shares) => Send { bus: numbers.get_or_insert(id, numbers.size), shares })
-    speeches.push(Speech { line, sends })
+  shared =
+    parallel.map(scene.lines, line => fade.shares_of(line, scene.walks[line.actor], plans, step))
+  for n, by_spot in take shared {
+    var sends = List<Send>()
+    for id, shares in take by_spot {
+      sends.push(Send { bus: numbers.get_or_insert(id, numbers.size), shares })
+    }
+
+    speeches.push(Speech { line: scene.lines[n], sends })
   }
 
   responses = numbers.map((id, _) => {
