@@ -28,7 +28,7 @@ pub fn block_size_for(longest: Size, frames: Size) -> BlockSize {
     else 65_536
 }
 
-// The spectrum of each of a response's partitions, for the left ear and then for the right.
+// The spectra of a response's partitions, stored by row, then partition, then ear.
 pub type Filter { parts: Size, rows: List<Row> }
 
 pub fn Filter.empty() -> Filter { Filter { parts: 0, rows: [] } }
@@ -39,13 +39,10 @@ pub data Tap { filter: Size, weight: F32 }
 // A block of input to one bus. Blocks count from the start of their stretch.
 pub data Input { bus: Size, block: Size }
 
-// Inputs to one bus that are in consecutive blocks. `first` is a position in the list of inputs,
-// and `parts` is the most that any of the bus's filters has.
-type Run { bus: Size, parts: Size, block: Size, first: Size, count: Size }
-
 // `sums` has the spectra of the output, in a ring of `slots` blocks that starts at `first_slot`.
 // They're stored by band, then slot, then ear. Only the first `sounding` blocks have anything in
-// them, and the rest are silent, whatever their slots hold.
+// them, and the rest are silent, whatever their slots hold. `inputs` is room for a stretch's
+// spectra.
 pub type Convolver {
   plan: Plan,
   slots: Size,
@@ -68,6 +65,12 @@ pub fn Convolver.new(block: BlockSize, stretch_blocks: Size, longest: Size) -> C
 
 fn Convolver.stride(self) -> Size { @plan.rows() + gap_rows }
 
+// The number of rows that `sums` has for each band.
+fn Convolver.band_size(self) -> Size { @slots * 2 * band_stride }
+
+// Where a block's left ear starts in a band. Its right ear follows.
+fn Convolver.place_of(self, b: Size) -> Size { (@first_slot + b) % @slots * 2 * band_stride }
+
 // Makes a filter from a response of so many frames. `read(ear, from, edit samples)` supplies them.
 pub fn Convolver.prepare(
   self,
@@ -86,15 +89,20 @@ pub fn Convolver.prepare(
     spectrum
   })
 
-  filter.rows.truncate(2 * parts * @plan.rows())
-  filter.rows.grow_to(2 * parts * @plan.rows(), zero)
+  if filter.rows.size != 2 * parts * @plan.rows() {
+    filter.rows = List.filled(2 * parts * @plan.rows(), zero)
+  }
+
   filter.rows.parallel_chunks(2 * parts * band_rows, (start, edit rows) => {
-    for n, spectrum in spectra {
-      for i in 0..band_rows {
-        rows[i * spectra.size + n] = spectrum[start / spectra.size + i]
-      }
-    }
+    gather_band(spectra, start / spectra.size, edit rows)
   })
+}
+
+// Puts the same row of each spectrum side by side, for a band of rows.
+fn gather_band(spectra: [List<Row>], first_row: Size, edit rows: [Row]) {
+  for i in 0..band_rows {
+    for n, spectrum in spectra { rows[i * spectra.size + n] = spectrum[first_row + i] }
+  }
 }
 
 // Convolves a stretch's inputs, which go fastest if they're sorted by bus and then block.
@@ -119,152 +127,195 @@ pub fn Convolver.add(
     if sounds[n] { plan.forward(samples, edit spectrum[..plan.rows()]) }
   })
 
-  var runs = List<Run>(), reach = 0
-  for n, input in inputs {
-    if not sounds[n] { continue }
-    parts = buses[input.bus].map(tap => filters[tap.filter].parts).max() else 0
-    reach = max(reach, input.block + parts + 1)
-    if edit runs.last() is some(run) and run.continues_with(n, input) {
-      run.count += 1
-    } else {
-      runs.push(Run { bus: input.bus, parts, block: input.block, first: n, count: 1 })
-    }
+  runs = find_runs(inputs, sounds, buses, filters)
+  reach = runs.map(run => Int(run.block) + run.count + run.parts).max() else return
+  products = Products {
+    runs,
+    inputs: @inputs,
+    stride,
+    filters,
+    places: List.filled_by(reach, b => u32(@place_of(b))),
+    sounding: @sounding,
   }
 
-  if runs.is_empty() { return }
-  ring = Ring { slots: @slots, first_slot: @first_slot, sounding: @sounding }
-  products = Products { runs, buses, filters, inputs: @inputs, stride, reach }
-  @sums.parallel_chunks(@slots * 2 * band_stride, (start, edit sums) => {
-    products.add_band(start / sums.size * band_rows, ring, edit sums)
+  @sums.parallel_chunks(@band_size(), (start, edit sums) => {
+    products.add_band(start / sums.size * band_rows, edit sums)
   })
 
   @sounding = max(@sounding, reach)
 }
 
-fn Run.continues_with(self, n: Size, input: Input) -> Bool {
-  input.bus == @bus and input.block == @block + @count and n == @first + @count
+// Inputs to one bus that are in consecutive blocks. `first` is a position in the list of inputs,
+// and `parts` is the most that any of the bus's filters has. If the bus is just one filter, `rows`
+// are that filter's. The numbers are narrow so that arithmetic on them needs no guards.
+type Run { taps: [Tap], rows: [Row], parts: u32, block: u32, first: u32, count: u32 = 1 }
+
+// A recording may have long silences, and the inputs that don't sound are left out.
+fn find_runs(inputs: [Input], sounds: [Bool], buses: [List<Tap>], filters: [Filter]) -> List<Run> {
+  from buses, filters
+
+  var runs = List<Run>()
+  for n, input in inputs {
+    if not sounds[n] { continue }
+    if n > 0
+        and sounds[n - 1]
+        and inputs[n - 1].bus == input.bus
+        and inputs[n - 1].block + 1 == input.block {
+      runs[runs.size - 1].count += 1
+      continue
+    }
+
+    taps = buses[input.bus][..]
+    runs.push(Run {
+      taps,
+      rows: if taps.size == 1 and taps[0].weight == 1.0 {
+        filters[taps[0].filter].rows[..]
+      } else {
+        []
+      },
+      parts: u32(taps.map(tap => filters[tap.filter].parts).max() else 0),
+      block: u32(input.block),
+      first: u32(n),
+    })
+  }
+
+  runs
 }
 
-type Ring { slots: Size, first_slot: Size, sounding: Size }
+// A number of rows, up to the longest stride.
+type Rows = Int where 0 <= it <= 65_536 / fft.lanes + gap_rows
 
-// All that a stretch has to multiply, which sounds in its first `reach` blocks.
+// All that a stretch has to multiply. `places` says where each block that it reaches is in a band
+// of the sums, and the first `sounding` of those have echoes from earlier stretches.
 type Products {
   runs: [Run],
-  buses: [List<Tap>],
-  filters: [Filter],
   inputs: [Row],
-  stride: Size,
-  reach: Size,
+  stride: Rows,
+  filters: [Filter],
+  places: List<u32>,
+  sounding: Size,
 }
 
-simd fn Products.add_band(self, first_row: Size, ring: Ring, edit sums: [Row]) {
-  var products = List.filled(2 * @reach, zero), blend = List.filled(2 * @reach, zero)
+// One row's products are added up for the whole stretch, in the fastest cache, before the next
+// row's. Nothing that's read is in a core's own cache, so each read also fetches the next row's.
+simd fn Products.add_band(self, first_row: Size, edit sums: [Row]) {
+  var products = List.filled(2 * @places.size, zero), blend = List.filled(2 * @places.size, zero)
   for at in 0..band_rows {
-    row = first_row + at
+    row = Rows(first_row + at)
     for run in @runs {
-      taps = @buses[run.bus]
-      spectra = if taps.size == 1 and taps[0].weight == 1.0 {
-        @filters[taps[0].filter].row(row)
+      size = 2 * Int(run.parts)
+      spectra = if run.rows.is_empty() {
+        @blend(run.taps, row, edit blend[..size])
+        blend[..size]
       } else {
-        @blend(taps, row, edit blend[..2 * run.parts])
-        blend[..2 * run.parts]
+        run.rows[row * size..][..size]
       }
 
-      for part in 0..run.parts by group_parts {
-        match run.parts - part {
-          1 => @add_run<1>(run, spectra, part, row, edit products)
-          2 => @add_run<2>(run, spectra, part, row, edit products)
-          3 => @add_run<3>(run, spectra, part, row, edit products)
-          4 => @add_run<4>(run, spectra, part, row, edit products)
-          else => @add_run<group_parts>(run, spectra, part, row, edit products)
-        }
+      var part: u32 = 0
+      while run.parts - part >= group_parts {
+        @add_run<group_parts>(run, spectra, part, row, edit products)
+        part += group_parts
+      }
+
+      if part == run.parts { continue }
+      match run.parts - part {
+        1 => @add_run<1>(run, spectra, part, row, edit products)
+        2 => @add_run<2>(run, spectra, part, row, edit products)
+        3 => @add_run<3>(run, spectra, part, row, edit products)
+        else => @add_run<4>(run, spectra, part, row, edit products)
       }
     }
 
-    // The imaginary parts of one block's products belong to the next block's real parts.
-    var slot = ring.first_slot, before = [zero; 2]
-    for b in 0..@reach {
-      for ear in 0..2 {
-        to = (2 * slot + ear) * band_stride + at
-        sums.prefetch(to + 1)
-        product = products[2 * b + ear].plus(zero)
-        var sum = product.minus_i_times(before[ear])
-        if b < ring.sounding { sum = sum.plus(sums[to]) }
-        sums[to] = sum
-        before[ear] = product
-        products[2 * b + ear] = zero
-      }
-
-      slot = if slot + 1 == ring.slots { 0 } else { slot + 1 }
-    }
+    @move_to_sums(edit products, edit sums[at..])
   }
 }
 
-inline fn Filter.row(self, row: Size) -> [Row] { @rows.chunk(row, 2 * @parts) }
-
-inline fn Products.blend(self, taps: [Tap], row: Size, edit out: [Row]) {
+// Stores one row of a blend's spectra. A filter that has fewer partitions is silent in the rest.
+inline fn Products.blend(self, taps: [Tap], row: Rows, edit out: [Row]) {
   for edit sum in out { sum = zero }
   for tap in taps {
-    from = @filters[tap.filter].row(row)
+    filter = @filters[tap.filter]
+    from = filter.rows.chunk(row, 2 * filter.parts)
     edit to = out[..from.size]
-    for p in 0..from.size {
-      from.prefetch(p + from.size)
-      to[p] = to[p].plus_scaled(from[p], tap.weight)
+    for k in 0..from.size {
+      from.prefetch(from.size + k)
+      to[k] = to[k].plus_scaled(from[k], tap.weight)
     }
   }
 }
 
-// Multiplies a run by n partitions, starting at `part`. The sums for the n blocks that an input
-// reaches stay in registers, and move along by one for each input.
+// Multiplies one row of a run by n partitions, starting at `part`.
 inline fn Products.add_run<n>(
   self,
   run: Run,
   spectra: [Row],
-  part: Size,
-  row: Size,
+  part: u32,
+  row: Rows,
   edit products: [Row],
 ) {
-  h = spectra[2 * part..][..2 * n]
-  edit out = products[2 * (run.block + part)..][..2 * (run.count + n - 1)]
-  @add_ear<n>(run, h, spectra.size, row, 0, edit out)
-  @add_ear<n>(run, h, spectra.size, row, 1, edit out)
+  group = spectra[2 * Int(part)..][..2 * n]
+  edit out = products[2 * (Int(run.block) + part)..][..2 * (Int(run.count) + n - 1)]
+  @add_ear<n>(run, group, spectra.size, row, 0, edit out)
+  @add_ear<n>(run, group, spectra.size, row, 1, edit out)
 }
 
+// The sums for the n blocks that an input reaches stay in registers, and move along by one for each
+// input. The group's next row is `next` rows further on.
 inline fn Products.add_ear<n>(
   self,
   run: Run,
-  h: [Row],
+  group: [Row],
   next: Size,
-  row: Size,
+  row: Rows,
   ear: Size,
   edit out: [Row],
 ) {
   inputs = @inputs
-  stride = @stride
-  var sums = [zero; n], g = [zero; n], at = run.first * stride + row
-  for p in 0..n { g[p] = h[2 * p + ear] }
+  count = Int(run.count)
+  var parts = [zero; n], sums = [zero; n], at = Int(run.first) * @stride + row
+  for p in 0..n { parts[p] = group[2 * p + ear] }
   for p in 1..n { sums[p] = out[2 * (p - 1) + ear] }
-  for t in 0..run.count {
+  for p in 0..n { group.prefetch(next + ear * n + p) }
+  for t in 0..count {
     if ear == 1 { inputs.prefetch(at + 1) }
-    h.prefetch(next + ear * n + min(t, n - 1))
-    x = inputs[at]
-    for p in 1..n { sums[p - 1] = sums[p].plus_product(x, g[p - 1]) }
-    sums[n - 1] = out[2 * (t + n - 1) + ear].plus_product(x, g[n - 1])
+    input = inputs[at]
+    for p in 1..n { sums[p - 1] = sums[p].plus_product(input, parts[p - 1]) }
+    sums[n - 1] = out[2 * (t + n - 1) + ear].plus_product(input, parts[n - 1])
     out[2 * t + ear] = sums[0]
-    at += stride
+    at += @stride
   }
 
-  for t in run.count..n { h.prefetch(next + ear * n + t) }
-  for p in 1..n { out[2 * (run.count + p - 1) + ear] = sums[p] }
+  for p in 1..n { out[2 * (count + p - 1) + ear] = sums[p] }
+}
+
+// Adds one row's products to the sums, and clears them. The imaginary parts of one block's products
+// belong to the next block's real parts, which is a quarter turn.
+inline fn Products.move_to_sums(self, edit products: [Row], edit sums: [Row]) {
+  var before = [zero; 2]
+  for b, place in @places {
+    edit out = sums[place..][..band_stride + 1]
+    edit pair = products[2 * b..][..2]
+    both = [pair[0], pair[1]]
+    for ear in 0..2 {
+      out.prefetch(ear * band_stride + 1)
+      var sum = both[ear].minus_i_times(before[ear])
+      if b < @sounding { sum = sum.plus(out[ear * band_stride]) }
+      out[ear * band_stride] = sum
+      pair[ear] = zero
+    }
+
+    before = both
+  }
 }
 
 // Ends a stretch, whose output fills `out` with `frame_size` items for each frame. The last block
-// may be cut short. `put(left, right, edit items)` writes one block, and its results are returned.
-pub fn Convolver.finish<T: Plain, R: Owned, E>(
+// may be cut short. `put(left, right, edit items)` writes one block, whose samples are the rows'
+// real parts, and its results are returned.
+pub fn Convolver.finish<T: Plain, R: Owned>(
   edit self,
   edit out: [T],
   frame_size: Size,
-  put: pure fn([Row], [Row], edit [T]) -> R fails E,
+  put: pure fn([Row], [Row], edit [T]) -> R,
 ) -> List<R> {
   block = @plan.block
   blocks = out.size.ceil_div(block * frame_size)
@@ -282,8 +333,8 @@ pub fn Convolver.finish<T: Plain, R: Owned, E>(
 fn Convolver.samples_of(self, b: Size, ear: Size) -> List<Row> {
   if b >= @sounding { return List.filled(@plan.rows(), zero) }
 
-  first = (2 * ((@first_slot + b) % @slots) + ear) * band_stride
-  band_size = 2 * @slots * band_stride
+  first = @place_of(b) + ear * band_stride
+  band_size = @band_size()
   sums = @sums[..]
   @plan.inverse(row => {
     later =

@@ -1,5 +1,6 @@
 // The command line, and all writing of files.
 import cli
+import cores
 import file_changes
 import io
 import system
@@ -106,6 +107,7 @@ fn render_to_file(source: Source, out: Path, format: Format) {
 
   claim never uses files except [files.read, file_changes.save_by_writer, file_changes.Writer.add]
 
+  cores.use_huge_pages()
   production = source.prepare()
   rate = production.library.rate
   refuse_if_input(out, source, production.sounds)
@@ -150,7 +152,7 @@ fn save_mix(
         sizes,
         format,
         loudest,
-        (name, at, count) => sounds.read(name, at, count),
+        (name, at, edit bytes) => sounds.read(name, at, edit bytes),
         bytes => file.add(bytes),
       )
       if peak > loudest { fail Louder {} }
@@ -162,7 +164,7 @@ fn save_mix(
         sizes,
         format,
         loudest,
-        (name, at, count) => sounds.read(name, at, count),
+        (name, at, edit bytes) => sounds.read(name, at, edit bytes),
         _ => {},
       )
       if not (io.is_same_file(out, "/dev/null") catch _ { false }) { unwritten = e }

@@ -60,7 +60,7 @@ fn rendered(cues: [Str], sounds: Sounds, sizes: Sizes? = none) -> List<F32> {
       chosen,
       :float32,
       peak,
-      (name, at, count) => copy files[name.text][at..at + count],
+      (name, at, edit into) => into.copy_from(files[name.text][at..][..into.size]),
       bytes => file.extend(bytes),
     )
   }

@@ -15,27 +15,29 @@ const piece_frames = 1024
 
 // Passes the mix to `add` as a WAV file, turned down as if its peak were `loudest`. Returns its
 // real peak, which is infinite if the mix has overflowed. If that's above `loudest`, the file is
-// unfinished, and has to be written again. `read(file, at, count)` returns bytes of a sound's file.
+// unfinished, and has to be written again. `read(file, at, edit bytes)` supplies bytes of a sound's
+// file.
 pub fn write<E>(
   mix: Mix,
   sizes: Sizes,
   format: Format,
   loudest: F32,
-  read: nonblocking fn(Word, Size, Size) -> List<u8> fails E,
+  read: nonblocking fn(Word, Size, edit [u8]) fails E,
   add: nonblocking fn([u8]) fails E,
 ) -> F32 {
   var convolver = Convolver.new(sizes.block, sizes.blocks, mix.longest_response())
   var filters = List<Filter>(), peak: F32 = 0.0
   var ready = wav.stereo_header(mix.frames(), mix.library.rate, format), coming = List<u8>()
   var schedule = Schedule.new(mix, sizes)
-  var next = next_job(mix, edit schedule, read)
-  while next.take() is some(job) {
+  var next = next_job(mix, edit schedule, [], read), spare = List<u8>()
+  loop {
+    job = next.take() else break
     coming.truncate(job.stretch.frames * format.frame_size())
     coming.grow_to(job.stretch.frames * format.frame_size(), 0)
     (next, peak) = parallel.both_complete(
       () => {
         if peak <= loudest { add(ready) }
-        next_job(mix, edit schedule, read)
+        next_job(mix, edit schedule, replace(edit spare, []), read)
       },
       () => {
         job.prepare_filters(mix, convolver, edit filters)
@@ -56,53 +58,64 @@ pub fn write<E>(
     )
 
     swap(edit ready, edit coming)
+    spare = take job.bytes
   }
 
   if peak <= loudest { add(ready) }
   peak
 }
 
-// A stretch, with the samples of each of its excerpts and loads, as their files store them.
-type Job { stretch: Stretch, voices: List<List<u8>>, responses: List<List<u8>> }
+// A stretch, with the samples of its excerpts and loads, as their files store them. `voices` and
+// `responses` say where each of those starts in `bytes`.
+type Job { stretch: Stretch, bytes: List<u8>, voices: List<Size>, responses: List<Size> }
 
+// Reads the next stretch's sounds into a buffer that an earlier job has finished with.
 fn next_job<E>(
   mix: Mix,
   edit schedule: Schedule,
-  read: nonblocking fn(Word, Size, Size) -> List<u8> fails E,
+  take buffer: List<u8>,
+  read: nonblocking fn(Word, Size, edit [u8]) fails E,
 ) -> Job? {
   stretch = try schedule.next()
-  voices = stretch.excerpts.map(
-    excerpt => read_frames(
+  var bytes = buffer, used: Size = 0, voices = List<Size>(), responses = List<Size>()
+  for excerpt in stretch.excerpts {
+    voices.push(used)
+    used = read_frames(
       mix,
       mix.speeches[excerpt.speech].line.file,
       excerpt.from,
       excerpt.frames,
+      edit bytes,
+      used,
       read,
     )
-  )
+  }
 
-  responses = stretch.loads.map(
-    load => read_frames(
-      mix,
-      mix.responses[load.response].file,
-      0,
-      mix.responses[load.response].frames,
-      read,
-    )
-  )
-  Job { stretch, voices, responses }
+  for load in stretch.loads {
+    responses.push(used)
+    response = mix.responses[load.response]
+    used = read_frames(mix, response.file, 0, response.frames, edit bytes, used, read)
+  }
+
+  Job { stretch, bytes, voices, responses }
 }
 
+// Reads frames of a file into `bytes`, starting at `at`, and returns where they end.
 fn read_frames<E>(
   mix: Mix,
   file: Word,
   from: Size,
   frames: Size,
-  read: nonblocking fn(Word, Size, Size) -> List<u8> fails E,
-) -> List<u8> {
+  edit bytes: List<u8>,
+  at: Size,
+  read: nonblocking fn(Word, Size, edit [u8]) fails E,
+) -> Size {
   header = mix.library.header(file)
   size = header.layout.frame_size()
-  read(file, header.start + from * size, frames * size)
+  end = at + frames * size
+  bytes.grow_to(end, 0)
+  read(file, header.start + from * size, edit bytes[at..end])
+  end
 }
 
 fn Job.prepare_filters(self, mix: Mix, convolver: Convolver, edit filters: List<Filter>) {
@@ -111,7 +124,7 @@ fn Job.prepare_filters(self, mix: Mix, convolver: Convolver, edit filters: List<
     size = header.layout.frame_size()
     filters.grow_to(load.filter + 1, Filter.empty())
     convolver.prepare(edit filters[load.filter], header.frames, (ear, from, edit samples) => {
-      bytes = @responses[n][from * size..][..samples.size * size]
+      bytes = @bytes[@responses[n] + from * size..][..samples.size * size]
       wav.add_samples(
         bytes,
         header.layout,
@@ -141,7 +154,7 @@ fn Job.feed(self, mix: Mix, n: Size, edit samples: [F32]) {
       speech.line.frames,
       step,
       (from, count, ramp) => {
-        bytes = @voices[feed.excerpt][(from - excerpt.from) * size..][..count * size]
+        bytes = @bytes[@voices[feed.excerpt] + (from - excerpt.from) * size..][..count * size]
         first = F32(from % step)
         wav.add_samples(
           bytes,

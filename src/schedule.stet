@@ -5,8 +5,15 @@ import ./fft { BlockSize }
 import ./mix { Mix }
 
 // Each stretch reads all of its responses from memory, so a longer one is a little faster, and
-// needs more room.
-const stretch_frames = 18 << 15
+// needs more room. A quiet one has this many frames.
+const stretch_frames = 16 << 15
+
+// A busy one ends once its inputs have this many frames, as long as each bus has had a few of them.
+const input_frames = 56 << 15
+const inputs_per_bus = 4
+
+// A stretch ends sooner than load more responses than this, since their files are held meanwhile.
+const max_loads = 4
 
 // A response stays in memory if it will be used again within this many blocks. Loading it costs
 // about as much as convolving ten.
@@ -70,10 +77,33 @@ pub fn Schedule.new(mix: Mix, sizes: Sizes) -> Schedule {
 pub fn Schedule.next(edit self) -> Stretch? {
   if @at == @end { return none }
   @release_filters()
-  var stretch = Stretch { start: @at }, excerpts = Map<Size, Size>()
+  var stretch = Stretch { start: @at }
+  var excerpts = Map<Size, Size>()
+  var buses = Set<Size>()
+  var inputs = 0
   for block in 0..@sizes.blocks {
-    if @at == @end { break }
-    @add_block(edit stretch, block, edit excerpts)
+    if @at == @end or inputs >= max(input_frames / @sizes.block, inputs_per_bus * buses.size) {
+      break
+    }
+
+    sends = @sends_in_block()
+    sounding = Set.of(sends.map(((n, k)) => @mix.speeches[n].sends[k].bus))
+    missing = @responses_to_load(sounding)
+    if block > 0 and @should_load_later(missing.size, stretch.loads.size) { break }
+
+    for response in missing {
+      filter = @spare.pop() else @filters.size
+      @filters[response] = filter
+      stretch.loads.push(Load { response, filter })
+    }
+
+    for (n, send) in sends {
+      excerpt = excerpts.get_or_insert(n, excerpts.size)
+      stretch.feeds.push(Feed { bus: @mix.speeches[n].sends[send].bus, block, excerpt, send })
+    }
+
+    buses.add_all(sounding)
+    inputs += sounding.size
     @at = min(@at + @sizes.block, @end)
   }
 
@@ -88,17 +118,20 @@ pub fn Schedule.next(edit self) -> Stretch? {
     })
   }
 
-  // The feeds of one bus in one block make an input.
+  @group_feeds(edit stretch)
+  stretch
+}
+
+// The feeds of one bus in one block make an input.
+fn Schedule.group_feeds(self, edit stretch: Stretch) {
   stretch.feeds.sort_by_int(feed => feed.bus)
-  for n, feed in copy stretch.feeds {
+  for n, feed in stretch.feeds {
     is_new_bus = n == 0 or feed.bus != stretch.feeds[n - 1].bus
     if is_new_bus {
-      taps = @mix.buses[feed.bus].map(part => Tap {
-        filter: @filter_for(part.response, edit stretch.loads),
+      stretch.buses.push(@mix.buses[feed.bus].map(part => Tap {
+        filter: @filters[part.response],
         weight: part.share,
-      })
-
-      stretch.buses.push(taps)
+      }))
     }
 
     if is_new_bus or feed.block != stretch.feeds[n - 1].block {
@@ -108,7 +141,6 @@ pub fn Schedule.next(edit self) -> Stretch? {
   }
 
   stretch.bounds.push(stretch.feeds.size)
-  stretch
 }
 
 // Takes their filters from the responses that won't be used for a while.
@@ -131,13 +163,8 @@ fn Schedule.release_filters(edit self) {
   }
 }
 
-// Adds the block that starts at `at`. `excerpts` numbers the stretch's speeches.
-fn Schedule.add_block(
-  edit self,
-  edit stretch: Stretch,
-  block: Size,
-  edit excerpts: Map<Size, Size>,
-) {
+// Returns the speech and the send of each share of the block that starts at `at`.
+fn Schedule.sends_in_block(edit self) -> List<(Size, Size)> {
   mix = @mix
   at = @at
   while mix.speeches.get(@begun) is some(speech) and speech.line.start < at + @sizes.block {
@@ -147,27 +174,34 @@ fn Schedule.add_block(
 
   @speaking.retain(n => mix.speeches[n].line.end() > at)
   step = fade.step_at(mix.library.rate)
-  for n in copy @speaking {
-    speech = mix.speeches[n]
-    excerpt = excerpts.get_or_insert(n, excerpts.size)
-    for k, send in speech.sends {
-      if fade.has_share(
-        send.shares,
-        at - speech.line.start,
-        @sizes.block,
-        speech.line.frames,
-        step,
-      ) {
-        stretch.feeds.push(Feed { bus: send.bus, block, excerpt, send: k })
+  var sends = List<(Size, Size)>()
+  for n in @speaking {
+    line = mix.speeches[n].line
+    for k, send in mix.speeches[n].sends {
+      if fade.has_share(send.shares, at - line.start, @sizes.block, line.frames, step) {
+        sends.push((n, k))
       }
     }
   }
+
+  sends
 }
 
-fn Schedule.filter_for(edit self, response: Size, edit loads: List<Load>) -> Size {
-  if @filters.get(response) is some(filter) { return filter }
-  filter = @spare.pop() else @filters.size
-  @filters[response] = filter
-  loads.push(Load { response, filter })
-  filter
+fn Schedule.responses_to_load(self, buses: Set<Size>) -> Set<Size> {
+  var missing = Set<Size>()
+  for bus in buses {
+    for part in @mix.buses[bus] {
+      if not @filters.has(part.response) { _ = missing.add(part.response) }
+    }
+  }
+
+  missing
+}
+
+// Whether to leave some responses for the next stretch, which can put them where those that this
+// one has finished with are now.
+fn Schedule.should_load_later(self, missing: Size, loaded: Size) -> Bool {
+  if missing == 0 { return false }
+  if loaded > 0 and loaded + missing > max_loads { return true }
+  missing > @spare.size and @filters.any((response, _) => @wanted_until[response] <= @at)
 }

@@ -2,6 +2,7 @@
 // comes to them.
 import cores
 import io
+import system { Disk }
 import ./library { Unreadable }
 import ./mistakes { Mistakes }
 import ./wav { Header }
@@ -92,16 +93,24 @@ pub fn SoundFiles.has_file(self, path: Path) -> Bool {
   @by_name.any((_, found) => found is :good(sound) and sound.stat.is_same_file(stat))
 }
 
-// Returns bytes of a file. One that has changed since it was inspected is a mistake.
-pub fn SoundFiles.read(self, name: Word, at: Size, count: Size) -> List<u8> {
+// Reads part of a file. One that has changed since it was inspected is a mistake.
+pub fn SoundFiles.read(self, name: Word, at: Size, edit into: [u8]) {
   sound = @find(name.text) catch _ { panic("a bad file is reported before any is mixed") }
-  if sound.held is some(bytes) { return copy bytes[at..at + count] }
+  if sound.held is some(bytes) {
+    into.copy_from(bytes[at..][..into.size])
+    return
+  }
 
   {
     file = io.open(sound.path)
-    bytes = read_part(file, at, count)
-    if file.stat() != sound.stat { fail file.error(:changed) }
-    bytes
+
+    // File.read_at would let other tasks run, which a core can't do while a stretch is rendered.
+    count = match Disk.read_at(file.handle, at, edit into) {
+      :ok(count) => count
+      :failed(reason) => fail file.error(reason)
+    }
+
+    if count < into.size or file.stat() != sound.stat { fail file.error(:changed) }
   } catch e {
     fail Mistakes { all: [library.unusable(name, "{e.reason}")] }
   }

@@ -10,9 +10,11 @@ test "a file that changes after it's inspected is a mistake at its line" {
   io.make_folders("play")
   io.save("play/a.wav", file)
   sounds = SoundFiles.inspect("play", [name])
-  expect sounds.read(name, 9000, 100) == file[9000..9100]
+  var bytes = List<u8>.filled(100, 0)
+  sounds.read(name, 9000, edit bytes)
+  expect bytes == file[9000..9100]
 
   io.save("play/a.wav", signals.float_file(signals.noise(2, each(10, 5000)), false, 8000))
-  expect sounds.read(name, 9000, 100) fails Mistakes { all }
+  expect sounds.read(name, 9000, edit bytes) fails Mistakes { all }
     and all == [name.span.mistake("can't use 'a.wav': {system.FsError.changed}")]
 }

@@ -1,0 +1,49 @@
+import ./library { Library }
+import ./wav { Header, Layout }
+import ./script
+import ./stage
+
+const sizes = Sizes { block: 1024, blocks: 16 }
+
+// Spot n is at x = n, and every sound is 1,000 frames long.
+fn stretches_for(cues: [Text]) -> List<Stretch> {
+  spots = List.filled_by(8, n => "spot s{n} at {n} 0 uses sound")
+  parsed = script.parse("space hall\n{spots.join("\n")}\n{cues.join("\n")}")
+  layout = Layout { encoding: :pcm8, is_stereo: false, rate: 1000 }
+  library = Library {
+    rate: 1000,
+    headers: Map.of_pairs([("sound", Header { layout, start: 0, frames: 1000 })]),
+  }
+
+  mix = Mix.new(parsed.spaces, stage.follow(parsed, 1000, _ => 1000), library)
+  var schedule = Schedule.new(mix, sizes), stretches = List<Stretch>()
+  while schedule.next() is some(stretch) { stretches.push(stretch) }
+  expect stretches.sum(stretch => stretch.frames) == mix.frames()
+  stretches
+}
+
+// Returns the filter that each response is loaded into, if each spot has a line at the given
+// second.
+fn filters_for(lines: [(Int, Int)]) -> List<Size> {
+  cues = lines.map(
+    ((
+      second,
+      spot,
+    )) => "{second} a{second} enters at s{spot} in hall\n{second} a{second} says sound"
+  )
+  stretches_for(cues).flat_map(stretch => stretch.loads.map(load => load.filter))
+}
+
+test "a response takes the place of one that's finished with, even in the middle of a stretch" {
+  expect filters_for([(0, 0), (3, 1), (6, 2)]) == [0, 0, 0]
+}
+
+test "a response is kept if it will soon be used again, and otherwise loaded again" {
+  expect filters_for([(0, 0), (30, 1), (60, 0)]) == [0, 1]
+  expect filters_for([(0, 0), (30, 1), (600, 0)]) == [0, 0, 0]
+}
+
+test "only a few responses are loaded at once" {
+  cues = List.filled_by(16, n => "{2 * n} a{n} enters at s{n % 8} in hall\n{2 * n} a{n} says sound")
+  expect stretches_for(cues).map(stretch => stretch.loads.size).max() == max_loads
+}
