@@ -25,7 +25,7 @@ const band_stride = band_rows + gap_rows
 pub fn block_size_for(longest: Size, frames: Size) -> BlockSize {
   sizes: [BlockSize; 6] = [1024, 2048, 4096, 8192, 16_384, 32_768]
   sizes.first_where(size => longest <= size * group_parts and size >= min(frames / 64, 4096))
-    else 65_536
+    else fft.max_block
 }
 
 // The spectra of a response's partitions, stored by row, then partition, then ear.
@@ -183,7 +183,7 @@ fn find_runs(inputs: [Input], sounds: [Bool], buses: [List<Tap>], filters: [Filt
 }
 
 // A number of rows, up to the longest stride.
-type Rows = Int where 0 <= it <= 65_536 / fft.lanes + gap_rows
+type Rows = Int where 0 <= it <= fft.max_block / fft.lanes + gap_rows
 
 // All that a stretch has to multiply. `places` says where each block that it reaches is in a band
 // of the sums, and the first `sounding` of those have echoes from earlier stretches.

@@ -20,8 +20,10 @@ pub data Row { re: Lanes, im: Lanes }
 
 pub const zero = Row { re: [0.0; lanes], im: [0.0; lanes] }
 
+pub const max_block = 65_536
+
 // The number of frames in a block.
-pub type BlockSize = Int where 1024 <= it <= 65_536 and it.is_power_of_two()
+pub type BlockSize = Int where 1024 <= it <= max_block and it.is_power_of_two()
 
 // A remainder of this many rows is a leaf, whose splits are all done in registers.
 const leaf_rows = 4

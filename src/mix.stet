@@ -3,12 +3,14 @@
 // that's already in the air, and actors who share a spot share its convolution.
 import parallel
 import ./fade { Share, SpotId }
+import ./fft
 import ./library { Library }
 import ./script { Space }
 import ./stage { Line, Scene }
 import ./words { Word }
 
-// At most this many lines at once get a bus of their own. A crowd does better to share its spots'.
+// At most this many lines in any block get a bus of their own. A crowd does better to share its
+// spots'.
 const max_blends = 3
 
 // The response of a spot that has a part of some line.
@@ -71,7 +73,7 @@ fn blend_still_speeches(edit speeches: [Speech], edit buses: List<List<Part>>) {
     speech.sends = [
       Send { bus: buses.size - 1, shares: List<Share>.filled(speech.sends[0].shares.size, 1.0) },
     ]
-    ends.push(speech.line.end())
+    ends.push(speech.line.end() + fft.max_block)
   }
 }
 

@@ -145,6 +145,12 @@ test "a few actors who stand between spots get blends, and the rest of a crowd s
   expect_mix(cues.map(cue => cue[..]), sounds, expected)
 }
 
+test "a run of short lines doesn't fill a block with blends" {
+  library = sounds_of(1000, noise(7, 5)).library()
+  cues = ["0 ann enters at 1 0 in hall"] + List<Str>.filled(20, "+0.001 ann says line")
+  expect mix_of(cues, library).buses.size == 2 + max_blends
+}
+
 test "each sample of a walking voice echoes from where it was spoken" {
   voice = noise(3, 500)
   sounds = sounds_of(1000, voice)
