@@ -12,15 +12,15 @@ pub fn protect(edit samples: [F32], loudest: F32, so_far: F32) -> F32 {
   require loudest.is_finite(), so_far >= 0.0
 
   // Nothing clips, and a part is only refused if the mix is above `loudest`.
-  tested claim if result <= loudest {
+  claim if result <= loudest {
     every sample in samples { sample.abs() <= ceiling }
   }
 
-  tested claim (result <= loudest)
+  claim (result <= loudest)
     == (so_far <= loudest and every sample in old samples { sample.abs() <= loudest })
 
   // A mix that's quiet enough is left as it is.
-  tested claim if loudest <= ceiling { identical(samples, old samples) }
+  claim if loudest <= ceiling { identical(samples, old samples) }
 
   peak = peak_with(samples, so_far)
   if peak <= loudest and loudest > ceiling { scale_down(edit samples, loudest) }
@@ -29,7 +29,7 @@ pub fn protect(edit samples: [F32], loudest: F32, so_far: F32) -> F32 {
 
 // Returns the peak of a mix once it has these samples too, or infinity if one isn't a number.
 fn peak_with(samples: [F32], so_far: F32) -> F32 {
-  tested claim if result.is_finite() {
+  claim if result.is_finite() {
     result >= so_far and every sample in samples { sample.abs() <= result }
   }
 
@@ -46,7 +46,7 @@ fn peak_with(samples: [F32], so_far: F32) -> F32 {
 }
 
 simd fn is_within(samples: [F32], limit: F32) -> Bool {
-  tested claim result == every sample in samples { sample.abs() <= limit }
+  claim result == every sample in samples { sample.abs() <= limit }
 
   for sample in samples {
     if not (sample.abs() <= limit) { return false }

@@ -101,9 +101,7 @@ fn check(source: Source) {
 
 fn render_to_file(source: Source, out: Path, format: Format) {
   // The only writes are atomic saves, to a path that was found not to be an input.
-  tested claim before file_changes.save_by_writer(path, _, _) {
-    refuse_if_input(out: path) returned _
-  }
+  claim before file_changes.save_by_writer(path, _, _) { refuse_if_input(out: path) returned _ }
 
   claim never uses files except [files.read, file_changes.save_by_writer, file_changes.Writer.add]
 

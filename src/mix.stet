@@ -79,24 +79,33 @@ fn blend_still_speeches(edit speeches: [Speech], edit buses: List<List<Part>>) {
 
 // The length of the mix, which ends with the last sample of the last echo.
 pub fn Mix.frames(self) -> Size {
-  // There's room for the last sample of every line to sound through the whole of each response.
-  tested claim every speech in @speeches {
-    every send in speech.sends {
-      every part in @buses[send.bus] {
-        speech.line.start + (speech.line.frames - 1) + (@responses[part.response].frames - 1)
-          < result
-      }
-    }
-  }
+  claim every speech in @speeches { @has_room_for(speech, result) }
 
   var frames = 0
-  for speech in @speeches {
-    for send in speech.sends {
-      for part in @buses[send.bus] { frames = max(frames, @echo_end(speech.line, part)) }
+  for speech in @speeches { frames = max(frames, @end_of(speech)) }
+  frames
+}
+
+// There's room for the last sample of a line to sound through the whole of each of its responses.
+spec fn Mix.has_room_for(self, speech: Speech, frames: Int) -> Bool {
+  every send in speech.sends {
+    send.bus < @buses.size and every part in @buses[send.bus] {
+      part.response < @responses.size
+        and speech.line.start + (speech.line.frames - 1) + (@responses[part.response].frames - 1)
+          < frames
     }
   }
+}
 
-  frames
+fn Mix.end_of(self, speech: Speech) -> Size {
+  claim @has_room_for(speech, result)
+
+  var end = 0
+  for send in speech.sends {
+    for part in @buses[send.bus] { end = max(end, @echo_end(speech.line, part)) }
+  }
+
+  end
 }
 
 pub fn Mix.longest_response(self) -> Size {

@@ -179,7 +179,7 @@ fn write_block(
   edit out: [u8],
 ) -> F32 {
   // What's written is below the ceiling.
-  tested claim before wav.encode(written, _, _) {
+  claim before wav.encode(written, _, _) {
     every sample in written { sample.abs() <= level.ceiling }
   }
 
@@ -195,8 +195,13 @@ fn write_block(
     )
     edit samples = buffer[..2 * size]
     peak = level.protect(edit samples, loudest, peak)
-    if peak > loudest { continue }
-    wav.encode(samples, format, edit out[at * format.frame_size()..][..size * format.frame_size()])
+    if peak <= loudest {
+      wav.encode(
+        samples,
+        format,
+        edit out[at * format.frame_size()..][..size * format.frame_size()],
+      )
+    }
   }
 
   peak

@@ -49,7 +49,10 @@ fn open(path: Path) -> SoundFile {
   stat = io.stat(path) else fail io.error(path, :missing)
   if stat.kind is not :file or stat.size <= small_file {
     bytes = io.read(path)
-    header = check(bytes.size, (at, count) => copy bytes[at..at + count])
+    header = check(
+      bytes.size,
+      (at, count) => copy bytes.slice(at, at + count) else fail wav.Problem.cut_short,
+    )
     return SoundFile { path, stat, header, held: bytes }
   }
 

@@ -41,7 +41,7 @@ pub data Header { layout: Layout, start: Size, frames: Size } where frames > 0
 // Finds the samples in a file of so many bytes. `read(at, count)` returns bytes of it, and is never
 // asked for any past its end. Floats still have to pass `check_samples`.
 pub fn read_header<E>(size: Size, read: fn(Size, Size) -> List<u8> fails E) -> Header {
-  tested claim never panics
+  claim never panics
 
   riff = read(0, min(size, 12))
   if riff.slice(0, 4) != "RIFF".bytes or riff.slice(8, 12) != "WAVE".bytes { fail Problem.not_wav }
@@ -98,7 +98,7 @@ pub fn Encoding.is_float(self) -> Bool { @tag == float_tag }
 
 // Fails unless each of these samples is a finite F32.
 pub simd fn check_samples(bytes: [u8], encoding: Encoding) {
-  tested claim never panics
+  claim never panics
 
   var bad: u32 = 0
   if encoding is :float32 {
@@ -129,7 +129,7 @@ pub simd fn add_samples(
 ) {
   require frames.size == out.size * layout.frame_size()
   require out.size <= 1 << 24  // An F32 counts exactly up to here.
-  tested claim never panics
+  claim never panics
 
   is_stereo = layout.is_stereo
   match layout.encoding {
