@@ -36,6 +36,42 @@ test "a move just before or after a line isn't heard in it" {
   expect shares_for(180, 180, place(1, 0.0)) == [(0, 0, [1.0, 1.0, 1.0, 1.0, 1.0])]
 }
 
+// Each step's shares, worked out afresh.
+fn plain_shares_of(line: Line, walks: [Walk], step: Step) -> Map<SpotId, List<Share>> {
+  count = line.frames.ceil_div(step) + 1
+  var by_spot = Map<SpotId, List<Share>>()
+  for k in 0..count {
+    for (at, weight) in places_at(walks, line.start + min(k * step, line.frames - 1)) {
+      for spot, share in floor.shares(plans[at.space], at.point) {
+        if share * weight == 0.0 { continue }
+        id = SpotId { space: at.space, spot }
+        by_spot.get_or_insert(id, List<Share>.filled(count, 0.0))[k] = F32(share * weight)
+      }
+    }
+  }
+
+  by_spot
+}
+
+type Move { pause: u8, frames: u8, is_elsewhere: Bool, x: u8 }
+
+test "shares are the same as if each step's were worked out afresh" (
+  moves: List<Move>,
+  frames: u8,
+) {
+  file = Word { text: "", span: Span { line: 1, start: 0, end: 0 } }
+  line = Line { actor: "ann", file, decibels: 0.0, start: 30, frames: 4 * Int(frames) + 1 }
+  var walks: List<Walk> = [Walk { start: 0, end: 0, from: place(0, 1.0), to: place(0, 1.0) }]
+  for move in moves {
+    last = walks[walks.size - 1]
+    start = last.end + move.pause
+    to = place(Int(move.is_elsewhere), F64(move.x) / 32.0)
+    walks.push(Walk { start, end: start + move.frames, from: last.to, to })
+  }
+
+  expect shares_of(line, walks, plans, 20) == plain_shares_of(line, walks, 20)
+}
+
 test "a fade is the same however it's cut into pieces" (piece: u8) {
   size = Int(piece) + 1
   var out = List<F32>.filled(90, 0.0)

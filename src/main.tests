@@ -88,6 +88,8 @@ test "a mistake of any kind is reported, and nothing is written" with scenarios 
       == "play/scene.txt:5:12: can't use 'scene.txt': it isn't a WAV file"
     expect report_after("1 ann says rooms")
       == "play/scene.txt:5:12: can't use 'rooms': it's a folder"
+    expect report_after("1 ann says huge.wav/x")
+      == "play/scene.txt:5:12: can't use 'huge.wav/x': it isn't a folder"
     expect report_after("1 ann says ../secret.wav")
       == "play/scene.txt:5:12: can't use '../secret.wav': it isn't inside the script's folder"
     expect report_after("1 ann says huge.wav at 100dB")
@@ -140,7 +142,10 @@ test "the mix never replaces one of the scene's own files" with scenarios {
 }
 
 test "whatever fails, the mix is the old one or the new one" with scenarios {
+  // A loud scene's first save is abandoned.
+  level = each("0dB", "20dB")
   with_scene(() => {
+    write_file("play/scene.txt", "{scene} at {level}")
     write_file("mix.wav", "old")
     check_all_or_nothing(render_scene)
   })

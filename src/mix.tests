@@ -212,6 +212,68 @@ test "no move, however sudden, makes the mix jump or drop out" (moves: Moves) {
   expect every t in 0..8000 { mix[2 * t + 1].is_near(1.0, 1e-5) }
 }
 
+// The mix by its definition: each line is shared between spots, and each share is convolved.
+fn plain_mix(cues: [Str], sounds: Sounds) -> List<F64> {
+  parsed = script.parse("{set}\n{cues.join("\n")}")
+  scene = stage.follow(parsed, sounds.rate, file => sounds.voices[file.text].size)
+  plans = parsed.spaces.map(space => space.spots.map(spot => spot.point))
+  step = fade.step_at(sounds.rate)
+  var mix = List<F64>()
+  for line in scene.lines {
+    voice = sounds.voices[line.file.text]
+    gain = F64(10.0).pow(line.decibels / 20.0)
+    for id, shares in fade.shares_of(line, scene.walks[line.actor], plans, step) {
+      faded = List.filled_by(voice.size, t => {
+        (before, after) = (F64(shares[t / step]), F64(shares[t / step + 1]))
+        F32(gain * voice[t] * (before + (after - before) * F64(t % step) / F64(step)))
+      })
+
+      add_spot(
+        edit mix,
+        sounds,
+        parsed.spaces[id.space].spots[id.spot].file.text,
+        line.start,
+        faded,
+      )
+    }
+  }
+
+  mix
+}
+
+type Blocks = Int where 1 <= it <= 5
+type Entrance { time: u8, from: Goal, to: Goal?, is_long: Bool, is_quiet: Bool }
+type Entrances = List<Entrance> where 1 <= it.size <= 6
+
+test "any scene matches the plain mix, however it's cut up" (entrances: Entrances, blocks: Blocks) {
+  // The long voice is mostly silent, and once for whole blocks, which keeps the plain mix quick.
+  long = List.filled_by(6000, t => if t % 97 == 0 and not 2000 < t < 4500 { F32(0.5) } else { 0.0 })
+  sounds = Sounds {
+    rate: 1000,
+    voices: Map.of_pairs([("long", long), ("short", noise(8, 30))]),
+    responses: Map.of(
+      [("door", 2500), ("fire", 1), ("stairs", 1024), ("deep", 6200)],
+      ((name, size)) => (name, Response { left: noise(size, size), right: noise(-size, size) }),
+    ),
+  }
+
+  var lines = List<Text>()
+  for n, entrance in entrances {
+    cue = "{F64(entrance.time) / 8.0} a{n}"
+    lines.push("{cue} enters at {entrance.from.text}")
+    if entrance.to is some(goal) { lines.push("{cue} walks to {goal.text} over 5s") }
+    lines.push(
+      "{cue} says {if entrance.is_long { "long" } else { "short" }} at {if entrance.is_quiet { -9 } else { 0 }}dB"
+    )
+  }
+
+  cues = lines.map(line => line[..])
+  expected = plain_mix(cues, sounds)
+  actual = rendered(cues, sounds, Sizes { block: 1024, blocks })
+  expect actual.size == expected.size
+  expect worst_error(actual, expected) <= tolerance(expected)
+}
+
 test "the line that's too long for a file is the first whose echo passes the limit" {
   library = sounds_of(1000, noise(4, 10)).library()
   mix = mix_of(["0 ann enters at door in hall", "1 ann says line", "2 ann says line"], library)

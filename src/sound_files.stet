@@ -14,8 +14,7 @@ const small_file = 8192
 // Floats are checked this many bytes at a time.
 const check_bytes = 1 << 18
 
-// `stat` is what the file was like when it was inspected. A pipe can only be read once, so its
-// bytes are `held`, like a small file's.
+// `stat` is what the file was like when it was inspected. A small file's bytes are `held`.
 type SoundFile { path: Path, stat: io.Stat, header: Header, held: List<u8>? }
 
 type Inspection = good(SoundFile) | bad(Unreadable)
@@ -46,9 +45,11 @@ fn inspect(folder: Path, name: Str) -> Inspection {
 }
 
 fn open(path: Path) -> SoundFile {
-  stat = io.stat(path) else fail io.error(path, :missing)
-  if stat.kind is not :file or stat.size <= small_file {
-    bytes = io.read(path)
+  file = io.open(path)
+  stat = file.stat()
+  if stat.kind is :folder { fail file.error(:is_folder) }
+  if stat.size <= small_file {
+    bytes = read_part(file, 0, stat.size)
     header = check(
       bytes.size,
       (at, count) => copy bytes.slice(at, at + count) else fail wav.Problem.cut_short,
@@ -56,7 +57,6 @@ fn open(path: Path) -> SoundFile {
     return SoundFile { path, stat, header, held: bytes }
   }
 
-  file = io.open(path)
   SoundFile {
     path,
     stat,

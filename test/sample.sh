@@ -14,9 +14,22 @@ grep -q '^wrote mix.wav: 1:58.* at 48000 Hz, peak -[0-9.]* dBFS$' log
 (cd demo && STET_CORES=1 "$PROGRAM" render scene.txt ../again.wav --format float32)
 cmp mix.wav again.wav
 
+# A pipe can't be read twice, and is refused.
+mkfifo demo/pipe.wav
+echo '0 ann says pipe.wav' > demo/pipe.txt
+code=0
+"$PROGRAM" check demo/pipe.txt 2> log || code=$?
+[ "$code" = 1 ]
+grep -q "can't use 'pipe.wav': it's a pipe" log
+
 # Writing to /dev/null only finds the peak.
 "$PROGRAM" render demo/scene.txt /dev/null 2> log
 grep -q '^wrote /dev/null: 1:58.* at 48000 Hz, peak -[0-9.]* dBFS$' log
+
+# A scene can be as long as a WAV file can hold.
+{ cat demo/scene.txt; echo '6:12:40 zed enters at pool in cave'; echo '6:12:40 zed says voices/pip-04.wav'; } > demo/long.txt
+"$PROGRAM" render demo/long.txt /dev/null --format pcm16 2> log
+grep -q '^wrote /dev/null: 372:44.817 ' log
 
 # A link to a recording is still that recording.
 ln -s demo/voices/pip-01.wav link.wav
