@@ -21,5 +21,6 @@
 - Mistakes come in three rounds: wording, then files, then cues. In the last, only each actor's first is shown.
 - Names can't start with a digit, a sign or a period. Coordinates are within 100 km, spots are at least 1 mm apart, levels are within 120 dB, and sample rates are from 1,000 to 768,000 Hz.
 - A sample that's 300 dB below full scale is read as silence. PCM output is rounded, with no dither.
-- The mix has to be a plain file, and not a pipe. Only `render` knows the format, so only it refuses a scene that's too long for one.
+- Sounds are read as the mix comes to them. One whose size or time changes after it was checked is a mistake, at a line that uses it, unless it's at most 8 KB and so was read whole.
+- The mix and the sounds have to be plain files, and not pipes, though rendering to /dev/null reports the peak. Only `render` knows the format, so only it refuses a scene that's too long for one.
 - `sample` refuses a folder that has anything in it.

@@ -156,6 +156,8 @@ inline fn add_as(
   require out.size <= 1 << 24
 
   size = Int(encoding.size)
+
+  // Voices are mono and make up most of the work, so they get a row at a time.
   if not is_stereo {
     whole = out.size / lanes
     var at = [F32(0.0); lanes]
@@ -309,6 +311,7 @@ const lanes = 16
 simd fn encode_pcm<n>(samples: [F32], edit out: [u8]) {
   require 2 <= n <= 3, out.size == n * samples.size
 
+  // A sample that doesn't fit is noted in its lane, since a branch for each would be much slower.
   full_scale = 1 << (8 * n - 1)
   whole = samples.size / lanes
   var misfits = [u32(0); lanes]
