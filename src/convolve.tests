@@ -1,10 +1,10 @@
 import ./signals { Response, add_direct, noise, tolerance, worst_error }
 
-// Noise that's silent in most samples but its last, which makes direct convolution quick.
-fn clicks(size: Size) -> List<F32> {
+// Noise in every nth sample and the last, with silence between them.
+fn clicks(size: Size, n: Size) -> List<F32> {
   var samples = noise(1, size)
   for t in 0..size - 1 {
-    if t % 31 != 0 { samples[t] = 0.0 }
+    if t % n != 0 { samples[t] = 0.0 }
   }
 
   samples
@@ -26,17 +26,18 @@ fn filter_of(convolver: Convolver, response: Response) -> Filter {
   filter
 }
 
-fn expect_direct_convolution(inputs: [List<F32>], responses: [Response], block: BlockSize) {
-  var expected = List<F64>()
-  for n, response in responses {
-    add_direct(edit expected, 0, inputs[n], response.left, response.right)
-  }
-
+// Returns pairs of left and right samples, for a mix of so many frames.
+fn convolved(
+  inputs: [List<F32>],
+  responses: [Response],
+  block: BlockSize,
+  frames: Size,
+) -> List<F32> {
   longest = responses.map(response => response.left.size).max() else 0
   var convolver = Convolver.new(block, stretch_blocks, longest)
   filters = responses.map(response => filter_of(convolver, response))
   buses = List<List<Tap>>.filled_by(filters.size, filter => [Tap { filter, weight: 1.0 }])
-  var mix = List<F32>.filled(expected.size, 0.0)
+  var mix = List<F32>.filled(2 * frames, 0.0)
   for start in 0..mix.size / 2 by stretch_blocks * block {
     all = List.filled_by(inputs.size * stretch_blocks, n => Input {
       bus: n / stretch_blocks,
@@ -57,12 +58,22 @@ fn expect_direct_convolution(inputs: [List<F32>], responses: [Response], block: 
     })
   }
 
+  mix
+}
+
+fn expect_direct_convolution(inputs: [List<F32>], responses: [Response], block: BlockSize) {
+  var expected = List<F64>()
+  for n, response in responses {
+    add_direct(edit expected, 0, inputs[n], response.left, response.right)
+  }
+
+  mix = convolved(inputs, responses, block, expected.size / 2)
   expect worst_error(mix, expected) <= tolerance(expected)
 }
 
 test "it matches direct convolution on each side of a block's and a stretch's end" {
   edge = 1024 * stretch_blocks
-  input = clicks(each(1, 1023, 1024, 1025, edge - 1, edge, edge + 1))
+  input = clicks(each(1, 1023, 1024, 1025, edge - 1, edge, edge + 1), each(1, 31))
   expect_direct_convolution(
     [input],
     [noisy_response(2, each(1, 1023, 1024, 1025, 2049, edge + 1))],
@@ -72,7 +83,7 @@ test "it matches direct convolution on each side of a block's and a stretch's en
 
 test "it matches direct convolution for any number of partitions" {
   expect_direct_convolution(
-    [clicks(2500)],
+    [clicks(2500, each(1, 31))],
     [noisy_response(2, 1024 * each(1..=2 * group_parts + 1))],
     1024,
   )
@@ -93,6 +104,32 @@ test "it matches direct convolution when a spectrum has several bands" {
   var input = List<F32>.filled(9000, 0.0)
   for t in 0..input.size by 397 { input[t] = 0.5 }
   expect_direct_convolution([input], [noisy_response(3, 9000)], 4096)
+}
+
+// Direct convolution of the whole would take minutes, so this checks the frames on each side of a
+// block's end, and a few in between.
+test "dense noise matches direct convolution at every block size" {
+  block = BlockSize(1 << each(10..=16))
+  input = noise(4, 2 * block + 7)
+  response = noisy_response(5, block + 3)
+  frames = input.size + response.left.size - 1
+  mix = convolved([input], [response], block, frames)
+  var actual = List<F32>(), expected = List<F64>()
+  for edge in block / 4..frames by block / 4 {
+    for frame in [edge - 101, edge - 1, edge] {
+      for ear, channel in [response.left[..], response.right[..]] {
+        var sum = 0.0
+        for t in max(frame + 1 - channel.size, 0)..min(frame + 1, input.size) {
+          sum += F64(input[t]) * F64(channel[frame - t])
+        }
+
+        actual.push(mix[2 * frame + ear])
+        expected.push(sum)
+      }
+    }
+  }
+
+  expect worst_error(actual, expected) <= tolerance(expected)
 }
 
 test block_size_for {
