@@ -119,7 +119,7 @@ fn render_to_file(source: Source, out: Path, format: Format) {
 
   // Most mixes aren't too loud, and are saved at the first try. The others' peaks are then known.
   peak = save_mix(source, production.sounds, mix, out, format, level.ceiling)
-  if peak > level.ceiling and save_mix(source, production.sounds, mix, out, format, peak) > peak {
+  if peak > level.ceiling and save_mix(source, production.sounds, mix, out, format, peak) != peak {
     fail Failure.mistakes("{source.name}: one of its sounds changed while it was being mixed")
   }
 
@@ -129,10 +129,11 @@ fn render_to_file(source: Source, out: Path, format: Format) {
   )
 }
 
-// Abandons a save whose mix is louder than was allowed for.
-type Louder {}
+// Abandons a save whose mix isn't as loud as was allowed for.
+type WrongLevel {}
 
-// Returns the mix's peak, and saves the mix only if that isn't above `loudest`.
+// Returns the mix's peak. The mix is saved only if `loudest` is that peak, or is the ceiling and
+// the mix is no louder.
 fn save_mix(
   source: Source,
   sounds: SoundFiles,
@@ -153,7 +154,7 @@ fn save_mix(
         (name, at, edit bytes) => sounds.read(name, at, edit bytes),
         bytes => file.add(bytes),
       )
-      if peak > loudest { fail Louder {} }
+      if max(peak, level.ceiling) != loudest { fail WrongLevel {} }
     }) catch io.Error(e) {
       // A mistake in the scene comes before a failure to write it, and /dev/null only wants its
       // peak.

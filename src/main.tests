@@ -1,8 +1,9 @@
 // These tests run the real main on a simulated machine.
 import server/scenarios {
-  CommandResult, check_all_or_nothing, read_file_bytes, run_command, write_file,
+  CommandResult, check_all_or_nothing, main_host, read_file_bytes, run_command, write_file,
 }
 
+import sim
 import ./signals
 
 const scene = """
@@ -188,5 +189,121 @@ test "the sample isn't written over other files" with scenarios {
       exit_code: 2,
       stderr: "rooms: play isn't empty, so choose a new folder for the sample\n",
     }
+  })
+}
+
+// A recording that's too long to be held in memory, with one sound in it.
+fn long_take(sample: F32, frames: Size = 2100) -> List<u8> {
+  wav_of([sample] + List<F32>.filled(frames - 1, 0.0), false)
+}
+
+// The mix has two stretches, since its second spot takes the place of its first. Each reads a part
+// of voice.wav, and the second also reads far.wav.
+fn write_two_stretches(level: Str) {
+  write_file("mix.wav", "old")
+  write_file("play/voice.wav", long_take(0.5))
+  write_file("play/far.wav", long_take(0.75))
+  write_file(
+    "play/scene.txt",
+    """
+      space hall
+      spot door at 0 0 uses rooms/door.wav
+      spot far at 9 0 uses far.wav
+      0 ann enters at door in hall
+      0 ann says voice.wav at {level}
+      3 ann walks to far over 0s
+      5 ann says voice.wav at {level}
+      """,
+  )
+}
+
+fn saved_mix() -> List<u8> { read_file_bytes("mix.wav") else panic("there's no mix") }
+
+// Runs a command once for each of its file operations, and makes a change just before that one.
+// Returns the outcomes in order, without repeats.
+fn outcomes_of_change(
+  command: Str,
+  set_up: fn(),
+  change: fn(),
+  outcome: fn(CommandResult) -> Text,
+) -> List<Text> {
+  var outcomes = List<Text>(), operation = 1
+  loop {
+    set_up()
+    (result, changed) =
+      sim.pause_at_file_operation(operation, 1m, () => run_command(command), _ => change())
+    if changed is none { break }
+    outcomes.push(outcome(result))
+    operation += 1
+  }
+
+  outcomes.dedup()
+  outcomes
+}
+
+fn refusal(result: CommandResult) -> Text {
+  expect result.exit_code == 1 and saved_mix() == "old".bytes
+  result.stderr.lines()[0]
+}
+
+test "a sound that changes at any moment of a render gives a whole mix, or leaves the old one"
+    with scenarios {
+  // A loud mix takes two passes.
+  level = each("0dB", "20dB")
+  (name, places): (Str, List<Str>) = each(("voice.wav", ["5:12", "7:12"]), ("far.wav", ["3:22"]))
+  changed = long_take(-0.25, each(2100, 2050))
+  with_scene(() => {
+    write_two_stretches(level)
+    expect run_command(render_scene).exit_code == 0
+    before = saved_mix()
+    write_file("play/{name}", changed)
+    expect run_command(render_scene).exit_code == 0
+    after = saved_mix()
+
+    outcomes = outcomes_of_change(
+      render_scene,
+      () => write_two_stretches(level),
+      () => write_file("play/{name}", changed),
+      result => {
+        if result.exit_code != 0 { return refusal(result) }
+        if saved_mix() == after {
+          "new sound"
+        } else if saved_mix() == before {
+          "old sound"
+        } else {
+          "wrong mix"
+        }
+      },
+    )
+
+    // The voice is read for each of its two lines, and is reported at the one that's being mixed.
+    expect outcomes[0] == "new sound" and outcomes.last() == "old sound"
+    expect Set.of(outcomes[1..outcomes.size - 1]) == Set.of(
+      places.map(
+        place => "play/scene.txt:{place}: can't use '{name}': it has changed since it was read"
+      )
+    )
+  })
+}
+
+test "a loud mix is turned down by its own peak, even if a sound changes and keeps its size and time"
+    with scenarios {
+  sample: F32 = each(0.25, 0.75)
+  with_scene(() => {
+    outcomes = outcomes_of_change(
+      render_scene,
+      () => write_two_stretches("20dB"),
+      () => main_host().edit_disk(disk => { disk.files["play/voice.wav"] = long_take(sample) }),
+      result => {
+        if result.exit_code != 0 { return refusal(result) }
+        peak = signals.sound_of(saved_mix()).left.map(it => it.abs()).max() else 0.0
+        "peak {F64(peak).to_fixed(3)}"
+      },
+    )
+
+    expect Set.of(outcomes) == Set.of([
+      "peak 0.891",
+      "play/scene.txt: one of its sounds changed while it was being mixed",
+    ])
   })
 }
