@@ -62,11 +62,17 @@ fn run(command: Command) {
 }
 
 // A script's file. The files that it names are inside `folder`.
-type Source { name: Text, path: Path, folder: Path, text: List<u8> }
+type Source { name: Text, path: Path, stat: io.Stat, folder: Path, text: List<u8> }
 
 fn read_source(file: cli.File) -> Source {
-  text = io.read(file.path()) catch e { fail Failure.refused("{e}") }
-  Source { name: file.text(), path: file.path(), folder: "{file.setting().parent_folder()}", text }
+  path = file.path()
+  {
+    text = io.read(path)
+    stat = io.stat(path) else fail io.error(path, :missing)
+    Source { name: file.text(), path, stat, folder: "{file.setting().parent_folder()}", text }
+  } catch e {
+    fail Failure.refused("{e}")
+  }
 }
 
 fn Source.failure(self, found: Mistakes) -> Failure { :mistakes(found.report(@name, @text)) }
@@ -101,7 +107,9 @@ fn check(source: Source) {
 
 fn render_to_file(source: Source, out: Path, format: Format) {
   // The only writes are atomic saves, to a path that was found not to be an input.
-  claim before file_changes.save_by_writer(path, _, _) { refuse_if_input(out: path) returned _ }
+  claim before file_changes.save_by_writer(path, _, _) {
+    any Source.prepare(_) returned production { is_no_input(path, source, production.sounds) }
+  }
 
   claim never uses files except [files.read, file_changes.save_by_writer, file_changes.Writer.add]
 
@@ -182,8 +190,23 @@ fn save_mix(
   peak
 }
 
+// The system has said that there's nothing at `out`, or that it's another file than the script and
+// each of its sounds.
+spec fn is_no_input(out: Path, source: Source, sounds: SoundFiles) -> Bool {
+  any io.stat(asked) returned found {
+    asked == out
+      and if found is some(file) {
+        sound_files.is_other_than(file, source.path, source.stat) and sounds.are_other_than(file)
+      }
+  }
+}
+
 fn refuse_if_input(out: Path, source: Source, sounds: SoundFiles) {
-  is_input = (io.is_same_file(out, source.path) or sounds.has_file(out)) catch e {
+  claim if succeeds { is_no_input(out, source, sounds) }
+
+  is_input = (io.stat(out) is some(file)
+      and (sound_files.is_or_was_at(file, source.path, source.stat)
+        or sounds.has_file(file))) catch e {
     fail Failure.not_written("{e}")
   }
 

@@ -1,6 +1,7 @@
 // These tests run the real main on a simulated machine.
 import server/scenarios {
-  CommandResult, check_all_or_nothing, main_host, read_file_bytes, run_command, write_file,
+  CommandResult, check_all_or_nothing, main_host, read_file_bytes, remove_file, run_command,
+  write_file,
 }
 
 import sim
@@ -305,5 +306,26 @@ test "a loud mix is turned down by its own peak, even if a sound changes and kee
       "peak 0.891",
       "play/scene.txt: one of its sounds changed while it was being mixed",
     ])
+  })
+}
+
+test "an input isn't overwritten even if an editor saves it at any moment of the render"
+    with scenarios {
+  own = each("play/scene.txt", "play/rooms/door.wav")
+  with_scene(() => {
+    contents = read_file_bytes(own) else panic("it's in the scene")
+    outcomes = outcomes_of_change(
+      "render play/scene.txt {own}",
+      () => write_file(own, contents),
+      () => {
+        remove_file(own)
+        write_file(own, contents)
+      },
+      result => {
+        if result.exit_code != 0 and read_file_bytes(own) == contents { "kept" } else { "lost" }
+      },
+    )
+
+    expect outcomes == ["kept"]
   })
 }

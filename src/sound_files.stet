@@ -90,10 +90,36 @@ fn SoundFiles.find(self, name: Str) -> read SoundFile {
 
 pub fn SoundFiles.header(self, name: Str) -> Header { @find(name).header }
 
-// Whether this path leads to one of the sounds.
-pub fn SoundFiles.has_file(self, path: Path) -> Bool {
-  stat = io.stat(path) else return false
-  @by_name.any((_, found) => found is :good(sound) and sound.stat.is_same_file(stat))
+// Whether this is one of the sounds.
+pub fn SoundFiles.has_file(self, file: io.Stat) -> Bool {
+  claim if succeeds and not result { @are_other_than(file) }
+
+  for _, found in @by_name {
+    if found is :good(sound) and is_or_was_at(file, sound.path, sound.stat) { return true }
+  }
+
+  false
+}
+
+pub spec fn SoundFiles.are_other_than(self, file: io.Stat) -> Bool {
+  every _, found in @by_name {
+    if found is :good(sound) { is_other_than(file, sound.path, sound.stat) }
+  }
+}
+
+// Whether a file is the one that was read from a path, or the one that's there now. They differ if
+// an editor has saved it since.
+pub fn is_or_was_at(file: io.Stat, path: Path, when_read: io.Stat) -> Bool {
+  claim if succeeds and not result { is_other_than(file, path, when_read) }
+
+  file.is_same_file(when_read) or (io.stat(path) is some(now) and file.is_same_file(now))
+}
+
+pub spec fn is_other_than(file: io.Stat, path: Path, when_read: io.Stat) -> Bool {
+  (file.device, file.inode) != (when_read.device, when_read.inode)
+    and any io.stat(asked) returned found {
+      asked == path and if found is some(now) { (file.device, file.inode) != (now.device, now.inode) }
+    }
 }
 
 // Reads part of a file. One that has changed since it was inspected is a mistake.

@@ -37,3 +37,10 @@ code=0
 "$PROGRAM" render demo/scene.txt link.wav 2> log || code=$?
 [ "$code" = 2 ]
 grep -q "is one of the scene's own files" log
+
+# So is another name for the script.
+ln demo/scene.txt other.wav
+code=0
+"$PROGRAM" render demo/scene.txt other.wav 2> log || code=$?
+[ "$code" = 2 ]
+grep -q "is one of the scene's own files" log
