@@ -1,4 +1,4 @@
-fn protected(samples: [F32]) -> List<F32> {
+fn protected_in_pairs(samples: [F32]) -> List<F32> {
   var out = copy samples
   loudest = peak_with(samples, 0.0)
   for k in 0..out.size.ceil_div(2) {
@@ -9,13 +9,13 @@ fn protected(samples: [F32]) -> List<F32> {
 }
 
 test "a quiet mix is left alone" {
-  expect protected([0.5, -ceiling, 0.0]) == [0.5, -ceiling, 0.0]
-  expect protected([]).is_empty()
+  expect protected_in_pairs([0.5, -ceiling, 0.0]) == [0.5, -ceiling, 0.0]
+  expect protected_in_pairs([]).is_empty()
 }
 
 test "a loud mix is turned down evenly, until its peak is at the ceiling" {
-  expect protected([1.0, -4.0, 2.0]) == [ceiling / 4.0, -ceiling, ceiling / 2.0]
-  expect protected([F32.max_value()]) == [ceiling]
+  expect protected_in_pairs([1.0, -4.0, 2.0]) == [ceiling / 4.0, -ceiling, ceiling / 2.0]
+  expect protected_in_pairs([F32.max_value()]) == [ceiling]
 }
 
 test "a mix that has overflowed has an infinite peak, and is refused" {
@@ -30,7 +30,7 @@ test "a peak is never forgotten" {
 
 test "no mix is left above the ceiling" (samples: List<F32>) {
   finite = samples.filter(sample => sample.is_finite())
-  expect protected(finite).all(sample => sample.abs() <= ceiling)
+  expect protected_in_pairs(finite).all(sample => sample.abs() <= ceiling)
 }
 
 expect decibels(0.1).is_near(-20.0, 1e-9) and ratio_of(-20.0).is_near(0.1, 1e-9)

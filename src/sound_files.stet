@@ -118,7 +118,8 @@ pub fn is_or_was_at(file: io.Stat, path: Path, when_read: io.Stat) -> Bool {
 pub spec fn is_other_than(file: io.Stat, path: Path, when_read: io.Stat) -> Bool {
   (file.device, file.inode) != (when_read.device, when_read.inode)
     and any io.stat(asked) returned found {
-      asked == path and if found is some(now) { (file.device, file.inode) != (now.device, now.inode) }
+      asked == path
+        and if found is some(now) { (file.device, file.inode) != (now.device, now.inode) }
     }
 }
 

@@ -261,6 +261,11 @@ pub fn write<E>(
 pub fn stereo_header(frames: Size, rate: Rate, format: Format) -> List<u8> {
   require frames <= format.max_frames()
 
+  // Both of the sizes that it gives are those of a file with so many frames.
+  claim result.le32(4) == result.size + frames * format.frame_size() - 8
+  claim result.size >= 8 and result[result.size - 8..][..4] == "data".bytes
+  claim result.le32(result.size - 4) == frames * format.frame_size()
+
   header(Layout { encoding: format.encoding, is_stereo: true, rate }, frames * format.frame_size())
 }
 
@@ -294,15 +299,61 @@ fn header(layout: Layout, sample_bytes: Size) -> List<u8> {
   out
 }
 
+// Samples as a file stores them.
+pub spec fn encoded(samples: [F32], format: Format) -> [u8] {
+  samples.flat_map(sample => stored(sample, format))
+}
+
+// PCM has the nearest step, in two's complement. The low byte comes first.
+pub spec fn stored(sample: F32, format: Format) -> [u8] {
+  claim result.size == format.encoding.size
+
+  match format {
+    :pcm16 => [step_byte(sample, 2, 0), step_byte(sample, 2, 1)]
+    :pcm24 => [step_byte(sample, 3, 0), step_byte(sample, 3, 1), step_byte(sample, 3, 2)]
+    :float32 => sample.bits().le_bytes()[..]
+  }
+}
+
+// Byte j of a PCM sample that has n of them.
+spec fn step_byte(sample: F32, n: Int, j: Int) -> u8 {
+  steps = if n == 2 {
+    (sample * 32_768.0).round_half_even().to_int_clamped(-32_768, 32_767)
+  } else {
+    (sample * 8_388_608.0).round_half_even().to_int_clamped(-8_388_608, 8_388_607)
+  }
+
+  u8.wrap(if j == 0 { steps } else if j == 1 { steps >> 8 } else { steps >> 16 })
+}
+
+// Bytes are an encoding if each sample's are.
+proof fn encoded_by_sample(samples: [F32], format: Format, bytes: [u8], size: Int) {
+  require size == format.encoding.size, bytes.size == samples.size * size
+  require every i in 0..samples.size {
+    bytes[i * size..i * size + size] == stored(samples[i], format)
+  }
+
+  claim bytes == encoded(samples, format)
+
+  if samples.size > 0 {
+    last = samples.size - 1
+    encoded_by_sample(samples[..last], format, bytes[..last * size], size)
+    prove identical(samples, samples[..last] + [samples[last]])
+  }
+}
+
 // Stores samples as a file does. For PCM they have to be within full scale.
 pub fn encode(samples: [F32], format: Format, edit out: [u8]) {
   require out.size == samples.size * Int(format.encoding.size)
+  claim out == encoded(samples, format)
 
   match format {
     :pcm16 => encode_pcm<2>(samples, edit out)
     :pcm24 => encode_pcm<3>(samples, edit out)
     :float32 => encode_floats(samples, edit out)
   }
+
+  proof encoded_by_sample(samples, format, out, format.encoding.size)
 }
 
 const lanes = 16
@@ -310,12 +361,15 @@ const lanes = 16
 // Rounds each sample to the nearest step, and stores that in two's complement, in n bytes.
 simd fn encode_pcm<n>(samples: [F32], edit out: [u8]) {
   require 2 <= n <= 3, out.size == n * samples.size
+  claim every i in 0..samples.size { is_stored(samples[i], out, i, n) }
 
   // A sample that doesn't fit is noted in its lane, since a branch for each would be much slower.
   full_scale = 1 << (8 * n - 1)
   whole = samples.size / lanes
   var misfits = [u32(0); lanes]
   for row in 0..whole {
+    invariant every i in 0..lanes * row { is_stored(samples[i], out, i, n) }
+
     var steps = [i32(0); lanes]
     for k in 0..lanes {
       rounded = (samples[lanes * row + k] * F32(full_scale)).round_half_even()
@@ -338,10 +392,17 @@ simd fn encode_pcm<n>(samples: [F32], edit out: [u8]) {
   }
 }
 
+spec fn is_stored(sample: F32, bytes: [u8], i: Int, n: Int) -> Bool {
+  bytes.get(n * i) == step_byte(sample, n, 0)
+    and bytes.get(n * i + 1) == step_byte(sample, n, 1)
+    and (n == 2 or bytes.get(n * i + 2) == step_byte(sample, n, 2))
+}
+
 const clipped = "a sample is protected from clipping before it's written"
 
 simd fn encode_floats(samples: [F32], edit out: [u8]) {
   require out.size == 4 * samples.size
+  claim every i in 0..samples.size { out[4 * i..4 * i + 4] == samples[i].bits().le_bytes() }
 
   for i, sample in samples { out.store_le32(4 * i, sample.bits()) }
 }
