@@ -308,29 +308,19 @@ inline fn Products.move_to_sums(self, edit products: [Row], edit sums: [Row]) {
   }
 }
 
-// Ends a stretch, whose output fills `out` with `frame_size` items for each frame. The last block
-// may be cut short. `put(left, right, edit items)` writes one block, whose samples are the rows'
-// real parts, and its results are returned.
-pub fn Convolver.finish<T: Plain, R: Owned>(
-  edit self,
-  edit out: [T],
-  frame_size: Size,
-  put: pure fn([Row], [Row], edit [T]) -> R,
-) -> List<R> {
-  block = @plan.block
-  blocks = out.size.ceil_div(block * frame_size)
-  bounds = List.filled_by(blocks + 1, b => min(b * block * frame_size, out.size))
-  results = parallel.map_parts(edit out, bounds, (b, edit items) => {
-    put(@samples_of(b, 0), @samples_of(b, 1), edit items)
-  })
+// The number of frames in a block.
+pub fn Convolver.block(self) -> BlockSize { @plan.block }
 
+// Ends a stretch of so many frames, once its samples have been taken. Only the mix's last block may
+// be cut short.
+pub fn Convolver.finish(edit self, frames: Size) {
+  blocks = frames.ceil_div(@plan.block)
   @first_slot = (@first_slot + blocks) % @slots
   @sounding = max(@sounding - blocks, 0)
-  results
 }
 
-// Transforms one ear of a block back.
-fn Convolver.samples_of(self, b: Size, ear: Size) -> List<Row> {
+// Transforms one ear of a block back. Its samples are the rows' real parts.
+pub fn Convolver.samples_of(self, b: Size, ear: Size) -> List<Row> {
   if b >= @sounding { return List.filled(@plan.rows(), zero) }
 
   first = @place_of(b) + ear * band_stride

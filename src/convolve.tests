@@ -50,12 +50,17 @@ fn convolved(
       }
     })
 
-    end = min(2 * (start + stretch_blocks * block), mix.size)
-    _ = convolver.finish(edit mix[2 * start..end], 2, (left, right, edit out) => {
-      for t in 0..out.size / 2 {
-        (out[2 * t], out[2 * t + 1]) = (left[t / 16].re[t % 16], right[t / 16].re[t % 16])
+    size = min(stretch_blocks * block, frames - start)
+    for b in 0..size.ceil_div(block) {
+      for ear in 0..2 {
+        rows = convolver.samples_of(b, ear)
+        for t in 0..min(block, size - b * block) {
+          mix[2 * (start + b * block + t) + ear] = rows[t / 16].re[t % 16]
+        }
       }
-    })
+    }
+
+    convolver.finish(size)
   }
 
   mix

@@ -40,6 +40,26 @@ pub spec fn is_peak(peak: F32, samples: [F32], so_far: F32) -> Bool {
     and (peak == so_far or any sample in samples { loudness(sample) == peak })
 }
 
+// The peak of two parts is the higher of theirs. The second may be measured from any level that the
+// first has reached.
+pub proof fn peaks_join(
+  first: [F32],
+  first_peak: F32,
+  second: [F32],
+  second_peak: F32,
+  so_far: F32,
+  between: F32,
+) {
+  require is_peak(first_peak, first, so_far), is_peak(second_peak, second, between)
+  require so_far <= between <= first_peak
+  claim is_peak(
+    if second_peak > first_peak { second_peak } else { first_peak },
+    first + second,
+    so_far,
+  )
+  claim if between == first_peak { is_peak(second_peak, first + second, so_far) }
+}
+
 pub spec fn loudness(sample: F32) -> F32 {
   if sample.is_nan() { F32.infinity() } else { sample.abs() }
 }

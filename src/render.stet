@@ -3,15 +3,12 @@
 import parallel
 import ./convolve { Convolver, Filter }
 import ./fade
-import ./fft { Row, lanes }
 import ./level
 import ./mix { Mix }
+import ./output
 import ./schedule { Schedule, Sizes, Stretch }
 import ./wav { Format }
 import ./words { Word }
-
-// The output is encoded this many frames at a time, so that they stay in the fastest cache.
-const piece_frames = 1024
 
 // Passes the mix to `add` as a WAV file, turned down as if its peak were `loudest`. Returns its
 // real peak, which is infinite if the mix has overflowed. If that's above `loudest`, the file is
@@ -47,13 +44,16 @@ pub fn write<E>(
           filters,
           (n, edit samples) => job.feed(mix, n, edit samples),
         )
-        peaks = convolver.finish(
+        with_stretch = output.write_stretch(
+          convolver,
+          job.stretch.frames,
+          format,
+          loudest,
+          peak,
           edit coming,
-          format.frame_size(),
-          (left, right, edit out) => write_block(left, right, format, loudest, peak, edit out),
-        )
-
-        peaks.max() else peak
+        ).peak
+        convolver.finish(job.stretch.frames)
+        with_stretch
       },
     )
 
@@ -166,57 +166,5 @@ fn Job.feed(self, mix: Mix, n: Size, edit samples: [F32]) {
         )
       },
     )
-  }
-}
-
-// Encodes one block, unless the mix has passed `loudest`, and returns the mix's peak so far.
-fn write_block(
-  left: [Row],
-  right: [Row],
-  format: Format,
-  loudest: F32,
-  so_far: F32,
-  edit out: [u8],
-) -> F32 {
-  // What's written is below the ceiling.
-  claim before wav.encode(written, _, _) {
-    every sample in written { sample.abs() <= level.ceiling }
-  }
-
-  var peak = so_far, buffer = [F32(0.0); 2 * piece_frames]
-  frames = out.size / format.frame_size()
-  for at in 0..frames by piece_frames {
-    size = min(piece_frames, frames - at)
-    rows = size.ceil_div(lanes)
-    interleave(
-      left[at / lanes..][..rows],
-      right[at / lanes..][..rows],
-      edit buffer[..2 * lanes * rows],
-    )
-    edit samples = buffer[..2 * size]
-    peak = level.protect(edit samples, loudest, peak)
-    if peak <= loudest {
-      wav.encode(
-        samples,
-        format,
-        edit out[at * format.frame_size()..][..size * format.frame_size()],
-      )
-    }
-  }
-
-  peak
-}
-
-simd fn interleave(left: [Row], right: [Row], edit out: [F32]) {
-  require right.size == left.size, out.size == 2 * lanes * left.size
-
-  for i in 0..left.size {
-    var pairs = [F32(0.0); 2 * lanes]
-    (a, b) = (left[i].re, right[i].re)
-    for k in 0..2 * lanes {
-      pairs[k] = if k % 2 == 0 { a[k / 2] } else { b[k / 2] }
-    }
-
-    for k in 0..2 * lanes { out[2 * lanes * i + k] = pairs[k] }
   }
 }

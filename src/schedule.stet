@@ -56,25 +56,35 @@ pub fn Stretch.feeds_of(self, input: Size) -> [Feed] { @feeds[@bounds[input]..@b
 // `foreseen` are counted in `wanted_until`, which says when each response's last speech ends.
 // `filters` gives the filter of each response that has one, and `spare` has the other filters.
 pub type Schedule {
-  mix: read Mix,
-  sizes: Sizes,
-  end: Size,
+  pub readonly mix: read Mix,
+  pub readonly sizes: Sizes,
+  pub readonly end: Size,
   wanted_until: List<Size>,
-  at: Size = 0,
+  pub readonly at: Size = 0,
   begun: Size = 0,
   foreseen: Size = 0,
   speaking: List<Size> = [],
   filters: Map<Size, Size> = Map(),
   spare: List<Size> = [],
 }
+  claim @at <= @end
 
 pub fn Schedule.new(mix: Mix, sizes: Sizes) -> Schedule {
   from mix
+  claim result.at == 0 and result.end == mix.frames()
 
   Schedule { mix, sizes, end: mix.frames(), wanted_until: List<Size>.filled(mix.responses.size, 0) }
 }
 
 pub fn Schedule.next(edit self) -> Stretch? {
+  // Each stretch starts where the last one ended, and they go on to the end of the mix.
+  claim @end == old @end and (result is none) == (old @at == @end)
+  claim match result {
+    some(stretch) =>
+      stretch.start == old @at and stretch.frames > 0 and @at == old @at + stretch.frames
+    none => @at == old @at
+  }
+
   if @at == @end { return none }
   @release_filters()
   var stretch = Stretch { start: @at }
