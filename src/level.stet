@@ -60,6 +60,26 @@ pub proof fn peaks_join(
   claim if between == first_peak { is_peak(second_peak, first + second, so_far) }
 }
 
+// A mix that's protected by its own peak doesn't clip, and is left as it is if it's quiet enough.
+pub proof fn own_peak_protects(samples: [F32], peak: F32, loudest: F32) {
+  require is_peak(peak, samples, 0.0), loudest.is_finite(), loudest == max(peak, ceiling)
+  claim peak <= loudest and identical(protected(samples, loudest), protected(samples, peak))
+  claim every sample in protected(samples, peak) { sample.abs() <= ceiling }
+  claim if every sample in samples { sample.abs() <= ceiling } {
+    identical(protected(samples, peak), samples)
+  }
+
+  if peak > ceiling {
+    prove identical(loudest, peak)
+    prove every sample in samples { turned_down(sample, peak).abs() <= ceiling } by {
+      turns_down_evenly(sample, peak)
+    }
+  } else {
+    prove identical(protected(samples, peak), samples)
+    prove identical(protected(samples, loudest), samples)
+  }
+}
+
 pub spec fn loudness(sample: F32) -> F32 {
   if sample.is_nan() { F32.infinity() } else { sample.abs() }
 }

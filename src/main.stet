@@ -3,13 +3,13 @@ import cli
 import cores
 import file_changes
 import io
-import system
+import system { Disk }
 import ./cue_sheet
-import ./level
+import ./level { protected }
 import ./library { Library, NobodySpeaks }
 import ./mistakes { Mistakes }
 import ./mix { Mix }
-import ./render
+import ./render { Written }
 import ./sample/files as sample_files
 import ./schedule
 import ./script { Script }
@@ -113,6 +113,11 @@ fn render_to_file(source: Source, out: Path, format: Format) {
 
   claim never uses files except [files.read, file_changes.save_by_writer, file_changes.Writer.add]
 
+  // It only reports success if the mix was saved, or was meant for /dev/null.
+  claim if succeeds {
+    file_changes.save_by_writer returned _ or is_null_device returned true
+  }
+
   cores.use_huge_pages()
   production = source.prepare()
   rate = production.library.rate
@@ -138,7 +143,7 @@ fn render_to_file(source: Source, out: Path, format: Format) {
 }
 
 // Abandons a save whose mix isn't as loud as was allowed for.
-type WrongLevel {}
+type WrongLevel { peak: F32 }
 
 // Returns the mix's peak. The mix is saved only if `loudest` is that peak, or is the ceiling and
 // the mix is no louder.
@@ -150,34 +155,35 @@ fn save_mix(
   format: Format,
   loudest: F32,
 ) -> F32 {
-  sizes = schedule.sizes_for(mix)
+  // A new file only takes the old one's place once `write_mix` has succeeded, and nothing else
+  // writes to it.
+  claim before Disk.publish(_, _, _) { write_mix returned _ }
+  claim not (file_changes.save_by_writer returned _) or write_mix returned _
+  claim write_mix.calls.size <= 1
+  claim never uses file_changes.Writer.add except [write_mix]
+
   var peak: F32 = 0.0, unwritten: io.Error? = none
   {
     file_changes.save_by_writer(out, (edit file) => {
-      peak = render.write(
-        mix,
-        sizes,
-        format,
-        loudest,
-        (name, at, edit bytes) => sounds.read(name, at, edit bytes),
-        bytes => file.add(bytes),
-      )
-      if max(peak, level.ceiling) != loudest { fail WrongLevel {} }
+      peak = write_mix(edit file, sounds, mix, format, loudest).peak
     }) catch io.Error(e) {
       // A mistake in the scene comes before a failure to write it, and /dev/null only wants its
       // peak.
       peak = render.write(
         mix,
-        sizes,
+        schedule.sizes_for(mix),
         format,
         loudest,
         (name, at, edit bytes) => sounds.read(name, at, edit bytes),
         _ => {},
-      )
-      if not (io.is_same_file(out, "/dev/null") catch _ { false }) { unwritten = e }
+      ).peak
+      if not is_null_device(out) { unwritten = e }
     }
   } catch failure {
-    if failure is Mistakes(found) { fail source.failure(found) }
+    match failure {
+      Mistakes(found) => fail source.failure(found)
+      WrongLevel(wrong) => peak = wrong.peak
+    }
   }
 
   if not peak.is_finite() {
@@ -188,6 +194,47 @@ fn save_mix(
 
   if unwritten is some(e) { fail Failure.not_written("{e}") }
   peak
+}
+
+fn is_null_device(path: Path) -> Bool {
+  io.is_same_file(path, "/dev/null") catch _ { false }
+}
+
+fn write_mix(
+  edit file: file_changes.Writer,
+  sounds: SoundFiles,
+  mix: Mix,
+  format: Format,
+  loudest: F32,
+) -> Written {
+  // The file has every frame of the mix, and as many as its header says.
+  claim if succeeds {
+    result.samples.size == 2 * mix.frames()
+      and render.is_file_of(result.bytes, protected(result.samples, result.peak), mix, format)
+  }
+
+  // It's protected by its own peak, and none of its samples is above the ceiling.
+  claim if succeeds {
+    level.is_peak(result.peak, result.samples, 0.0)
+      and every sample in protected(result.samples, result.peak) { sample.abs() <= level.ceiling }
+  }
+
+  // A mix that's quiet enough is left as it is.
+  claim if succeeds and every sample in result.samples { sample.abs() <= level.ceiling } {
+    render.is_file_of(result.bytes, result.samples, mix, format)
+  }
+
+  written = render.write(
+    mix,
+    schedule.sizes_for(mix),
+    format,
+    loudest,
+    (name, at, edit bytes) => sounds.read(name, at, edit bytes),
+    bytes => file.add(bytes),
+  )
+  if max(written.peak, level.ceiling) != loudest { fail WrongLevel { peak: written.peak } }
+  proof level.own_peak_protects(written.samples, written.peak, loudest)
+  written
 }
 
 // The system has said that there's nothing at `out`, or that it's another file than the script and

@@ -12,6 +12,15 @@ const piece_frames = 1024
 // gave them, in pairs of left and right.
 pub data Measured { peak: F32, samples: ProofOnly<List<F32>> }
 
+pub fn Measured.followed_by(self, next: Measured) -> Measured {
+  proved require is_peak(@peak, @samples, 0.0), is_peak(next.peak, next.samples, @peak)
+  claim is_peak(result.peak, result.samples, 0.0)
+  claim identical(result.peak, next.peak) and identical(result.samples, @samples + next.samples)
+
+  proof level.peaks_join(@samples, @peak, next.samples, next.peak, 0.0, @peak)
+  Measured { peak: next.peak, samples: proof_only(@samples + next.samples) }
+}
+
 // Encodes the convolver's stretch, on all cores. If that takes the mix's peak above `loudest`,
 // what's left in `out` is of no use.
 pub fn write_stretch(

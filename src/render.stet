@@ -3,17 +3,29 @@
 import parallel
 import ./convolve { Convolver, Filter }
 import ./fade
-import ./level
+import ./level { is_peak, protected }
 import ./mix { Mix }
-import ./output
+import ./output { Measured }
 import ./schedule { Schedule, Sizes, Stretch }
-import ./wav { Format }
+import ./wav { Format, encoded }
 import ./words { Word }
 
-// Passes the mix to `add` as a WAV file, turned down as if its peak were `loudest`. Returns its
-// real peak, which is infinite if the mix has overflowed. If that's above `loudest`, the file is
-// unfinished, and has to be written again. `read(file, at, edit bytes)` supplies bytes of a sound's
-// file.
+// The mix's real peak, which is infinite if it has overflowed. For proofs, this also has its
+// samples before they were protected, and all the bytes that were passed on.
+pub type Written {
+  pub readonly peak: F32,
+  pub readonly samples: ProofOnly<List<F32>>,
+  pub readonly bytes: ProofOnly<List<u8>>,
+}
+
+// The bytes are a header for the mix's length, and then just these samples.
+pub spec fn is_file_of(bytes: [u8], samples: [F32], mix: Mix, format: Format) -> Bool {
+  bytes == wav.stereo_header(mix.frames(), mix.library.rate, format) + encoded(samples, format)
+}
+
+// Passes the mix to `add` as a WAV file, turned down as if its peak were `loudest`. If its real
+// peak is above that, the file is unfinished, and has to be written again.
+// `read(file, at, edit bytes)` supplies bytes of a sound's file.
 pub fn write<E>(
   mix: Mix,
   sizes: Sizes,
@@ -21,48 +33,65 @@ pub fn write<E>(
   loudest: F32,
   read: nonblocking fn(Word, Size, edit [u8]) fails E,
   add: nonblocking fn([u8]) fails E,
-) -> F32 {
+) -> Written {
+  require loudest.is_finite()
+
+  // Every frame is rendered and measured, and unless the mix is too loud, it's all passed on.
+  claim if succeeds {
+    result.samples.size == 2 * mix.frames() and is_peak(result.peak, result.samples, 0.0)
+  }
+
+  claim if succeeds and result.peak <= loudest {
+    is_file_of(result.bytes, protected(result.samples, loudest), mix, format)
+  }
+
   var convolver = Convolver.new(sizes.block, sizes.blocks, mix.longest_response())
-  var filters = List<Filter>(), peak: F32 = 0.0
+  var filters = List<Filter>(), measured = Measured { peak: 0.0, samples: proof_only([]) }
   var ready = wav.stereo_header(mix.frames(), mix.library.rate, format), coming = List<u8>()
+  var sent: ProofOnly<List<u8>> = proof_only([])
+  spec header = ready
   var schedule = Schedule.new(mix, sizes)
   var next = next_job(mix, edit schedule, [], read), spare = List<u8>()
   loop {
+    invariant schedule.end == mix.frames() and is_peak(measured.peak, measured.samples, 0.0)
+    invariant measured.samples.size
+      == 2 * if next is some(job) { schedule.at - job.stretch.frames } else { schedule.end }
+    invariant if measured.peak <= loudest {
+      sent + ready == header + encoded(protected(measured.samples, loudest), format)
+    }
+
     job = next.take() else break
+    peak = measured.peak
     coming.truncate(job.stretch.frames * format.frame_size())
     coming.grow_to(job.stretch.frames * format.frame_size(), 0)
-    (next, peak) = parallel.both_complete(
+    (later, stretch) = parallel.both_complete(
       () => {
-        if peak <= loudest { add(ready) }
+        if peak <= loudest { send(ready, edit sent, add) }
         next_job(mix, edit schedule, replace(edit spare, []), read)
       },
       () => {
-        job.prepare_filters(mix, convolver, edit filters)
-        convolver.add(
-          job.stretch.inputs,
-          job.stretch.buses,
-          filters,
-          (n, edit samples) => job.feed(mix, n, edit samples),
-        )
-        with_stretch = output.write_stretch(
-          convolver,
-          job.stretch.frames,
-          format,
-          loudest,
-          peak,
-          edit coming,
-        ).peak
+        job.convolve(mix, edit convolver, edit filters)
+        part =
+          output.write_stretch(convolver, job.stretch.frames, format, loudest, peak, edit coming)
         convolver.finish(job.stretch.frames)
-        with_stretch
+        part
       },
     )
 
+    next = later
+    measured = measured.followed_by(stretch)
     swap(edit ready, edit coming)
     spare = take job.bytes
   }
 
-  if peak <= loudest { add(ready) }
-  peak
+  if measured.peak <= loudest { send(ready, edit sent, add) }
+  Written { peak: measured.peak, samples: measured.samples, bytes: sent }
+}
+
+// A claim can't name a callback's calls, so all output has to go through here to be counted.
+fn send<E>(bytes: [u8], edit sent: ProofOnly<List<u8>>, add: nonblocking fn([u8]) fails E) {
+  add(bytes)
+  sent = proof_only(sent + bytes)
 }
 
 // A stretch, with the samples of its excerpts and loads, as their files store them. `voices` and
@@ -76,6 +105,14 @@ fn next_job<E>(
   take buffer: List<u8>,
   read: nonblocking fn(Word, Size, edit [u8]) fails E,
 ) -> Job? {
+  claim schedule.end == old schedule.end
+  claim if succeeds {
+    match result {
+      some(job) => schedule.at == old schedule.at + job.stretch.frames
+      none => old schedule.at == schedule.end
+    }
+  }
+
   stretch = try schedule.next()
   var bytes = buffer, used: Size = 0, voices = List<Size>(), responses = List<Size>()
   for excerpt in stretch.excerpts {
@@ -116,6 +153,16 @@ fn read_frames<E>(
   bytes.grow_to(end, 0)
   read(file, header.start + from * size, edit bytes[at..end])
   end
+}
+
+fn Job.convolve(self, mix: Mix, edit convolver: Convolver, edit filters: List<Filter>) {
+  @prepare_filters(mix, convolver, edit filters)
+  convolver.add(
+    @stretch.inputs,
+    @stretch.buses,
+    filters,
+    (n, edit samples) => @feed(mix, n, edit samples),
+  )
 }
 
 fn Job.prepare_filters(self, mix: Mix, convolver: Convolver, edit filters: List<Filter>) {
