@@ -16,6 +16,9 @@ const check_bytes = 1 << 18
 
 // `stat` is what the file was like when it was inspected. A small file's bytes are `held`.
 type SoundFile { path: Path, stat: io.Stat, header: Header, held: List<u8>? }
+  // Its samples lie inside it, and inside what's held of it.
+  claim @header.end() <= @stat.size
+  claim if @held is some(bytes) { bytes.size == @stat.size }
 
 type Inspection = good(SoundFile) | bad(Unreadable)
 
@@ -66,6 +69,9 @@ fn open(path: Path) -> SoundFile {
 }
 
 fn check<E>(size: Size, read: fn(Size, Size) -> List<u8> fails E) -> Header {
+  claim never panics
+  claim if succeeds { result.end() <= size }
+
   header = wav.read_header(size, read)
   if header.layout.encoding.is_float() {
     end = header.start + header.frames * header.layout.frame_size()

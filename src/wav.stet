@@ -38,10 +38,16 @@ pub fn Layout.frame_size(self) -> Size {
 // What a file holds. Its first sample is at byte `start`.
 pub data Header { layout: Layout, start: Size, frames: Size } where frames > 0
 
+// Where the samples end in their file.
+pub spec fn Header.end(self) -> Int { @start + @frames * @layout.frame_size() }
+
 // Finds the samples in a file of so many bytes. `read(at, count)` returns bytes of it, and is never
 // asked for any past its end. Floats still have to pass `check_samples`.
 pub fn read_header<E>(size: Size, read: fn(Size, Size) -> List<u8> fails E) -> Header {
   claim never panics
+
+  // The samples lie inside the file.
+  claim if succeeds { result.end() <= size }
 
   riff = read(0, min(size, 12))
   if riff.slice(0, 4) != "RIFF".bytes or riff.slice(8, 12) != "WAVE".bytes { fail Problem.not_wav }
@@ -62,6 +68,8 @@ const page_size = 1024
 
 // Returns the first chunk that has this name.
 fn find_chunk<E>(file_size: Size, read: fn(Size, Size) -> List<u8> fails E, name: [u8]) -> Chunk? {
+  claim if succeeds and result is some(chunk) { chunk.start + chunk.size <= file_size }
+
   var at = 12
   while at <= file_size - 8 {
     first = at
