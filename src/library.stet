@@ -15,6 +15,12 @@ pub data NobodySpeaks {}
 
 // Returns each file where it's first named, with the responses before the voices.
 pub fn files_in(script: Script) -> List<Word> {
+  claim every sizes: List<Int> {
+    if script.is_in(sizes) {
+      every file in result { file.span.is_in(sizes) }
+    }
+  }
+
   var files = Map<Text, Word>()
   for space in script.spaces {
     for spot in space.spots { _ = files.get_or_insert(spot.file.text, spot.file) }
@@ -29,6 +35,10 @@ pub fn files_in(script: Script) -> List<Word> {
 
 // Reports each bad file where it's first named.
 pub fn load(script: Script, header_of: fn(Str) -> Header fails Unreadable) -> Library {
+  claim every sizes: List<Int> {
+    if script.is_in(sizes) and fails Mistakes(wrong) { wrong.are_in(sizes) }
+  }
+
   var headers = Map<Text, Header>(), found = List<Mistake>(), first: (Text, Rate)? = none
   for file in files_in(script) {
     header = header_of(file.text) catch unreadable {

@@ -23,14 +23,48 @@ pub type Action =
 
 pub type Target = spot(Word) | point(Point)
 
+// Every word and time is part of a script whose lines have these sizes.
+pub spec fn Script.is_in(self, sizes: [Int]) -> Bool {
+  every space in @spaces {
+    every spot in space.spots { spot.file.span.is_in(sizes) }
+  } and every cue in @cues { cue.is_in(sizes) }
+}
+
+pub spec fn Cue.is_in(self, sizes: [Int]) -> Bool {
+  every span in @spans() { span.is_in(sizes) }
+}
+
+pub spec fn Cue.spans(self) -> [Span] { [@time.span, @actor.span] + @action.spans() }
+
+spec fn Action.spans(self) -> [Span] {
+  match self {
+    :enters(target, space) => target.spans() + [space.span]
+    :says(file, _) => [file.span]
+    :walks(target, some(space), _) => target.spans() + [space.span]
+    :walks(target, none, _) => target.spans()
+    :exits => []
+  }
+}
+
+spec fn Target.spans(self) -> [Span] {
+  if self is :spot(name) { [name.span] } else { [] }
+}
+
 const max_decibels = 120.0
 
 // Fails with the first mistake on each line that has one.
 pub fn parse(text: [u8]) -> Script {
   claim never panics
 
+  // Whatever it points to is in the text.
+  spec sizes = mistakes.line_sizes(text)
+  claim if succeeds { result.is_in(sizes) }
+  claim if fails Mistakes(wrong) { wrong.are_in(sizes) }
+
   var script = Script {}, found = List<Mistake>()
   for i, line in mistakes.lines_of(text) {
+    invariant script.is_in(sizes) and every mistake in found { mistake.span.is_in(sizes) }
+
     script.add_line(i + 1, line) catch mistake { found.push(mistake) }
   }
 
@@ -39,6 +73,14 @@ pub fn parse(text: [u8]) -> Script {
 }
 
 fn Script.add_line(edit self, number: Size, text: [u8]) {
+  claim if fails Mistake { span, .. } {
+    span.line == number and span.start <= span.end <= text.size
+  }
+
+  claim every sizes: List<Int> {
+    if sizes.get(number - 1) == text.size and (old self).is_in(sizes) { @is_in(sizes) }
+  }
+
   var line = Words.new(number, text)
   first = copy line.peek() else return
   if line.accept("space") {
@@ -85,6 +127,13 @@ fn Space.add_spot(edit self, take spot: Spot) {
 }
 
 fn read_spot(edit line: Words) -> Spot {
+  claim line.whole == old line.whole
+  claim if succeeds {
+    line.whole.has(result.name.span) and line.whole.has(result.file.span)
+  }
+
+  claim if fails Mistake { span, .. } { line.whole.has(span) }
+
   name = line.read("a name for the spot", as_name)
   line.keyword("at", "the spot's position")
   point = read_point(edit line)
@@ -93,6 +142,13 @@ fn read_spot(edit line: Words) -> Spot {
 }
 
 fn read_cue(edit line: Words) -> Cue {
+  claim line.whole == old line.whole
+  claim if succeeds {
+    every span in result.spans() { line.whole.has(span) }
+  }
+
+  claim if fails Mistake { span, .. } { line.whole.has(span) }
+
   time = line.read("'space', 'spot' or a time such as 1:02.5 or +0.5", as_time)
   actor = line.read("an actor's name", as_name)
   verb = line.read("'enters', 'says', 'walks' or 'exits'", word => Verb.from_name(word.text))
@@ -102,6 +158,13 @@ fn read_cue(edit line: Words) -> Cue {
 type Verb = enters | says | walks | exits
 
 fn read_action(verb: Verb, edit line: Words) -> Action {
+  claim line.whole == old line.whole
+  claim if succeeds {
+    every span in result.spans() { line.whole.has(span) }
+  }
+
+  claim if fails Mistake { span, .. } { line.whole.has(span) }
+
   match verb {
     :enters => {
       line.keyword("at", "a spot or a position")
@@ -126,6 +189,13 @@ fn read_action(verb: Verb, edit line: Words) -> Action {
 }
 
 fn read_target(edit line: Words) -> Target {
+  claim line.whole == old line.whole
+  claim if succeeds {
+    every span in result.spans() { line.whole.has(span) }
+  }
+
+  claim if fails Mistake { span, .. } { line.whole.has(span) }
+
   if line.peek() is some(word) and starts_like_a_number(word.text) {
     return :point(read_point(edit line))
   }

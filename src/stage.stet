@@ -42,6 +42,11 @@ type Stage {
 // `length_of` gives the number of frames in a voice file. Only each actor's first mistake is
 // reported, since the rest often follow from it.
 pub fn follow(script: Script, rate: Rate, length_of: fn(Word) -> Size) -> Scene {
+  // Whatever it points to is in the script.
+  claim every sizes: List<Int> {
+    if script.is_in(sizes) and fails Mistakes(wrong) { wrong.are_in(sizes) }
+  }
+
   var stage = Stage { spaces: script.spaces, rate }
   var found = Map<Text, Mistake>()
   for cue in script.cues {
@@ -53,6 +58,9 @@ pub fn follow(script: Script, rate: Rate, length_of: fn(Word) -> Size) -> Scene 
 }
 
 fn Stage.follow(edit self, cue: Cue, length_of: fn(Word) -> Size) {
+  // A mistake points to part of its own cue.
+  claim if fails Mistake { span, .. } { cue.spans().has(span) }
+
   name = cue.actor.text
   span = cue.time.span
   base = if cue.time.is_relative { @last_line_end } else { 0 }

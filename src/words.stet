@@ -3,14 +3,19 @@ import ./mistakes { Mistake, Span }
 
 pub data Word { text: Text, span: Span }
 
-// The words that are left of a line. `end` is where a missing word would go.
-pub type Words { rest: Deque<Word>, end: Span }
+// The words that are left of a line, which is `whole`. `end` is where a missing word would go.
+pub type Words { rest: Deque<Word>, end: Span, pub readonly whole: Span }
+  claim @whole.has(@end) and every word in @rest { @whole.has(word.span) }
+  claim every method { @whole == old @whole }
 
 const blank = ascii_set(" \t")
 
 // Words are separated by blanks, and may be put in double quotes. A word that starts with # begins
 // a comment.
 pub fn Words.new(line: Size, bytes: [u8]) -> Words {
+  claim if succeeds { result.whole == Span { line, start: 0, end: bytes.size } }
+  claim if fails Mistake { span, .. } { Span { line, start: 0, end: bytes.size }.has(span) }
+
   if bytes.find_invalid_utf8() is some(at) {
     fail Span { line, start: at, end: at + 1 }.mistake("this isn't UTF-8 text")
   }
@@ -32,7 +37,11 @@ pub fn Words.new(line: Size, bytes: [u8]) -> Words {
     rest.push_back(Word { text: text.utf8_lossy(), span: Span { line, start, end } })
   }
 
-  Words { rest, end: Span { line, start: end, end } }
+  Words {
+    rest,
+    end: Span { line, start: end, end },
+    whole: Span { line, start: 0, end: bytes.size },
+  }
 }
 
 pub fn Words.peek(self) -> read Word? { @rest.first() }
