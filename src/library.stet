@@ -4,8 +4,27 @@ import ./script { Script }
 import ./wav { Header, Rate }
 import ./words { Word }
 
-// The sounds, by the names that the script gives them. They all have the same rate.
-pub data Library { rate: Rate, headers: Map<Text, Header> }
+// The sounds, by the names that `script` gives them. They all have the same rate.
+pub data Library {
+  rate: Rate,
+  headers: Map<Text, Header>,
+  script: ProofOnly<Script> = proof_only(Script {}),
+}
+
+// This word of the script names one of the sounds.
+pub spec fn Library.has(self, file: Word) -> Bool {
+  @script.names(file) and @headers.has(file.text)
+}
+
+pub spec fn Library.has_all(self, script: Script) -> Bool {
+  every file: Word {
+    if script.names(file) { @has(file) }
+  }
+}
+
+pub spec fn Library.has_length(self, file: Word, frames: Int) -> Bool {
+  @has(file) and @headers[file.text].frames == frames
+}
 
 // Why a file couldn't be read.
 pub data Unreadable { reason: Text }
@@ -15,32 +34,43 @@ pub data NobodySpeaks {}
 
 // Returns each file where it's first named, with the responses before the voices.
 pub fn files_in(script: Script) -> List<Word> {
-  claim every sizes: List<Int> {
-    if script.is_in(sizes) {
-      every file in result { file.span.is_in(sizes) }
+  claim every file in result { script.names(file) }
+  claim every word: Word {
+    if script.names(word) {
+      any file in result { file.text == word.text }
     }
   }
 
-  var files = Map<Text, Word>()
-  for space in script.spaces {
-    for spot in space.spots { _ = files.get_or_insert(spot.file.text, spot.file) }
+  named = script.files()
+  var files = List<Word>(), seen = Set<Text>()
+  for n, file in named {
+    invariant every name in seen {
+      any kept in files { kept.text == name }
+    }
+
+    invariant every done in named[..n] { seen.has(done.text) }
+    invariant every kept in files { named.has(kept) }
+
+    if seen.add(file.text) { files.push(file) }
   }
 
-  for cue in script.cues {
-    if cue.action is :says(file, _) { _ = files.get_or_insert(file.text, file) }
-  }
-
-  files.values()
+  files
 }
 
 // Reports each bad file where it's first named.
 pub fn load(script: Script, header_of: fn(Str) -> Header fails Unreadable) -> Library {
+  claim if succeeds { identical(result.script, script) and result.has_all(script) }
   claim every sizes: List<Int> {
     if script.is_in(sizes) and fails Mistakes(wrong) { wrong.are_in(sizes) }
   }
 
   var headers = Map<Text, Header>(), found = List<Mistake>(), first: (Text, Rate)? = none
-  for file in files_in(script) {
+  files = files_in(script)
+  for n, file in files {
+    invariant if found.is_empty() {
+      (n == 0 or first is not none) and every done in files[..n] { headers.has(done.text) }
+    }
+
     header = header_of(file.text) catch unreadable {
       found.push(unusable(file, unreadable.reason))
       continue
@@ -59,7 +89,7 @@ pub fn load(script: Script, header_of: fn(Str) -> Header fails Unreadable) -> Li
   if not found.is_empty() { fail Mistakes { all: found } }
   if not script.cues.any(cue => cue.action is :says(_, _)) { fail NobodySpeaks {} }
   (_, rate) = first else panic("a voice was loaded")
-  Library { rate, headers }
+  Library { rate, headers, script: proof_only(script) }
 }
 
 pub fn unusable(file: Word, reason: Str) -> Mistake {

@@ -85,7 +85,7 @@ fn Source.prepare(self) -> Production {
     script = script.parse(@text)
     sounds = SoundFiles.inspect(@folder, library.files_in(script))
     library = library.load(script, name => sounds.header(name))
-    scene = stage.follow(script, library.rate, file => library.header(file).frames)
+    scene = stage.follow(script, library)
     Production { script, sounds, library, scene }
   } catch failure {
     fail match failure {

@@ -42,7 +42,7 @@ fn mix_of(cues: [Str], library: Library) -> Mix {
   from library
 
   parsed = script.parse("{set}\n{cues.join("\n")}")
-  scene = stage.follow(parsed, library.rate, file => library.header(file).frames)
+  scene = stage.follow(parsed, library)
   Mix.new(parsed.spaces, scene, library)
 }
 
@@ -215,7 +215,7 @@ test "no move, however sudden, makes the mix jump or drop out" (moves: Moves) {
 // The mix by its definition: each line is shared between spots, and each share is convolved.
 fn plain_mix(cues: [Str], sounds: Sounds) -> List<F64> {
   parsed = script.parse("{set}\n{cues.join("\n")}")
-  scene = stage.follow(parsed, sounds.rate, file => sounds.voices[file.text].size)
+  scene = stage.follow(parsed, sounds.library())
   plans = parsed.spaces.map(space => space.spots.map(spot => spot.point))
   step = fade.step_at(sounds.rate)
   var mix = List<F64>()

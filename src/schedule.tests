@@ -15,7 +15,7 @@ fn stretches_for(cues: [Text]) -> List<Stretch> {
     headers: Map.of_pairs([("sound", Header { layout, start: 0, frames: 1000 })]),
   }
 
-  mix = Mix.new(parsed.spaces, stage.follow(parsed, 1000, _ => 1000), library)
+  mix = Mix.new(parsed.spaces, stage.follow(parsed, library), library)
   var schedule = Schedule.new(mix, sizes), stretches = List<Stretch>()
   while schedule.next() is some(stretch) { stretches.push(stretch) }
   expect stretches.sum(stretch => stretch.frames) == mix.frames()

@@ -23,7 +23,29 @@ pub type Action =
 
 pub type Target = spot(Word) | point(Point)
 
-// Every word and time is part of a script whose lines have these sizes.
+// One of its spots uses this file, or one of its cues says it.
+pub spec fn Script.names(self, file: Word) -> Bool {
+  any space in @spaces {
+    any spot in space.spots { spot.file == file }
+  } or any cue in @cues { cue.action is :says(said, _) and said == file }
+}
+
+// Each mention of a file, with the responses before the voices.
+pub fn Script.files(self) -> List<Word> {
+  claim every file in result { @names(file) }
+  claim every space in @spaces {
+    every spot in space.spots { result.has(spot.file) }
+  }
+
+  claim every cue in @cues {
+    if cue.action is :says(file, _) { result.has(file) }
+  }
+
+  @spaces.flat_map(space => space.spots.map(spot => spot.file))
+    + @cues.filter_map(cue => if cue.action is :says(file, _) { file } else { none })
+}
+
+// Its files, and all the parts of its cues, are part of a script whose lines have these sizes.
 pub spec fn Script.is_in(self, sizes: [Int]) -> Bool {
   every space in @spaces {
     every spot in space.spots { spot.file.span.is_in(sizes) }

@@ -26,11 +26,15 @@ type Inspection = good(SoundFile) | bad(Unreadable)
 pub type SoundFiles { by_name: Map<Text, Inspection> }
 
 pub fn SoundFiles.inspect(folder: Path, files: [Word]) -> SoundFiles {
+  claim every file in files { result.was_inspected(file.text) }
+
   found = cores.map(files, file => inspect(folder, file.text))
   var by_name = Map<Text, Inspection>()
   for n, inspection in take found { by_name[files[n].text] = inspection }
   SoundFiles { by_name }
 }
+
+pub spec fn SoundFiles.was_inspected(self, name: Str) -> Bool { @by_name.has(name) }
 
 fn inspect(folder: Path, name: Str) -> Inspection {
   path = folder.resolve_inside(name) catch _ {

@@ -1,5 +1,6 @@
 // Follows a script's cues, to find when each line is spoken and where its actor is.
 import ./floor { Point }
+import ./library { Library }
 import ./mistakes { Mistake, Mistakes, Span }
 import ./script { Cue, Script, Space, Target }
 import ./wav { Rate }
@@ -21,6 +22,21 @@ pub fn Line.end(self) -> Size { @start + @frames }
 // The lines are in the script's order, and each actor's walks are in order of time.
 pub data Scene { lines: List<Line> = [], walks: Map<Text, List<Walk>> = Map() }
 
+// Each line's actor has entered by the time that it starts, and keeps to so many spaces.
+pub spec fn Scene.is_placed(self, spaces: Int) -> Bool {
+  every line in @lines {
+    @walks.get(line.actor) is some(walks) and has_entered(walks, line.start)
+  } and every _, walks in @walks { keep_to(walks, spaces) }
+}
+
+pub spec fn has_entered(walks: [Walk], frame: Int) -> Bool {
+  walks.size > 0 and walks[0].start <= frame
+}
+
+pub spec fn keep_to(walks: [Walk], spaces: Int) -> Bool {
+  every walk in walks { walk.from.space < spaces and walk.to.space < spaces }
+}
+
 // When something that an actor does is over, and the script's line that began it.
 type Ending { frame: Frame = 0, line: Size = 0 }
 
@@ -38,28 +54,57 @@ type Stage {
   actors: Map<Text, Actor> = Map(),
   last_line_end: Frame = 0,
 }
+  claim @scene.is_placed(@spaces.size)
+  claim every name, _ in @scene.walks { @actors.has(name) }
+  claim every name, actor in @actors {
+    @scene.walks.get(name) is some(walks)
+      and has_entered(walks, actor.last_cue.frame)
+      and if actor.place is some(place) { place.space < @spaces.size }
+  }
 
-// `length_of` gives the number of frames in a voice file. Only each actor's first mistake is
-// reported, since the rest often follow from it.
-pub fn follow(script: Script, rate: Rate, length_of: fn(Word) -> Size) -> Scene {
+// Only each actor's first mistake is reported, since the rest often follow from it.
+pub fn follow(script: Script, library: Library) -> Scene {
+  proved require library.has_all(script)
+  claim never panics
+
   // Whatever it points to is in the script.
   claim every sizes: List<Int> {
     if script.is_in(sizes) and fails Mistakes(wrong) { wrong.are_in(sizes) }
   }
 
-  var stage = Stage { spaces: script.spaces, rate }
+  // Each line is the whole of one of the script's sounds, and is spoken from somewhere.
+  claim if succeeds { result.is_placed(script.spaces.size) }
+  claim if succeeds {
+    every line in result.lines { library.has_length(line.file, line.frames) }
+  }
+
+  var stage = Stage { spaces: script.spaces, rate: library.rate }
   var found = Map<Text, Mistake>()
   for cue in script.cues {
-    stage.follow(cue, length_of) catch mistake { _ = found.get_or_insert(cue.actor.text, mistake) }
+    invariant stage.spaces.size == script.spaces.size
+    invariant every line in stage.scene.lines { library.has_length(line.file, line.frames) }
+
+    stage.follow(cue, library) catch mistake { _ = found.get_or_insert(cue.actor.text, mistake) }
   }
 
   if not found.is_empty() { fail Mistakes { all: found.values() } }
   stage.scene
 }
 
-fn Stage.follow(edit self, cue: Cue, length_of: fn(Word) -> Size) {
+fn Stage.follow(edit self, cue: Cue, library: Library) {
+  proved require if cue.action is :says(file, _) { library.has(file) }
+  claim never panics
+
   // A mistake points to part of its own cue.
   claim if fails Mistake { span, .. } { cue.spans().has(span) }
+  claim @spaces.size == old @spaces.size
+  claim every n, line in @scene.lines {
+    if n < (old @scene.lines).size {
+      identical(line, (old @scene.lines)[n])
+    } else {
+      cue.action is :says(file, _) and line.file == file and library.has_length(file, line.frames)
+    }
+  }
 
   name = cue.actor.text
   span = cue.time.span
@@ -88,7 +133,7 @@ fn Stage.follow(edit self, cue: Cue, length_of: fn(Word) -> Size) {
     :says(file, decibels) => {
       _ = actor.place_for(cue)
       start = @once_over(actor.speech, "speaking", cue, time)
-      frames = length_of(file)
+      frames = library.header(file).frames
       @last_line_end = later(start, F64(frames), span)
       @scene.lines.push(Line { actor: name, file, decibels, start, frames })
       actor.speech = Ending { frame: @last_line_end, line: span.line }

@@ -1,3 +1,5 @@
+import ./wav { Header, Layout }
+
 const set = """
   space hall
   spot door at 0 0 uses a
@@ -9,7 +11,13 @@ const set = """
 
 // The cues start on line 7, and a voice file's name is its length in frames.
 fn staged(cues: [Str], rate: Rate = 1000) -> Scene {
-  follow(script.parse("{set}\n{cues.join("\n")}"), rate, file => Size(file.text.to_int() else 0))
+  parsed = script.parse("{set}\n{cues.join("\n")}")
+  layout = Layout { encoding: :pcm8, is_stereo: false, rate }
+  headers = Map.of(
+    parsed.files(),
+    file => (file.text, Header { layout, start: 0, frames: file.text.to_int() else 1 }),
+  )
+  follow(parsed, Library { rate, headers })
 }
 
 fn mistakes_in(cues: [Str]) -> List<Text> {
