@@ -59,34 +59,79 @@ fn places_at(walks: [Walk], frame: Int) -> List<(Place, F64)> {
   [(Place { ..walk.from, point: walk.from.point.toward(walk.to.point, done) }, 1.0)]
 }
 
-// Whether a spot has a share of any of the `size` frames from `offset`, in a voice of `frames`.
-pub fn has_share(shares: [Share], offset: Int, size: Size, frames: Size, step: Step) -> Bool {
-  (first, end) = (max(offset, 0), min(offset + size, frames))
+// A spot has some share of the step that this frame of a voice is in.
+pub spec fn is_heard(shares: [Share], frame: Int, step: Step) -> Bool {
+  (shares.get(frame / step) else 0.0) > 0.0 or (shares.get(frame / step + 1) else 0.0) > 0.0
+}
+
+// Whether a spot has a share of any of a voice's frames from `first` up to `end`.
+pub fn has_share(shares: [Share], first: Size, end: Size, step: Step) -> Bool {
+  require end.ceil_div(step) < shares.size
+  claim never panics
+  claim if result {
+    first < end
+  } else {
+    every frame in first..end { not is_heard(shares, frame, step) }
+  }
+
   first < end and shares[first / step..end.ceil_div(step) + 1].any(share => share > 0.0)
 }
 
-// Divides the `size` frames from `offset`, in a voice of `frames`, into the steps in which a spot
-// has a share. `add(from, count, ramp)` is called for each, with frames that count from the voice's
-// start.
-pub fn each_ramp(
-  shares: [Share],
-  offset: Int,
-  size: Size,
-  frames: Size,
-  step: Step,
-  add: fn(Size, Size, Ramp),
-) {
-  var at = max(offset, 0)
-  end = min(offset + size, frames)
+// Frames of a voice that are all in one step, with that step's ramp.
+pub data Piece { from: Size, count: Size, ramp: Ramp }
+
+// The share of its frame i.
+pub inline fn Piece.share_at(self, i: F32) -> F32 { @ramp.share_at(F32(@from % @ramp.step) + i) }
+
+pub spec fn Piece.follows(self, shares: [Share], step: Step) -> Bool {
+  k = @from / step
+  0 < @count <= step - @from % step
+    and k + 1 < shares.size
+    and identical(@ramp, Ramp { from: shares[k], to: shares[k + 1], step })
+}
+
+// Divides a voice's frames from `first` up to `end` into the steps in which a spot has a share.
+pub fn pieces(shares: [Share], first: Size, end: Size, step: Step) -> List<Piece> {
+  require end.ceil_div(step) < shares.size
+  claim never panics
+  claim every piece in result {
+    first <= piece.from and piece.from + piece.count <= end and piece.follows(shares, step)
+  }
+
+  // Each frame that's heard is in exactly one piece.
+  claim every frame in first..end {
+    times_in(result, frame) == if is_heard(shares, frame, step) { 1 } else { 0 }
+  }
+
+  var found = List<Piece>(), at = first
   while at < end {
+    invariant first <= at and (at <= end or at == first)
+    invariant every piece in found {
+      first <= piece.from
+        and piece.from + piece.count <= min(at, end)
+        and piece.follows(shares, step)
+    }
+
+    invariant every frame in first..end {
+      times_in(found, frame) == if frame < at and is_heard(shares, frame, step) { 1 } else { 0 }
+    }
+
     k = at / step
     count = min(step - at % step, end - at)
+    prove k + 1 < shares.size
+    prove every frame in at..at + count { frame / step == k }
     if shares[k] > 0.0 or shares[k + 1] > 0.0 {
-      add(at, count, Ramp { from: shares[k], to: shares[k + 1], step })
+      found.push(Piece { from: at, count, ramp: Ramp { from: shares[k], to: shares[k + 1], step } })
     }
 
     at += count
   }
+
+  found
+}
+
+spec fn times_in(all: [Piece], frame: Int) -> Int {
+  all.count(piece => piece.from <= frame < piece.from + piece.count)
 }
 
 // A share's path through one step.
@@ -102,4 +147,54 @@ pub proof fn ramps_never_jump(ramp: Ramp, frame: Int) {
     <= 1.0 / F64(ramp.step) + 2e-6
   claim (ramp.share_at(0.0) - ramp.from).abs() <= 1e-6
   claim (ramp.share_at(F32(ramp.step)) - ramp.to).abs() <= 1e-6
+}
+
+// A spot's share of one frame of a line.
+pub spec fn share_of(shares: [Share], frame: Int, step: Step) -> F32 {
+  require 0 <= frame, frame / step + 1 < shares.size
+
+  Ramp { from: shares[frame / step], to: shares[frame / step + 1], step }.share_at(
+    F32(frame % step)
+  )
+}
+
+// A share doesn't jump anywhere along a line, even where two ramps join, whatever the shares are.
+pub proof fn lines_never_jump(shares: [Share], frame: Int, step: Step) {
+  require 0 <= frame, frame / step + 1 < shares.size, (frame + 1) / step + 1 < shares.size
+  claim (F64(share_of(shares, frame + 1, step)) - share_of(shares, frame, step)).abs()
+    <= 1.0 / F64(step) + 5e-6
+
+  k = frame / step
+  ramp = Ramp { from: shares[k], to: shares[k + 1], step }
+  if frame % step == step - 1 {
+    prove (frame + 1) / step == k + 1 and (frame + 1) % step == 0
+    joins_never_jump(ramp, Ramp { from: shares[k + 1], to: shares[k + 2], step })
+  } else {
+    prove (frame + 1) / step == k and (frame + 1) % step == frame % step + 1
+    ramps_never_jump(ramp, frame % step)
+    prove 1.0 / F64(step) + 2e-6 <= 1.0 / F64(step) + 5e-6
+  }
+}
+
+proof fn joins_never_jump(ramp: Ramp, next: Ramp) {
+  require identical(next.from, ramp.to)
+  claim (F64(next.share_at(0.0)) - ramp.share_at(F32(ramp.step - 1))).abs()
+    <= 1.0 / F64(ramp.step) + 5e-6
+
+  ramps_never_jump(ramp, ramp.step - 1)
+  ramps_never_jump(next, 0)
+}
+
+// A frame has the same share however its line is cut into pieces. That `Piece.share_at` adds its
+// two whole F32s exactly is only tested.
+pub proof fn cuts_change_nothing(shares: [Share], piece: Piece, i: Int, step: Step) {
+  require piece.follows(shares, step), 0 <= i < piece.count
+  claim (piece.from + i) / step + 1 < shares.size
+    and identical(
+      piece.ramp.share_at(F32(piece.from % step + i)),
+      share_of(shares, piece.from + i, step),
+    )
+
+  prove (piece.from + i) / step == piece.from / step
+    and (piece.from + i) % step == piece.from % step + i
 }

@@ -76,16 +76,14 @@ test "a fade is the same however it's cut into pieces" (piece: u8) {
   size = Int(piece) + 1
   var out = List<F32>.filled(90, 0.0)
   for at in 0..out.size by size {
-    each_ramp(
+    for part in pieces(
       [0.0, 0.0, 1.0, 1.0, 0.0],
-      at - 10,
-      min(size, 90 - at),
-      70,
+      max(at - 10, 0),
+      (at + size - 10).clamp(0, 70),
       20,
-      (from, count, ramp) => {
-        for t in from..from + count { out[t + 10] += ramp.share_at(F32(t % 20)) }
-      },
-    )
+    ) {
+      for i in 0..part.count { out[part.from + i + 10] += part.share_at(F32(i)) }
+    }
   }
 
   for i, sample in out {
@@ -98,4 +96,11 @@ test "a fade is the same however it's cut into pieces" (piece: u8) {
 
     expect sample.is_near(expected, 1e-6)
   }
+}
+
+test "a piece that starts partway through the longest step carries on exactly along its ramp" {
+  ramp = Ramp { from: 0.25, to: 1.0, step: step_at(768_000) }
+  first = each(0, 1, 7777, ramp.step - 1)
+  piece = Piece { from: 1000 * ramp.step + first, count: ramp.step - first, ramp }
+  expect every i in 0..piece.count { piece.share_at(F32(i)) == ramp.share_at(F32(first + i)) }
 }

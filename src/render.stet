@@ -194,24 +194,18 @@ fn Job.feed(self, mix: Mix, n: Size, edit samples: [F32]) {
     size = layout.frame_size()
     gain = F32(level.ratio_of(speech.line.decibels))
     offset = @stretch.start + feed.block * samples.size - speech.line.start
-    fade.each_ramp(
-      speech.sends[feed.send].shares,
-      offset,
-      samples.size,
-      speech.line.frames,
-      step,
-      (from, count, ramp) => {
-        bytes = @bytes[@voices[feed.excerpt] + (from - excerpt.from) * size..][..count * size]
-        first = F32(from % step)
-        wav.add_samples(
-          bytes,
-          layout,
-          :average,
-          gain,
-          i => ramp.share_at(first + i),
-          edit samples[from - offset..][..count],
-        )
-      },
-    )
+    end = min(offset + samples.size, speech.line.frames)
+    for piece in fade.pieces(speech.sends[feed.send].shares, max(offset, 0), end, step) {
+      bytes =
+        @bytes[@voices[feed.excerpt] + (piece.from - excerpt.from) * size..][..piece.count * size]
+      wav.add_samples(
+        bytes,
+        layout,
+        :average,
+        gain,
+        i => piece.share_at(i),
+        edit samples[piece.from - offset..][..piece.count],
+      )
+    }
   }
 }

@@ -188,7 +188,12 @@ fn Schedule.sends_in_block(edit self) -> List<(Size, Size)> {
   for n in @speaking {
     line = mix.speeches[n].line
     for k, send in mix.speeches[n].sends {
-      if fade.has_share(send.shares, at - line.start, @sizes.block, line.frames, step) {
+      if fade.has_share(
+        send.shares,
+        max(at - line.start, 0),
+        min(at + @sizes.block - line.start, line.frames),
+        step,
+      ) {
         sends.push((n, k))
       }
     }
