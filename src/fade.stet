@@ -16,6 +16,10 @@ pub fn step_at(rate: Rate) -> Step { rate / 50 }
 // Positions in the script's list of spaces, and in that space's list of spots.
 pub data SpotId { space: Size, spot: Size }
 
+pub spec fn SpotId.is_in(self, plans: [List<Point>]) -> Bool {
+  @space < plans.size and @spot < plans[@space].size
+}
+
 // Returns each spot's share of a line at the start of each step, and at the end of the last one.
 // Spots that never have a share are left out. `plans` has the points of each space's spots.
 pub fn shares_of(
@@ -24,9 +28,19 @@ pub fn shares_of(
   plans: [List<Point>],
   step: Step,
 ) -> Map<SpotId, List<Share>> {
+  proved require stage.has_entered(walks, line.start), stage.keep_to(walks, plans.size)
+  proved require 0 < line.frames <= wav.max_frames
+  claim never panics except [floor.has_no_spot]
+  claim every id, shares in result {
+    id.is_in(plans) and shares.size == line.frames.ceil_div(step) + 1
+  }
+
   count = line.frames.ceil_div(step) + 1
   var by_spot = Map<SpotId, List<Share>>(), before = List<(Place, F64)>()
   for k in 0..count {
+    invariant k > 0 or before.is_empty()
+    invariant every id, shares in by_spot { id.is_in(plans) and shares.size == count }
+
     // What the actor does after the line's last sample mustn't affect it.
     places = places_at(walks, line.start + min(k * step, line.frames - 1))
     if places == before {
@@ -51,6 +65,14 @@ pub fn shares_of(
 // Returns where an actor is, with weights that add up to 1. Spaces have no floor plan in common, so
 // an actor who's walking from one to another is partly at each end of the walk.
 fn places_at(walks: [Walk], frame: Int) -> List<(Place, F64)> {
+  proved require stage.has_entered(walks, frame)
+  claim never panics
+  claim result.size > 0 and every (place, weight) in result {
+    0.0 <= weight <= 1.0 and any walk in walks {
+      place.space == walk.from.space or place.space == walk.to.space
+    }
+  }
+
   walk = walks[walks.partition_point(walk => walk.start <= frame) - 1]
   if frame >= walk.end { return [(walk.to, 1.0)] }
 

@@ -79,6 +79,9 @@ fn Source.failure(self, found: Mistakes) -> Failure { :mistakes(found.report(@na
 
 // A script that has passed every check, with its sounds.
 type Production { script: Script, sounds: SoundFiles, library: Library, scene: Scene }
+  claim identical(@library.script, @script) and @library.has_all(@script)
+  claim @scene.is_placed(@script.spaces.size)
+  claim every line in @scene.lines { @library.has_length(line.file, line.frames) }
 
 fn Source.prepare(self) -> Production {
   {

@@ -7,6 +7,7 @@ import ./fft
 import ./library { Library }
 import ./script { Space }
 import ./stage { Line, Scene }
+import ./wav
 import ./words { Word }
 
 // At most this many lines in any block get a bus of their own. A crowd does better to share its
@@ -25,30 +26,87 @@ pub data Send { bus: Size, shares: List<Share> }
 pub data Speech { line: Line, sends: List<Send> }
 
 // Bus n is just response n, and any later ones are blends. The speeches are in order of time.
-pub data Mix {
-  library: read Library,
-  responses: List<Response>,
-  buses: List<List<Part>>,
-  speeches: List<Speech>,
+pub type Mix {
+  pub readonly library: read Library,
+  pub readonly responses: List<Response>,
+  pub readonly buses: List<List<Part>>,
+  pub readonly speeches: List<Speech>,
+}
+  claim every response in @responses { @library.has_length(response.file, response.frames) }
+  claim every parts in @buses {
+    every part in parts { part.response < @responses.size }
+  }
+  claim every speech in @speeches { speech.fits(@library, @buses.size) }
+  claim are_in_order(@speeches)
+
+// Its line is the whole of a recording, and each send has a bus, and a share for each step.
+pub spec fn Speech.fits(self, library: Library, buses: Int) -> Bool {
+  library.has_length(@line.file, @line.frames)
+    and 0 < @line.frames <= wav.max_frames
+    and every send in @sends {
+      send.bus < buses and send.shares.size == @line.frames.ceil_div(fade.step_at(library.rate)) + 1
+    }
+}
+
+pub spec fn are_in_order(speeches: [Speech]) -> Bool {
+  every j in 0..speeches.size {
+    every i in 0..j { speeches[i].line.start <= speeches[j].line.start }
+  }
 }
 
 pub fn Mix.new(spaces: [Space], scene: Scene, library: Library) -> Mix {
   from library
+  proved require scene.is_placed(spaces.size)
+  proved require every line in scene.lines { library.has_length(line.file, line.frames) }
+  proved require every space in spaces {
+    every spot in space.spots { library.has(spot.file) }
+  }
+
+  claim identical(result.library, library) and result.speeches.size == scene.lines.size
 
   plans = spaces.map(space => space.spots.map(spot => spot.point))
   step = fade.step_at(library.rate)
-  var numbers = Map<SpotId, Size>(), speeches = List<Speech>()
   shared =
     parallel.map(scene.lines, line => fade.shares_of(line, scene.walks[line.actor], plans, step))
-  for n, by_spot in take shared {
-    var sends = List<Send>()
-    for id, shares in take by_spot {
-      sends.push(Send { bus: numbers.get_or_insert(id, numbers.size), shares })
-    }
+  route(spaces, scene.lines, shared, library)
+}
 
-    speeches.push(Speech { line: scene.lines[n], sends })
+spec fn is_spot(id: SpotId, spaces: [Space]) -> Bool {
+  id.space < spaces.size and id.spot < spaces[id.space].spots.size
+}
+
+// Sends the lines to buses, given each one's shares by spot.
+fn route(
+  spaces: [Space],
+  lines: [Line],
+  take shared: List<Map<SpotId, List<Share>>>,
+  library: Library,
+) -> Mix {
+  from library
+  proved require every line in lines { library.has_length(line.file, line.frames) }
+  proved require every space in spaces {
+    every spot in space.spots { library.has(spot.file) }
   }
 
+  proved require shared.size == lines.size and every n, by_spot in shared {
+    every id, shares in by_spot {
+      is_spot(id, spaces)
+        and shares.size == lines[n].frames.ceil_div(fade.step_at(library.rate)) + 1
+    }
+  }
+
+  claim never panics
+  claim identical(result.library, library) and result.speeches.size == lines.size
+
+  var numbers = Map<SpotId, Size>(), speeches = List<Speech>()
+  for n, by_spot in take shared {
+    invariant every id, number in numbers { is_spot(id, spaces) and number < numbers.size }
+    invariant speeches.size == n and every speech in speeches { speech.fits(library, numbers.size) }
+
+    speeches.push(Speech { line: lines[n], sends: sends_for(by_spot, edit numbers) })
+  }
+
+  prove every id, _ in numbers { library.has(spaces[id.space].spots[id.spot].file) }
   responses = numbers.map((id, _) => {
     file = spaces[id.space].spots[id.spot].file
     Response { file, frames: library.header(file).frames }
@@ -57,14 +115,67 @@ pub fn Mix.new(spaces: [Space], scene: Scene, library: Library) -> Mix {
   var buses =
     List<List<Part>>.filled_by(responses.size, response => [Part { response, share: 1.0 }])
   speeches.sort_by_int(speech => speech.line.start)
-  blend_still_speeches(edit speeches, edit buses)
+  blend_still_speeches(edit speeches, edit buses, proof_only(library))
   Mix { library, responses, buses, speeches }
 }
 
+// Gives each spot that's new the next bus.
+fn sends_for(
+  take by_spot: Map<SpotId, List<Share>>,
+  edit numbers: Map<SpotId, Size>,
+) -> List<Send> {
+  proved require every _, number in numbers { number < numbers.size }
+  claim numbers.size >= (old numbers).size
+  claim every id, number in numbers {
+    number < numbers.size and ((old numbers).has(id) or (old by_spot).has(id))
+  }
+
+  claim every send in result {
+    send.bus < numbers.size and any _, shares in old by_spot { shares.size == send.shares.size }
+  }
+
+  var sends = List<Send>()
+  for id, shares in take by_spot {
+    sends.push(Send { bus: numbers.get_or_insert(id, numbers.size), shares })
+  }
+
+  sends
+}
+
 // An actor who stands between spots needs only one convolution, with a blend of their responses.
-fn blend_still_speeches(edit speeches: [Speech], edit buses: List<List<Part>>) {
+fn blend_still_speeches(
+  edit speeches: [Speech],
+  edit buses: List<List<Part>>,
+  library: ProofOnly<Library>,
+) {
+  spec spots = (old buses).size
+  proved require every speech in speeches { speech.fits(library, buses.size) }
+  proved require every parts in buses {
+    every part in parts { part.response < buses.size }
+  }
+
+  claim never panics
+  claim every n, speech in speeches {
+    speech.fits(library, buses.size) and speech.line.start == (old speeches)[n].line.start
+  }
+
+  claim every parts in buses {
+    every part in parts { part.response < spots }
+  }
+
   var ends = List<Size>()
-  for edit speech in speeches {
+  for at, edit speech in speeches {
+    invariant buses.size >= spots and every parts in buses {
+      every part in parts { part.response < spots }
+    }
+
+    invariant every n in 0..at {
+      speeches[n].fits(library, buses.size)
+        and speeches[n].line.start == (old speeches)[n].line.start
+    }
+
+    invariant every n in at..speeches.size { identical(speeches[n], (old speeches)[n]) }
+
     ends.retain(end => end > speech.line.start)
     is_still = speech.sends.all(send => send.shares.all(share => share == send.shares[0]))
     if speech.sends.size < 2 or not is_still or ends.size == max_blends { continue }
@@ -79,6 +190,7 @@ fn blend_still_speeches(edit speeches: [Speech], edit buses: List<List<Part>>) {
 
 // The length of the mix, which ends with the last sample of the last echo.
 pub fn Mix.frames(self) -> Size {
+  claim never panics
   claim every speech in @speeches { @has_room_for(speech, result) }
 
   var frames = 0
@@ -114,6 +226,9 @@ pub fn Mix.longest_response(self) -> Size {
 
 // Returns the first line whose echo goes on past so many frames.
 pub fn Mix.line_beyond(self, frames: Size) -> Line? {
+  claim never panics
+  claim if result is some(line) { @library.has(line.file) }
+
   var late = List<(Size, Line)>()
   for speech in @speeches {
     for send in speech.sends {

@@ -35,8 +35,11 @@ pub fn Layout.frame_size(self) -> Size {
   Int(@encoding.size) * if @is_stereo { 2 } else { 1 }
 }
 
+// No WAV file has more frames than this, since it records its size in 32 bits.
+pub const max_frames = 1 << 32
+
 // What a file holds. Its first sample is at byte `start`.
-pub data Header { layout: Layout, start: Size, frames: Size } where frames > 0
+pub data Header { layout: Layout, start: Size, frames: Size } where 0 < frames <= max_frames
 
 // Where the samples end in their file.
 pub spec fn Header.end(self) -> Int { @start + @frames * @layout.frame_size() }
