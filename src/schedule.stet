@@ -1,4 +1,5 @@
 // Cuts a mix into stretches, and works out which voices and responses each one needs.
+import ./bank { Bank, Load }
 import ./convolve { Input, Tap }
 import ./fade
 import ./fft { BlockSize }
@@ -31,9 +32,6 @@ pub fn sizes_for(mix: Mix) -> Sizes {
 // The frames of a speech's recording that fall in one stretch.
 pub data Excerpt { speech: Size, from: Size, frames: Size }
 
-// A response has to be loaded into this filter, in place of whatever is there.
-pub data Load { response: Size, filter: Size }
-
 // What one of an excerpt's sends adds to a block.
 pub data Feed { bus: Size, block: Size, excerpt: Size, send: Size }
 
@@ -54,7 +52,6 @@ pub fn Stretch.feeds_of(self, input: Size) -> [Feed] { @feeds[@bounds[input]..@b
 
 // The first `begun` speeches have started, and `speaking` has those that aren't over. The first
 // `foreseen` are counted in `wanted_until`, which says when each response's last speech ends.
-// `filters` gives the filter of each response that has one, and `spare` has the other filters.
 pub type Schedule {
   pub readonly mix: read Mix,
   pub readonly sizes: Sizes,
@@ -64,8 +61,7 @@ pub type Schedule {
   begun: Size = 0,
   foreseen: Size = 0,
   speaking: List<Size> = [],
-  filters: Map<Size, Size> = Map(),
-  spare: List<Size> = [],
+  pub readonly bank: Bank,
 }
   claim @at <= @end
 
@@ -73,7 +69,13 @@ pub fn Schedule.new(mix: Mix, sizes: Sizes) -> Schedule {
   from mix
   claim result.at == 0 and result.end == mix.frames()
 
-  Schedule { mix, sizes, end: mix.frames(), wanted_until: List<Size>.filled(mix.responses.size, 0) }
+  Schedule {
+    mix,
+    sizes,
+    end: mix.frames(),
+    wanted_until: List<Size>.filled(mix.responses.size, 0),
+    bank: Bank.new(),
+  }
 }
 
 pub fn Schedule.next(edit self) -> Stretch? {
@@ -101,12 +103,7 @@ pub fn Schedule.next(edit self) -> Stretch? {
     missing = @responses_to_load(sounding)
     if block > 0 and @should_load_later(missing.size, stretch.loads.size) { break }
 
-    for response in missing {
-      filter = @spare.pop() else @filters.size
-      @filters[response] = filter
-      stretch.loads.push(Load { response, filter })
-    }
-
+    @bank.assign_all(missing, edit stretch.loads)
     for (n, send) in sends {
       excerpt = excerpts.get_or_insert(n, excerpts.size)
       stretch.feeds.push(Feed { bus: @mix.speeches[n].sends[send].bus, block, excerpt, send })
@@ -139,7 +136,7 @@ fn Schedule.group_feeds(self, edit stretch: Stretch) {
     is_new_bus = n == 0 or feed.bus != stretch.feeds[n - 1].bus
     if is_new_bus {
       stretch.buses.push(@mix.buses[feed.bus].map(part => Tap {
-        filter: @filters[part.response],
+        filter: @bank.filters[part.response],
         weight: part.share,
       }))
     }
@@ -166,10 +163,8 @@ fn Schedule.release_filters(edit self) {
     @foreseen += 1
   }
 
-  for response in @filters.keys() {
-    if @wanted_until[response] <= @at and @filters.swap_remove(response) is some(filter) {
-      @spare.push(filter)
-    }
+  for response in @bank.filters.keys() {
+    if @wanted_until[response] <= @at { @bank.release(response) }
   }
 }
 
@@ -206,7 +201,7 @@ fn Schedule.responses_to_load(self, buses: Set<Size>) -> Set<Size> {
   var missing = Set<Size>()
   for bus in buses {
     for part in @mix.buses[bus] {
-      if not @filters.has(part.response) { _ = missing.add(part.response) }
+      if not @bank.filters.has(part.response) { _ = missing.add(part.response) }
     }
   }
 
@@ -218,5 +213,5 @@ fn Schedule.responses_to_load(self, buses: Set<Size>) -> Set<Size> {
 fn Schedule.should_load_later(self, missing: Size, loaded: Size) -> Bool {
   if missing == 0 { return false }
   if loaded > 0 and loaded + missing > max_loads { return true }
-  missing > @spare.size and @filters.any((response, _) => @wanted_until[response] <= @at)
+  missing > @bank.spare.size and @bank.filters.any((response, _) => @wanted_until[response] <= @at)
 }
