@@ -14,8 +14,11 @@ import ./words { Word }
 // spots'.
 const max_blends = 3
 
+// A line's start, its length and its echo are each no longer than a WAV file.
+pub const max_end = 3 * wav.max_frames
+
 // The response of a spot that has a part of some line.
-pub data Response { file: Word, frames: Size }
+pub data Response { file: Word, frames: Size } where 0 < frames <= wav.max_frames
 
 // A bus is convolved with a blend of responses, and this is one of them.
 pub data Part { response: Size, share: Share }
@@ -34,7 +37,7 @@ pub type Mix {
 }
   claim every response in @responses { @library.has_length(response.file, response.frames) }
   claim every parts in @buses {
-    every part in parts { part.response < @responses.size }
+    parts.size > 0 and every part in parts { part.response < @responses.size }
   }
   claim every speech in @speeches { speech.fits(@library, @buses.size) }
   claim are_in_order(@speeches)
@@ -151,7 +154,7 @@ fn blend_still_speeches(
   spec spots = (old buses).size
   proved require every speech in speeches { speech.fits(library, buses.size) }
   proved require every parts in buses {
-    every part in parts { part.response < buses.size }
+    parts.size > 0 and every part in parts { part.response < buses.size }
   }
 
   claim never panics
@@ -160,13 +163,13 @@ fn blend_still_speeches(
   }
 
   claim every parts in buses {
-    every part in parts { part.response < spots }
+    parts.size > 0 and every part in parts { part.response < spots }
   }
 
   var ends = List<Size>()
   for at, edit speech in speeches {
     invariant buses.size >= spots and every parts in buses {
-      every part in parts { part.response < spots }
+      parts.size > 0 and every part in parts { part.response < spots }
     }
 
     invariant every n in 0..at {
@@ -192,9 +195,15 @@ fn blend_still_speeches(
 pub fn Mix.frames(self) -> Size {
   claim never panics
   claim every speech in @speeches { @has_room_for(speech, result) }
+  claim result <= max_end
 
   var frames = 0
-  for speech in @speeches { frames = max(frames, @end_of(speech)) }
+  for speech in @speeches {
+    invariant frames <= max_end
+
+    frames = max(frames, @end_of(speech))
+  }
+
   frames
 }
 
@@ -210,11 +219,19 @@ spec fn Mix.has_room_for(self, speech: Speech, frames: Int) -> Bool {
 }
 
 fn Mix.end_of(self, speech: Speech) -> Size {
-  claim @has_room_for(speech, result)
+  proved require speech.fits(@library, @buses.size)
+  claim never panics
+  claim @has_room_for(speech, result) and result <= max_end
 
   var end = 0
   for send in speech.sends {
-    for part in @buses[send.bus] { end = max(end, @echo_end(speech.line, part)) }
+    invariant end <= max_end
+
+    for part in @buses[send.bus] {
+      invariant end <= max_end
+
+      end = max(end, @echo_end(speech.line, part))
+    }
   }
 
   end

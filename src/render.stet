@@ -96,7 +96,7 @@ fn send<E>(bytes: [u8], edit sent: ProofOnly<List<u8>>, add: nonblocking fn([u8]
 
 // A stretch, with the samples of its excerpts and loads, as their files store them. `voices` and
 // `responses` say where each of those starts in `bytes`.
-type Job { stretch: Stretch, bytes: List<u8>, voices: List<Size>, responses: List<Size> }
+type Job { stretch: Stretch, bytes: List<u8>, voices: Map<Size, Size>, responses: List<Size> }
 
 // Reads the next stretch's sounds into a buffer that an earlier job has finished with.
 fn next_job<E>(
@@ -114,18 +114,12 @@ fn next_job<E>(
   }
 
   stretch = try schedule.next()
-  var bytes = buffer, used: Size = 0, voices = List<Size>(), responses = List<Size>()
-  for excerpt in stretch.excerpts {
-    voices.push(used)
-    used = read_frames(
-      mix,
-      mix.speeches[excerpt.speech].line.file,
-      excerpt.from,
-      excerpt.frames,
-      edit bytes,
-      used,
-      read,
-    )
+  var bytes = buffer, used: Size = 0, voices = Map<Size, Size>(), responses = List<Size>()
+  for speech in stretch.speeches {
+    voices[speech] = used
+    line = mix.speeches[speech].line
+    excerpt = stretch.excerpt_of(line)
+    used = read_frames(mix, line.file, excerpt.from, excerpt.frames, edit bytes, used, read)
   }
 
   for load in stretch.loads {
@@ -188,8 +182,8 @@ fn Job.prepare_filters(self, mix: Mix, convolver: Convolver, edit filters: List<
 fn Job.feed(self, mix: Mix, n: Size, edit samples: [F32]) {
   step = fade.step_at(mix.library.rate)
   for feed in @stretch.feeds_of(n) {
-    excerpt = @stretch.excerpts[feed.excerpt]
-    speech = mix.speeches[excerpt.speech]
+    speech = mix.speeches[feed.speech]
+    excerpt = @stretch.excerpt_of(speech.line)
     layout = mix.library.header(speech.line.file).layout
     size = layout.frame_size()
     gain = F32(level.ratio_of(speech.line.decibels))
@@ -197,7 +191,7 @@ fn Job.feed(self, mix: Mix, n: Size, edit samples: [F32]) {
     end = min(offset + samples.size, speech.line.frames)
     for piece in fade.pieces(speech.sends[feed.send].shares, max(offset, 0), end, step) {
       bytes =
-        @bytes[@voices[feed.excerpt] + (piece.from - excerpt.from) * size..][..piece.count * size]
+        @bytes[@voices[feed.speech] + (piece.from - excerpt.from) * size..][..piece.count * size]
       wav.add_samples(
         bytes,
         layout,

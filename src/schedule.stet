@@ -3,7 +3,9 @@ import ./bank { Bank, Load }
 import ./convolve { Input, Tap }
 import ./fade
 import ./fft { BlockSize }
-import ./mix { Mix }
+import ./mix { Mix, max_end }
+import ./stage { Line }
+import ./wav
 
 // Each stretch reads all of its responses from memory, so a longer one is a little faster, and
 // needs more room. A quiet one has this many frames.
@@ -30,17 +32,17 @@ pub fn sizes_for(mix: Mix) -> Sizes {
 }
 
 // The frames of a speech's recording that fall in one stretch.
-pub data Excerpt { speech: Size, from: Size, frames: Size }
+pub data Excerpt { from: Size, frames: Size }
 
-// What one of an excerpt's sends adds to a block.
-pub data Feed { bus: Size, block: Size, excerpt: Size, send: Size }
+// What one of a speech's sends adds to a block.
+pub data Feed { bus: Size, block: Size, speech: Size, send: Size }
 
 // Frames of the mix, and what's spoken in them. Input n is the sum of the feeds from `bounds[n]` up
 // to `bounds[n + 1]`.
 pub data Stretch {
   start: Size,
   frames: Size = 0,
-  excerpts: List<Excerpt> = [],
+  speeches: Set<Size> = Set(),
   loads: List<Load> = [],
   buses: List<List<Tap>> = [],
   inputs: List<Input> = [],
@@ -49,6 +51,30 @@ pub data Stretch {
 }
 
 pub fn Stretch.feeds_of(self, input: Size) -> [Feed] { @feeds[@bounds[input]..@bounds[input + 1]] }
+
+pub fn Stretch.excerpt_of(self, line: Line) -> Excerpt {
+  from = max(@start - line.start, 0)
+  Excerpt { from, frames: min(@start + @frames - line.start, line.frames) - from }
+}
+
+// Speech n has a send k, and some of its line is in the frames from `at` up to `end`.
+pub spec fn is_under_way(mix: Mix, n: Size, k: Size, at: Int, end: Int) -> Bool {
+  n < mix.speeches.size
+    and k < mix.speeches[n].sends.size
+    and mix.speeches[n].line.start < end
+    and at < mix.speeches[n].line.start + mix.speeches[n].line.frames
+}
+
+// That send also has a share of one of those frames.
+pub spec fn is_due(mix: Mix, n: Size, k: Size, at: Int, end: Int) -> Bool {
+  opaque
+
+  speech = mix.speeches.get(n) else return false
+  send = speech.sends.get(k) else return false
+  any frame in max(at - speech.line.start, 0)..min(end - speech.line.start, speech.line.frames) {
+    fade.is_heard(send.shares, frame, fade.step_at(mix.library.rate))
+  }
+}
 
 // The first `begun` speeches have started, and `speaking` has those that aren't over. The first
 // `foreseen` are counted in `wanted_until`, which says when each response's last speech ends.
@@ -63,11 +89,25 @@ pub type Schedule {
   speaking: List<Size> = [],
   pub readonly bank: Bank,
 }
-  claim @at <= @end
+  claim @at <= @end <= max_end
+  claim every speech in @mix.speeches {
+    speech.sends.is_empty() or speech.line.start + speech.line.frames <= @end
+  }
+  claim @wanted_until.size == @mix.responses.size
+  claim every response, _ in @bank.filters { response < @mix.responses.size }
+  // No speech is listed twice, or dropped before it's over.
+  claim @begun <= @mix.speeches.size
+  claim every j, n in @speaking {
+    n < @begun and every i in 0..j { @speaking[i] < n }
+  }
+  claim every n in 0..@begun {
+    @speaking.has(n) or @mix.speeches[n].line.start + @mix.speeches[n].line.frames <= @at
+  }
 
 pub fn Schedule.new(mix: Mix, sizes: Sizes) -> Schedule {
   from mix
   claim result.at == 0 and result.end == mix.frames()
+  claim identical(result.mix, mix) and result.sizes == sizes and result.bank.held.is_empty()
 
   Schedule {
     mix,
@@ -90,7 +130,6 @@ pub fn Schedule.next(edit self) -> Stretch? {
   if @at == @end { return none }
   @release_filters()
   var stretch = Stretch { start: @at }
-  var excerpts = Map<Size, Size>()
   var buses = Set<Size>()
   var inputs = 0
   for block in 0..@sizes.blocks {
@@ -98,6 +137,7 @@ pub fn Schedule.next(edit self) -> Stretch? {
       break
     }
 
+    @find_speakers()
     sends = @sends_in_block()
     sounding = Set.of(sends.map(((n, k)) => @mix.speeches[n].sends[k].bus))
     missing = @responses_to_load(sounding)
@@ -105,8 +145,8 @@ pub fn Schedule.next(edit self) -> Stretch? {
 
     @bank.assign_all(missing, edit stretch.loads)
     for (n, send) in sends {
-      excerpt = excerpts.get_or_insert(n, excerpts.size)
-      stretch.feeds.push(Feed { bus: @mix.speeches[n].sends[send].bus, block, excerpt, send })
+      _ = stretch.speeches.add(n)
+      stretch.feeds.push(Feed { bus: @mix.speeches[n].sends[send].bus, block, speech: n, send })
     }
 
     buses.add_all(sounding)
@@ -115,16 +155,6 @@ pub fn Schedule.next(edit self) -> Stretch? {
   }
 
   stretch.frames = @at - stretch.start
-  for speech, _ in excerpts {
-    line = @mix.speeches[speech].line
-    from = max(stretch.start - line.start, 0)
-    stretch.excerpts.push(Excerpt {
-      speech,
-      from,
-      frames: min(@at - line.start, line.frames) - from,
-    })
-  }
-
   @group_feeds(edit stretch)
   stretch
 }
@@ -152,6 +182,10 @@ fn Schedule.group_feeds(self, edit stretch: Stretch) {
 
 // Takes their filters from the responses that won't be used for a while.
 fn Schedule.release_filters(edit self) {
+  claim never panics
+  claim identical(@mix, old @mix) and @sizes == old @sizes and @at == old @at and @end == old @end
+  claim @bank.held == old @bank.held
+
   horizon = @at + blocks_ahead * @sizes.block
   while @mix.speeches.get(@foreseen) is some(speech) and speech.line.start < horizon {
     for send in speech.sends {
@@ -168,8 +202,12 @@ fn Schedule.release_filters(edit self) {
   }
 }
 
-// Returns the speech and the send of each share of the block that starts at `at`.
-fn Schedule.sends_in_block(edit self) -> List<(Size, Size)> {
+// Brings `speaking` up to date for the block that starts at `at`.
+fn Schedule.find_speakers(edit self) {
+  claim never panics
+  claim identical(self, Schedule { ..old self, begun: @begun, speaking: @speaking })
+  claim @has_begun_block()
+
   mix = @mix
   at = @at
   while mix.speeches.get(@begun) is some(speech) and speech.line.start < at + @sizes.block {
@@ -178,26 +216,96 @@ fn Schedule.sends_in_block(edit self) -> List<(Size, Size)> {
   }
 
   @speaking.retain(n => mix.speeches[n].line.end() > at)
-  step = fade.step_at(mix.library.rate)
+}
+
+spec fn Schedule.has_begun_block(self) -> Bool {
+  every n in @begun..@mix.speeches.size { @mix.speeches[n].line.start >= @at + @sizes.block }
+}
+
+// Returns the speech and the send of each share of the block that starts at `at`.
+fn Schedule.sends_in_block(self) -> List<(Size, Size)> {
+  proved require @has_begun_block()
+  claim never panics
+  claim every (n, k) in result { is_under_way(@mix, n, k, @at, @at + @sizes.block) }
+  claim every n: Size {
+    every k: Size {
+      if is_due(@mix, n, k, @at, @at + @sizes.block) { result.has((n, k)) }
+    }
+  }
+
+  claim has_no_repeats(result)
+
+  end = @at + @sizes.block
   var sends = List<(Size, Size)>()
-  for n in @speaking {
-    line = mix.speeches[n].line
-    for k, send in mix.speeches[n].sends {
-      if fade.has_share(
-        send.shares,
-        max(at - line.start, 0),
-        min(at + @sizes.block - line.start, line.frames),
-        step,
-      ) {
-        sends.push((n, k))
+  for i, n in @speaking {
+    invariant has_no_repeats(sends)
+    invariant every (m, j) in sends {
+      is_under_way(@mix, m, j, @at, end) and i > 0 and m <= @speaking[i - 1]
+    }
+
+    invariant every m in @speaking[..i] {
+      every j: Size {
+        if is_due(@mix, m, j, @at, end) { sends.has((m, j)) }
       }
+    }
+
+    for k in 0..@mix.speeches[n].sends.size {
+      invariant has_no_repeats(sends)
+      invariant every (m, j) in sends {
+        is_under_way(@mix, m, j, @at, end) and (m < n or (m == n and j < k))
+      }
+
+      invariant every m in @speaking[..i] {
+        every j: Size {
+          if is_due(@mix, m, j, @at, end) { sends.has((m, j)) }
+        }
+      }
+
+      invariant every j in 0..k {
+        if is_due(@mix, n, j, @at, end) { sends.has((n, j)) }
+      }
+
+      if has_share(@mix, n, k, @at, end) { sends.push((n, k)) }
     }
   }
 
   sends
 }
 
+pub spec fn has_no_repeats<T: Exact>(items: [T]) -> Bool {
+  every j in 0..items.size {
+    every i in 0..j { items[i] != items[j] }
+  }
+}
+
+fn has_share(mix: Mix, n: Size, k: Size, at: Size, end: Size) -> Bool {
+  proved require n < mix.speeches.size, k < mix.speeches[n].sends.size
+  claim never panics
+  claim if result { is_under_way(mix, n, k, at, end) } else { not is_due(mix, n, k, at, end) }
+
+  speech = mix.speeches[n]
+  line = speech.line
+  fade.has_share(
+    speech.sends[k].shares,
+    max(at - line.start, 0),
+    (end - line.start).clamp(0, line.frames),
+    fade.step_at(mix.library.rate),
+  )
+}
+
 fn Schedule.responses_to_load(self, buses: Set<Size>) -> Set<Size> {
+  proved require every bus in buses { bus < @mix.buses.size }
+  claim never panics
+  claim every response in result {
+    response < @mix.responses.size and not @bank.filters.has(response)
+  }
+
+  claim every bus in buses {
+    every part in @mix.buses[bus] {
+      @bank.filters.has(part.response) or result.has(part.response)
+    }
+  }
+
   var missing = Set<Size>()
   for bus in buses {
     for part in @mix.buses[bus] {
