@@ -42,6 +42,7 @@ pub data Feed { bus: Size, block: Size, speech: Size, send: Size }
 pub data Stretch {
   start: Size,
   frames: Size = 0,
+  blocks: Size = 0,
   speeches: Set<Size> = Set(),
   loads: List<Load> = [],
   buses: List<List<Tap>> = [],
@@ -73,6 +74,80 @@ pub spec fn is_due(mix: Mix, n: Size, k: Size, at: Int, end: Int) -> Bool {
   send = speech.sends.get(k) else return false
   any frame in max(at - speech.line.start, 0)..min(end - speech.line.start, speech.line.frames) {
     fade.is_heard(send.shares, frame, fade.step_at(mix.library.rate))
+  }
+}
+
+// In each of its blocks, each send that's heard has a feed, and no send has two.
+pub spec fn Stretch.feeds_each_once(self, mix: Mix, size: Int) -> Bool {
+  are_distinct(@feeds)
+    and every b in 0..@blocks { feeds_block(@feeds, mix, b, block_at(@start, b, size), size) }
+}
+
+pub spec fn block_at(start: Int, block: Int, size: Int) -> Int {
+  opaque
+
+  start + block * size
+}
+
+spec fn feeds_block(feeds: [Feed], mix: Mix, block: Int, at: Int, size: Int) -> Bool {
+  every n: Size {
+    every k: Size {
+      if is_due(mix, n, k, at, at + size) {
+        any feed in feeds { feed.speech == n and feed.send == k and feed.block == block }
+      }
+    }
+  }
+}
+
+spec fn are_distinct(feeds: [Feed]) -> Bool {
+  every i, a in feeds {
+    every j, b in feeds {
+      i == j or a.speech != b.speech or a.send != b.send or a.block != b.block
+    }
+  }
+}
+
+// Each feed goes to its send's bus, in a block that has some of its line, and that line is read.
+pub spec fn Stretch.feeds_fit(self, mix: Mix, size: Int) -> Bool {
+  every feed in @feeds {
+    feed.block < @blocks and @speeches.has(feed.speech) and feed.fits(mix, @start, size)
+  }
+    and every n in @speeches {
+      n < mix.speeches.size
+        and mix.speeches[n].line.start < @start + @frames
+        and @start < mix.speeches[n].line.start + mix.speeches[n].line.frames
+    }
+}
+
+pub spec fn Feed.fits(self, mix: Mix, start: Int, size: Int) -> Bool {
+  at = block_at(start, @block, size)
+  is_under_way(mix, @speech, @send, at, at + size)
+    and @bus == mix.speeches[@speech].sends[@send].bus
+}
+
+// Each feed is in one input, which has its block, and whose filters hold its bus's responses.
+pub spec fn Stretch.is_wired(self, mix: Mix, held: [Size]) -> Bool {
+  @bounds.size == @inputs.size + 1
+    and @bounds[0] == 0
+    and @bounds[@inputs.size] == @feeds.size
+    and every i, input in @inputs {
+      @bounds[i] < @bounds[i + 1] <= @feeds.size
+        and every j in @bounds[i]..@bounds[i + 1] { takes(input, @feeds[j], @buses, mix, held) }
+    }
+}
+
+spec fn takes(input: Input, feed: Feed, buses: [List<Tap>], mix: Mix, held: [Size]) -> Bool {
+  input.block == feed.block
+    and input.bus < buses.size
+    and plays(buses[input.bus], mix, feed.bus, held)
+}
+
+spec fn plays(taps: [Tap], mix: Mix, bus: Size, held: [Size]) -> Bool {
+  opaque
+
+  parts = mix.buses.get(bus) else return false
+  taps.size == parts.size and every n, part in parts {
+    held.get(taps[n].filter) == part.response and identical(taps[n].weight, part.share)
   }
 }
 
@@ -127,12 +202,69 @@ pub fn Schedule.next(edit self) -> Stretch? {
     none => @at == old @at
   }
 
+  // Only the last stretch ends partway through a block, so no two blocks overlap.
+  claim if result is some(stretch) {
+    stretch.blocks <= @sizes.blocks
+      and @at == min(stretch.start + stretch.blocks * @sizes.block, @end)
+  }
+
+  // What's spoken in it is fed once, to filters that hold the right responses once its loads are
+  // done.
+  claim if result is some(stretch) {
+    stretch.feeds_each_once(@mix, @sizes.block) and stretch.feeds_fit(@mix, @sizes.block)
+  }
+
+  claim if result is some(stretch) {
+    @bank.held == bank.after(old @bank.held, stretch.loads) and stretch.is_wired(@mix, @bank.held)
+  }
+
+  claim if result is some(stretch) {
+    every load in stretch.loads { load.response < @mix.responses.size }
+  }
+
+  claim identical(@mix, old @mix) and @sizes == old @sizes
+  claim never panics
+
   if @at == @end { return none }
   @release_filters()
+  var stretch = @plan_blocks()
+  @sort_feeds(edit stretch)
+  @group_feeds(edit stretch)
+  stretch
+}
+
+// A stretch has been planned as far as `at`. Its filters held `first` when it began.
+spec fn Schedule.has_planned(self, stretch: Stretch, first: [Size]) -> Bool {
+  @at == stretch.start + stretch.frames
+    and @at == min(block_at(stretch.start, stretch.blocks, @sizes.block), @end)
+    and @bank.held == bank.after(first, stretch.loads)
+    and every load in stretch.loads { load.response < @mix.responses.size }
+    and every feed in stretch.feeds { @has_loaded(feed.bus) }
+    and stretch.is_fed(@mix, @sizes.block)
+}
+
+spec fn Stretch.is_fed(self, mix: Mix, size: Int) -> Bool {
+  opaque
+
+  @feeds_each_once(mix, size) and @feeds_fit(mix, size)
+}
+
+fn Schedule.plan_blocks(edit self) -> Stretch {
+  proved require @at < @end
+  claim never panics
+  claim identical(@mix, old @mix) and @sizes == old @sizes and @end == old @end
+  claim result.start == old @at < @at and result.blocks <= @sizes.blocks
+  claim @has_planned(result, old @bank.held)
+
   var stretch = Stretch { start: @at }
   var buses = Set<Size>()
   var inputs = 0
   for block in 0..@sizes.blocks {
+    invariant identical(@mix, old @mix) and @sizes == old @sizes and @end == old @end
+    invariant stretch.start == old @at and stretch.blocks == block
+    invariant if block == 0 { inputs == 0 and @at == old @at } else { @at > old @at }
+    invariant @has_planned(stretch, old @bank.held)
+
     if @at == @end or inputs >= max(input_frames / @sizes.block, inputs_per_bus * buses.size) {
       break
     }
@@ -140,44 +272,163 @@ pub fn Schedule.next(edit self) -> Stretch? {
     @find_speakers()
     sends = @sends_in_block()
     sounding = Set.of(sends.map(((n, k)) => @mix.speeches[n].sends[k].bus))
+    prove every (n, k) in sends { sounding.has(@mix.speeches[n].sends[k].bus) }
     missing = @responses_to_load(sounding)
     if block > 0 and @should_load_later(missing.size, stretch.loads.size) { break }
 
-    @bank.assign_all(missing, edit stretch.loads)
-    for (n, send) in sends {
-      _ = stretch.speeches.add(n)
-      stretch.feeds.push(Feed { bus: @mix.speeches[n].sends[send].bus, block, speech: n, send })
-    }
-
+    @load(missing, edit stretch, proof_only(old @bank.held))
+    prove every (n, k) in sends { @has_loaded(@mix.speeches[n].sends[k].bus) }
+    @add_block(sends, edit stretch, proof_only(old @bank.held))
     buses.add_all(sounding)
     inputs += sounding.size
-    @at = min(@at + @sizes.block, @end)
   }
 
-  stretch.frames = @at - stretch.start
-  @group_feeds(edit stretch)
   stretch
+}
+
+fn Schedule.load(
+  edit self,
+  missing: Set<Size>,
+  edit stretch: Stretch,
+  first: ProofOnly<List<Size>>,
+) {
+  proved require @has_planned(stretch, first)
+  proved require every response in missing {
+    response < @mix.responses.size and not @bank.filters.has(response)
+  }
+
+  claim never panics
+  claim @has_planned(stretch, first)
+  claim identical(self, Schedule { ..old self, bank: @bank })
+  claim stretch.start == old stretch.start and stretch.blocks == old stretch.blocks
+  claim every response: Size {
+    @bank.filters.has(response) == (missing.has(response) or (old @bank.filters).has(response))
+  }
+
+  @bank.assign_all(missing, edit stretch.loads)
+}
+
+spec fn Schedule.has_loaded(self, bus: Size) -> Bool {
+  bus < @mix.buses.size and every part in @mix.buses[bus] { @bank.filters.has(part.response) }
+}
+
+// Lengthens a stretch by the block that starts at `at`.
+fn Schedule.add_block(
+  edit self,
+  sends: [(Size, Size)],
+  edit stretch: Stretch,
+  first: ProofOnly<List<Size>>,
+) {
+  proved require @has_planned(stretch, first), @at < @end, stretch.blocks < @sizes.blocks
+  proved require are_sends_at(sends, @mix, @at, @sizes.block)
+  proved require every (n, k) in sends { @has_loaded(@mix.speeches[n].sends[k].bus) }
+  claim never panics
+  claim @has_planned(stretch, first)
+  claim @at > old @at and identical(self, Schedule { ..old self, at: @at })
+  claim stretch.start == old stretch.start and stretch.blocks == old stretch.blocks + 1
+
+  @add_feeds(sends, edit stretch)
+  @at = stretch.start + stretch.frames
+}
+
+spec fn are_sends_at(sends: [(Size, Size)], mix: Mix, at: Int, size: Int) -> Bool {
+  has_no_repeats(sends)
+    and every (n, k) in sends { is_under_way(mix, n, k, at, at + size) }
+    and every n: Size {
+      every k: Size {
+        if is_due(mix, n, k, at, at + size) { sends.has((n, k)) }
+      }
+    }
+}
+
+fn Schedule.add_feeds(self, sends: [(Size, Size)], edit stretch: Stretch) {
+  proved require block_at(stretch.start, stretch.blocks, @sizes.block)
+      == stretch.start + stretch.frames
+      == @at,
+    @at < @end
+  proved require stretch.blocks < @sizes.blocks, stretch.is_fed(@mix, @sizes.block)
+  proved require are_sends_at(sends, @mix, @at, @sizes.block)
+  claim never panics
+  claim stretch.start == old stretch.start and stretch.loads == old stretch.loads
+  claim stretch.blocks == old stretch.blocks + 1
+    and stretch.start + stretch.frames == min(@at + @sizes.block, @end)
+  claim stretch.feeds_each_once(@mix, @sizes.block)
+  claim stretch.feeds_fit(@mix, @sizes.block)
+  claim every feed in stretch.feeds {
+    (old stretch.feeds).has(feed)
+      or any (n, k) in sends { feed.bus == @mix.speeches[n].sends[k].bus }
+  }
+
+  block = stretch.blocks
+  feeds = sends.map(((speech, send)) => Feed {
+    bus: @mix.speeches[speech].sends[send].bus,
+    block,
+    speech,
+    send,
+  })
+
+  prove are_distinct(feeds) and feeds_block(feeds, @mix, block, @at, @sizes.block)
+  for feed in feeds { _ = stretch.speeches.add(feed.speech) }
+  stretch.feeds.extend(feeds)
+  stretch.blocks += 1
+  stretch.frames = min(@at + @sizes.block, @end) - stretch.start
+}
+
+fn Schedule.sort_feeds(self, edit stretch: Stretch) {
+  proved require stretch.is_fed(@mix, @sizes.block)
+  claim stretch.feeds_each_once(@mix, @sizes.block) and stretch.feeds_fit(@mix, @sizes.block)
+  claim every feed in stretch.feeds { (old stretch.feeds).has(feed) }
+  claim identical(stretch, Stretch { ..old stretch, feeds: stretch.feeds })
+
+  stretch.feeds.sort_by_int(feed => feed.bus)
+  prove every feed in stretch.feeds { (old stretch.feeds).has(feed) }
+  prove every feed in old stretch.feeds { stretch.feeds.has(feed) }
 }
 
 // The feeds of one bus in one block make an input.
 fn Schedule.group_feeds(self, edit stretch: Stretch) {
-  stretch.feeds.sort_by_int(feed => feed.bus)
-  for n, feed in stretch.feeds {
-    is_new_bus = n == 0 or feed.bus != stretch.feeds[n - 1].bus
-    if is_new_bus {
-      stretch.buses.push(@mix.buses[feed.bus].map(part => Tap {
-        filter: @bank.filters[part.response],
-        weight: part.share,
-      }))
+  proved require every feed in stretch.feeds { @has_loaded(feed.bus) }
+  claim never panics
+  claim stretch.is_wired(@mix, @bank.held)
+  claim identical(stretch, Stretch {
+    ..old stretch,
+    buses: stretch.buses,
+    inputs: stretch.inputs,
+    bounds: stretch.bounds,
+  })
+
+  feeds = stretch.feeds[..]
+  var buses = List<List<Tap>>(), inputs = List<Input>(), bounds: List<Size> = [0]
+  for n, feed in feeds {
+    invariant bounds.size == inputs.size + 1 and bounds[0] == 0 and bounds[inputs.size] == n
+    invariant n == 0
+      or (inputs.size > 0
+        and inputs[inputs.size - 1].bus == buses.size - 1
+        and takes(inputs[inputs.size - 1], feeds[n - 1], buses, @mix, @bank.held))
+    invariant every i, input in inputs {
+      bounds[i] < bounds[i + 1] <= n
+        and every j in bounds[i]..bounds[i + 1] { takes(input, feeds[j], buses, @mix, @bank.held) }
     }
 
-    if is_new_bus or feed.block != stretch.feeds[n - 1].block {
-      stretch.inputs.push(Input { bus: stretch.buses.size - 1, block: feed.block })
-      stretch.bounds.push(n)
+    is_new_bus = n == 0 or feed.bus != feeds[n - 1].bus
+    if is_new_bus { buses.push(@taps_of(feed.bus)) }
+    if is_new_bus or feed.block != feeds[n - 1].block {
+      inputs.push(Input { bus: buses.size - 1, block: feed.block })
+      bounds.push(n)
     }
+
+    bounds[inputs.size] = n + 1
   }
 
-  stretch.bounds.push(stretch.feeds.size)
+  (stretch.buses, stretch.inputs, stretch.bounds) = (buses, inputs, bounds)
+}
+
+fn Schedule.taps_of(self, bus: Size) -> List<Tap> {
+  proved require @has_loaded(bus)
+  claim never panics
+  claim plays(result, @mix, bus, @bank.held)
+
+  @mix.buses[bus].map(part => Tap { filter: @bank.filters[part.response], weight: part.share })
 }
 
 // Takes their filters from the responses that won't be used for a while.
