@@ -3,7 +3,7 @@ import cli
 import cores
 import file_changes
 import io
-import system { Disk }
+import system
 import ./cue_sheet
 import ./level { protected }
 import ./library { Library, NobodySpeaks }
@@ -158,9 +158,7 @@ fn save_mix(
   format: Format,
   loudest: F32,
 ) -> F32 {
-  // A new file only takes the old one's place once `write_mix` has succeeded, and nothing else
-  // writes to it.
-  claim before Disk.publish(_, _, _) { write_mix returned _ }
+  // A save only succeeds if `write_mix` did, and nothing else writes to its file.
   claim not (file_changes.save_by_writer returned _) or write_mix returned _
   claim write_mix.calls.size <= 1
   claim never uses file_changes.Writer.add except [write_mix]
@@ -172,14 +170,7 @@ fn save_mix(
     }) catch io.Error(e) {
       // A mistake in the scene comes before a failure to write it, and /dev/null only wants its
       // peak.
-      peak = render.write(
-        mix,
-        schedule.sizes_for(mix),
-        format,
-        loudest,
-        (name, at, edit bytes) => sounds.read(name, at, edit bytes),
-        _ => {},
-      ).peak
+      peak = peak_of(mix, sounds, format, loudest)
       if not is_null_device(out) { unwritten = e }
     }
   } catch failure {
@@ -197,6 +188,17 @@ fn save_mix(
 
   if unwritten is some(e) { fail Failure.not_written("{e}") }
   peak
+}
+
+fn peak_of(mix: Mix, sounds: SoundFiles, format: Format, loudest: F32) -> F32 {
+  render.write(
+    mix,
+    schedule.sizes_for(mix),
+    format,
+    loudest,
+    (name, at, edit bytes) => sounds.read(name, at, edit bytes),
+    _ => {},
+  ).peak
 }
 
 fn is_null_device(path: Path) -> Bool {

@@ -127,6 +127,8 @@ pub spec fn Feed.fits(self, mix: Mix, start: Int, size: Int) -> Bool {
 
 // Each feed is in one input, which has its block, and whose filters hold its bus's responses.
 pub spec fn Stretch.is_wired(self, mix: Mix, held: [Size]) -> Bool {
+  opaque
+
   @bounds.size == @inputs.size + 1
     and @bounds[0] == 0
     and @bounds[@inputs.size] == @feeds.size
