@@ -5,6 +5,7 @@ import ./fade
 import ./fft
 import ./level
 import ./library { Library }
+import ./mistakes { Mistakes }
 import ./mix { Mix }
 import ./schedule { Feed, Schedule, Stretch }
 import ./wav
@@ -67,16 +68,18 @@ spec fn response_size(mix: Mix, n: Size) -> Int {
 }
 
 // Reads a stretch's sounds into a buffer that an earlier job has finished with.
-pub fn Job.read<E>(
+pub fn Job.read(
   take stretch: Stretch,
   schedule: Schedule,
   take buffer: List<u8>,
-  read: nonblocking fn(Word, Size, edit [u8]) fails E,
+  read: nonblocking fn(Word, Size, edit [u8]) fails Mistakes,
 ) -> Job {
   proved require is_planned(stretch, schedule.mix, schedule.sizes.block)
   claim if succeeds {
     identical(result.stretch, old stretch) and result.is_ready(schedule.mix, schedule.sizes.block)
   }
+
+  claim if fails Mistakes(found) { schedule.mix.library.is_blamed_by(found) }
 
   mix = schedule.mix
   var bytes = buffer, used: Size = 0, voices = Map<Size, Size>(), responses = List<Size>()
@@ -108,20 +111,22 @@ pub fn Job.read<E>(
 }
 
 // Reads frames of a file into `bytes`, starting at `at`, and returns where they end.
-fn read_frames<E>(
+fn read_frames(
   library: Library,
   file: Word,
   from: Size,
   frames: Size,
   edit bytes: List<u8>,
   at: Size,
-  read: nonblocking fn(Word, Size, edit [u8]) fails E,
+  read: nonblocking fn(Word, Size, edit [u8]) fails Mistakes,
 ) -> Size {
   // Whatever is read lies inside the sound's samples.
   proved require library.has(file), from + frames <= library.headers[file.text].frames
   claim if succeeds {
     at <= result <= bytes.size and result == at + size_of(library, file, frames)
   }
+
+  claim if fails Mistakes(found) { library.is_blamed_by(found) }
 
   header = library.header(file)
   size = header.layout.frame_size()

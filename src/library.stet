@@ -26,6 +26,13 @@ pub spec fn Library.has_length(self, file: Word, frames: Int) -> Bool {
   @has(file) and @headers[file.text].frames == frames
 }
 
+// Each mistake points to the name of one of the sounds.
+pub spec fn Library.is_blamed_by(self, found: Mistakes) -> Bool {
+  every mistake in found.all {
+    any file: Word { @has(file) and file.span == mistake.span }
+  }
+}
+
 // Why a file couldn't be read.
 pub data Unreadable { reason: Text }
 
@@ -59,6 +66,10 @@ pub fn files_in(script: Script) -> List<Word> {
 
 // Reports each bad file where it's first named.
 pub fn load(script: Script, header_of: fn(Str) -> Header fails Unreadable) -> Library {
+  claim if succeeds {
+    every name, header in result.headers { header_of(name) returns found and found == header }
+  }
+
   claim if succeeds { identical(result.script, script) and result.has_all(script) }
   claim every sizes: List<Int> {
     if script.is_in(sizes) and fails Mistakes(wrong) { wrong.are_in(sizes) }

@@ -75,15 +75,22 @@ fn read_source(file: cli.File) -> Source {
   }
 }
 
-fn Source.failure(self, found: Mistakes) -> Failure { :mistakes(found.report(@name, @text)) }
+fn Source.failure(self, found: Mistakes) -> Failure {
+  proved require found.are_in(mistakes.line_sizes(@text))
+
+  :mistakes(found.report(@name, @text))
+}
 
 // A script that has passed every check, with its sounds.
 type Production { script: Script, sounds: SoundFiles, library: Library, scene: Scene }
   claim identical(@library.script, @script) and @library.has_all(@script)
+  claim @sounds.are_in(@library)
   claim @scene.is_placed(@script.spaces.size)
   claim every line in @scene.lines { @library.has_length(line.file, line.frames) }
 
 fn Source.prepare(self) -> Production {
+  claim if succeeds { result.script.is_in(mistakes.line_sizes(@text)) }
+
   {
     script = script.parse(@text)
     sounds = SoundFiles.inspect(@folder, library.files_in(script))
@@ -158,6 +165,9 @@ fn save_mix(
   format: Format,
   loudest: F32,
 ) -> F32 {
+  proved require sounds.are_in(mix.library),
+    mix.library.script.is_in(mistakes.line_sizes(source.text))
+
   // A save only succeeds if `write_mix` did, and nothing else writes to its file.
   claim not (file_changes.save_by_writer returned _) or write_mix returned _
   claim write_mix.calls.size <= 1
@@ -191,6 +201,9 @@ fn save_mix(
 }
 
 fn peak_of(mix: Mix, sounds: SoundFiles, format: Format, loudest: F32) -> F32 {
+  proved require sounds.are_in(mix.library)
+  claim if fails Mistakes(found) { mix.library.is_blamed_by(found) }
+
   render.write(
     mix,
     schedule.sizes_for(mix),
@@ -212,6 +225,9 @@ fn write_mix(
   format: Format,
   loudest: F32,
 ) -> Written {
+  proved require sounds.are_in(mix.library)
+  claim if fails Mistakes(found) { mix.library.is_blamed_by(found) }
+
   // The file has every frame of the mix, and as many as its header says.
   claim if succeeds {
     result.samples.size == 2 * mix.frames()

@@ -39,6 +39,9 @@ pub spec fn line_sizes(script: [u8]) -> [Int] {
 
 // Shows each mistake as a compiler would, with its line underlined, in the script's order.
 pub fn Mistakes.report(self, file_name: Str, script: [u8]) -> Text {
+  proved require @are_in(line_sizes(script))
+  claim never panics
+
   lines = lines_of(script)
   @all
     .sorted_by(mistake => (mistake.span.line, mistake.span.start))

@@ -5,6 +5,7 @@ import ./bank
 import ./convolve { Convolver }
 import ./job { Filters, Job }
 import ./level { is_peak, protected }
+import ./mistakes { Mistakes }
 import ./mix { Mix }
 import ./output { Measured }
 import ./schedule { Schedule, Sizes, Stretch }
@@ -32,7 +33,7 @@ pub fn write<E>(
   sizes: Sizes,
   format: Format,
   loudest: F32,
-  read: nonblocking fn(Word, Size, edit [u8]) fails E,
+  read: nonblocking fn(Word, Size, edit [u8]) fails Mistakes,
   add: nonblocking fn([u8]) fails E,
 ) -> Written {
   require loudest.is_finite()
@@ -45,6 +46,8 @@ pub fn write<E>(
   claim if succeeds and result.peak <= loudest {
     is_file_of(result.bytes, protected(result.samples, loudest), mix, format)
   }
+
+  claim if fails Mistakes(found) { mix.library.is_blamed_by(found) }
 
   var convolver = Convolver.new(sizes.block, sizes.blocks, mix.longest_response())
   var filters = Filters.new(), measured = Measured { peak: 0.0, samples: proof_only([]) }
@@ -105,10 +108,10 @@ spec fn is_next(job: Job, schedule: Schedule, held: [Size]) -> Bool {
     and job.stretch.is_wired(schedule.mix, schedule.bank.held)
 }
 
-fn next_job<E>(
+fn next_job(
   edit schedule: Schedule,
   take buffer: List<u8>,
-  read: nonblocking fn(Word, Size, edit [u8]) fails E,
+  read: nonblocking fn(Word, Size, edit [u8]) fails Mistakes,
 ) -> Job? {
   claim schedule.end == old schedule.end
     and schedule.sizes == old schedule.sizes
@@ -120,6 +123,8 @@ fn next_job<E>(
       none => old schedule.at == schedule.end
     }
   }
+
+  claim if fails Mistakes(found) { schedule.mix.library.is_blamed_by(found) }
 
   stretch = try schedule.next()
   Job.read(stretch, schedule, buffer, read)

@@ -3,7 +3,7 @@
 import cores
 import io
 import system { Disk }
-import ./library { Unreadable }
+import ./library { Library, Unreadable }
 import ./mistakes { Mistakes }
 import ./wav { Header }
 import ./words { Word }
@@ -133,8 +133,29 @@ pub spec fn is_other_than(file: io.Stat, path: Path, when_read: io.Stat) -> Bool
     }
 }
 
+pub spec fn SoundFiles.has_header(self, name: Str, header: Header) -> Bool {
+  @by_name.get(name) is some(:good(sound)) and sound.header == header
+}
+
+pub spec fn SoundFiles.are_in(self, sounds: Library) -> Bool {
+  every name, header in sounds.headers { @has_header(name, header) }
+}
+
+// Whether these bytes of a file are all among its samples.
+pub fn SoundFiles.has_samples(self, name: Str, at: Size, size: Size) -> Bool {
+  @by_name.get(name) is some(:good(sound))
+    and sound.header.start <= at
+    and at + size <= sound.header.start + sound.header.frames * sound.header.layout.frame_size()
+}
+
 // Reads part of a file. One that has changed since it was inspected is a mistake.
 pub fn SoundFiles.read(self, name: Word, at: Size, edit into: [u8]) {
+  require @has_samples(name.text, at, into.size)
+  claim never panics
+  claim if fails Mistakes { all } {
+    every mistake in all { mistake.span == name.span }
+  }
+
   sound = @find(name.text) catch _ { panic("a bad file is reported before any is mixed") }
   if sound.held is some(bytes) {
     into.copy_from(bytes[at..][..into.size])
