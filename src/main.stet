@@ -284,6 +284,8 @@ fn refuse_if_input(out: Path, source: Source, sounds: SoundFiles) {
 }
 
 fn describe_level(peak: F32) -> Text {
+  claim never panics
+
   if peak == 0.0 { return "silent" }
   if peak <= level.ceiling { return "peak {level.decibels(peak).to_fixed(1)} dBFS" }
   reduction = level.decibels(F64(peak) / level.ceiling).to_fixed(1)

@@ -132,6 +132,14 @@ fn write_block(
   Measured { peak, samples: proof_only(pairs(left, right, frames)) }
 }
 
+// A protected sample is well inside PCM's range once it's rounded, so the encoder has none to
+// refuse.
+pub proof fn rounding_never_clips(sample: F32) {
+  require sample.abs() <= level.ceiling
+  claim (sample * 32_768.0).round_half_even().abs() < 32_767.0
+  claim (sample * 8_388_608.0).round_half_even().abs() < 8_388_607.0
+}
+
 // The first frames of a block, in pairs of left and right.
 spec fn pairs(left: [Row], right: [Row], frames: Int) -> [F32] {
   range_list(0, 2 * frames).map(i => sample_at(left, right, i))

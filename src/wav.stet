@@ -242,7 +242,11 @@ pub table Format | encoding: Encoding {
 const max_sample_bytes = (1 << 32) - 64
 
 // The number of bytes in a stereo frame.
-pub fn Format.frame_size(self) -> Size { 2 * Int(@encoding.size) }
+pub fn Format.frame_size(self) -> Size {
+  claim result == 2 * stored(0.0, self).size
+
+  2 * Int(@encoding.size)
+}
 
 // The most stereo frames that fit in a file.
 pub fn Format.max_frames(self) -> Size { max_sample_bytes / @frame_size() }
