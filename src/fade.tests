@@ -55,7 +55,7 @@ fn plain_shares_of(line: Line, walks: [Walk], step: Step) -> Map<SpotId, List<Sh
 
 type Move { pause: u8, frames: u8, is_elsewhere: Bool, x: u8 }
 
-test "shares are the same as if each step's were worked out afresh" (
+test "each step's shares add up to 1, and are the same as if they were worked out afresh" (
   moves: List<Move>,
   frames: u8,
 ) {
@@ -69,7 +69,11 @@ test "shares are the same as if each step's were worked out afresh" (
     walks.push(Walk { start, end: start + move.frames, from: last.to, to })
   }
 
-  expect shares_of(line, walks, plans, 20) == plain_shares_of(line, walks, 20)
+  by_spot = shares_of(line, walks, plans, 20)
+  expect by_spot == plain_shares_of(line, walks, 20)
+  for k in 0..=line.frames.ceil_div(20) {
+    expect by_spot.values().sum(shares => F64(shares[k])).is_near(1.0, 2e-7)
+  }
 }
 
 test "a fade is the same however it's cut into pieces" (piece: u8) {

@@ -42,3 +42,21 @@ test "shares add up to 1, and a tiny step barely changes them" (
   expect here.sum().is_near(1.0, 1e-12)
   for n, share in here { expect 0.0 <= share <= 1.0 and share.is_near(there[n], 1e-4) }
 }
+
+// Rounding is at its worst here, and `shares` panics if it leaves the spots too little influence.
+test "some spot has a voice, even if the spots are as close as they can be and it's far away" (
+  first: (i8, i8),
+  rest: List<(i8, i8)>,
+  x: i8,
+  y: i8,
+) {
+  corner = max_coordinate - 1.0
+  spots = plan_of(first, rest)
+    .map(spot => at(corner + spot.x / 0.3 * min_spacing, corner + spot.y / 0.3 * min_spacing))
+  far = at(F64(x) / 128.0 * max_coordinate, F64(y) / 128.0 * max_coordinate)
+  among = at(corner + 0.5 * F64(x) * min_spacing, corner + 0.5 * F64(y) * min_spacing)
+  for point in [far, among] {
+    expect any n in 0..spots.size { influence(spots, n, point) >= 0.499 }
+    expect shares(spots, point).sum().is_near(1.0, 1e-12)
+  }
+}

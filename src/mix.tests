@@ -2,7 +2,7 @@ import ./level
 import ./render
 import ./schedule { Sizes }
 import ./signals { Response, add_direct, noise, tolerance, worst_error }
-import ./wav { Rate }
+import ./wav { Format, Rate }
 
 const set = """
   space hall
@@ -13,11 +13,24 @@ const set = """
   spot deep at 0 0 uses deep
   """
 
-type Sounds { rate: Rate, voices: Map<Text, List<F32>>, responses: Map<Text, Response> }
+// How a sound's file stores it. By default it has floats, and only a response is stereo.
+type Storage { format: Format, is_stereo: Bool }
+
+type Sounds {
+  rate: Rate,
+  voices: Map<Text, List<F32>>,
+  responses: Map<Text, Response>,
+  stored: Map<Text, Storage> = Map(),
+}
 
 fn Sounds.files(self) -> Map<Text, List<u8>> {
   var files = Map<Text, List<u8>>()
-  for name, voice in @voices { files[name] = signals.float_file(voice, false, @rate) }
+  for name, voice in @voices {
+    storage = @stored.get(name) else Storage { format: :float32, is_stereo: false }
+    samples = if storage.is_stereo { voice.flat_map(x => [x + 0.25, x - 0.25]) } else { voice }
+    files[name] = storage.file(samples, @rate)
+  }
+
   for name, response in @responses {
     pairs = List.filled_by(2 * response.left.size, i => if i % 2 == 0 {
       response.left[i / 2]
@@ -25,10 +38,17 @@ fn Sounds.files(self) -> Map<Text, List<u8>> {
       response.right[i / 2]
     })
 
-    files[name] = signals.float_file(pairs, true, @rate)
+    storage = @stored.get(name) else Storage { format: :float32, is_stereo: true }
+    files[name] = storage.file(if storage.is_stereo { pairs } else { response.left }, @rate)
   }
 
   files
+}
+
+fn Storage.file(self, samples: [F32], rate: Rate) -> List<u8> {
+  var file = List<u8>()
+  wav.write(samples, @is_stereo, rate, @format, piece => file.extend(piece))
+  file
 }
 
 fn Sounds.library(self) -> Library {
@@ -268,6 +288,51 @@ test "any scene matches the plain mix, however it's cut up" (entrances: Entrance
   }
 
   cues = lines.map(line => line[..])
+  expected = plain_mix(cues, sounds)
+  actual = rendered(cues, sounds, Sizes { block: 1024, blocks })
+  expect actual.size == expected.size
+  expect worst_error(actual, expected) <= tolerance(expected)
+}
+
+// Noise that every format stores exactly.
+fn coarse_noise(seed: Int, size: Size) -> List<F32> {
+  noise(seed, size).map(x => (x * 16_384.0).round() / 32_768.0)
+}
+
+test "dense voices match the plain mix across stretches, however each file is stored" (
+  storage: [Storage; 6],
+  blocks: Blocks,
+) {
+  var sounds = Sounds { rate: 1000, voices: Map(), responses: Map() }
+  for n, (name, size) in [
+    ("door", 1030),
+    ("fire", 1),
+    ("stairs", 57),
+    ("deep", 200),
+    ("long", 2300),
+    ("short", 301),
+  ] {
+    sounds.stored[name] = storage[n]
+    left = coarse_noise(n, size)
+    if name is "long" | "short" {
+      sounds.voices[name] = left
+    } else {
+      sounds.responses[name] = Response {
+        left,
+        right: if storage[n].is_stereo { coarse_noise(n + 10, size) } else { left },
+      }
+    }
+  }
+
+  cues = [
+    "0 ann enters at fire in hall",
+    "0 bo enters at 2.5 1 in hall",
+    "0.013 ann says long",
+    "0.5 ann walks to deep in cave over 1.7s",
+    "0.9 bo says short at -3dB",
+    "1.9 bo says short",
+  ]
+
   expected = plain_mix(cues, sounds)
   actual = rendered(cues, sounds, Sizes { block: 1024, blocks })
   expect actual.size == expected.size

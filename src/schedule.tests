@@ -3,16 +3,18 @@ import ./wav { Header, Layout }
 import ./script
 import ./stage
 
-const sizes = Sizes { block: 1024, blocks: 16 }
-
-// Spot n is at x = n, and every sound is 1,000 frames long.
-fn stretches_for(cues: [Text]) -> List<Stretch> {
+// Spot n is at x = n, and every sound has so many frames.
+fn stretches_for(
+  cues: [Text],
+  frames: Size = 1000,
+  sizes: Sizes = Sizes { block: 1024, blocks: 16 },
+) -> List<Stretch> {
   spots = List.filled_by(8, n => "spot s{n} at {n} 0 uses sound")
   parsed = script.parse("space hall\n{spots.join("\n")}\n{cues.join("\n")}")
   layout = Layout { encoding: :pcm8, is_stereo: false, rate: 1000 }
   library = Library {
     rate: 1000,
-    headers: Map.of_pairs([("sound", Header { layout, start: 0, frames: 1000 })]),
+    headers: Map.of_pairs([("sound", Header { layout, start: 0, frames })]),
   }
 
   mix = Mix.new(parsed.spaces, stage.follow(parsed, library), library)
@@ -46,4 +48,11 @@ test "a response is kept if it will soon be used again, and otherwise loaded aga
 test "only a few responses are loaded at once" {
   cues = List.filled_by(16, n => "{2 * n} a{n} enters at s{n % 8} in hall\n{2 * n} a{n} says sound")
   expect stretches_for(cues).map(stretch => stretch.loads.size).max() == max_loads
+}
+
+test "a busy stretch ends early, and the next takes up each of its lines" {
+  cues = List.filled_by(8, n => "0 a{n} enters at s{n} in hall\n0 a{n} says sound")
+  stretches = stretches_for(cues, 400_000, Sizes { block: 65_536, blocks: 8 })
+  expect stretches.map(stretch => (stretch.blocks, stretch.speeches.size, stretch.feeds.size))
+    == [(4, 8, 32), (8, 8, 24), (1, 0, 0)]
 }

@@ -128,6 +128,8 @@ test "each kind of bad file is named" {
   expect sound_of(file_of(format_fields(7, 1, 8), [1])) fails :unknown_format
   expect sound_of(file_of(format_fields(1, 6, 8), [1, 2, 3, 4, 5, 6])) fails :bad_channels
   expect sound_of(file_of(format_fields(1, 1, 8, 0), [1])) fails :bad_rate
+  expect sound_of(file_of(format_fields(0xfffe, 1, 8), [1])) fails :no_format
+  expect sound_of(file_of(pcm[..12] + [4, 0] + pcm[14..], [1, 2, 3, 4])) fails :unknown_format
   expect sound_of(file_of(pcm, [])) fails :empty
   expect mono(3, 32, [0, 0, 0xc0, 0x7f]) fails :not_finite
   expect mono(3, 64, F64.max_value().bits().le_bytes()) fails :not_finite
