@@ -128,11 +128,6 @@ pub fn pieces(shares: [Share], first: Size, end: Size, step: Step) -> List<Piece
   var found = List<Piece>(), at = first
   while at < end {
     invariant first <= at and (at <= end or at == first)
-    invariant every piece in found {
-      first <= piece.from
-        and piece.from + piece.count <= min(at, end)
-        and piece.follows(shares, step)
-    }
 
     invariant every frame in first..end {
       times_in(found, frame) == if frame < at and is_heard(shares, frame, step) { 1 } else { 0 }
@@ -140,8 +135,6 @@ pub fn pieces(shares: [Share], first: Size, end: Size, step: Step) -> List<Piece
 
     k = at / step
     count = min(step - at % step, end - at)
-    prove k + 1 < shares.size
-    prove every frame in at..at + count { frame / step == k }
     if shares[k] > 0.0 or shares[k + 1] > 0.0 {
       found.push(Piece { from: at, count, ramp: Ramp { from: shares[k], to: shares[k + 1], step } })
     }
@@ -216,7 +209,4 @@ pub proof fn cuts_change_nothing(shares: [Share], piece: Piece, i: Int, step: St
       piece.ramp.share_at(F32(piece.from % step + i)),
       share_of(shares, piece.from + i, step),
     )
-
-  prove (piece.from + i) / step == piece.from / step
-    and (piece.from + i) % step == piece.from % step + i
 }

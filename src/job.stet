@@ -84,7 +84,6 @@ pub fn Job.read(
   mix = schedule.mix
   var bytes = buffer, used: Size = 0, voices = Map<Size, Size>(), responses = List<Size>()
   for speech in stretch.speeches {
-    invariant used <= bytes.size
     invariant every n, at in voices { at + voice_size(stretch, mix, n) <= used }
 
     voices[speech] = used
@@ -96,10 +95,6 @@ pub fn Job.read(
 
   for done, load in stretch.loads {
     invariant used <= bytes.size and responses.size == done
-    invariant every n, at in voices { at + voice_size(stretch, mix, n) <= used }
-    invariant every n, at in responses {
-      at + response_size(mix, stretch.loads[n].response) <= used
-    }
 
     responses.push(used)
     response = mix.responses[load.response]

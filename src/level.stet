@@ -27,7 +27,6 @@ pub proof fn turns_down_evenly(sample: F32, loudest: F32) {
   prove -1.0 <= ratio <= 1.0
   prove if sample == loudest { ratio == 1.0 }
   prove if sample == -loudest { ratio == -1.0 }
-  prove -ceiling <= ratio * ceiling <= ceiling
   prove (F64(ratio * ceiling) - exact).abs() <= 1e-6 * exact.abs() + 1e-30 by {
     cases sample >= 0.0
   }
@@ -40,26 +39,6 @@ pub spec fn is_peak(peak: F32, samples: [F32], so_far: F32) -> Bool {
     and (peak == so_far or any sample in samples { loudness(sample) == peak })
 }
 
-// The peak of two parts is the higher of theirs. The second may be measured from any level that the
-// first has reached.
-pub proof fn peaks_join(
-  first: [F32],
-  first_peak: F32,
-  second: [F32],
-  second_peak: F32,
-  so_far: F32,
-  between: F32,
-) {
-  require is_peak(first_peak, first, so_far), is_peak(second_peak, second, between)
-  require so_far <= between <= first_peak
-  claim is_peak(
-    if second_peak > first_peak { second_peak } else { first_peak },
-    first + second,
-    so_far,
-  )
-  claim if between == first_peak { is_peak(second_peak, first + second, so_far) }
-}
-
 // A mix that's protected by its own peak doesn't clip, and is left as it is if it's quiet enough.
 pub proof fn own_peak_protects(samples: [F32], peak: F32, loudest: F32) {
   require is_peak(peak, samples, 0.0), loudest.is_finite(), loudest == max(peak, ceiling)
@@ -70,13 +49,9 @@ pub proof fn own_peak_protects(samples: [F32], peak: F32, loudest: F32) {
   }
 
   if peak > ceiling {
-    prove identical(loudest, peak)
     prove every sample in samples { turned_down(sample, peak).abs() <= ceiling } by {
       turns_down_evenly(sample, peak)
     }
-  } else {
-    prove identical(protected(samples, peak), samples)
-    prove identical(protected(samples, loudest), samples)
   }
 }
 

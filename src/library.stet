@@ -50,13 +50,10 @@ pub fn files_in(script: Script) -> List<Word> {
 
   named = script.files()
   var files = List<Word>(), seen = Set<Text>()
-  for n, file in named {
+  for file in named {
     invariant every name in seen {
       any kept in files { kept.text == name }
     }
-
-    invariant every done in named[..n] { seen.has(done.text) }
-    invariant every kept in files { named.has(kept) }
 
     if seen.add(file.text) { files.push(file) }
   }

@@ -84,7 +84,7 @@ fn Source.failure(self, found: Mistakes) -> Failure {
 // A script that has passed every check, with its sounds.
 type Production { script: Script, sounds: SoundFiles, library: Library, scene: Scene }
   claim identical(@library.script, @script) and @library.has_all(@script)
-  claim @sounds.are_in(@library)
+  claim @sounds.agree_with(@library)
   claim @scene.is_placed(@script.spaces.size)
   claim every line in @scene.lines { @library.has_length(line.file, line.frames) }
 
@@ -165,7 +165,7 @@ fn save_mix(
   format: Format,
   loudest: F32,
 ) -> F32 {
-  proved require sounds.are_in(mix.library),
+  proved require sounds.agree_with(mix.library),
     mix.library.script.is_in(mistakes.line_sizes(source.text))
 
   // A save only succeeds if `write_mix` did, and nothing else writes to its file.
@@ -201,7 +201,7 @@ fn save_mix(
 }
 
 fn peak_of(mix: Mix, sounds: SoundFiles, format: Format, loudest: F32) -> F32 {
-  proved require sounds.are_in(mix.library)
+  proved require sounds.agree_with(mix.library)
   claim if fails Mistakes(found) { mix.library.is_blamed_by(found) }
 
   render.write(
@@ -218,6 +218,7 @@ fn is_null_device(path: Path) -> Bool {
   io.is_same_file(path, "/dev/null") catch _ { false }
 }
 
+// Fails, and so abandons the save, unless `loudest` turns out to be right.
 fn write_mix(
   edit file: file_changes.Writer,
   sounds: SoundFiles,
@@ -225,7 +226,7 @@ fn write_mix(
   format: Format,
   loudest: F32,
 ) -> Written {
-  proved require sounds.are_in(mix.library)
+  proved require sounds.agree_with(mix.library)
   claim if fails Mistakes(found) { mix.library.is_blamed_by(found) }
 
   // The file has every frame of the mix, and as many as its header says.

@@ -167,18 +167,7 @@ fn blend_still_speeches(
   }
 
   var ends = List<Size>()
-  for at, edit speech in speeches {
-    invariant buses.size >= spots and every parts in buses {
-      parts.size > 0 and every part in parts { part.response < spots }
-    }
-
-    invariant every n in 0..at {
-      speeches[n].fits(library, buses.size)
-        and speeches[n].line.start == (old speeches)[n].line.start
-    }
-
-    invariant every n in at..speeches.size { identical(speeches[n], (old speeches)[n]) }
-
+  for edit speech in speeches {
     ends.retain(end => end > speech.line.start)
     is_still = speech.sends.all(send => send.shares.all(share => share == send.shares[0]))
     if speech.sends.size < 2 or not is_still or ends.size == max_blends { continue }
@@ -225,13 +214,7 @@ fn Mix.end_of(self, speech: Speech) -> Size {
 
   var end = 0
   for send in speech.sends {
-    invariant end <= max_end
-
-    for part in @buses[send.bus] {
-      invariant end <= max_end
-
-      end = max(end, @echo_end(speech.line, part))
-    }
+    for part in @buses[send.bus] { end = max(end, @echo_end(speech.line, part)) }
   }
 
   end

@@ -17,7 +17,6 @@ pub fn Measured.followed_by(self, next: Measured) -> Measured {
   claim is_peak(result.peak, result.samples, 0.0)
   claim identical(result.peak, next.peak) and identical(result.samples, @samples + next.samples)
 
-  proof level.peaks_join(@samples, @peak, next.samples, next.peak, 0.0, @peak)
   Measured { peak: next.peak, samples: proof_only(@samples + next.samples) }
 }
 
@@ -66,10 +65,7 @@ fn join(blocks: [Measured], so_far: F32) -> Measured {
   var peak = so_far
   for b, block in blocks {
     invariant is_peak(peak, joined(blocks[..b]), so_far)
-    invariant every done in blocks[..b] { done.peak <= peak }
 
-    prove identical(joined(blocks[..b + 1]), joined(blocks[..b]) + block.samples)
-    proof level.peaks_join(joined(blocks[..b]), peak, block.samples, block.peak, so_far, so_far)
     if block.peak > peak { peak = block.peak }
   }
 
@@ -117,7 +113,6 @@ fn write_block(
       edit buffer[..2 * lanes * rows],
     )
     edit samples = buffer[..2 * size]
-    prove every i in 0..2 * size { identical(samples[i], sample_at(left, right, 2 * at + i)) }
     prove identical(pairs(left, right, at + size), pairs(left, right, at) + samples)
     peak = level.protect(edit samples, loudest, peak)
     if peak <= loudest {
@@ -155,8 +150,6 @@ simd fn interleave(left: [Row], right: [Row], edit out: [F32]) {
   claim every i, sample in out { identical(sample, sample_at(left, right, i)) }
 
   for i in 0..left.size {
-    invariant every j in 0..2 * lanes * i { identical(out[j], sample_at(left, right, j)) }
-
     var both = [F32(0.0); 2 * lanes]
     (a, b) = (left[i].re, right[i].re)
     for k in 0..2 * lanes {

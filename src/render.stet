@@ -59,6 +59,8 @@ pub fn write<E>(
   loop {
     invariant identical(schedule.mix, mix) and convolver.block() == schedule.sizes.block
     invariant if next is some(job) { is_next(job, schedule, filters.held) }
+
+    // Every stretch before the next job has been measured, and its bytes are sent or ready.
     invariant schedule.end == mix.frames() and is_peak(measured.peak, measured.samples, 0.0)
     invariant measured.samples.size
       == 2 * if next is some(job) { schedule.at - job.stretch.frames } else { schedule.end }

@@ -1,11 +1,12 @@
 // Cuts a mix into stretches, and works out which voices and responses each one needs.
+part stretch
+
 import ./bank { Bank, Load }
 import ./convolve { Input, Tap }
 import ./fade
 import ./fft { BlockSize }
 import ./mix { Mix, max_end }
 import ./stage { Line }
-import ./wav
 
 // Each stretch reads all of its responses from memory, so a longer one is a little faster, and
 // needs more room. A quiet one has this many frames.
@@ -29,128 +30,6 @@ pub fn sizes_for(mix: Mix) -> Sizes {
   frames = mix.frames()
   block = convolve.block_size_for(mix.longest_response(), frames)
   Sizes { block, blocks: max(min(stretch_frames, frames).ceil_div(block), 1) }
-}
-
-// The frames of a speech's recording that fall in one stretch.
-pub data Excerpt { from: Size, frames: Size }
-
-// What one of a speech's sends adds to a block.
-pub data Feed { bus: Size, block: Size, speech: Size, send: Size }
-
-// Frames of the mix, and what's spoken in them. Input n is the sum of the feeds from `bounds[n]` up
-// to `bounds[n + 1]`.
-pub data Stretch {
-  start: Size,
-  frames: Size = 0,
-  blocks: Size = 0,
-  speeches: Set<Size> = Set(),
-  loads: List<Load> = [],
-  buses: List<List<Tap>> = [],
-  inputs: List<Input> = [],
-  feeds: List<Feed> = [],
-  bounds: List<Size> = [],
-}
-
-pub fn Stretch.feeds_of(self, input: Size) -> [Feed] { @feeds[@bounds[input]..@bounds[input + 1]] }
-
-pub fn Stretch.excerpt_of(self, line: Line) -> Excerpt {
-  from = max(@start - line.start, 0)
-  Excerpt { from, frames: min(@start + @frames - line.start, line.frames) - from }
-}
-
-// Speech n has a send k, and some of its line is in the frames from `at` up to `end`.
-pub spec fn is_under_way(mix: Mix, n: Size, k: Size, at: Int, end: Int) -> Bool {
-  n < mix.speeches.size
-    and k < mix.speeches[n].sends.size
-    and mix.speeches[n].line.start < end
-    and at < mix.speeches[n].line.start + mix.speeches[n].line.frames
-}
-
-// That send also has a share of one of those frames.
-pub spec fn is_due(mix: Mix, n: Size, k: Size, at: Int, end: Int) -> Bool {
-  opaque
-
-  speech = mix.speeches.get(n) else return false
-  send = speech.sends.get(k) else return false
-  any frame in max(at - speech.line.start, 0)..min(end - speech.line.start, speech.line.frames) {
-    fade.is_heard(send.shares, frame, fade.step_at(mix.library.rate))
-  }
-}
-
-// In each of its blocks, each send that's heard has a feed, and no send has two.
-pub spec fn Stretch.feeds_each_once(self, mix: Mix, size: Int) -> Bool {
-  are_distinct(@feeds)
-    and every b in 0..@blocks { feeds_block(@feeds, mix, b, block_at(@start, b, size), size) }
-}
-
-pub spec fn block_at(start: Int, block: Int, size: Int) -> Int {
-  opaque
-
-  start + block * size
-}
-
-spec fn feeds_block(feeds: [Feed], mix: Mix, block: Int, at: Int, size: Int) -> Bool {
-  every n: Size {
-    every k: Size {
-      if is_due(mix, n, k, at, at + size) {
-        any feed in feeds { feed.speech == n and feed.send == k and feed.block == block }
-      }
-    }
-  }
-}
-
-spec fn are_distinct(feeds: [Feed]) -> Bool {
-  every i, a in feeds {
-    every j, b in feeds {
-      i == j or a.speech != b.speech or a.send != b.send or a.block != b.block
-    }
-  }
-}
-
-// Each feed goes to its send's bus, in a block that has some of its line, and that line is read.
-pub spec fn Stretch.feeds_fit(self, mix: Mix, size: Int) -> Bool {
-  every feed in @feeds {
-    feed.block < @blocks and @speeches.has(feed.speech) and feed.fits(mix, @start, size)
-  }
-    and every n in @speeches {
-      n < mix.speeches.size
-        and mix.speeches[n].line.start < @start + @frames
-        and @start < mix.speeches[n].line.start + mix.speeches[n].line.frames
-    }
-}
-
-pub spec fn Feed.fits(self, mix: Mix, start: Int, size: Int) -> Bool {
-  at = block_at(start, @block, size)
-  is_under_way(mix, @speech, @send, at, at + size)
-    and @bus == mix.speeches[@speech].sends[@send].bus
-}
-
-// Each feed is in one input, which has its block, and whose filters hold its bus's responses.
-pub spec fn Stretch.is_wired(self, mix: Mix, held: [Size]) -> Bool {
-  opaque
-
-  @bounds.size == @inputs.size + 1
-    and @bounds[0] == 0
-    and @bounds[@inputs.size] == @feeds.size
-    and every i, input in @inputs {
-      @bounds[i] < @bounds[i + 1] <= @feeds.size
-        and every j in @bounds[i]..@bounds[i + 1] { takes(input, @feeds[j], @buses, mix, held) }
-    }
-}
-
-spec fn takes(input: Input, feed: Feed, buses: [List<Tap>], mix: Mix, held: [Size]) -> Bool {
-  input.block == feed.block
-    and input.bus < buses.size
-    and plays(buses[input.bus], mix, feed.bus, held)
-}
-
-spec fn plays(taps: [Tap], mix: Mix, bus: Size, held: [Size]) -> Bool {
-  opaque
-
-  parts = mix.buses.get(bus) else return false
-  taps.size == parts.size and every n, part in parts {
-    held.get(taps[n].filter) == part.response and identical(taps[n].weight, part.share)
-  }
 }
 
 // The first `begun` speeches have started, and `speaking` has those that aren't over. The first
@@ -333,6 +212,7 @@ fn Schedule.add_block(
   @at = stretch.start + stretch.frames
 }
 
+// These sends are all under way in a block, and have each that's heard in it, once.
 spec fn are_sends_at(sends: [(Size, Size)], mix: Mix, at: Int, size: Int) -> Bool {
   has_no_repeats(sends)
     and every (n, k) in sends { is_under_way(mix, n, k, at, at + size) }
@@ -369,7 +249,6 @@ fn Schedule.add_feeds(self, sends: [(Size, Size)], edit stretch: Stretch) {
     send,
   })
 
-  prove are_distinct(feeds) and feeds_block(feeds, @mix, block, @at, @sizes.block)
   for feed in feeds { _ = stretch.speeches.add(feed.speech) }
   stretch.feeds.extend(feeds)
   stretch.blocks += 1
@@ -384,7 +263,6 @@ fn Schedule.sort_feeds(self, edit stretch: Stretch) {
 
   stretch.feeds.sort_by_int(feed => feed.bus)
   prove every feed in stretch.feeds { (old stretch.feeds).has(feed) }
-  prove every feed in old stretch.feeds { stretch.feeds.has(feed) }
 }
 
 // The feeds of one bus in one block make an input.
@@ -479,23 +357,11 @@ spec fn Schedule.has_begun_block(self) -> Bool {
 fn Schedule.sends_in_block(self) -> List<(Size, Size)> {
   proved require @has_begun_block()
   claim never panics
-  claim every (n, k) in result { is_under_way(@mix, n, k, @at, @at + @sizes.block) }
-  claim every n: Size {
-    every k: Size {
-      if is_due(@mix, n, k, @at, @at + @sizes.block) { result.has((n, k)) }
-    }
-  }
-
-  claim has_no_repeats(result)
+  claim are_sends_at(result, @mix, @at, @sizes.block)
 
   end = @at + @sizes.block
   var sends = List<(Size, Size)>()
   for i, n in @speaking {
-    invariant has_no_repeats(sends)
-    invariant every (m, j) in sends {
-      is_under_way(@mix, m, j, @at, end) and i > 0 and m <= @speaking[i - 1]
-    }
-
     invariant every m in @speaking[..i] {
       every j: Size {
         if is_due(@mix, m, j, @at, end) { sends.has((m, j)) }
@@ -525,7 +391,7 @@ fn Schedule.sends_in_block(self) -> List<(Size, Size)> {
   sends
 }
 
-pub spec fn has_no_repeats<T: Exact>(items: [T]) -> Bool {
+spec fn has_no_repeats<T: Exact>(items: [T]) -> Bool {
   every j in 0..items.size {
     every i in 0..j { items[i] != items[j] }
   }

@@ -137,7 +137,8 @@ pub spec fn SoundFiles.has_header(self, name: Str, header: Header) -> Bool {
   @by_name.get(name) is some(:good(sound)) and sound.header == header
 }
 
-pub spec fn SoundFiles.are_in(self, sounds: Library) -> Bool {
+// Each of the library's headers is the one that was found in its file.
+pub spec fn SoundFiles.agree_with(self, sounds: Library) -> Bool {
   every name, header in sounds.headers { @has_header(name, header) }
 }
 

@@ -81,7 +81,6 @@ pub fn follow(script: Script, library: Library) -> Scene {
   var stage = Stage { spaces: script.spaces, rate: library.rate }
   var found = Map<Text, Mistake>()
   for cue in script.cues {
-    invariant stage.spaces.size == script.spaces.size
     invariant every line in stage.scene.lines { library.has_length(line.file, line.frames) }
 
     stage.follow(cue, library) catch mistake { _ = found.get_or_insert(cue.actor.text, mistake) }

@@ -353,7 +353,6 @@ proof fn encoded_by_sample(samples: [F32], format: Format, bytes: [u8], size: In
   if samples.size > 0 {
     last = samples.size - 1
     encoded_by_sample(samples[..last], format, bytes[..last * size], size)
-    prove identical(samples, samples[..last] + [samples[last]])
   }
 }
 
