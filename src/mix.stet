@@ -186,6 +186,11 @@ pub fn Mix.frames(self) -> Size {
   claim every speech in @speeches { @has_room_for(speech, result) }
   claim result <= max_end
 
+  // No shorter mix would have room.
+  claim every limit: Size {
+    if every speech in @speeches { @has_room_for(speech, limit) } { result <= limit }
+  }
+
   var frames = 0
   for speech in @speeches {
     invariant frames <= max_end
@@ -211,6 +216,9 @@ fn Mix.end_of(self, speech: Speech) -> Size {
   proved require speech.fits(@library, @buses.size)
   claim never panics
   claim @has_room_for(speech, result) and result <= max_end
+  claim every limit: Size {
+    if @has_room_for(speech, limit) { result <= limit }
+  }
 
   var end = 0
   for send in speech.sends {
@@ -228,6 +236,7 @@ pub fn Mix.longest_response(self) -> Size {
 pub fn Mix.line_beyond(self, frames: Size) -> Line? {
   claim never panics
   claim if result is some(line) { @library.has(line.file) }
+  claim (result is none) == every speech in @speeches { @has_room_for(speech, frames) }
 
   var late = List<(Size, Line)>()
   for speech in @speeches {
