@@ -61,17 +61,39 @@ These times are on four cores of a Xeon with AVX-512, at 48 kHz with three-secon
 | The longest that a WAV file can hold, six hours at 16 bits, nearly all silent | 1.8 s | 70 MB |
 
 ## What's proved
-- The function that encodes each block of the mix hands the WAV encoder no sample that's above -1 dBFS, and the protection changes nothing when it's told that the mix's peak is below that. Telling it the right peak, turning a loud mix down evenly, the encoder's rounding and putting its bytes in order are only tested.
-- Within a fade, a spot's share changes by no more from one sample to the next than a 20 ms fade allows, and it begins and ends at the shares that it was given, all to within rounding. Choosing those shares, applying them to the samples, and joining the fades along a line, are only tested.
-- The length that's planned for the mix is enough for the last sample of a line to ring through the whole response of every spot that it's sent to. Writing that many samples, and what's in them, are only tested.
-- Parsing a script, reading a WAV file's header and decoding whole frames of its samples never crash, whatever the bytes. Picking those frames out of the file, following the cues, wording the report and mixing are only tested.
-- `render` changes files only by saving the mix, and only after its check that the output isn't the script or one of its sounds. That check itself is only tested. `sample` only adds new files.
+**The saved mix** (`write_mix` in src/main.stet)
+- A save only succeeds once the whole mix has been encoded. Its bytes are a header, and then exactly as many frames as that header says.
+- None of its samples is above -1 dBFS before it's rounded to the format, and rounding leaves it below full scale.
+- If no sample was above that level, all are saved as they were rendered. Otherwise all are turned down by one gain, to within a millionth, which puts the loudest on that level.
+- The mix ends exactly where the last sample of a line has rung through the whole of each response that it's sent to.
+- These proofs hold for whatever samples the convolver gives, so that they're the right ones is only tested. They end where the bytes are handed over to be written.
+
+**Moving** (src/fade.stet, src/floor.stet)
+- All along a line, and across the joins between fades, a spot's share changes by no more from one sample to the next than a 20 ms fade allows, to within rounding. Multiplying the voice by those shares is only tested.
+- At any point in a space, each spot's share is from 0 to 1, and they add up to 1, to within rounding. That rests on the spots having some influence there, which is checked on every call. Collecting the shares along a line, and between two spaces, is only tested.
+
+**The schedule** (src/stretch.stet, src/job.stet)
+- The stretches cover the mix, with no gap or overlap.
+- Each part of a line is scheduled exactly once in each block where it's heard, and each frame that's heard there is in exactly one piece of its fade.
+- When a stretch is convolved, each filter that it uses was last loaded for the response that's expected of it, and has that response's weight.
+- Which responses a line is sent to in the first place, and what's put in a filter, are only tested.
+
+**Mistakes and bad files**
+- These never crash, whatever the script and its files hold: parsing the script, checking a WAV file's contents, following the cues, wording a report or the list of lines, sending lines to their responses, making the schedule, and decoding and fading the samples that were read. Nor does sharing a line between spots, apart from the check above.
+- Every mistake that's shown under a line points to a part of a line that the script has.
+- A sound's samples lie inside its file, the frames that are asked for lie inside those samples, and what's decoded lies inside what was read. That a read's bytes are among its file's samples is also checked on every call.
+- That the rest never crashes is only tested: opening files and gathering their headers, filling buffers, the convolver, and encoding the output.
+
+**Your files** (src/main.stet)
+- `render` changes files only by saving the mix, and only after the system has said that the output is missing, or is another file than the script and each of its sounds. It can't see another program move a recording there after that.
+- It only reports success if a save succeeded, or it found that the output is /dev/null.
+- `sample` only adds new files.
 
 ## What's only tested
-- A motionless actor matches direct convolution, to within 2 millionths of the mix's peak. At full size, a separate check in Python finds the 24-bit mix within 3e-7 of full scale, on a selection of its samples.
-- Generated scenes match a plain mix to the same tolerance, however they're cut into stretches. A 21-minute episode matches a model in Python to within 3e-7, on a few of its samples.
-- Walks and leaps add no clicks or dropouts, and each word echoes from where it was spoken.
+- A motionless actor matches direct convolution, to within 2 millionths of the mix's peak. The convolver does on both dense and sparse inputs, and at every block size on a selection of its samples. At full size, a separate check in Python finds the 24-bit mix within 3e-7 of full scale, on a selection of its samples.
+- Generated scenes match a plain mix to the same tolerance, however they're cut into stretches, and so does one whose files are mono or stereo in any of the three formats. A 21-minute episode matches a model in Python to within 3e-7, on a few of its samples.
+- In the finished mix, walks and leaps add no clicks or dropouts, and each word echoes from where it was spoken.
 - The mix is the same on one core as on several.
 - A render that's killed, or whose disk fails, leaves the old mix or the new one.
-- A sound file that changes after it's checked is reported, and isn't mixed.
+- A sound that changes at any moment of a render, even between a loud mix's two passes, gives a whole mix of the old sound or the new, or else a message and the earlier mix.
 - Each kind of mistake gets its message, at the right line.
