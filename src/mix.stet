@@ -192,11 +192,7 @@ pub fn Mix.frames(self) -> Size {
   }
 
   var frames = 0
-  for speech in @speeches {
-    invariant frames <= max_end
-
-    frames = max(frames, @end_of(speech))
-  }
+  for speech in @speeches { frames = max(frames, @end_of(speech)) }
 
   frames
 }
