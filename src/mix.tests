@@ -232,6 +232,18 @@ test "no move, however sudden, makes the mix jump or drop out" (moves: Moves) {
   expect every t in 0..8000 { mix[2 * t + 1].is_near(1.0, 1e-5) }
 }
 
+test "a move adds no click where one recording runs straight into the next" {
+  walk = each("0.11 ann walks to fire over 0s", "0.08 ann walks to fire over 0.04s")
+  var sounds = sounds_of(1000, List<F32>.filled(110, 1.0))
+  sounds.responses["door"] = Response { left: [1.0], right: [0.0] }
+  sounds.responses["fire"] = Response { left: [0.0], right: [1.0] }
+  mix = rendered(
+    ["0 ann enters at door in hall", "0 ann says line", walk, "+0 ann says line"],
+    sounds,
+  )
+  expect every i in 2..440 { (mix[i] - mix[i - 2]).abs() <= 1.0 / 20.0 + 1e-5 }
+}
+
 // The mix by its definition: each line is shared between spots, and each share is convolved.
 fn plain_mix(cues: [Str], sounds: Sounds) -> List<F64> {
   parsed = script.parse("{set}\n{cues.join("\n")}")
