@@ -210,26 +210,32 @@ table Goal | text: Str {
 
 type Move { pause_ms: u8, goal: Goal, walk_ms: u8 }
 type Moves = List<Move> where it.size <= 8
+type TakeFrames = Int where 1 <= it <= 400
 
 // The voice is a constant, and each response is one sample, so any change in the mix comes from a
-// move. A switch between two spots would jump by as much as 2.
-test "no move, however sudden, makes the mix jump or drop out" (moves: Moves) {
+// move. A switch between two spots would jump by as much as 2. The speech is either one recording,
+// or a run of short ones with no gaps.
+test "no move, however sudden, makes the mix jump or drop out" (moves: Moves, short: TakeFrames) {
+  frames: Size = each(8000, short)
+  lines = 8000 / frames
   gains: [(Str, F32); 4] = [("door", 1.0), ("fire", -1.0), ("stairs", 0.5), ("deep", -1.0)]
   responses: Map<Text, Response> =
     Map.of(gains, ((name, gain)) => (name, Response { left: [gain], right: [1.0] }))
-  voices: Map<Text, List<F32>> = Map.of_pairs([("line", List<F32>.filled(8000, 1.0))])
-  var cues: List<Text> = ["0 ann enters at door in hall", "0 ann says line"], ms = 0
+  voices: Map<Text, List<F32>> = Map.of_pairs([("line", List<F32>.filled(frames, 1.0))])
+  var deeds: List<(Int, Text)> = [(0, "enters at door in hall")], ms = 0
   for move in moves {
     ms += move.pause_ms
-    cues.push("{F64(ms) / 1000.0} ann walks to {move.goal.text} over {F64(move.walk_ms) / 1000.0}s")
+    deeds.push((4 * ms, "walks to {move.goal.text} over {F64(move.walk_ms) / 1000.0}s"))
     ms += move.walk_ms
   }
 
+  for n in 0..lines { deeds.push((n * frames, "says line")) }
+  cues = deeds.sorted_by(deed => deed.0).map(((frame, deed)) => "{F64(frame) / 4000.0} ann {deed}")
   sounds = Sounds { rate: 4000, voices, responses }
   mix = rendered(cues.map(cue => cue[..]), sounds)
-  expect mix.size == 2 * 8000
-  expect every t in 1..8000 { (mix[2 * t] - mix[2 * t - 2]).abs() <= 2.0 / 80.0 + 1e-5 }
-  expect every t in 0..8000 { mix[2 * t + 1].is_near(1.0, 1e-5) }
+  expect mix.size == 2 * lines * frames
+  expect every t in 1..lines * frames { (mix[2 * t] - mix[2 * t - 2]).abs() <= 2.0 / 80.0 + 1e-5 }
+  expect every t in 0..lines * frames { mix[2 * t + 1].is_near(1.0, 1e-5) }
 }
 
 test "a move adds no click where one recording runs straight into the next" {
