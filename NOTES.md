@@ -14,6 +14,7 @@
 
 ## Other rules
 - The shares of a voice add up to 1 in amplitude. So the direct sound keeps its level between two spots, and unrelated reverberation dips by up to 3 dB. Responses blend best when their direct sounds start at the same sample.
+- A line that starts on the sample after its actor's last one ended carries on that line's fade, so its first 20 ms can have some of the earlier spot. After any pause, or an exit, it starts wholly where the actor is.
 - Beyond a space's outermost spots, a voice gets no fainter, since all distance and direction come from the responses.
 - A stereo voice is averaged to mono, and a mono response is heard in both ears.
 - An actor says one line and takes one walk at a time, and finishes both before exiting. A cue that's one sample early waits for that sample.

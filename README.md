@@ -92,7 +92,7 @@ These times are on four cores of a Xeon with AVX-512, at 48 kHz with three-secon
 ## What's only tested
 - A motionless actor matches direct convolution, to within 2 millionths of the mix's peak. The convolver does on both dense and sparse inputs, and at every block size on a selection of its samples. At full size, a separate check in Python finds the 24-bit mix within 3e-7 of full scale, on a selection of its samples.
 - Generated scenes match a plain mix to the same tolerance, however they're cut into stretches, and so does one whose files are mono or stereo in any of the three formats. A 21-minute episode matches a model in Python to within 3e-7, on a few of its samples.
-- In the finished mix, walks and leaps add no clicks or dropouts, and each word echoes from where it was spoken.
+- In the finished mix, walks and leaps add no clicks or dropouts, even where one recording runs straight into the next, and each word echoes from where it was spoken.
 - The mix is the same on one core as on several.
 - A render that's killed, or whose disk fails, leaves the old mix or the new one.
 - A sound that changes at any moment of a render, even between a loud mix's two passes, gives a whole mix of the old sound or the new, or else a message and the earlier mix.

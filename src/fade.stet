@@ -31,9 +31,7 @@ pub fn shares_of(
   proved require stage.has_entered(walks, line.start), stage.keep_to(walks, plans.size)
   proved require 0 < line.frames <= wav.max_frames
   claim never panics except [floor.has_no_spot]
-  claim every id, shares in result {
-    id.is_in(plans) and shares.size == line.frames.ceil_div(step) + 1
-  }
+  claim are_for(result, line, plans, step)
 
   count = line.frames.ceil_div(step) + 1
   var by_spot = Map<SpotId, List<Share>>(), before = List<(Place, F64)>()
@@ -79,6 +77,76 @@ fn places_at(walks: [Walk], frame: Int) -> List<(Place, F64)> {
   done = F64(frame - walk.start) / F64(walk.end - walk.start)
   if walk.from.space != walk.to.space { return [(walk.from, 1.0 - done), (walk.to, done)] }
   [(Place { ..walk.from, point: walk.from.point.toward(walk.to.point, done) }, 1.0)]
+}
+
+// Where an actor goes straight on from one recording to the next, makes the fade go on too, since a
+// switch between them would click. `shared` has each line's shares.
+pub fn join_lines(
+  lines: [Line],
+  edit shared: [Map<SpotId, List<Share>>],
+  plans: ProofOnly<List<List<Point>>>,
+  step: Step,
+) {
+  proved require shared.size == lines.size,
+    every line in lines { 0 < line.frames <= wav.max_frames }
+  proved require every n, by_spot in shared { are_for(by_spot, lines[n], plans, step) }
+  claim never panics
+  claim every n, by_spot in shared { are_for(by_spot, lines[n], plans, step) }
+
+  var by_end = Map<(Size, Size), Size>()
+  for n, line in lines {
+    invariant every _, earlier in by_end { earlier < n }
+    invariant every m, by_spot in shared { are_for(by_spot, lines[m], plans, step) }
+
+    if by_end.get((line.entrance, line.start)) is some(earlier) {
+      reached = shares_at(shared[earlier], lines[earlier].frames - 1, step)
+      start_from(reached, edit shared[n], line.frames.ceil_div(step) + 1)
+    }
+
+    by_end[(line.entrance, line.end())] = n
+  }
+}
+
+// Each of these spots exists, and has a share at each end of each of a line's steps.
+pub spec fn are_for(
+  by_spot: Map<SpotId, List<Share>>,
+  line: Line,
+  plans: [List<Point>],
+  step: Step,
+) -> Bool {
+  every id, shares in by_spot {
+    id.is_in(plans) and shares.size == line.frames.ceil_div(step) + 1
+  }
+}
+
+// Returns the shares of one frame of a line, for the spots that have one.
+fn shares_at(by_spot: Map<SpotId, List<Share>>, frame: Size, step: Step) -> Map<SpotId, Share> {
+  proved require every _, shares in by_spot { frame / step + 1 < shares.size }
+  claim never panics
+  claim every id, _ in result { by_spot.has(id) }
+
+  var found = Map<SpotId, Share>()
+  for id, shares in by_spot {
+    ramp = Ramp { from: shares[frame / step], to: shares[frame / step + 1], step }
+    share = ramp.share_at(F32(frame % step))
+    if share > 0.0 { found[id] = min(share, 1.0) }  // Only rounding could take it past 0 or 1.
+  }
+
+  found
+}
+
+// Replaces the shares at the start of a line, which has `count` for each spot.
+fn start_from(first: Map<SpotId, Share>, edit by_spot: Map<SpotId, List<Share>>, count: Size) {
+  proved require count > 0, every _, shares in by_spot { shares.size == count }
+  claim never panics
+  claim every id, shares in by_spot {
+    shares.size == count and (first.has(id) or (old by_spot).has(id))
+  }
+
+  for _, edit shares in by_spot { shares[0] = 0.0 }
+  for id, share in first {
+    by_spot.get_or_insert_by(id, () => List<Share>.filled(count, 0.0))[0] = share
+  }
 }
 
 // A spot has some share of the step that this frame of a voice is in.

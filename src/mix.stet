@@ -69,8 +69,9 @@ pub fn Mix.new(spaces: [Space], scene: Scene, library: Library) -> Mix {
 
   plans = spaces.map(space => space.spots.map(spot => spot.point))
   step = fade.step_at(library.rate)
-  shared =
+  var shared =
     parallel.map(scene.lines, line => fade.shares_of(line, scene.walks[line.actor], plans, step))
+  fade.join_lines(scene.lines, edit shared, proof_only(plans), step)
   route(spaces, scene.lines, shared, library)
 }
 

@@ -250,6 +250,33 @@ test "a move adds no click where one recording runs straight into the next" {
   expect every i in 2..440 { (mix[i] - mix[i - 2]).abs() <= 1.0 / 20.0 + 1e-5 }
 }
 
+test "a fade isn't carried over a pause, through an exit, or to another actor" {
+  voice = noise(9, 110)
+  sounds = sounds_of(1000, voice)
+  (start, cues): (Int, List<Str>) = each(
+    (111, ["+0 ann walks to fire over 0s", "+0.001 ann says line"]),
+    (110, ["+0 ann exits", "+0 ann enters at fire in hall", "+0 ann says line"]),
+    (110, ["0 bo enters at fire in hall", "+0 bo says line"]),
+  )
+  var expected = List<F64>()
+  add_spot(edit expected, sounds, "door", 0, voice)
+  add_spot(edit expected, sounds, "fire", start, voice)
+  expect_mix(["0 ann enters at door in hall", "0 ann says line"] + cues, sounds, expected)
+}
+
+test "a motionless actor's recordings match direct convolution where they join" {
+  voice = noise(10, each(1, 20, 110))
+  sounds = sounds_of(1000, voice)
+  var expected = List<F64>()
+  add_spot(edit expected, sounds, "door", 0, (voice + voice).map(x => 0.75 * x))
+  add_spot(edit expected, sounds, "fire", 0, (voice + voice).map(x => 0.25 * x))
+  expect_mix(
+    ["0 ann enters at 1 0 in hall", "0 ann says line", "+0 ann says line"],
+    sounds,
+    expected,
+  )
+}
+
 // The mix by its definition: each line is shared between spots, and each share is convolved.
 fn plain_mix(cues: [Str], sounds: Sounds) -> List<F64> {
   parsed = script.parse("{set}\n{cues.join("\n")}")

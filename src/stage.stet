@@ -15,7 +15,8 @@ pub data Place { space: Size, point: Point }
 // A walk at a steady pace. An entrance is a walk that takes no time.
 pub data Walk { start: Frame, end: Frame, from: Place, to: Place }
 
-pub data Line { actor: Text, file: Word, decibels: F64, start: Frame, frames: Size }
+// `entrance` is the script's line on which its actor last entered.
+pub data Line { actor: Text, entrance: Size, file: Word, decibels: F64, start: Frame, frames: Size }
 
 pub fn Line.end(self) -> Size { @start + @frames }
 
@@ -42,6 +43,7 @@ type Ending { frame: Frame = 0, line: Size = 0 }
 
 type Actor {
   place: Place? = none,
+  entrance: Size = 0,
   last_cue: Ending = Ending {},
   speech: Ending = Ending {},
   walk: Ending = Ending {},
@@ -126,6 +128,7 @@ fn Stage.follow(edit self, cue: Cue, library: Library) {
       start = max(time, max(actor.speech.frame, actor.walk.frame))
       @scene.walks.get_or_insert(name, []).push(Walk { start, end: start, from: place, to: place })
       actor.place = place
+      actor.entrance = span.line
       actor.speech.frame = start
       actor.walk.frame = start
     }
@@ -134,7 +137,15 @@ fn Stage.follow(edit self, cue: Cue, library: Library) {
       start = @once_over(actor.speech, "speaking", cue, time)
       frames = library.header(file).frames
       @last_line_end = later(start, F64(frames), span)
-      @scene.lines.push(Line { actor: name, file, decibels, start, frames })
+      @scene.lines.push(Line {
+        actor: name,
+        entrance: actor.entrance,
+        file,
+        decibels,
+        start,
+        frames,
+      })
+
       actor.speech = Ending { frame: @last_line_end, line: span.line }
     }
     :walks(target, space, seconds) => {
