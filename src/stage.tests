@@ -99,3 +99,8 @@ test "each actor's first mistake is reported" {
   expect mistakes_in(["0 ann says 5", "1 ann says 5", "2 bo exits"])
     == ["7: ann hasn't entered yet", "9: bo hasn't entered yet"]
 }
+
+test "a cue isn't blamed for a time that counts from a line with a mistake" {
+  cues = [enter, "0 ann walks to fire over 1s", "0 bo says 2000", "+0 ann exits"]
+  expect mistakes_in(cues) == ["9: bo hasn't entered yet"]
+}
