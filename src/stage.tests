@@ -104,3 +104,27 @@ test "a cue isn't blamed for a time that counts from a line with a mistake" {
   cues = [enter, "0 ann walks to fire over 1s", "0 bo says 2000", "+0 ann exits"]
   expect mistakes_in(cues) == ["9: bo hasn't entered yet"]
 }
+
+type Player = ann | bo | cy
+type Turn { speaker: Player, walker: Player, frames: u8, is_relative: Bool }
+type Turns = List<Turn> where it.size <= 8
+
+// In each turn, someone walks for as long as someone speaks.
+test "one slip in a good script gets one message, at its own line" (turns: Turns) {
+  var cues = Player.all.map(player => "0 {player.name} enters at door in hall"), now = 0
+  for turn in turns {
+    frames = Int(turn.frames) + 1
+    time = if turn.is_relative { "+0" } else { "{F64(now) / 1000.0}" }
+    cues.push("{time} {turn.walker.name} walks to door over {F64(frames) / 1000.0}s")
+    cues.push("{time} {turn.speaker.name} says {frames}")
+    now += frames
+  }
+
+  expect mistakes_in(cues.map(cue => cue[..])).is_empty()
+  for n, good in cues {
+    var spoiled = copy cues
+    spoiled[n] = good.replace("door", "dor").replace(" says", "x says")
+    found = mistakes_in(spoiled.map(cue => cue[..]))
+    expect found.size == 1 and found[0].starts_with("{n + 7}: ")
+  }
+}
