@@ -64,7 +64,8 @@ type Stage {
       and if actor.place is some(place) { place.space < @spaces.size }
   }
 
-// Only each actor's first mistake is reported, since the rest often follow from it.
+// Only each actor's first mistake is reported, since the rest often follow from it. It also leaves
+// their times in doubt, and those of anyone who's timed from their lines, so these aren't blamed.
 pub fn follow(script: Script, library: Library) -> Scene {
   proved require library.has_all(script)
   claim never panics
@@ -81,14 +82,24 @@ pub fn follow(script: Script, library: Library) -> Scene {
   }
 
   var stage = Stage { spaces: script.spaces, rate: library.rate }
-  var found = Map<Text, Mistake>()
+  var found = List<Mistake>(), stopped = Set<Text>()
+  var in_doubt = Set<Text>(), is_last_line_in_doubt = false
   for cue in script.cues {
     invariant every line in stage.scene.lines { library.has_length(line.file, line.frames) }
 
-    stage.follow(cue, library) catch mistake { _ = found.get_or_insert(cue.actor.text, mistake) }
+    name = cue.actor.text
+    if cue.time.is_relative and is_last_line_in_doubt { _ = in_doubt.add(name) }
+    stage.follow(cue, library) catch mistake {
+      is_first = stopped.add(name)
+      is_excused = mistake.span == cue.time.span and in_doubt.has(name)
+      if is_first and not is_excused { found.push(mistake) }
+      _ = in_doubt.add(name)
+    }
+
+    if cue.action is :says(_, _) { is_last_line_in_doubt = in_doubt.has(name) }
   }
 
-  if not found.is_empty() { fail Mistakes { all: found.values() } }
+  if not found.is_empty() { fail Mistakes { all: found } }
   stage.scene
 }
 

@@ -105,6 +105,13 @@ test "a cue isn't blamed for a time that counts from a line with a mistake" {
   expect mistakes_in(cues) == ["9: bo hasn't entered yet"]
 }
 
+test "a mistake that can't have followed from another is still reported" {
+  slip = [enter, "0 bo says 5"]
+  expect mistakes_in(slip + ["+0 ann walks to dor over 1s"]).size == 2
+  expect mistakes_in(slip + ["1 ann says 5", "+0 ann walks to fire over 1s", "+0 ann exits"]).size
+    == 2
+}
+
 type Player = ann | bo | cy
 type Turn { speaker: Player, walker: Player, frames: u8, is_relative: Bool }
 type Turns = List<Turn> where it.size <= 8
