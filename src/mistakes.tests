@@ -13,3 +13,10 @@ test "an underline counts characters and tabs, and not a byte-order mark" {
   expect Mistakes { all: [mistake_at(1, 6, 10)] }.report("s", "\u{feff}\tZoë été")
     == "s:1:6: no\n     Zoë été\n         ^^^"
 }
+
+test "an underline lines up after wide letters and combining accents" {
+  (name, columns) = each(("山田", 4), ("Zoe\u{308}", 3))
+  second = mistake_at(1, name.size + 1, 2 * name.size + 1)
+  expect Mistakes { all: [second] }.report("s", "{name} {name}").lines()[2]
+    == "    {" ".repeat(columns)} {"^".repeat(columns)}"
+}
