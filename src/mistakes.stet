@@ -1,5 +1,6 @@
 // Mistakes in a script, and how they're shown.
 import printf
+import unicode
 
 // A part of one line. Lines count from 1, and `start` and `end` are byte offsets in the line.
 pub data Span { line: Size, start: Size, end: Size }
@@ -54,8 +55,8 @@ fn Mistake.report(self, file_name: Str, line: [u8]) -> Text {
   claim never panics
 
   column = line[..@span.start].utf8_lossy().char_count() + 1
-  indent = " ".repeat(shown(line[..@span.start]).char_count())
-  underline = "^".repeat(max(shown(line[@span.start..@span.end]).char_count(), 1))
+  indent = " ".repeat(unicode.display_width(shown(line[..@span.start])))
+  underline = "^".repeat(max(unicode.display_width(shown(line[@span.start..@span.end])), 1))
   heading = "{file_name}:{@span.line}:{column}: {shown(@message)}"
   "{heading}\n    {shown(line)}\n    {indent}{underline}"
 }
