@@ -75,6 +75,12 @@ test "names and positions can't be used twice, and every bad line is reported" {
   ]
 }
 
+fn mistakes_in_spots_at(x: Str, other_x: Str) -> List<Text> {
+  mistakes_in("space hall\nspot a at {x} 0 uses a.wav\nspot b at {other_x} 0 uses b.wav")
+}
+
+test "spots can be a millimeter apart" { expect mistakes_in_spots_at("1", "1.001").is_empty() }
+
 test "any damage to a script gives a script or a report" (position: u16, byte: u8?) {
   var text = copy every_kind_of_line.bytes
   at = Int(position) % text.size
