@@ -81,6 +81,14 @@ fn mistakes_in_spots_at(x: Str, other_x: Str) -> List<Text> {
 
 test "spots can be a millimeter apart" { expect mistakes_in_spots_at("1", "1.001").is_empty() }
 
+type Millimeters = Int where -100_000_000 <= it < 100_000_000
+
+test "the least spacing is the same all over the floor" (mm: Millimeters) {
+  x = F64(mm) / 1000.0
+  expect mistakes_in_spots_at(x.to_fixed(6), (x + 0.001).to_fixed(6)).is_empty()
+  expect mistakes_in_spots_at(x.to_fixed(6), (x + 0.000_999).to_fixed(6)).size == 1
+}
+
 test "any damage to a script gives a script or a report" (position: u16, byte: u8?) {
   var text = copy every_kind_of_line.bytes
   at = Int(position) % text.size
