@@ -7,9 +7,13 @@ pub data Point { x: F64, y: F64 }
 // Coordinates stay within this many meters of 0, and spots at least this far apart, so that the
 // arithmetic on them can't overflow or divide by zero.
 pub const max_coordinate = 100_000.0
-pub const min_spacing = 0.001
+const min_spacing = 0.001
 
 pub fn Point.distance_to(self, other: Point) -> F64 { (@x - other.x).hypot(@y - other.y) }
+
+// Decimal coordinates are rounded when they're read, which can bring two spots closer than they
+// were written, though by less than a nanometer.
+pub fn Point.is_too_near(self, other: Point) -> Bool { @distance_to(other) < min_spacing - 1e-9 }
 
 // Returns the point that's a fraction of the way to another.
 pub fn Point.toward(self, other: Point, fraction: F64) -> Point {

@@ -138,7 +138,7 @@ fn Space.add_spot(edit self, take spot: Spot) {
       fail name.span.mistake("line {line} already has a spot named '{name.text}' in this space")
     }
 
-    if earlier.point.distance_to(spot.point) < floor.min_spacing {
+    if earlier.point.is_too_near(spot.point) {
       fail name.span.mistake(
         "this spot is in the same place as '{earlier.name.text}' on line {line}"
       )
