@@ -133,6 +133,18 @@ test "an empty script, and a missing one" with scenarios {
   })
 }
 
+test "a sound that's given as the script gets one message, and the script is kept" with scenarios {
+  with_scene(() => {
+    write_file("mix.wav", wav_of(signals.noise(1, 500), true))
+    expect run_command("render mix.wav play/scene.txt") == CommandResult {
+      exit_code: 2,
+      stderr: "rooms: mix.wav can't be a script, since it isn't UTF-8 text\n",
+    }
+
+    expect read_file_bytes("play/scene.txt") == copy scene.bytes
+  })
+}
+
 test "the mix never replaces one of the scene's own files" with scenarios {
   out = each("play/scene.txt", "play/rooms/door.wav", "play/rooms/../voice.wav")
   with_scene(() => {
