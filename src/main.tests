@@ -145,6 +145,19 @@ test "a sound that's given as the script gets one message, and the script is kep
   })
 }
 
+test "no sound, or script in UTF-16, is quoted as if it were text" (samples: List<F32>)
+    with scenarios {
+  utf16: List<u8> = scene.bytes.flat_map(byte => [byte, 0])
+  contents = each(wav_of(samples, false), utf16)
+  with_scene(() => {
+    write_file("other", contents)
+    expect run_command("check other") == CommandResult {
+      exit_code: 2,
+      stderr: "rooms: other can't be a script, since it isn't UTF-8 text\n",
+    }
+  })
+}
+
 test "the mix never replaces one of the scene's own files" with scenarios {
   out = each("play/scene.txt", "play/rooms/door.wav", "play/rooms/../voice.wav")
   with_scene(() => {
