@@ -20,6 +20,7 @@
 - An actor says one line and takes one walk at a time, and finishes both before exiting. A cue that's one sample early waits for that sample.
 - The mix starts at 0:00 and ends with the last sample of the last echo. Later walks and exits don't lengthen it. A script with no `says` is a mistake.
 - Mistakes come in three rounds: wording, then files, then cues. In the last, only each actor's first is shown, and a time isn't blamed if it may be off because of an earlier mistake.
+- A script with a zero byte anywhere, as a sound or UTF-16 has, is refused as a whole.
 - Names can't start with a digit, a sign or a period. Coordinates are within 100 km, spots are at least 1 mm apart, levels are within 120 dB, and sample rates are from 1,000 to 768,000 Hz.
 - A sample that's 300 dB below full scale is read as silence. PCM output is rounded, with no dither.
 - Sounds are read as the mix comes to them. One whose size or time changes after it was checked is a mistake, at a line that uses it, unless it's at most 8 KB and so was read whole.

@@ -66,13 +66,20 @@ type Source { name: Text, path: Path, stat: io.Stat, folder: Path, text: List<u8
 
 fn read_source(file: cli.File) -> Source {
   path = file.path()
-  {
+  source = {
     text = io.read(path)
     stat = io.stat(path) else fail io.error(path, :missing)
     Source { name: file.text(), path, stat, folder: "{file.setting().parent_folder()}", text }
   } catch e {
     fail Failure.refused("{e}")
   }
+
+  // Sounds and UTF-16 have zero bytes. Text with a stray accent doesn't, and is shown at its line.
+  if source.text.has(0) {
+    fail Failure.refused("{path.display()} can't be a script, since it isn't UTF-8 text")
+  }
+
+  source
 }
 
 fn Source.failure(self, found: Mistakes) -> Failure {
