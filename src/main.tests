@@ -95,7 +95,7 @@ test "a mistake of any kind is reported, and nothing is written" with scenarios 
     expect report_after("1 ann says ../secret.wav")
       == "play/scene.txt:5:12: can't use '../secret.wav': it isn't inside the script's folder"
     expect report_after("1 ann says huge.wav at 100dB")
-      == "play/scene.txt: the mix is too loud to compute, so check its files' levels"
+      == "play/scene.txt:5:12: can't use 'huge.wav': it's too loud for the mix to be computed"
     expect run_command("render play/scene.txt nowhere/mix.wav").exit_code == 1
     expect report_after("200:00:00 ann says huge.wav")
       == "play/scene.txt:5:20: this line rings on past 11930:27.872, which is all that a pcm24 WAV file can hold"
