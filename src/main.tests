@@ -102,6 +102,22 @@ test "a mistake of any kind is reported, and nothing is written" with scenarios 
   })
 }
 
+type Position = Int where 0 <= it <= 70_000
+
+test "whichever sound overflows the mix is the one that's blamed" (at: Position) with scenarios {
+  (name, place) = each(("rooms/door.wav", "2:23"), ("a.wav", "5:12"), ("b.wav", "6:13"))
+  huge = wav_of(List<F32>.filled(at, 0.0) + [-3e38, 0.5], false)
+  with_scene(() => {
+    write_file("play/a.wav", wav_of([2.0], false))
+    write_file("play/b.wav", wav_of([0.5], false))
+    write_file("play/unheard.wav", wav_of([F32.max_value()], false))
+    write_file("play/{name}", huge)
+    more = "1 ann says a.wav at 20dB\n+0 ann says b.wav at 20dB\nspot far at 9 9 uses unheard.wav"
+    expect report_after(more)
+      == "play/scene.txt:{place}: can't use '{name}': it's too loud for the mix to be computed"
+  })
+}
+
 test "a long recording is read in pieces, but a bad float at its end is found first"
     with scenarios {
   with_scene(() => {
