@@ -15,7 +15,7 @@ pub fn header_of(file: [u8]) -> wav.Header {
 pub fn channel_of(file: [u8], channel: Channel) -> List<F32> {
   header = header_of(file)
   bytes = file[header.start..][..header.frames * header.layout.frame_size()]
-  wav.check_samples(bytes, header.layout.encoding)
+  _ = wav.check_samples(bytes, header.layout.encoding)
   var samples = List<F32>.filled(header.frames, 0.0)
   wav.add_samples(bytes, header.layout, channel, 1.0, _ => 1.0, edit samples)
   samples

@@ -15,7 +15,8 @@ const small_file = 8192
 const check_bytes = 1 << 18
 
 // `stat` is what the file was like when it was inspected. A small file's bytes are `held`.
-type SoundFile { path: Path, stat: io.Stat, header: Header, held: List<u8>? }
+// Only floats can go past full scale, so PCM's `float_peak` is 0.
+type SoundFile { path: Path, stat: io.Stat, header: Header, float_peak: F32, held: List<u8>? }
   // Its samples lie inside it, and inside what's held of it.
   claim @header.end() <= @stat.size
   claim if @held is some(bytes) { bytes.size == @stat.size }
@@ -57,34 +58,33 @@ fn open(path: Path) -> SoundFile {
   if stat.kind is :folder { fail file.error(:is_folder) }
   if stat.size <= small_file {
     bytes = read_part(file, 0, stat.size)
-    header = check(
+    (header, float_peak) = check(
       bytes.size,
       (at, count) => copy bytes.slice(at, at + count) else fail wav.Problem.cut_short,
     )
-    return SoundFile { path, stat, header, held: bytes }
+    return SoundFile { path, stat, header, float_peak, held: bytes }
   }
 
-  SoundFile {
-    path,
-    stat,
-    header: check(stat.size, (at, count) => read_part(file, at, count)),
-    held: none,
-  }
+  (header, float_peak) = check(stat.size, (at, count) => read_part(file, at, count))
+  SoundFile { path, stat, header, float_peak, held: none }
 }
 
-fn check<E>(size: Size, read: fn(Size, Size) -> List<u8> fails E) -> Header {
+// Returns a file's header, and the peak of its floats.
+fn check<E>(size: Size, read: fn(Size, Size) -> List<u8> fails E) -> (Header, F32) {
   claim never panics
-  claim if succeeds { result.end() <= size }
+  claim if succeeds { result.0.end() <= size }
 
   header = wav.read_header(size, read)
+  var peak: F32 = 0.0
   if header.layout.encoding.is_float() {
     end = header.start + header.frames * header.layout.frame_size()
     for at in header.start..end by check_bytes {
-      wav.check_samples(read(at, min(check_bytes, end - at)), header.layout.encoding)
+      samples = read(at, min(check_bytes, end - at))
+      peak = max(peak, wav.check_samples(samples, header.layout.encoding))
     }
   }
 
-  header
+  (header, peak)
 }
 
 fn read_part(file: io.File, at: Size, count: Size) -> List<u8> {
@@ -99,6 +99,10 @@ fn SoundFiles.find(self, name: Str) -> read SoundFile {
 }
 
 pub fn SoundFiles.header(self, name: Str) -> Header { @find(name).header }
+
+pub fn SoundFiles.float_peak(self, name: Str) -> F32 {
+  @find(name).float_peak catch _ { panic("a bad file is reported before any is mixed") }
+}
 
 // Whether this is one of the sounds.
 pub fn SoundFiles.has_file(self, file: io.Stat) -> Bool {

@@ -107,23 +107,27 @@ fn read_layout(chunk: [u8]) -> Layout {
 // Whether a file's samples have to be read to tell if they're good.
 pub fn Encoding.is_float(self) -> Bool { @tag == float_tag }
 
-// Fails unless each of these samples is a finite F32.
-pub simd fn check_samples(bytes: [u8], encoding: Encoding) {
+// Returns the peak of some floats, and fails unless each is a finite F32. Any PCM is good, and
+// gives 0.
+pub simd fn check_samples(bytes: [u8], encoding: Encoding) -> F32 {
   claim never panics
 
-  var bad: u32 = 0
+  // Without its sign, a float's bits are in order of size, with infinity and NaN last.
+  var bits: u32 = 0
   if encoding is :float32 {
-    for i in 0..bytes.size / 4 {
-      bad |= u32(not F32.from_bits(bytes.load_le32(4 * i)).is_finite())
-    }
+    for i in 0..bytes.size / 4 { bits = max(bits, bytes.load_le32(4 * i) & all_but_sign) }
   } else if encoding is :float64 {
     for i in 0..bytes.size / 8 {
-      bad |= u32(not F32(F64.from_bits(bytes.load_le64(8 * i))).is_finite())
+      bits = max(bits, F32(F64.from_bits(bytes.load_le64(8 * i))).bits() & all_but_sign)
     }
   }
 
-  if bad != 0 { fail Problem.not_finite }
+  peak = F32.from_bits(bits)
+  if not peak.is_finite() { fail Problem.not_finite }
+  peak
 }
+
+const all_but_sign: u32 = 0x7fff_ffff
 
 // Which part of a stereo frame to read. They're all the same in a mono one.
 pub type Channel = left | right | average

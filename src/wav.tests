@@ -79,7 +79,7 @@ test "the decoder matches a plain one" (encoding: Encoding, is_stereo: Bool, fra
   bytes = List.filled_by(Int(frames) * layout.frame_size(), _ => u8(rng.below(256)))
   plain = bytes.chunks(Int(encoding.size)).map(sample => plain_sample(sample, encoding))
   is_good = {
-    check_samples(bytes, encoding)
+    _ = check_samples(bytes, encoding)
     true
   } catch _ {
     false
