@@ -4,6 +4,7 @@ import server/scenarios {
   write_file,
 }
 
+import file_details
 import sim
 import ./signals
 
@@ -288,12 +289,28 @@ fn refusal(result: CommandResult) -> Text {
   result.stderr.lines()[0]
 }
 
+// Writes a file in place, as an editor that keeps files' dates does.
+fn write_keeping_time(path: Path, contents: [u8]) {
+  main_host().run_function(() => {
+    {
+      file = io.open_to_write(path)
+      time = file.stat().modified
+      file.write_at(0, contents)
+      file.resize(contents.size)
+      file_details.set_times(path, time, time)
+    } catch e {
+      panic("{e}")
+    }
+  })
+}
+
 test "a sound that changes at any moment of a render gives a whole mix, or leaves the old one"
     with scenarios {
   // A loud mix takes two passes.
   level = each("0dB", "20dB")
   (name, places): (Str, List<Str>) = each(("voice.wav", ["5:12", "7:12"]), ("far.wav", ["3:22"]))
   changed = long_take(-0.25, each(2100, 2050))
+  keeps_time = each(false, true)
   with_scene(() => {
     write_two_stretches(level)
     expect run_command(render_scene).exit_code == 0
@@ -305,7 +322,11 @@ test "a sound that changes at any moment of a render gives a whole mix, or leave
     outcomes = outcomes_of_change(
       render_scene,
       () => write_two_stretches(level),
-      () => write_file("play/{name}", changed),
+      () => if keeps_time {
+        write_keeping_time("play/{name}", changed)
+      } else {
+        write_file("play/{name}", changed)
+      },
       result => {
         if result.exit_code != 0 { return refusal(result) }
         if saved_mix() == after {
