@@ -24,8 +24,8 @@
 - Names can't start with a digit, a sign or a period. Coordinates are within 100 km, spots are at least 1 mm apart, levels are within 120 dB, and sample rates are from 1,000 to 768,000 Hz.
 - A sample that's 300 dB below full scale is read as silence. PCM output is rounded, with no dither.
 - A float file can go past full scale by any amount. If the mix overflows, `render` blames the loudest such file that's heard in it, which `check` can't foresee.
-- Sounds are read as the mix comes to them. One whose size or time changes after it was checked is a mistake, at a line that uses it, unless it's at most 8 KB and so was read whole.
-- A sound that changes but keeps its size and time is only noticed if it changes a loud mix's peak between the two passes. That's a mistake with no line, and nothing is saved.
+- Sounds are read as the mix comes to them. One that changes after it was checked, even just in its permissions or tags, is a mistake, at a line that uses it, unless it's at most 8 KB and so was read whole.
+- A change that the disk doesn't date, such as a write through a memory mapping, is only noticed if it changes a loud mix's peak between the two passes. That's a mistake with no line, and nothing is saved.
 - An output is refused if it's the script or a sound under any name, such as a link.
 - The mix and the sounds have to be plain files, and not pipes, though rendering to /dev/null reports the peak. Only `render` knows the format, so only it refuses a scene that's too long for one.
 - `sample` refuses a folder that has anything in it.

@@ -1,8 +1,9 @@
 // Reads a script's sound files. Each is inspected first, and its samples are read later, as the mix
 // comes to them.
 import cores
+import file_details
 import io
-import system { Disk }
+import system { Disk, FileTime }
 import ./library { Library, Unreadable }
 import ./mistakes { Mistakes }
 import ./wav { Header }
@@ -14,9 +15,17 @@ const small_file = 8192
 // Floats are checked this many bytes at a time.
 const check_bytes = 1 << 18
 
-// `stat` is what the file was like when it was inspected. A small file's bytes are `held`.
-// Only floats can go past full scale, so PCM's `float_peak` is 0.
-type SoundFile { path: Path, stat: io.Stat, header: Header, float_peak: F32, held: List<u8>? }
+// `stat` is what the file was like when it was inspected, and `changed` is the system's own time
+// for it, which no editor can put back. A small file's bytes are `held`. Only floats can go past
+// full scale, so PCM's `float_peak` is 0.
+type SoundFile {
+  path: Path,
+  stat: io.Stat,
+  changed: FileTime,
+  header: Header,
+  float_peak: F32,
+  held: List<u8>?,
+}
   // Its samples lie inside it, and inside what's held of it.
   claim @header.end() <= @stat.size
   claim if @held is some(bytes) { bytes.size == @stat.size }
@@ -54,6 +63,7 @@ fn inspect(folder: Path, name: Str) -> Inspection {
 
 fn open(path: Path) -> SoundFile {
   file = io.open(path)
+  changed = file_details.metadata_of(file).changed
   stat = file.stat()
   if stat.kind is :folder { fail file.error(:is_folder) }
   if stat.size <= small_file {
@@ -62,11 +72,11 @@ fn open(path: Path) -> SoundFile {
       bytes.size,
       (at, count) => copy bytes.slice(at, at + count) else fail wav.Problem.cut_short,
     )
-    return SoundFile { path, stat, header, float_peak, held: bytes }
+    return SoundFile { path, stat, changed, header, float_peak, held: bytes }
   }
 
   (header, float_peak) = check(stat.size, (at, count) => read_part(file, at, count))
-  SoundFile { path, stat, header, float_peak, held: none }
+  SoundFile { path, stat, changed, header, float_peak, held: none }
 }
 
 // Returns a file's header, and the peak of its floats.
@@ -176,7 +186,8 @@ pub fn SoundFiles.read(self, name: Word, at: Size, edit into: [u8]) {
       :failed(reason) => fail file.error(reason)
     }
 
-    if count < into.size or file.stat() != sound.stat { fail file.error(:changed) }
+    is_same = file.stat() == sound.stat and file_details.metadata_of(file).changed == sound.changed
+    if count < into.size or not is_same { fail file.error(:changed) }
   } catch e {
     fail Mistakes { all: [library.unusable(name, "{e.reason}")] }
   }
