@@ -62,7 +62,7 @@ These times are on four cores of a Xeon with AVX-512, at 48 kHz with three-secon
 
 ## What's proved
 **The saved mix** (`write_mix` in src/main.stet)
-- A save only succeeds once the whole mix has been encoded. Its bytes are a header, and then exactly as many frames as that header says.
+- A save only succeeds once the whole mix has been encoded. Its bytes are a header, and then exactly as many frames as that header says. The header gives the scene's rate, two channels and the chosen format.
 - None of its samples is above -1 dBFS before it's rounded to the format, and rounding leaves it below full scale.
 - If no sample was above that level, all are saved as they were rendered. Otherwise all are turned down by one gain, to within a millionth, which puts the loudest on that level.
 - The mix ends exactly where the last sample of a line has rung through the whole of each response that it's sent to.
@@ -80,6 +80,7 @@ These times are on four cores of a Xeon with AVX-512, at 48 kHz with three-secon
 
 **Mistakes and bad files**
 - These never crash, whatever the script and its files hold: parsing the script, checking a WAV file's contents, following the cues, wording a report or the list of lines, sending lines to their responses, making the schedule, and decoding and fading the samples that were read. Nor does sharing a line between spots, apart from the check above.
+- If any cue can't be followed, the script is refused, with at least one message. Which cues those are, and when each line starts, are only tested.
 - Every mistake that's shown under a line points to a part of a line that the script has.
 - A sound's samples lie inside its file, the frames that are asked for lie inside those samples, and what's decoded lies inside what was read. That a read's bytes are among its file's samples is also checked on every call.
 - That the rest never crashes is only tested: opening files and gathering their headers, filling buffers, the convolver, and encoding the output.
@@ -87,7 +88,7 @@ These times are on four cores of a Xeon with AVX-512, at 48 kHz with three-secon
 **Your files** (src/main.stet)
 - `render` changes files only by saving the mix, and only after the system has said that the output is missing, or is another file than the script and each of its sounds. It can't see another program move a recording there after that.
 - It only reports success if a save succeeded, or it found that the output is /dev/null.
-- `sample` only adds new files.
+- `sample` only adds new files, and `check` changes none.
 
 ## What's only tested
 - A motionless actor matches direct convolution, to within 2 millionths of the mix's peak. The convolver does on both dense and sparse inputs, and at every block size on a selection of its samples. At full size, a separate check in Python finds the 24-bit mix within 3e-7 of full scale, on a selection of its samples.

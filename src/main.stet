@@ -52,6 +52,11 @@ fn main() -> u8 {
 }
 
 fn run(command: Command) {
+  // Only `render` and `sample` change files, and their own claims say how.
+  claim never uses files except [files.read, render_to_file, write_sample]
+  claim if command is not :render(_, _, _) { render_to_file never called }
+  claim if command is not :sample(_) { write_sample never called }
+
   match command {
     :render(script, out, options) => render_to_file(read_source(script), out.path(), options.format)
     :check(script) => check(read_source(script))

@@ -70,6 +70,10 @@ pub fn follow(script: Script, library: Library) -> Scene {
   proved require library.has_all(script)
   claim never panics
 
+  // No mistake is passed over in silence.
+  claim if succeeds { Stage.follow never failed }
+  claim if fails Mistakes(wrong) { wrong.all.size > 0 }
+
   // Whatever it points to is in the script.
   claim every sizes: List<Int> {
     if script.is_in(sizes) and fails Mistakes(wrong) { wrong.are_in(sizes) }
@@ -86,6 +90,12 @@ pub fn follow(script: Script, library: Library) -> Scene {
   var in_doubt = Set<Text>(), is_last_line_in_doubt = false
   for cue in script.cues {
     invariant every line in stage.scene.lines { library.has_length(line.file, line.frames) }
+    invariant if found.is_empty() {
+      Stage.follow never failed
+        and stopped.is_empty()
+        and in_doubt.is_empty()
+        and not is_last_line_in_doubt
+    }
 
     name = cue.actor.text
     if cue.time.is_relative and is_last_line_in_doubt { _ = in_doubt.add(name) }

@@ -285,6 +285,11 @@ pub fn stereo_header(frames: Size, rate: Rate, format: Format) -> List<u8> {
   claim result.size >= 8 and result[result.size - 8..][..4] == "data".bytes
   claim result.le32(result.size - 4) == frames * format.frame_size()
 
+  // A player is told the mix's own rate, that it has two channels, and how its samples are stored.
+  claim result.le32(24) == rate and result.le16(22) == 2
+  claim result.le16(20) == if format is :float32 { 3 } else { 1 }
+  claim result.le16(34) == 8 * stored(0.0, format).size
+
   header(Layout { encoding: format.encoding, is_stereo: true, rate }, frames * format.frame_size())
 }
 
