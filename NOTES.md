@@ -3,6 +3,9 @@
 ## Open questions
 - The spec doesn't say what an echo does when its actor walks on. Here it keeps ringing from the spot where the word was spoken, as it would in a real room.
 - The spec doesn't say what to do with files at different sample rates. Here that's a mistake in the script, and nothing is resampled.
+- Should a float file that's far past full scale be refused? Here one damaged sample of 1e30 turns the whole mix down by 600 dB, and `render` says so and succeeds. A limit would name the file, but could refuse floats that were saved at an integer's scale.
+- Is rule 6 meant to hold if the disk fails at a save's very last step, the sync of its folder? Here `render` exits with 3, but the whole new mix has already replaced the old one. Undoing that would take a backup, and more writes to a failing disk.
+- How many spots can "several" be? Here there's no limit, but planning a two-minute walk takes about 3 s among 1,000 spots, and 45 s among 4,000.
 
 ## Rules that must always hold
 1. An actor who stands still on a spot sounds exactly as that spot's impulse response says: the mix matches plain direct convolution, apart from rounding.
@@ -28,4 +31,5 @@
 - A change that the disk doesn't date, such as a write through a memory mapping, is only noticed if it changes a loud mix's peak between the two passes. That's a mistake with no line, and nothing is saved.
 - An output is refused if it's the script or a sound under any name, such as a link.
 - The mix and the sounds have to be plain files, and not pipes, though rendering to /dev/null reports the peak. Only `render` knows the format, so only it refuses a scene that's too long for one.
+- A render that's interrupted can leave a hidden, unfinished file beside the mix, which the next render to that name removes.
 - `sample` refuses a folder that has anything in it.

@@ -35,8 +35,8 @@ This script works in the sample's folder.
 
 - A TIME is `12.5`, `1:02.5` or `1:00:00`. With a `+`, it counts from the end of the last `says` above it.
 - Each actor's cues go in order of time. An actor can walk and talk at once, and different actors can overlap.
-- `#` begins a comment. Put a name that has spaces in double quotes.
-- Files are named from the script's folder, and have to be inside it. They're mono or stereo WAV files, as 8 to 32-bit PCM or floats, and all at one sample rate.
+- A word that starts with `#` begins a comment. Put a name that has spaces in double quotes.
+- Files are named from the script's folder, and have to be inside it. They're mono or stereo WAV files, as 8, 16, 24 or 32-bit PCM or floats, and all at one sample rate.
 
 A mistake is shown under its line:
 
@@ -69,7 +69,7 @@ These times are on four cores of a Xeon with AVX-512, at 48 kHz with three-secon
 - These proofs hold for whatever samples the convolver gives, so that they're the right ones is only tested. They end where the bytes are handed over to be written.
 
 **Moving** (src/fade.stet, src/floor.stet)
-- All along a line, and across the joins between fades, a spot's share changes by no more from one sample to the next than a 20 ms fade allows, to within rounding. Multiplying the voice by those shares is only tested.
+- All along a line, and across the joins between fades, a spot's share changes by no more from one sample to the next than a 20 ms fade allows, to within rounding. Multiplying the voice by those shares, and carrying them from one line into the next, are only tested.
 - At any point in a space, each spot's share is from 0 to 1, and they add up to 1, to within rounding. That rests on the spots having some influence there, which is checked on every call. Collecting the shares along a line, and between two spaces, is only tested.
 
 **The schedule** (src/stretch.stet, src/job.stet)
@@ -83,7 +83,7 @@ These times are on four cores of a Xeon with AVX-512, at 48 kHz with three-secon
 - If any cue can't be followed, the script is refused, with at least one message. Which cues those are, and when each line starts, are only tested.
 - Every mistake that's shown under a line points to a part of a line that the script has.
 - A sound's samples lie inside its file, the frames that are asked for lie inside those samples, and what's decoded lies inside what was read. That a read's bytes are among its file's samples is also checked on every call.
-- That the rest never crashes is only tested: opening files and gathering their headers, filling buffers, the convolver, and encoding the output.
+- That the rest never crashes is only tested: opening files and gathering their headers, filling buffers, the convolver, encoding the output, and finding the sound that made a mix overflow.
 
 **Your files** (src/main.stet)
 - `render` changes files only by saving the mix, and only after the system has said that the output is missing, or is another file than the script and each of its sounds. It can't see another program move a recording there after that.
@@ -96,5 +96,5 @@ These times are on four cores of a Xeon with AVX-512, at 48 kHz with three-secon
 - In the finished mix, walks and leaps add no clicks or dropouts, even where one recording runs straight into the next, and each word echoes from where it was spoken.
 - The mix is the same on one core as on several.
 - A render that's killed, or whose disk fails, leaves the old mix or the new one.
-- A sound that changes at any moment of a render, even between a loud mix's two passes, gives a whole mix of the old sound or the new, or else a message and the earlier mix.
-- Each kind of mistake gets its message, at the right line.
+- A sound that changes at any moment of a render, even between a loud mix's two passes or with its date put back, gives a whole mix of the old sound or the new, or else a message and the earlier mix. That needs the disk to record when it changed.
+- Each kind of mistake gets its message, at the right line, and one slip in a cue gets just one message.
