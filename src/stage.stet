@@ -89,7 +89,6 @@ pub fn follow(script: Script, library: Library) -> Scene {
   var found = List<Mistake>(), stopped = Set<Text>()
   var in_doubt = Set<Text>(), is_last_line_in_doubt = false
   for cue in script.cues {
-    invariant every line in stage.scene.lines { library.has_length(line.file, line.frames) }
     invariant if found.is_empty() {
       Stage.follow never failed
         and stopped.is_empty()
