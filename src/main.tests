@@ -185,6 +185,31 @@ test "the mix never replaces one of the scene's own files" with scenarios {
   })
 }
 
+fn not_a_mix(name: Str) -> CommandResult {
+  CommandResult {
+    exit_code: 2,
+    stderr: "rooms: {name} isn't an earlier mix, so it won't be replaced\n",
+  }
+}
+
+test "another script and a spare take are kept, but an empty file and a mix are replaced"
+    with scenarios {
+  with_scene(() => {
+    write_file("play/scene2.txt", "{scene}\n1 ann says spare.wav")
+    write_file("play/spare.wav", wav_of([0.125, 0.125], false))
+    expect run_command("render play/scene.txt play/scene2.txt") == not_a_mix("play/scene2.txt")
+    expect run_command("render play/scene.txt play/spare.wav") == not_a_mix("play/spare.wav")
+    expect run_command("check play/scene2.txt").stdout
+      .contains("0:01.000  0:01.002  ann    spare.wav")
+
+    write_file("mix.wav", "")
+    for format in ["float32", "pcm16", "pcm24", "float32"] {
+      expect run_command("{render_scene} --format {format}").exit_code == 0
+      expect_saved_mix(1.0)
+    }
+  })
+}
+
 test "whatever fails, the mix is the old one or the new one" with scenarios {
   // A loud scene's first save is abandoned.
   level = each("0dB", "20dB")
