@@ -1,12 +1,12 @@
 // These tests run the real main on a simulated machine.
 import server/scenarios {
-  CommandResult, check_all_or_nothing, main_host, read_file_bytes, remove_file, run_command,
-  write_file,
+  CommandResult, check_all_or_nothing, main_host, read_file, read_file_bytes, remove_file,
+  run_command, write_file,
 }
 
 import file_details
 import sim
-import ./signals
+import ./signals { chunk, format_fields, riff }
 
 const scene = """
   space hall
@@ -207,6 +207,59 @@ test "another script and a spare take are kept, but an empty file and a mix are 
       expect run_command("{render_scene} --format {format}").exit_code == 0
       expect_saved_mix(1.0)
     }
+  })
+}
+
+// Renders the scene over a file, which has to be either replaced or left just as it was.
+fn is_replaced(contents: [u8]) -> Bool {
+  write_file("mix.wav", contents)
+  result = run_command(render_scene)
+  if result.exit_code == 0 {
+    expect_saved_mix(1.0)
+  } else {
+    expect result == not_a_mix("mix.wav") and saved_mix() == contents
+  }
+
+  result.exit_code == 0
+}
+
+test "a file that isn't a WAV file is only replaced if it's empty" (contents: List<u8>)
+    with scenarios {
+  with_scene(() => { expect is_replaced(contents) == contents.is_empty() })
+}
+
+type AnyRate = Int where 0 <= it <= 4_000_000
+type Padding = Int where 0 <= it <= 3000
+
+test "a WAV file is only replaced if it's stereo, in one of a mix's formats" (
+  rate: AnyRate,
+  padding: Padding,
+  is_extensible: Bool,
+) with scenarios {
+  kinds: List<(u16, u16)> = [(1, 8), (1, 16), (1, 24), (1, 32), (3, 32), (3, 64), (2, 16)]
+  with_scene(() => {
+    for (tag, bits) in kinds {
+      for channels in [u16(1), 2, 6] {
+        var fields =
+          format_fields(if is_extensible { 0xfffe } else { tag }, channels, bits, u32(rate))
+        if is_extensible {
+          fields.extend(concat([[22, 0], bits.le_bytes(), [0; 4], tag.le_bytes(), [0; 14]]))
+        }
+
+        junk = chunk("JUNK", List<u8>.filled(padding, 0))
+        expect is_replaced(riff(junk + chunk("fmt ", fields) + chunk("data", [7; 48])))
+          == (channels == 2 and (tag, bits) is (1, 16) | (1, 24) | (3, 32))
+      }
+    }
+  })
+}
+
+test "a mix that's cut short is replaced, if enough is left to give its format" with scenarios {
+  format = each(Format.all)
+  with_scene(() => {
+    expect run_command("{render_scene} --format {format.name}").exit_code == 0
+    mix = saved_mix()
+    for size in 1..=mix.size { expect is_replaced(mix[..size]) == (size >= 36) }
   })
 }
 
@@ -414,5 +467,38 @@ test "an input isn't overwritten even if an editor saves it at any moment of the
     )
 
     expect outcomes == ["kept"]
+  })
+}
+
+// Nothing can guard the moment between the last look at the output and the rename that follows it.
+test "a file that's put at the output before the new mix is all written is kept" with scenarios {
+  level = each("0dB", "20dB")
+  with_scene(() => {
+    write_two_stretches(level)
+    expect run_command(render_scene).exit_code == 0
+    whole = saved_mix()
+
+    outcomes = outcomes_of_change(
+      render_scene,
+      () => {
+        write_two_stretches(level)
+        remove_file("mix.wav")
+        write_file("moment", "too late")
+      },
+      () => if not main_host().edit_disk(disk => disk.files.any((_, bytes) => bytes == whole)) {
+        write_file("mix.wav", "notes")
+        write_file("moment", "in time")
+      },
+      result => {
+        moment = read_file("moment") else panic("it was written")
+        if moment == "in time" {
+          expect result == not_a_mix("mix.wav") and saved_mix() == "notes".bytes
+        }
+
+        moment
+      },
+    )
+
+    expect outcomes == ["in time", "too late"]
   })
 }

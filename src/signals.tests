@@ -34,6 +34,28 @@ pub fn float_file(samples: [F32], is_stereo: Bool, rate: Rate) -> List<u8> {
   file
 }
 
+// These put a WAV file together by hand.
+pub fn chunk(name: Str, contents: [u8]) -> List<u8> {
+  var out = copy name.bytes
+  out.put_le32(u32(contents.size))
+  out.extend(contents)
+  if contents.size % 2 == 1 { out.push(0) }
+  out
+}
+
+pub fn format_fields(tag: u16, channels: u16, bits: u16, rate: u32 = 8000) -> List<u8> {
+  var out = List<u8>()
+  out.put_le16(tag)
+  out.put_le16(channels)
+  out.put_le32(rate)
+  out.put_le32(rate * channels * bits / 8)
+  out.put_le16(channels * bits / 8)
+  out.put_le16(bits)
+  out
+}
+
+pub fn riff(chunks: [u8]) -> List<u8> { chunk("RIFF", concat(["WAVE", chunks])) }
+
 // Returns samples from -1 to 1.
 pub fn noise(seed: Int, size: Size) -> List<F32> {
   var rng = random.new(seed)

@@ -1,26 +1,5 @@
 import random
-import ./signals { Sound, channel_of, sound_of }
-
-fn chunk(name: Str, contents: [u8]) -> List<u8> {
-  var out = copy name.bytes
-  out.put_le32(u32(contents.size))
-  out.extend(contents)
-  if contents.size % 2 == 1 { out.push(0) }
-  out
-}
-
-fn format_fields(tag: u16, channels: u16, bits: u16, rate: u32 = 8000) -> List<u8> {
-  var out = List<u8>()
-  out.put_le16(tag)
-  out.put_le16(channels)
-  out.put_le32(rate)
-  out.put_le32(rate * channels * bits / 8)
-  out.put_le16(channels * bits / 8)
-  out.put_le16(bits)
-  out
-}
-
-fn riff(chunks: [u8]) -> List<u8> { chunk("RIFF", concat(["WAVE", chunks])) }
+import ./signals { Sound, channel_of, chunk, format_fields, riff, sound_of }
 
 fn file_of(format: [u8], samples: [u8]) -> List<u8> {
   riff(chunk("fmt ", format) + chunk("data", samples))
