@@ -13,7 +13,7 @@
 3. Every echo rings out in full, even after the last line, and after its actor has left.
 4. The mix never clips, and a mix that's quiet enough is left as it is.
 5. A mistake in a script, or a bad sound file, gets a message that points to its line. It never gets a crash or a wrong mix.
-6. My recordings and my script are never overwritten, and a render that fails leaves the earlier mix as it was.
+6. `render` never replaces a file unless it's empty or could be an earlier mix, and never one of the scene's own. A stereo recording that the script doesn't name can't be told from a mix, if it's in one of a mix's formats, and so isn't protected. A render that fails leaves the earlier mix as it was.
 
 ## Other rules
 - The shares of a voice add up to 1 in amplitude. So the direct sound keeps its level between two spots, and unrelated reverberation dips by up to 3 dB. Responses blend best when their direct sounds start at the same sample.
@@ -29,7 +29,9 @@
 - A float file can go past full scale by any amount. If the mix overflows, `render` blames the loudest such file that's heard in it, which `check` can't foresee.
 - Sounds are read as the mix comes to them. One that changes after it was checked, even just in its permissions or tags, is a mistake, at a line that uses it, unless it's at most 8 KB and so was read whole.
 - A change that the disk doesn't date, such as a write through a memory mapping, is only noticed if it changes a loud mix's peak between the two passes. That's a mistake with no line, and nothing is saved.
-- An output is refused if it's the script or a sound under any name, such as a link.
+- An output is refused if it's the script or a sound under any name, such as a link. That comes before asking whether it could be a mix, and so do mistakes in the script.
+- An output's header counts as a mix's even if it's extensible or has other chunks, but not if it's cut off before it has given its format. One that can't be read is kept, even if it's empty.
+- The output is looked at again once the new mix is on the disk, so a file that's put there during a render is kept too, unless it comes in the instant before the rename.
 - The mix and the sounds have to be plain files, and not pipes, though rendering to /dev/null reports the peak. Only `render` knows the format, so only it refuses a scene that's too long for one.
 - A render that's interrupted can leave a hidden, unfinished file beside the mix, which the next render to that name removes.
 - `sample` refuses a folder that has anything in it.

@@ -44,7 +44,11 @@ A mistake is shown under its line:
         0:00.5  mara walks to tabel over 3s
                               ^^^^^
 
-A mix that would peak above -1 dBFS is turned down as a whole, and `render` says by how much. The exit code is 1 for a mistake in the scene, 2 for a bad command line or a script that can't be read, and 3 if the output couldn't be written.
+A mix that would peak above -1 dBFS is turned down as a whole, and `render` says by how much.
+
+`render` only replaces a file that's empty or could be an earlier mix, and never one of the scene's own. That goes by its header, which has to say that it's a stereo WAV file in pcm16, pcm24 or float32, at any rate. **So a stereo recording in one of those formats can't be told from a mix, and is replaced unless the script names it.**
+
+The exit code is 1 for a mistake in the scene, 2 for a bad command line, a script that can't be read or a file that won't be replaced, and 3 if the output couldn't be written, or the file that's there couldn't be read.
 
 ## How it works
 Each line is shared between the spots around its actor (src/floor.stet), with the shares fading every 20 ms (src/fade.stet). An actor who stands between spots gets one blend of their responses (src/mix.stet). The inputs are then convolved by partitioned overlap-add, on all cores (src/convolve.stet). The butterflies and spectrum products work on sixteen frequencies at once, with AVX-512 or AVX2 on x86-64 (src/fft.stet).
@@ -87,6 +91,7 @@ These times are on four cores of a Xeon with AVX-512, at 48 kHz with three-secon
 
 **Your files** (src/main.stet)
 - `render` changes files only by saving the mix, and only after the system has said that the output is missing, or is another file than the script and each of its sounds. It can't see another program move a recording there after that.
+- A save only starts after a check has found no file there that has to be kept, and only succeeds if that check passes again once the new mix is on the disk. Which files the check keeps is only tested.
 - It only reports success if a save succeeded, or it found that the output is /dev/null.
 - `sample` only adds new files, and `check` changes none.
 
@@ -95,6 +100,7 @@ These times are on four cores of a Xeon with AVX-512, at 48 kHz with three-secon
 - Generated scenes match a plain mix to the same tolerance, however they're cut into stretches, and so does one whose files are mono or stereo in any of the three formats. A 21-minute episode matches a model in Python to within 3e-7, on a few of its samples.
 - In the finished mix, walks and leaps add no clicks or dropouts, even where one recording runs straight into the next, and each word echoes from where it was spoken.
 - The mix is the same on one core as on several.
+- A file that isn't empty, and whose header isn't a mix's, is kept, even if it arrives while the mix is being written.
 - A render that's killed, or whose disk fails, leaves the old mix or the new one.
 - A sound that changes at any moment of a render, even between a loud mix's two passes or with its date put back, gives a whole mix of the old sound or the new, or else a message and the earlier mix. That needs the disk to record when it changed.
 - Each kind of mistake gets its message, at the right line, and one slip in a cue gets just one message.

@@ -133,7 +133,15 @@ fn render_to_file(source: Source, out: Path, format: Format) {
     any Source.prepare(_) returned production { is_no_input(path, source, production.sounds) }
   }
 
-  claim never uses files except [files.read, file_changes.save_by_writer, file_changes.Writer.add]
+  claim never uses files except [
+    files.read,
+    file_changes.save_by_writer,
+    file_changes.Writer.add,
+    file_changes.Writer.sync,
+  ]
+
+  // What's there was also found to be nothing that has to be kept.
+  claim before file_changes.save_by_writer(path, _, _) { must_be_kept(path) returned false }
 
   // It only reports success if the mix was saved, or was meant for /dev/null.
   claim if succeeds {
@@ -151,6 +159,8 @@ fn render_to_file(source: Source, out: Path, format: Format) {
     message = "this line rings on past {limit}, which is all that a {format.name} WAV file can hold"
     fail source.failure(Mistakes { all: [line.file.span.mistake(message)] })
   }
+
+  refuse_if_kept(out)
 
   // Most mixes aren't too loud, and are saved at the first try. The others' peaks are then known.
   peak = save_mix(source, production.sounds, mix, out, format, level.ceiling)
@@ -185,10 +195,18 @@ fn save_mix(
   claim write_mix.calls.size <= 1
   claim never uses file_changes.Writer.add except [write_mix]
 
+  // Nor does it succeed without another look at what it replaces, once the mix is on the disk.
+  claim not (file_changes.save_by_writer returned _) or last must_be_kept(out) returned false
+  claim before must_be_kept(_) { file_changes.Writer.sync returned _ }
+
   var peak: F32 = 0.0, unwritten: io.Error? = none
   {
     file_changes.save_by_writer(out, (edit file) => {
       peak = write_mix(edit file, sounds, mix, format, loudest).peak
+
+      // A file may have been put there meanwhile, and the sync can be much of that time.
+      file.sync()
+      refuse_if_kept(out)
     }) catch io.Error(e) {
       // A mistake in the scene comes before a failure to write it, and /dev/null only wants its
       // peak.
@@ -199,6 +217,7 @@ fn save_mix(
     match failure {
       Mistakes(found) => fail source.failure(found)
       WrongLevel(wrong) => peak = wrong.peak
+      Failure(refusal) => fail refusal
     }
   }
 
@@ -295,6 +314,21 @@ fn refuse_if_input(out: Path, source: Source, sounds: SoundFiles) {
   if is_input {
     fail Failure.refused("{out.display()} is one of the scene's own files")
   }
+}
+
+fn refuse_if_kept(out: Path) {
+  if (must_be_kept(out) catch e { fail Failure.not_written("{e}") }) {
+    fail Failure.refused("{out.display()} isn't an earlier mix, so it won't be replaced")
+  }
+}
+
+// Whether there's a file here that isn't empty, and couldn't be an earlier mix. A folder, a pipe or
+// a device is left for the save to refuse.
+fn must_be_kept(path: Path) -> Bool {
+  if io.stat(path)?.kind is not some(:file) { return false }
+  file = io.open(path)
+  size = file.size()
+  size > 0 and not wav.could_be_mix(size, (at, count) => sound_files.read_part(file, at, count))
 }
 
 fn describe_level(peak: F32) -> Text {

@@ -29,6 +29,8 @@ fn with_scene(steps: fn()) {
 
 const render_scene = "render play/scene.txt mix.wav"
 
+fn old_mix() -> List<u8> { wav_of([0.125, -0.125], true) }
+
 fn expect_saved_mix(scale: F64) {
   sound = signals.sound_of(read_file_bytes("mix.wav") else panic("there's no mix"))
   left = [0.0, 0.0, 0.5, -0.25, 0.125, -0.0625].map(x => x * scale)
@@ -71,10 +73,10 @@ test "a scene that only gets loud after a stretch has been written is turned dow
 
 // Adds a line to the scene, and returns the first line of the report. The old mix has to survive.
 fn report_after(line: Str) -> Text {
-  write_file("mix.wav", "old")
+  write_file("mix.wav", old_mix())
   write_file("play/scene.txt", "{scene}\n{line}")
   result = run_command(render_scene)
-  expect result.exit_code == 1 and read_file_bytes("mix.wav") == copy "old".bytes
+  expect result.exit_code == 1 and saved_mix() == old_mix()
   result.stderr.lines()[0]
 }
 
@@ -263,12 +265,33 @@ test "a mix that's cut short is replaced, if enough is left to give its format" 
   })
 }
 
+test "a file that can't be read is kept" with scenarios {
+  contents = each(old_mix(), copy "notes".bytes)
+  with_scene(() => {
+    write_file("mix.wav", contents)
+    main_host().run_function(() => file_details.chmod("mix.wav", 0o200) catch e { panic("{e}") })
+
+    expect run_command(render_scene)
+      == CommandResult { exit_code: 3, stderr: "rooms: \"mix.wav\": access is denied\n" }
+    expect saved_mix() == contents
+  })
+}
+
+test "a mistake in the script comes before a file that has to be kept" with scenarios {
+  line = each("1 bo exits", "1 ann says x.wav", "200:00:00 ann says rooms/door.wav")
+  with_scene(() => {
+    write_file("mix.wav", "notes")
+    write_file("play/scene.txt", "{scene}\n{line}")
+    expect run_command(render_scene).exit_code == 1 and saved_mix() == "notes".bytes
+  })
+}
+
 test "whatever fails, the mix is the old one or the new one" with scenarios {
   // A loud scene's first save is abandoned.
   level = each("0dB", "20dB")
   with_scene(() => {
     write_file("play/scene.txt", "{scene} at {level}")
-    write_file("mix.wav", "old")
+    write_file("mix.wav", old_mix())
     check_all_or_nothing(render_scene)
   })
 }
@@ -321,7 +344,7 @@ fn long_take(sample: F32, frames: Size = 2100) -> List<u8> {
 // The mix has two stretches, since its second spot takes the place of its first. Each reads a part
 // of voice.wav, and the second also reads far.wav.
 fn write_two_stretches(level: Str) {
-  write_file("mix.wav", "old")
+  write_file("mix.wav", old_mix())
   write_file("play/voice.wav", long_take(0.5))
   write_file("play/far.wav", long_take(0.75))
   write_file(
@@ -363,7 +386,7 @@ fn outcomes_of_change(
 }
 
 fn refusal(result: CommandResult) -> Text {
-  expect result.exit_code == 1 and saved_mix() == "old".bytes
+  expect result.exit_code == 1 and saved_mix() == old_mix()
   result.stderr.lines()[0]
 }
 

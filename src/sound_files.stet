@@ -97,7 +97,7 @@ fn check<E>(size: Size, read: fn(Size, Size) -> List<u8> fails E) -> (Header, F3
   (header, peak)
 }
 
-fn read_part(file: io.File, at: Size, count: Size) -> List<u8> {
+pub fn read_part(file: io.File, at: Size, count: Size) -> List<u8> {
   file.read_exact(at, count) else fail file.error(:changed)
 }
 

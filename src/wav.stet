@@ -52,36 +52,59 @@ pub fn read_header<E>(size: Size, read: fn(Size, Size) -> List<u8> fails E) -> H
   // The samples lie inside the file.
   claim if succeeds { result.end() <= size }
 
-  riff = read(0, min(size, 12))
-  if riff.slice(0, 4) != "RIFF".bytes or riff.slice(8, 12) != "WAVE".bytes { fail Problem.not_wav }
-
-  format = find_chunk(size, read, "fmt ") else fail Problem.no_format
-  layout = read_layout(read(format.start, min(format.size, page_size)))
+  format = find_format(size, read)
+  if format.end() > size { fail Problem.cut_short }
+  layout = read_fields(read(format.start, min(format.size, page_size))).layout()
   samples = find_chunk(size, read, "data") else fail Problem.cut_short
-  if samples.size % layout.frame_size() != 0 { fail Problem.cut_short }
+  if samples.end() > size or samples.size % layout.frame_size() != 0 { fail Problem.cut_short }
   if samples.size == 0 { fail Problem.empty }
   Header { layout, start: samples.start, frames: samples.size / layout.frame_size() }
 }
 
-// Where a chunk's contents are in its file.
+// Whether a file's header says that it's stereo, in one of the formats that can be written. Its
+// rate doesn't matter, and nor does whether the rest of it is there.
+pub fn could_be_mix<E>(size: Size, read: fn(Size, Size) -> List<u8> fails E) -> Bool {
+  claim never panics
+
+  fields = {
+    format = find_format(size, read)
+    read_fields(read(format.start, min(min(format.size, size - format.start), page_size)))
+  } catch Problem(_) {
+    return false
+  }
+
+  fields.channels == 2 and Format.all.any(format => fields.encoding() == format.encoding)
+}
+
+// Where a chunk's contents are in its file. They can end past the end of one that's cut short.
 type Chunk { start: Size, size: Size }
+
+fn Chunk.end(self) -> Int { @start + @size }
 
 // A header is read this many bytes at a time.
 const page_size = 1024
 
+fn find_format<E>(file_size: Size, read: fn(Size, Size) -> List<u8> fails E) -> Chunk {
+  claim if succeeds { result.start <= file_size }
+
+  riff = read(0, min(file_size, 12))
+  if riff.slice(0, 4) != "RIFF".bytes or riff.slice(8, 12) != "WAVE".bytes { fail Problem.not_wav }
+  find_chunk(file_size, read, "fmt ") else fail Problem.no_format
+}
+
 // Returns the first chunk that has this name.
 fn find_chunk<E>(file_size: Size, read: fn(Size, Size) -> List<u8> fails E, name: [u8]) -> Chunk? {
-  claim if succeeds and result is some(chunk) { chunk.start + chunk.size <= file_size }
+  claim if succeeds and result is some(chunk) { chunk.start <= file_size and chunk.size < 1 << 32 }
 
   var at = 12
   while at <= file_size - 8 {
     first = at
     page = read(first, min(file_size - first, page_size))
     if page.size < 8 { fail Problem.cut_short }
-    while at - first <= page.size - 8 {
+    while at - first <= page.size - 8 and at <= file_size - 8 {
       size = Int(page.load_le32(at - first + 4))
-      if at + 8 + size > file_size { fail Problem.cut_short }
       if page[at - first..][..4] == name { return Chunk { start: at + 8, size } }
+      if at + 8 + size > file_size { fail Problem.cut_short }
       at += 8 + size + size % 2
     }
   }
@@ -89,19 +112,32 @@ fn find_chunk<E>(file_size: Size, read: fn(Size, Size) -> List<u8> fails E, name
   none
 }
 
-fn read_layout(chunk: [u8]) -> Layout {
+// What a format chunk says, before any of it is checked.
+type Fields { tag: u16, channels: u16, rate: u32, frame_size: u16, bits: u16 }
+
+fn read_fields(chunk: [u8]) -> Fields {
   if chunk.size < 16 { fail Problem.no_format }
   var tag = chunk.load_le16(0)
   if tag == extensible_tag { tag = chunk.le16(24) else fail Problem.no_format }
-  channels = Int(chunk.load_le16(2))
-  if channels is not 1 | 2 { fail Problem.bad_channels }
-  rate = Rate.of(Int(chunk.load_le32(4))) else fail Problem.bad_rate
-  bits = Int(chunk.load_le16(14))
-  encoding = Encoding.all.first_where(it => it.tag == tag and 8 * Int(it.size) == bits)
-    else fail Problem.unknown_format
-  if Int(chunk.load_le16(12)) != channels * Int(encoding.size) { fail Problem.unknown_format }
+  Fields {
+    tag,
+    channels: chunk.load_le16(2),
+    rate: chunk.load_le32(4),
+    frame_size: chunk.load_le16(12),
+    bits: chunk.load_le16(14),
+  }
+}
 
-  Layout { encoding, is_stereo: channels == 2, rate }
+fn Fields.encoding(self) -> Encoding? {
+  encoding = try Encoding.all.first_where(it => it.tag == @tag and 8 * Int(it.size) == @bits)
+  if @frame_size == Int(@channels) * Int(encoding.size) { encoding } else { none }
+}
+
+fn Fields.layout(self) -> Layout {
+  if @channels is not 1 | 2 { fail Problem.bad_channels }
+  rate = Rate.of(Int(@rate)) else fail Problem.bad_rate
+  encoding = @encoding() else fail Problem.unknown_format
+  Layout { encoding, is_stereo: @channels == 2, rate }
 }
 
 // Whether a file's samples have to be read to tell if they're good.

@@ -26,6 +26,14 @@ grep -q "can't use 'pipe.wav': it's a pipe" log
 "$PROGRAM" render demo/scene.txt /dev/null 2> log
 grep -q '^wrote /dev/null: 1:58.* at 48000 Hz, peak -[0-9.]* dBFS$' log
 
+# Nor is a pipe or a folder read or replaced, when it's given as the output.
+for out in demo/pipe.wav demo/rooms; do
+  code=0
+  "$PROGRAM" render demo/scene.txt "$out" 2> log || code=$?
+  [ "$code" = 3 ]
+done
+[ -p demo/pipe.wav ]
+
 # A scene can be as long as a WAV file can hold.
 { cat demo/scene.txt; echo '6:12:40 zed enters at pool in cave'; echo '6:12:40 zed says voices/pip-04.wav'; } > demo/long.txt
 "$PROGRAM" render demo/long.txt /dev/null --format pcm16 2> log
