@@ -105,6 +105,26 @@ test "a mistake of any kind is reported, and nothing is written" with scenarios 
   })
 }
 
+const too_loud = "it has a sample more than 120 dB past full scale"
+
+test "a damaged sample is named at its line, but exactly 1,000,000 can be turned down"
+    with scenarios {
+  with_scene(() => {
+    write_file("play/take.wav", wav_of([0.5, 0.0, 1e30], false))
+    expect report_after("1 ann says take.wav")
+      == "play/scene.txt:5:12: can't use 'take.wav': {too_loud}"
+    expect run_command("check play/scene.txt") == run_command(render_scene)
+
+    write_file("play/take.wav", wav_of([1e6, 0.0, -1e6], false))
+    write_file("play/scene.txt", "{scene}\n1 ann says take.wav at -120dB")
+    write_file("play/rooms/door.wav", wav_of([0.5], false))
+    expect run_command(render_scene).stderr.ends_with("peak -6.0 dBFS\n")
+
+    write_file("play/rooms/door.wav", wav_of([1_000_000.0625], false))
+    expect report_after("") == "play/scene.txt:2:23: can't use 'rooms/door.wav': {too_loud}"
+  })
+}
+
 type Position = Int where 0 <= it <= 70_000
 
 test "whichever sound overflows the mix is the one that's blamed" (at: Position) with scenarios {
