@@ -141,6 +141,50 @@ test "whichever sound overflows the mix is the one that's blamed" (at: Position)
   })
 }
 
+// A float file that's silent but for one sample, which may be in either channel.
+fn file_with(sample: F64, at: Size, bits: u16, channels: u16) -> List<u8> {
+  size = Int(bits) / 8
+  var bytes = List<u8>.filled(at * size, 0)
+  if bits == 32 { bytes.put_le32(F32(sample).bits()) } else { bytes.put_le64(sample.bits()) }
+  bytes.grow_to((bytes.size + 1).round_up(size * Int(channels)), 0)
+  riff(chunk("fmt ", format_fields(3, channels, bits, 1000)) + chunk("data", bytes))
+}
+
+type Level = Int where -120 <= it <= 120
+type Exponent = Int where 0 <= it <= 38
+
+test "any sound is refused at its line just if it has a sample that's beyond 1,000,000" (
+  at: Position,
+  exponent: Exponent,
+  level: Level,
+  is_negative: Bool,
+  is_stereo: Bool,
+  is_wide: Bool,
+) with scenarios {
+  (name, place) = each(("rooms/door.wav", "2:23"), ("a.wav", "5:12"), ("unheard.wav", "6:22"))
+
+  // The next F32 after 1,000,000 is a sixteenth more, so a thirty-second more is rounded down.
+  sizes = [(F64(10.0).powi(exponent), exponent <= 6), (1e6 + 0.03125, true), (1e6 + 0.032, false)]
+  with_scene(() => {
+    write_file("play/a.wav", wav_of([0.5], false))
+    write_file("play/unheard.wav", wav_of([0.5], false))
+    for (size, is_allowed) in sizes {
+      sample = if is_negative { -size } else { size }
+      file = file_with(sample, at, if is_wide { 64 } else { 32 }, if is_stereo { 2 } else { 1 })
+      write_file("play/{name}", file)
+      more = "1 ann says a.wav at {level}dB\nspot far at 9 9 uses unheard.wav"
+      if is_allowed {
+        write_file("play/scene.txt", "{scene}\n{more}")
+        expect run_command("check play/scene.txt").exit_code == 0
+        expect run_command(render_scene).exit_code == 0
+      } else {
+        expect report_after(more) == "play/scene.txt:{place}: can't use '{name}': {too_loud}"
+        expect run_command("check play/scene.txt") == run_command(render_scene)
+      }
+    }
+  })
+}
+
 test "a long recording is read in pieces, but a bad float at its end is found first"
     with scenarios {
   with_scene(() => {
