@@ -3,7 +3,6 @@
 ## Open questions
 - The spec doesn't say what an echo does when its actor walks on. Here it keeps ringing from the spot where the word was spoken, as it would in a real room.
 - The spec doesn't say what to do with files at different sample rates. Here that's a mistake in the script, and nothing is resampled.
-- Should a float file that's far past full scale be refused? Here one damaged sample of 1e30 turns the whole mix down by 600 dB, and `render` says so and succeeds. A limit would name the file, but could refuse floats that were saved at an integer's scale.
 - Is rule 6 meant to hold if the disk fails at a save's very last step, the sync of its folder? Here `render` exits with 3, but the whole new mix has already replaced the old one. Undoing that would take a backup, and more writes to a failing disk.
 - How many spots can "several" be? Here there's no limit, but planning a two-minute walk takes about 3 s among 1,000 spots, and 45 s among 4,000.
 
@@ -14,6 +13,7 @@
 4. The mix never clips, and a mix that's quiet enough is left as it is.
 5. A mistake in a script, or a bad sound file, gets a message that points to its line. It never gets a crash or a wrong mix.
 6. `render` never replaces a file unless it's empty or could be an earlier mix, and never one of the scene's own. A stereo recording that the script doesn't name can't be told from a mix, if it's in one of a mix's formats, and so isn't protected. A render that fails leaves the earlier mix as it was.
+7. A sound that's more than 120 dB past full scale is named at its line, and never reaches a mix, whatever its level in the script, and whether or not it's heard.
 
 ## Other rules
 - The shares of a voice add up to 1 in amplitude. So the direct sound keeps its level between two spots, and unrelated reverberation dips by up to 3 dB. Responses blend best when their direct sounds start at the same sample.
@@ -26,9 +26,9 @@
 - A script with a zero byte anywhere, as a sound or UTF-16 has, is refused as a whole.
 - Names can't start with a digit, a sign or a period. Coordinates are within 100 km, spots are at least 1 mm apart, levels are within 120 dB, and sample rates are from 1,000 to 768,000 Hz.
 - A sample that's 300 dB below full scale is read as silence. PCM output is rounded, with no dither.
-- A float file can go past full scale by any amount. If the mix overflows, `render` blames the loudest such file that's heard in it, which `check` can't foresee.
+- A float sample can be up to 1,000,000 either way, once it's rounded to 32 bits. A file that also has a NaN or an infinity is refused for that.
 - Sounds are read as the mix comes to them. One that changes after it was checked, even just in its permissions or tags, is a mistake, at a line that uses it, unless it's at most 8 KB and so was read whole.
-- A change that the disk doesn't date, such as a write through a memory mapping, is only noticed if it changes a loud mix's peak between the two passes. That's a mistake with no line, and nothing is saved.
+- A change that the disk doesn't date, such as a write through a memory mapping, is only noticed if it gives the sound a bad sample, or changes a loud mix's peak between the two passes. The latter is a mistake with no line. Either way, nothing is saved.
 - An output is refused if it's the script or a sound under any name, such as a link. That comes before asking whether it could be a mix, and so do mistakes in the script.
 - An output's header counts as a mix's even if it's extensible or has other chunks, but not if it's cut off before it has given its format. One that can't be read is kept, even if it's empty.
 - The output is looked at again once the new mix is on the disk, so a file that's put there during a render is kept too, unless it comes in the instant before the rename.

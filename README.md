@@ -36,7 +36,7 @@ This script works in the sample's folder.
 - A TIME is `12.5`, `1:02.5` or `1:00:00`. With a `+`, it counts from the end of the last `says` above it.
 - Each actor's cues go in order of time. An actor can walk and talk at once, and different actors can overlap.
 - A word that starts with `#` begins a comment. Put a name that has spaces in double quotes.
-- Files are named from the script's folder, and have to be inside it. They're mono or stereo WAV files, as 8, 16, 24 or 32-bit PCM or floats, and all at one sample rate.
+- Files are named from the script's folder, and have to be inside it. They're mono or stereo WAV files, as 8, 16, 24 or 32-bit PCM or floats, and all at one sample rate. One with a sample above 1,000,000 or below -1,000,000, which is 120 dB past full scale, is refused as damaged.
 
 A mistake is shown under its line:
 
@@ -87,7 +87,7 @@ These times are on four cores of a Xeon with AVX-512, at 48 kHz with three-secon
 - If any cue can't be followed, the script is refused, with at least one message. Which cues those are, and when each line starts, are only tested.
 - Every mistake that's shown under a line points to a part of a line that the script has.
 - A sound's samples lie inside its file, the frames that are asked for lie inside those samples, and what's decoded lies inside what was read. That a read's bytes are among its file's samples is also checked on every call.
-- That the rest never crashes is only tested: opening files and gathering their headers, filling buffers, the convolver, encoding the output, and finding the sound that made a mix overflow.
+- That the rest never crashes is only tested: opening files and gathering their headers, filling buffers, the convolver, and encoding the output.
 
 **Your files** (src/main.stet)
 - `render` changes files only by saving the mix, and only after the system has said that the output is missing, or is another file than the script and each of its sounds. It can't see another program move a recording there after that.
@@ -103,4 +103,5 @@ These times are on four cores of a Xeon with AVX-512, at 48 kHz with three-secon
 - A file that isn't empty, and whose header isn't a mix's, is kept, even if it arrives while the mix is being written.
 - A render that's killed, or whose disk fails, leaves the old mix or the new one.
 - A sound that changes at any moment of a render, even between a loud mix's two passes or with its date put back, gives a whole mix of the old sound or the new, or else a message and the earlier mix. That needs the disk to record when it changed.
+- A sound with a sample more than 120 dB past full scale is named at its line, by both `check` and `render`. Floats are checked again as they're read for the mix, so one that's damaged meanwhile is named too.
 - Each kind of mistake gets its message, at the right line, and one slip in a cue gets just one message.

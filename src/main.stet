@@ -221,13 +221,6 @@ fn save_mix(
     }
   }
 
-  // No level in a script is enough to overflow, so that takes a file that's far past full scale.
-  if not peak.is_finite() {
-    file = mix.files().max_by(file => sounds.float_peak(file.text)) else panic("somebody speaks")
-    mistake = library.unusable(file, "it's too loud for the mix to be computed")
-    fail source.failure(Mistakes { all: [mistake] })
-  }
-
   if unwritten is some(e) { fail Failure.not_written("{e}") }
   peak
 }

@@ -98,9 +98,9 @@ test "a mistake of any kind is reported, and nothing is written" with scenarios 
     expect report_after("1 ann says ../secret.wav")
       == "play/scene.txt:5:12: can't use '../secret.wav': it isn't inside the script's folder"
     expect report_after("1 ann says huge.wav at 100dB")
-      == "play/scene.txt:5:12: can't use 'huge.wav': it's too loud for the mix to be computed"
+      == "play/scene.txt:5:12: can't use 'huge.wav': {too_loud}"
     expect run_command("render play/scene.txt nowhere/mix.wav").exit_code == 1
-    expect report_after("200:00:00 ann says huge.wav")
+    expect report_after("200:00:00 ann says rooms/door.wav")
       == "play/scene.txt:5:20: this line rings on past 11930:27.872, which is all that a pcm24 WAV file can hold"
   })
 }
@@ -126,20 +126,6 @@ test "a damaged sample is named at its line, but exactly 1,000,000 can be turned
 }
 
 type Position = Int where 0 <= it <= 70_000
-
-test "whichever sound overflows the mix is the one that's blamed" (at: Position) with scenarios {
-  (name, place) = each(("rooms/door.wav", "2:23"), ("a.wav", "5:12"), ("b.wav", "6:13"))
-  huge = wav_of(List<F32>.filled(at, 0.0) + [-3e38, 0.5], false)
-  with_scene(() => {
-    write_file("play/a.wav", wav_of([2.0], false))
-    write_file("play/b.wav", wav_of([0.5], false))
-    write_file("play/unheard.wav", wav_of([F32.max_value()], false))
-    write_file("play/{name}", huge)
-    more = "1 ann says a.wav at 20dB\n+0 ann says b.wav at 20dB\nspot far at 9 9 uses unheard.wav"
-    expect report_after(more)
-      == "play/scene.txt:{place}: can't use '{name}': it's too loud for the mix to be computed"
-  })
-}
 
 // A float file that's silent but for one sample, which may be in either channel.
 fn file_with(sample: F64, at: Size, bits: u16, channels: u16) -> List<u8> {
@@ -182,6 +168,25 @@ test "any sound is refused at its line just if it has a sample that's beyond 1,0
         expect run_command("check play/scene.txt") == run_command(render_scene)
       }
     }
+  })
+}
+
+test "a NaN or an infinity is reported as such, even after a sample that's too loud"
+    with scenarios {
+  last = each(F32.nan(), -F32.infinity())
+  with_scene(() => {
+    write_file("play/long.wav", wav_of([1e30] + List<F32>.filled(70_000, 0.0) + [last], false))
+    expect report_after("1 ann says long.wav")
+      == "play/scene.txt:5:12: can't use 'long.wav': one of its samples is infinite or isn't a number"
+  })
+}
+
+test "the loudest sounds that are allowed don't overflow at the highest level" with scenarios {
+  with_scene(() => {
+    write_file("play/rooms/door.wav", wav_of(List<F32>.filled(200_000, 1e6), false))
+    write_file("play/line one.wav", wav_of(List<F32>.filled(200_000, 1e6), false))
+    write_file("play/scene.txt", "{scene} at 120dB")
+    expect run_command(render_scene).stderr.ends_with("turned down 467.0 dB to avoid clipping\n")
   })
 }
 
@@ -533,6 +538,30 @@ test "a loud mix is turned down by its own peak, even if a sound changes and kee
       "peak 0.891",
       "play/scene.txt: one of its sounds changed while it was being mixed",
     ])
+  })
+}
+
+test "a sound that's damaged during a render never reaches the mix, even if the disk doesn't date that"
+    with scenarios {
+  (sample, reason): (F32, Str) =
+    each((1e30, too_loud), (F32.nan(), "one of its samples is infinite or isn't a number"))
+  level = each("0dB", "20dB")
+  with_scene(() => {
+    write_two_stretches(level)
+    expect run_command(render_scene).exit_code == 0
+    before = saved_mix()
+
+    outcomes = outcomes_of_change(
+      render_scene,
+      () => write_two_stretches(level),
+      () => main_host().edit_disk(disk => { disk.files["play/far.wav"] = long_take(sample) }),
+      result => {
+        if result.exit_code != 0 { return refusal(result) }
+        if saved_mix() == before { "old sound" } else { "wrong mix" }
+      },
+    )
+
+    expect outcomes == ["play/scene.txt:3:22: can't use 'far.wav': {reason}", "old sound"]
   })
 }
 

@@ -225,13 +225,6 @@ fn Mix.end_of(self, speech: Speech) -> Size {
   end
 }
 
-// Each use of a sound that's heard in the mix, with the responses before the voices.
-pub fn Mix.files(self) -> List<Word> {
-  claim every file in result { @library.has(file) }
-
-  @responses.map(response => response.file) + @speeches.map(speech => speech.line.file)
-}
-
 pub fn Mix.longest_response(self) -> Size {
   @responses.map(response => response.frames).max() else 0
 }

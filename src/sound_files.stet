@@ -16,16 +16,8 @@ const small_file = 8192
 const check_bytes = 1 << 18
 
 // `stat` is what the file was like when it was inspected, and `changed` is the system's own time
-// for it, which no editor can put back. A small file's bytes are `held`. Only floats can go past
-// full scale, so PCM's `float_peak` is 0.
-type SoundFile {
-  path: Path,
-  stat: io.Stat,
-  changed: FileTime,
-  header: Header,
-  float_peak: F32,
-  held: List<u8>?,
-}
+// for it, which no editor can put back. A small file's bytes are `held`.
+type SoundFile { path: Path, stat: io.Stat, changed: FileTime, header: Header, held: List<u8>? }
   // Its samples lie inside it, and inside what's held of it.
   claim @header.end() <= @stat.size
   claim if @held is some(bytes) { bytes.size == @stat.size }
@@ -68,21 +60,21 @@ fn open(path: Path) -> SoundFile {
   if stat.kind is :folder { fail file.error(:is_folder) }
   if stat.size <= small_file {
     bytes = read_part(file, 0, stat.size)
-    (header, float_peak) = check(
+    header = check(
       bytes.size,
       (at, count) => copy bytes.slice(at, at + count) else fail wav.Problem.cut_short,
     )
-    return SoundFile { path, stat, changed, header, float_peak, held: bytes }
+    return SoundFile { path, stat, changed, header, held: bytes }
   }
 
-  (header, float_peak) = check(stat.size, (at, count) => read_part(file, at, count))
-  SoundFile { path, stat, changed, header, float_peak, held: none }
+  header = check(stat.size, (at, count) => read_part(file, at, count))
+  SoundFile { path, stat, changed, header, held: none }
 }
 
-// Returns a file's header, and the peak of its floats.
-fn check<E>(size: Size, read: fn(Size, Size) -> List<u8> fails E) -> (Header, F32) {
+// Returns a file's header, if its samples are good.
+fn check<E>(size: Size, read: fn(Size, Size) -> List<u8> fails E) -> Header {
   claim never panics
-  claim if succeeds { result.0.end() <= size }
+  claim if succeeds { result.end() <= size }
 
   header = wav.read_header(size, read)
   var peak: F32 = 0.0
@@ -94,7 +86,9 @@ fn check<E>(size: Size, read: fn(Size, Size) -> List<u8> fails E) -> (Header, F3
     }
   }
 
-  (header, peak)
+  // This comes last, so that a NaN or an infinity is what's reported, wherever it is.
+  wav.check_peak(peak)
+  header
 }
 
 pub fn read_part(file: io.File, at: Size, count: Size) -> List<u8> {
@@ -109,10 +103,6 @@ fn SoundFiles.find(self, name: Str) -> read SoundFile {
 }
 
 pub fn SoundFiles.header(self, name: Str) -> Header { @find(name).header }
-
-pub fn SoundFiles.float_peak(self, name: Str) -> F32 {
-  @find(name).float_peak catch _ { panic("a bad file is reported before any is mixed") }
-}
 
 // Whether this is one of the sounds.
 pub fn SoundFiles.has_file(self, file: io.Stat) -> Bool {
@@ -156,10 +146,11 @@ pub spec fn SoundFiles.agree_with(self, sounds: Library) -> Bool {
   every name, header in sounds.headers { @has_header(name, header) }
 }
 
-// Whether these bytes of a file are all among its samples.
+// Whether these bytes of a file are all among its samples, and start at one.
 pub fn SoundFiles.has_samples(self, name: Str, at: Size, size: Size) -> Bool {
   @by_name.get(name) is some(:good(sound))
     and sound.header.start <= at
+    and (at - sound.header.start) % Int(sound.header.layout.encoding.size) == 0
     and at + size <= sound.header.start + sound.header.frames * sound.header.layout.frame_size()
 }
 
@@ -190,5 +181,10 @@ pub fn SoundFiles.read(self, name: Word, at: Size, edit into: [u8]) {
     if count < into.size or not is_same { fail file.error(:changed) }
   } catch e {
     fail Mistakes { all: [library.unusable(name, "{e.reason}")] }
+  }
+
+  // A change that the disk didn't date may have damaged it.
+  wav.check_peak(wav.check_samples(into, sound.header.layout.encoding)) catch problem {
+    fail Mistakes { all: [library.unusable(name, problem.message)] }
   }
 }

@@ -12,11 +12,11 @@ test "a file that changes after it's inspected is a mistake at its line" {
   io.save("play/a.wav", file)
   sounds = SoundFiles.inspect("play", [name])
   var bytes = List<u8>.filled(100, 0)
-  sounds.read(name, 9000, edit bytes)
-  expect bytes == file[9000..9100]
+  sounds.read(name, 9002, edit bytes)
+  expect bytes == file[9002..9102]
 
   io.save("play/a.wav", signals.float_file(signals.noise(2, each(10, 5000)), false, 8000))
-  expect sounds.read(name, 9000, edit bytes) fails Mistakes { all }
+  expect sounds.read(name, 9002, edit bytes) fails Mistakes { all }
     and all == [name.span.mistake("can't use 'a.wav': {system.FsError.changed}")]
 }
 
@@ -28,9 +28,9 @@ test "so is one that's rewritten in place, and has its time put back" {
 
   file = io.open_to_write("play/a.wav")
   time = file.stat().modified
-  file.write_at(9000, [1, 2, 3])
+  file.write_at(9002, [1, 2, 3])
   file_details.set_times("play/a.wav", time, time)
   var bytes = List<u8>.filled(100, 0)
-  expect sounds.read(name, 9000, edit bytes) fails Mistakes { all }
+  expect sounds.read(name, 9002, edit bytes) fails Mistakes { all }
     and all == [name.span.mistake("can't use 'a.wav': {system.FsError.changed}")]
 }

@@ -13,6 +13,7 @@ pub table Problem | message: Str {
   bad_rate        | "its sample rate isn't between 1,000 and 768,000 Hz"
   empty           | "it has no samples"
   not_finite      | "one of its samples is infinite or isn't a number"
+  too_loud        | "it has a sample more than 120 dB past full scale"
 }
 
 const pcm_tag = 1
@@ -45,7 +46,7 @@ pub data Header { layout: Layout, start: Size, frames: Size } where 0 < frames <
 pub spec fn Header.end(self) -> Int { @start + @frames * @layout.frame_size() }
 
 // Finds the samples in a file of so many bytes. `read(at, count)` returns bytes of it, and is never
-// asked for any past its end. Floats still have to pass `check_samples`.
+// asked for any past its end. Floats still have to pass `check_samples` and `check_peak`.
 pub fn read_header<E>(size: Size, read: fn(Size, Size) -> List<u8> fails E) -> Header {
   claim never panics
 
@@ -164,6 +165,13 @@ pub simd fn check_samples(bytes: [u8], encoding: Encoding) -> F32 {
 }
 
 const all_but_sign: u32 = 0x7fff_ffff
+
+// This is 120 dB past full scale, which is the most that a script can turn a sound down.
+const max_peak: F32 = 1_000_000.0
+
+pub fn check_peak(peak: F32) {
+  if peak > max_peak { fail Problem.too_loud }
+}
 
 // Which part of a stereo frame to read. They're all the same in a mono one.
 pub type Channel = left | right | average
