@@ -1,11 +1,12 @@
 // These tests run the real main on a simulated machine.
 import server/scenarios {
   CommandResult, check_all_or_nothing, main_host, read_file, read_file_bytes, remove_file,
-  run_command, write_file,
+  run_command, start_command, write_file,
 }
 
 import file_details
 import sim
+import unix
 import ./signals { chunk, format_fields, riff }
 
 const scene = """
@@ -616,5 +617,52 @@ test "a file that's put at the output before the new mix is all written is kept"
     )
 
     expect outcomes == ["in time", "too late"]
+  })
+}
+
+// Sends a signal just before one of a command's file operations, and expects the command to end by
+// it, with nothing to say. Returns false if the command ended before that operation.
+fn interrupt(command: Str, signal: unix.SignalKind, operation: Int) -> Bool {
+  process = start_command(command)
+  (code, sent) = sim.pause_at_file_operation(
+    operation,
+    1m,
+    () => process.wait_for_exit(1m),
+    _ => process.signal(signal),
+  )
+  if sent is none { return false }
+  expect code == Int(signal.exit_code()) and process.stderr() == ""
+  true
+}
+
+fn file_names() -> Set<Text> { main_host().edit_disk(disk => Set.of(disk.files.keys())) }
+
+test "a signal at any moment of a render ends it, and leaves just the old mix or the new one"
+    with scenarios {
+  signal: unix.SignalKind = each(:int, :term, :hup)
+  level = each("0dB", "20dB")
+  with_scene(() => {
+    write_two_stretches(level)
+    expect run_command(render_scene).exit_code == 0
+    (whole, names) = (saved_mix(), file_names())
+
+    var are_new = List<Bool>()
+    loop {
+      write_file("mix.wav", old_mix())
+      if not interrupt(render_scene, signal, are_new.size + 1) { break }
+      expect file_names() == names and (saved_mix() == old_mix() or saved_mix() == whole)
+      are_new.push(saved_mix() == whole)
+    }
+
+    are_new.dedup()
+    expect are_new == [false, true]
+  })
+}
+
+test "nor does a signal leave an unfinished file among the sample's" with scenarios {
+  operation = each(1..=30)
+  with_scene(() => {
+    expect interrupt("sample demo", :int, operation)
+    expect file_names().all(name => name.ends_with(".wav") or name.ends_with(".txt"))
   })
 }
