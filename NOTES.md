@@ -14,6 +14,7 @@
 5. A mistake in a script, or a bad sound file, gets a message that points to its line. It never gets a crash or a wrong mix.
 6. `render` never replaces a file unless it's empty or could be an earlier mix, and never one of the scene's own. A stereo recording that the script doesn't name can't be told from a mix, if it's in one of a mix's formats, and so isn't protected. A render that fails leaves the earlier mix as it was.
 7. A sound that's more than 120 dB past full scale is named at its line, and never reaches a mix, whatever its level in the script, and whether or not it's heard.
+8. A render that I interrupt leaves no unfinished file. It stops promptly and ends by that signal, and the output is as it was or is the whole new mix.
 
 ## Other rules
 - The shares of a voice add up to 1 in amplitude. So the direct sound keeps its level between two spots, and unrelated reverberation dips by up to 3 dB. Responses blend best when their direct sounds start at the same sample.
@@ -33,5 +34,6 @@
 - An output's header counts as a mix's even if it's extensible or has other chunks, but not if it's cut off before it has given its format. One that can't be read is kept, even if it's empty.
 - The output is looked at again once the new mix is on the disk, so a file that's put there during a render is kept too, unless it comes in the instant before the rename.
 - The mix and the sounds have to be plain files, and not pipes, though rendering to /dev/null reports the peak. Only `render` knows the format, so only it refuses a scene that's too long for one.
-- A render that's interrupted can leave a hidden, unfinished file beside the mix, which the next render to that name removes.
-- `sample` refuses a folder that has anything in it.
+- A render that's killed outright, or by a second Ctrl-C, can leave a hidden, unfinished file beside the mix, which the next render to that name removes.
+- A signal that was ignored when the program started, as a hangup is under nohup, is still ignored.
+- `sample` refuses a folder that has anything in it. If it's interrupted, it leaves just the files that it had finished.

@@ -48,6 +48,8 @@ A mix that would peak above -1 dBFS is turned down as a whole, and `render` says
 
 `render` only replaces a file that's empty or could be an earlier mix, and never one of the scene's own. That goes by its header, which has to say that it's a stereo WAV file in pcm16, pcm24 or float32, at any rate. **So a stereo recording in one of those formats can't be told from a mix, and is replaced unless the script names it.**
 
+At Ctrl-C, a termination signal or a hangup, `render` removes its unfinished file and ends by that signal. The output is then as it was, or is the whole new mix.
+
 The exit code is 1 for a mistake in the scene, 2 for a bad command line, a script that can't be read or a file that won't be replaced, and 3 if the output couldn't be written, or the file that's there couldn't be read.
 
 ## How it works
@@ -102,6 +104,7 @@ These times are on four cores of a Xeon with AVX-512, at 48 kHz with three-secon
 - The mix is the same on one core as on several.
 - A file that isn't empty, and whose header isn't a mix's, is kept, even if it arrives while the mix is being written.
 - A render that's killed, or whose disk fails, leaves the old mix or the new one.
+- So does one that's interrupted at any moment, and it leaves no other file.
 - A sound that changes at any moment of a render, even between a loud mix's two passes or with its date put back, gives a whole mix of the old sound or the new, or else a message and the earlier mix. That needs the disk to record when it changed.
 - A sound with a sample more than 120 dB past full scale is named at its line, by both `check` and `render`. Floats are checked again as they're read for the mix, so one that's damaged meanwhile is named too.
 - Each kind of mistake gets its message, at the right line, and one slip in a cue gets just one message.

@@ -3,7 +3,10 @@ import cli
 import cores
 import file_changes
 import io
+import sockets { Signals }
 import system
+import tasks
+import unix
 import ./cue_sheet
 import ./level { protected }
 import ./library { Library, NobodySpeaks }
@@ -33,7 +36,7 @@ Options is cli.Cli { command as "COMMAND" }
 Render is cli.Cli { format as "--format" }
 
 // Why a command stopped. `mistakes` holds a finished report.
-type Failure = mistakes(Text) | refused(Text) | not_written(Text)
+type Failure = mistakes(Text) | refused(Text) | not_written(Text) | interrupted(unix.SignalKind)
 
 fn main() -> u8 {
   options = cli.read<Options>("rooms") catch e { return cli.report(e) }
@@ -45,6 +48,10 @@ fn main() -> u8 {
       }
       :refused(message) => io.report(2, "rooms: {system.unquoted_line(message)}")
       :not_written(message) => io.report(3, "rooms: {system.unquoted_line(message)}")
+      :interrupted(signal) => {
+        Signals.exit_with_signal(signal)
+        signal.exit_code()
+      }
     }
   }
 
@@ -162,16 +169,36 @@ fn render_to_file(source: Source, out: Path, format: Format) {
 
   refuse_if_kept(out)
 
-  // Most mixes aren't too loud, and are saved at the first try. The others' peaks are then known.
-  peak = save_mix(source, production.sounds, mix, out, format, level.ceiling)
-  if peak > level.ceiling and save_mix(source, production.sounds, mix, out, format, peak) != peak {
-    fail Failure.mistakes("{source.name}: one of its sounds changed while it was being mixed")
-  }
+  peak = until_interrupted(() => {
+    // Most mixes aren't too loud, and are saved at the first try. The others' peaks are then known.
+    found = save_mix(source, production.sounds, mix, out, format, level.ceiling)
+    if found > level.ceiling
+        and save_mix(source, production.sounds, mix, out, format, found) != found {
+      fail Failure.mistakes("{source.name}: one of its sounds changed while it was being mixed")
+    }
+
+    found
+  })
 
   length = stage.timecode(mix.frames(), rate)
   Log.line(
     system.unquoted_line("wrote {out.display()}: {length} at {rate} Hz, {describe_level(peak)}")
   )
+}
+
+// Cancels some saves at Ctrl-C, a termination signal or a hangup, so that they remove their
+// unfinished files, however long the disk takes. Outside this, a signal ends the program at once.
+fn until_interrupted<R>(save: fn() -> R fails Failure | render.Canceled) -> R {
+  (outcome, received) = sockets.until_signal([:int, :term, :hup], forever, () => {
+    some(save() catch failure {
+      // Whatever fails after a signal isn't worth reporting.
+      if failure is Failure(reason) and not tasks.is_canceled() { fail reason }
+      return none
+    })
+  })
+
+  if received is some(signal) { fail Failure.interrupted(signal) }
+  outcome else panic("only a signal cancels a save")
 }
 
 // Abandons a save whose mix isn't as loud as was allowed for.
@@ -218,6 +245,7 @@ fn save_mix(
       Mistakes(found) => fail source.failure(found)
       WrongLevel(wrong) => peak = wrong.peak
       Failure(refusal) => fail refusal
+      render.Canceled(canceled) => fail canceled
     }
   }
 
@@ -342,12 +370,13 @@ fn write_sample(folder: Path) {
   }
 
   for name in sample_files.folders { io.make_folders("{folder}/{name}") }
-  for file in sample_files.all() {
-    io.save_new(
-      folder.inside(file.name) else panic("the sample's names are relative"),
-      file.contents,
-    )
-  }
+  files = sample_files.all()
+  until_interrupted(
+    () => for file in files {
+      path = folder.inside(file.name) else panic("the sample's names are relative")
+      io.save_new(path, file.contents) catch e { fail Failure.not_written("{e}") }
+    }
+  )
 
   Log.line(
     system.unquoted_line(

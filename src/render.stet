@@ -1,6 +1,7 @@
 // Renders a mix a stretch at a time, so that it's never all in memory. While the other cores work
 // on one stretch, one core writes the one before it, and reads the next one's sounds.
 import parallel
+import tasks
 import ./bank
 import ./convolve { Convolver }
 import ./job { Filters, Job }
@@ -19,6 +20,9 @@ pub type Written {
   pub readonly samples: ProofOnly<List<F32>>,
   pub readonly bytes: ProofOnly<List<u8>>,
 }
+
+// The task was canceled before the mix was finished.
+pub data Canceled {}
 
 // The bytes are a header for the mix's length, and then just these samples.
 pub spec fn is_file_of(bytes: [u8], samples: [F32], mix: Mix, format: Format) -> Bool {
@@ -69,6 +73,10 @@ pub fn write<E>(
     }
 
     job = next.take() else break
+
+    // Nothing else here waits, so this is where a signal is noticed.
+    if not tasks.yield_now() { fail Canceled {} }
+
     peak = measured.peak
     coming.truncate(job.stretch.frames * format.frame_size())
     coming.grow_to(job.stretch.frames * format.frame_size(), 0)
