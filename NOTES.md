@@ -1,22 +1,19 @@
 # Notes
 
-## Open questions
-- The spec doesn't say what an echo does when its actor walks on. Here it keeps ringing from the spot where the word was spoken, as it would in a real room.
-- The spec doesn't say what to do with files at different sample rates. Here that's a mistake in the script, and nothing is resampled.
-- Is rule 6 meant to hold if the disk fails at a save's very last step, the sync of its folder? Here `render` exits with 3, but the whole new mix has already replaced the old one. Undoing that would take a backup, and more writes to a failing disk.
-- How many spots can "several" be? Here there's no limit, but planning a two-minute walk takes about 3 s among 1,000 spots, and 45 s among 4,000.
-
 ## Rules that must always hold
 1. An actor who stands still on a spot sounds exactly as that spot's impulse response says: the mix matches plain direct convolution, apart from rounding.
 2. Moving never adds a click. A voice fades from spot to spot, however sudden the move.
 3. Every echo rings out in full, even after the last line, and after its actor has left.
 4. The mix never clips, and a mix that's quiet enough is left as it is.
 5. A mistake in a script, or a bad sound file, gets a message that points to its line. It never gets a crash or a wrong mix.
-6. `render` never replaces a file unless it's empty or could be an earlier mix, and never one of the scene's own. A stereo recording that the script doesn't name can't be told from a mix, if it's in one of a mix's formats, and so isn't protected. A render that fails leaves the earlier mix as it was.
+6. `render` never replaces a file unless it's empty or could be an earlier mix, and never one of the scene's own. A stereo recording that the script doesn't name can't be told from a mix, if it's in one of a mix's formats, and so isn't protected. A render that fails leaves the earlier mix as it was, unless only the last sync of the folder fails. Then it exits with 3, and the whole new mix is in place.
 7. A sound that's more than 120 dB past full scale is named at its line, and never reaches a mix, whatever its level in the script, and whether or not it's heard.
 8. A render that I interrupt leaves no unfinished file. It stops promptly and ends by that signal, and the output is as it was or is the whole new mix.
 
 ## Other rules
+- An echo stays where its word was spoken, even if its actor walks on.
+- Mixed sample rates are a mistake in the script, and nothing is resampled.
+- "Several" spots means up to a few hundred in a space. There's no limit, but thousands are slow to plan.
 - The shares of a voice add up to 1 in amplitude. So the direct sound keeps its level between two spots, and unrelated reverberation dips by up to 3 dB. Responses blend best when their direct sounds start at the same sample.
 - A line that starts on the sample after its actor's last one ended carries on that line's fade, so its first 20 ms can have some of the earlier spot. After any pause, or an exit, it starts wholly where the actor is.
 - Beyond a space's outermost spots, a voice gets no fainter, since all distance and direction come from the responses.
