@@ -55,7 +55,7 @@ The exit code is 1 for a mistake in the scene, 2 for a bad command line, a scrip
 ## How it works
 Each line is shared between the spots around its actor (src/floor.stet), with the shares fading every 20 ms (src/fade.stet). An actor who stands between spots gets one blend of their responses (src/mix.stet). The inputs are then convolved by partitioned overlap-add, on all cores (src/convolve.stet). The butterflies and spectrum products work on sixteen frequencies at once, with AVX-512 or AVX2 on x86-64 (src/fft.stet).
 
-The mix is made about ten seconds at a time (src/schedule.stet), and written while the next stretch is rendered (src/render.stet). Only that stretch's voices, and the responses that will be needed in the next few minutes, are in memory. A mix that has to be turned down is rendered twice, since its peak isn't known until the end.
+The mix is made about ten seconds at a time (src/schedule.stet), and written while the next stretch is rendered (src/render.stet). Only that stretch's voices, and the responses that will be needed in the next few minutes, are in memory. A mix that has to be turned down is rendered twice, since its peak isn't known until the end. Signals are held back during a save, and looked for between stretches (src/interrupts.stet).
 
 These times are on four cores of a Xeon with AVX-512, at 48 kHz with three-second echoes, and include syncing a new file. They're a third longer when the machine's host is busy. With only AVX2, the hour takes about twice as long.
 
@@ -98,6 +98,8 @@ These times are on four cores of a Xeon with AVX-512, at 48 kHz with three-secon
 - `sample` only adds new files, and `check` changes none.
 
 ## What's only tested
+Run the scripts in test/ with `stet test --thorough --scripts`, since a plain test's build is too slow for their time limits.
+
 - A motionless actor matches direct convolution, to within 2 millionths of the mix's peak. The convolver does on both dense and sparse inputs, and at every block size on a selection of its samples. At full size, a separate check in Python finds the 24-bit mix within 3e-7 of full scale, on a selection of its samples.
 - Generated scenes match a plain mix to the same tolerance, however they're cut into stretches, and so does one whose files are mono or stereo in any of the three formats. A 21-minute episode matches a model in Python to within 3e-7, on a few of its samples.
 - In the finished mix, walks and leaps add no clicks or dropouts, even where one recording runs straight into the next, and each word echoes from where it was spoken.

@@ -5,9 +5,8 @@ import file_changes
 import io
 import sockets { Signals }
 import system
-import tasks
-import unix
 import ./cue_sheet
+import ./interrupts { Interrupted, Watch }
 import ./level { protected }
 import ./library { Library, NobodySpeaks }
 import ./mistakes { Mistakes }
@@ -36,19 +35,19 @@ Options is cli.Cli { command as "COMMAND" }
 Render is cli.Cli { format as "--format" }
 
 // Why a command stopped. `mistakes` holds a finished report.
-type Failure = mistakes(Text) | refused(Text) | not_written(Text) | interrupted(unix.SignalKind)
+type Failure = mistakes(Text) | refused(Text) | not_written(Text)
 
 fn main() -> u8 {
   options = cli.read<Options>("rooms") catch e { return cli.report(e) }
   run(options.command) catch failure {
     return match failure {
-      :mistakes(report) => {
+      Failure(:mistakes(report)) => {
         io.print_error(report)
         1
       }
-      :refused(message) => io.report(2, "rooms: {system.unquoted_line(message)}")
-      :not_written(message) => io.report(3, "rooms: {system.unquoted_line(message)}")
-      :interrupted(signal) => {
+      Failure(:refused(message)) => io.report(2, "rooms: {system.unquoted_line(message)}")
+      Failure(:not_written(message)) => io.report(3, "rooms: {system.unquoted_line(message)}")
+      Interrupted { signal } => {
         Signals.exit_with_signal(signal)
         signal.exit_code()
       }
@@ -169,11 +168,11 @@ fn render_to_file(source: Source, out: Path, format: Format) {
 
   refuse_if_kept(out)
 
-  peak = until_interrupted(() => {
+  peak = interrupts.watch(watch => {
     // Most mixes aren't too loud, and are saved at the first try. The others' peaks are then known.
-    found = save_mix(source, production.sounds, mix, out, format, level.ceiling)
+    found = save_mix(source, production.sounds, mix, out, format, level.ceiling, watch)
     if found > level.ceiling
-        and save_mix(source, production.sounds, mix, out, format, found) != found {
+        and save_mix(source, production.sounds, mix, out, format, found, watch) != found {
       fail Failure.mistakes("{source.name}: one of its sounds changed while it was being mixed")
     }
 
@@ -184,21 +183,6 @@ fn render_to_file(source: Source, out: Path, format: Format) {
   Log.line(
     system.unquoted_line("wrote {out.display()}: {length} at {rate} Hz, {describe_level(peak)}")
   )
-}
-
-// Cancels some saves at Ctrl-C, a termination signal or a hangup, so that they remove their
-// unfinished files, however long the disk takes. Outside this, a signal ends the program at once.
-fn until_interrupted<R>(save: fn() -> R fails Failure | render.Canceled) -> R {
-  (outcome, received) = sockets.until_signal([:int, :term, :hup], forever, () => {
-    some(save() catch failure {
-      // Whatever fails after a signal isn't worth reporting.
-      if failure is Failure(reason) and not tasks.is_canceled() { fail reason }
-      return none
-    })
-  })
-
-  if received is some(signal) { fail Failure.interrupted(signal) }
-  outcome else panic("only a signal cancels a save")
 }
 
 // Abandons a save whose mix isn't as loud as was allowed for.
@@ -213,6 +197,7 @@ fn save_mix(
   out: Path,
   format: Format,
   loudest: F32,
+  watch: Watch,
 ) -> F32 {
   proved require sounds.agree_with(mix.library),
     mix.library.script.is_in(mistakes.line_sizes(source.text))
@@ -229,7 +214,7 @@ fn save_mix(
   var peak: F32 = 0.0, unwritten: io.Error? = none
   {
     file_changes.save_by_writer(out, (edit file) => {
-      peak = write_mix(edit file, sounds, mix, format, loudest).peak
+      peak = write_mix(edit file, sounds, mix, format, loudest, watch).peak
 
       // A file may have been put there meanwhile, and the sync can be much of that time.
       file.sync()
@@ -237,7 +222,7 @@ fn save_mix(
     }) catch io.Error(e) {
       // A mistake in the scene comes before a failure to write it, and /dev/null only wants its
       // peak.
-      peak = peak_of(mix, sounds, format, loudest)
+      peak = peak_of(mix, sounds, format, loudest, watch)
       if not is_null_device(out) { unwritten = e }
     }
   } catch failure {
@@ -245,7 +230,7 @@ fn save_mix(
       Mistakes(found) => fail source.failure(found)
       WrongLevel(wrong) => peak = wrong.peak
       Failure(refusal) => fail refusal
-      render.Canceled(canceled) => fail canceled
+      Interrupted(interrupted) => fail interrupted
     }
   }
 
@@ -253,7 +238,7 @@ fn save_mix(
   peak
 }
 
-fn peak_of(mix: Mix, sounds: SoundFiles, format: Format, loudest: F32) -> F32 {
+fn peak_of(mix: Mix, sounds: SoundFiles, format: Format, loudest: F32, watch: Watch) -> F32 {
   proved require sounds.agree_with(mix.library)
   claim if fails Mistakes(found) { mix.library.is_blamed_by(found) }
 
@@ -264,6 +249,7 @@ fn peak_of(mix: Mix, sounds: SoundFiles, format: Format, loudest: F32) -> F32 {
     loudest,
     (name, at, edit bytes) => sounds.read(name, at, edit bytes),
     _ => {},
+    () => watch.check(),
   ).peak
 }
 
@@ -278,6 +264,7 @@ fn write_mix(
   mix: Mix,
   format: Format,
   loudest: F32,
+  watch: Watch,
 ) -> Written {
   proved require sounds.agree_with(mix.library)
   claim if fails Mistakes(found) { mix.library.is_blamed_by(found) }
@@ -306,6 +293,7 @@ fn write_mix(
     loudest,
     (name, at, edit bytes) => sounds.read(name, at, edit bytes),
     bytes => file.add(bytes),
+    () => watch.check(),
   )
   if max(written.peak, level.ceiling) != loudest { fail WrongLevel { peak: written.peak } }
   proof level.own_peak_protects(written.samples, written.peak, loudest)
@@ -371,12 +359,13 @@ fn write_sample(folder: Path) {
 
   for name in sample_files.folders { io.make_folders("{folder}/{name}") }
   files = sample_files.all()
-  until_interrupted(
-    () => for file in files {
+  interrupts.watch(watch => {
+    for file in files {
+      watch.check()
       path = folder.inside(file.name) else panic("the sample's names are relative")
-      io.save_new(path, file.contents) catch e { fail Failure.not_written("{e}") }
+      io.save_new(path, file.contents)
     }
-  )
+  })
 
   Log.line(
     system.unquoted_line(

@@ -82,6 +82,7 @@ fn rendered(cues: [Str], sounds: Sounds, sizes: Sizes? = none) -> List<F32> {
       peak,
       (name, at, edit into) => into.copy_from(files[name.text][at..][..into.size]),
       bytes => file.extend(bytes),
+      () => {},
     ).peak
   }
 

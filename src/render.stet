@@ -1,7 +1,6 @@
 // Renders a mix a stretch at a time, so that it's never all in memory. While the other cores work
 // on one stretch, one core writes the one before it, and reads the next one's sounds.
 import parallel
-import tasks
 import ./bank
 import ./convolve { Convolver }
 import ./job { Filters, Job }
@@ -21,9 +20,6 @@ pub type Written {
   pub readonly bytes: ProofOnly<List<u8>>,
 }
 
-// The task was canceled before the mix was finished.
-pub data Canceled {}
-
 // The bytes are a header for the mix's length, and then just these samples.
 pub spec fn is_file_of(bytes: [u8], samples: [F32], mix: Mix, format: Format) -> Bool {
   bytes == wav.stereo_header(mix.frames(), mix.library.rate, format) + encoded(samples, format)
@@ -31,7 +27,8 @@ pub spec fn is_file_of(bytes: [u8], samples: [F32], mix: Mix, format: Format) ->
 
 // Passes the mix to `add` as a WAV file, turned down as if its peak were `loudest`. If its real
 // peak is above that, the file is unfinished, and has to be written again.
-// `read(file, at, edit bytes)` supplies bytes of a sound's file.
+// `read(file, at, edit bytes)` supplies bytes of a sound's file. `may_stop` is called before each
+// stretch, and stops the render by failing.
 pub fn write<E>(
   mix: Mix,
   sizes: Sizes,
@@ -39,6 +36,7 @@ pub fn write<E>(
   loudest: F32,
   read: nonblocking fn(Word, Size, edit [u8]) fails Mistakes,
   add: nonblocking fn([u8]) fails E,
+  may_stop: fn() fails E,
 ) -> Written {
   require loudest.is_finite()
 
@@ -73,10 +71,7 @@ pub fn write<E>(
     }
 
     job = next.take() else break
-
-    // Nothing else here waits, so this is where a signal is noticed.
-    if not tasks.yield_now() { fail Canceled {} }
-
+    may_stop()
     peak = measured.peak
     coming.truncate(job.stretch.frames * format.frame_size())
     coming.grow_to(job.stretch.frames * format.frame_size(), 0)
