@@ -9,6 +9,8 @@
 6. `render` never replaces a file unless it's empty or could be an earlier mix, and never one of the scene's own. A stereo recording that the script doesn't name can't be told from a mix, if it's in one of a mix's formats, and so isn't protected. A render that fails leaves the earlier mix as it was, unless only the last sync of the folder fails. Then it exits with 3, and the whole new mix is in place.
 7. A sound that's more than 120 dB past full scale is named at its line, and never reaches a mix, whatever its level in the script, and whether or not it's heard.
 8. A render that I interrupt leaves no unfinished file. It stops promptly and ends by that signal, and the output is as it was or is the whole new mix.
+9. No fade, stop or duck adds a click, however they overlap.
+10. Tracks only add to the mix. Unless it's turned down, it's exactly the voices as they'd be alone plus each play, apart from rounding.
 
 ## Other rules
 - An echo stays where its word was spoken, even if its actor walks on.
@@ -19,8 +21,13 @@
 - Beyond a space's outermost spots, a voice gets no fainter, since all distance and direction come from the responses.
 - A stereo voice is averaged to mono, and a mono response is heard in both ears.
 - An actor says one line and takes one walk at a time, and finishes both before exiting. A cue that's one sample early waits for that sample.
-- The mix starts at 0:00 and ends with the last sample of the last echo. Later walks and exits don't lengthen it. A script with no `says` is a mistake.
-- Mistakes come in three rounds: wording, then files, then cues. In the last, only each actor's first is shown, and a time isn't blamed if it may be off because of an earlier mistake.
+- A track has one play at a time, and a `plays` that's one sample early waits too. So do any fades at that time, which still end when they were written to, as a walk does, if that leaves them 20 ms.
+- A fade's 20 ms are rounded up to a whole sample, and a duck's 0.2 s to the nearest. A fade's first sample has the old level, and the sample after its last has the new one.
+- A play has one `stops`. A `fades` or `stops` after that is a mistake, even if the file had already run out.
+- A line ducks the tracks for the whole of its file, however quiet that is. A pause of exactly 2 s lets them come back.
+- The mix starts at 0:00 and ends with the last sample of the last echo or the last play, however quiet. Later walks, exits and fades don't lengthen it. A script with no `says` and no `plays` is a mistake.
+- Mistakes come in three rounds: wording, then files, then cues. In the last, only each actor's or track's first is shown, and a time isn't blamed if it may be off because of an earlier mistake.
+- A loop is only said to be never stopped if its track has no other mistake. So a `plays` that comes while a loop is still going is blamed, and the loop isn't.
 - A script with a zero byte anywhere, as a sound or UTF-16 has, is refused as a whole.
 - Names can't start with a digit, a sign or a period. Coordinates are within 100 km, spots are at least 1 mm apart, levels are within 120 dB, and sample rates are from 1,000 to 768,000 Hz.
 - A sample that's 300 dB below full scale is read as silence. PCM output is rounded, with no dither.
@@ -30,7 +37,7 @@
 - An output is refused if it's the script or a sound under any name, such as a link. That comes before asking whether it could be a mix, and so do mistakes in the script.
 - An output's header counts as a mix's even if it's extensible or has other chunks, but not if it's cut off before it has given its format. One that can't be read is kept, even if it's empty.
 - The output is looked at again once the new mix is on the disk, so a file that's put there during a render is kept too, unless it comes in the instant before the rename.
-- The mix and the sounds have to be plain files, and not pipes, though rendering to /dev/null reports the peak. Only `render` knows the format, so only it refuses a scene that's too long for one.
+- The mix and the sounds have to be plain files, and not pipes, though rendering to /dev/null reports the peak. Only `render` knows the format, so only it refuses a scene that's too long for one. It blames the first line that rings on too long, or else the first play that goes on too long.
 - A render that's killed outright, or by a second Ctrl-C, can leave a hidden, unfinished file beside the mix, which the next render to that name removes.
 - A signal that was ignored when the program started, as a hangup is under nohup, is still ignored.
 - `sample` refuses a folder that has anything in it. If it's interrupted, it leaves just the files that it had finished.
