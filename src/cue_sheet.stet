@@ -1,23 +1,38 @@
-// A table of when each line is spoken, for a writer who has to time other cues around them.
+// A table of when each line is spoken and each track plays, for a writer who has to time other cues
+// around them.
 import unicode
 import ./mix { max_end }
 import ./stage { Scene, timecode }
 import ./wav { Rate }
+import ./words { Word }
+
+// A line or a play.
+type Entry { start: Size, end: Size, name: Text, file: Word }
 
 // `frames` is the length of the whole mix.
 pub fn of(scene: Scene, frames: Size, rate: Rate) -> Text {
   proved require frames <= max_end, every line in scene.lines { line.frames <= wav.max_frames }
   claim never panics
 
+  lines = scene.lines.map(line => Entry {
+    start: line.start,
+    end: line.end(),
+    name: line.actor,
+    file: line.file,
+  })
+
+  plays = scene.plays.map(play => Entry {
+    start: play.start,
+    end: play.end,
+    name: play.track,
+    file: play.file,
+  })
+
   var rows: List<List<Text>> = [["start", "end", "actor", "voice"]]
-  for line in scene.lines.sorted_by(line => line.start) {
-    rows.push([
-      timecode(line.start, rate),
-      timecode(line.start + line.frames, rate),
-      line.actor,
-      line.file.text,
-    ])
+  for entry in (lines + plays).sorted_by(entry => (entry.start, entry.file.span.line)) {
+    rows.push([timecode(entry.start, rate), timecode(entry.end, rate), entry.name, entry.file.text])
   }
 
-  "{unicode.format_table(rows, [])}The last echo ends at {timecode(frames, rate)}.\n"
+  last = if scene.plays.is_empty() { "The last echo" } else { "The mix" }
+  "{unicode.format_table(rows, [])}{last} ends at {timecode(frames, rate)}.\n"
 }

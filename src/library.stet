@@ -36,10 +36,10 @@ pub spec fn Library.is_blamed_by(self, found: Mistakes) -> Bool {
 // Why a file couldn't be read.
 pub data Unreadable { reason: Text }
 
-// The script has no lines, so there's nothing to mix.
+// The script has no lines and no plays, so there's nothing to mix.
 pub data NobodySpeaks {}
 
-// Returns each file where it's first named, with the responses before the voices.
+// Returns each file where it's first named, with the responses first.
 pub fn files_in(script: Script) -> List<Word> {
   claim every file in result { script.names(file) }
   claim every word: Word {
@@ -95,8 +95,8 @@ pub fn load(script: Script, header_of: fn(Str) -> Header fails Unreadable) -> Li
   }
 
   if not found.is_empty() { fail Mistakes { all: found } }
-  if not script.cues.any(cue => cue.action is :says(_, _)) { fail NobodySpeaks {} }
-  (_, rate) = first else panic("a voice was loaded")
+  if not script.cues.any(cue => cue.file() is not none) { fail NobodySpeaks {} }
+  (_, rate) = first else panic("a cue's file was loaded")
   Library { rate, headers, script: proof_only(script) }
 }
 

@@ -24,7 +24,7 @@ data Options { command: Command }
 
 type Command =
   | render(script: cli.File, out: cli.File, Render)  // write a script's stereo mix to a WAV file
-  | check(script: cli.File)  // look for mistakes in a script, and list when its lines are spoken
+  | check(script: cli.File)  // look for mistakes in a script, and list its lines and plays
   | sample(folder: cli.File)  // make a sample scene, with its voices and rooms
 
 data Render {
@@ -160,12 +160,7 @@ fn render_to_file(source: Source, out: Path, format: Format) {
   refuse_if_input(out, source, production.sounds)
 
   mix = Mix.new(production.script.spaces, production.scene, production.library)
-  if mix.line_beyond(format.max_frames()) is some(line) {
-    limit = stage.timecode(format.max_frames(), rate)
-    message = "this line rings on past {limit}, which is all that a {format.name} WAV file can hold"
-    fail source.failure(Mistakes { all: [line.file.span.mistake(message)] })
-  }
-
+  refuse_if_too_long(source, mix, format)
   refuse_if_kept(out)
 
   peak = interrupts.watch(watch => {
@@ -183,6 +178,23 @@ fn render_to_file(source: Source, out: Path, format: Format) {
   Log.line(
     system.unquoted_line("wrote {out.display()}: {length} at {rate} Hz, {describe_level(peak)}")
   )
+}
+
+fn refuse_if_too_long(source: Source, mix: Mix, format: Format) {
+  proved require mix.library.script.is_in(mistakes.line_sizes(source.text))
+  claim succeeds == (mix.frames() <= format.max_frames())
+
+  (file, what) = if mix.line_beyond(format.max_frames()) is some(line) {
+    (line.file, "this line rings on")
+  } else if mix.play_beyond(format.max_frames()) is some(play) {
+    (play.file, "this plays on")
+  } else {
+    return
+  }
+
+  limit = stage.timecode(format.max_frames(), mix.library.rate)
+  message = "{what} past {limit}, which is all that a {format.name} WAV file can hold"
+  fail source.failure(Mistakes { all: [file.span.mistake(message)] })
 }
 
 // Abandons a save whose mix isn't as loud as was allowed for.

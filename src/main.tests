@@ -382,6 +382,52 @@ test "check lists the lines in order of time" with scenarios {
   })
 }
 
+test "check lists the plays among the lines, with ties in the script's order" with scenarios {
+  with_scene(() => {
+    write_file(
+      "play/scene.txt",
+      "0.002 door plays rooms/door.wav\n{scene}\n0.002 bell plays rooms/door.wav\n+1 door plays rooms/door.wav",
+    )
+    expect run_command("check play/scene.txt") == CommandResult {
+      stdout: """
+        start     end       actor  voice
+        0:00.002  0:00.005  door   rooms/door.wav
+        0:00.002  0:00.004  ann    ./line one.wav
+        0:00.002  0:00.005  bell   rooms/door.wav
+        0:01.004  0:01.007  door   rooms/door.wav
+        The mix ends at 0:01.007.
+
+        """,
+    }
+  })
+}
+
+test "a track's file is under the same rules as any other sound" with scenarios {
+  with_scene(() => {
+    write_file("secret.wav", wav_of([0.5], false))
+    write_file("play/huge.wav", wav_of([0.5, 3e38], true))
+    write_file("play/fast.wav", signals.float_file([0.5], false, 2000))
+    expect report_after("1 hum plays x.wav")
+      == "play/scene.txt:5:13: can't use 'x.wav': no such file or folder"
+    expect report_after("1 hum plays ../secret.wav")
+      == "play/scene.txt:5:13: can't use '../secret.wav': it isn't inside the script's folder"
+    expect report_after("1 hum plays huge.wav at -120dB")
+      == "play/scene.txt:5:13: can't use 'huge.wav': {too_loud}"
+    expect report_after("1 hum plays fast.wav")
+      == "play/scene.txt:5:13: can't use 'fast.wav': its sample rate is 2000 Hz, but that of 'rooms/door.wav' is 1000 Hz"
+    expect report_after("200:00:00 hum plays rooms/door.wav")
+      == "play/scene.txt:5:21: this plays on past 11930:27.872, which is all that a pcm24 WAV file can hold"
+
+    // This could pass for an earlier mix.
+    write_file("play/theme.wav", old_mix())
+    write_file("play/scene.txt", "0 theme plays theme.wav")
+    expect run_command("render play/scene.txt play/theme.wav") == CommandResult {
+      exit_code: 2,
+      stderr: "rooms: play/theme.wav is one of the scene's own files\n",
+    }
+  })
+}
+
 test "check shows a mistake under its line" with scenarios {
   with_scene(() => {
     write_file("play/scene.txt", "{scene}\n1 ann walks to dor over 2s")

@@ -6,7 +6,7 @@ import ./fade { Share, SpotId }
 import ./fft
 import ./library { Library }
 import ./script { Space }
-import ./stage { Line, Scene }
+import ./stage { Line, Play, Scene }
 import ./wav
 import ./words { Word }
 
@@ -34,6 +34,7 @@ pub type Mix {
   pub readonly responses: List<Response>,
   pub readonly buses: List<List<Part>>,
   pub readonly speeches: List<Speech>,
+  pub readonly plays: List<Play> = [],
 }
   claim every response in @responses { @library.has_length(response.file, response.frames) }
   claim every parts in @buses {
@@ -72,7 +73,7 @@ pub fn Mix.new(spaces: [Space], scene: Scene, library: Library) -> Mix {
   var shared =
     parallel.map(scene.lines, line => fade.shares_of(line, scene.walks[line.actor], plans, step))
   fade.join_lines(scene.lines, edit shared, proof_only(plans), step)
-  route(spaces, scene.lines, shared, library)
+  Mix { ..route(spaces, scene.lines, shared, library), plays: scene.plays }
 }
 
 spec fn is_spot(id: SpotId, spaces: [Space]) -> Bool {
@@ -181,19 +182,24 @@ fn blend_still_speeches(
   }
 }
 
-// The length of the mix, which ends with the last sample of the last echo.
+// The length of the mix, which ends with the last sample of the last echo or the last play.
 pub fn Mix.frames(self) -> Size {
   claim never panics
   claim every speech in @speeches { @has_room_for(speech, result) }
+  claim every play in @plays { play.end <= result }
   claim result <= max_end
 
   // No shorter mix would have room.
   claim every limit: Size {
-    if every speech in @speeches { @has_room_for(speech, limit) } { result <= limit }
+    if every speech in @speeches { @has_room_for(speech, limit) }
+        and every play in @plays { play.end <= limit } {
+      result <= limit
+    }
   }
 
   var frames = 0
   for speech in @speeches { frames = max(frames, @end_of(speech)) }
+  for play in @plays { frames = max(frames, play.end) }
 
   frames
 }
@@ -245,6 +251,15 @@ pub fn Mix.line_beyond(self, frames: Size) -> Line? {
   }
 
   late.min_by(((response, line)) => (line.start, response))?.1
+}
+
+// Returns the first play that goes on past so many frames.
+pub fn Mix.play_beyond(self, frames: Size) -> Play? {
+  claim never panics
+  claim if result is some(play) { @library.has(play.file) }
+  claim (result is none) == every play in @plays { play.end <= frames }
+
+  @plays.filter(play => play.end > frames).min_by(play => play.start)
 }
 
 fn Mix.echo_end(self, line: Line, part: Part) -> Size {

@@ -10,12 +10,15 @@ pub data Space { name: Word, spots: List<Spot> = [] }
 
 pub data Spot { name: Word, point: Point, file: Word }
 
-pub data Cue { time: Time, actor: Word, action: Action }
+// `name` is an actor's or a track's.
+pub data Cue { time: Time, name: Word, action: Action }
 
 // A time in seconds. A relative one counts from the end of the last line that's spoken above it.
 pub data Time { seconds: F64, is_relative: Bool, span: Span }
 
-pub type Action =
+pub type Action = actor(ActorAction) | track(TrackAction)
+
+pub type ActorAction =
   | enters(target: Target, space: Word)
   | says(file: Word, decibels: F64)
   | walks(target: Target, space: Word?, seconds: F64)
@@ -23,14 +26,28 @@ pub type Action =
 
 pub type Target = spot(Word) | point(Point)
 
-// One of its spots uses this file, or one of its cues says it.
+pub type TrackAction = plays(Playing)
+
+// How a file is played.
+pub data Playing { file: Word, decibels: F64 }
+
+// The file that it says or plays.
+pub fn Cue.file(self) -> Word? {
+  match @action {
+    :actor(:says(file, _)) => file
+    :track(:plays(playing)) => playing.file
+    else => none
+  }
+}
+
+// One of its spots uses this file, or one of its cues says or plays it.
 pub spec fn Script.names(self, file: Word) -> Bool {
   any space in @spaces {
     any spot in space.spots { spot.file == file }
-  } or any cue in @cues { cue.action is :says(said, _) and said == file }
+  } or any cue in @cues { cue.file() == file }
 }
 
-// Each mention of a file, with the responses before the voices.
+// Each mention of a file, with the responses first.
 pub fn Script.files(self) -> List<Word> {
   claim every file in result { @names(file) }
   claim every space in @spaces {
@@ -38,11 +55,11 @@ pub fn Script.files(self) -> List<Word> {
   }
 
   claim every cue in @cues {
-    if cue.action is :says(file, _) { result.has(file) }
+    if cue.file() is some(file) { result.has(file) }
   }
 
   @spaces.flat_map(space => space.spots.map(spot => spot.file))
-    + @cues.filter_map(cue => if cue.action is :says(file, _) { file } else { none })
+    + @cues.filter_map(cue => cue.file())
 }
 
 // Its files, and all the parts of its cues, are part of a script whose lines have these sizes.
@@ -56,15 +73,16 @@ pub spec fn Cue.is_in(self, sizes: [Int]) -> Bool {
   every span in @spans() { span.is_in(sizes) }
 }
 
-pub spec fn Cue.spans(self) -> [Span] { [@time.span, @actor.span] + @action.spans() }
+pub spec fn Cue.spans(self) -> [Span] { [@time.span, @name.span] + @action.spans() }
 
 spec fn Action.spans(self) -> [Span] {
   match self {
-    :enters(target, space) => target.spans() + [space.span]
-    :says(file, _) => [file.span]
-    :walks(target, some(space), _) => target.spans() + [space.span]
-    :walks(target, none, _) => target.spans()
-    :exits => []
+    :actor(:enters(target, space)) => target.spans() + [space.span]
+    :actor(:says(file, _)) => [file.span]
+    :actor(:walks(target, some(space), _)) => target.spans() + [space.span]
+    :actor(:walks(target, none, _)) => target.spans()
+    :track(:plays(playing)) => [playing.file.span]
+    :actor(:exits) => []
   }
 }
 
@@ -172,12 +190,13 @@ fn read_cue(edit line: Words) -> Cue {
   claim if fails Mistake { span, .. } { line.whole.has(span) }
 
   time = line.read("'space', 'spot' or a time such as 1:02.5 or +0.5", as_time)
-  actor = line.read("an actor's name", as_name)
-  verb = line.read("'enters', 'says', 'walks' or 'exits'", word => Verb.from_name(word.text))
-  Cue { time, actor, action: read_action(verb, edit line) }
+  name = line.read("an actor's or a track's name", as_name)
+  verb =
+    line.read("'enters', 'says', 'walks', 'exits' or 'plays'", word => Verb.from_name(word.text))
+  Cue { time, name, action: read_action(verb, edit line) }
 }
 
-type Verb = enters | says | walks | exits
+type Verb = enters | says | walks | exits | plays
 
 fn read_action(verb: Verb, edit line: Words) -> Action {
   claim line.whole == old line.whole
@@ -192,22 +211,30 @@ fn read_action(verb: Verb, edit line: Words) -> Action {
       line.keyword("at", "a spot or a position")
       target = read_target(edit line)
       line.keyword("in", "the name of a space")
-      :enters(target, line.read("the name of a space", as_name))
+      :actor(:enters(target, line.read("the name of a space", as_name)))
     }
     :says => {
       file = line.read("the name of a WAV file", word => word)
-      if not line.accept("at") { return :says(file, 0.0) }
-      :says(file, line.read("a level from -120dB to 120dB, such as -6dB", as_decibels))
+      :actor(:says(file, if line.accept("at") { read_level(edit line) } else { 0.0 }))
     }
     :walks => {
       line.keyword("to", "a spot or a position")
       target = read_target(edit line)
       space = if line.accept("in") { line.read("the name of a space", as_name) } else { none }
       line.keyword("over", "how long the walk takes")
-      :walks(target, space, line.read("a duration such as 4s", as_duration))
+      :actor(:walks(target, space, line.read("a duration such as 4s", as_duration)))
     }
-    :exits => :exits
+    :exits => :actor(:exits)
+    :plays => {
+      file = line.read("the name of a WAV file", word => word)
+      decibels = if line.accept("at") { read_level(edit line) } else { 0.0 }
+      :track(:plays(Playing { file, decibels }))
+    }
   }
+}
+
+fn read_level(edit line: Words) -> F64 {
+  line.read("a level from -120dB to 120dB, such as -6dB", as_decibels)
 }
 
 fn read_target(edit line: Words) -> Target {

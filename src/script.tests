@@ -19,15 +19,28 @@ test "every kind of line is read" {
   expect door.point == Point { x: -6.0, y: 10.5 } and door.file.text == "rooms/the door.wav"
 
   cues = script.cues
-  expect cues.all(cue => cue.actor.text == "ann")
+  expect cues.all(cue => cue.name.text == "ann")
   expect cues.map(cue => cue.time.seconds) == [1.0, 0.5, 2.0, 60.0, 0.0, 0.0]
   expect cues.map(cue => cue.time.is_relative) == [false, true, false, false, true, true]
-  expect cues[0].action is :enters(:spot(Word { text: "door", .. }), Word { text: "hall", .. })
-  expect cues[1].action is :says(Word { text: "hello.wav", .. }, quiet) and quiet == -6.0
-  expect cues[2].action == :walks(:point(Point { x: 1.0, y: -2.0 }), none, 4.5)
-  expect cues[3].action is :walks(:spot(_), some(Word { text: "cave", .. }), _)
-  expect cues[4].action is :says(_, plain) and plain == 0.0
-  expect cues[5].action == :exits
+  expect cues[0].action
+    is :actor(:enters(:spot(Word { text: "door", .. }), Word { text: "hall", .. }))
+  expect cues[1].action is :actor(:says(Word { text: "hello.wav", .. }, quiet)) and quiet == -6.0
+  expect cues[2].action == :actor(:walks(:point(Point { x: 1.0, y: -2.0 }), none, 4.5))
+  expect cues[3].action is :actor(:walks(:spot(_), some(Word { text: "cave", .. }), _))
+  expect cues[4].action is :actor(:says(_, plain)) and plain == 0.0
+  expect cues[5].action == :actor(:exits)
+}
+
+const every_kind_of_track_cue = """
+  0   bell plays bell.wav
+  +1  rain plays "the rain.wav" at -20dB
+  """
+
+test "every kind of cue for a track is read" {
+  [:track(:plays(bell)), :track(:plays(rain))] =
+    parse(every_kind_of_track_cue).cues.map(cue => cue.action) else panic("expected two plays")
+  expect bell == Playing { file: bell.file, decibels: 0.0 } and bell.file.text == "bell.wav"
+  expect rain == Playing { file: rain.file, decibels: -20.0 } and rain.file.text == "the rain.wav"
 }
 
 // Lists each mistake's line, the text that it points to, and its message.
@@ -44,8 +57,8 @@ fn mistakes_in(text: Str) -> List<Text> {
 
 table Slip  | line: Str                      | report: Str {
   time      | "soon ann exits"               | "[soon] expected 'space', 'spot' or a time such as 1:02.5 or +0.5, but found 'soon'"
-  actor     | "1 2 exits"                    | "[2] expected an actor's name, but found '2'"
-  verb      | "1 ann sings a.wav"            | "[sings] expected 'enters', 'says', 'walks' or 'exits', but found 'sings'"
+  actor     | "1 2 exits"                    | "[2] expected an actor's or a track's name, but found '2'"
+  verb      | "1 ann sings a.wav"            | "[sings] expected 'enters', 'says', 'walks', 'exits' or 'plays', but found 'sings'"
   no_space  | "1 ann enters at door"         | "[] expected 'in' and the name of a space at the end of this line"
   level     | "1 ann says a.wav at 121dB"    | "[121dB] expected a level from -120dB to 120dB, such as -6dB, but found '121dB'"
   duration  | "1 ann walks to door over -1s" | "[-1s] expected a duration such as 4s, but found '-1s'"
@@ -90,7 +103,7 @@ test "the least spacing is the same all over the floor" (mm: Millimeters) {
 }
 
 test "any damage to a script gives a script or a report" (position: u16, byte: u8?) {
-  var text = copy every_kind_of_line.bytes
+  var text = copy each(every_kind_of_line, every_kind_of_track_cue).bytes
   at = Int(position) % text.size
   if byte is some(other) { text[at] = other } else { text.truncate(at) }
   _ = parse(text) catch found {

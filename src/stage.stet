@@ -1,8 +1,11 @@
-// Follows a script's cues, to find when each line is spoken and where its actor is.
+// Follows a script's cues, to find when each line is spoken and where its actor is, and when each
+// track plays.
+part tracks
+
 import ./floor { Point }
 import ./library { Library }
 import ./mistakes { Mistake, Mistakes, Span }
-import ./script { Cue, Script, Space, Target }
+import ./script { ActorAction, Cue, Playing, Script, Space, Target, TrackAction }
 import ./wav { Rate }
 import ./words { Word }
 
@@ -20,8 +23,12 @@ pub data Line { actor: Text, entrance: Size, file: Word, decibels: F64, start: F
 
 pub fn Line.end(self) -> Size { @start + @frames }
 
-// The lines are in the script's order, and each actor's walks are in order of time.
-pub data Scene { lines: List<Line> = [], walks: Map<Text, List<Walk>> = Map() }
+// The lines and plays are in the script's order, and each actor's walks are in order of time.
+pub data Scene {
+  lines: List<Line> = [],
+  walks: Map<Text, List<Walk>> = Map(),
+  plays: List<Play> = [],
+}
 
 // Each line's actor has entered by the time that it starts, and keeps to so many spaces.
 pub spec fn Scene.is_placed(self, spaces: Int) -> Bool {
@@ -38,7 +45,7 @@ pub spec fn keep_to(walks: [Walk], spaces: Int) -> Bool {
   every walk in walks { walk.from.space < spaces and walk.to.space < spaces }
 }
 
-// When something that an actor does is over, and the script's line that began it.
+// When something that an actor or a track does is over, and the script's line that began it.
 type Ending { frame: Frame = 0, line: Size = 0 }
 
 type Actor {
@@ -54,6 +61,7 @@ type Stage {
   rate: Rate,
   scene: Scene = Scene {},
   actors: Map<Text, Actor> = Map(),
+  tracks: Map<Text, Track> = Map(),
   last_line_end: Frame = 0,
 }
   claim @scene.is_placed(@spaces.size)
@@ -64,8 +72,9 @@ type Stage {
       and if actor.place is some(place) { place.space < @spaces.size }
   }
 
-// Only each actor's first mistake is reported, since the rest often follow from it. It also leaves
-// their times in doubt, and those of anyone who's timed from their lines, so these aren't blamed.
+// Only each actor's or track's first mistake is reported, since the rest often follow from it. It
+// also leaves their times in doubt, and those of anyone who's timed from their lines, so these
+// aren't blamed.
 pub fn follow(script: Script, library: Library) -> Scene {
   proved require library.has_all(script)
   claim never panics
@@ -96,7 +105,7 @@ pub fn follow(script: Script, library: Library) -> Scene {
         and not is_last_line_in_doubt
     }
 
-    name = cue.actor.text
+    name = cue.name.text
     if cue.time.is_relative and is_last_line_in_doubt { _ = in_doubt.add(name) }
     stage.follow(cue, library) catch mistake {
       is_first = stopped.add(name)
@@ -105,7 +114,7 @@ pub fn follow(script: Script, library: Library) -> Scene {
       _ = in_doubt.add(name)
     }
 
-    if cue.action is :says(_, _) { is_last_line_in_doubt = in_doubt.has(name) }
+    if cue.action is :actor(:says(_, _)) { is_last_line_in_doubt = in_doubt.has(name) }
   }
 
   if not found.is_empty() { fail Mistakes { all: found } }
@@ -113,7 +122,7 @@ pub fn follow(script: Script, library: Library) -> Scene {
 }
 
 fn Stage.follow(edit self, cue: Cue, library: Library) {
-  proved require if cue.action is :says(file, _) { library.has(file) }
+  proved require if cue.file() is some(file) { library.has(file) }
   claim never panics
 
   // A mistake points to part of its own cue.
@@ -123,25 +132,56 @@ fn Stage.follow(edit self, cue: Cue, library: Library) {
     if n < (old @scene.lines).size {
       identical(line, (old @scene.lines)[n])
     } else {
-      cue.action is :says(file, _) and line.file == file and library.has_length(file, line.frames)
+      cue.action is :actor(:says(file, _))
+        and line.file == file
+        and library.has_length(file, line.frames)
     }
   }
 
-  name = cue.actor.text
-  span = cue.time.span
+  name = cue.name.text
+  match cue.action {
+    :actor(action) => {
+      if @tracks.get(name) is some(track) {
+        fail cue.name.span.mistake(
+          "{name} is a track on line {track.last_cue.line}, and can't be an actor too"
+        )
+      }
+
+      @follow_actor(cue, action, library)
+    }
+    :track(action) => {
+      if @actors.get(name) is some(actor) {
+        fail cue.name.span.mistake(
+          "{name} is an actor on line {actor.last_cue.line}, and can't be a track too"
+        )
+      }
+
+      @follow_track(cue, action, library)
+    }
+  }
+}
+
+// Returns a cue's time, which can't be before that of the last cue that had its name.
+fn Stage.time_of(self, cue: Cue, last_cue: Ending) -> Frame {
   base = if cue.time.is_relative { @last_line_end } else { 0 }
-  time = later(base, cue.time.seconds * F64(@rate), span)
-  var actor = @actors.get(name) else Actor {}
-  if time < actor.last_cue.frame {
-    earlier =
-      "{name}'s cue on line {actor.last_cue.line} at {timecode(actor.last_cue.frame, @rate)}"
-    fail span.mistake("this is at {timecode(time, @rate)}, before {earlier}")
+  time = later(base, cue.time.seconds * F64(@rate), cue.time.span)
+  if time < last_cue.frame {
+    earlier = "{cue.name.text}'s cue on line {last_cue.line} at {timecode(last_cue.frame, @rate)}"
+    fail cue.time.span.mistake("this is at {timecode(time, @rate)}, before {earlier}")
   }
 
-  match cue.action {
+  time
+}
+
+fn Stage.follow_actor(edit self, cue: Cue, action: ActorAction, library: Library) {
+  name = cue.name.text
+  span = cue.time.span
+  var actor = @actors.get(name) else Actor {}
+  time = @time_of(cue, actor.last_cue)
+  match action {
     :enters(target, space) => {
       if actor.place is not none {
-        fail cue.actor.span.mistake("{name} has already entered, and has to exit first")
+        fail cue.name.span.mistake("{name} has already entered, and has to exit first")
       }
 
       place = @find_place(target, @find_space(space))
@@ -191,22 +231,23 @@ fn Stage.follow(edit self, cue: Cue, library: Library) {
 
 fn Actor.place_for(self, cue: Cue) -> Place {
   if @place is some(place) { return place }
-  fail cue.actor.span.mistake(
+  fail cue.name.span.mistake(
     if @last_cue.line == 0 {
-      "{cue.actor.text} hasn't entered yet"
+      "{cue.name.text} hasn't entered yet"
     } else {
-      "{cue.actor.text} has left, on line {@last_cue.line}"
+      "{cue.name.text} has left, on line {@last_cue.line}"
     }
   )
 }
 
-// Returns the frame at which a cue starts, if what its actor was doing is over. Times are rounded
-// to frames, so a cue that's written to follow at once may be a frame early, and waits for it.
+// Returns the frame at which a cue starts, if what its actor or track was doing is over. Times are
+// rounded to frames, so a cue that's written to follow at once may be a frame early, and waits for
+// it.
 fn Stage.once_over(self, ending: Ending, activity: Str, cue: Cue, time: Frame) -> Frame {
   if time < ending.frame - 1 {
     until = timecode(ending.frame, @rate)
     fail cue.time.span.mistake(
-      "{cue.actor.text} is still {activity} until {until}, from line {ending.line}"
+      "{cue.name.text} is still {activity} until {until}, from line {ending.line}"
     )
   }
 

@@ -135,3 +135,37 @@ test "one slip in a good script gets one message, at its own line" (turns: Turns
     expect found.size == 1 and found[0].starts_with("{n + 7}: ")
   }
 }
+
+fn plays_in(cues: [Str], rate: Rate = 1000) -> List<(Int, Int)> {
+  staged(cues, rate).plays.map(play => (Int(play.start), Int(play.end)))
+}
+
+test "a track needs no entrance, and a relative time counts from a line but never from a play" {
+  cues = ["+1 bell plays 500", enter, "2 ann says 100", "+0 door plays 7000", "+1 bell plays 5"]
+  expect plays_in(cues) == [(1000, 1500), (2100, 9100), (3100, 3105)]
+}
+
+test "a track has one play at a time, and one that's a sample early waits" {
+  expect plays_in(["1 bell plays 500", each("1.5 bell plays 5", "1.499 bell plays 5")])
+    == [(1000, 1500), (1500, 1505)]
+  expect mistakes_in(["1 bell plays 500", "1.498 bell plays 5"])
+    == ["8: bell is still playing until 0:01.500, from line 7"]
+  expect mistakes_in(["5 bell plays 5", "4 bell plays 5"])
+    == ["8: this is at 0:04.000, before bell's cue on line 7 at 0:05.000"]
+}
+
+test "a name is blamed where it's first used as the other of an actor and a track" {
+  expect mistakes_in([
+    enter,
+    "5 ann exits",
+    each("0 ann plays 5", "6 ann plays 5"),
+    "7 ann plays 5",
+  ]) == ["9: ann is an actor on line 8, and can't be a track too"]
+  expect mistakes_in(["1 ann plays 5", each(enter, "2 ann says 5", "2 ann exits"), "3 ann says 5"])
+    == ["8: ann is a track on line 7, and can't be an actor too"]
+}
+
+test "a play isn't blamed for a time that counts from a line with a mistake" {
+  cues = ["0 bell plays 1000", "0 bo says 2000", "+0 bell plays 5"]
+  expect mistakes_in(cues) == ["8: bo hasn't entered yet"]
+}

@@ -29,8 +29,8 @@ fn response_file(space: Space, spot: Spot) -> File {
 }
 
 fn voice_file(cue: Cue) -> File? {
-  :says(file, _) = cue.action else return none
-  actor = Actor.from_name(cue.actor.text) else panic("each of the sample's actors is an Actor")
+  :actor(:says(file, _)) = cue.action else return none
+  actor = Actor.from_name(cue.name.text) else panic("each of the sample's actors is an Actor")
   (_, some(comment)) = script_text.lines()[file.span.line - 1].cut('#')
     else panic("each of the sample's lines has its words beside it")
   wav_file(
