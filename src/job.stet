@@ -1,8 +1,10 @@
-// Reads the sounds that a stretch needs, and feeds them to the convolver.
+// Reads the sounds that a stretch needs, and feeds its voices to the convolver.
+part plays
+
 import ./bank
 import ./convolve { Convolver, Filter }
 import ./fade
-import ./fft
+import ./fft { Row, lanes }
 import ./level
 import ./library { Library }
 import ./mistakes { Mistakes }
@@ -18,6 +20,7 @@ pub type Job {
   pub bytes: List<u8>,
   voices: Map<Size, Size>,
   responses: List<Size>,
+  clips: List<Clip>,
 }
 
 // It's a job for this mix, in blocks of this size, and has all the bytes that it needs.
@@ -102,7 +105,8 @@ pub fn Job.read(
     used = read_frames(mix.library, response.file, 0, response.frames, edit bytes, used, read)
   }
 
-  Job { stretch, bytes, voices, responses }
+  clips = read_clips(mix, stretch, edit bytes, used, read)
+  Job { stretch, bytes, voices, responses, clips }
 }
 
 // Reads frames of a file into `bytes`, starting at `at`, and returns where they end.

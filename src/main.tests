@@ -72,6 +72,17 @@ test "a scene that only gets loud after a stretch has been written is turned dow
   })
 }
 
+test "voices and tracks are turned down by one gain, if they're too loud together" with scenarios {
+  with_scene(() => {
+    write_file("play/bell.wav", wav_of([0.5, 0.0, 0.0, 0.0, 0.25], false))
+    write_file("play/scene.txt", "{scene}\n0.002 bell plays bell.wav")
+    expect run_command(render_scene).stderr
+      == "wrote mix.wav: 0:00.007 at 1000 Hz, peak -1.0 dBFS, turned down 1.0 dB to avoid clipping\n"
+    left = [0.0, 0.0, 1.0, -0.25, 0.125, -0.0625, 0.25].map(x => 0.891 * x)
+    expect signals.worst_error(signals.sound_of(saved_mix()).left, left) < 2e-5
+  })
+}
+
 // Adds a line to the scene, and returns the first line of the report. The old mix has to survive.
 fn report_after(line: Str) -> Text {
   write_file("mix.wav", old_mix())

@@ -253,6 +253,16 @@ pub fn Mix.line_beyond(self, frames: Size) -> Line? {
   late.min_by(((response, line)) => (line.start, response))?.1
 }
 
+// Returns the position of each play that's heard in the frames from `start` up to `end`.
+pub fn Mix.plays_in(self, start: Size, end: Size) -> List<Size> {
+  var found = List<Size>()
+  for n, play in @plays {
+    if play.is_in(start, end) { found.push(n) }
+  }
+
+  found
+}
+
 // Returns the first play that goes on past so many frames.
 pub fn Mix.play_beyond(self, frames: Size) -> Play? {
   claim never panics

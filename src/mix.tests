@@ -421,3 +421,47 @@ test "any cues that are accepted give each line exactly once, at its full level"
     expect samples.sum(sample => F64(sample)).is_near(4.0 * F64(lines), 1e-3)
   }
 }
+
+// Adds frames of a sound to a mix of left and right pairs, dry, and times `gain(t)` at frame t of
+// the mix. The mix grows to fit.
+fn add_dry(edit mix: List<F64>, sound: Response, start: Int, end: Int, gain: fn(Int) -> F64) {
+  mix.grow_to(max(mix.size, 2 * end), 0.0)
+  for t in start..end {
+    mix[2 * t] += gain(t) * sound.left[t - start]
+    mix[2 * t + 1] += gain(t) * sound.right[t - start]
+  }
+}
+
+// Adds a file for a track to play, and returns what each ear should hear of it.
+fn Sounds.add_track(edit self, name: Str, frames: Size, storage: Storage) -> Response {
+  left = coarse_noise(frames, frames)
+  sound = Response {
+    left,
+    right: if storage.is_stereo { coarse_noise(-frames, frames) } else { left },
+  }
+
+  @responses[name] = sound
+  @stored[name] = storage
+  sound
+}
+
+test "plays are added to the voices dry, and a script needs no voices" (storage: Storage) {
+  voice = noise(11, 900)
+  var sounds = sounds_of(1000, voice), expected = List<F64>()
+  theme = sounds.add_track("theme", 2500, storage)
+  var cues: List<Str> = ["0.013 a plays theme", "1 b plays theme at -20dB", "2.513 a plays theme"]
+  add_dry(edit expected, theme, 13, 2513, _ => 1.0)
+  add_dry(edit expected, theme, 1000, 3500, _ => 0.1)
+  add_dry(edit expected, theme, 2513, 5013, _ => 1.0)
+
+  // The mix ends with a play, or else with the later line's echo.
+  if each(none, 1, 4) is some(second) {
+    add_spot(edit expected, sounds, "deep", 1000 * second, voice)
+    cues.extend([
+      "0 ann enters at deep in cave",
+      if second == 1 { "1 ann says line" } else { "4 ann says line" },
+    ])
+  }
+
+  expect_mix(cues, sounds, expected)
+}

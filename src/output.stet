@@ -1,15 +1,14 @@
-// Turns the convolver's output into the bytes of a file, protected from clipping.
+// Turns the mix's samples into the bytes of a file, protected from clipping.
 import parallel
-import ./convolve { Convolver }
-import ./fft { Row, lanes }
+import ./fft { BlockSize, Row, lanes }
 import ./level { is_peak, protected }
 import ./wav { Format, encoded }
 
 // The output is encoded this many frames at a time, so that they stay in the fastest cache.
 const piece_frames = 1024
 
-// The mix's peak so far. For proofs, it also has the samples that were measured, as the convolver
-// gave them, in pairs of left and right.
+// The mix's peak so far. For proofs, it also has the samples that were measured, as they were
+// rendered, in pairs of left and right.
 pub data Measured { peak: F32, samples: ProofOnly<List<F32>> }
 
 pub fn Measured.followed_by(self, next: Measured) -> Measured {
@@ -20,10 +19,11 @@ pub fn Measured.followed_by(self, next: Measured) -> Measured {
   Measured { peak: next.peak, samples: proof_only(@samples + next.samples) }
 }
 
-// Encodes the convolver's stretch, on all cores. If that takes the mix's peak above `loudest`,
-// what's left in `out` is of no use.
+// Encodes a stretch, on all cores. `samples_of(b, ear)` supplies its blocks. If that takes the
+// mix's peak above `loudest`, what's left in `out` is of no use.
 pub fn write_stretch(
-  convolver: Convolver,
+  samples_of: pure fn(Size, Size) -> List<Row>,
+  block: BlockSize,
   frames: Size,
   format: Format,
   loudest: F32,
@@ -34,7 +34,6 @@ pub fn write_stretch(
   claim result.samples.size == 2 * frames and is_peak(result.peak, result.samples, so_far)
   claim if result.peak <= loudest { out == encoded(protected(result.samples, loudest), format) }
 
-  block = convolver.block()
   size = block * format.frame_size()
   var blocks =
     List.filled(frames.ceil_div(block), Measured { peak: so_far, samples: proof_only([]) })
@@ -45,7 +44,7 @@ pub fn write_stretch(
       out[..min(b * size, out.size)] == encoded(protected(joined(blocks[..b]), loudest), format)
     }
 
-    (left, right) = (convolver.samples_of(b, 0), convolver.samples_of(b, 1))
+    (left, right) = (samples_of(b, 0), samples_of(b, 1))
     count = min(block, frames - b * block)
     blocks[b] =
       write_block(left, right, count, format, loudest, so_far, edit out.chunk_up_to(b, size))

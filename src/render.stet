@@ -82,8 +82,15 @@ pub fn write<E>(
       },
       () => {
         job.convolve(mix, edit convolver, edit filters)
-        part =
-          output.write_stretch(convolver, job.stretch.frames, format, loudest, peak, edit coming)
+        part = output.write_stretch(
+          (b, ear) => job.samples_of(mix, convolver, b, ear),
+          convolver.block(),
+          job.stretch.frames,
+          format,
+          loudest,
+          peak,
+          edit coming,
+        )
         convolver.finish(job.stretch.frames)
         part
       },

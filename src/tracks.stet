@@ -4,6 +4,9 @@ part of stage
 // A file that goes into the mix dry, from `start` up to `end`.
 pub data Play { track: Text, file: Word, start: Frame, end: Frame, decibels: F64 }
 
+// Whether it's heard in any of the frames from `start` up to `end`.
+pub fn Play.is_in(self, start: Size, end: Size) -> Bool { max(@start, start) < min(@end, end) }
+
 // `play` is the position of its latest play among the scene's.
 type Track { play: Size, last_cue: Ending }
 

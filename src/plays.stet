@@ -1,0 +1,68 @@
+// Reads a stretch's plays, and adds them to its voices once those have been convolved.
+part of job
+
+// The part of a play that's in a stretch, from `start` up to `end` of the mix. Its samples begin at
+// `at` in the job's bytes.
+type Clip { play: Size, start: Size, end: Size, at: Size }
+
+// Reads the clips into `bytes`, after the first `used`.
+fn read_clips(
+  mix: Mix,
+  stretch: Stretch,
+  edit bytes: List<u8>,
+  used: Size,
+  read: nonblocking fn(Word, Size, edit [u8]) fails Mistakes,
+) -> List<Clip> {
+  var clips = List<Clip>(), at = used
+  for n in mix.plays_in(stretch.start, stretch.start + stretch.frames) {
+    play = mix.plays[n]
+    (start, end) = (max(play.start, stretch.start), min(play.end, stretch.start + stretch.frames))
+    clips.push(Clip { play: n, start, end, at })
+    at = read_frames(mix.library, play.file, start - play.start, end - start, edit bytes, at, read)
+  }
+
+  clips
+}
+
+// One ear of a block of the mix, with its voices and its plays. Its samples are the rows' real
+// parts.
+pub fn Job.samples_of(self, mix: Mix, convolver: Convolver, b: Size, ear: Size) -> List<Row> {
+  var rows = convolver.samples_of(b, ear)
+  first = @stretch.start + b * convolver.block()
+  clips = @clips.filter(clip => clip.start < first + convolver.block() and first < clip.end)
+  if clips.is_empty() { return rows }
+
+  var samples = List<F32>.filled(convolver.block(), 0.0)
+  for clip in clips {
+    @add_clip(mix, clip, if ear == 0 { :left } else { :right }, first, edit samples)
+  }
+
+  add_to_rows(samples, edit rows)
+  rows
+}
+
+// Adds a clip to a block that begins at frame `first` of the mix.
+fn Job.add_clip(
+  self,
+  mix: Mix,
+  clip: Clip,
+  channel: wav.Channel,
+  first: Size,
+  edit samples: [F32],
+) {
+  play = mix.plays[clip.play]
+  layout = mix.library.header(play.file).layout
+  size = layout.frame_size()
+  (start, end) = (max(clip.start, first), min(clip.end, first + samples.size))
+  bytes = @bytes[clip.at + (start - clip.start) * size..][..(end - start) * size]
+  gain = F32(level.ratio_of(play.decibels))
+  wav.add_samples(bytes, layout, channel, gain, _ => 1.0, edit samples[start - first..end - first])
+}
+
+simd fn add_to_rows(samples: [F32], edit rows: [Row]) {
+  require samples.size == lanes * rows.size
+
+  for i in 0..rows.size {
+    for k in 0..lanes { rows[i].re[k] += samples[lanes * i + k] }
+  }
+}
