@@ -465,3 +465,24 @@ test "plays are added to the voices dry, and a script needs no voices" (storage:
 
   expect_mix(cues, sounds, expected)
 }
+
+test "fades move every sample in a straight line, and each play starts afresh" (storage: Storage) {
+  var sounds = sounds_of(1000, [1.0]), expected = List<F64>()
+  theme = sounds.add_track("theme", 2500, storage)
+  cues = [
+    "0.1 a plays theme over 2s",
+    "0.6 a fades to -20dB over 1s",
+    "2 a stops over 0.5s",
+    "3 a plays theme",
+    "3.5 a stops",
+  ]
+
+  add_dry(edit expected, theme, 100, 2500, t => match t {
+    0..=600 => F64(t - 100) / 2000.0
+    601..=1600 => 0.25 - 0.15 * F64(t - 600) / 1000.0
+    else => 0.1 * min(F64(2500 - t) / 500.0, 1.0)
+  })
+
+  add_dry(edit expected, theme, 3000, 3520, t => min(F64(3520 - t) / 20.0, 1.0))
+  expect_mix(cues, sounds, expected)
+}

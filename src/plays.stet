@@ -53,10 +53,22 @@ fn Job.add_clip(
   play = mix.plays[clip.play]
   layout = mix.library.header(play.file).layout
   size = layout.frame_size()
-  (start, end) = (max(clip.start, first), min(clip.end, first + samples.size))
-  bytes = @bytes[clip.at + (start - clip.start) * size..][..(end - start) * size]
-  gain = F32(level.ratio_of(play.decibels))
-  wav.add_samples(bytes, layout, channel, gain, _ => 1.0, edit samples[start - first..end - first])
+  end = min(clip.end, first + samples.size)
+  var at = max(clip.start, first)
+  while at < end {
+    slope = play.level.slope(at, end)
+    (gain, step) = (F32(slope.level), F32(slope.step))
+    bytes = @bytes[clip.at + (at - clip.start) * size..][..(slope.end - at) * size]
+    wav.add_samples(
+      bytes,
+      layout,
+      channel,
+      1.0,
+      i => gain + step * i,
+      edit samples[at - first..slope.end - first],
+    )
+    at = slope.end
+  }
 }
 
 simd fn add_to_rows(samples: [F32], edit rows: [Row]) {

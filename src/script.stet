@@ -1,6 +1,8 @@
 // The script language, which README.md describes. This module checks what each line says, and
 // stage.stet checks that the cues make sense together.
+import ./envelope { Gain }
 import ./floor { Point }
+import ./level
 import ./mistakes { Mistake, Mistakes, Span }
 import ./words { Word, Words }
 
@@ -26,10 +28,10 @@ pub type ActorAction =
 
 pub type Target = spot(Word) | point(Point)
 
-pub type TrackAction = plays(Playing)
+pub type TrackAction = plays(Playing) | fades(to: Gain, seconds: F64) | stops(seconds: F64)
 
-// How a file is played.
-pub data Playing { file: Word, decibels: F64 }
+// How a file is played. If it rises from silence, that takes `rise` seconds.
+pub data Playing { file: Word, level: Gain, rise: F64? }
 
 // The file that it says or plays.
 pub fn Cue.file(self) -> Word? {
@@ -82,7 +84,7 @@ spec fn Action.spans(self) -> [Span] {
     :actor(:walks(target, some(space), _)) => target.spans() + [space.span]
     :actor(:walks(target, none, _)) => target.spans()
     :track(:plays(playing)) => [playing.file.span]
-    :actor(:exits) => []
+    :actor(:exits) | :track(:fades(_, _) | :stops(_)) => []
   }
 }
 
@@ -191,12 +193,17 @@ fn read_cue(edit line: Words) -> Cue {
 
   time = line.read("'space', 'spot' or a time such as 1:02.5 or +0.5", as_time)
   name = line.read("an actor's or a track's name", as_name)
-  verb =
-    line.read("'enters', 'says', 'walks', 'exits' or 'plays'", word => Verb.from_name(word.text))
+  verb = line.read(
+    "'enters', 'says', 'walks', 'exits', 'plays', 'fades' or 'stops'",
+    word => Verb.from_name(word.text),
+  )
   Cue { time, name, action: read_action(verb, edit line) }
 }
 
-type Verb = enters | says | walks | exits | plays
+type Verb = enters | says | walks | exits | plays | fades | stops
+
+const a_level = "a level from -120dB to 120dB, such as -6dB"
+const a_duration = "a duration such as 4s"
 
 fn read_action(verb: Verb, edit line: Words) -> Action {
   claim line.whole == old line.whole
@@ -215,26 +222,31 @@ fn read_action(verb: Verb, edit line: Words) -> Action {
     }
     :says => {
       file = line.read("the name of a WAV file", word => word)
-      :actor(:says(file, if line.accept("at") { read_level(edit line) } else { 0.0 }))
+      :actor(:says(file, if line.accept("at") { line.read(a_level, as_decibels) } else { 0.0 }))
     }
     :walks => {
       line.keyword("to", "a spot or a position")
       target = read_target(edit line)
       space = if line.accept("in") { line.read("the name of a space", as_name) } else { none }
       line.keyword("over", "how long the walk takes")
-      :actor(:walks(target, space, line.read("a duration such as 4s", as_duration)))
+      :actor(:walks(target, space, line.read(a_duration, as_duration)))
     }
     :exits => :actor(:exits)
     :plays => {
       file = line.read("the name of a WAV file", word => word)
-      decibels = if line.accept("at") { read_level(edit line) } else { 0.0 }
-      :track(:plays(Playing { file, decibels }))
+      gain = if line.accept("at") { line.read(a_level, as_gain) } else { 1.0 }
+      rise = if line.accept("over") { line.read(a_duration, as_duration) } else { none }
+      :track(:plays(Playing { file, level: gain, rise }))
     }
+    :fades => {
+      line.keyword("to", "a level")
+      gain = line.read(a_level, as_gain)
+      line.keyword("over", "how long the fade takes")
+      :track(:fades(gain, line.read(a_duration, as_duration)))
+    }
+    :stops =>
+      :track(:stops(if line.accept("over") { line.read(a_duration, as_duration) } else { 0.0 }))
   }
-}
-
-fn read_level(edit line: Words) -> F64 {
-  line.read("a level from -120dB to 120dB, such as -6dB", as_decibels)
 }
 
 fn read_target(edit line: Words) -> Target {
@@ -272,5 +284,7 @@ fn as_time(word: Word) -> Time? {
 fn as_duration(word: Word) -> F64? { words.unsigned(try word.text.strip_suffix("s")) }
 
 fn as_decibels(word: Word) -> F64? { words.signed(try word.text.strip_suffix("dB"), max_decibels) }
+
+fn as_gain(word: Word) -> Gain? { Gain.of(level.ratio_of(try as_decibels(word))) }
 
 fn as_coordinate(word: Word) -> F64? { words.signed(word.text, floor.max_coordinate) }

@@ -33,14 +33,19 @@ test "every kind of line is read" {
 
 const every_kind_of_track_cue = """
   0   bell plays bell.wav
-  +1  rain plays "the rain.wav" at -20dB
+  +1  rain plays "the rain.wav" at -20dB over 2s
+  2   rain fades to 120dB over 0.5s
+  3   rain stops over 4s
+  3   bell stops
   """
 
 test "every kind of cue for a track is read" {
-  [:track(:plays(bell)), :track(:plays(rain))] =
-    parse(every_kind_of_track_cue).cues.map(cue => cue.action) else panic("expected two plays")
-  expect bell == Playing { file: bell.file, decibels: 0.0 } and bell.file.text == "bell.wav"
-  expect rain == Playing { file: rain.file, decibels: -20.0 } and rain.file.text == "the rain.wav"
+  actions = parse(every_kind_of_track_cue).cues.map(cue => cue.action)
+  [:track(:plays(bell)), :track(:plays(rain)), ..] = actions else panic("expected two plays")
+  expect bell.file.text == "bell.wav" and rain.file.text == "the rain.wav"
+  expect bell == Playing { file: bell.file, level: 1.0, rise: none }
+  expect rain == Playing { file: rain.file, level: 0.1, rise: 2.0 }
+  expect actions[2..] == [:track(:fades(1e6, 0.5)), :track(:stops(4.0)), :track(:stops(0.0))]
 }
 
 // Lists each mistake's line, the text that it points to, and its message.
@@ -58,12 +63,15 @@ fn mistakes_in(text: Str) -> List<Text> {
 table Slip  | line: Str                      | report: Str {
   time      | "soon ann exits"               | "[soon] expected 'space', 'spot' or a time such as 1:02.5 or +0.5, but found 'soon'"
   actor     | "1 2 exits"                    | "[2] expected an actor's or a track's name, but found '2'"
-  verb      | "1 ann sings a.wav"            | "[sings] expected 'enters', 'says', 'walks', 'exits' or 'plays', but found 'sings'"
+  verb      | "1 ann sings a.wav"            | "[sings] expected 'enters', 'says', 'walks', 'exits', 'plays', 'fades' or 'stops', but found 'sings'"
   no_space  | "1 ann enters at door"         | "[] expected 'in' and the name of a space at the end of this line"
   level     | "1 ann says a.wav at 121dB"    | "[121dB] expected a level from -120dB to 120dB, such as -6dB, but found '121dB'"
   duration  | "1 ann walks to door over -1s" | "[-1s] expected a duration such as 4s, but found '-1s'"
   point     | "1 ann walks to 3 over 1s"     | "[over] expected a position's y, in meters from -100000 to 100000, but found 'over'"
   extra     | "1 ann says my line.wav"       | "[line.wav] expected the end of the line, but found 'line.wav'"
+  order     | "1 a plays a over 1s at 0dB"   | "[at] expected the end of the line, but found 'at'"
+  no_fade   | "1 a fades to -6dB"            | "[] expected 'over' and how long the fade takes at the end of this line"
+  fade_to   | "1 a fades to -121dB over 1s"  | "[-121dB] expected a level from -120dB to 120dB, such as -6dB, but found '-121dB'"
   lone_spot | "spot a at 0 0 uses a.wav"     | "[spot] a spot needs a line such as 'space hall' above it"
 }
 

@@ -2,6 +2,7 @@
 // track plays.
 part tracks
 
+import ./envelope { Envelope }
 import ./floor { Point }
 import ./library { Library }
 import ./mistakes { Mistake, Mistakes, Span }

@@ -169,3 +169,42 @@ test "a play isn't blamed for a time that counts from a line with a mistake" {
   cues = ["0 bell plays 1000", "0 bo says 2000", "+0 bell plays 5"]
   expect mistakes_in(cues) == ["8: bo hasn't entered yet"]
 }
+
+test "a play ends with its stop's fade, unless its file ends sooner" {
+  (stop, end) = each(
+    ("1.2 bell stops", 1220),
+    ("1.2 bell stops over 0.005s", 1220),
+    ("1.2 bell stops over 0.1s", 1300),
+    ("1.2 bell stops over 9s", 1500),
+    ("1.49 bell stops", 1500),
+  )
+  expect plays_in(["1 bell plays 500 over 9s", stop]) == [(1000, end)]
+  next = "{F64(end - 2) / 1000.0} bell plays 5"
+  expect mistakes_in(["1 bell plays 500", stop, next])
+    == ["9: bell is still playing until {timecode(end, 1000)}, from line 7"]
+}
+
+test "once a file has run out, fades and stops do nothing" {
+  cues = [
+    "1 bell plays 500",
+    "2 bell fades to 6dB over 9s",
+    "3 bell stops over 9s",
+    "3 bell plays 5",
+  ]
+  expect plays_in(cues) == [(1000, 1500), (3000, 3005)]
+}
+
+test "a stop waits for a play that waited, and still takes 20 ms" {
+  (stop, end) = each(("1.499 bell stops", 1520), ("1.499 bell stops over 0.1s", 1599))
+  expect plays_in(["1 bell plays 500", "1.499 bell plays 500", stop])[1] == (1500, end)
+}
+
+test "fades and stops come between a plays and its stops" {
+  cue = each("3 bell fades to -6dB over 1s", "3 bell stops")
+  expect mistakes_in([cue]) == ["7: bell hasn't played anything yet"]
+  expect mistakes_in([each("1 bell plays 5", "1 bell plays 9000"), "2 bell stops over 5s", cue])
+    == ["9: bell was stopped on line 8"]
+  expect mistakes_in(["1 bell plays 5", "2 bell stops", "3 bell plays 5", cue]).is_empty()
+  expect mistakes_in(["1 bell plays 5", "4 bell fades to 0dB over 0s", cue])
+    == ["9: this is at 0:03.000, before bell's cue on line 8 at 0:04.000"]
+}
