@@ -422,13 +422,13 @@ test "any cues that are accepted give each line exactly once, at its full level"
   }
 }
 
-// Adds frames of a sound to a mix of left and right pairs, dry, and times `gain(t)` at frame t of
-// the mix. The mix grows to fit.
+// Adds a sound, over and over, to a mix of left and right pairs, dry, and times `gain(t)` at frame
+// t of the mix. The mix grows to fit.
 fn add_dry(edit mix: List<F64>, sound: Response, start: Int, end: Int, gain: fn(Int) -> F64) {
   mix.grow_to(max(mix.size, 2 * end), 0.0)
   for t in start..end {
-    mix[2 * t] += gain(t) * sound.left[t - start]
-    mix[2 * t + 1] += gain(t) * sound.right[t - start]
+    mix[2 * t] += gain(t) * sound.left[(t - start) % sound.left.size]
+    mix[2 * t + 1] += gain(t) * sound.right[(t - start) % sound.left.size]
   }
 }
 
@@ -485,4 +485,11 @@ test "fades move every sample in a straight line, and each play starts afresh" (
 
   add_dry(edit expected, theme, 3000, 3520, t => min(F64(3520 - t) / 20.0, 1.0))
   expect_mix(cues, sounds, expected)
+}
+
+test "a loop's first sample follows its last, whatever its length" (storage: Storage) {
+  var sounds = sounds_of(1000, [1.0]), expected = List<F64>()
+  rain = sounds.add_track("rain", each(1, 3, 700, 1023, 1024, 1025, 2500, 9000), storage)
+  add_dry(edit expected, rain, 7, 5020, t => min(F64(5020 - t) / 20.0, 1.0))
+  expect_mix(["0.007 rain plays rain looped", "5 rain stops"], sounds, expected)
 }

@@ -18,10 +18,42 @@ fn read_clips(
     play = mix.plays[n]
     (start, end) = (max(play.start, stretch.start), min(play.end, stretch.start + stretch.frames))
     clips.push(Clip { play: n, start, end, at })
-    at = read_frames(mix.library, play.file, start - play.start, end - start, edit bytes, at, read)
+    at = read_around(mix.library, play.file, start - play.start, end - start, edit bytes, at, read)
   }
 
   clips
+}
+
+// Reads frames of a file whose first frame follows its last, and returns where they end in `bytes`.
+// However short the file is, that takes no more than two reads.
+fn read_around(
+  library: Library,
+  file: Word,
+  from: Size,
+  frames: Size,
+  edit bytes: List<u8>,
+  at: Size,
+  read: nonblocking fn(Word, Size, edit [u8]) fails Mistakes,
+) -> Size {
+  header = library.header(file)
+  first = from % header.frames
+  to_end = min(frames, header.frames - first)
+  from_start = min(frames - to_end, first)
+  var filled = read_frames(library, file, first, to_end, edit bytes, at, read)
+  if from_start > 0 {
+    filled = read_frames(library, file, 0, from_start, edit bytes, filled, read)
+  }
+
+  // If any frames are left, the whole file is here now, and they repeat it.
+  end = at + frames * header.layout.frame_size()
+  bytes.grow_to(end, 0)
+  while filled < end {
+    count = min(filled - at, end - filled)
+    bytes.copy_items(at, filled, count)
+    filled += count
+  }
+
+  end
 }
 
 // One ear of a block of the mix, with its voices and its plays. Its samples are the rows' real

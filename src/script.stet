@@ -31,7 +31,7 @@ pub type Target = spot(Word) | point(Point)
 pub type TrackAction = plays(Playing) | fades(to: Gain, seconds: F64) | stops(seconds: F64)
 
 // How a file is played. If it rises from silence, that takes `rise` seconds.
-pub data Playing { file: Word, level: Gain, rise: F64? }
+pub data Playing { file: Word, level: Gain, is_looped: Bool, rise: F64? }
 
 // The file that it says or plays.
 pub fn Cue.file(self) -> Word? {
@@ -235,8 +235,9 @@ fn read_action(verb: Verb, edit line: Words) -> Action {
     :plays => {
       file = line.read("the name of a WAV file", word => word)
       gain = if line.accept("at") { line.read(a_level, as_gain) } else { 1.0 }
+      is_looped = line.accept("looped")
       rise = if line.accept("over") { line.read(a_duration, as_duration) } else { none }
-      :track(:plays(Playing { file, level: gain, rise }))
+      :track(:plays(Playing { file, level: gain, is_looped, rise }))
     }
     :fades => {
       line.keyword("to", "a level")

@@ -33,7 +33,7 @@ test "every kind of line is read" {
 
 const every_kind_of_track_cue = """
   0   bell plays bell.wav
-  +1  rain plays "the rain.wav" at -20dB over 2s
+  +1  rain plays "the rain.wav" at -20dB looped over 2s
   2   rain fades to 120dB over 0.5s
   3   rain stops over 4s
   3   bell stops
@@ -43,8 +43,8 @@ test "every kind of cue for a track is read" {
   actions = parse(every_kind_of_track_cue).cues.map(cue => cue.action)
   [:track(:plays(bell)), :track(:plays(rain)), ..] = actions else panic("expected two plays")
   expect bell.file.text == "bell.wav" and rain.file.text == "the rain.wav"
-  expect bell == Playing { file: bell.file, level: 1.0, rise: none }
-  expect rain == Playing { file: rain.file, level: 0.1, rise: 2.0 }
+  expect bell == Playing { file: bell.file, level: 1.0, is_looped: false, rise: none }
+  expect rain == Playing { file: rain.file, level: 0.1, is_looped: true, rise: 2.0 }
   expect actions[2..] == [:track(:fades(1e6, 0.5)), :track(:stops(4.0)), :track(:stops(0.0))]
 }
 

@@ -96,12 +96,12 @@ pub fn follow(script: Script, library: Library) -> Scene {
   }
 
   var stage = Stage { spaces: script.spaces, rate: library.rate }
-  var found = List<Mistake>(), stopped = Set<Text>()
+  var found = List<Mistake>(), mistaken = Set<Text>()
   var in_doubt = Set<Text>(), is_last_line_in_doubt = false
   for cue in script.cues {
     invariant if found.is_empty() {
       Stage.follow never failed
-        and stopped.is_empty()
+        and mistaken.is_empty()
         and in_doubt.is_empty()
         and not is_last_line_in_doubt
     }
@@ -109,13 +109,19 @@ pub fn follow(script: Script, library: Library) -> Scene {
     name = cue.name.text
     if cue.time.is_relative and is_last_line_in_doubt { _ = in_doubt.add(name) }
     stage.follow(cue, library) catch mistake {
-      is_first = stopped.add(name)
+      is_first = mistaken.add(name)
       is_excused = mistake.span == cue.time.span and in_doubt.has(name)
       if is_first and not is_excused { found.push(mistake) }
       _ = in_doubt.add(name)
     }
 
     if cue.action is :actor(:says(_, _)) { is_last_line_in_doubt = in_doubt.has(name) }
+  }
+
+  for cue in script.cues {
+    if stage.is_looping_from(cue) and not mistaken.has(cue.name.text) {
+      found.push(cue.name.span.mistake("{cue.name.text} is never stopped"))
+    }
   }
 
   if not found.is_empty() { fail Mistakes { all: found } }

@@ -208,3 +208,37 @@ test "fades and stops come between a plays and its stops" {
   expect mistakes_in(["1 bell plays 5", "4 bell fades to 0dB over 0s", cue])
     == ["9: this is at 0:03.000, before bell's cue on line 8 at 0:04.000"]
 }
+
+test "a loop goes on until its stop has faded" {
+  cues = [
+    "1 rain plays 5 looped",
+    "9 rain stops over 2s",
+    "11 rain plays 5 looped",
+    "12 rain stops",
+  ]
+  expect plays_in(cues) == [(1000, 11_000), (11_000, 12_020)]
+}
+
+test "a loop has to be stopped, and is blamed at its own plays" {
+  cues = [
+    "0 rain plays 5 looped",
+    "0 wind plays 5 looped",
+    "1 rain stops",
+    "2 rain plays 5 looped",
+    "3 rain fades to -120dB over 1s",
+    "3 bo exits",
+  ]
+
+  expect mistakes_in(cues).sorted()
+    == ["10: rain is never stopped", "12: bo hasn't entered yet", "8: wind is never stopped"]
+}
+
+test "a loop isn't blamed if its track has another mistake" {
+  (cue, message) = each(
+    ("2 rain plays 5", "rain is still playing, from line 7, and has to be stopped first"),
+    ("0 rain stops", "this is at 0:00.000, before rain's cue on line 7 at 0:01.000"),
+    ("2 rain exits", "rain is a track on line 7, and can't be an actor too"),
+    ("2 rain stops over 9999999999s", "this goes on for longer than a WAV file can hold"),
+  )
+  expect mistakes_in(["1 rain plays 5 looped", cue]) == ["8: {message}"]
+}
