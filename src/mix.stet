@@ -2,6 +2,8 @@
 // afterward. So an echo rings on from where its word was spoken, a move never changes a sound
 // that's already in the air, and actors who share a spot share its convolution.
 import parallel
+import ./duck
+import ./envelope { Envelope }
 import ./fade { Share, SpotId }
 import ./fft
 import ./library { Library }
@@ -29,12 +31,14 @@ pub data Send { bus: Size, shares: List<Share> }
 pub data Speech { line: Line, sends: List<Send> }
 
 // Bus n is just response n, and any later ones are blends. The speeches are in order of time.
+// `dips` says how far down a ducked play is.
 pub type Mix {
   pub readonly library: read Library,
   pub readonly responses: List<Response>,
   pub readonly buses: List<List<Part>>,
   pub readonly speeches: List<Speech>,
   pub readonly plays: List<Play> = [],
+  pub readonly dips: Envelope,
 }
   claim every response in @responses { @library.has_length(response.file, response.frames) }
   claim every parts in @buses {
@@ -121,7 +125,7 @@ fn route(
     List<List<Part>>.filled_by(responses.size, response => [Part { response, share: 1.0 }])
   speeches.sort_by_int(speech => speech.line.start)
   blend_still_speeches(edit speeches, edit buses, proof_only(library))
-  Mix { library, responses, buses, speeches }
+  Mix { library, responses, buses, speeches, dips: duck.depth(lines, library.rate) }
 }
 
 // Gives each spot that's new the next bus.

@@ -493,3 +493,35 @@ test "a loop's first sample follows its last, whatever its length" (storage: Sto
   add_dry(edit expected, rain, 7, 5020, t => min(F64(5020 - t) / 20.0, 1.0))
   expect_mix(["0.007 rain plays rain looped", "5 rain stops"], sounds, expected)
 }
+
+test "a duck leads speech by 0.2 s, holds through a pause under 2 s, and takes 1 s to lift" {
+  voice = List<F32>.filled(100, 0.0)
+  var sounds = sounds_of(1000, voice), expected = List<F64>()
+  rain = sounds.add_track("rain", 7000, Storage { format: :pcm16, is_stereo: true })
+  cues = [
+    "0 rain plays rain ducked 20dB",
+    "0 wind plays rain",
+    "0 ann enters at deep in cave",
+    "0.1 ann says line",
+    "+1.999 ann says line",
+    "+2 ann says line",
+  ]
+
+  add_dry(
+    edit expected,
+    rain,
+    0,
+    7000,
+    t => 1.0 + match t {
+      0..=100 => 0.55 - 0.9 * F64(t) / 200.0
+      2299..=3299 => 0.1 + 0.9 * F64(t - 2299) / 1000.0
+      3300..=4099 => 1.0
+      4100..=4299 => 1.0 - 0.9 * F64(t - 4099) / 200.0
+      4399..=5399 => 0.1 + 0.9 * F64(t - 4399) / 1000.0
+      5400..=7000 => 1.0
+      else => 0.1
+    },
+  )
+
+  expect_mix(cues, sounds, expected)
+}

@@ -73,7 +73,8 @@ pub fn Job.samples_of(self, mix: Mix, convolver: Convolver, b: Size, ear: Size) 
   rows
 }
 
-// Adds a clip to a block that begins at frame `first` of the mix.
+// Adds a clip to a block that begins at frame `first` of the mix, in pieces whose fade and duck are
+// both straight.
 fn Job.add_clip(
   self,
   mix: Mix,
@@ -88,18 +89,20 @@ fn Job.add_clip(
   end = min(clip.end, first + samples.size)
   var at = max(clip.start, first)
   while at < end {
-    slope = play.level.slope(at, end)
-    (gain, step) = (F32(slope.level), F32(slope.step))
-    bytes = @bytes[clip.at + (at - clip.start) * size..][..(slope.end - at) * size]
+    fading = play.level.slope(at, end)
+    dip = mix.dips.slope(at, fading.end)
+    drop = 1.0 - play.ducked
+    (gain, gain_step) = (F32(fading.level), F32(fading.step))
+    (kept, kept_step) = (F32(1.0 - drop * dip.level), F32(-drop * dip.step))
     wav.add_samples(
-      bytes,
+      @bytes[clip.at + (at - clip.start) * size..][..(dip.end - at) * size],
       layout,
       channel,
       1.0,
-      i => gain + step * i,
-      edit samples[at - first..slope.end - first],
+      i => (gain + gain_step * i) * (kept + kept_step * i),
+      edit samples[at - first..dip.end - first],
     )
-    at = slope.end
+    at = dip.end
   }
 }
 

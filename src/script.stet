@@ -30,8 +30,9 @@ pub type Target = spot(Word) | point(Point)
 
 pub type TrackAction = plays(Playing) | fades(to: Gain, seconds: F64) | stops(seconds: F64)
 
-// How a file is played. If it rises from silence, that takes `rise` seconds.
-pub data Playing { file: Word, level: Gain, is_looped: Bool, rise: F64? }
+// How a file is played. Its level is multiplied by `ducked` during speech. If it rises from
+// silence, that takes `rise` seconds.
+pub data Playing { file: Word, level: Gain, is_looped: Bool, ducked: Gain, rise: F64? }
 
 // The file that it says or plays.
 pub fn Cue.file(self) -> Word? {
@@ -203,6 +204,7 @@ fn read_cue(edit line: Words) -> Cue {
 type Verb = enters | says | walks | exits | plays | fades | stops
 
 const a_level = "a level from -120dB to 120dB, such as -6dB"
+const a_duck = "how much lower it goes, from 0dB to 120dB, such as 9dB"
 const a_duration = "a duration such as 4s"
 
 fn read_action(verb: Verb, edit line: Words) -> Action {
@@ -236,8 +238,9 @@ fn read_action(verb: Verb, edit line: Words) -> Action {
       file = line.read("the name of a WAV file", word => word)
       gain = if line.accept("at") { line.read(a_level, as_gain) } else { 1.0 }
       is_looped = line.accept("looped")
+      ducked = if line.accept("ducked") { line.read(a_duck, as_duck) } else { 1.0 }
       rise = if line.accept("over") { line.read(a_duration, as_duration) } else { none }
-      :track(:plays(Playing { file, level: gain, is_looped, rise }))
+      :track(:plays(Playing { file, level: gain, is_looped, ducked, rise }))
     }
     :fades => {
       line.keyword("to", "a level")
@@ -287,5 +290,10 @@ fn as_duration(word: Word) -> F64? { words.unsigned(try word.text.strip_suffix("
 fn as_decibels(word: Word) -> F64? { words.signed(try word.text.strip_suffix("dB"), max_decibels) }
 
 fn as_gain(word: Word) -> Gain? { Gain.of(level.ratio_of(try as_decibels(word))) }
+
+fn as_duck(word: Word) -> Gain? {
+  decibels = try as_decibels(word)
+  if decibels >= 0.0 { Gain.of(level.ratio_of(-decibels)) } else { none }
+}
 
 fn as_coordinate(word: Word) -> F64? { words.signed(word.text, floor.max_coordinate) }

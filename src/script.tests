@@ -33,7 +33,7 @@ test "every kind of line is read" {
 
 const every_kind_of_track_cue = """
   0   bell plays bell.wav
-  +1  rain plays "the rain.wav" at -20dB looped over 2s
+  +1  rain plays "the rain.wav" at -20dB looped ducked 40dB over 2s
   2   rain fades to 120dB over 0.5s
   3   rain stops over 4s
   3   bell stops
@@ -43,8 +43,8 @@ test "every kind of cue for a track is read" {
   actions = parse(every_kind_of_track_cue).cues.map(cue => cue.action)
   [:track(:plays(bell)), :track(:plays(rain)), ..] = actions else panic("expected two plays")
   expect bell.file.text == "bell.wav" and rain.file.text == "the rain.wav"
-  expect bell == Playing { file: bell.file, level: 1.0, is_looped: false, rise: none }
-  expect rain == Playing { file: rain.file, level: 0.1, is_looped: true, rise: 2.0 }
+  expect bell == Playing { file: bell.file, level: 1.0, is_looped: false, ducked: 1.0, rise: none }
+  expect rain == Playing { file: rain.file, level: 0.1, is_looped: true, ducked: 0.01, rise: 2.0 }
   expect actions[2..] == [:track(:fades(1e6, 0.5)), :track(:stops(4.0)), :track(:stops(0.0))]
 }
 
@@ -72,6 +72,8 @@ table Slip  | line: Str                      | report: Str {
   order     | "1 a plays a over 1s at 0dB"   | "[at] expected the end of the line, but found 'at'"
   no_fade   | "1 a fades to -6dB"            | "[] expected 'over' and how long the fade takes at the end of this line"
   fade_to   | "1 a fades to -121dB over 1s"  | "[-121dB] expected a level from -120dB to 120dB, such as -6dB, but found '-121dB'"
+  duck_up   | "1 a plays a ducked -9dB"      | "[-9dB] expected how much lower it goes, from 0dB to 120dB, such as 9dB, but found '-9dB'"
+  duck_far  | "1 a plays a ducked 121dB"     | "[121dB] expected how much lower it goes, from 0dB to 120dB, such as 9dB, but found '121dB'"
   lone_spot | "spot a at 0 0 uses a.wav"     | "[spot] a spot needs a line such as 'space hall' above it"
 }
 

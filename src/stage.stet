@@ -2,7 +2,7 @@
 // track plays.
 part tracks
 
-import ./envelope { Envelope }
+import ./envelope { Envelope, Gain }
 import ./floor { Point }
 import ./library { Library }
 import ./mistakes { Mistake, Mistakes, Span }

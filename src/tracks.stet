@@ -2,8 +2,8 @@
 part of stage
 
 // A file that goes into the mix dry, from `start` up to `end`. If that's longer than the file, it's
-// looped.
-pub data Play { track: Text, file: Word, start: Frame, end: Frame, level: Envelope }
+// looped. Its level is multiplied by `ducked` during speech.
+pub data Play { track: Text, file: Word, start: Frame, end: Frame, level: Envelope, ducked: Gain }
 
 // Whether it's heard in any of the frames from `start` up to `end`.
 pub fn Play.is_in(self, start: Size, end: Size) -> Bool { max(@start, start) < min(@end, end) }
@@ -66,7 +66,7 @@ fn Stage.play_for(self, cue: Cue, playing: Playing, time: Frame, library: Librar
 
   frames = library.header(playing.file).frames
   end = if playing.is_looped { wav.max_frames } else { later(start, F64(frames), span) }
-  Play { track: cue.name.text, file: playing.file, start, end, level }
+  Play { track: cue.name.text, file: playing.file, start, end, level, ducked: playing.ducked }
 }
 
 // A track can be faded from its `plays` until its `stops`, even once its file has run out.
