@@ -723,3 +723,124 @@ test "nor does a signal leave an unfinished file among the sample's" with scenar
     expect file_names().all(name => name.ends_with(".wav") or name.ends_with(".txt"))
   })
 }
+
+// Runs a command on a script whose sounds are at 8,000 Hz.
+fn run_with_tracks(command: Str, script: Str) -> CommandResult {
+  var rain = List<u8>()
+  wav.write(
+    List<F32>.filled_by(16, i => if i % 2 == 0 { 0.5 } else { 0.125 }),
+    true,
+    8000,
+    :pcm16,
+    piece => rain.extend(piece),
+  )
+  write_file("rain.wav", rain)
+  for (name, frames) in [("door.wav", 1), ("line.wav", 8), ("bell.wav", 16)] {
+    write_file("./{name}", signals.float_file(List<F32>.filled(frames, 0.5), false, 8000))
+  }
+
+  write_file("scene.txt", script)
+  run_command(command)
+}
+
+const hall = "space hall\nspot door at 0 0 uses door.wav"
+
+test "check gives the end of each kind of play" with scenarios {
+  script = """
+    {hall}
+    0 rain plays rain.wav at -12dB looped ducked 9dB over 2s
+    3 bell plays bell.wav
+    3 ann enters at door in hall
+    3 ann says line.wav
+    +1 rain fades to -6dB over 1s
+    +1.5 rain stops over 2s
+    +2 bell stops
+    +2 wind plays rain.wav looped
+    +2.5 wind stops
+    """
+  with_scene(() => {
+    expect run_with_tracks("check scene.txt", script) == CommandResult {
+      stdout: """
+        start     end       actor  voice
+        0:00.000  0:06.501  rain   rain.wav
+        0:03.000  0:03.002  bell   bell.wav
+        0:03.000  0:03.001  ann    line.wav
+        0:05.001  0:05.521  wind   rain.wav
+        The mix ends at 0:06.501.
+
+        """,
+    }
+
+    expect run_command("render scene.txt rain.wav")
+      == CommandResult { exit_code: 2, stderr: "rooms: rain.wav is one of the scene's own files\n" }
+  })
+}
+
+test "a mix's peak has its fades, its ducks and its voices" with scenarios {
+  enter = "{hall}\n0 ann enters at door in hall"
+  whisper = "ann says line.wav at -60dB"
+  theme = "theme plays rain.wav ducked 12dB"
+  (script, report): (Text, Str) = each(
+    (
+      "0 theme plays rain.wav looped over 4s\n1 theme stops over 1s",
+      "0:02.000 at 8000 Hz, peak -18.1 dBFS",
+    ),
+    (
+      "{enter}\n0 {whisper}\n+1.5 {theme}\n+1.999 {whisper}",
+      "0:02.001 at 8000 Hz, peak -18.0 dBFS",
+    ),
+    ("{enter}\n0 {whisper}\n+0.5 {theme}\n+2 {whisper}", "0:02.002 at 8000 Hz, peak -10.1 dBFS"),
+    (
+      "{enter}\n1 ann says line.wav\n1 bell plays bell.wav at 5dB",
+      "0:01.002 at 8000 Hz, peak -1.0 dBFS, turned down 2.1 dB to avoid clipping",
+    ),
+  )
+  with_scene(() => {
+    expect run_with_tracks("render scene.txt mix.wav", script)
+      == CommandResult { stderr: "wrote mix.wav: {report}\n" }
+  })
+}
+
+test "a mistake in a track's cues is shown at its line" with scenarios {
+  (script, report) = each(
+    (
+      "0 bell plays bell.wav\n0 rain plays rain.wav looped\n1 rain fades to -120dB over 1s",
+      "scene.txt:2:3: rain is never stopped",
+    ),
+    (
+      "0 rain plays rain.wav looped\n1 rain stops over 2s\n2 rain plays bell.wav",
+      "scene.txt:3:1: rain is still playing until 0:03.000, from line 1",
+    ),
+    ("0 rain stops", "scene.txt: nobody says anything, so there's nothing to mix"),
+  )
+  with_scene(() => {
+    result = run_with_tracks("check scene.txt", script)
+    expect result.exit_code == 1 and result.stdout == "" and result.stderr.lines()[0] == report
+  })
+}
+
+test "a track's file that changes at any moment of a render gives a whole mix, or leaves the old one"
+    with scenarios {
+  with_scene(() => {
+    write_file("play/scene.txt", "0 rain plays rain.wav looped\n10:00 rain stops")
+    outcomes = outcomes_of_change(
+      render_scene,
+      () => {
+        write_file("mix.wav", old_mix())
+        write_file("play/rain.wav", long_take(0.5))
+      },
+      () => write_file("play/rain.wav", long_take(0.25)),
+      result => {
+        if result.exit_code != 0 { return refusal(result) }
+        left = signals.sound_of(saved_mix()).left
+        "{left[0]} to {left[285 * 2100]}"
+      },
+    )
+
+    expect outcomes == [
+      "0.25 to 0.25",
+      "play/scene.txt:1:14: can't use 'rain.wav': it has changed since it was read",
+      "0.5 to 0.5",
+    ]
+  })
+}

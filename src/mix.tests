@@ -525,3 +525,150 @@ test "a duck leads speech by 0.2 s, holds through a pause under 2 s, and takes 1
 
   expect_mix(cues, sounds, expected)
 }
+
+// At 1,000 Hz a millisecond is a frame. Short times make fades tie and overlap.
+type Ms = Int where 0 <= it <= 1500
+type Decibels = Int where -120 <= it <= 120
+type Dip = Int where 0 <= it <= 120
+type AnyFade { wait: Ms, over: Ms, to: Decibels }
+type AnyFades = List<AnyFade> where it.size <= 4
+
+// Each wait counts from the cue before, except that the first counts from the track's last play.
+type AnyPlay {
+  wait: Ms,
+  level: Decibels,
+  is_looped: Bool,
+  ducked: Dip,
+  rise: Ms?,
+  fades: AnyFades,
+  stop: AnyFade?,
+}
+
+type AnyPlays = List<AnyPlay> where 1 <= it.size <= 3
+type AnyLine { tenths: u8, is_long: Bool }
+type AnyLines = List<AnyLine> where it.size <= 6
+
+fn seconds(ms: Int) -> F64 { F64(ms) / 1000.0 }
+
+fn amplitude(decibels: Int) -> F64 { F64(10.0).pow(F64(decibels) / 20.0) }
+
+// Adds a play's cues to a script, and returns its level at each of its frames, before any ducking.
+// This follows the cues a frame at a time, and shares nothing with the program.
+fn AnyPlay.follow(self, track: Str, start: Int, frames: Int, edit cues: List<Text>) -> List<F64> {
+  looped = if @is_looped { " looped" } else { "" }
+  rise = if @rise is some(ms) { " over {seconds(ms)}s" } else { "" }
+  cues.push("{seconds(start)} {track} plays {track} at {@level}dB{looped} ducked {@ducked}dB{rise}")
+
+  var moves = List<(Int, Int, F64)>(), now = 0, length = frames
+  if @rise is some(ms) { moves.push((0, ms, amplitude(@level))) }
+  for move in @fades {
+    now += move.wait
+    cues.push("{seconds(start + now)} {track} fades to {move.to}dB over {seconds(move.over)}s")
+    moves.push((now, move.over, amplitude(move.to)))
+  }
+
+  if @is_looped or @stop is not none {
+    (wait, over) = (@stop?.wait else 0, @stop?.over else 0)
+    now += wait
+    cues.push(
+      "{seconds(start + now)} {track} stops{if over > 0 { " over {seconds(over)}s" } else { "" }}"
+    )
+    moves.push((now, over, 0.0))
+    length = if @is_looped { now + max(over, 20) } else { min(now + max(over, 20), frames) }
+  }
+
+  var levels = List<F64>(), gain = if @rise is none { amplitude(@level) } else { 0.0 }
+  var goal = gain, left = 0
+  for t in 0..length {
+    for (at, over, to) in moves {
+      if at == t { (goal, left) = (to, max(over, 20)) }
+    }
+
+    levels.push(gain)
+    if left > 0 {
+      gain += (goal - gain) / F64(left)
+      left -= 1
+    }
+  }
+
+  levels
+}
+
+// When the track is free for another play, if this one had so many frames.
+fn AnyPlay.free_after(self, frames: Int) -> Int {
+  max(frames, @fades.sum(move => Int(move.wait)) + (@stop?.wait else 0))
+}
+
+// How far down a ducked play is at a frame, given each line's start and end.
+fn plain_depth(lines: [(Int, Int)], t: Int) -> F64 {
+  if lines.any(((start, end)) => start <= t < end) { return 1.0 }
+  last = lines.map(line => line.1).filter(end => end <= t).max() else -1_000_000
+  next = lines.map(line => line.0).filter(start => start > t).min() else 1_000_000
+  if next - last < 2000 { return 1.0 }
+  max(max(1.0 - F64(t - last) / 1000.0, 1.0 - F64(next - t) / 200.0), 0.0)
+}
+
+// Gives each line an actor of its own, so that they can overlap and be in any order.
+fn cues_for(lines: [AnyLine]) -> List<Text> {
+  var cues = List<Text>()
+  for n, line in lines {
+    cues.push("0 a{n} enters at deep in cave")
+    cues.push("{seconds(line.start())} a{n} says {if line.is_long { "long" } else { "line" }}")
+  }
+
+  cues
+}
+
+fn AnyLine.start(self) -> Int { 100 * (Int(@tenths) % 100) }
+
+test "any mix is its voices alone, plus each play as the plain model has it" (
+  tracks: [AnyPlays; 2],
+  lines: AnyLines,
+  storage: [Storage; 2],
+  blocks: Blocks,
+) {
+  var sounds = sounds_of(1000, noise(12, 100))
+  sounds.voices["long"] = noise(13, 2601)
+  spoken = lines.map(line => (line.start(), line.start() + if line.is_long { 2601 } else { 100 }))
+  var cues = cues_for(lines)
+  var expected = rendered(cues.map(cue => cue[..]), sounds).map(sample => F64(sample))
+  for n, (track, frames) in [("theme", 3000), ("rain", 333)] {
+    sound = sounds.add_track(track, frames, storage[n])
+    var start = 0
+    for play in tracks[n] {
+      start += play.wait
+      levels = play.follow(track, start, frames, edit cues)
+      add_dry(edit expected, sound, start, start + levels.size, t => {
+        depth = plain_depth(spoken, t)
+        levels[t - start] * (1.0 - depth + depth * amplitude(-play.ducked))
+      })
+
+      start += play.free_after(levels.size)
+    }
+  }
+
+  actual = rendered(cues.map(cue => cue[..]), sounds, Sizes { block: 1024, blocks })
+  expect actual.size == expected.size
+  expect worst_error(actual, expected) <= tolerance(expected)
+}
+
+// The file is a constant and the voices are silent, so the mix is the play's level. A fade takes
+// at least 20 frames, and a duck at least 200.
+test "no fade, stop or duck makes the mix jump, however they overlap" (
+  play: AnyPlay,
+  lines: AnyLines,
+) {
+  var sounds = sounds_of(1000, [0.0]), cues = cues_for(lines)
+  sounds.voices["long"] = List<F32>.filled(2601, 0.0)
+  sounds.voices["hum"] = List<F32>.filled(7, 1.0)
+  _ = AnyPlay { ..play, is_looped: true }.follow("hum", play.wait, 7, edit cues)
+  silence: List<F32> = [0.0, 0.0]
+  mix = silence + rendered(cues.map(cue => cue[..]), sounds) + silence
+  loudest = amplitude(max(play.level, play.fades.map(move => move.to).max() else -120))
+
+  // Only a play that doesn't rise from silence has an attack.
+  for t in 0..mix.size / 2 - 1 {
+    if t == play.wait and play.rise is none { continue }
+    expect F64(mix[2 * t + 2] - mix[2 * t]).abs() <= loudest * (1.0 / 20.0 + 1.0 / 200.0 + 1e-5)
+  }
+}
