@@ -261,7 +261,7 @@ pub fn Mix.line_beyond(self, frames: Size) -> Line? {
 pub fn Mix.plays_in(self, start: Size, end: Size) -> List<Size> {
   var found = List<Size>()
   for n, play in @plays {
-    if play.is_in(start, end) { found.push(n) }
+    if play.frames_in(start, end) > 0 { found.push(n) }
   }
 
   found

@@ -16,6 +16,10 @@ const stretch_frames = 16 << 15
 const input_frames = 56 << 15
 const inputs_per_bus = 4
 
+// A stretch is halved until its plays have no more frames than this between them, since they're all
+// held meanwhile.
+const play_frames = 8 * stretch_frames
+
 // A stretch ends sooner than load more responses than this, since their files are held meanwhile.
 const max_loads = 4
 
@@ -140,7 +144,7 @@ fn Schedule.plan_blocks(edit self) -> Stretch {
   var stretch = Stretch { start: @at }
   var buses = Set<Size>()
   var inputs = 0
-  for block in 0..@sizes.blocks {
+  for block in 0..@blocks_for_plays() {
     invariant identical(@mix, old @mix) and @sizes == old @sizes and @end == old @end
     invariant stretch.start == old @at and stretch.blocks == block
     invariant if block == 0 { inputs == 0 and @at == old @at } else { @at > old @at }
@@ -165,6 +169,21 @@ fn Schedule.plan_blocks(edit self) -> Stretch {
   }
 
   stretch
+}
+
+// The most blocks that the next stretch can have, for the sake of its plays.
+fn Schedule.blocks_for_plays(self) -> Size {
+  claim never panics
+  claim 0 < result <= @sizes.blocks
+
+  plays = @mix.plays_in(@at, @at + @sizes.blocks * @sizes.block)
+  var blocks = @sizes.blocks
+  while blocks > 1
+      and plays.sum(n => @mix.plays[n].frames_in(@at, @at + blocks * @sizes.block)) > play_frames {
+    blocks /= 2
+  }
+
+  blocks
 }
 
 fn Schedule.load(

@@ -56,3 +56,10 @@ test "a busy stretch ends early, and the next takes up each of its lines" {
   expect stretches.map(stretch => (stretch.blocks, stretch.speeches.size, stretch.feeds.size))
     == [(4, 8, 32), (8, 8, 24), (1, 0, 0)]
 }
+
+test "a stretch is shorter while a crowd of tracks is playing" {
+  cues = List.filled_by(20, n => "0 t{n} plays sound")
+  stretches =
+    stretches_for(cues + ["600 t0 plays sound"], 500_000, Sizes { block: 65_536, blocks: 8 })
+  expect stretches.map(stretch => stretch.blocks) == [2, 2, 2, 8, 3]
+}

@@ -5,8 +5,10 @@ part of stage
 // looped. Its level is multiplied by `ducked` during speech.
 pub data Play { track: Text, file: Word, start: Frame, end: Frame, level: Envelope, ducked: Gain }
 
-// Whether it's heard in any of the frames from `start` up to `end`.
-pub fn Play.is_in(self, start: Size, end: Size) -> Bool { max(@start, start) < min(@end, end) }
+// How many of the frames from `start` up to `end` it's heard in.
+pub fn Play.frames_in(self, start: Size, end: Size) -> Frame {
+  max(min(@end, end) - max(@start, start), 0)
+}
 
 // `play` is the position of its latest play among the scene's. If that's `stopped`, the last cue is
 // its `stops`.
