@@ -105,6 +105,7 @@ type Production { script: Script, sounds: SoundFiles, library: Library, scene: S
   claim @sounds.agree_with(@library)
   claim @scene.is_placed(@script.spaces.size)
   claim every line in @scene.lines { @library.has_length(line.file, line.frames) }
+  claim every play in @scene.plays { @library.has(play.file) }
 
 fn Source.prepare(self) -> Production {
   claim if succeeds { result.script.is_in(mistakes.line_sizes(@text)) }

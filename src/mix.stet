@@ -46,6 +46,7 @@ pub type Mix {
   }
   claim every speech in @speeches { speech.fits(@library, @buses.size) }
   claim are_in_order(@speeches)
+  claim every play in @plays { @library.has(play.file) }
 
 // Its line is the whole of a recording, and each send has a bus, and a share for each step.
 pub spec fn Speech.fits(self, library: Library, buses: Int) -> Bool {
@@ -66,11 +67,13 @@ pub fn Mix.new(spaces: [Space], scene: Scene, library: Library) -> Mix {
   from library
   proved require scene.is_placed(spaces.size)
   proved require every line in scene.lines { library.has_length(line.file, line.frames) }
+  proved require every play in scene.plays { library.has(play.file) }
   proved require every space in spaces {
     every spot in space.spots { library.has(spot.file) }
   }
 
   claim identical(result.library, library) and result.speeches.size == scene.lines.size
+  claim identical(result.plays, scene.plays)
 
   plans = spaces.map(space => space.spots.map(spot => spot.point))
   step = fade.step_at(library.rate)
@@ -259,6 +262,9 @@ pub fn Mix.line_beyond(self, frames: Size) -> Line? {
 
 // Returns the position of each play that's heard in the frames from `start` up to `end`.
 pub fn Mix.plays_in(self, start: Size, end: Size) -> List<Size> {
+  claim never panics
+  claim every n in result { n < @plays.size and @plays[n].frames_in(start, end) > 0 }
+
   var found = List<Size>()
   for n, play in @plays {
     if play.frames_in(start, end) > 0 { found.push(n) }

@@ -13,6 +13,9 @@ fn read_clips(
   used: Size,
   read: nonblocking fn(Word, Size, edit [u8]) fails Mistakes,
 ) -> List<Clip> {
+  claim bytes.size >= (old bytes).size
+  claim if fails Mistakes(found) { mix.library.is_blamed_by(found) }
+
   var clips = List<Clip>(), at = used
   for n in mix.plays_in(stretch.start, stretch.start + stretch.frames) {
     play = mix.plays[n]
@@ -35,6 +38,14 @@ fn read_around(
   at: Size,
   read: nonblocking fn(Word, Size, edit [u8]) fails Mistakes,
 ) -> Size {
+  proved require library.has(file)
+  claim bytes.size >= (old bytes).size
+  claim if succeeds {
+    at <= result <= bytes.size and result == at + size_of(library, file, frames)
+  }
+
+  claim if fails Mistakes(found) { library.is_blamed_by(found) }
+
   header = library.header(file)
   first = from % header.frames
   to_end = min(frames, header.frames - first)

@@ -173,17 +173,25 @@ fn Schedule.plan_blocks(edit self) -> Stretch {
 
 // The most blocks that the next stretch can have, for the sake of its plays.
 fn Schedule.blocks_for_plays(self) -> Size {
+  proved require @at < @end
   claim never panics
   claim 0 < result <= @sizes.blocks
 
-  plays = @mix.plays_in(@at, @at + @sizes.blocks * @sizes.block)
-  var blocks = @sizes.blocks
-  while blocks > 1
-      and plays.sum(n => @mix.plays[n].frames_in(@at, @at + blocks * @sizes.block)) > play_frames {
-    blocks /= 2
+  var blocks = min(@sizes.blocks, (@end - @at).ceil_div(@sizes.block))
+  while blocks > 1 and @plays_too_much(@at + blocks * @sizes.block) { blocks /= 2 }
+  blocks
+}
+
+fn Schedule.plays_too_much(self, end: Size) -> Bool {
+  claim never panics
+
+  var frames = 0
+  for play in @mix.plays {
+    frames += play.frames_in(@at, end)
+    if frames > play_frames { return true }
   }
 
-  blocks
+  false
 }
 
 fn Schedule.load(

@@ -66,6 +66,7 @@ type Stage {
   last_line_end: Frame = 0,
 }
   claim @scene.is_placed(@spaces.size)
+  claim every _, track in @tracks { track.play < @scene.plays.size }
   claim every name, _ in @scene.walks { @actors.has(name) }
   claim every name, actor in @actors {
     @scene.walks.get(name) is some(walks)
@@ -93,6 +94,11 @@ pub fn follow(script: Script, library: Library) -> Scene {
   claim if succeeds { result.is_placed(script.spaces.size) }
   claim if succeeds {
     every line in result.lines { library.has_length(line.file, line.frames) }
+  }
+
+  // Each play is of one of them too.
+  claim if succeeds {
+    every play in result.plays { library.has(play.file) }
   }
 
   var stage = Stage { spaces: script.spaces, rate: library.rate }
@@ -143,6 +149,10 @@ fn Stage.follow(edit self, cue: Cue, library: Library) {
         and line.file == file
         and library.has_length(file, line.frames)
     }
+  }
+
+  claim every play in @scene.plays {
+    play.file == cue.file() or any earlier in old @scene.plays { earlier.file == play.file }
   }
 
   name = cue.name.text
