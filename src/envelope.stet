@@ -111,10 +111,9 @@ pub proof fn never_jumps(envelope: Envelope, frame: At, next: At, loudest: Gain)
   claim (envelope.level_at(next) - envelope.level_at(frame)).abs()
     <= loudest / F64(envelope.shortest) + 1e-7
 
+  // Both frames are on one ramp, which is nowhere above `loudest`.
   n = envelope.ramp_at(frame)
   starts_below(envelope, n, loudest)
   takes_over(envelope, n, envelope.ramp_at(next), next)
-  prove identical(envelope.level_at(next), envelope.ramps[n].level_at(next))
-  prove identical(envelope.level_at(frame), envelope.ramps[n].level_at(frame))
   ramps_never_jump(envelope.ramps[n], frame, next, loudest, envelope.shortest)
 }

@@ -1,6 +1,7 @@
 // Why an envelope never jumps, and its slopes follow it, despite rounding.
 part of envelope
 
+// A ramp starts on an earlier one, so it can't start above every level that was given.
 proof fn starts_below(envelope: Envelope, n: Size, loudest: Gain) {
   require n < envelope.ramps.size, every ramp in envelope.ramps { ramp.to <= loudest }
   claim envelope.ramps[n].from <= loudest
