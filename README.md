@@ -1,9 +1,9 @@
 # Rooms for Audio Drama
-`rooms` renders an audio drama scene from a script. It takes voices that were recorded dry, and impulse responses for several spots in each hall or cave, and writes a stereo mix in which the actors walk from spot to spot.
+`rooms` renders an audio drama scene from a script. It takes voices that were recorded dry, and impulse responses for several spots in each hall or cave, and writes a stereo mix in which the actors walk from spot to spot. Tracks add music, ambience and effects, which can dip under the voices.
 
     stet build -o rooms
     ./rooms sample demo                       # synthesize a two-minute scene, with its voices and rooms
-    ./rooms check demo/scene.txt              # look for mistakes, and list when each line is spoken
+    ./rooms check demo/scene.txt              # look for mistakes, and list each line and play
     ./rooms render demo/scene.txt mix.wav     # add --format pcm16, pcm24 (the default) or float32
 
 The sample's voices have the rhythm and vowels of speech, but not clear words.
@@ -38,13 +38,38 @@ This script works in the sample's folder.
 - A word that starts with `#` begins a comment. Put a name that has spaces in double quotes.
 - Files are named from the script's folder, and have to be inside it. They're mono or stereo WAV files, as 8, 16, 24 or 32-bit PCM or floats, and all at one sample rate. One with a sample above 1,000,000 or below -1,000,000, which is 120 dB past full scale, is refused as damaged.
 
+### Tracks
+Add these cues to the end of that script, with sounds of your own. Those with a `+` follow its last line, however long the takes are.
+
+    0:00    theme plays theme.wav at -6dB ducked 12dB
+    0:00    rain plays rain.wav at -12dB looped ducked 9dB over 2s
+    +0      door plays slam.wav
+    +0      rain fades to -6dB over 1s
+    +3      rain stops over 2s
+    +3      theme stops over 2s
+
+| Line | Meaning |
+|-|-|
+| `TIME TRACK plays FILE [at -12dB] [looped] [ducked 9dB] [over 2s]` | Plays a file dry, at 0dB unless it has an `at`. With `over` it rises from silence, and otherwise it keeps its attack. The options go in this order. |
+| `TIME TRACK fades to -20dB over 3s` | Goes to a new level, which is reckoned like `at`. |
+| `TIME TRACK stops [over 2s]` | Fades to silence, and ends the play there, unless its file ends sooner. |
+
+- A track is named like an actor, but can't share an actor's name. It needs no entrance or space. Its cues go in order of time, and `+` still counts from the last `says`.
+- Stereo keeps its left and right, and mono is heard whole in both ears. A track's file is under the same rules as any other.
+- A track plays one file at a time, so a crossfade takes two tracks. Each `plays` starts afresh.
+- A `looped` file's first sample follows its last, with no gap or blend, so **a loop is only as seamless as its file.** It has to have a `stops`.
+- A fade starts at its cue, is straight in amplitude, and takes at least 20 ms, as does a bare `stops`. A cue during a fade takes over from the level reached. Once a file has run out, `fades` and `stops` do nothing.
+- `ducked 9dB`, from 0dB to 120dB, lowers the play by that much more while any actor speaks. It goes down over the 0.2 s before speech, stays down through any pause shorter than 2 s, and comes back over the 1 s after. Echoes and other tracks don't count, and a play may begin already lowered.
+- The mix ends with the last echo or the last play, whichever is later. A script can have plays and no lines.
+
+## Mistakes and output
 A mistake is shown under its line:
 
     scene.txt:8:23: 'hall' has no spot named 'tabel' (it has door, table)
         0:00.5  mara walks to tabel over 3s
                               ^^^^^
 
-A mix that would peak above -1 dBFS is turned down as a whole, and `render` says by how much.
+A mix that would peak above -1 dBFS is turned down as a whole, voices and tracks alike, and `render` says by how much.
 
 `render` only replaces a file that's empty or could be an earlier mix, and never one of the scene's own. That goes by its header, which has to say that it's a stereo WAV file in pcm16, pcm24 or float32, at any rate. **So a stereo recording in one of those formats can't be told from a mix, and is replaced unless the script names it.**
 
@@ -55,7 +80,9 @@ The exit code is 1 for a mistake in the scene, 2 for a bad command line, a scrip
 ## How it works
 Each line is shared between the spots around its actor (src/floor.stet), with the shares fading every 20 ms (src/fade.stet). An actor who stands between spots gets one blend of their responses (src/mix.stet). The inputs are then convolved by partitioned overlap-add, on all cores (src/convolve.stet). The butterflies and spectrum products work on sixteen frequencies at once, with AVX-512 or AVX2 on x86-64 (src/fft.stet).
 
-The mix is made about ten seconds at a time (src/schedule.stet), and written while the next stretch is rendered (src/render.stet). Only that stretch's voices, and the responses that will be needed in the next few minutes, are in memory. A mix that has to be turned down is rendered twice, since its peak isn't known until the end. Signals are held back during a save, and looked for between stretches (src/interrupts.stet).
+The plays are added afterward (src/plays.stet). Each is multiplied by two envelopes (src/envelope.stet): its own fades (src/tracks.stet), and the dips that all ducked plays share (src/duck.stet).
+
+The mix is made about ten seconds at a time (src/schedule.stet), and written while the next stretch is rendered (src/render.stet). Only that stretch's voices and plays, and the responses that will be needed in the next few minutes, are in memory. A mix that has to be turned down is rendered twice, since its peak isn't known until the end. Signals are held back during a save, and looked for between stretches (src/interrupts.stet).
 
 These times are on four cores of a Xeon with AVX-512, at 48 kHz with three-second echoes, and include syncing a new file. They're a third longer when the machine's host is busy. With only AVX2, the hour takes about twice as long.
 
@@ -66,17 +93,25 @@ These times are on four cores of a Xeon with AVX-512, at 48 kHz with three-secon
 | The same, if it has to be turned down | 1.6 s | 118 MB |
 | The longest that a WAV file can hold, six hours at 16 bits, nearly all silent | 1.8 s | 70 MB |
 
+With an hour-long stereo track and a loop under it, the hour takes up to twice as long, and 15 MB more.
+
 ## What's proved
 **The saved mix** (`write_mix` in src/main.stet)
 - A save only succeeds once the whole mix has been encoded. Its bytes are a header, and then exactly as many frames as that header says. The header gives the scene's rate, two channels and the chosen format.
 - None of its samples is above -1 dBFS before it's rounded to the format, and rounding leaves it below full scale.
 - If no sample was above that level, all are saved as they were rendered. Otherwise all are turned down by one gain, to within a millionth, which puts the loudest on that level.
-- The mix ends exactly where the last sample of a line has rung through the whole of each response that it's sent to.
-- These proofs hold for whatever samples the convolver gives, so that they're the right ones is only tested. They end where the bytes are handed over to be written.
+- The mix ends exactly where the last sample of a line has rung through the whole of each response that it's sent to, or where the last play ends, whichever is later.
+- These proofs hold for whatever samples the convolver and the plays give, so that they're the right ones is only tested. They end where the bytes are handed over to be written.
 
 **Moving** (src/fade.stet, src/floor.stet)
 - All along a line, and across the joins between fades, a spot's share changes by no more from one sample to the next than a 20 ms fade allows, to within rounding. Multiplying the voice by those shares, and carrying them from one line into the next, are only tested.
 - At any point in a space, each spot's share is from 0 to 1, and they add up to 1, to within rounding. That rests on the spots having some influence there, which is checked on every call. Collecting the shares along a line, and between two spaces, is only tested.
+
+**Fading and ducking** (src/envelope.stet)
+- However its fades and its stop overlap, a play's level changes by no more from one sample to the next than a 20 ms fade from silence to its loudest level would, to within rounding. So does the depth of its duck.
+- Unless another takes over, a fade takes at least 20 ms, and then holds its level.
+- The straight pieces that the mix is given follow that level, to within rounding, wherever they're cut.
+- Turning cues and lines into fades, a duck's slower slopes, ending a play where its stop does, and multiplying the samples by the two levels are only tested.
 
 **The schedule** (src/stretch.stet, src/job.stet)
 - The stretches cover the mix, with no gap or overlap.
@@ -85,11 +120,11 @@ These times are on four cores of a Xeon with AVX-512, at 48 kHz with three-secon
 - Which responses a line is sent to in the first place, and what's put in a filter, are only tested.
 
 **Mistakes and bad files**
-- These never crash, whatever the script and its files hold: parsing the script, checking a WAV file's contents, following the cues, wording a report or the list of lines, sending lines to their responses, making the schedule, and decoding and fading the samples that were read. Nor does sharing a line between spots, apart from the check above.
-- If any cue can't be followed, the script is refused, with at least one message. Which cues those are, and when each line starts, are only tested.
+- These never crash, whatever the script and its files hold: parsing the script, checking a WAV file's contents, following the cues, wording a report or the list of lines, sending lines to their responses, working out the ducks, making the schedule, decoding the responses, and decoding and fading the voices. Nor does sharing a line between spots, apart from the check above.
+- If any cue can't be followed, the script is refused, with at least one message. Which cues those are, and when each line and play starts and ends, are only tested.
 - Every mistake that's shown under a line points to a part of a line that the script has.
-- A sound's samples lie inside its file, the frames that are asked for lie inside those samples, and what's decoded lies inside what was read. That a read's bytes are among its file's samples is also checked on every call.
-- That the rest never crashes is only tested: opening files and gathering their headers, filling buffers, the convolver, and encoding the output.
+- A sound's samples lie inside its file, the frames that are asked for lie inside those samples, and what's decoded of a voice or a response lies inside what was read. That a read's bytes are among its file's samples is also checked on every call.
+- That the rest never crashes is only tested: opening files and gathering their headers, filling buffers, the convolver, mixing the plays, and encoding the output.
 
 **Your files** (src/main.stet)
 - `render` changes files only by saving the mix, and only after the system has said that the output is missing, or is another file than the script and each of its sounds. It can't see another program move a recording there after that.
@@ -103,10 +138,13 @@ Run the scripts in test/ with `stet test --thorough --scripts`, since a plain te
 - A motionless actor matches direct convolution, to within 2 millionths of the mix's peak. The convolver does on both dense and sparse inputs, and at every block size on a selection of its samples. At full size, a separate check in Python finds the 24-bit mix within 3e-7 of full scale, on a selection of its samples.
 - Generated scenes match a plain mix to the same tolerance, however they're cut into stretches, and so does one whose files are mono or stereo in any of the three formats. A 21-minute episode matches a model in Python to within 3e-7, on a few of its samples.
 - In the finished mix, walks and leaps add no clicks or dropouts, even where one recording runs straight into the next, and each word echoes from where it was spoken.
+- Generated scenes with tracks match their voices alone plus a plain model of each play, with its loops, fades and ducks, to the same tolerance. The sample with rain under it matches a model in Python to within 3e-7, on a selection of its samples.
+- In the finished mix, fades, stops and ducks add no clicks, however they overlap.
+- A 4 GB track, or 300 tracks at once, renders in under 200 MB.
 - The mix is the same on one core as on several.
 - A file that isn't empty, and whose header isn't a mix's, is kept, even if it arrives while the mix is being written.
 - A render that's killed, or whose disk fails, leaves the old mix or the new one.
 - So does one that's interrupted at any moment, and it leaves no other file.
 - A sound that changes at any moment of a render, even between a loud mix's two passes or with its date put back, gives a whole mix of the old sound or the new, or else a message and the earlier mix. That needs the disk to record when it changed.
 - A sound with a sample more than 120 dB past full scale is named at its line, by both `check` and `render`. Floats are checked again as they're read for the mix, so one that's damaged meanwhile is named too.
-- Each kind of mistake gets its message, at the right line, and one slip in a cue gets just one message.
+- Each kind of mistake gets its message, at the right line, and one slip in an actor's cue gets just one message. A misspelled name in a loop's `stops` gets two, since the loop is then never stopped.
