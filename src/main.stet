@@ -214,6 +214,7 @@ fn save_mix(
 ) -> F32 {
   proved require sounds.agree_with(mix.library),
     mix.library.script.is_in(mistakes.line_sizes(source.text))
+  proved require mix.frames() <= format.max_frames()
 
   // A save only succeeds if `write_mix` did, and nothing else writes to its file.
   claim not (file_changes.save_by_writer returned _) or write_mix returned _
@@ -279,7 +280,7 @@ fn write_mix(
   loudest: F32,
   watch: Watch,
 ) -> Written {
-  proved require sounds.agree_with(mix.library)
+  proved require sounds.agree_with(mix.library), mix.frames() <= format.max_frames()
   claim if fails Mistakes(found) { mix.library.is_blamed_by(found) }
 
   // The file has every frame of the mix, and as many as its header says.
