@@ -1,16 +1,21 @@
 # Notes
 
+## Open questions
+- Rule 6 only let `render` replace a mix, but the labels' ticket has it bring earlier labels up to date. So with `--labels` it also replaces a file that could be earlier labels, and refuses to render if anything else has their name, as the script does in `render scene.txt scene.wav --labels`. Is that the right reach?
+
 ## Rules that must always hold
 1. An actor who stands still on a spot sounds exactly as that spot's impulse response says: the mix matches plain direct convolution, apart from rounding.
 2. Moving never adds a click. A voice fades from spot to spot, however sudden the move.
 3. Every echo rings out in full, even after the last line, and after its actor has left.
 4. The mix never clips, and a mix that's quiet enough is left as it is.
 5. A mistake in a script, or a bad sound file, gets a message that points to its line. It never gets a crash or a wrong mix.
-6. `render` never replaces a file unless it's empty or could be an earlier mix, and never one of the scene's own. A stereo recording that the script doesn't name can't be told from a mix, if it's in one of a mix's formats, and so isn't protected. A render that fails leaves the earlier mix as it was, unless only the last sync of the folder fails. Then it exits with 3, and the whole new mix is in place.
+6. `render` never replaces a file unless it's empty or could be an earlier mix, or earlier labels where the labels go, and never one of the scene's own. A stereo recording that the script doesn't name can't be told from a mix, if it's in one of a mix's formats, and so isn't protected. Nor is text that's wholly in the labels' form. A render that fails, even just for its labels, leaves the earlier mix as it was, unless only the last sync of the folder fails. Then it exits with 3, and the whole new mix is in place, with any labels.
 7. A sound that's more than 120 dB past full scale is named at its line, and never reaches a mix, whatever its level in the script, and whether or not it's heard.
 8. A render that I interrupt leaves no unfinished file. It stops promptly and ends by that signal, and the output is as it was or is the whole new mix.
 9. No fade, stop or duck adds a click, however they overlap.
 10. Tracks only add to the mix. Unless it's turned down, it's exactly the voices as they'd be alone plus each play, apart from rounding.
+11. A label marks its line or play to the sample. Rounded to samples, its times give the first sample and the one after the last.
+12. The mix has the same bytes with labels as without.
 
 ## Other rules
 - An echo stays where its word was spoken, even if its actor walks on.
@@ -39,5 +44,10 @@
 - The output is looked at again once the new mix is on the disk, so a file that's put there during a render is kept too, unless it comes in the instant before the rename.
 - The mix and the sounds have to be plain files, and not pipes, though rendering to /dev/null reports the peak. Only `render` knows the format, so only it refuses a scene that's too long for one. It blames the first line that rings on too long, or else the first play that goes on too long.
 - A render that's killed outright, or by a second Ctrl-C, can leave a hidden, unfinished file beside the mix, which the next render to that name removes.
+- The labels take their name just before the mix does, once both are on the disk. So an interrupted render leaves both as they were, or both new. Only a kill, a power cut or a failure between those two renames can leave one new and the other old.
+- The labels are named from the mix's name as it was typed, even if that's a link, and `.Wav` counts as `.wav`. A link to /dev/null gets none.
+- A file could be earlier labels if each of its lines is one that `render` could have written: two times with six decimals, the second later, then a name, a colon, a space and a file, and a bare newline.
+- A label's control characters are Unicode's: U+0000 to U+001F, and U+007F to U+009F. The count of labels has no commas.
+- A render without `--labels` leaves earlier labels alone, even if they no longer fit.
 - A signal that was ignored when the program started, as a hangup is under nohup, is still ignored.
 - `sample` refuses a folder that has anything in it. If it's interrupted, it leaves just the files that it had finished.
