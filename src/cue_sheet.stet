@@ -6,14 +6,11 @@ import ./stage { Scene, timecode }
 import ./wav { Rate }
 import ./words { Word }
 
-// A line or a play.
-type Entry { start: Size, end: Size, name: Text, file: Word }
+// A line or a play, from its first frame up to `end`.
+pub data Entry { start: Size, end: Size, name: Text, file: Word }
 
-// `frames` is the length of the whole mix.
-pub fn of(scene: Scene, frames: Size, rate: Rate) -> Text {
-  proved require frames <= max_end, every line in scene.lines { line.frames <= wav.max_frames }
-  claim never panics
-
+// The lines and plays in order of time, with ties in the script's order.
+pub fn entries(scene: Scene) -> List<Entry> {
   lines = scene.lines.map(line => Entry {
     start: line.start,
     end: line.end(),
@@ -28,8 +25,16 @@ pub fn of(scene: Scene, frames: Size, rate: Rate) -> Text {
     file: play.file,
   })
 
+  (lines + plays).sorted_by(entry => (entry.start, entry.file.span.line))
+}
+
+// `frames` is the length of the whole mix.
+pub fn of(scene: Scene, frames: Size, rate: Rate) -> Text {
+  proved require frames <= max_end, every line in scene.lines { line.frames <= wav.max_frames }
+  claim never panics
+
   var rows: List<List<Text>> = [["start", "end", "actor", "voice"]]
-  for entry in (lines + plays).sorted_by(entry => (entry.start, entry.file.span.line)) {
+  for entry in entries(scene) {
     rows.push([timecode(entry.start, rate), timecode(entry.end, rate), entry.name, entry.file.text])
   }
 

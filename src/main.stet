@@ -7,6 +7,7 @@ import sockets { Signals }
 import system
 import ./cue_sheet
 import ./interrupts { Interrupted, Watch }
+import ./labels
 import ./level { protected }
 import ./library { Library, NobodySpeaks }
 import ./mistakes { Mistakes }
@@ -24,15 +25,20 @@ data Options { command: Command }
 
 type Command =
   | render(script: cli.File, out: cli.File, Render)  // write a script's stereo mix to a WAV file
-  | check(script: cli.File)  // look for mistakes in a script, and list its lines and plays
+  | check(script: cli.File, Check)  // look for mistakes in a script, and list its lines and plays
   | sample(folder: cli.File)  // make a sample scene, with its voices and rooms
 
 data Render {
   format: Format = :pcm24,  // how the mix's samples are stored
 }
 
+data Check {
+  labels: Bool,  // list them as a label track for an audio editor
+}
+
 Options is cli.Cli { command as "COMMAND" }
 Render is cli.Cli { format as "--format" }
+Check is cli.Cli { labels as "--labels" }
 
 // Why a command stopped. `mistakes` holds a finished report.
 type Failure = mistakes(Text) | refused(Text) | not_written(Text)
@@ -65,7 +71,7 @@ fn run(command: Command) {
 
   match command {
     :render(script, out, options) => render_to_file(read_source(script), out.path(), options.format)
-    :check(script) => check(read_source(script))
+    :check(script, options) => check(read_source(script), options)
     :sample(folder) => write_sample(folder.path()) catch io.Error(e) {
       fail Failure.not_written("{e}")
     }
@@ -125,13 +131,17 @@ fn Source.prepare(self) -> Production {
   }
 }
 
-fn check(source: Source) {
+fn check(source: Source, options: Check) {
   production = source.prepare()
   rate = production.library.rate
-  mix = Mix.new(production.script.spaces, production.scene, production.library)
-  io.write_stdout(cue_sheet.of(production.scene, mix.frames(), rate)) catch e {
-    fail Failure.not_written("{e}")
+  listing = if options.labels {
+    labels.of(production.scene, rate)
+  } else {
+    mix = Mix.new(production.script.spaces, production.scene, production.library)
+    cue_sheet.of(production.scene, mix.frames(), rate)
   }
+
+  io.write_stdout(listing) catch e { fail Failure.not_written("{e}") }
 }
 
 fn render_to_file(source: Source, out: Path, format: Format) {

@@ -844,3 +844,71 @@ test "a track's file that changes at any moment of a render gives a whole mix, o
     ]
   })
 }
+
+const labeled_script = """
+  {hall}
+  3 bell plays bell.wav
+  3 ann enters at door in hall
+  3 ann says line.wav
+  +0.5 ann says line.wav at -6dB
+  0 rain plays bell.wav at -12dB looped ducked 9dB
+  +1 rain stops over 2s
+  """
+
+const its_labels = """
+  0.000000\t6.502000\train: bell.wav
+  3.000000\t3.002000\tbell: bell.wav
+  3.000000\t3.001000\tann: line.wav
+  3.501000\t3.502000\tann: line.wav
+
+  """
+
+test "check prints the labels in its own order, and writes no file" with scenarios {
+  with_scene(() => {
+    expect run_with_tracks("check scene.txt", labeled_script).exit_code == 0
+    names = file_names()
+    expect run_command("check scene.txt --labels") == CommandResult { stdout: its_labels }
+    expect file_names() == names
+  })
+}
+
+test "a line's label has its file as the script names it, and leaves out its echo" with scenarios {
+  with_scene(() => {
+    expect run_command("check play/scene.txt --labels")
+      == CommandResult { stdout: "0.002000\t0.004000\tann: ./line one.wav\n" }
+  })
+}
+
+test "a label's times are rounded to the nearest, and halves go up" with scenarios {
+  with_scene(() => {
+    write_file("eight.wav", signals.float_file([0.5; 8], false, 1024))
+    write_file("one.wav", signals.float_file([0.5], false, 1024))
+    write_file("scene.txt", "0 a plays eight.wav\n0.001 b plays one.wav\n1:02:03.5 c plays one.wav")
+    expect run_command("check scene.txt --labels") == CommandResult {
+      stdout: """
+        0.000000\t0.007813\ta: eight.wav
+        0.000977\t0.001953\tb: one.wav
+        3723.500000\t3723.500977\tc: one.wav
+
+        """,
+    }
+  })
+}
+
+test "a label has no quotes or tabs in its names, and waits with its play" with scenarios {
+  script = """
+    1 "Zoë's\tradio" plays "old\tsong.wav"
+    1.001875 "Zoë's\tradio" plays "old\tsong.wav" looped
+    2 "Zoë's\tradio" stops
+    """
+  with_scene(() => {
+    write_file("old\tsong.wav", signals.float_file([0.5; 16], false, 8000))
+    expect run_with_tracks("check scene.txt --labels", script) == CommandResult {
+      stdout: """
+        1.000000\t1.002000\tZoë's radio: old song.wav
+        1.002000\t2.020000\tZoë's radio: old song.wav
+
+        """,
+    }
+  })
+}
