@@ -3,5 +3,7 @@ stet 55 sha384:26ddffcae810c9e652173bd82c143449b901fbec22662ef3d37be99e9c436ea6b
 // All that this program may access. If its code needs more, stet check says what to add.
 limits src/main.stet
   may read anything
-  may edit args
+  // The labels go beside the mix, in any folder, and no narrower entry covers that. The claims in
+  // src/main.stet say which files are changed.
+  may edit anything
   only src/main, src/sound_files may use files

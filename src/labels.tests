@@ -19,3 +19,51 @@ test "just the control characters become spaces, one for each" {
     expect without_controls("{c}{c}é") == if "{c}".has_controls() { "  é" } else { "{c}{c}é" }
   }
 }
+
+test "the labels are named after the mix" {
+  (mix, expected): (Setting, Str) = each(
+    ("mix.wav", "mix.txt"),
+    ("voices/Take.2.WAV", "voices/Take.2.txt"),
+    ("/out/mix.Wav", "/out/mix.txt"),
+    ("../mix.wav.wav", "../mix.wav.txt"),
+    ("out/.wav", "out/.txt"),
+    ("final.v2", "final.v2.txt"),
+    ("mix.txt", "mix.txt.txt"),
+    ("mix.", "mix..txt"),
+    ("wav", "wav.txt"),
+    ("old.wav/mix", "old.wav/mix.txt"),
+  )
+  expect path_for(mix).display() == expected
+}
+
+fn passes(file: [u8]) -> Bool { could_be_track(file.size, count => copy file[..count]) }
+
+const label = "0.500000\t3.590000\tmara: voices/mara-01.wav\n"
+
+test "a file isn't a label track if any line differs from a label in form" {
+  other = each(
+    "notes\n",
+    "\n",
+    "0.500000\t3.590000\tretake this\n",
+    "0.500000\t0.500000\tmara: retake this\n",
+    "3.590000\t0.500000\tmara: a.wav\n",
+    "0.5\t3.590000\tmara: a.wav\n",
+    "0.500000\t3.5900000\tmara: a.wav\n",
+    "-0.500000\t3.590000\tmara: a.wav\n",
+    "0.500000 3.590000 mara: a.wav\n",
+    "0.500000\t3.590000\tmara: a.wav\tgood\n",
+    "0.500000\t3.590000\tmara: a.wav\r\n",
+  )
+  expect passes(label) and passes(label.repeat(1000))
+  expect not passes(other) and not passes(other + label) and not passes(label.repeat(1000) + other)
+}
+
+expect not passes(label.trim_end())
+expect not passes(concat([label.trim_end(), [0xff], "\n"]))
+
+test "only the start of a recording is read" {
+  expect not could_be_track(1 << 32, count => {
+    expect count <= 1024
+    List<u8>.filled(count, 0)
+  })
+}

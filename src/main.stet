@@ -30,6 +30,7 @@ type Command =
 
 data Render {
   format: Format = :pcm24,  // how the mix's samples are stored
+  labels: Bool,  // also write a label track for an audio editor, such as mix.txt for mix.wav
 }
 
 data Check {
@@ -37,7 +38,7 @@ data Check {
 }
 
 Options is cli.Cli { command as "COMMAND" }
-Render is cli.Cli { format as "--format" }
+Render is cli.Cli { format as "--format", labels as "--labels" }
 Check is cli.Cli { labels as "--labels" }
 
 // Why a command stopped. `mistakes` holds a finished report.
@@ -70,7 +71,11 @@ fn run(command: Command) {
   claim if command is not :sample(_) { write_sample never called }
 
   match command {
-    :render(script, out, options) => render_to_file(read_source(script), out.path(), options.format)
+    :render(script, out, options) => {
+      is_labeled = options.labels and not is_null_device(out.path())
+      labels_out = if is_labeled { labels.path_for(out.setting()) } else { none }
+      render_to_file(read_source(script), out.path(), options.format, labels_out)
+    }
     :check(script, options) => check(read_source(script), options)
     :sample(folder) => write_sample(folder.path()) catch io.Error(e) {
       fail Failure.not_written("{e}")
@@ -144,7 +149,10 @@ fn check(source: Source, options: Check) {
   io.write_stdout(listing) catch e { fail Failure.not_written("{e}") }
 }
 
-fn render_to_file(source: Source, out: Path, format: Format) {
+// A label track, and where it goes.
+type LabelFile { path: Path, text: Text }
+
+fn render_to_file(source: Source, out: Path, format: Format, labels_out: Path?) {
   // The only writes are atomic saves, to a path that was found not to be an input.
   claim before file_changes.save_by_writer(path, _, _) {
     any Source.prepare(_) returned production { is_no_input(path, source, production.sounds) }
@@ -158,7 +166,10 @@ fn render_to_file(source: Source, out: Path, format: Format) {
   ]
 
   // What's there was also found to be nothing that has to be kept.
-  claim before file_changes.save_by_writer(path, _, _) { must_be_kept(path) returned false }
+  claim before file_changes.save_by_writer(path, _, _) {
+    (path == out and must_be_kept(path, :mix) returned false)
+      or (labels_out == path and must_be_kept(path, :labels) returned false)
+  }
 
   // It only reports success if the mix was saved, or was meant for /dev/null.
   claim if succeeds {
@@ -169,16 +180,20 @@ fn render_to_file(source: Source, out: Path, format: Format) {
   production = source.prepare()
   rate = production.library.rate
   refuse_if_input(out, source, production.sounds)
+  if labels_out is some(path) { refuse_if_input(path, source, production.sounds) }
 
   mix = Mix.new(production.script.spaces, production.scene, production.library)
   refuse_if_too_long(source, mix, format)
-  refuse_if_kept(out)
+  refuse_if_kept(out, :mix)
+  if labels_out is some(path) { refuse_if_kept(path, :labels) }
 
+  label_file = labels_out.map(path => LabelFile { path, text: labels.of(production.scene, rate) })
   peak = interrupts.watch(watch => {
     // Most mixes aren't too loud, and are saved at the first try. The others' peaks are then known.
-    found = save_mix(source, production.sounds, mix, out, format, level.ceiling, watch)
+    found = save_mix(source, production.sounds, mix, out, label_file, format, level.ceiling, watch)
     if found > level.ceiling
-        and save_mix(source, production.sounds, mix, out, format, found, watch) != found {
+        and save_mix(source, production.sounds, mix, out, label_file, format, found, watch)
+          != found {
       fail Failure.mistakes("{source.name}: one of its sounds changed while it was being mixed")
     }
 
@@ -189,6 +204,12 @@ fn render_to_file(source: Source, out: Path, format: Format) {
   Log.line(
     system.unquoted_line("wrote {out.display()}: {length} at {rate} Hz, {describe_level(peak)}")
   )
+
+  if label_file is some(written) {
+    count = written.text.count("\n")
+    noun = if count == 1 { "label" } else { "labels" }
+    Log.line(system.unquoted_line("wrote {written.path.display()}: {count} {noun}"))
+  }
 }
 
 fn refuse_if_too_long(source: Source, mix: Mix, format: Format) {
@@ -218,6 +239,7 @@ fn save_mix(
   sounds: SoundFiles,
   mix: Mix,
   out: Path,
+  label_file: LabelFile?,
   format: Format,
   loudest: F32,
   watch: Watch,
@@ -226,14 +248,15 @@ fn save_mix(
     mix.library.script.is_in(mistakes.line_sizes(source.text))
   proved require mix.frames() <= format.max_frames()
 
-  // A save only succeeds if `write_mix` did, and nothing else writes to its file.
+  // A save only succeeds if `write_mix` did, and nothing else writes to its file. `save_labels`
+  // isn't given that file, and has one of its own.
   claim not (file_changes.save_by_writer returned _) or write_mix returned _
   claim write_mix.calls.size <= 1
-  claim never uses file_changes.Writer.add except [write_mix]
+  claim never uses file_changes.Writer.add except [write_mix, save_labels]
 
   // Nor does it succeed without another look at what it replaces, once the mix is on the disk.
-  claim not (file_changes.save_by_writer returned _) or last must_be_kept(out) returned false
-  claim before must_be_kept(_) { file_changes.Writer.sync returned _ }
+  claim not (file_changes.save_by_writer returned _) or last must_be_kept(out, :mix) returned false
+  claim before must_be_kept(_, _) { file_changes.Writer.sync returned _ }
 
   var peak: F32 = 0.0, unwritten: io.Error? = none
   {
@@ -242,7 +265,7 @@ fn save_mix(
 
       // A file may have been put there meanwhile, and the sync can be much of that time.
       file.sync()
-      refuse_if_kept(out)
+      if label_file is some(wanted) { save_labels(wanted, out) } else { refuse_if_kept(out, :mix) }
     }) catch io.Error(e) {
       // A mistake in the scene comes before a failure to write it, and /dev/null only wants its
       // peak.
@@ -260,6 +283,19 @@ fn save_mix(
 
   if unwritten is some(e) { fail Failure.not_written("{e}") }
   peak
+}
+
+// This comes just before the rename of the mix at `out`, so that labels that can't be saved leave
+// the earlier mix. No sync comes between the two renames, and the mix's last one covers both.
+fn save_labels(wanted: LabelFile, out: Path) {
+  file_changes.save_by_writer(wanted.path, durable: false, (edit file) => {
+    file.add(wanted.text)
+    file.sync()
+    refuse_if_kept(wanted.path, :labels)
+    refuse_if_kept(out, :mix)
+  }) catch io.Error(e) {
+    fail Failure.not_written("{e}")
+  }
 }
 
 fn peak_of(mix: Mix, sounds: SoundFiles, format: Format, loudest: F32, watch: Watch) -> F32 {
@@ -349,19 +385,28 @@ fn refuse_if_input(out: Path, source: Source, sounds: SoundFiles) {
   }
 }
 
-fn refuse_if_kept(out: Path) {
-  if (must_be_kept(out) catch e { fail Failure.not_written("{e}") }) {
-    fail Failure.refused("{out.display()} isn't an earlier mix, so it won't be replaced")
+// What a render writes. `earlier` describes the only kind of file that it may replace.
+table Output | earlier: Str {
+  mix        | "an earlier mix"
+  labels     | "an earlier label track"
+}
+
+fn refuse_if_kept(path: Path, output: Output) {
+  if (must_be_kept(path, output) catch e { fail Failure.not_written("{e}") }) {
+    fail Failure.refused("{path.display()} isn't {output.earlier}, so it won't be replaced")
   }
 }
 
-// Whether there's a file here that isn't empty, and couldn't be an earlier mix. A folder, a pipe or
-// a device is left for the save to refuse.
-fn must_be_kept(path: Path) -> Bool {
+// Whether there's a file here that isn't empty, and couldn't be an earlier render's output of this
+// kind. A folder, a pipe or a device is left for the save to refuse.
+fn must_be_kept(path: Path, output: Output) -> Bool {
   if io.stat(path)?.kind is not some(:file) { return false }
   file = io.open(path)
   size = file.size()
-  size > 0 and not wav.could_be_mix(size, (at, count) => sound_files.read_part(file, at, count))
+  size > 0 and not match output {
+    :mix => wav.could_be_mix(size, (at, count) => sound_files.read_part(file, at, count))
+    :labels => labels.could_be_track(size, count => sound_files.read_part(file, 0, count))
+  }
 }
 
 fn describe_level(peak: F32) -> Text {

@@ -912,3 +912,101 @@ test "a label has no quotes or tabs in its names, and waits with its play" with 
     }
   })
 }
+
+const render_labels = "{render_scene} --labels"
+const old_labels = "1.000000\t2.000000\tbo: old.wav\n"
+const new_labels = "0.002000\t0.004000\tann: ./line one.wav\n"
+
+test "render writes the labels beside the mix, and says so" with scenarios {
+  (arguments, mix, path) = each(
+    ("mix.wav --labels", "mix.wav", "mix.txt"),
+    ("play/Take.2.WAV --labels --format pcm16", "play/Take.2.WAV", "play/Take.2.txt"),
+    ("final.v2 --labels", "final.v2", "final.v2.txt"),
+  )
+  with_scene(() => {
+    expect run_with_tracks("render scene.txt {arguments}", labeled_script) == CommandResult {
+      stderr: "wrote {mix}: 0:06.502 at 8000 Hz, peak -2.0 dBFS\nwrote {path}: 4 labels\n",
+    }
+
+    expect read_file("./{path}") == its_labels
+  })
+}
+
+test "rendering again brings the labels up to date, and the mix is the same as without them"
+    with scenarios {
+  level = each("0dB", "20dB")
+  format = each(Format.all)
+  earlier = each("", old_labels)
+  with_scene(() => {
+    write_file("play/scene.txt", "{scene} at {level}")
+    write_file("mix.txt", earlier)
+    plain = run_command("{render_scene} --format {format.name}")
+    mix = saved_mix()
+    expect plain.exit_code == 0 and read_file("mix.txt") == earlier
+
+    write_file("mix.wav", old_mix())
+    expect run_command("{render_labels} --format {format.name}")
+      == CommandResult { stderr: "{plain.stderr}wrote mix.txt: 1 label\n" }
+    expect saved_mix() == mix and read_file("mix.txt") == new_labels
+  })
+}
+
+test "a mistake gets no labels, and nor does /dev/null" with scenarios {
+  with_scene(() => {
+    mistake = run_with_tracks("check scene.txt", "0 rain plays rain.wav looped")
+    names = file_names()
+    expect mistake.exit_code == 1 and run_command("check scene.txt --labels") == mistake
+    expect run_command("render scene.txt mix.wav --labels") == mistake
+    expect run_command("render play/scene.txt /dev/null --labels")
+      == CommandResult { stderr: "wrote /dev/null: 0:00.006 at 1000 Hz, peak -6.0 dBFS\n" }
+    expect file_names() == names
+  })
+}
+
+const not_labels = CommandResult {
+  exit_code: 2,
+  stderr: "rooms: mix.txt isn't an earlier label track, so it won't be replaced\n",
+}
+
+test "the labels never replace the script or a sound" with scenarios {
+  name = each("play/scene", "play/voice")
+  with_scene(() => {
+    write_file("play/voice.txt", wav_of([0.5], false))
+    write_file("play/scene.txt", "{scene}\n1 ann says voice.txt")
+    files = main_host().edit_disk(disk => copy disk.files)
+    expect run_command("render play/scene.txt {name}.wav --labels") == CommandResult {
+      exit_code: 2,
+      stderr: "rooms: {name}.txt is one of the scene's own files\n",
+    }
+
+    expect main_host().edit_disk(disk => disk.files == files)
+  })
+}
+
+test "nor any other file that isn't labels, and then the earlier mix stays too" with scenarios {
+  contents = each(copy scene.bytes, concat([old_labels, "retake this\n"]), old_mix())
+  with_scene(() => {
+    write_file("mix.wav", old_mix())
+    write_file("mix.txt", contents)
+    expect run_command(render_labels) == not_labels
+    expect saved_mix() == old_mix() and read_file_bytes("mix.txt") == contents
+  })
+}
+
+test "a mix doesn't replace labels" with scenarios {
+  with_scene(() => { expect not is_replaced(old_labels) })
+}
+
+test "if either file can't be written, both stay as they were" with scenarios {
+  (name, mode) = each(("mix.txt", 0o400), ("mix.txt", 0o200), ("mix.wav", 0o400))
+  with_scene(() => {
+    write_file("mix.wav", old_mix())
+    write_file("mix.txt", old_labels)
+    main_host().run_function(() => file_details.chmod("./{name}", mode) catch e { panic("{e}") })
+    names = file_names()
+
+    expect run_command(render_labels)
+      == CommandResult { exit_code: 3, stderr: "rooms: \"{name}\": access is denied\n" }
+    expect saved_mix() == old_mix() and read_file("mix.txt") == old_labels and file_names() == names
+  })
+}
