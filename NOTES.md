@@ -44,7 +44,7 @@
 - The output is looked at again once the new mix is on the disk, so a file that's put there during a render is kept too, unless it comes in the instant before the rename.
 - The mix and the sounds have to be plain files, and not pipes, though rendering to /dev/null reports the peak. Only `render` knows the format, so only it refuses a scene that's too long for one. It blames the first line that rings on too long, or else the first play that goes on too long.
 - A render that's killed outright, or by a second Ctrl-C, can leave a hidden, unfinished file beside the mix, which the next render to that name removes.
-- The labels take their name just before the mix does, once both are on the disk. So an interrupted render leaves both as they were, or both new. Only a kill, a power cut or a failure between those two renames can leave one new and the other old.
+- The labels take their name just before the mix does, once both are on the disk. If the mix then can't take its own, the labels are put back as they were, or a message says that they may not fit. Otherwise a render that fails or is interrupted leaves both as they were, or both new. A kill or a power cut between the two renames can leave one new and the other old, until the next render. So can a power cut just after them, if a link puts the two in different folders.
 - The labels are named from the mix's name as it was typed, even if that's a link, and `.Wav` counts as `.wav`. A link to /dev/null gets none.
 - A file could be earlier labels if each of its lines is one that `render` could have written: two times with six decimals, the second later, then a name, a colon, a space and a file, and a bare newline.
 - A label's control characters are Unicode's: U+0000 to U+001F, and U+007F to U+009F. The count of labels has no commas.

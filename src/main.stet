@@ -1,7 +1,7 @@
 // The command line, and all writing of files.
 import cli
 import cores
-import file_changes
+import file_changes { Snapshot }
 import io
 import sockets { Signals }
 import system
@@ -163,7 +163,13 @@ fn render_to_file(source: Source, out: Path, format: Format, labels_out: Path?) 
     file_changes.save_by_writer,
     file_changes.Writer.add,
     file_changes.Writer.sync,
+    put_back,
   ]
+
+  // Only labels that this render has saved are ever taken back.
+  claim before put_back(saved, _, _) {
+    labels_out == saved.path and file_changes.save_by_writer(saved.path, _, _) returned _
+  }
 
   // What's there was also found to be nothing that has to be kept.
   claim before file_changes.save_by_writer(path, _, _) {
@@ -258,15 +264,18 @@ fn save_mix(
   claim not (file_changes.save_by_writer returned _) or last must_be_kept(out, :mix) returned false
   claim before must_be_kept(_, _) { file_changes.Writer.sync returned _ }
 
-  var peak: F32 = 0.0, unwritten: io.Error? = none
+  var peak: F32 = 0.0, unwritten: io.Error? = none, earlier: Earlier? = none
   {
     file_changes.save_by_writer(out, (edit file) => {
       peak = write_mix(edit file, sounds, mix, format, loudest, watch).peak
 
       // A file may have been put there meanwhile, and the sync can be much of that time.
       file.sync()
-      if label_file is some(wanted) { save_labels(wanted, out) } else { refuse_if_kept(out, :mix) }
+      if label_file is some(wanted) { earlier = save_labels(wanted, out) }
+      refuse_if_kept(out, :mix)
     }) catch io.Error(e) {
+      if label_file is some(saved) and earlier is some(found) { put_back(saved, out, found) }
+
       // A mistake in the scene comes before a failure to write it, and /dev/null only wants its
       // peak.
       peak = peak_of(mix, sounds, format, loudest, watch)
@@ -285,16 +294,55 @@ fn save_mix(
   peak
 }
 
+// What was at the two outputs when the labels were saved.
+type Earlier { mix: io.Stat?, labels: Snapshot }
+
 // This comes just before the rename of the mix at `out`, so that labels that can't be saved leave
-// the earlier mix. No sync comes between the two renames, and the mix's last one covers both.
-fn save_labels(wanted: LabelFile, out: Path) {
+// the earlier mix. The mix's sync of their folder makes both names last.
+fn save_labels(wanted: LabelFile, out: Path) -> Earlier {
+  var earlier: Earlier? = none
   file_changes.save_by_writer(wanted.path, durable: false, (edit file) => {
     file.add(wanted.text)
     file.sync()
     refuse_if_kept(wanted.path, :labels)
+    earlier = Earlier { mix: io.stat(out), labels: file_changes.snapshot(wanted.path) }
+
+    // A mix that's going to be refused mustn't change the labels.
     refuse_if_kept(out, :mix)
   }) catch io.Error(e) {
     fail Failure.not_written("{e}")
+  }
+
+  earlier else panic("the save has run")
+}
+
+// Undoes `save_labels` if the earlier mix is still there, since the new labels wouldn't fit it.
+fn put_back(saved: LabelFile, out: Path, earlier: Earlier) {
+  // It only changes the labels, and only if they're still as they were saved.
+  claim never uses files except [
+    files.read,
+    Snapshot.replace_if_unchanged,
+    Snapshot.remove_if_unchanged,
+  ]
+
+  claim before Snapshot.replace_if_unchanged(expected, path, _, _) {
+    path == saved.path and expected.bytes == saved.text.bytes
+  }
+
+  claim before Snapshot.remove_if_unchanged(expected, path) {
+    path == saved.path and expected.bytes == saved.text.bytes
+  }
+
+  {
+    if io.stat(out)?.inode != earlier.mix?.inode { return }
+    expected = Snapshot { bytes: copy saved.text.bytes }
+    if earlier.labels.bytes is some(text) {
+      expected.replace_if_unchanged(saved.path, text)
+    } else {
+      expected.remove_if_unchanged(saved.path)
+    }
+  } catch e {
+    Log.line(system.unquoted_line("rooms: the labels may not fit the mix any more: {e}"))
   }
 }
 

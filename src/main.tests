@@ -968,18 +968,20 @@ const not_labels = CommandResult {
   stderr: "rooms: mix.txt isn't an earlier label track, so it won't be replaced\n",
 }
 
+fn all_files() -> Map<Text, List<u8>> { main_host().edit_disk(disk => copy disk.files) }
+
 test "the labels never replace the script or a sound" with scenarios {
   name = each("play/scene", "play/voice")
   with_scene(() => {
     write_file("play/voice.txt", wav_of([0.5], false))
     write_file("play/scene.txt", "{scene}\n1 ann says voice.txt")
-    files = main_host().edit_disk(disk => copy disk.files)
+    files = all_files()
     expect run_command("render play/scene.txt {name}.wav --labels") == CommandResult {
       exit_code: 2,
       stderr: "rooms: {name}.txt is one of the scene's own files\n",
     }
 
-    expect main_host().edit_disk(disk => disk.files == files)
+    expect all_files() == files
   })
 }
 
@@ -1008,5 +1010,180 @@ test "if either file can't be written, both stay as they were" with scenarios {
     expect run_command(render_labels)
       == CommandResult { exit_code: 3, stderr: "rooms: \"{name}\": access is denied\n" }
     expect saved_mix() == old_mix() and read_file("mix.txt") == old_labels and file_names() == names
+  })
+}
+
+fn write_earlier_render(level: Str) {
+  write_two_stretches(level)
+  write_file("mix.txt", old_labels)
+}
+
+// Renders with labels, and returns the two files.
+fn whole_render() -> (List<u8>, Text) {
+  expect run_command(render_labels).exit_code == 0
+  (saved_mix(), read_file("mix.txt") else panic("there are no labels"))
+}
+
+// Says whether the mix and its labels are each the old one or the new.
+fn ages(whole: (List<u8>, Text)) -> Text {
+  (mix, track) = (saved_mix(), read_file("mix.txt"))
+  expect (mix == old_mix() or mix == whole.0) and (track == old_labels or track == whole.1)
+  mix_age = if mix == whole.0 { "new" } else { "old" }
+  labels_age = if track == whole.1 { "new" } else { "old" }
+  "{mix_age} mix, {labels_age} labels"
+}
+
+test "a signal at any moment leaves the mix and its labels both old or both new" with scenarios {
+  level = each("0dB", "20dB")
+  with_scene(() => {
+    write_earlier_render(level)
+    (whole, names) = (whole_render(), file_names())
+    var outcomes = List<Text>()
+    loop {
+      write_earlier_render(level)
+      if not interrupt(render_labels, :int, outcomes.size + 1) { break }
+      expect file_names() == names
+      outcomes.push(ages(whole))
+    }
+
+    outcomes.dedup()
+    expect outcomes == ["old mix, old labels", "new mix, new labels"]
+  })
+}
+
+test "a failure at any change to the disk leaves the mix and its labels as they were, or both new"
+    with scenarios {
+  is_first = each(false, true)
+  with_scene(() => {
+    write_earlier_render("0dB")
+    whole = whole_render()
+    var failures = List<Text>(), change = 0
+    loop {
+      write_earlier_render("0dB")
+      if is_first {
+        for name in ["mix.wav", "mix.txt"] { remove_file("./{name}") }
+      }
+
+      before = all_files()
+      main_host().edit_disk(disk => { disk.failing_changes = [change] })
+      result = run_command(render_labels)
+      unused = main_host().edit_disk(disk => replace(edit disk.failing_changes, []))
+      if not unused.is_empty() { break }
+      if result.exit_code == 0 {
+        expect ages(whole) == "new mix, new labels"
+      } else {
+        expect result.exit_code == 3 and result.stderr.lines().size == 1
+        failures.push(if all_files() == before { "as they were" } else { ages(whole) })
+      }
+
+      change += 1
+    }
+
+    // The last change is the sync of their folder.
+    expect failures.pop() == "new mix, new labels" and Set.of(failures) == Set.of(["as they were"])
+  })
+}
+
+test "labels that can't be put back are pointed out" with scenarios {
+  with_scene(() => {
+    write_earlier_render("0dB")
+    whole = whole_render()
+    var outcomes = Set<(Text, Bool)>()
+    for change in 0..40 {
+      write_earlier_render("0dB")
+      main_host().edit_disk(disk => { disk.failing_changes = [change] + [0; 20] })
+      result = run_command(render_labels)
+      main_host().edit_disk(disk => { disk.failing_changes = [] })
+      _ = outcomes.add((ages(whole), result.stderr.contains("the labels may not fit the mix")))
+    }
+
+    expect outcomes == Set.of([
+      ("old mix, old labels", false),
+      ("old mix, new labels", true),
+      ("new mix, new labels", false),
+    ])
+  })
+}
+
+test "a kill or a power cut leaves each file whole, and a finished render's labels last"
+    with scenarios {
+  with_scene(() => {
+    write_file("mix.wav", old_mix())
+    write_file("mix.txt", old_labels)
+
+    // With the same mix before and after, only the labels can differ.
+    expect run_command(render_scene).exit_code == 0
+    check_all_or_nothing(render_labels)
+  })
+}
+
+test "a file that's put at either name before the labels are all written is kept" with scenarios {
+  name = each("mix.wav", "mix.txt")
+  with_scene(() => {
+    outcomes = outcomes_of_change(
+      render_labels,
+      () => {
+        write_file("mix.wav", old_mix())
+        write_file("mix.txt", old_labels)
+        remove_file("./{name}")
+        write_file("moment", "too late")
+      },
+      () => if not main_host()
+          .edit_disk(disk => disk.files.any((_, bytes) => bytes == new_labels.bytes)) {
+        write_file("./{name}", "notes")
+        write_file("moment", "in time")
+      },
+      result => {
+        moment = read_file("moment") else panic("it was written")
+        if moment == "in time" {
+          expect read_file("./{name}") == "notes"
+          if name == "mix.wav" {
+            expect result == not_a_mix(name) and read_file("mix.txt") == old_labels
+          } else {
+            expect result == not_labels and saved_mix() == old_mix()
+          }
+        }
+
+        moment
+      },
+    )
+
+    expect outcomes == ["in time", "too late"]
+  })
+}
+
+type Microseconds = Int where 0 <= it <= 100_000
+type Length = Int where 1 <= it <= 3000
+
+test "any label marks just the samples of the mix in which its line or play is heard" (
+  rate: wav.Rate,
+  time: Microseconds,
+  frames: Length,
+  name: Text,
+) with scenarios {
+  who = "\"a{name.replace("\"", "").replace("\n", "").replace("\0", "")}\""
+  at = "0.{time.zero_pad(6)} {who}"
+  cues = each(
+    "0 {who} enters at door in hall\n{at} says take.wav",
+    "{at} plays take.wav",
+    "{at} plays take.wav looped\n0.1 {who} stops",
+  )
+  with_scene(() => {
+    write_file("door.wav", signals.float_file([1.0], false, rate))
+    write_file("take.wav", signals.float_file(List<F32>.filled(frames, 0.5), false, rate))
+    write_file("scene.txt", "{hall}\n{cues}")
+
+    // The second render has to know the first one's labels.
+    for _ in 0..2 {
+      expect run_command("render scene.txt mix.wav --labels").exit_code == 0
+    }
+
+    track = read_file("mix.txt") else panic("there are no labels")
+    expect run_command("check scene.txt --labels").stdout == track
+    [start, end, _] = track.split('\t').list() else panic("it should have one label")
+    marked = [start, end].map(it => ((it.to_float() else panic("it's a time")) * F64(rate)).round())
+    left = signals.sound_of(saved_mix()).left
+    expect left.find_where(it => it > 1e-5).map(it => F64(it)) == marked[0]
+    expect left.find_last_where(it => it > 1e-5).map(it => F64(it + 1)) == marked[1]
   })
 }
