@@ -7,6 +7,9 @@ import ./wav { Rate }
 const million = 1_000_000
 
 pub fn of(scene: Scene, rate: Rate) -> Text {
+  proved require every line in scene.lines { line.frames <= wav.max_frames }
+  claim never panics
+
   var track = ""
   for entry in cue_sheet.entries(scene) {
     title = without_controls("{entry.name}: {entry.file.text}")
@@ -21,7 +24,15 @@ fn seconds(frame: Size, rate: Rate) -> Text {
   "{time / million}.{(time % million).zero_pad(6)}"
 }
 
-fn microseconds(frame: Size, rate: Rate) -> Int { (2 * million * frame + rate) / (2 * rate) }
+fn microseconds(frame: Size, rate: Rate) -> Int {
+  // It's the nearest, and a half goes up.
+  claim -rate < 2 * (result * rate - frame * 1_000_000) <= rate
+
+  // It's less than half a sample out, so rounding it to samples gives the frame.
+  claim -500_000 < result * rate - frame * 1_000_000 < 500_000
+
+  (2 * million * frame + rate) / (2 * rate)
+}
 
 fn without_controls(text: Str) -> Text {
   var plain = ""

@@ -70,6 +70,13 @@ fn run(command: Command) {
   claim if command is not :render(_, _, _) { render_to_file never called }
   claim if command is not :sample(_) { write_sample never called }
 
+  // The mix goes where the command line says. Labels go beside it, and only if they were asked for.
+  claim before render_to_file(_, mix_out, _, labels_out) {
+    command is :render(_, out, options)
+      and mix_out == out.path()
+      and if labels_out is some(path) { options.labels and path == labels.path_for(out.setting()) }
+  }
+
   match command {
     :render(script, out, options) => {
       is_labeled = options.labels and not is_null_device(out.path())
@@ -177,9 +184,11 @@ fn render_to_file(source: Source, out: Path, format: Format, labels_out: Path?) 
       or (labels_out == path and must_be_kept(path, :labels) returned false)
   }
 
-  // It only reports success if the mix was saved, or was meant for /dev/null.
+  // It only reports success if the mix and any labels were saved, or it was meant for /dev/null.
   claim if succeeds {
-    file_changes.save_by_writer returned _ or is_null_device returned true
+    is_null_device returned true
+      or (file_changes.save_by_writer(out, _, _) returned _
+        and if labels_out is some(path) { file_changes.save_by_writer(path, _, _) returned _ })
   }
 
   cores.use_huge_pages()
@@ -260,8 +269,14 @@ fn save_mix(
   claim write_mix.calls.size <= 1
   claim never uses file_changes.Writer.add except [write_mix, save_labels]
 
-  // Nor does it succeed without another look at what it replaces, once the mix is on the disk.
-  claim not (file_changes.save_by_writer returned _) or last must_be_kept(out, :mix) returned false
+  // Nor does it succeed without another look at what it replaces, once the mix is on the disk. The
+  // one save that isn't `durable` is the labels', and has its own claim.
+  claim not (file_changes.save_by_writer(_, true, _) returned _)
+    or last must_be_kept(out, :mix) returned false
+  claim before file_changes.save_by_writer(path, durable, _) {
+    if durable { path == out } else { label_file?.path == path and write_mix returned _ }
+  }
+
   claim before must_be_kept(_, _) { file_changes.Writer.sync returned _ }
 
   var peak: F32 = 0.0, unwritten: io.Error? = none, earlier: Earlier? = none
@@ -300,6 +315,11 @@ type Earlier { mix: io.Stat?, labels: Snapshot }
 // This comes just before the rename of the mix at `out`, so that labels that can't be saved leave
 // the earlier mix. The mix's sync of their folder makes both names last.
 fn save_labels(wanted: LabelFile, out: Path) -> Earlier {
+  // It too looks again at what it replaces, once the labels are on the disk.
+  claim not (file_changes.save_by_writer returned _)
+    or must_be_kept(wanted.path, :labels) returned false
+  claim before must_be_kept(_, _) { file_changes.Writer.sync returned _ }
+
   var earlier: Earlier? = none
   file_changes.save_by_writer(wanted.path, durable: false, (edit file) => {
     file.add(wanted.text)
