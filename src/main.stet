@@ -21,6 +21,7 @@ import ./stage { Scene }
 import ./wav { Format }
 
 // Renders an audio drama scene, placing its voices in halls and caves.
+// With --labels, render and check give a label track for an audio editor.
 data Options { command: Command }
 
 type Command =
