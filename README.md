@@ -5,6 +5,7 @@
     ./rooms sample demo                       # synthesize a two-minute scene, with its voices and rooms
     ./rooms check demo/scene.txt              # look for mistakes, and list each line and play
     ./rooms render demo/scene.txt mix.wav     # add --format pcm16, pcm24 (the default) or float32
+    ./rooms render demo/scene.txt mix.wav --labels    # also write mix.txt, for an audio editor
 
 The sample's voices have the rhythm and vowels of speech, but not clear words.
 
@@ -62,6 +63,19 @@ Add these cues to the end of that script, with sounds of your own. Those with a 
 - `ducked 9dB`, from 0dB to 120dB, lowers the play by that much more while any actor speaks. It goes down over the 0.2 s before speech, stays down through any pause shorter than 2 s, and comes back over the 1 s after. Echoes and other tracks don't count, and a play may begin already lowered.
 - The mix ends with the last echo or the last play, whichever is later. A script can have plays and no lines.
 
+## Labels
+With `--labels`, `render` also writes a label track that an audio editor can import. It goes beside the mix, with `.txt` in place of a final `.wav` or `.WAV`, or else added. `check --labels` prints the same text in place of its table, and writes no file.
+
+    0.500000	3.590000	mara: voices/mara-01.wav
+
+- There's one label for each line and play, in `check`'s order, as UTF-8 text. Its start, its end and its title are separated by tabs.
+- Times are in seconds, to the nearest millionth, and halves go up. Rounded to samples, they give the first sample and the one after the last. A line's echo isn't included.
+- The title has the actor or track, and the file as the script names it. There are no quotes, and each tab or other control character becomes a space.
+- Rendering again with `--labels` brings both files up to date. A script with a mistake gets no labels, and nor does a render to /dev/null.
+- The labels only replace a file that's empty or could be earlier labels. If anything else has their name, nothing is rendered, so `render scene.txt scene.wav --labels` is refused. If they can't be written, the earlier mix stays too.
+
+**Labels that you've edited are replaced if every line still has this form,** so keep those under another name.
+
 ## Mistakes and output
 A mistake is shown under its line:
 
@@ -71,11 +85,11 @@ A mistake is shown under its line:
 
 A mix that would peak above -1 dBFS is turned down as a whole, voices and tracks alike, and `render` says by how much.
 
-`render` only replaces a file that's empty or could be an earlier mix, and never one of the scene's own. That goes by its header, which has to say that it's a stereo WAV file in pcm16, pcm24 or float32, at any rate. **So a stereo recording in one of those formats can't be told from a mix, and is replaced unless the script names it.**
+The mix only replaces a file that's empty or could be an earlier mix, and never one of the scene's own. That goes by its header, which has to say that it's a stereo WAV file in pcm16, pcm24 or float32, at any rate. **So a stereo recording in one of those formats can't be told from a mix, and is replaced unless the script names it.**
 
-At Ctrl-C, a termination signal or a hangup, `render` removes its unfinished file and ends by that signal. The output is then as it was, or is the whole new mix.
+At Ctrl-C, a termination signal or a hangup, `render` removes its unfinished file and ends by that signal. The output is then as it was, or is the whole new mix, and any labels are as old or as new as it is.
 
-The exit code is 1 for a mistake in the scene, 2 for a bad command line, a script that can't be read or a file that won't be replaced, and 3 if the output couldn't be written, or the file that's there couldn't be read.
+The exit code is 1 for a mistake in the scene, 2 for a bad command line, a script that can't be read or a file that won't be replaced, and 3 if the mix or its labels couldn't be written, or the file that's there couldn't be read.
 
 ## How it works
 Each line is shared between the spots around its actor (src/floor.stet), with the shares fading every 20 ms (src/fade.stet). An actor who stands between spots gets one blend of their responses (src/mix.stet). The inputs are then convolved by partitioned overlap-add, on all cores (src/convolve.stet). The butterflies and spectrum products work on sixteen frequencies at once, with AVX-512 or AVX2 on x86-64 (src/fft.stet).
@@ -119,17 +133,21 @@ With an hour-long stereo track and a loop under it, the hour takes up to twice a
 - When a stretch is convolved, each filter that it uses was last loaded for the response that's expected of it, and has that response's weight.
 - Which responses a line is sent to in the first place, and what's put in a filter, are only tested.
 
+**Labels** (src/labels.stet)
+- A sample's time is rounded to the nearest microsecond, with halves going up, and at any rate that rounds back to the same sample. Which samples a label marks, and writing it out as text, are only tested.
+
 **Mistakes and bad files**
-- These never crash, whatever the script and its files hold: parsing the script, checking a WAV file's contents, following the cues, wording a report or the list of lines, sending lines to their responses, working out the ducks, making the schedule, decoding the responses, and decoding and fading the voices. Nor does sharing a line between spots, apart from the check above.
+- These never crash, whatever the script and its files hold: parsing the script, checking a WAV file's contents, following the cues, wording a report, the list of lines or the labels, sending lines to their responses, working out the ducks, making the schedule, decoding the responses, and decoding and fading the voices. Nor does sharing a line between spots, apart from the check above.
 - If any cue can't be followed, the script is refused, with at least one message. Which cues those are, and when each line and play starts and ends, are only tested.
 - Every mistake that's shown under a line points to a part of a line that the script has.
 - A sound's samples lie inside its file, the frames that are asked for lie inside those samples, and what's decoded of a voice or a response lies inside what was read. That a read's bytes are among its file's samples is also checked on every call.
 - That the rest never crashes is only tested: opening files and gathering their headers, filling buffers, the convolver, mixing the plays, and encoding the output.
 
 **Your files** (src/main.stet)
-- `render` changes files only by saving the mix, and only after the system has said that the output is missing, or is another file than the script and each of its sounds. It can't see another program move a recording there after that.
-- A save only starts after a check has found no file there that has to be kept, and only succeeds if that check passes again once the new mix is on the disk. Which files the check keeps is only tested.
-- It only reports success if a save succeeded, or it found that the output is /dev/null.
+- `render` changes files only by saving the mix, by saving the labels if they were asked for, and by taking back labels that it has just saved. Working out the labels' name is only tested.
+- It only saves a file after the system has said that it's missing, or is another file than the script and each of its sounds. It can't see another program move a recording there after that.
+- A save only starts after a check has found no file there that has to be kept, and only succeeds if that check passes again once the new file is on the disk. Which files the check keeps is only tested.
+- It only reports success if the mix and any labels were saved, or it found that the output is /dev/null.
 - `sample` only adds new files, and `check` changes none.
 
 ## What's only tested
@@ -145,6 +163,8 @@ Run the scripts in test/ with `stet test --thorough --scripts`, since a plain te
 - A file that isn't empty, and whose header isn't a mix's, is kept, even if it arrives while the mix is being written.
 - A render that's killed, or whose disk fails, leaves the old mix or the new one.
 - So does one that's interrupted at any moment, and it leaves no other file.
+- On generated lines, plays and loops, at any rate, a label marks just the samples that are heard in the mix. The mix has the same bytes with labels as without. 100,000 labels match a model in Python.
+- A file at the labels' name that isn't empty or labels is kept. A signal at any moment, or one failure of the disk, leaves the mix and its labels both as they were or both new. A kill or a power cut leaves the labels whole, but they may not be the mix's.
 - A sound that changes at any moment of a render, even between a loud mix's two passes or with its date put back, gives a whole mix of the old sound or the new, or else a message and the earlier mix. That needs the disk to record when it changed.
 - A sound with a sample more than 120 dB past full scale is named at its line, by both `check` and `render`. Floats are checked again as they're read for the mix, so one that's damaged meanwhile is named too.
 - Each kind of mistake gets its message, at the right line, and one slip in an actor's cue gets just one message. A misspelled name in a loop's `stops` gets two, since the loop is then never stopped.
