@@ -111,43 +111,54 @@ With an hour-long stereo track and a loop under it, the hour takes up to twice a
 
 ## What's proved
 **The saved mix** (`write_mix` in src/main.stet)
-- A save only succeeds once the whole mix has been encoded. Its bytes are a header, and then exactly as many frames as that header says. The header gives the scene's rate, two channels and the chosen format.
-- None of its samples is above -1 dBFS before it's rounded to the format, and rounding leaves it below full scale.
-- If no sample was above that level, all are saved as they were rendered. Otherwise all are turned down by one gain, to within a millionth, which puts the loudest on that level.
-- The mix ends exactly where the last sample of a line has rung through the whole of each response that it's sent to, or where the last play ends, whichever is later.
-- These proofs hold for whatever samples the convolver and the plays give, so that they're the right ones is only tested. They end where the bytes are handed over to be written.
+- A mix is only saved if it's whole. Its header gives the scene's rate, two channels, the format and the exact length.
+- It never clips. No sample is above -1 dBFS before it's rounded to the format, and rounding leaves it below full scale.
+- A mix that's quiet enough is left as it is. A louder one is turned down by one gain, to within a millionth, which puts its loudest sample at -1 dBFS.
+- It ends exactly where the last echo has rung out or the last play ends, whichever is later.
+- These proofs follow the samples from when they're mixed until they're handed over to be written. That they're the right samples is only tested.
 
 **Moving** (src/fade.stet, src/floor.stet)
-- All along a line, and across the joins between fades, a spot's share changes by no more from one sample to the next than a 20 ms fade allows, to within rounding. Multiplying the voice by those shares, and carrying them from one line into the next, are only tested.
-- At any point in a space, each spot's share is from 0 to 1, and they add up to 1, to within rounding. That rests on the spots having some influence there, which is checked on every call. Collecting the shares along a line, and between two spaces, is only tested.
+
+A voice is divided between the spots around its actor, and each spot's part is called its share.
+- Within a line, a share never jumps. It changes no faster than a steady fade from none of the voice to all of it, to within rounding.
+- At any point in a space, each share is from 0 to 1, and they add up to 1, to within rounding. That needs some spot to have a share there, which is checked on every call.
+- The rest is only tested: that the fade takes 20 ms, that the shares follow the actor along a walk, between spaces and from one line into the next, and that the voice is multiplied by them.
 
 **Fading and ducking** (src/envelope.stet)
-- However its fades and its stop overlap, a play's level changes by no more from one sample to the next than a 20 ms fade from silence to its loudest level would, to within rounding. So does the depth of its duck.
-- Unless another takes over, a fade takes at least 20 ms, and then holds its level.
-- The straight pieces that the mix is given follow that level, to within rounding, wherever they're cut.
-- Turning cues and lines into fades, a duck's slower slopes, ending a play where its stop does, and multiplying the samples by the two levels are only tested.
+- Between a play's start and its end, its level never jumps, however its fades and its stop overlap. It changes no faster than a 20 ms fade from silence to the play's loudest level, to within rounding.
+- A duck never jumps either. It moves no faster than if it took 20 ms to go all the way down.
+- A fade takes at least 20 ms and then holds its level, unless another takes over.
+- The mix is given those same levels, to within rounding, however it's cut up for rendering.
+- The rest is only tested: that fades and ducks come when they should and take as long as they should, that a play ends where its stop does, and that its samples are multiplied by those levels.
 
 **The schedule** (src/stretch.stet, src/job.stet)
-- The stretches cover the mix, with no gap or overlap.
-- Each part of a line is scheduled exactly once in each block where it's heard, and each frame that's heard there is in exactly one piece of its fade.
-- When a stretch is convolved, each filter that it uses was last loaded for the response that's expected of it, and has that response's weight.
-- Which responses a line is sent to in the first place, and what's put in a filter, are only tested.
+- The stretches in which the mix is rendered cover all of it, with no gap or overlap.
+- The schedule never drops or repeats any part of a line.
+- Responses take turns in memory, but those that a line was sent to are always loaded for it, and scheduled in the right proportions.
+- Which responses a line is sent to, and the convolution that carries out the schedule, are only tested.
 
 **Labels** (src/labels.stet)
-- A sample's time is rounded to the nearest microsecond, with halves going up, and at any rate that rounds back to the same sample. Which samples a label marks, and writing it out as text, are only tested.
+- A label's times are rounded to the nearest microsecond, with halves going up. At any rate, they round back to the samples that they came from.
+- Which samples those are, and writing the label out as text, are only tested.
 
 **Mistakes and bad files**
-- These never crash, whatever the script and its files hold: parsing the script, checking a WAV file's contents, following the cues, wording a report, the list of lines or the labels, sending lines to their responses, working out the ducks, making the schedule, decoding the responses, and decoding and fading the voices. Nor does sharing a line between spots, apart from the check above.
+- Whatever a script and its sounds hold, these steps never crash:
+  - parsing the script, checking a WAV file's contents, and following the cues
+  - wording the mistakes, `check`'s list and the labels
+  - sharing lines between spots (apart from the check under Moving), working out the ducks, and making the schedule
+  - decoding the responses, and decoding and fading the voices.
+- That the other steps never crash is only tested: opening files and gathering their headers, filling buffers, the convolution, mixing the plays, and encoding the output.
 - If any cue can't be followed, the script is refused, with at least one message. Which cues those are, and when each line and play starts and ends, are only tested.
-- Every mistake that's shown under a line points to a part of a line that the script has.
-- A sound's samples lie inside its file, the frames that are asked for lie inside those samples, and what's decoded of a voice or a response lies inside what was read. That a read's bytes are among its file's samples is also checked on every call.
-- That the rest never crashes is only tested: opening files and gathering their headers, filling buffers, the convolver, mixing the plays, and encoding the output.
+- A mistake that's shown under a line always points to a place that's really in the script.
+- The mix never asks for more of a sound than its file holds. That only its samples are read, and not its header or tags, is checked on every read.
 
 **Your files** (src/main.stet)
-- `render` changes files only by saving the mix, by saving the labels if they were asked for, and by taking back labels that it has just saved. Working out the labels' name is only tested.
-- It only saves a file after the system has said that it's missing, or is another file than the script and each of its sounds. It can't see another program move a recording there after that.
-- A save only starts after a check has found no file there that has to be kept, and only succeeds if that check passes again once the new file is on the disk. Which files the check keeps is only tested.
-- It only reports success if the mix and any labels were saved, or it found that the output is /dev/null.
+- `render` changes files only by saving the mix, by saving the labels if they were asked for, and by taking back labels that it has just saved.
+- It never saves over the script or one of its sounds, going by what the system says of them before the render.
+- It checks for a file that has to be kept before each save, and again once the new file is on the disk. The save only succeeds if both checks pass. Which files have to be kept is only tested.
+- Those checks can't see a file that another program puts there just after them.
+- It only reports success if it has saved the mix, or has found that the output is /dev/null. If it set out to save labels beside the mix, it has saved that file too. That `--labels` makes it do so, and the file's name and contents, are only tested.
+- **It isn't proved that the labels belong to the mix beside them,** or that a render that fails puts the earlier labels back. REVIEWS.md has cases where that goes wrong.
 - `sample` only adds new files, and `check` changes none.
 
 ## What's only tested
