@@ -57,3 +57,55 @@ README.md or NOTES.md allows each of the first five. I tried them all, and each 
 - Odd times, quotes, comments and line endings. WAV files that were cut short, joined, nested, or had their chunks out of order.
 - A disk error and a Ctrl-C at each of the main file operations of a quiet and a loud render with labels. The errors found bug 2. No Ctrl-C parted the mix from its labels or left a file, and an hour's render stopped in 0.1 s.
 - A 4 GB mix, 200,000 each of lines, walks, plays and fades, 500 actors at once, hour-long takes, a one-minute echo, and the loudest and faintest floats. Nothing crashed. The slowest were an hour of 300 loops at once (72 s) and an hour's walk among 300 spots (16 s).
+
+## 2027-01-07, a second review, at a9eb75d
+The code is as it was for the review above, so its four bugs are still open. I looked where it didn't, and found three more. The first can lose a file, but none gives a wrong sound.
+
+The commands below start from `rooms sample demo` and `python3 test/episode.py ep`, whose hour takes a second or two to render.
+
+### Bugs, worst first
+**5. If the output's folder is renamed during a render, the mix replaces whatever has its name in the renamed folder, and the render reports success.** Here a producer remembers to put the last version aside just after starting:
+
+    mkdir out; rooms render demo/scene.txt out/mix.wav --labels
+    rooms render ep/episode.txt out/mix.wav --labels &
+    sleep 0.5; mv out out-old; mkdir out; wait $!
+
+- Right: the render fails and leaves out-old as it was, or both new files end up together. NOTES.md only lets a kill or a power cut part a mix from its labels without a message.
+- Seen: exit 0, with `wrote out/mix.wav` and `wrote out/mix.txt: 1000 labels`. There's no out/mix.wav, and out has just the labels. The mix in out-old has been replaced by the hour, and the sample's 25 labels are still beside it.
+- It also breaks rule 6. Without `--labels`, I copied a mono take to out-old/mix.wav just after the `mv`, over a second before the render ended. It was replaced, with exit 0. NOTES.md says that a file that's put there during a render is kept.
+- A link does much the same. I rendered to latest.wav, a link to a.wav, and pointed it at b.wav meanwhile. The render replaced a.wav and said `wrote out/latest.wav`, which led nowhere.
+
+**6. A render that's killed while another is saving to the same name leaves a hidden file that later renders don't remove.**
+
+    mkdir two; rooms render ep/episode.txt two/mix.wav & sleep 0.2
+    timeout -s KILL 1 rooms render ep/episode.txt two/mix.wav; wait
+    rooms render demo/scene.txt two/mix.wav; ls -lA two
+
+- Right: only mix.wav is left. NOTES.md says that the next render to that name removes a killed render's unfinished file.
+- Seen: a `.mix.wav.…-2.saving~` of 202 MB was still there. In another try it outlasted three more renders. It can be as big as a mix, and nothing mentions it. A lone killed render's file is removed as promised.
+
+**7. One slip in an actor's name can get a second message, which blames a line that's right.**
+
+    sed '41s/pip/Pip/' demo/scene.txt > demo/slip.txt; rooms check demo/slip.txt
+
+- Right: one message, at line 41. README.md says that one slip in an actor's cue gets just one message, and its only exception is a loop's `stops`.
+- Seen: `41:7: Pip hasn't entered yet`, and also `49:20: 'hall' has no spot named 'mouth'`. Line 41 is the walk to the cave, which does have that spot.
+- A misspelled name in an `exits` does the same: the actor's next `enters` gets `has already entered, and has to exit first`.
+
+### For the owner to decide
+I saw each of these, and none is in the list above. NOTES.md allows the first two, and nothing rules out the rest.
+- **A voice can cancel itself between two spots.** With two responses whose direct sounds start 1 ms apart, a 500 Hz tone was 0.5 on either spot and silent midway. Measured responses often keep such delays. Only NOTES.md says to line them up, and there's no warning.
+- **A stereo take with one channel inverted is silent,** since it's averaged to mono. The render exits with 0 and no warning.
+- **If the first response is the one at the wrong rate, every other file is blamed.** With just the sample's hall-door.wav at 44,100 Hz, there were 34 messages, and none was at its line, though each names it.
+- **A mistyped output folder is only reported once the whole scene has been mixed.** That took 72 s for an hour among 360 spots, against 74 s to render it.
+- **A whole WAV file whose sizes are 0xFFFFFFFF,** as a converter that writes to a pipe may leave them, is refused as "cut short".
+- **A comment hides the next cue if its line ends with a lone carriage return or U+2028,** as pasted text may. That cue is left out with no message.
+- **Ctrl-\ leaves the unfinished file,** as a kill does. README.md only promises to clean up after three other signals.
+
+### What else I tried
+- 600 long generated scenes, against my own model. They had up to 100 spots and ten actors, sparse responses of 1 to 1,500,000 samples on both sides of the block sizes' limits, and pauses long enough for a response to be dropped and loaded again. Every length was exact, and every sample was within 7.4e-7 of the peak.
+- The sample under valgrind, which has no AVX-512, gave the same bytes. So did a scene of 360 spots with `STET_CORES` from 1 to 64, and a mix that was played back as a track, in each format.
+- Four actors walking among 360 spots with three-second echoes, in a grid and in a ring. Two minutes took up to 4 s and 1.5 GB, and an hour up to 74 s and 2 GB. A termination signal stopped the three that I tried within 0.1 s.
+- 945 slips, made by misspelling, capitalizing or dropping each word of the sample's script. Each was refused, and they found bug 7.
+- Two signals in quick succession, a stop and a continue, low limits on open files, file size and stack, and a full or closed standard output or error.
+- 26 odd names for the output, most of them ways to reach a file that has to be kept: through `..`, a trailing slash, and chains and loops of links. No such file was harmed. Also odd names and links for sounds, and a folder whose name isn't UTF-8.
