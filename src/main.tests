@@ -1187,3 +1187,41 @@ test "any label marks just the samples of the mix in which its line or play is h
     expect left.find_last_where(it => it > 1e-5).map(it => F64(it + 1)) == marked[1]
   })
 }
+
+const too_few = "its header gives too few samples"
+
+// Eight samples at 8,000 Hz, by its header, and then these bytes.
+fn take_with(rest: [u8]) -> List<u8> { signals.float_file([0.5; 8], false, 8000) + rest }
+
+test "a take whose header gives too few samples is named at its line" with scenarios {
+  script = "{hall}\n0 ann enters at door in hall\n1 ann says take.wav"
+  with_scene(() => {
+    write_file("take.wav", take_with([0x21; 4097]))
+    mistake = run_with_tracks("check scene.txt", script)
+    expect mistake.exit_code == 1 and mistake.stdout == ""
+    expect mistake.stderr.lines()[0] == "scene.txt:4:12: can't use 'take.wav': {too_few}"
+
+    files = all_files()
+    expect run_command("render scene.txt mix.wav --labels") == mistake and all_files() == files
+  })
+}
+
+test "so is a response that goes on in silence, though the file gives its own size" with scenarios {
+  with_scene(() => {
+    start = chunk("fmt ", format_fields(3, 1, 32, 1000)) + chunk("data", [0; 32])
+    write_file("play/rooms/door.wav", riff(start + List<u8>.filled(4104, 0)))
+    expect report_after("") == "play/scene.txt:2:23: can't use 'rooms/door.wav': {too_few}"
+  })
+}
+
+test "4,096 stray bytes can follow the samples, and so can long tags" with scenarios {
+  with_scene(() => {
+    write_file("edge.wav", take_with([0x21; 4096]))
+    tags = concat([chunk("iXML", ['x'; 4353]), chunk("id3 ", ['x'; 4352]), "TAG", [' '; 125]])
+    write_file("tagged.wav", take_with(tags))
+    expect run_with_tracks("check scene.txt --labels", "0 a plays edge.wav\n1 b plays tagged.wav")
+      == CommandResult {
+        stdout: "0.000000\t0.001000\ta: edge.wav\n1.000000\t1.001000\tb: tagged.wav\n",
+      }
+  })
+}
