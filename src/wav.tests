@@ -114,6 +114,56 @@ test "each kind of bad file is named" {
   expect mono(3, 64, F64.max_value().bits().le_bytes()) fails :not_finite
 }
 
+type Few = Int where 0 <= it <= 9
+type Printable = u8 where 0x20 <= it <= 0x7e
+type TagSize = Int where 0 <= it <= 6000
+
+// Returns how many frames a file plays, or else why it can't be used.
+fn verdict(file: [u8]) -> Text {
+  "{signals.header_of(file).frames} frames" catch problem { problem.message }
+}
+
+test "whatever its header says, no more than 4,096 bytes of a sound go unaccounted for" (
+  encoding: Encoding,
+  is_stereo: Bool,
+  sample_bytes: Few,
+  tags: List<([Printable; 4], TagSize)>,
+  claimed_size: u32,
+) {
+  format = format_fields(encoding.tag, if is_stereo { 2 } else { 1 }, 8 * u16(encoding.size))
+  bare = file_of(format, List<u8>.filled(sample_bytes, 0))
+  var whole = copy bare
+  whole.store_le32(4, claimed_size)
+  for (name, size) in tags {
+    whole.extend(chunk(name.map(byte => u8(byte)).utf8_lossy(), List<u8>.filled(size, 0)))
+  }
+
+  // Each of these is silence, or only just fails to be a chunk that takes up the rest of the file.
+  for left in [0, 7, 4096, 4097, 20_000] {
+    size = u32(max(left - 8, 0))
+    heads: List<(Str, u32)> = [
+      ("\0\0\0\0", 0),
+      ("\u{1f}abc", size),
+      ("abc\u{7f}", size),
+      ("aéb", size),
+      ("LIST", size + 1),
+    ]
+    for (name, size_given) in heads {
+      var stray = concat([name, size_given.le_bytes(), List<u8>.filled(size, 0)])
+      stray.truncate(left)
+      expect verdict(whole + stray)
+        == if left > 4096 { "its header gives too few samples" } else { verdict(bare) }
+    }
+  }
+}
+
+test "the last chunk needs no pad byte, and there can be many" {
+  start = file_of(format_fields(1, 1, 8), [192])
+  odd = chunk("~ ~ ", [0; 5001])
+  expect verdict(start + odd[..odd.size - 1]) == "1 frames"
+  expect verdict(start + List.filled(3000, chunk("note", "a")).join([])) == "1 frames"
+}
+
 fn written(samples: [F32], is_stereo: Bool, format: Format) -> List<u8> {
   var file = List<u8>()
   write(samples, is_stereo, 8000, format, piece => file.extend(piece))
