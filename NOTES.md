@@ -8,7 +8,7 @@
 2. Moving never adds a click. A voice fades from spot to spot, however sudden the move.
 3. Every echo rings out in full, even after the last line, and after its actor has left.
 4. The mix never clips, and a mix that's quiet enough is left as it is.
-5. A mistake in a script, or a bad sound file, gets a message that points to its line. It never gets a crash or a wrong mix.
+5. A mistake in a script, or a bad sound file, gets a message that points to its line. It never gets a crash or a wrong mix. That includes a header that gives too few samples.
 6. `render` never replaces a file unless it's empty or could be an earlier mix, or earlier labels where the labels go, and never one of the scene's own. A stereo recording that the script doesn't name can't be told from a mix, if it's in one of a mix's formats, and so isn't protected. Nor is text that's wholly in the labels' form. A render that fails, even just for its labels, leaves the earlier mix as it was, unless only the last sync of the folder fails. Then it exits with 3, and the whole new mix is in place, with any labels.
 7. A sound that's more than 120 dB past full scale is named at its line, and never reaches a mix, whatever its level in the script, and whether or not it's heard.
 8. A render that I interrupt leaves no unfinished file. It stops promptly and ends by that signal, and the output is as it was or is the whole new mix.
@@ -37,6 +37,7 @@
 - Names can't start with a digit, a sign or a period. Coordinates are within 100 km, spots are at least 1 mm apart, levels are within 120 dB, and sample rates are from 1,000 to 768,000 Hz.
 - A sample that's 300 dB below full scale is read as silence. PCM output is rounded, with no dither.
 - A float sample can be up to 1,000,000 either way, once it's rounded to 32 bits. A file that also has a NaN or an infinity is refused for that.
+- After a sound's samples, a whole chunk is four printable ASCII characters, a size that fits in the file, and the contents. An odd size takes a pad byte, as do the samples. The size that the file claims for itself doesn't count. With over 4,096 bytes left, a header that gives no samples, or part of a frame, is also said to give too few.
 - Sounds are read as the mix comes to them. One that changes after it was checked, even just in its permissions or tags, is a mistake, at a line that uses it, unless it's at most 8 KB and so was read whole.
 - A change that the disk doesn't date, such as a write through a memory mapping, is only noticed if it gives the sound a bad sample, or changes a loud mix's peak between the two passes. The latter is a mistake with no line. Either way, nothing is saved.
 - An output is refused if it's the script or a sound under any name, such as a link. That comes before asking whether it could be a mix, and so do mistakes in the script.

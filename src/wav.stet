@@ -7,6 +7,7 @@ pub type Rate = Int where 1000 <= it <= 768_000
 pub table Problem | message: Str {
   not_wav         | "it isn't a WAV file"
   cut_short       | "it's cut short"
+  too_few_samples | "its header gives too few samples"
   no_format       | "it doesn't say what format its samples are in"
   unknown_format  | "its samples aren't 8, 16, 24 or 32-bit PCM, or 32 or 64-bit floats"
   bad_channels    | "it isn't mono or stereo"
@@ -57,6 +58,7 @@ pub fn read_header<E>(size: Size, read: fn(Size, Size) -> List<u8> fails E) -> H
   if format.end() > size { fail Problem.cut_short }
   layout = read_fields(read(format.start, min(format.size, page_size))).layout()
   samples = find_chunk(size, read, "data") else fail Problem.cut_short
+  if has_lost_samples(size, read, samples) { fail Problem.too_few_samples }
   if samples.end() > size or samples.size % layout.frame_size() != 0 { fail Problem.cut_short }
   if samples.size == 0 { fail Problem.empty }
   Header { layout, start: samples.start, frames: samples.size / layout.frame_size() }
@@ -78,9 +80,12 @@ pub fn could_be_mix<E>(size: Size, read: fn(Size, Size) -> List<u8> fails E) -> 
 }
 
 // Where a chunk's contents are in its file. They can end past the end of one that's cut short.
-type Chunk { start: Size, size: Size }
+type Chunk { name: [u8; 4], start: Size, size: Size }
 
 fn Chunk.end(self) -> Int { @start + @size }
+
+// Where the next chunk begins, after any pad byte.
+fn Chunk.next(self) -> Int { @end() + @size % 2 }
 
 // A header is read this many bytes at a time.
 const page_size = 1024
@@ -97,16 +102,47 @@ fn find_format<E>(file_size: Size, read: fn(Size, Size) -> List<u8> fails E) -> 
 fn find_chunk<E>(file_size: Size, read: fn(Size, Size) -> List<u8> fails E, name: [u8]) -> Chunk? {
   claim if succeeds and result is some(chunk) { chunk.start <= file_size and chunk.size < 1 << 32 }
 
-  var at = 12
+  chunk = try pass_chunks(file_size, read, 12, other => other != name)
+  if chunk.name != name { fail Problem.cut_short }
+  chunk
+}
+
+// This many bytes may be left over after a file's last whole chunk.
+const max_stray_bytes = 4096
+
+// Whether more follows the samples than tags can account for, as when a recorder has crashed before
+// it could finish its header.
+fn has_lost_samples<E>(
+  file_size: Size,
+  read: fn(Size, Size) -> List<u8> fails E,
+  samples: Chunk,
+) -> Bool {
+  stray = pass_chunks(file_size, read, samples.next(), name => name.all(c => c is ' '..='~'))
+    else return false
+  file_size - (stray.start - 8) > max_stray_bytes
+}
+
+// Passes over each chunk that fits in the file and has a name that `can_pass`, and returns the
+// first that doesn't. Returns none once there's no room left for a name and a size.
+fn pass_chunks<E>(
+  file_size: Size,
+  read: fn(Size, Size) -> List<u8> fails E,
+  from: Int,
+  can_pass: fn([u8]) -> Bool,
+) -> Chunk? {
+  require from >= 0
+  claim if succeeds and result is some(chunk) { chunk.start <= file_size and chunk.size < 1 << 32 }
+
+  var at = from
   while at <= file_size - 8 {
     first = at
     page = read(first, min(file_size - first, page_size))
     if page.size < 8 { fail Problem.cut_short }
     while at - first <= page.size - 8 and at <= file_size - 8 {
-      size = Int(page.load_le32(at - first + 4))
-      if page[at - first..][..4] == name { return Chunk { start: at + 8, size } }
-      if at + 8 + size > file_size { fail Problem.cut_short }
-      at += 8 + size + size % 2
+      name = page.load_le32(at - first).le_bytes()
+      chunk = Chunk { name, start: at + 8, size: Int(page.load_le32(at - first + 4)) }
+      if chunk.end() > file_size or not can_pass(name) { return chunk }
+      at = chunk.next()
     }
   }
 
