@@ -1225,3 +1225,28 @@ test "4,096 stray bytes can follow the samples, and so can long tags" with scena
       }
   })
 }
+
+const hidden = "a line break in this comment hides what follows it, so start a new line there"
+
+test "a line break that hides a cue in a comment is a mistake" with scenarios {
+  (script, place) = each(
+    ("# Night\n0 a plays rain.wav # rain\r1 b plays bell.wav\n", "2:26"),
+    ("0 a plays rain.wav\n# The bell\u{2028}1 b plays bell.wav\n", "2:11"),
+    ("0 a plays rain.wav\r\n\r\n# The bell\u{b}  1 b plays bell.wav\r\n", "3:11"),
+  )
+  with_scene(() => {
+    mistake = run_with_tracks("check scene.txt --labels", script)
+    expect mistake.exit_code == 1 and mistake.stdout == ""
+    expect mistake.stderr.lines()[0] == "scene.txt:{place}: {hidden}"
+    expect run_command("render scene.txt mix.wav") == mistake and read_file_bytes("mix.wav") is none
+  })
+}
+
+test "one that hides nothing isn't, and nor is one in a quoted name" with scenarios {
+  script = "# Night\u{c}\r\n0 a plays line.wav # rain\u{2028} \t\r\n1 \"#b\u{b}c\" plays bell.wav # bell\r\n"
+  with_scene(() => {
+    expect run_with_tracks("check scene.txt --labels", script) == CommandResult {
+      stdout: "0.000000\t0.001000\ta: line.wav\n1.000000\t1.002000\t#b c: bell.wav\n",
+    }
+  })
+}
