@@ -98,6 +98,50 @@ test "names and positions can't be used twice, and every bad line is reported" {
   ]
 }
 
+// What a comment can be made of. Some characters share bytes with a break, or look blank.
+table Piece           | text: Str            | kind: PieceKind {
+  carriage_return     | "\r"                 | :line_break
+  vertical_tab        | "\u{b}"              | :line_break
+  form_feed           | "\u{c}"              | :line_break
+  next_line           | "\u{85}"             | :line_break
+  line_separator      | "\u{2028}"           | :line_break
+  paragraph_separator | "\u{2029}"           | :line_break
+  space               | " "                  | :blank
+  tab                 | "\t"                 | :blank
+  cue                 | "1 b plays bell.wav" | :other
+  hash                | "#"                  | :other
+  quote               | "\""                 | :other
+  like_a_break        | "Å\u{2027}"          | :other
+  no_break_space      | "\u{a0}"             | :other
+}
+
+type PieceKind = line_break | blank | other
+
+test "a comment never hides what looks like another line, and is otherwise ignored" (
+  pieces: List<Piece>,
+) {
+  // The spot needs the space above it, and the last line has a mistake of its own.
+  (line, rest) = each(
+    ("", ""),
+    ("0 \"#a\u{b}b\" plays a#b.wav ", "1 c stops"),
+    ("space hall\t", "spot a at 0 0 uses a.wav"),
+    ("0 a plays ", ""),
+  )
+  ending = each("\n", "\r\n")
+  script = "{ending}{line}#{pieces.map(piece => piece.text).join("")}{ending}{rest}"
+  if pieces.find_where(piece => piece.kind is :line_break) is some(first)
+      and pieces[first..].any(piece => piece.kind is :other) {
+    start = line.size + 1 + pieces[..first].sum(piece => piece.text.size)
+    expect parse(script) fails Mistakes { all: [mistake] }
+      and mistake.span == Span { line: 2, start, end: start + pieces[first].text.size }
+      and mistake.message.contains("line break")
+  } else {
+    bare = "{ending}{line}{ending}{rest}"
+    expect mistakes_in(script) == mistakes_in(bare)
+    if mistakes_in(bare).is_empty() { expect parse(script) == parse(bare) }
+  }
+}
+
 fn mistakes_in_spots_at(x: Str, other_x: Str) -> List<Text> {
   mistakes_in("space hall\nspot a at {x} 0 uses a.wav\nspot b at {other_x} 0 uses b.wav")
 }
