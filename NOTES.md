@@ -8,7 +8,7 @@
 2. Moving never adds a click. A voice fades from spot to spot, however sudden the move.
 3. Every echo rings out in full, even after the last line, and after its actor has left.
 4. The mix never clips, and a mix that's quiet enough is left as it is.
-5. A mistake in a script, or a bad sound file, gets a message that points to its line. It never gets a crash or a wrong mix. That includes a header that gives too few samples.
+5. A mistake in a script, or a bad sound file, gets a message that points to its line. It never gets a crash or a wrong mix. That includes a header that gives too few samples, and a comment that hides what looks like another line.
 6. `render` never replaces a file unless it's empty or could be an earlier mix, or earlier labels where the labels go, and never one of the scene's own. A stereo recording that the script doesn't name can't be told from a mix, if it's in one of a mix's formats, and so isn't protected. Nor is text that's wholly in the labels' form. A render that fails, even just for its labels, leaves the earlier mix as it was, unless only the last sync of the folder fails. Then it exits with 3, and the whole new mix is in place, with any labels.
 7. A sound that's more than 120 dB past full scale is named at its line, and never reaches a mix, whatever its level in the script, and whether or not it's heard.
 8. A render that I interrupt leaves no unfinished file. It stops promptly and ends by that signal, and the output is as it was or is the whole new mix.
@@ -32,6 +32,7 @@
 - A line ducks the tracks for the whole of its file, however quiet that is. A pause of exactly 2 s lets them come back.
 - The mix starts at 0:00 and ends with the last sample of the last echo or the last play, however quiet. Later walks, exits and fades don't lengthen it. A script with no `says` and no `plays` is a mistake.
 - Mistakes come in three rounds: wording, then files, then cues. In the last, only each actor's or track's first is shown, and a time isn't blamed if it may be off because of an earlier mistake.
+- A comment's line break is reported in place of any mistake in the words before it. What it hides isn't read, so spots below a hidden `space` may be blamed too.
 - A loop is only said to be never stopped if its track has no other mistake. So a `plays` that comes while a loop is still going is blamed, and the loop isn't.
 - A script with a zero byte anywhere, as a sound or UTF-16 has, is refused as a whole.
 - Names can't start with a digit, a sign or a period. Coordinates are within 100 km, spots are at least 1 mm apart, levels are within 120 dB, and sample rates are from 1,000 to 768,000 Hz.

@@ -37,6 +37,7 @@ This script works in the sample's folder.
 - A TIME is `12.5`, `1:02.5` or `1:00:00`. With a `+`, it counts from the end of the last `says` above it.
 - Each actor's cues go in order of time. An actor can walk and talk at once, and different actors can overlap.
 - A word that starts with `#` begins a comment. Put a name that has spaces in double quotes.
+- A line ends with a newline, or a carriage return and a newline. Pasted text can have other line breaks: a lone carriage return, a vertical tab, a form feed, U+0085, U+2028 or U+2029. One of those in a comment is a mistake if it's followed by anything but more of them, spaces and tabs, since it could hide a cue.
 - Files are named from the script's folder, and have to be inside it. They're mono or stereo WAV files, as 8, 16, 24 or 32-bit PCM or floats, and all at one sample rate. One with a sample above 1,000,000 or below -1,000,000, which is 120 dB past full scale, is refused as damaged.
 - A file is also refused if its header gives too few samples, as a recorder that crashes can leave it. That's when more than 4,096 bytes are left after those samples and any whole chunks, such as tags, that follow them. Up to 4,096 are ignored.
 
@@ -180,4 +181,5 @@ Run the scripts in test/ with `stet test --thorough --scripts`, since a plain te
 - A sound that changes at any moment of a render, even between a loud mix's two passes or with its date put back, gives a whole mix of the old sound or the new, or else a message and the earlier mix. That needs the disk to record when it changed.
 - A sound with a sample more than 120 dB past full scale is named at its line, by both `check` and `render`. Floats are checked again as they're read for the mix, so one that's damaged meanwhile is named too.
 - A sound whose header gives too few samples is named at its line, whatever its format and tags.
+- A comment with a line break that hides something gets a message at that break. Any other comment changes nothing.
 - Each kind of mistake gets its message, at the right line, and one slip in an actor's cue gets just one message. A misspelled name in a loop's `stops` gets two, since the loop is then never stopped.

@@ -95,7 +95,7 @@ spec fn Target.spans(self) -> [Span] {
 
 const max_decibels = 120.0
 
-// Fails with the first mistake on each line that has one.
+// Fails with one mistake for each line that has any.
 pub fn parse(text: [u8]) -> Script {
   claim never panics
 
@@ -124,7 +124,18 @@ fn Script.add_line(edit self, number: Size, text: [u8]) {
     if sizes.get(number - 1) == text.size and (old self).is_in(sizes) { @is_in(sizes) }
   }
 
+  // A comment's mistake comes before any in the words. They're still read, so that a space is added
+  // for the spots below it.
   var line = Words.new(number, text)
+  @add_words(edit line) catch mistake {
+    line.check_comment()
+    fail mistake
+  }
+
+  line.check_comment()
+}
+
+fn Script.add_words(edit self, edit line: Words) {
   first = copy line.peek() else return
   if line.accept("space") {
     @add_space(first.span, edit line)

@@ -4,8 +4,10 @@ import ./mistakes { Mistake, Span }
 pub data Word { text: Text, span: Span }
 
 // The words that are left of a line, which is `whole`. `end` is where a missing word would go.
-pub type Words { rest: Deque<Word>, end: Span, pub readonly whole: Span }
+// `hiding_break` is a line break in its comment, if that hides something.
+pub type Words { rest: Deque<Word>, end: Span, hiding_break: Span?, pub readonly whole: Span }
   claim @whole.has(@end) and every word in @rest { @whole.has(word.span) }
+  claim if @hiding_break is some(span) { @whole.has(span) }
   claim every method { @whole == old @whole }
 
 const blank = ascii_set(" \t")
@@ -40,7 +42,38 @@ pub fn Words.new(line: Size, bytes: [u8]) -> Words {
   Words {
     rest,
     end: Span { line, start: end, end },
+    hiding_break: find_hiding_break(line, bytes, end),
     whole: Span { line, start: 0, end: bytes.size },
+  }
+}
+
+// Only a newline ends a line, but an editor may also start a new one at any of these.
+fn is_break(c: Char) -> Bool { Int(c) is 0x0b..=0x0d | 0x85 | 0x2028 | 0x2029 }
+
+// Returns the first break after `from`, if it's followed by anything but breaks and blanks.
+fn find_hiding_break(line: Size, bytes: [u8], from: Size) -> Span? {
+  claim if result is some(span) { Span { line, start: 0, end: bytes.size }.has(span) }
+
+  var first: Span? = none, at = from
+  while bytes.decode_char(at) is some((c, size)) {
+    if is_break(c) {
+      if first is none { first = Span { line, start: at, end: at + size } }
+    } else if first is not none and not blank.has(bytes[at]) {
+      return first
+    }
+
+    at += size
+  }
+
+  none
+}
+
+// Fails if part of the line's comment looks like a line of its own.
+pub fn Words.check_comment(self) {
+  if @hiding_break is some(span) {
+    fail span.mistake(
+      "a line break in this comment hides what follows it, so start a new line there"
+    )
   }
 }
 
