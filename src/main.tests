@@ -1250,3 +1250,27 @@ test "one that hides nothing isn't, and nor is one in a quoted name" with scenar
     }
   })
 }
+
+// Changes the machine's files, as its user might.
+fn by_hand(change: fn() fails io.Error) {
+  main_host().run_function(() => change() catch e { panic("{e}") })
+}
+
+const one_file = CommandResult {
+  exit_code: 2,
+  stderr: "rooms: the mix and its labels would be one file, since mix.wav and mix.txt lead to the same place\n",
+}
+
+test "a link between the mix's name and the labels' is refused, and nothing changes"
+    with scenarios {
+  (link, target): (Path, Path) = each(("mix.txt", "mix.wav"), ("mix.wav", "mix.txt"))
+  is_there = each(false, true)
+  with_scene(() => {
+    if is_there { write_file(target.display(), "") }
+    by_hand(() => file_details.make_symlink(target, link))
+    files = all_files()
+    result = run_command(render_labels)
+    expect all_files() == files and result == one_file
+    expect run_command(render_scene).exit_code == 0
+  })
+}
