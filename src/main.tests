@@ -1274,3 +1274,78 @@ test "a link between the mix's name and the labels' is refused, and nothing chan
     expect run_command(render_scene).exit_code == 0
   })
 }
+
+// The two outputs, and other names that they may lead to. `from_sub` is how a link in sub/ names
+// it.
+table Name | path: Path    | from_sub: Path {
+  mix_wav  | "mix.wav"     | "../mix.wav"
+  mix_txt  | "mix.txt"     | "../mix.txt"
+  spare    | "spare"       | "../spare"
+  namesake | "sub/mix.wav" | "../sub/mix.wav"
+}
+
+type Content = nothing | empty | earlier_mix | earlier_labels | mono_take | link(Name)
+
+fn put(name: Name, content: Content) {
+  by_hand(() => match content {
+    :nothing => {}
+    :empty => io.save(name.path, "")
+    :earlier_mix => io.save(name.path, old_mix())
+    :earlier_labels => io.save(name.path, old_labels)
+    :mono_take => io.save(name.path, wav_of([0.5], false))
+    :link(to) =>
+      file_details.make_symlink(if name is :namesake { to.from_sub } else { to.path }, name.path)
+  })
+}
+
+// Follows links by the test's own list of them. A loop has no end.
+fn end_of(name: Name, contents: [Content]) -> Name? {
+  var at = name
+  for _ in Name.all {
+    :link(next) = contents[Int(at)] else return at
+    at = next
+  }
+
+  none
+}
+
+test "wherever links lead, a render saves two files and changes no other, or else changes nothing" (
+  spare: Content,
+  namesake: Content,
+) with scenarios {
+  kinds: List<Content> = [
+    :nothing,
+    :empty,
+    :link(:mix_wav),
+    :link(:mix_txt),
+    :link(:spare),
+    :link(:namesake),
+  ]
+  contents = [each(kinds), each(kinds), spare, namesake]
+  with_scene(() => {
+    by_hand(() => io.make_folders("sub"))
+    for name in Name.all { put(name, contents[Int(name)]) }
+    var expected = all_files()
+    result = run_command(render_labels)
+
+    (some(mix), some(track)) = (end_of(:mix_wav, contents), end_of(:mix_txt, contents)) else {
+      expect result.exit_code == 3 and all_files() == expected
+      return
+    }
+
+    if mix == track {
+      expect result == one_file
+    } else if contents[Int(mix)] is :earlier_labels | :mono_take {
+      expect result == not_a_mix("mix.wav")
+    } else if contents[Int(track)] is :earlier_mix | :mono_take {
+      expect result == not_labels
+    } else {
+      expect result.exit_code == 0 and run_command("render play/scene.txt plain.wav").exit_code == 0
+      expected["plain.wav"] = read_file_bytes("plain.wav") else panic("it was rendered")
+      expected[mix.path.display()] = expected["plain.wav"]
+      expected[track.path.display()] = copy new_labels.bytes
+    }
+
+    expect all_files() == expected
+  })
+}
