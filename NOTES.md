@@ -1,7 +1,7 @@
 # Notes
 
 ## Open questions
-- Rule 6 only let `render` replace a mix, but the labels' ticket has it bring earlier labels up to date. So with `--labels` it also replaces a file that could be earlier labels, and refuses to render if anything else has their name, as the script does in `render scene.txt scene.wav --labels`. Is that the right reach?
+None.
 
 ## Rules that must always hold
 1. An actor who stands still on a spot sounds exactly as that spot's impulse response says: the mix matches plain direct convolution, apart from rounding.
@@ -48,6 +48,7 @@
 - A render that's killed outright, or by a second Ctrl-C, can leave a hidden, unfinished file beside the mix, which the next render to that name removes.
 - The labels take their name just before the mix does, once both are on the disk. If the mix then can't take its own, the labels are put back as they were, or a message says that they may not fit. Otherwise a render that fails or is interrupted leaves both as they were, or both new. A kill or a power cut between the two renames can leave one new and the other old, until the next render. So can a power cut just after them, if a link puts the two in different folders.
 - The labels are named from the mix's name as it was typed, even if that's a link, and `.Wav` counts as `.wav`. A link to /dev/null gets none.
+- The mix and its labels would be one file if their links end at one name in one folder, whatever is there. Two hard links to an empty file don't count, since each is replaced by itself.
 - A file could be earlier labels if each of its lines is one that `render` could have written: two times with six decimals, the second later, then a name, a colon, a space and a file, and a bare newline.
 - A label's control characters are Unicode's: U+0000 to U+001F, and U+007F to U+009F. The count of labels has no commas.
 - A render without `--labels` leaves earlier labels alone, even if they no longer fit.

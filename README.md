@@ -75,6 +75,7 @@ With `--labels`, `render` also writes a label track that an audio editor can imp
 - The title has the actor or track, and the file as the script names it. There are no quotes, and each tab or other control character becomes a space.
 - Rendering again with `--labels` brings both files up to date. A script with a mistake gets no labels, and nor does a render to /dev/null.
 - The labels only replace a file that's empty or could be earlier labels. If anything else has their name, nothing is rendered, so `render scene.txt scene.wav --labels` is refused. If they can't be written, the earlier mix stays too.
+- A render is also refused if links would make the mix and its labels one file.
 
 **Labels that you've edited are replaced if every line still has this form,** so keep those under another name.
 
@@ -178,6 +179,7 @@ Run the scripts in test/ with `stet test --thorough --scripts`, since a plain te
 - So does one that's interrupted at any moment, and it leaves no other file.
 - On generated lines, plays and loops, at any rate, a label marks just the samples that are heard in the mix. The mix has the same bytes with labels as without. 100,000 labels match a model in Python.
 - A file at the labels' name that isn't empty or labels is kept. A signal at any moment, or one failure of the disk, leaves the mix and its labels both as they were or both new. A kill or a power cut leaves the labels whole, but they may not be the mix's.
+- Wherever links lead the two names, a render with labels saves two files and changes no other, or else changes nothing.
 - A sound that changes at any moment of a render, even between a loud mix's two passes or with its date put back, gives a whole mix of the old sound or the new, or else a message and the earlier mix. That needs the disk to record when it changed.
 - A sound with a sample more than 120 dB past full scale is named at its line, by both `check` and `render`. Floats are checked again as they're read for the mix, so one that's damaged meanwhile is named too.
 - A sound whose header gives too few samples is named at its line, whatever its format and tags.

@@ -12,6 +12,7 @@ import ./level { protected }
 import ./library { Library, NobodySpeaks }
 import ./mistakes { Mistakes }
 import ./mix { Mix }
+import ./place { Place }
 import ./render { Written }
 import ./sample/files as sample_files
 import ./schedule
@@ -168,6 +169,7 @@ fn render_to_file(source: Source, out: Path, format: Format, labels_out: Path?) 
 
   claim never uses files except [
     files.read,
+    io.Folder.open_to_edit,
     file_changes.save_by_writer,
     file_changes.Writer.add,
     file_changes.Writer.sync,
@@ -200,6 +202,7 @@ fn render_to_file(source: Source, out: Path, format: Format, labels_out: Path?) 
 
   mix = Mix.new(production.script.spaces, production.scene, production.library)
   refuse_if_too_long(source, mix, format)
+  if labels_out is some(path) { refuse_if_one_file(place_of(out), place_of(path)) }
   refuse_if_kept(out, :mix)
   if labels_out is some(path) { refuse_if_kept(path, :labels) }
 
@@ -451,6 +454,19 @@ fn refuse_if_input(out: Path, source: Source, sounds: SoundFiles) {
 
   if is_input {
     fail Failure.refused("{out.display()} is one of the scene's own files")
+  }
+}
+
+fn place_of(path: Path) -> Place {
+  Place.of(path) catch e { fail Failure.not_written("{e}") }
+}
+
+fn refuse_if_one_file(mix: Place, track: Place) {
+  if (mix.is_same(track) catch e { fail Failure.not_written("{e}") }) {
+    names = "{mix.path.display()} and {track.path.display()}"
+    fail Failure.refused(
+      "the mix and its labels would be one file, since {names} lead to the same place"
+    )
   }
 }
 
