@@ -1349,3 +1349,35 @@ test "wherever links lead, a render saves two files and changes no other, or els
     expect all_files() == expected
   })
 }
+
+// Reading fails here, which no change to the disk does.
+test "a failed look at the mix, just after its labels are saved, puts them back" with scenarios {
+  with_scene(() => {
+    outcomes = outcomes_of_change(
+      render_labels,
+      () => write_earlier_render("0dB"),
+      () => if read_file("mix.txt") != old_labels and saved_mix() == old_mix() {
+        main_host().edit_disk(disk => { disk.failing_calls = [0] })
+      },
+      result => "{result.exit_code}, {if read_file("mix.txt") == old_labels { "old" } else { "new" }} labels",
+    )
+
+    expect outcomes == ["0, new labels", "3, old labels", "0, new labels"]
+  })
+}
+
+test "so does a file that's put at the mix's name just then" with scenarios {
+  with_scene(() => {
+    outcomes = outcomes_of_change(
+      render_labels,
+      () => write_earlier_render("0dB"),
+      () => if read_file("mix.txt") != old_labels and saved_mix() == old_mix() {
+        remove_file("mix.wav")
+        write_file("mix.wav", "notes")
+      },
+      result => "{result.exit_code}, {if read_file("mix.txt") == old_labels { "old" } else { "new" }} labels",
+    )
+
+    expect outcomes.has("2, old labels") and not outcomes.has("2, new labels")
+  })
+}
