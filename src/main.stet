@@ -283,6 +283,11 @@ fn save_mix(
 
   claim before must_be_kept(_, _) { file_changes.Writer.sync returned _ }
 
+  // However it ends, labels that it has saved are joined by their mix, or go to `put_back`.
+  claim not (save_labels returned _)
+    or file_changes.save_by_writer(out, true, _) returned _
+    or put_back called
+
   var peak: F32 = 0.0, unwritten: io.Error? = none, earlier: Earlier? = none
   {
     file_changes.save_by_writer(out, (edit file) => {

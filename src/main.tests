@@ -1381,3 +1381,41 @@ test "so does a file that's put at the mix's name just then" with scenarios {
     expect outcomes.has("2, old labels") and not outcomes.has("2, new labels")
   })
 }
+
+test "whichever call to the disk fails, the mix and its labels are as they were, or both new"
+    with scenarios {
+  (is_first, is_linked) = (each(false, true), each(false, true))
+  with_scene(() => {
+    if is_linked { put(:mix_txt, :link(:spare)) }
+    track = if is_linked { "spare" } else { "mix.txt" }
+    expect run_command(render_labels).exit_code == 0
+    whole = all_files()
+    var failures = List<Text>(), call = 0
+    loop {
+      write_file("mix.wav", old_mix())
+      write_file(track, old_labels)
+      if is_first {
+        for name in ["mix.wav", track] { remove_file(name) }
+      }
+
+      before = all_files()
+      main_host().edit_disk(disk => { disk.failing_calls = [call] })
+      result = run_command(render_labels)
+      if not main_host().edit_disk(disk => replace(edit disk.failing_calls, [])).is_empty() {
+        break
+      }
+
+      if result.exit_code == 0 {
+        expect all_files() == whole
+      } else {
+        expect all_files() == before or all_files() == whole
+        failures.push(if all_files() == before { "as they were" } else { "both new" })
+      }
+
+      call += 1
+    }
+
+    // Only the last sync of their folder comes too late.
+    expect failures.pop() == "both new" and Set.of(failures) == Set.of(["as they were"])
+  })
+}
