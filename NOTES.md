@@ -16,6 +16,7 @@ None.
 10. Tracks only add to the mix. Unless it's turned down, it's exactly the voices as they'd be alone plus each play, apart from rounding.
 11. A label marks its line or play to the sample. Rounded to samples, its times give the first sample and the one after the last.
 12. The mix has the same bytes with labels as without.
+13. Renders with `--labels` never part a mix from its labels without saying so, short of a kill or a power cut.
 
 ## Other rules
 - An echo stays where its word was spoken, even if its actor walks on.
@@ -46,7 +47,7 @@ None.
 - The output is looked at again once the new mix is on the disk, so a file that's put there during a render is kept too, unless it comes in the instant before the rename.
 - The mix and the sounds have to be plain files, and not pipes, though rendering to /dev/null reports the peak. Only `render` knows the format, so only it refuses a scene that's too long for one. It blames the first line that rings on too long, or else the first play that goes on too long.
 - A render that's killed outright, or by a second Ctrl-C, can leave a hidden, unfinished file beside the mix, which the next render to that name removes.
-- The labels take their name just before the mix does, once both are on the disk. If the mix then can't take its own, the labels are put back as they were, or a message says that they may not fit. Otherwise a render that fails or is interrupted leaves both as they were, or both new. A kill or a power cut between the two renames can leave one new and the other old, until the next render. So can a power cut just after them, if a link puts the two in different folders.
+- The labels take their name just before the mix does, once both are on the disk. If the mix then doesn't take its own, for any reason, the labels are put back as they were, or a message says that they may not fit. Otherwise a render that fails or is interrupted leaves both as they were, or both new. A kill or a power cut between the two renames can leave one new and the other old, until the next render. So can a power cut just after them, if a link puts the two in different folders.
 - The labels are named from the mix's name as it was typed, even if that's a link, and `.Wav` counts as `.wav`. A link to /dev/null gets none.
 - The mix and its labels would be one file if their links end at one name in one folder, whatever is there. Two hard links to an empty file don't count, since each is replaced by itself.
 - A file could be earlier labels if each of its lines is one that `render` could have written: two times with six decimals, the second later, then a name, a colon, a space and a file, and a bare newline.

@@ -161,7 +161,8 @@ A voice is divided between the spots around its actor, and each spot's part is c
 - It checks for a file that has to be kept before each save, and again once the new file is on the disk. The save only succeeds if both checks pass. Which files have to be kept is only tested.
 - Those checks can't see a file that another program puts there just after them.
 - It only reports success if it has saved the mix, or has found that the output is /dev/null. If it set out to save labels beside the mix, it has saved that file too. That `--labels` makes it do so, and the file's name and contents, are only tested.
-- **It isn't proved that the labels belong to the mix beside them,** or that a render that fails puts the earlier labels back. REVIEWS.md has cases where that goes wrong.
+- Once it has saved labels, it either saves their mix or sets about taking them back. That the earlier labels then return is only tested.
+- **It isn't proved that the labels belong to the mix beside them.**
 - `sample` only adds new files, and `check` changes none.
 
 ## What's only tested
@@ -178,7 +179,7 @@ Run the scripts in test/ with `stet test --thorough --scripts`, since a plain te
 - A render that's killed, or whose disk fails, leaves the old mix or the new one.
 - So does one that's interrupted at any moment, and it leaves no other file.
 - On generated lines, plays and loops, at any rate, a label marks just the samples that are heard in the mix. The mix has the same bytes with labels as without. 100,000 labels match a model in Python.
-- A file at the labels' name that isn't empty or labels is kept. A signal at any moment, or one failure of the disk, leaves the mix and its labels both as they were or both new. A kill or a power cut leaves the labels whole, but they may not be the mix's.
+- A file at the labels' name that isn't empty or labels is kept. A signal at any moment, or one failure of the disk to write or to read, leaves the mix and its labels both as they were or both new. A kill or a power cut leaves the labels whole, but they may not be the mix's.
 - Wherever links lead the two names, a render with labels saves two files and changes no other, or else changes nothing.
 - A sound that changes at any moment of a render, even between a loud mix's two passes or with its date put back, gives a whole mix of the old sound or the new, or else a message and the earlier mix. That needs the disk to record when it changed.
 - A sound with a sample more than 120 dB past full scale is named at its line, by both `check` and `render`. Floats are checked again as they're read for the mix, so one that's damaged meanwhile is named too.

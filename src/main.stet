@@ -159,7 +159,7 @@ fn check(source: Source, options: Check) {
 }
 
 // A label track, and where it goes.
-type LabelFile { path: Path, text: Text }
+type LabelFile { place: Place, text: Text }
 
 fn render_to_file(source: Source, out: Path, format: Format, labels_out: Path?) {
   // The only writes are atomic saves, to a path that was found not to be an input.
@@ -177,8 +177,9 @@ fn render_to_file(source: Source, out: Path, format: Format, labels_out: Path?) 
   ]
 
   // Only labels that this render has saved are ever taken back.
-  claim before put_back(saved, _, _) {
-    labels_out == saved.path and file_changes.save_by_writer(saved.path, _, _) returned _
+  claim before put_back(saved, _, _, _) {
+    labels_out == saved.place.path
+      and file_changes.save_by_writer(saved.place.path, _, _) returned _
   }
 
   // What's there was also found to be nothing that has to be kept.
@@ -202,16 +203,22 @@ fn render_to_file(source: Source, out: Path, format: Format, labels_out: Path?) 
 
   mix = Mix.new(production.script.spaces, production.scene, production.library)
   refuse_if_too_long(source, mix, format)
-  if labels_out is some(path) { refuse_if_one_file(place_of(out), place_of(path)) }
+  place = place_of(out)
+  label_file = labels_out.map(path => LabelFile {
+    place: place_of(path),
+    text: labels.of(production.scene, rate),
+  })
+
+  if label_file is some(wanted) { refuse_if_one_file(place, wanted.place) }
   refuse_if_kept(out, :mix)
   if labels_out is some(path) { refuse_if_kept(path, :labels) }
 
-  label_file = labels_out.map(path => LabelFile { path, text: labels.of(production.scene, rate) })
   peak = interrupts.watch(watch => {
     // Most mixes aren't too loud, and are saved at the first try. The others' peaks are then known.
-    found = save_mix(source, production.sounds, mix, out, label_file, format, level.ceiling, watch)
+    found =
+      save_mix(source, production.sounds, mix, place, label_file, format, level.ceiling, watch)
     if found > level.ceiling
-        and save_mix(source, production.sounds, mix, out, label_file, format, found, watch)
+        and save_mix(source, production.sounds, mix, place, label_file, format, found, watch)
           != found {
       fail Failure.mistakes("{source.name}: one of its sounds changed while it was being mixed")
     }
@@ -227,7 +234,7 @@ fn render_to_file(source: Source, out: Path, format: Format, labels_out: Path?) 
   if label_file is some(written) {
     count = written.text.count("\n")
     noun = if count == 1 { "label" } else { "labels" }
-    Log.line(system.unquoted_line("wrote {written.path.display()}: {count} {noun}"))
+    Log.line(system.unquoted_line("wrote {written.place.path.display()}: {count} {noun}"))
   }
 }
 
@@ -257,7 +264,7 @@ fn save_mix(
   source: Source,
   sounds: SoundFiles,
   mix: Mix,
-  out: Path,
+  out: Place,
   label_file: LabelFile?,
   format: Format,
   loudest: F32,
@@ -267,43 +274,13 @@ fn save_mix(
     mix.library.script.is_in(mistakes.line_sizes(source.text))
   proved require mix.frames() <= format.max_frames()
 
-  // A save only succeeds if `write_mix` did, and nothing else writes to its file. `save_labels`
-  // isn't given that file, and has one of its own.
-  claim not (file_changes.save_by_writer returned _) or write_mix returned _
-  claim write_mix.calls.size <= 1
-  claim never uses file_changes.Writer.add except [write_mix, save_labels]
-
-  // Nor does it succeed without another look at what it replaces, once the mix is on the disk. The
-  // one save that isn't `durable` is the labels', and has its own claim.
-  claim not (file_changes.save_by_writer(_, true, _) returned _)
-    or last must_be_kept(out, :mix) returned false
-  claim before file_changes.save_by_writer(path, durable, _) {
-    if durable { path == out } else { label_file?.path == path and write_mix returned _ }
-  }
-
-  claim before must_be_kept(_, _) { file_changes.Writer.sync returned _ }
-
-  // However it ends, labels that it has saved are joined by their mix, or go to `put_back`.
-  claim not (save_labels returned _)
-    or file_changes.save_by_writer(out, true, _) returned _
-    or put_back called
-
-  var peak: F32 = 0.0, unwritten: io.Error? = none, earlier: Earlier? = none
+  var peak: F32 = 0.0, unwritten: io.Error? = none
   {
-    file_changes.save_by_writer(out, (edit file) => {
-      peak = write_mix(edit file, sounds, mix, format, loudest, watch).peak
-
-      // A file may have been put there meanwhile, and the sync can be much of that time.
-      file.sync()
-      if label_file is some(wanted) { earlier = save_labels(wanted, out) }
-      refuse_if_kept(out, :mix)
-    }) catch io.Error(e) {
-      if label_file is some(saved) and earlier is some(found) { put_back(saved, out, found) }
-
+    peak = save_files(sounds, mix, out, label_file, format, loudest, watch) catch io.Error(e) {
       // A mistake in the scene comes before a failure to write it, and /dev/null only wants its
       // peak.
-      peak = peak_of(mix, sounds, format, loudest, watch)
-      if not is_null_device(out) { unwritten = e }
+      if not is_null_device(out.path) { unwritten = e }
+      peak_of(mix, sounds, format, loudest, watch)
     }
   } catch failure {
     match failure {
@@ -318,26 +295,79 @@ fn save_mix(
   peak
 }
 
+// Saves the mix and any labels together, and returns the mix's peak.
+fn save_files(
+  sounds: SoundFiles,
+  mix: Mix,
+  out: Place,
+  label_file: LabelFile?,
+  format: Format,
+  loudest: F32,
+  watch: Watch,
+) -> F32 {
+  proved require sounds.agree_with(mix.library), mix.frames() <= format.max_frames()
+  claim if fails Mistakes(found) { mix.library.is_blamed_by(found) }
+
+  // A save only succeeds if `write_mix` did, and nothing else writes to its file. `save_labels`
+  // isn't given that file, and has one of its own.
+  claim not (file_changes.save_by_writer returned _) or write_mix returned _
+  claim write_mix.calls.size <= 1
+  claim never uses file_changes.Writer.add except [write_mix, save_labels]
+
+  // Nor does it succeed without another look at what it replaces, once the mix is on the disk. The
+  // one save that isn't `durable` is the labels', and has its own claim.
+  claim not (file_changes.save_by_writer(_, true, _) returned _)
+    or last must_be_kept(out.path, :mix) returned false
+  claim before file_changes.save_by_writer(path, durable, _) {
+    if durable { path == out.path } else { label_file?.place.path == path and write_mix returned _ }
+  }
+
+  claim before must_be_kept(_, _) { file_changes.Writer.sync returned _ }
+
+  // However it ends, labels that it has saved are joined by their mix, or go to `put_back`.
+  claim not (save_labels returned _)
+    or file_changes.save_by_writer(out.path, true, _) returned _
+    or put_back called
+
+  var peak: F32 = 0.0, earlier: Earlier? = none
+  file_changes.save_by_writer(out.path, (edit file) => {
+    peak = write_mix(edit file, sounds, mix, format, loudest, watch).peak
+
+    // A file may have been put there meanwhile, and the sync can be much of that time.
+    file.sync()
+    if label_file is some(wanted) { earlier = save_labels(wanted, out) }
+    refuse_if_kept(out.path, :mix)
+  }) catch failure {
+    if label_file is some(saved) and earlier is some(found) {
+      put_back(saved, out, found, may_be_saved: failure is io.Error(_))
+    }
+
+    fail failure
+  }
+
+  peak
+}
+
 // What was at the two outputs when the labels were saved.
 type Earlier { mix: io.Stat?, labels: Snapshot }
 
 // This comes just before the rename of the mix at `out`, so that labels that can't be saved leave
 // the earlier mix. The mix's sync of their folder makes both names last.
-fn save_labels(wanted: LabelFile, out: Path) -> Earlier {
+fn save_labels(wanted: LabelFile, out: Place) -> Earlier {
   // It too looks again at what it replaces, once the labels are on the disk.
   claim not (file_changes.save_by_writer returned _)
-    or must_be_kept(wanted.path, :labels) returned false
+    or must_be_kept(wanted.place.path, :labels) returned false
   claim before must_be_kept(_, _) { file_changes.Writer.sync returned _ }
 
   var earlier: Earlier? = none
-  file_changes.save_by_writer(wanted.path, durable: false, (edit file) => {
+  file_changes.save_by_writer(wanted.place.path, durable: false, (edit file) => {
     file.add(wanted.text)
     file.sync()
-    refuse_if_kept(wanted.path, :labels)
-    earlier = Earlier { mix: io.stat(out), labels: file_changes.snapshot(wanted.path) }
+    refuse_if_kept(wanted.place.path, :labels)
+    earlier = Earlier { mix: out.stat(), labels: file_changes.snapshot(wanted.place.path) }
 
     // A mix that's going to be refused mustn't change the labels.
-    refuse_if_kept(out, :mix)
+    refuse_if_kept(out.path, :mix)
   }) catch io.Error(e) {
     fail Failure.not_written("{e}")
   }
@@ -345,31 +375,19 @@ fn save_labels(wanted: LabelFile, out: Path) -> Earlier {
   earlier else panic("the save has run")
 }
 
-// Undoes `save_labels` if the earlier mix is still there, since the new labels wouldn't fit it.
-fn put_back(saved: LabelFile, out: Path, earlier: Earlier) {
+// Undoes `save_labels` when the mix's save has failed. If that failed at its very end, the mix
+// `may_be_saved` all the same, and then the labels fit it.
+fn put_back(saved: LabelFile, out: Place, earlier: Earlier, may_be_saved: Bool) {
   // It only changes the labels, and only if they're still as they were saved.
-  claim never uses files except [
-    files.read,
-    Snapshot.replace_if_unchanged,
-    Snapshot.remove_if_unchanged,
-  ]
-
-  claim before Snapshot.replace_if_unchanged(expected, path, _, _) {
-    path == saved.path and expected.bytes == saved.text.bytes
-  }
-
-  claim before Snapshot.remove_if_unchanged(expected, path) {
-    path == saved.path and expected.bytes == saved.text.bytes
+  claim never uses files except [files.read, Place.restore]
+  claim before Place.restore(place, _) {
+    identical(place, saved.place) and last Place.holds(saved.place, saved.text.bytes) returned true
   }
 
   {
-    if io.stat(out)?.inode != earlier.mix?.inode { return }
-    expected = Snapshot { bytes: copy saved.text.bytes }
-    if earlier.labels.bytes is some(text) {
-      expected.replace_if_unchanged(saved.path, text)
-    } else {
-      expected.remove_if_unchanged(saved.path)
-    }
+    if may_be_saved and out.stat()?.inode != earlier.mix?.inode { return }
+    if not saved.place.holds(saved.text) { fail io.error(saved.place.path, :changed) }
+    saved.place.restore(earlier.labels)
   } catch e {
     Log.line(system.unquoted_line("rooms: the labels may not fit the mix any more: {e}"))
   }

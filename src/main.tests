@@ -5,6 +5,7 @@ import server/scenarios {
 }
 
 import file_details
+import file_trees
 import sim
 import unix
 import ./signals { chunk, format_fields, riff }
@@ -1403,6 +1404,11 @@ test "whichever call to the disk fails, the mix and its labels are as they were,
       result = run_command(render_labels)
       if not main_host().edit_disk(disk => replace(edit disk.failing_calls, [])).is_empty() {
         break
+      }
+
+      // If std can't look at a file that it has just made, it leaves that for the next save.
+      for name, bytes in all_files() {
+        if file_trees.is_unfinished(name) and bytes.is_empty() { remove_file(name) }
       }
 
       if result.exit_code == 0 {

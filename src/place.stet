@@ -1,4 +1,5 @@
 // Where an output's name leads, once its links are followed. There needn't be a file there.
+import file_changes { Snapshot }
 import file_details
 import io
 import system
@@ -21,4 +22,22 @@ pub fn Place.of(path: Path) -> Place {
 pub fn Place.is_same(self, other: Place) -> Bool {
   (here, there) = (file_details.metadata_of(@folder), file_details.metadata_of(other.folder))
   @name == other.name and (here.device, here.inode) == (there.device, there.inode)
+}
+
+// The rest go by the folder that's held open, wherever the path leads by now.
+pub fn Place.stat(self) -> io.Stat? { @folder.stat(@name) }
+
+pub fn Place.holds(self, contents: [u8]) -> Bool { @folder.read(@name) == contents }
+
+pub fn Place.restore(self, earlier: Snapshot) {
+  // It changes no other name.
+  claim never uses files except [io.Folder.save, io.Folder.remove]
+  claim before io.Folder.save(folder, name) { identical(folder, @folder) and name == @name }
+  claim before io.Folder.remove(folder, name) { identical(folder, @folder) and name == @name }
+
+  if earlier.bytes is some(contents) {
+    @folder.save(@name, contents)
+  } else {
+    @folder.remove(@name)
+  }
 }
