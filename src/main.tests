@@ -1425,3 +1425,113 @@ test "whichever call to the disk fails, the mix and its labels are as they were,
     expect failures.pop() == "both new" and Set.of(failures) == Set.of(["as they were"])
   })
 }
+
+// Ways for an output's name to come to lead somewhere else. With `is_labels`, only the labels'
+// does.
+table Move          | is_labels: Bool {
+  folder_replaced   | false
+  folder_put_aside  | false
+  folder_made_again | false
+  scene_put_aside   | false
+  link_repointed    | false
+  linked_to_null    | false
+  labels_repointed  | true
+}
+
+const render_out = "render play/scene.txt play/out/mix.wav"
+
+// Lays out an earlier render in play/out, with a link if the move needs one.
+fn Move.set_up(self, level: Str) {
+  by_hand(() => io.remove_tree("play"))
+  by_hand(() => io.remove_tree("old"))
+  write_file("play/rooms/door.wav", wav_of([1.0], false))
+  write_two_stretches(level)
+  write_file("play/take.wav", wav_of([0.25], false))
+  write_file("play/out/{if self is :link_repointed { "a" } else { "mix" }}.wav", old_mix())
+  write_file("play/out/{if self is :labels_repointed { "a" } else { "mix" }}.txt", old_labels)
+  by_hand(() => match self {
+    :link_repointed => file_details.make_symlink("a.wav", "play/out/mix.wav")
+    :labels_repointed => file_details.make_symlink("a.txt", "play/out/mix.txt")
+    else => {}
+  })
+}
+
+fn relink(link: Path, target: Path) {
+  io.remove(link)
+  file_details.make_symlink(target, link)
+}
+
+// With `adds_take`, a take is then copied to where the name used to lead.
+fn Move.make(self, adds_take: Bool) {
+  by_hand(() => {
+    match self {
+      :folder_replaced | :folder_put_aside => io.rename("play/out", "old")
+      :folder_made_again => io.remove_tree("play/out")
+      :scene_put_aside => io.rename("play", "old")
+      :link_repointed => relink("play/out/mix.wav", "../take.wav")
+      :linked_to_null => relink("play/out/mix.wav", "/dev/null")
+      :labels_repointed => relink("play/out/mix.txt", "b.txt")
+    }
+
+    if self is :folder_replaced | :folder_made_again { io.make_folders("play/out") }
+  })
+
+  if not adds_take { return }
+  match self {
+    :folder_replaced => write_file("old/mix.wav", wav_of([0.5], false))
+    :link_repointed => write_file("play/out/a.wav", wav_of([0.5], false))
+    :labels_repointed => write_file("play/out/a.txt", wav_of([0.5], false))
+    else => {}
+  }
+}
+
+fn Move.refusal(self) -> CommandResult {
+  name = if @is_labels { "mix.txt" } else { "mix.wav" }
+  CommandResult {
+    exit_code: 3,
+    stderr: "rooms: play/out/{name} moved while the mix was being written\n",
+  }
+}
+
+fn is_saving() -> Bool {
+  file_names().any(name => file_trees.is_unfinished(name.cut_last('/').1 else name))
+}
+
+// Runs a command, and makes a change as soon as it has an unfinished file.
+fn run_with_change(command: Str, set_up: fn(), change: fn()) -> CommandResult {
+  for operation in 1..1000 {
+    set_up()
+    (result, is_changed) = sim.pause_at_file_operation(
+      operation,
+      1m,
+      () => run_command(command),
+      _ => {
+        if not is_saving() { return false }
+        change()
+        true
+      },
+    )
+
+    if is_changed == true { return result }
+  }
+
+  panic("it never had an unfinished file")
+}
+
+test "a take is kept in a folder that's put aside during a render, or where a link used to lead"
+    with scenarios {
+  move: Move = each(:folder_replaced, :link_repointed)
+  option = each("", " --labels")
+  with_scene(() => {
+    move.set_up("0dB")
+    move.make(adds_take: true)
+    files = all_files()
+    result = run_with_change(
+      "{render_out}{option}",
+      () => move.set_up("0dB"),
+      () => move.make(adds_take: true),
+    )
+    expect result == move.refusal()
+    expect all_files() == files
+  })
+}
