@@ -1535,3 +1535,78 @@ test "a take is kept in a folder that's put aside during a render, or where a li
     expect all_files() == files
   })
 }
+
+// How far a render has got.
+type Progress = not_begun | writing | written | saved
+
+test "however and whenever a name moves, no file is lost, and a render that succeeds is at its names"
+    with scenarios {
+  set_time_limit(120s)
+  move = each(Move.all)
+  level = each("0dB", "20dB")
+  is_labeled = move.is_labels or each(false, true)
+  command = if is_labeled { "{render_out} --labels" } else { render_out }
+  with_scene(() => {
+    move.set_up(level)
+    expect run_command("render play/scene.txt mix.wav --labels").exit_code == 0
+    (whole, track) = (saved_mix(), read_file("mix.txt"))
+    remove_file("mix.wav")
+
+    // What the files would be with no render. A take only comes while it's in time to be seen.
+    untouched = [false, true].map(adds_take => {
+      move.set_up(level)
+      move.make(adds_take)
+      all_files()
+    })
+
+    var latest = Progress.not_begun, operation = 1
+    loop {
+      move.set_up(level)
+      before = latest
+      (result, progress) = sim.pause_at_file_operation(
+        operation,
+        1m,
+        () => run_command(command),
+        _ => {
+          now: Progress = if all_files().any((_, bytes) => bytes == whole) {
+            if is_saving() { :written } else { :saved }
+          } else if is_saving() or before is :writing {
+            :writing
+          } else {
+            :not_begun
+          }
+
+          move.make(adds_take: now is :writing)
+          now
+        },
+      )
+
+      latest = progress else break
+      is_untouched = all_files() == untouched[if latest is :writing { 1 } else { 0 }]
+      expect not is_saving()
+      match latest {
+        :not_begun => if result.exit_code != 0 or move is :linked_to_null {
+          expect is_untouched
+        } else {
+          expect by_name("play/out/mix.wav") == whole
+          expect not is_labeled or by_name("play/out/mix.txt")?.utf8() == track
+        }
+        :writing => expect result == move.refusal() and is_untouched
+        :written => {
+          expect result.exit_code == 3 and result.stderr.contains(" moved ")
+          expect is_untouched or result.stderr.contains("just as the mix was saved")
+        }
+        :saved => {}
+      }
+
+      operation += 1
+    }
+
+    expect latest is :saved
+  })
+}
+
+// Reads a file through any links.
+fn by_name(path: Path) -> List<u8>? {
+  main_host().run_function(() => file_changes.snapshot(path).bytes catch e { panic("{e}") })
+}
