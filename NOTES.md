@@ -9,7 +9,7 @@ None.
 3. Every echo rings out in full, even after the last line, and after its actor has left.
 4. The mix never clips, and a mix that's quiet enough is left as it is.
 5. A mistake in a script, or a bad sound file, gets a message that points to its line. It never gets a crash or a wrong mix. That includes a header that gives too few samples, and a comment that hides what looks like another line.
-6. `render` never replaces a file unless it's empty or could be an earlier mix, or earlier labels where the labels go, and never one of the scene's own. A stereo recording that the script doesn't name can't be told from a mix, if it's in one of a mix's formats, and so isn't protected. Nor is text that's wholly in the labels' form. A render that fails, even just for its labels, leaves the earlier mix as it was, unless only the last sync of the folder fails. Then it exits with 3, and the whole new mix is in place, with any labels.
+6. `render` never replaces a file unless it's empty or could be an earlier mix, or earlier labels where the labels go, and never one of the scene's own. A stereo recording that the script doesn't name can't be told from a mix, if it's in one of a mix's formats, and so isn't protected. Nor is text that's wholly in the labels' form. A render that fails, even just for its labels, leaves the earlier mix as it was, unless only the last sync of the folder fails, or a name moves in the last instant. Then it exits with 3, and the whole new mix is saved, with any labels.
 7. A sound that's more than 120 dB past full scale is named at its line, and never reaches a mix, whatever its level in the script, and whether or not it's heard.
 8. A render that I interrupt leaves no unfinished file. It stops promptly and ends by that signal, and the output is as it was or is the whole new mix.
 9. No fade, stop or duck adds a click, however they overlap.
@@ -17,6 +17,7 @@ None.
 11. A label marks its line or play to the sample. Rounded to samples, its times give the first sample and the one after the last.
 12. The mix has the same bytes with labels as without.
 13. Renders with `--labels` never part a mix from its labels without saying so, short of a kill or a power cut.
+14. What a render says it wrote is at that name.
 
 ## Other rules
 - An echo stays where its word was spoken, even if its actor walks on.
@@ -45,6 +46,8 @@ None.
 - An output is refused if it's the script or a sound under any name, such as a link. That comes before asking whether it could be a mix, and so do mistakes in the script.
 - An output's header counts as a mix's even if it's extensible or has other chunks, but not if it's cut off before it has given its format. One that can't be read is kept, even if it's empty.
 - The output is looked at again once the new mix is on the disk, so a file that's put there during a render is kept too, unless it comes in the instant before the rename.
+- A name has moved if its links end in another folder, at another name or nowhere, compared with when the script had been checked. Renaming the earlier mix itself isn't a move. A name that has moved back by the end of the render may go unnoticed. A move is reported in place of anything that it then causes, such as a sound that's missing.
+- An output whose folder is missing is reported before anything is mixed.
 - The mix and the sounds have to be plain files, and not pipes, though rendering to /dev/null reports the peak. Only `render` knows the format, so only it refuses a scene that's too long for one. It blames the first line that rings on too long, or else the first play that goes on too long.
 - A render that's killed outright, or by a second Ctrl-C, can leave a hidden, unfinished file beside the mix, which the next render to that name removes.
 - The labels take their name just before the mix does, once both are on the disk. If the mix then doesn't take its own, for any reason, the labels are put back as they were, or a message says that they may not fit. Otherwise a render that fails or is interrupted leaves both as they were, or both new. A kill or a power cut between the two renames can leave one new and the other old, until the next render. So can a power cut just after them, if a link puts the two in different folders.

@@ -90,9 +90,11 @@ A mix that would peak above -1 dBFS is turned down as a whole, voices and tracks
 
 The mix only replaces a file that's empty or could be an earlier mix, and never one of the scene's own. That goes by its header, which has to say that it's a stereo WAV file in pcm16, pcm24 or float32, at any rate. **So a stereo recording in one of those formats can't be told from a mix, and is replaced unless the script names it.**
 
+If the mix's name or the labels' comes to lead somewhere else while the mix is being written, as when its folder is renamed or a link is repointed, `render` says that it moved, and leaves every file in both places as it was. A move in the last instant, as the files take their names, is reported too, but they're then saved where the names used to lead.
+
 At Ctrl-C, a termination signal or a hangup, `render` removes its unfinished file and ends by that signal. The output is then as it was, or is the whole new mix, and any labels are as old or as new as it is.
 
-The exit code is 1 for a mistake in the scene, 2 for a bad command line, a script that can't be read or a file that won't be replaced, and 3 if the mix or its labels couldn't be written, or the file that's there couldn't be read.
+The exit code is 1 for a mistake in the scene, 2 for a bad command line, a script that can't be read or a file that won't be replaced, and 3 if the mix or its labels couldn't be written, a name moved, or the file that's there couldn't be read.
 
 ## How it works
 Each line is shared between the spots around its actor (src/floor.stet), with the shares fading every 20 ms (src/fade.stet). An actor who stands between spots gets one blend of their responses (src/mix.stet). The inputs are then convolved by partitioned overlap-add, on all cores (src/convolve.stet). The butterflies and spectrum products work on sixteen frequencies at once, with AVX-512 or AVX2 on x86-64 (src/fft.stet).
@@ -159,6 +161,7 @@ A voice is divided between the spots around its actor, and each spot's part is c
 - `render` changes files only by saving the mix, by saving the labels if they were asked for, and by taking back labels that it has just saved.
 - It never saves over the script or one of its sounds, going by what the system says of them before the render.
 - It checks for a file that has to be kept before each save, and again once the new file is on the disk. The save only succeeds if both checks pass. Which files have to be kept is only tested.
+- After the second check, the save also has to find that neither name has moved. Telling whether one has is only tested.
 - Those checks can't see a file that another program puts there just after them.
 - It only reports success if it has saved the mix, or has found that the output is /dev/null. If it set out to save labels beside the mix, it has saved that file too. That `--labels` makes it do so, and the file's name and contents, are only tested.
 - Once it has saved labels, it either saves their mix or sets about taking them back. That the earlier labels then return is only tested.
@@ -176,6 +179,7 @@ Run the scripts in test/ with `stet test --thorough --scripts`, since a plain te
 - A 4 GB track, or 300 tracks at once, renders in under 200 MB.
 - The mix is the same on one core as on several.
 - A file that isn't empty, and whose header isn't a mix's, is kept, even if it arrives while the mix is being written.
+- A folder that's renamed or made again, or a link that's repointed, at any moment while the mix is being written, stops the render and changes no file.
 - A render that's killed, or whose disk fails, leaves the old mix or the new one.
 - So does one that's interrupted at any moment, and it leaves no other file.
 - On generated lines, plays and loops, at any rate, a label marks just the samples that are heard in the mix. The mix has the same bytes with labels as without. 100,000 labels match a model in Python.

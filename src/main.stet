@@ -279,8 +279,10 @@ fn save_mix(
     peak = save_files(sounds, mix, out, label_file, format, loudest, watch) catch io.Error(e) {
       // A mistake in the scene comes before a failure to write it, and /dev/null only wants its
       // peak.
+      found = peak_of(mix, sounds, format, loudest, watch)
       if not is_null_device(out.path) { unwritten = e }
-      peak_of(mix, sounds, format, loudest, watch)
+      refuse_if_moved(out, label_file?.place)
+      found
     }
   } catch failure {
     match failure {
@@ -324,6 +326,10 @@ fn save_files(
 
   claim before must_be_kept(_, _) { file_changes.Writer.sync returned _ }
 
+  // Each look goes by a name, so it only counts if the names are then found not to have moved.
+  claim not (file_changes.save_by_writer(_, true, _) returned _)
+    or after must_be_kept returned _ { refuse_if_moved(out, label_file?.place) returned _ }
+
   // However it ends, labels that it has saved are joined by their mix, or go to `put_back`.
   claim not (save_labels returned _)
     or file_changes.save_by_writer(out.path, true, _) returned _
@@ -331,21 +337,60 @@ fn save_files(
 
   var peak: F32 = 0.0, earlier: Earlier? = none
   file_changes.save_by_writer(out.path, (edit file) => {
+    // A save follows the name just once, as it begins, and the name could move away and back.
+    refuse_if_moved(out, label_file?.place)
     peak = write_mix(edit file, sounds, mix, format, loudest, watch).peak
 
     // A file may have been put there meanwhile, and the sync can be much of that time.
     file.sync()
     if label_file is some(wanted) { earlier = save_labels(wanted, out) }
     refuse_if_kept(out.path, :mix)
+    refuse_if_moved(out, label_file?.place)
   }) catch failure {
     if label_file is some(saved) and earlier is some(found) {
       put_back(saved, out, found, may_be_saved: failure is io.Error(_))
     }
 
+    // A move can make other things go wrong first, and is then what's reported.
+    if failure is not Interrupted(_) { refuse_if_moved(out, label_file?.place) }
     fail failure
   }
 
+  confirm_name(out)
+  if label_file is some(saved) { confirm_name(saved.place) }
   peak
+}
+
+fn refuse_if_moved(out: Place, track: read Place?) {
+  claim if succeeds {
+    Place.has_moved(out) returned false
+      and if track is some(place) { Place.has_moved(place) returned false }
+  }
+
+  moved = {
+    if out.has_moved() {
+      out.path
+    } else if track is some(place) and place.has_moved() {
+      place.path
+    } else {
+      return
+    }
+  } catch e {
+    fail Failure.not_written("{e}")
+  }
+
+  fail Failure.not_written("{moved.display()} moved while the mix was being written")
+}
+
+// A name may have moved since the last look. The files are saved by now, so a disk that fails here
+// mustn't fail the render, and that can pass for a link that has moved.
+fn confirm_name(place: Place) {
+  if ((not place.is_reached() and place.has_moved()) catch _ { false }) {
+    name = place.path.display()
+    fail Failure.not_written(
+      "{name} moved just as the mix was saved, so look where it used to lead"
+    )
+  }
 }
 
 // What was at the two outputs when the labels were saved.
@@ -358,9 +403,12 @@ fn save_labels(wanted: LabelFile, out: Place) -> Earlier {
   claim not (file_changes.save_by_writer returned _)
     or must_be_kept(wanted.place.path, :labels) returned false
   claim before must_be_kept(_, _) { file_changes.Writer.sync returned _ }
+  claim not (file_changes.save_by_writer returned _)
+    or after must_be_kept returned _ { refuse_if_moved(out, wanted.place) returned _ }
 
   var earlier: Earlier? = none
   file_changes.save_by_writer(wanted.place.path, durable: false, (edit file) => {
+    refuse_if_moved(out, wanted.place)
     file.add(wanted.text)
     file.sync()
     refuse_if_kept(wanted.place.path, :labels)
@@ -368,6 +416,7 @@ fn save_labels(wanted: LabelFile, out: Place) -> Earlier {
 
     // A mix that's going to be refused mustn't change the labels.
     refuse_if_kept(out.path, :mix)
+    refuse_if_moved(out, wanted.place)
   }) catch io.Error(e) {
     fail Failure.not_written("{e}")
   }

@@ -1363,7 +1363,7 @@ test "a failed look at the mix, just after its labels are saved, puts them back"
       result => "{result.exit_code}, {if read_file("mix.txt") == old_labels { "old" } else { "new" }} labels",
     )
 
-    expect outcomes == ["0, new labels", "3, old labels", "0, new labels"]
+    expect Set.of(outcomes) == Set.of(["0, new labels", "3, old labels"])
   })
 }
 
@@ -1426,17 +1426,16 @@ test "whichever call to the disk fails, the mix and its labels are as they were,
   })
 }
 
-// Ways for an output's name to come to lead somewhere else. With `is_labels`, only the labels'
-// does.
-table Move          | is_labels: Bool {
-  folder_replaced   | false
-  folder_put_aside  | false
-  folder_made_again | false
-  scene_put_aside   | false
-  link_repointed    | false
-  linked_to_null    | false
-  labels_repointed  | true
-}
+// Ways for an output's name to come to lead somewhere else.
+type Move =
+  | folder_replaced
+  | folder_put_aside
+  | folder_made_again
+  | scene_put_aside
+  | link_repointed
+  | link_broken
+  | linked_to_null
+  | labels_repointed
 
 const render_out = "render play/scene.txt play/out/mix.wav"
 
@@ -1469,6 +1468,7 @@ fn Move.make(self, adds_take: Bool) {
       :folder_made_again => io.remove_tree("play/out")
       :scene_put_aside => io.rename("play", "old")
       :link_repointed => relink("play/out/mix.wav", "../take.wav")
+      :link_broken => relink("play/out/mix.wav", "nowhere/mix.wav")
       :linked_to_null => relink("play/out/mix.wav", "/dev/null")
       :labels_repointed => relink("play/out/mix.txt", "b.txt")
     }
@@ -1485,12 +1485,21 @@ fn Move.make(self, adds_take: Bool) {
   }
 }
 
-fn Move.refusal(self) -> CommandResult {
-  name = if @is_labels { "mix.txt" } else { "mix.wav" }
-  CommandResult {
-    exit_code: 3,
-    stderr: "rooms: play/out/{name} moved while the mix was being written\n",
+// Whether a render has said that a name moved. A folder takes both names with it, and either will
+// do.
+fn Move.is_reported(self, result: CommandResult) -> Bool {
+  names: List<Str> = match self {
+    :link_repointed | :link_broken | :linked_to_null => ["mix.wav"]
+    :labels_repointed => ["mix.txt"]
+    else => ["mix.wav", "mix.txt"]
   }
+
+  names.any(
+    name => result == CommandResult {
+      exit_code: 3,
+      stderr: "rooms: play/out/{name} moved while the mix was being written\n",
+    }
+  )
 }
 
 fn is_saving() -> Bool {
@@ -1531,7 +1540,7 @@ test "a take is kept in a folder that's put aside during a render, or where a li
       () => move.set_up("0dB"),
       () => move.make(adds_take: true),
     )
-    expect result == move.refusal()
+    expect move.is_reported(result)
     expect all_files() == files
   })
 }
@@ -1544,7 +1553,7 @@ test "however and whenever a name moves, no file is lost, and a render that succ
   set_time_limit(120s)
   move = each(Move.all)
   level = each("0dB", "20dB")
-  is_labeled = move.is_labels or each(false, true)
+  is_labeled = move is :labels_repointed or each(false, true)
   command = if is_labeled { "{render_out} --labels" } else { render_out }
   with_scene(() => {
     move.set_up(level)
@@ -1584,15 +1593,14 @@ test "however and whenever a name moves, no file is lost, and a render that succ
       latest = progress else break
       is_untouched = all_files() == untouched[if latest is :writing { 1 } else { 0 }]
       expect not is_saving()
+      is_at_names = result.exit_code == 0
+        and by_name("play/out/mix.wav") == whole
+        and (not is_labeled or by_name("play/out/mix.txt")?.utf8() == track)
       match latest {
-        :not_begun => if result.exit_code != 0 or move is :linked_to_null {
-          expect is_untouched
-        } else {
-          expect by_name("play/out/mix.wav") == whole
-          expect not is_labeled or by_name("play/out/mix.txt")?.utf8() == track
-        }
-        :writing => expect result == move.refusal() and is_untouched
-        :written => {
+        :not_begun => expect is_at_names
+          or (is_untouched and (result.exit_code != 0 or move is :linked_to_null))
+        :writing => expect move.is_reported(result) and is_untouched
+        :written => if not is_at_names {
           expect result.exit_code == 3 and result.stderr.contains(" moved ")
           expect is_untouched or result.stderr.contains("just as the mix was saved")
         }

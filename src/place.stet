@@ -4,13 +4,20 @@ import file_details
 import io
 import system
 
-// `path` is the name as it was typed. It led to `name` in `folder`.
+// `path` is the name as it was typed. It led to `name` in `folder`, which is held open so that
+// no other folder can pass for it.
 pub type Place { pub readonly path: Path, folder: io.Folder, name: Text }
 
 pub fn Place.of(path: Path) -> Place {
   claim if succeeds { result.path == path }
 
-  target = file_details.resolve_link(path)
+  target = file_details.resolve_link(path) catch io.Error { reason: :denied, .. } {
+    fail io.Error {
+      path: "{path.display()} (it's a link that this program can't follow)",
+      reason: :denied,
+    }
+  }
+
   folder = io.Folder.open_to_edit(target.parent() else ".") catch e {
     fail io.error(path, e.reason)
   }
@@ -22,6 +29,20 @@ pub fn Place.of(path: Path) -> Place {
 pub fn Place.is_same(self, other: Place) -> Bool {
   (here, there) = (file_details.metadata_of(@folder), file_details.metadata_of(other.folder))
   @name == other.name and (here.device, here.inode) == (there.device, there.inode)
+}
+
+// Whether the path now leads to another place, or to none. A link into a missing folder is denied.
+pub fn Place.has_moved(self) -> Bool {
+  now = Place.of(@path) catch io.Error { reason: :missing | :not_folder | :invalid | :denied, .. } {
+    return true
+  }
+
+  not @is_same(now)
+}
+
+// Whether the path leads to the very file that's at this place.
+pub fn Place.is_reached(self) -> Bool {
+  io.stat(@path) is some(reached) and @stat() is some(here) and reached.is_same_file(here)
 }
 
 // The rest go by the folder that's held open, wherever the path leads by now.
