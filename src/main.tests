@@ -1618,3 +1618,19 @@ test "however and whenever a name moves, no file is lost, and a render that succ
 fn by_name(path: Path) -> List<u8>? {
   main_host().run_function(() => file_changes.snapshot(path).bytes catch e { panic("{e}") })
 }
+
+test "one of the scene's own sounds is kept, even if it's given the mix's name during the render"
+    with scenarios {
+  with_scene(() => {
+    write_file("play/scene.txt", "0 theme plays theme.wav")
+    result = run_with_change(
+      render_scene,
+      () => write_file("play/theme.wav", old_mix()),
+      () => by_hand(() => io.rename("play/theme.wav", "mix.wav")),
+    )
+
+    expect result
+      == CommandResult { exit_code: 2, stderr: "rooms: mix.wav is one of the scene's own files\n" }
+    expect saved_mix() == old_mix()
+  })
+}
