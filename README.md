@@ -159,7 +159,7 @@ A voice is divided between the spots around its actor, and each spot's part is c
 
 **Your files** (src/main.stet)
 - `render` changes files only by saving the mix, by saving the labels if they were asked for, and by taking back labels that it has just saved.
-- It never saves over the script or one of its sounds, going by what the system says of them before the render.
+- It never saves over the script or one of its sounds, going by what the system says of them before the render, and again before the mix takes its name.
 - It checks for a file that has to be kept before each save, and again once the new file is on the disk. The save only succeeds if both checks pass. Which files have to be kept is only tested.
 - After the second check, the save also has to find that neither name has moved. Telling whether one has is only tested.
 - Those checks can't see a file that another program puts there just after them.

@@ -276,7 +276,9 @@ fn save_mix(
 
   var peak: F32 = 0.0, unwritten: io.Error? = none
   {
-    peak = save_files(sounds, mix, out, label_file, format, loudest, watch) catch io.Error(e) {
+    peak = save_files(
+      source, sounds, mix, out, label_file, format, loudest, watch,
+    ) catch io.Error(e) {
       // A mistake in the scene comes before a failure to write it, and /dev/null only wants its
       // peak.
       found = peak_of(mix, sounds, format, loudest, watch)
@@ -299,6 +301,7 @@ fn save_mix(
 
 // Saves the mix and any labels together, and returns the mix's peak.
 fn save_files(
+  source: Source,
   sounds: SoundFiles,
   mix: Mix,
   out: Place,
@@ -319,7 +322,7 @@ fn save_files(
   // Nor does it succeed without another look at what it replaces, once the mix is on the disk. The
   // one save that isn't `durable` is the labels', and has its own claim.
   claim not (file_changes.save_by_writer(_, true, _) returned _)
-    or last must_be_kept(out.path, :mix) returned false
+    or (last must_be_kept(out.path, :mix) returned false and is_no_input(out.path, source, sounds))
   claim before file_changes.save_by_writer(path, durable, _) {
     if durable { path == out.path } else { label_file?.place.path == path and write_mix returned _ }
   }
@@ -344,6 +347,7 @@ fn save_files(
     // A file may have been put there meanwhile, and the sync can be much of that time.
     file.sync()
     if label_file is some(wanted) { earlier = save_labels(wanted, out) }
+    refuse_if_input(out.path, source, sounds)
     refuse_if_kept(out.path, :mix)
     refuse_if_moved(out, label_file?.place)
   }) catch failure {
