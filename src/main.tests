@@ -1,7 +1,7 @@
 // These tests run the real main on a simulated machine.
 import server/scenarios {
-  CommandResult, check_all_or_nothing, main_host, read_file, read_file_bytes, remove_file,
-  run_command, start_command, write_file,
+  CommandResult, HostProcess, check_all_or_nothing, main_host, read_file, read_file_bytes,
+  remove_file, run_command, start_command, write_file,
 }
 
 import file_details
@@ -1632,5 +1632,48 @@ test "one of the scene's own sounds is kept, even if it's given the mix's name d
     expect result
       == CommandResult { exit_code: 2, stderr: "rooms: mix.wav is one of the scene's own files\n" }
     expect saved_mix() == old_mix()
+  })
+}
+
+const render_late = "render play/late.txt mix.wav --labels"
+
+// The scene, a second later.
+fn write_late_scene() { write_file("play/late.txt", scene.replace("0.002", "1.002")) }
+
+// Starts the late render just when another's labels have their name and its mix hasn't, and holds
+// the other there for 5 s. Then it does something with the two, and lets the first one end.
+fn overlap(action: fn(HostProcess, HostProcess)) -> (HostProcess, HostProcess) {
+  for operation in 1..1000 {
+    write_file("mix.wav", old_mix())
+    write_file("mix.txt", old_labels)
+    first = start_command(render_labels)
+    (_, started) = sim.pause_at_file_operation(
+      operation,
+      1m,
+      () => first.wait_for_exit(2m),
+      _ => {
+        if read_file("mix.txt") != new_labels { return none }
+        second = start_command(render_late)
+        _ = second.wait_for_exit(5s)
+        action(first, second)
+        some(second)
+      },
+    )
+
+    if started is some(some(second)) { return (first, second) }
+  }
+
+  panic("it never saved its labels")
+}
+
+test "two renders at once leave a mix with its own labels" with scenarios {
+  with_scene(() => {
+    write_late_scene()
+    expect run_command(render_late).exit_code == 0
+    late = all_files()
+
+    (first, second) = overlap((_, _) => {})
+    expect first.exit_code() == 0 and second.wait_for_exit(1m) == 0
+    expect all_files() == late
   })
 }
