@@ -1,7 +1,7 @@
 // These tests run the real main on a simulated machine.
 import server/scenarios {
-  CommandResult, HostProcess, check_all_or_nothing, main_host, read_file, read_file_bytes,
-  remove_file, run_command, start_command, write_file,
+  CommandResult, HostProcess, check_all_or_nothing, check_concurrent, main_host, read_file,
+  read_file_bytes, remove_file, run_command, start_command, write_file,
 }
 
 import file_details
@@ -1675,5 +1675,22 @@ test "two renders at once leave a mix with its own labels" with scenarios {
     (first, second) = overlap((_, _) => {})
     expect first.exit_code() == 0 and second.wait_for_exit(1m) == 0
     expect all_files() == late
+  })
+}
+
+test "however two renders overlap, it's as if one came after the other" with scenarios {
+  set_time_limit(120s)
+
+  // The second may reach the same files from another folder, or have files of its own.
+  second = each("mix.wav", "sub/mix.wav", "other.wav")
+  with_scene(() => {
+    write_late_scene()
+    by_hand(() => {
+      io.make_folders("sub")
+      file_details.make_symlink("../mix.wav", "sub/mix.wav")
+      file_details.make_symlink("../mix.txt", "sub/mix.txt")
+    })
+
+    check_concurrent(render_labels, "render play/late.txt {second} --labels")
   })
 }
