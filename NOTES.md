@@ -9,7 +9,7 @@ None.
 3. Every echo rings out in full, even after the last line, and after its actor has left.
 4. The mix never clips, and a mix that's quiet enough is left as it is.
 5. A mistake in a script, or a bad sound file, gets a message that points to its line. It never gets a crash or a wrong mix. That includes a header that gives too few samples, and a comment that hides what looks like another line.
-6. `render` never replaces a file unless it's empty or could be an earlier mix, or earlier labels where the labels go, and never one of the scene's own. A stereo recording that the script doesn't name can't be told from a mix, if it's in one of a mix's formats, and so isn't protected. Nor is text that's wholly in the labels' form. A render that fails, even just for its labels, leaves the earlier mix as it was, unless only the last sync of the folder fails, or a name moves in the last instant. Then it exits with 3, and the whole new mix is saved, with any labels.
+6. `render` never replaces a file unless it's empty or could be an earlier mix, or earlier labels where the labels go, and never one of the scene's own. A stereo recording that the script doesn't name can't be told from a mix, if it's in one of a mix's formats, and so isn't protected. Nor is text that's wholly in the labels' form. A render that fails, even just for its labels, leaves the earlier mix as it was, unless only the last sync of the folder fails, or a name moves or the labels are replaced in the last instant. Then it exits with 3, and the whole new mix is saved, with any labels.
 7. A sound that's more than 120 dB past full scale is named at its line, and never reaches a mix, whatever its level in the script, and whether or not it's heard.
 8. A render that I interrupt leaves no unfinished file. It stops promptly and ends by that signal, and the output is as it was or is the whole new mix.
 9. No fade, stop or duck adds a click, however they overlap.
@@ -51,6 +51,8 @@ None.
 - The mix and the sounds have to be plain files, and not pipes, though rendering to /dev/null reports the peak. Only `render` knows the format, so only it refuses a scene that's too long for one. It blames the first line that rings on too long, or else the first play that goes on too long.
 - A render that's killed outright, or by a second Ctrl-C, can leave a hidden, unfinished file beside the mix, which the next render to that name removes.
 - The labels take their name just before the mix does, once both are on the disk. If the mix then doesn't take its own, for any reason, the labels are put back as they were, or a message says that they may not fit. Otherwise a render that fails or is interrupted leaves both as they were, or both new. A kill or a power cut between the two renames can leave one new and the other old, until the next render. So can a power cut just after them, if a link puts the two in different folders.
+- A render with labels locks the folder that the mix's links end in, as `flock` does, from when its mix is on the disk until both files have their names. It waits for any other holder with no limit, and says so after 10 s, so don't run it under `flock` on that folder. A render without `--labels` never waits.
+- Mixes with different names can have the same labels' name, as `mix.wav` and `mix.WAV` do. The labels are then the last render's.
 - The labels are named from the mix's name as it was typed, even if that's a link, and `.Wav` counts as `.wav`. A link to /dev/null gets none.
 - The mix and its labels would be one file if their links end at one name in one folder, whatever is there. Two hard links to an empty file don't count, since each is replaced by itself.
 - A file could be earlier labels if each of its lines is one that `render` could have written: two times with six decimals, the second later, then a name, a colon, a space and a file, and a bare newline.

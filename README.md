@@ -76,6 +76,7 @@ With `--labels`, `render` also writes a label track that an audio editor can imp
 - Rendering again with `--labels` brings both files up to date. A script with a mistake gets no labels, and nor does a render to /dev/null.
 - The labels only replace a file that's empty or could be earlier labels. If anything else has their name, nothing is rendered, so `render scene.txt scene.wav --labels` is refused. If they can't be written, the earlier mix stays too.
 - A render is also refused if links would make the mix and its labels one file.
+- Renders with `--labels` take turns to save, so if two go to the same name at once, both files are those of the one that ends last. Ctrl-C stops one that's waiting. The turn is a lock on the mix's folder. If that can't be locked, as on some network disks, two at once can still part a mix from its labels, and one of them then says so and exits with 3.
 
 **Labels that you've edited are replaced if every line still has this form,** so keep those under another name.
 
@@ -165,7 +166,8 @@ A voice is divided between the spots around its actor, and each spot's part is c
 - Those checks can't see a file that another program puts there just after them.
 - It only reports success if it has saved the mix, or has found that the output is /dev/null. If it set out to save labels beside the mix, it has saved that file too. That `--labels` makes it do so, and the file's name and contents, are only tested.
 - Once it has saved labels, it either saves their mix or sets about taking them back. That the earlier labels then return is only tested.
-- **It isn't proved that the labels belong to the mix beside them.**
+- It only saves labels after asking for its turn at the mix's folder.
+- **It isn't proved that the labels belong to the mix beside them.** That the turn keeps other renders out is only tested.
 - `sample` only adds new files, and `check` changes none.
 
 ## What's only tested
@@ -184,6 +186,7 @@ Run the scripts in test/ with `stet test --thorough --scripts`, since a plain te
 - So does one that's interrupted at any moment, and it leaves no other file.
 - On generated lines, plays and loops, at any rate, a label marks just the samples that are heard in the mix. The mix has the same bytes with labels as without. 100,000 labels match a model in Python.
 - A file at the labels' name that isn't empty or labels is kept. A signal at any moment, or one failure of the disk to write or to read, leaves the mix and its labels both as they were or both new. A kill or a power cut leaves the labels whole, but they may not be the mix's.
+- However two renders with labels overlap, the files are as if one had come after the other.
 - Wherever links lead the two names, a render with labels saves two files and changes no other, or else changes nothing.
 - A sound that changes at any moment of a render, even between a loud mix's two passes or with its date put back, gives a whole mix of the old sound or the new, or else a message and the earlier mix. That needs the disk to record when it changed.
 - A sound with a sample more than 120 dB past full scale is named at its line, by both `check` and `render`. Floats are checked again as they're read for the mix, so one that's damaged meanwhile is named too.

@@ -170,6 +170,7 @@ fn render_to_file(source: Source, out: Path, format: Format, labels_out: Path?) 
   claim never uses files except [
     files.read,
     io.Folder.open_to_edit,
+    io.Folder.lock,
     file_changes.save_by_writer,
     file_changes.Writer.add,
     file_changes.Writer.sync,
@@ -333,12 +334,15 @@ fn save_files(
   claim not (file_changes.save_by_writer(_, true, _) returned _)
     or after must_be_kept returned _ { refuse_if_moved(out, label_file?.place) returned _ }
 
+  // Labels are only saved once it's this render's turn at the mix's folder.
+  claim before save_labels(_, _) { Place.take_turn(out) returned _ }
+
   // However it ends, labels that it has saved are joined by their mix, or go to `put_back`.
   claim not (save_labels returned _)
     or file_changes.save_by_writer(out.path, true, _) returned _
     or put_back called
 
-  var peak: F32 = 0.0, earlier: Earlier? = none
+  var peak: F32 = 0.0, earlier: Earlier? = none, turn: io.Lock? = none
   file_changes.save_by_writer(out.path, (edit file) => {
     // A save follows the name just once, as it begins, and the name could move away and back.
     refuse_if_moved(out, label_file?.place)
@@ -346,7 +350,11 @@ fn save_files(
 
     // A file may have been put there meanwhile, and the sync can be much of that time.
     file.sync()
-    if label_file is some(wanted) { earlier = save_labels(wanted, out) }
+    if label_file is some(wanted) {
+      turn = out.take_turn(watch)
+      earlier = save_labels(wanted, out)
+    }
+
     refuse_if_input(out.path, source, sounds)
     refuse_if_kept(out.path, :mix)
     refuse_if_moved(out, label_file?.place)
@@ -361,7 +369,13 @@ fn save_files(
   }
 
   confirm_name(out)
-  if label_file is some(saved) { confirm_name(saved.place) }
+  if label_file is some(saved) {
+    confirm_name(saved.place)
+    confirm_labels(saved)
+  }
+
+  // No other render with labels has come between the two renames, or before any `put_back`.
+  _ = take turn
   peak
 }
 
@@ -393,6 +407,16 @@ fn confirm_name(place: Place) {
     name = place.path.display()
     fail Failure.not_written(
       "{name} moved just as the mix was saved, so look where it used to lead"
+    )
+  }
+}
+
+// Another render can have replaced the labels where there's no lock, and any other program can.
+fn confirm_labels(saved: LabelFile) {
+  if not (saved.place.holds(saved.text) catch e { e.reason is not :missing }) {
+    name = saved.place.path.display()
+    fail Failure.not_written(
+      "{name} changed just as the mix was saved, so the labels may not fit the mix"
     )
   }
 }

@@ -1694,3 +1694,47 @@ test "however two renders overlap, it's as if one came after the other" with sce
     check_concurrent(render_labels, "render play/late.txt {second} --labels")
   })
 }
+
+test "a signal stops a render that's waiting its turn, and it changes nothing" with scenarios {
+  signal: unix.SignalKind = each(:int, :term, :hup)
+  with_scene(() => {
+    write_late_scene()
+    expect run_command(render_labels).exit_code == 0
+    early = all_files()
+
+    (first, _) = overlap((_, second) => {
+      expect second.exit_code() is none
+      second.signal(signal)
+      expect second.wait_for_exit(1s) == Int(signal.exit_code()) and second.stderr() == ""
+    })
+
+    expect first.exit_code() == 0 and all_files() == early
+  })
+}
+
+test "a render that has waited long says why" with scenarios {
+  with_scene(() => {
+    write_late_scene()
+    (_, second) = overlap((_, waiting) => { expect waiting.wait_for_exit(30s) is none })
+    expect second.wait_for_exit(1m) == 0
+    expect second.stderr().lines()[0]
+      == "rooms: waiting for another program to unlock the folder of mix.wav"
+  })
+}
+
+test "where the folder can't be locked, a render whose labels are replaced says so" with scenarios {
+  is_readable = each(true, false)
+  with_scene(() => {
+    write_late_scene()
+    if is_readable {
+      main_host().edit_disk(disk => { disk.has_flock = false })
+    } else {
+      by_hand(() => file_details.chmod(".", 0o300))
+    }
+
+    (first, second) = overlap((_, _) => {})
+    expect second.exit_code() == 0 and first.exit_code() == 3
+    expect first.stderr()
+      == "rooms: mix.txt changed just as the mix was saved, so the labels may not fit the mix\n"
+  })
+}

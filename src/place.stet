@@ -3,6 +3,8 @@ import file_changes { Snapshot }
 import file_details
 import io
 import system
+import tasks
+import ./interrupts { Watch }
 
 // `path` is the name as it was typed. It led to `name` in `folder`, which is held open so that
 // no other folder can pass for it.
@@ -62,3 +64,28 @@ pub fn Place.restore(self, earlier: Snapshot) {
     @folder.remove(@name)
   }
 }
+
+// Waits until no other render has the folder's lock, and takes it. Locking the folder leaves no
+// file behind, even after a kill. Returns none if it can't be locked, as on some network disks.
+pub fn Place.take_turn(self, watch: Watch) -> io.Lock? {
+  var waited = 0s
+  loop {
+    {
+      return @folder.lock(0s)
+    } catch e {
+      if e.reason is :unsupported | :denied { return none }
+      if e.reason is not :busy { fail e }
+    }
+
+    // Signals are held back during a save, so std's own wait wouldn't end at one.
+    _ = tasks.sleep(pause)
+    watch.check()
+    waited += pause
+    if waited == 10s {
+      message = "rooms: waiting for another program to unlock the folder of {@path.display()}"
+      Log.line(system.unquoted_line(message))
+    }
+  }
+}
+
+const pause = 20ms
