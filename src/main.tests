@@ -1738,3 +1738,23 @@ test "where the folder can't be locked, a render whose labels are replaced says 
       == "rooms: mix.txt changed just as the mix was saved, so the labels may not fit the mix\n"
   })
 }
+
+test "a render that's killed in its turn, or while it waits, holds up no other and leaves no file"
+    with scenarios {
+  (kills_first, kills_second) = each((true, false), (false, true), (true, true))
+  with_scene(() => {
+    write_late_scene()
+    expect run_command(render_labels).exit_code == 0
+    early = all_files()
+
+    (first, second) = overlap((holder, waiter) => {
+      if kills_second { waiter.signal(:kill) }
+      if kills_first { holder.signal(:kill) }
+    })
+
+    expect (first.wait_for_exit(1s) == 0) != kills_first
+    expect (second.wait_for_exit(1s) == 0) != kills_second
+    expect run_command(render_labels).exit_code == 0
+    expect file_names() == Set.of(early.keys()) and all_files() == early
+  })
+}
