@@ -159,7 +159,7 @@ A voice is divided between the spots around its actor, and each spot's part is c
 - The mix never asks for more of a sound than its file holds. That only its samples are read, and not its header or tags, is checked on every read.
 
 **Your files** (src/main.stet)
-- `render` changes files only by saving the mix, by saving the labels if they were asked for, and by taking back labels that it has just saved.
+- `render` changes files only by saving the mix, by saving the labels if they were asked for, by taking back labels that it has just saved, and by having Stet's library remove the unfinished files of killed saves.
 - It never saves over the script or one of its sounds, going by what the system says of them before the render, and again before the mix takes its name.
 - It checks for a file that has to be kept before each save, and again once the new file is on the disk. The save only succeeds if both checks pass. Which files have to be kept is only tested.
 - After the second check, the save also has to find that neither name has moved. Telling whether one has is only tested.
@@ -182,7 +182,7 @@ Run the scripts in test/ with `stet test --thorough --scripts`, since a plain te
 - The mix is the same on one core as on several.
 - A file that isn't empty, and whose header isn't a mix's, is kept, even if it arrives while the mix is being written.
 - A folder that's renamed or made again, or a link that's repointed, at any moment while the mix is being written, stops the render and changes no file.
-- A render that's killed, or whose disk fails, leaves the old mix or the new one.
+- A render that's killed, or whose disk fails, leaves the old mix or the new one. One that's killed beside another holds up no later render, which removes its unfinished file.
 - So does one that's interrupted at any moment, and it leaves no other file.
 - On generated lines, plays and loops, at any rate, a label marks just the samples that are heard in the mix. The mix has the same bytes with labels as without. 100,000 labels match a model in Python.
 - A file at the labels' name that isn't empty or labels is kept. A signal at any moment, or one failure of the disk to write or to read, leaves the mix and its labels both as they were or both new. A kill or a power cut leaves the labels whole, but they may not be the mix's.

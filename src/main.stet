@@ -171,6 +171,7 @@ fn render_to_file(source: Source, out: Path, format: Format, labels_out: Path?) 
     files.read,
     io.Folder.open_to_edit,
     io.Folder.lock,
+    file_changes.remove_temps,
     file_changes.save_by_writer,
     file_changes.Writer.add,
     file_changes.Writer.sync,
@@ -376,6 +377,8 @@ fn save_files(
 
   // No other render with labels has come between the two renames, or before any `put_back`.
   _ = take turn
+  out.tidy()
+  if label_file is some(saved) { saved.place.tidy() }
   peak
 }
 

@@ -8,7 +8,7 @@ import ./interrupts { Watch }
 
 // `path` is the name as it was typed. It led to `name` in `folder`, which is held open so that
 // no other folder can pass for it.
-pub type Place { pub readonly path: Path, folder: io.Folder, name: Text }
+pub type Place { pub readonly path: Path, folder_path: Path, folder: io.Folder, name: Text }
 
 pub fn Place.of(path: Path) -> Place {
   claim if succeeds { result.path == path }
@@ -20,12 +20,11 @@ pub fn Place.of(path: Path) -> Place {
     }
   }
 
-  folder = io.Folder.open_to_edit(target.parent() else ".") catch e {
-    fail io.error(path, e.reason)
-  }
+  folder_path: Path = target.parent() else "."
+  folder = io.Folder.open_to_edit(folder_path) catch e { fail io.error(path, e.reason) }
 
   // A path that ends in . or .. has no name of its own, and is left for the save to refuse.
-  Place { path, folder, name: system.decode_file_name(target.name()?.bytes else []) }
+  Place { path, folder_path, folder, name: system.decode_file_name(target.name()?.bytes else []) }
 }
 
 pub fn Place.is_same(self, other: Place) -> Bool {
@@ -45,6 +44,12 @@ pub fn Place.has_moved(self) -> Bool {
 // Whether the path leads to the very file that's at this place.
 pub fn Place.is_reached(self) -> Bool {
   io.stat(@path) is some(reached) and @stat() is some(here) and reached.is_same_file(here)
+}
+
+// Removes the unfinished files that killed saves have left in the folder, if it can. A save by
+// itself misses those that were written beside another.
+pub fn Place.tidy(self) {
+  _ = file_changes.remove_temps(@folder_path) catch _ { 0 }
 }
 
 // The rest go by the folder that's held open, wherever the path leads by now.
