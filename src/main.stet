@@ -206,10 +206,11 @@ fn render_to_file(source: Source, out: Path, format: Format, labels_out: Path?) 
   mix = Mix.new(production.script.spaces, production.scene, production.library)
   refuse_if_too_long(source, mix, format)
   place = place_of(out)
-  label_file = labels_out.map(path => LabelFile {
-    place: place_of(path),
-    text: labels.of(production.scene, rate),
-  })
+  label_file = if labels_out is some(path) {
+    LabelFile { place: place_of(path), text: labels.of(production.scene, rate) }
+  } else {
+    none
+  }
 
   if label_file is some(wanted) { refuse_if_one_file(place, wanted.place) }
   refuse_if_kept(out, :mix)
@@ -275,6 +276,10 @@ fn save_mix(
   proved require sounds.agree_with(mix.library),
     mix.library.script.is_in(mistakes.line_sizes(source.text))
   proved require mix.frames() <= format.max_frames()
+  claim if succeeds { result >= 0.0 }
+  claim if succeeds and max(result, level.ceiling) == loudest {
+    is_null_device returned true or were_saved(out, label_file)
+  }
 
   var peak: F32 = 0.0, unwritten: io.Error? = none
   {
@@ -301,6 +306,13 @@ fn save_mix(
   peak
 }
 
+spec fn were_saved(out: Place, label_file: LabelFile?) -> Bool {
+  file_changes.save_by_writer(out.path, _, _) returned _
+    and if label_file is some(saved) {
+      file_changes.save_by_writer(saved.place.path, _, _) returned _
+    }
+}
+
 // Saves the mix and any labels together, and returns the mix's peak.
 fn save_files(
   source: Source,
@@ -314,6 +326,8 @@ fn save_files(
 ) -> F32 {
   proved require sounds.agree_with(mix.library), mix.frames() <= format.max_frames()
   claim if fails Mistakes(found) { mix.library.is_blamed_by(found) }
+  claim if fails WrongLevel { peak } { peak >= 0.0 and max(peak, level.ceiling) != loudest }
+  claim if succeeds { result >= 0.0 and were_saved(out, label_file) }
 
   // A save only succeeds if `write_mix` did, and nothing else writes to its file. `save_labels`
   // isn't given that file, and has one of its own.
@@ -561,6 +575,8 @@ fn refuse_if_input(out: Path, source: Source, sounds: SoundFiles) {
 }
 
 fn place_of(path: Path) -> Place {
+  claim if succeeds { result.path == path }
+
   Place.of(path) catch e { fail Failure.not_written("{e}") }
 }
 
