@@ -49,7 +49,7 @@ None.
 - A name has moved if its links end in another folder, at another name or nowhere, compared with when the script had been checked. Renaming the earlier mix itself isn't a move. A name that has moved back by the end of the render may go unnoticed. A move is reported in place of anything that it then causes, such as a sound that's missing.
 - An output whose folder is missing is reported before anything is mixed.
 - The mix and the sounds have to be plain files, and not pipes, though rendering to /dev/null reports the peak. Only `render` knows the format, so only it refuses a scene that's too long for one. It blames the first line that rings on too long, or else the first play that goes on too long.
-- A render that's killed outright, or by a second Ctrl-C, can leave a hidden, unfinished file beside the mix, which the next render that's saved in that folder removes, whatever its name. In a folder that can't be listed, one that was written beside another render's stays.
+- A render that's killed outright, or by a second Ctrl-C, or whose disk fails, can leave a hidden, unfinished file beside the mix, which the next render that's saved in that folder removes, whatever its name. In a folder that can't be listed, one that was written beside another render's stays.
 - The labels take their name just before the mix does, once both are on the disk. If the mix then doesn't take its own, for any reason, the labels are put back as they were, or a message says that they may not fit. Otherwise a render that fails or is interrupted leaves both as they were, or both new. A kill or a power cut between the two renames can leave one new and the other old, until the next render. So can a power cut just after them, if a link puts the two in different folders.
 - A render with labels locks the folder that the mix's links end in, as `flock` does, from when its mix is on the disk until both files have their names. It waits for any other holder with no limit, and says so after 10 s, so don't run it under `flock` on that folder. A render without `--labels` never waits.
 - Mixes with different names can have the same labels' name, as `mix.wav` and `mix.WAV` do. The labels are then the last render's.

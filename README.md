@@ -38,7 +38,7 @@ This script works in the sample's folder.
 - Each actor's cues go in order of time. An actor can walk and talk at once, and different actors can overlap.
 - A word that starts with `#` begins a comment. Put a name that has spaces in double quotes.
 - A line ends with a newline, or a carriage return and a newline. Pasted text can have other line breaks: a lone carriage return, a vertical tab, a form feed, U+0085, U+2028 or U+2029. One of those in a comment is a mistake if it's followed by anything but more of them, spaces and tabs, since it could hide a cue.
-- Files are named from the script's folder, and have to be inside it. They're mono or stereo WAV files, as 8, 16, 24 or 32-bit PCM or floats, and all at one sample rate. One with a sample above 1,000,000 or below -1,000,000, which is 120 dB past full scale, is refused as damaged.
+- Files are named from the script's folder, and have to be inside it, with no `..` on the way. They're mono or stereo WAV files, as 8, 16, 24 or 32-bit PCM or floats, and all at one sample rate. One with a sample above 1,000,000 or below -1,000,000, which is 120 dB past full scale, is refused as damaged.
 - A file is also refused if its header gives too few samples, as a recorder that crashes can leave it. That's when more than 4,096 bytes are left after those samples and any whole chunks, such as tags, that follow them. Up to 4,096 are ignored.
 
 ### Tracks
@@ -76,7 +76,7 @@ With `--labels`, `render` also writes a label track that an audio editor can imp
 - Rendering again with `--labels` brings both files up to date. A script with a mistake gets no labels, and nor does a render to /dev/null.
 - The labels only replace a file that's empty or could be earlier labels. If anything else has their name, nothing is rendered, so `render scene.txt scene.wav --labels` is refused. If they can't be written, the earlier mix stays too.
 - A render is also refused if links would make the mix and its labels one file.
-- Renders with `--labels` take turns to save, so if two go to the same name at once, both files are those of the one that ends last. Ctrl-C stops one that's waiting. The turn is a lock on the mix's folder. If that can't be locked, as on some network disks, two at once can still part a mix from its labels, and one of them then says so and exits with 3.
+- Renders with `--labels` take turns to save, so if two go to the same name at once, both files are those of the one that saves last. Ctrl-C stops one that's waiting. The turn is a lock on the mix's folder. If that can't be locked, as on some network disks, two at once can still part a mix from its labels, and one of them then says so and exits with 3.
 
 **Labels that you've edited are replaced if every line still has this form,** so keep those under another name.
 
@@ -91,18 +91,18 @@ A mix that would peak above -1 dBFS is turned down as a whole, voices and tracks
 
 The mix only replaces a file that's empty or could be an earlier mix, and never one of the scene's own. That goes by its header, which has to say that it's a stereo WAV file in pcm16, pcm24 or float32, at any rate. **So a stereo recording in one of those formats can't be told from a mix, and is replaced unless the script names it.**
 
-If the mix's name or the labels' comes to lead somewhere else while the mix is being written, as when its folder is renamed or a link is repointed, `render` says that it moved, and leaves every file in both places as it was. A move in the last instant, as the files take their names, is reported too, but they're then saved where the names used to lead.
+If the mix's name or the labels' comes to lead somewhere else while the mix is being written, as when its folder is renamed or a link is repointed, `render` says that it moved, and leaves every file in both places as it was. A move in the instant before the mix takes its name is reported too, but the files are then saved where the names used to lead.
 
 At Ctrl-C, a termination signal or a hangup, `render` removes its unfinished file and ends by that signal. The output is then as it was, or is the whole new mix, and any labels are as old or as new as it is.
 
-The exit code is 1 for a mistake in the scene, 2 for a bad command line, a script that can't be read or a file that won't be replaced, and 3 if the mix or its labels couldn't be written, a name moved, or the file that's there couldn't be read.
+The exit code is 1 for a mistake in the scene, 2 for a bad command line, a script that can't be read, a file that won't be replaced or two outputs that would be one file, and 3 if the mix or its labels couldn't be written, a name moved, or the file that's there couldn't be read.
 
 ## How it works
 Each line is shared between the spots around its actor (src/floor.stet), with the shares fading every 20 ms (src/fade.stet). An actor who stands between spots gets one blend of their responses (src/mix.stet). The inputs are then convolved by partitioned overlap-add, on all cores (src/convolve.stet). The butterflies and spectrum products work on sixteen frequencies at once, with AVX-512 or AVX2 on x86-64 (src/fft.stet).
 
 The plays are added afterward (src/plays.stet). Each is multiplied by two envelopes (src/envelope.stet): its own fades (src/tracks.stet), and the dips that all ducked plays share (src/duck.stet).
 
-The mix is made about ten seconds at a time (src/schedule.stet), and written while the next stretch is rendered (src/render.stet). Only that stretch's voices and plays, and the responses that will be needed in the next few minutes, are in memory. A mix that has to be turned down is rendered twice, since its peak isn't known until the end. Signals are held back during a save, and looked for between stretches (src/interrupts.stet).
+The mix is made about ten seconds at a time (src/schedule.stet), and written while the next stretch is rendered (src/render.stet). Only that stretch's voices and plays, and the responses that will be needed in the next few minutes, are in memory. A mix that has to be turned down is rendered twice, since its peak isn't known until the end. Signals are held back during a save, and looked for between stretches (src/interrupts.stet). The folder that each output's name leads to is held open throughout, to tell if the name moves and to take turns with other renders (src/place.stet).
 
 These times are on four cores of a Xeon with AVX-512, at 48 kHz with three-second echoes, and include syncing a new file. They're a third longer when the machine's host is busy. With only AVX2, the hour takes about twice as long.
 
@@ -166,7 +166,7 @@ A voice is divided between the spots around its actor, and each spot's part is c
 - Those checks can't see a file that another program puts there just after them.
 - It only reports success if it has saved the mix, or has found that the output is /dev/null. If it set out to save labels beside the mix, it has saved that file too. That `--labels` makes it do so, and the file's name and contents, are only tested.
 - Once it has saved labels, it either saves their mix or sets about taking them back. That the earlier labels then return is only tested.
-- It only saves labels after asking for its turn at the mix's folder.
+- It only saves labels after asking for its turn at the mix's folder, where there may be no lock.
 - **It isn't proved that the labels belong to the mix beside them.** That the turn keeps other renders out is only tested.
 - `sample` only adds new files, and `check` changes none.
 
@@ -192,4 +192,4 @@ Run the scripts in test/ with `stet test --thorough --scripts`, since a plain te
 - A sound with a sample more than 120 dB past full scale is named at its line, by both `check` and `render`. Floats are checked again as they're read for the mix, so one that's damaged meanwhile is named too.
 - A sound whose header gives too few samples is named at its line, whatever its format and tags.
 - A comment with a line break that hides something gets a message at that break. Any other comment changes nothing.
-- Each kind of mistake gets its message, at the right line, and one slip in an actor's cue gets just one message. A misspelled name in a loop's `stops` gets two, since the loop is then never stopped.
+- Each kind of mistake gets its message, at the right line, and one slip in an actor's cue gets just one message. A misspelled name is the exception, since its cue is then lost. In a loop's `stops`, a walk to another space or an `exits`, it can get a second message, at a line that's right.

@@ -1,4 +1,4 @@
-// The command line, and all writing of files.
+// The command line, and all saving of files.
 import cli
 import cores
 import file_changes { Snapshot }

@@ -52,7 +52,7 @@ pub fn Place.tidy(self) {
   _ = file_changes.remove_temps(@folder_path) catch _ { 0 }
 }
 
-// The rest go by the folder that's held open, wherever the path leads by now.
+// These go by the folder that's held open, wherever the path leads by now.
 pub fn Place.stat(self) -> io.Stat? { @folder.stat(@name) }
 
 pub fn Place.holds(self, contents: [u8]) -> Bool { @folder.read(@name) == contents }
