@@ -1758,3 +1758,125 @@ test "a render that's killed in its turn, or while it waits, holds up no other a
     expect file_names() == Set.of(early.keys()) and all_files() == early
   })
 }
+
+// Writes scene.txt, with a line of eight samples and these responses, all at 8,000 Hz.
+fn write_rooms(script: Str, responses: [(Str, List<F32>)]) {
+  write_file("scene.txt", script)
+  write_file("line.wav", signals.float_file([0.5; 8], false, 8000))
+  for (name, samples) in responses {
+    write_file("./{name}", signals.float_file(samples, false, 8000))
+  }
+}
+
+// Runs a command that has to change no file.
+fn run_harmless(command: Str) -> CommandResult {
+  files = all_files()
+  result = run_command(command)
+  expect all_files() == files
+  result
+}
+
+test "a voice is shared between three spots by their influences" with scenarios {
+  script = """
+    {hall}
+    spot fire at 4 0 uses fire.wav
+    spot stairs at 0 4 uses stairs.wav
+    0 ann enters at 1 1 in hall
+    0 ann says line.wav
+    """
+  with_scene(() => {
+    write_rooms(script, [("door.wav", [0.5]), ("fire.wav", [0.125]), ("stairs.wav", [0.75])])
+    expect run_command("render scene.txt mix.wav")
+      == CommandResult { stderr: "wrote mix.wav: 0:00.001 at 8000 Hz, peak -12.5 dBFS\n" }
+  })
+}
+
+const hall_and_cave = """
+  {hall}
+  space cave
+  spot pool at 5 13 uses pool.wav
+  0 ann enters at door in hall
+  """
+
+test "a voice fades into another space along a walk, or from one line into the next after a leap"
+    with scenarios {
+  (cues, report) = each(
+    ("0 ann walks to pool in cave over 4s\n1 ann says line.wav", "0:01.001 at 8000 Hz, peak -17.0"),
+    (
+      "0 ann says line.wav\n+0 ann walks to pool in cave over 0s\n+0 ann says line.wav",
+      "0:00.002 at 8000 Hz, peak -22.4",
+    ),
+  )
+  with_scene(() => {
+    write_rooms("{hall_and_cave}\n{cues}", [("door.wav", [0.125]), ("pool.wav", [0.75])])
+    expect run_command("render scene.txt mix.wav")
+      == CommandResult { stderr: "wrote mix.wav: {report} dBFS\n" }
+  })
+}
+
+test "check ends with the last echo, in minutes, however long the actor walks on" with scenarios {
+  script = """
+    {hall_and_cave}
+    0 ann walks to pool in cave over 4s
+    1:00:00 ann says line.wav
+    +0 ann walks to door in hall over 9s
+    +9 ann exits
+    """
+  echo = [0.5] + List<F32>.filled(15, 0.0) + [0.125]
+  with_scene(() => {
+    write_rooms(script, [("door.wav", [0.125]), ("pool.wav", echo)])
+    expect run_command("check scene.txt") == CommandResult {
+      stdout: """
+        start      end        actor  voice
+        60:00.000  60:00.001  ann    line.wav
+        The last echo ends at 60:00.003.
+
+        """,
+    }
+  })
+}
+
+// The first line of the report on a mistake, which has to change no file.
+fn mistake_from(command: Str) -> Text {
+  result = run_harmless(command)
+  expect result.exit_code == 1 and result.stdout == ""
+  result.stderr.lines()[0]
+}
+
+test "a walk to another space's spot is a mistake unless it names that space" with scenarios {
+  script = "{hall_and_cave}\n1 ann walks to pool over 2s\n1 ann says line.wav"
+  with_scene(() => {
+    write_rooms(script, [("door.wav", [0.125]), ("pool.wav", [0.75])])
+    expect mistake_from("check scene.txt")
+      == "scene.txt:6:16: 'hall' has no spot named 'pool' (it has door)"
+  })
+}
+
+test "a voice at another sample rate than the responses' is a mistake" with scenarios {
+  script = "{hall_and_cave}\n1 ann says line.wav"
+  with_scene(() => {
+    write_rooms(script, [("door.wav", [0.125]), ("pool.wav", [0.75])])
+    write_file("line.wav", signals.float_file([0.5; 8], false, 1024))
+    expect mistake_from("render scene.txt mix.wav")
+      == "scene.txt:6:12: can't use 'line.wav': its sample rate is 1024 Hz, but that of 'door.wav' is 8000 Hz"
+  })
+}
+
+test "a play that goes on past what the chosen format can hold is a mistake" with scenarios {
+  with_scene(() => {
+    write_file("bell.wav", signals.float_file([0.5; 8], false, 8000))
+    write_file("scene.txt", "0 bell plays bell.wav\n19:00:00 bell plays bell.wav")
+    expect mistake_from("render scene.txt mix.wav --format float32")
+      == "scene.txt:2:21: this plays on past 1118:28.863, which is all that a float32 WAV file can hold"
+  })
+}
+
+test "the sample isn't put beside a file, even one that it wouldn't replace" with scenarios {
+  with_scene(() => {
+    write_file("demo/notes.txt", "Keep this.\n")
+    expect run_harmless("sample demo") == CommandResult {
+      exit_code: 2,
+      stderr: "rooms: demo isn't empty, so choose a new folder for the sample\n",
+    }
+  })
+}
