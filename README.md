@@ -98,11 +98,11 @@ At Ctrl-C, a termination signal or a hangup, `render` removes its unfinished fil
 The exit code is 1 for a mistake in the scene, 2 for a bad command line, a script that can't be read, a file that won't be replaced or two outputs that would be one file, and 3 if the mix or its labels couldn't be written, a name moved, or the file that's there couldn't be read.
 
 ## How it works
-Each line is shared between the spots around its actor (src/floor.stet), with the shares fading every 20 ms (src/fade.stet). An actor who stands between spots gets one blend of their responses (src/mix.stet). The inputs are then convolved by partitioned overlap-add, on all cores (src/convolve.stet). The butterflies and spectrum products work on sixteen frequencies at once, with AVX-512 or AVX2 on x86-64 (src/fft.stet).
+Each line is shared between the spots around its actor (src/floor.stet), with the shares fading every 20 ms (src/movement.stet). An actor who stands between spots gets one blend of their responses (src/mix.stet). The inputs are then convolved by partitioned overlap-add, on all cores (src/convolve.stet). The butterflies and spectrum products work on sixteen frequencies at once, with AVX-512 or AVX2 on x86-64 (src/fft.stet).
 
 The plays are added afterward (src/plays.stet). Each is multiplied by two envelopes (src/envelope.stet): its own fades (src/tracks.stet), and the dips that all ducked plays share (src/duck.stet).
 
-The mix is made about ten seconds at a time (src/schedule.stet), and written while the next stretch is rendered (src/render.stet). Only that stretch's voices and plays, and the responses that will be needed in the next few minutes, are in memory. A mix that has to be turned down is rendered twice, since its peak isn't known until the end. Signals are held back during a save, and looked for between stretches (src/interrupts.stet). The folder that each output's name leads to is held open throughout, to tell if the name moves and to take turns with other renders (src/place.stet).
+The mix is made about ten seconds at a time (src/schedule.stet), and written while the next stretch is rendered (src/render.stet). Only that stretch's voices and plays, and the responses that will be needed in the next few minutes, are in memory. A mix that has to be turned down is rendered twice, since its peak isn't known until the end. Signals are held back during a save, and looked for between stretches (src/interrupts.stet). The folder that each output's name leads to is held open throughout, to tell if the name moves and to take turns with other renders (src/destination.stet).
 
 These times are on four cores of a Xeon with AVX-512, at 48 kHz with three-second echoes, and include syncing a new file. They're a third longer when the machine's host is busy. With only AVX2, the hour takes about twice as long.
 
@@ -123,7 +123,7 @@ With an hour-long stereo track and a loop under it, the hour takes up to twice a
 - It ends exactly where the last echo has rung out or the last play ends, whichever is later.
 - These proofs follow the samples from when they're mixed until they're handed over to be written. That they're the right samples is only tested.
 
-**Moving** (src/fade.stet, src/floor.stet)
+**Moving** (src/movement.stet, src/floor.stet)
 
 A voice is divided between the spots around its actor, and each spot's part is called its share.
 - Within a line, a share never jumps. It changes no faster than a steady fade from none of the voice to all of it, to within rounding.

@@ -10,14 +10,14 @@ pub type Gain = F64 where 0.0 <= it <= 1e6
 pub type At = Int where -(1 << 20) <= it <= 1 << 34
 
 // A straight line that takes so many frames. The level then stays where it has got to.
-type Ramp { start: At, frames: Int, from: Gain, to: Gain } where 1 <= frames <= 1 << 35
+type GainRamp { start: At, frames: Int, from: Gain, to: Gain } where 1 <= frames <= 1 << 35
 
-fn Ramp.end(self) -> Int { @start + @frames }
+fn GainRamp.end(self) -> Int { @start + @frames }
 
 // How much the level rises from one frame to the next.
-fn Ramp.step(self) -> F64 { (@to - @from) / F64(@frames) }
+fn GainRamp.step(self) -> F64 { (@to - @from) / F64(@frames) }
 
-fn Ramp.level_at(self, frame: At) -> Gain {
+fn GainRamp.level_at(self, frame: At) -> Gain {
   claim never panics
   claim @from <= result <= @to or @to <= result <= @from
 
@@ -30,7 +30,8 @@ fn Ramp.level_at(self, frame: At) -> Gain {
 }
 
 // Each ramp takes over at its start, even if the one before it isn't over.
-pub type Envelope { pub readonly shortest: Int, ramps: List<Ramp> } where 20 <= shortest <= 15_360
+pub type Envelope { pub readonly shortest: Int, ramps: List<GainRamp> }
+  where 20 <= shortest <= 15_360
   claim @ramps.size > 0 and @ramps[0].from == @ramps[0].to
   claim every ramp in @ramps { ramp.frames >= @shortest }
   claim every j in 0..@ramps.size {
@@ -47,7 +48,7 @@ pub fn Envelope.new(level: Gain, start: At, rate: Rate) -> Envelope {
   claim 50 * result.shortest >= rate
 
   shortest = rate.ceil_div(50)
-  Envelope { shortest, ramps: [Ramp { start, frames: shortest, from: level, to: level }] }
+  Envelope { shortest, ramps: [GainRamp { start, frames: shortest, from: level, to: level }] }
 }
 
 // Fades to a level, from wherever the last fade has got to, and returns the frame where it arrives.
@@ -61,7 +62,13 @@ pub fn Envelope.fade(edit self, to: Gain, start: At, end: At) -> Int {
 
   last = @ramps[@ramps.size - 1]
   first = max(start, last.start)
-  ramp = Ramp { start: first, frames: max(end - first, @shortest), from: last.level_at(first), to }
+  ramp = GainRamp {
+    start: first,
+    frames: max(end - first, @shortest),
+    from: last.level_at(first),
+    to,
+  }
+
   @ramps.push(ramp)
   ramp.end()
 }

@@ -3,12 +3,12 @@ part plays
 
 import ./bank
 import ./convolve { Convolver, Filter }
-import ./fade
 import ./fft { Row, lanes }
 import ./level
 import ./library { Library }
 import ./mistakes { Mistakes }
 import ./mix { Mix }
+import ./movement
 import ./schedule { Feed, Schedule, Stretch }
 import ./wav
 import ./words { Word }
@@ -215,7 +215,7 @@ fn Job.feed(self, mix: Mix, feed: Feed, edit samples: [F32]) {
   proved require @can_feed(mix, feed, samples.size)
   claim never panics
 
-  step = fade.step_at(mix.library.rate)
+  step = movement.step_at(mix.library.rate)
   speech = mix.speeches[feed.speech]
   excerpt = @stretch.excerpt_of(speech.line)
   layout = mix.library.header(speech.line.file).layout
@@ -224,7 +224,7 @@ fn Job.feed(self, mix: Mix, feed: Feed, edit samples: [F32]) {
   gain = F32(level.ratio_of(speech.line.decibels))
   offset = @stretch.start + feed.block * samples.size - speech.line.start
   end = min(offset + samples.size, speech.line.frames)
-  for piece in fade.pieces(speech.sends[feed.send].shares, max(offset, 0), end, step) {
+  for piece in movement.pieces(speech.sends[feed.send].shares, max(offset, 0), end, step) {
     prove excerpt.from <= piece.from and piece.from + piece.count <= excerpt.from + excerpt.frames
     bytes = voice[(piece.from - excerpt.from) * size..][..piece.count * size]
     wav.add_samples(

@@ -1,4 +1,4 @@
-// A label track, which marks each line and play in an audio editor.
+// Labels, which mark each line and play in an audio editor.
 import system { Setting }
 import ./cue_sheet
 import ./stage { Scene }
@@ -10,13 +10,13 @@ pub fn of(scene: Scene, rate: Rate) -> Text {
   proved require every line in scene.lines { line.frames <= wav.max_frames }
   claim never panics
 
-  var track = ""
+  var text = ""
   for entry in cue_sheet.entries(scene) {
     title = without_controls("{entry.name}: {entry.file.text}")
-    track.add("{seconds(entry.start, rate)}\t{seconds(entry.end, rate)}\t{title}\n")
+    text.add("{seconds(entry.start, rate)}\t{seconds(entry.end, rate)}\t{title}\n")
   }
 
-  track
+  text
 }
 
 fn seconds(frame: Size, rate: Rate) -> Text {
@@ -58,7 +58,7 @@ const times_size = 64
 
 // Whether each of a file's lines is a label that `of` could have made. `read_first(n)` gives its
 // first n bytes. It's only read whole if it starts like one, since a recording can be huge.
-pub fn could_be_track<E>(size: Size, read_first: fn(Size) -> List<u8> fails E) -> Bool {
+pub fn could_be_labels<E>(size: Size, read_first: fn(Size) -> List<u8> fails E) -> Bool {
   claim never panics
 
   if after_times(read_first(min(size, times_size))) is none { return false }

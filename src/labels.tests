@@ -36,11 +36,11 @@ test "the labels are named after the mix" {
   expect path_for(mix).display() == expected
 }
 
-fn passes(file: [u8]) -> Bool { could_be_track(file.size, count => copy file[..count]) }
+fn passes(file: [u8]) -> Bool { could_be_labels(file.size, count => copy file[..count]) }
 
 const label = "0.500000\t3.590000\tmara: voices/mara-01.wav\n"
 
-test "a file isn't a label track if any line differs from a label in form" {
+test "a file isn't taken for labels if any line differs from a label in form" {
   other = each(
     "notes\n",
     "\n",
@@ -62,7 +62,7 @@ expect not passes(label.trim_end())
 expect not passes(concat([label.trim_end(), [0xff], "\n"]))
 
 test "only the start of a recording is read" {
-  expect not could_be_track(1 << 32, count => {
+  expect not could_be_labels(1 << 32, count => {
     expect count <= 1024
     List<u8>.filled(count, 0)
   })

@@ -37,7 +37,7 @@ pub spec fn Library.is_blamed_by(self, found: Mistakes) -> Bool {
 pub data Unreadable { reason: Text }
 
 // The script has no lines and no plays, so there's nothing to mix.
-pub data NobodySpeaks {}
+pub data NothingToMix {}
 
 // Returns each file where it's first named, with the responses first.
 pub fn files_in(script: Script) -> List<Word> {
@@ -95,7 +95,7 @@ pub fn load(script: Script, header_of: fn(Str) -> Header fails Unreadable) -> Li
   }
 
   if not found.is_empty() { fail Mistakes { all: found } }
-  if not script.cues.any(cue => cue.file() is not none) { fail NobodySpeaks {} }
+  if not script.cues.any(cue => cue.file() is not none) { fail NothingToMix {} }
   (_, rate) = first else panic("a cue's file was loaded")
   Library { rate, headers, script: proof_only(script) }
 }

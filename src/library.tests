@@ -28,5 +28,5 @@ test "each bad file is reported once, where it's first named" {
 }
 
 test "a script needs a line" {
-  expect loaded(["space hall", each("", "spot a at 0 0 uses mono")]) fails NobodySpeaks {}
+  expect loaded(["space hall", each("", "spot a at 0 0 uses mono")]) fails NothingToMix {}
 }

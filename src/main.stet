@@ -6,13 +6,13 @@ import io
 import sockets { Signals }
 import system
 import ./cue_sheet
+import ./destination { Destination }
 import ./interrupts { Interrupted, Watch }
 import ./labels
 import ./level { protected }
-import ./library { Library, NobodySpeaks }
+import ./library { Library, NothingToMix }
 import ./mistakes { Mistakes }
 import ./mix { Mix }
-import ./place { Place }
 import ./render { Written }
 import ./sample/files as sample_files
 import ./schedule
@@ -139,7 +139,7 @@ fn Source.prepare(self) -> Production {
   } catch failure {
     fail match failure {
       Mistakes(found) => @failure(found)
-      NobodySpeaks(_) =>
+      NothingToMix(_) =>
         Failure.mistakes("{@name}: nobody says anything, so there's nothing to mix")
     }
   }
@@ -158,8 +158,8 @@ fn check(source: Source, options: Check) {
   io.write_stdout(listing) catch e { fail Failure.not_written("{e}") }
 }
 
-// A label track, and where it goes.
-type LabelFile { place: Place, text: Text }
+// The labels, and where they go.
+type LabelFile { destination: Destination, text: Text }
 
 fn render_to_file(source: Source, out: Path, format: Format, labels_out: Path?) {
   // The only writes are atomic saves, to a path that was found not to be an input.
@@ -180,8 +180,8 @@ fn render_to_file(source: Source, out: Path, format: Format, labels_out: Path?) 
 
   // Only labels that this render has saved are ever taken back.
   claim before put_back(saved, _, _, _) {
-    labels_out == saved.place.path
-      and file_changes.save_by_writer(saved.place.path, _, _) returned _
+    labels_out == saved.destination.path
+      and file_changes.save_by_writer(saved.destination.path, _, _) returned _
   }
 
   // What's there was also found to be nothing that has to be kept.
@@ -205,23 +205,24 @@ fn render_to_file(source: Source, out: Path, format: Format, labels_out: Path?) 
 
   mix = Mix.new(production.script.spaces, production.scene, production.library)
   refuse_if_too_long(source, mix, format)
-  place = place_of(out)
+  destination = destination_of(out)
   label_file = if labels_out is some(path) {
-    LabelFile { place: place_of(path), text: labels.of(production.scene, rate) }
+    LabelFile { destination: destination_of(path), text: labels.of(production.scene, rate) }
   } else {
     none
   }
 
-  if label_file is some(wanted) { refuse_if_one_file(place, wanted.place) }
+  if label_file is some(wanted) { refuse_if_one_file(destination, wanted.destination) }
   refuse_if_kept(out, :mix)
   if labels_out is some(path) { refuse_if_kept(path, :labels) }
 
   peak = interrupts.watch(watch => {
     // Most mixes aren't too loud, and are saved at the first try. The others' peaks are then known.
-    found =
-      save_mix(source, production.sounds, mix, place, label_file, format, level.ceiling, watch)
+    found = save_mix(
+      source, production.sounds, mix, destination, label_file, format, level.ceiling, watch,
+    )
     if found > level.ceiling
-        and save_mix(source, production.sounds, mix, place, label_file, format, found, watch)
+        and save_mix(source, production.sounds, mix, destination, label_file, format, found, watch)
           != found {
       fail Failure.mistakes("{source.name}: one of its sounds changed while it was being mixed")
     }
@@ -237,7 +238,7 @@ fn render_to_file(source: Source, out: Path, format: Format, labels_out: Path?) 
   if label_file is some(written) {
     count = written.text.count("\n")
     noun = if count == 1 { "label" } else { "labels" }
-    Log.line(system.unquoted_line("wrote {written.place.path.display()}: {count} {noun}"))
+    Log.line(system.unquoted_line("wrote {written.destination.path.display()}: {count} {noun}"))
   }
 }
 
@@ -267,7 +268,7 @@ fn save_mix(
   source: Source,
   sounds: SoundFiles,
   mix: Mix,
-  out: Place,
+  out: Destination,
   label_file: LabelFile?,
   format: Format,
   loudest: F32,
@@ -290,7 +291,7 @@ fn save_mix(
       // peak.
       found = peak_of(mix, sounds, format, loudest, watch)
       if not is_null_device(out.path) { unwritten = e }
-      refuse_if_moved(out, label_file?.place)
+      refuse_if_moved(out, label_file?.destination)
       found
     }
   } catch failure {
@@ -306,10 +307,10 @@ fn save_mix(
   peak
 }
 
-spec fn were_saved(out: Place, label_file: LabelFile?) -> Bool {
+spec fn were_saved(out: Destination, label_file: LabelFile?) -> Bool {
   file_changes.save_by_writer(out.path, _, _) returned _
     and if label_file is some(saved) {
-      file_changes.save_by_writer(saved.place.path, _, _) returned _
+      file_changes.save_by_writer(saved.destination.path, _, _) returned _
     }
 }
 
@@ -318,7 +319,7 @@ fn save_files(
   source: Source,
   sounds: SoundFiles,
   mix: Mix,
-  out: Place,
+  out: Destination,
   label_file: LabelFile?,
   format: Format,
   loudest: F32,
@@ -340,17 +341,21 @@ fn save_files(
   claim not (file_changes.save_by_writer(_, true, _) returned _)
     or (last must_be_kept(out.path, :mix) returned false and is_no_input(out.path, source, sounds))
   claim before file_changes.save_by_writer(path, durable, _) {
-    if durable { path == out.path } else { label_file?.place.path == path and write_mix returned _ }
+    if durable {
+      path == out.path
+    } else {
+      label_file?.destination.path == path and write_mix returned _
+    }
   }
 
   claim before must_be_kept(_, _) { file_changes.Writer.sync returned _ }
 
   // Each look goes by a name, so it only counts if the names are then found not to have moved.
   claim not (file_changes.save_by_writer(_, true, _) returned _)
-    or after must_be_kept returned _ { refuse_if_moved(out, label_file?.place) returned _ }
+    or after must_be_kept returned _ { refuse_if_moved(out, label_file?.destination) returned _ }
 
   // Labels are only saved once it's this render's turn at the mix's folder.
-  claim before save_labels(_, _) { Place.take_turn(out) returned _ }
+  claim before save_labels(_, _) { Destination.take_turn(out) returned _ }
 
   // However it ends, labels that it has saved are joined by their mix, or go to `put_back`.
   claim not (save_labels returned _)
@@ -360,7 +365,7 @@ fn save_files(
   var peak: F32 = 0.0, earlier: Earlier? = none, turn: io.Lock? = none
   file_changes.save_by_writer(out.path, (edit file) => {
     // A save follows the name just once, as it begins, and the name could move away and back.
-    refuse_if_moved(out, label_file?.place)
+    refuse_if_moved(out, label_file?.destination)
     peak = write_mix(edit file, sounds, mix, format, loudest, watch).peak
 
     // A file may have been put there meanwhile, and the sync can be much of that time.
@@ -372,41 +377,41 @@ fn save_files(
 
     refuse_if_input(out.path, source, sounds)
     refuse_if_kept(out.path, :mix)
-    refuse_if_moved(out, label_file?.place)
+    refuse_if_moved(out, label_file?.destination)
   }) catch failure {
     if label_file is some(saved) and earlier is some(found) {
       put_back(saved, out, found, may_be_saved: failure is io.Error(_))
     }
 
     // A move can make other things go wrong first, and is then what's reported.
-    if failure is not Interrupted(_) { refuse_if_moved(out, label_file?.place) }
+    if failure is not Interrupted(_) { refuse_if_moved(out, label_file?.destination) }
     fail failure
   }
 
   confirm_name(out)
   if label_file is some(saved) {
-    confirm_name(saved.place)
+    confirm_name(saved.destination)
     confirm_labels(saved)
   }
 
   // No other render with labels has come between the two renames, or before any `put_back`.
   _ = take turn
   out.tidy()
-  if label_file is some(saved) { saved.place.tidy() }
+  if label_file is some(saved) { saved.destination.tidy() }
   peak
 }
 
-fn refuse_if_moved(out: Place, track: read Place?) {
+fn refuse_if_moved(out: Destination, labels_out: read Destination?) {
   claim if succeeds {
-    Place.has_moved(out) returned false
-      and if track is some(place) { Place.has_moved(place) returned false }
+    Destination.has_moved(out) returned false
+      and if labels_out is some(destination) { Destination.has_moved(destination) returned false }
   }
 
   moved = {
     if out.has_moved() {
       out.path
-    } else if track is some(place) and place.has_moved() {
-      place.path
+    } else if labels_out is some(destination) and destination.has_moved() {
+      destination.path
     } else {
       return
     }
@@ -419,9 +424,9 @@ fn refuse_if_moved(out: Place, track: read Place?) {
 
 // A name may have moved since the last look. The files are saved by now, so a disk that fails here
 // mustn't fail the render, and that can pass for a link that has moved.
-fn confirm_name(place: Place) {
-  if ((not place.is_reached() and place.has_moved()) catch _ { false }) {
-    name = place.path.display()
+fn confirm_name(destination: Destination) {
+  if ((not destination.is_reached() and destination.has_moved()) catch _ { false }) {
+    name = destination.path.display()
     fail Failure.not_written(
       "{name} moved just as the mix was saved, so look where it used to lead"
     )
@@ -430,8 +435,8 @@ fn confirm_name(place: Place) {
 
 // Another render can have replaced the labels where there's no lock, and any other program can.
 fn confirm_labels(saved: LabelFile) {
-  if not (saved.place.holds(saved.text) catch e { e.reason is not :missing }) {
-    name = saved.place.path.display()
+  if not (saved.destination.holds(saved.text) catch e { e.reason is not :missing }) {
+    name = saved.destination.path.display()
     fail Failure.not_written(
       "{name} changed just as the mix was saved, so the labels may not fit the mix"
     )
@@ -443,25 +448,25 @@ type Earlier { mix: io.Stat?, labels: Snapshot }
 
 // This comes just before the rename of the mix at `out`, so that labels that can't be saved leave
 // the earlier mix. The mix's sync of their folder makes both names last.
-fn save_labels(wanted: LabelFile, out: Place) -> Earlier {
+fn save_labels(wanted: LabelFile, out: Destination) -> Earlier {
   // It too looks again at what it replaces, once the labels are on the disk.
   claim not (file_changes.save_by_writer returned _)
-    or must_be_kept(wanted.place.path, :labels) returned false
+    or must_be_kept(wanted.destination.path, :labels) returned false
   claim before must_be_kept(_, _) { file_changes.Writer.sync returned _ }
   claim not (file_changes.save_by_writer returned _)
-    or after must_be_kept returned _ { refuse_if_moved(out, wanted.place) returned _ }
+    or after must_be_kept returned _ { refuse_if_moved(out, wanted.destination) returned _ }
 
   var earlier: Earlier? = none
-  file_changes.save_by_writer(wanted.place.path, durable: false, (edit file) => {
-    refuse_if_moved(out, wanted.place)
+  file_changes.save_by_writer(wanted.destination.path, durable: false, (edit file) => {
+    refuse_if_moved(out, wanted.destination)
     file.add(wanted.text)
     file.sync()
-    refuse_if_kept(wanted.place.path, :labels)
-    earlier = Earlier { mix: out.stat(), labels: file_changes.snapshot(wanted.place.path) }
+    refuse_if_kept(wanted.destination.path, :labels)
+    earlier = Earlier { mix: out.stat(), labels: file_changes.snapshot(wanted.destination.path) }
 
     // A mix that's going to be refused mustn't change the labels.
     refuse_if_kept(out.path, :mix)
-    refuse_if_moved(out, wanted.place)
+    refuse_if_moved(out, wanted.destination)
   }) catch io.Error(e) {
     fail Failure.not_written("{e}")
   }
@@ -471,17 +476,18 @@ fn save_labels(wanted: LabelFile, out: Place) -> Earlier {
 
 // Undoes `save_labels` when the mix's save has failed. If that failed at its very end, the mix
 // `may_be_saved` all the same, and then the labels fit it.
-fn put_back(saved: LabelFile, out: Place, earlier: Earlier, may_be_saved: Bool) {
+fn put_back(saved: LabelFile, out: Destination, earlier: Earlier, may_be_saved: Bool) {
   // It only changes the labels, and only if they're still as they were saved.
-  claim never uses files except [files.read, Place.restore]
-  claim before Place.restore(place, _) {
-    identical(place, saved.place) and last Place.holds(saved.place, saved.text.bytes) returned true
+  claim never uses files except [files.read, Destination.restore]
+  claim before Destination.restore(destination, _) {
+    identical(destination, saved.destination)
+      and last Destination.holds(saved.destination, saved.text.bytes) returned true
   }
 
   {
     if may_be_saved and out.stat()?.inode != earlier.mix?.inode { return }
-    if not saved.place.holds(saved.text) { fail io.error(saved.place.path, :changed) }
-    saved.place.restore(earlier.labels)
+    if not saved.destination.holds(saved.text) { fail io.error(saved.destination.path, :changed) }
+    saved.destination.restore(earlier.labels)
   } catch e {
     Log.line(system.unquoted_line("rooms: the labels may not fit the mix any more: {e}"))
   }
@@ -574,15 +580,15 @@ fn refuse_if_input(out: Path, source: Source, sounds: SoundFiles) {
   }
 }
 
-fn place_of(path: Path) -> Place {
+fn destination_of(path: Path) -> Destination {
   claim if succeeds { result.path == path }
 
-  Place.of(path) catch e { fail Failure.not_written("{e}") }
+  Destination.of(path) catch e { fail Failure.not_written("{e}") }
 }
 
-fn refuse_if_one_file(mix: Place, track: Place) {
-  if (mix.is_same(track) catch e { fail Failure.not_written("{e}") }) {
-    names = "{mix.path.display()} and {track.path.display()}"
+fn refuse_if_one_file(mix: Destination, labels_out: Destination) {
+  if (mix.is_same(labels_out) catch e { fail Failure.not_written("{e}") }) {
+    names = "{mix.path.display()} and {labels_out.path.display()}"
     fail Failure.refused(
       "the mix and its labels would be one file, since {names} lead to the same place"
     )
@@ -609,7 +615,7 @@ fn must_be_kept(path: Path, output: Output) -> Bool {
   size = file.size()
   size > 0 and not match output {
     :mix => wav.could_be_mix(size, (at, count) => sound_files.read_part(file, at, count))
-    :labels => labels.could_be_track(size, count => sound_files.read_part(file, 0, count))
+    :labels => labels.could_be_labels(size, count => sound_files.read_part(file, 0, count))
   }
 }
 

@@ -1027,10 +1027,10 @@ fn whole_render() -> (List<u8>, Text) {
 
 // Says whether the mix and its labels are each the old one or the new.
 fn ages(whole: (List<u8>, Text)) -> Text {
-  (mix, track) = (saved_mix(), read_file("mix.txt"))
-  expect (mix == old_mix() or mix == whole.0) and (track == old_labels or track == whole.1)
+  (mix, text) = (saved_mix(), read_file("mix.txt"))
+  expect (mix == old_mix() or mix == whole.0) and (text == old_labels or text == whole.1)
   mix_age = if mix == whole.0 { "new" } else { "old" }
-  labels_age = if track == whole.1 { "new" } else { "old" }
+  labels_age = if text == whole.1 { "new" } else { "old" }
   "{mix_age} mix, {labels_age} labels"
 }
 
@@ -1179,9 +1179,9 @@ test "any label marks just the samples of the mix in which its line or play is h
       expect run_command("render scene.txt mix.wav --labels").exit_code == 0
     }
 
-    track = read_file("mix.txt") else panic("there are no labels")
-    expect run_command("check scene.txt --labels").stdout == track
-    [start, end, _] = track.split('\t').list() else panic("it should have one label")
+    text = read_file("mix.txt") else panic("there are no labels")
+    expect run_command("check scene.txt --labels").stdout == text
+    [start, end, _] = text.split('\t').list() else panic("it should have one label")
     marked = [start, end].map(it => ((it.to_float() else panic("it's a time")) * F64(rate)).round())
     left = signals.sound_of(saved_mix()).left
     expect left.find_where(it => it > 1e-5).map(it => F64(it)) == marked[0]
@@ -1329,22 +1329,22 @@ test "wherever links lead, a render saves two files and changes no other, or els
     var expected = all_files()
     result = run_command(render_labels)
 
-    (some(mix), some(track)) = (end_of(:mix_wav, contents), end_of(:mix_txt, contents)) else {
+    (some(mix), some(labels_end)) = (end_of(:mix_wav, contents), end_of(:mix_txt, contents)) else {
       expect result.exit_code == 3 and all_files() == expected
       return
     }
 
-    if mix == track {
+    if mix == labels_end {
       expect result == one_file
     } else if contents[Int(mix)] is :earlier_labels | :mono_take {
       expect result == not_a_mix("mix.wav")
-    } else if contents[Int(track)] is :earlier_mix | :mono_take {
+    } else if contents[Int(labels_end)] is :earlier_mix | :mono_take {
       expect result == not_labels
     } else {
       expect result.exit_code == 0 and run_command("render play/scene.txt plain.wav").exit_code == 0
       expected["plain.wav"] = read_file_bytes("plain.wav") else panic("it was rendered")
       expected[mix.path.display()] = expected["plain.wav"]
-      expected[track.path.display()] = copy new_labels.bytes
+      expected[labels_end.path.display()] = copy new_labels.bytes
     }
 
     expect all_files() == expected
@@ -1388,15 +1388,15 @@ test "whichever call to the disk fails, the mix and its labels are as they were,
   (is_first, is_linked) = (each(false, true), each(false, true))
   with_scene(() => {
     if is_linked { put(:mix_txt, :link(:spare)) }
-    track = if is_linked { "spare" } else { "mix.txt" }
+    labels_name = if is_linked { "spare" } else { "mix.txt" }
     expect run_command(render_labels).exit_code == 0
     whole = all_files()
     var failures = List<Text>(), call = 0
     loop {
       write_file("mix.wav", old_mix())
-      write_file(track, old_labels)
+      write_file(labels_name, old_labels)
       if is_first {
-        for name in ["mix.wav", track] { remove_file(name) }
+        for name in ["mix.wav", labels_name] { remove_file(name) }
       }
 
       before = all_files()
@@ -1558,7 +1558,7 @@ test "however and whenever a name moves, no file is lost, and a render that succ
   with_scene(() => {
     move.set_up(level)
     expect run_command("render play/scene.txt mix.wav --labels").exit_code == 0
-    (whole, track) = (saved_mix(), read_file("mix.txt"))
+    (whole, text) = (saved_mix(), read_file("mix.txt"))
     remove_file("mix.wav")
 
     // What the files would be with no render. A take only comes while it's in time to be seen.
@@ -1595,7 +1595,7 @@ test "however and whenever a name moves, no file is lost, and a render that succ
       expect not is_saving()
       is_at_names = result.exit_code == 0
         and by_name("play/out/mix.wav") == whole
-        and (not is_labeled or by_name("play/out/mix.txt")?.utf8() == track)
+        and (not is_labeled or by_name("play/out/mix.txt")?.utf8() == text)
       match latest {
         :not_begun => expect is_at_names
           or (is_untouched and (result.exit_code != 0 or move is :linked_to_null))

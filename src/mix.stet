@@ -4,9 +4,9 @@
 import parallel
 import ./duck
 import ./envelope { Envelope }
-import ./fade { Share, SpotId }
 import ./fft
 import ./library { Library }
+import ./movement { Share, SpotId }
 import ./script { Space }
 import ./stage { Line, Play, Scene }
 import ./wav
@@ -53,7 +53,8 @@ pub spec fn Speech.fits(self, library: Library, buses: Int) -> Bool {
   library.has_length(@line.file, @line.frames)
     and 0 < @line.frames <= wav.max_frames
     and every send in @sends {
-      send.bus < buses and send.shares.size == @line.frames.ceil_div(fade.step_at(library.rate)) + 1
+      send.bus < buses
+        and send.shares.size == @line.frames.ceil_div(movement.step_at(library.rate)) + 1
     }
 }
 
@@ -76,10 +77,12 @@ pub fn Mix.new(spaces: [Space], scene: Scene, library: Library) -> Mix {
   claim identical(result.plays, scene.plays)
 
   plans = spaces.map(space => space.spots.map(spot => spot.point))
-  step = fade.step_at(library.rate)
-  var shared =
-    parallel.map(scene.lines, line => fade.shares_of(line, scene.walks[line.actor], plans, step))
-  fade.join_lines(scene.lines, edit shared, proof_only(plans), step)
+  step = movement.step_at(library.rate)
+  var shared = parallel.map(
+    scene.lines,
+    line => movement.shares_of(line, scene.walks[line.actor], plans, step),
+  )
+  movement.join_lines(scene.lines, edit shared, proof_only(plans), step)
   Mix { ..route(spaces, scene.lines, shared, library), plays: scene.plays }
 }
 
@@ -103,7 +106,7 @@ fn route(
   proved require shared.size == lines.size and every n, by_spot in shared {
     every id, shares in by_spot {
       is_spot(id, spaces)
-        and shares.size == lines[n].frames.ceil_div(fade.step_at(library.rate)) + 1
+        and shares.size == lines[n].frames.ceil_div(movement.step_at(library.rate)) + 1
     }
   }
 

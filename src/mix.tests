@@ -283,12 +283,12 @@ fn plain_mix(cues: [Str], sounds: Sounds) -> List<F64> {
   parsed = script.parse("{set}\n{cues.join("\n")}")
   scene = stage.follow(parsed, sounds.library())
   plans = parsed.spaces.map(space => space.spots.map(spot => spot.point))
-  step = fade.step_at(sounds.rate)
+  step = movement.step_at(sounds.rate)
   var mix = List<F64>()
   for line in scene.lines {
     voice = sounds.voices[line.file.text]
     gain = F64(10.0).pow(line.decibels / 20.0)
-    for id, shares in fade.shares_of(line, scene.walks[line.actor], plans, step) {
+    for id, shares in movement.shares_of(line, scene.walks[line.actor], plans, step) {
       faded = List.filled_by(voice.size, t => {
         (before, after) = (F64(shares[t / step]), F64(shares[t / step + 1]))
         F32(gain * voice[t] * (before + (after - before) * F64(t % step) / F64(step)))

@@ -75,7 +75,7 @@ pub fn write<E>(
     peak = measured.peak
     coming.truncate(job.stretch.frames * format.frame_size())
     coming.grow_to(job.stretch.frames * format.frame_size(), 0)
-    (later, stretch) = parallel.both_complete(
+    (later, rendered) = parallel.both_complete(
       () => {
         if peak <= loudest { send(ready, edit sent, add) }
         next_job(edit schedule, replace(edit spare, []), read)
@@ -97,7 +97,7 @@ pub fn write<E>(
     )
 
     next = later
-    measured = measured.followed_by(stretch)
+    measured = measured.followed_by(rendered)
     swap(edit ready, edit coming)
     spare = take job.bytes
   }

@@ -3,9 +3,9 @@ part stretch
 
 import ./bank { Bank, Load }
 import ./convolve { Input, Tap }
-import ./fade
 import ./fft { BlockSize }
 import ./mix { Mix, max_end }
+import ./movement
 import ./stage { Line }
 
 // Each stretch reads all of its responses from memory, so a longer one is a little faster, and
@@ -333,7 +333,7 @@ fn Schedule.group_feeds(self, edit stretch: Stretch) {
 fn Schedule.taps_of(self, bus: Size) -> List<Tap> {
   proved require @has_loaded(bus)
   claim never panics
-  claim plays(result, @mix, bus, @bank.held)
+  claim are_taps_of(result, @mix, bus, @bank.held)
 
   @mix.buses[bus].map(part => Tap { filter: @bank.filters[part.response], weight: part.share })
 }
@@ -431,11 +431,11 @@ fn has_share(mix: Mix, n: Size, k: Size, at: Size, end: Size) -> Bool {
 
   speech = mix.speeches[n]
   line = speech.line
-  fade.has_share(
+  movement.has_share(
     speech.sends[k].shares,
     max(at - line.start, 0),
     (end - line.start).clamp(0, line.frames),
-    fade.step_at(mix.library.rate),
+    movement.step_at(mix.library.rate),
   )
 }
 

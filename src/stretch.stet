@@ -43,7 +43,7 @@ pub spec fn is_due(mix: Mix, n: Size, k: Size, at: Int, end: Int) -> Bool {
   speech = mix.speeches.get(n) else return false
   send = speech.sends.get(k) else return false
   any frame in max(at - speech.line.start, 0)..min(end - speech.line.start, speech.line.frames) {
-    fade.is_heard(send.shares, frame, fade.step_at(mix.library.rate))
+    movement.is_heard(send.shares, frame, movement.step_at(mix.library.rate))
   }
 }
 
@@ -111,10 +111,10 @@ pub spec fn Stretch.is_wired(self, mix: Mix, held: [Size]) -> Bool {
 spec fn takes(input: Input, feed: Feed, buses: [List<Tap>], mix: Mix, held: [Size]) -> Bool {
   input.block == feed.block
     and input.bus < buses.size
-    and plays(buses[input.bus], mix, feed.bus, held)
+    and are_taps_of(buses[input.bus], mix, feed.bus, held)
 }
 
-spec fn plays(taps: [Tap], mix: Mix, bus: Size, held: [Size]) -> Bool {
+spec fn are_taps_of(taps: [Tap], mix: Mix, bus: Size, held: [Size]) -> Bool {
   opaque
 
   parts = mix.buses.get(bus) else return false

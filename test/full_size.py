@@ -50,13 +50,15 @@ def render(cues, *options):
 
 
 def test_a_motionless_actor_matches_direct_convolution():
-    # The line crosses frame 393,216, where one thread's work ends and the next one's begins.
+    # The line crosses from one of the convolver's blocks into the next at frame 393,216, and its
+    # echo from one stretch of the mix into the next at frame 524,288.
     start = 7 * RATE
     render(["0 pip enters at pool in cave", "7 pip says voices/pip-04.wav"])
     [voice] = read("demo/voices/pip-04.wav")
     backward = voice[::-1]
     end = start + len(voice) + ECHO - 1
-    frames = [*range(start, end, 2999), *range(393_200, 393_232), *range(end - 8, end)]
+    frames = [*range(start, end, 2999), *range(end - 8, end)]
+    frames += [*range(393_200, 393_232), *range(524_272, 524_304)]
     worst = 0
     for ear, response in zip(read("mix.wav"), read("demo/rooms/cave-pool.wav")):
         assert len(ear) == end and len(response) == ECHO

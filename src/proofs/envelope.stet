@@ -17,7 +17,7 @@ proof fn takes_over(envelope: Envelope, n: Size, m: Size, frame: At) {
   if m > n { takes_over(envelope, n, m - 1, frame) }
 }
 
-proof fn ramps_never_jump(ramp: Ramp, frame: At, next: At, loudest: Gain, shortest: Int) {
+proof fn ramps_never_jump(ramp: GainRamp, frame: At, next: At, loudest: Gain, shortest: Int) {
   require next == frame + 1, ramp.from <= loudest, ramp.to <= loudest, 20 <= shortest <= ramp.frames
   claim (ramp.level_at(next) - ramp.level_at(frame)).abs() <= loudest / F64(shortest) + 1e-7
 
@@ -37,7 +37,7 @@ proof fn ramps_never_jump(ramp: Ramp, frame: At, next: At, loudest: Gain, shorte
 }
 
 // From any of its frames, a ramp goes on by its step.
-proof fn is_straight(ramp: Ramp, start: At, frame: At) {
+proof fn is_straight(ramp: GainRamp, start: At, frame: At) {
   require ramp.start <= start <= frame <= ramp.end()
   claim (ramp.level_at(start) + ramp.step() * F64(frame - start) - ramp.level_at(frame)).abs()
     <= 2e-8
@@ -54,7 +54,7 @@ proof fn is_straight(ramp: Ramp, start: At, frame: At) {
   )
 }
 
-proof fn is_on_line(ramp: Ramp, frame: At) {
+proof fn is_on_line(ramp: GainRamp, frame: At) {
   require ramp.start <= frame <= ramp.end()
   claim (ramp.from + ramp.step() * F64(frame - ramp.start) - ramp.level_at(frame)).abs() <= 5e-9
   claim (ramp.step() * F64(frame - ramp.start)).abs() <= 1.1e6

@@ -8,9 +8,9 @@ import ./interrupts { Watch }
 
 // `path` is the name as it was typed. It led to `name` in `folder`, which is held open so that
 // no other folder can pass for it.
-pub type Place { pub readonly path: Path, folder_path: Path, folder: io.Folder, name: Text }
+pub type Destination { pub readonly path: Path, folder_path: Path, folder: io.Folder, name: Text }
 
-pub fn Place.of(path: Path) -> Place {
+pub fn Destination.of(path: Path) -> Destination {
   claim if succeeds { result.path == path }
 
   target = file_details.resolve_link(path) catch io.Error { reason: :denied, .. } {
@@ -24,40 +24,48 @@ pub fn Place.of(path: Path) -> Place {
   folder = io.Folder.open_to_edit(folder_path) catch e { fail io.error(path, e.reason) }
 
   // A path that ends in . or .. has no name of its own, and is left for the save to refuse.
-  Place { path, folder_path, folder, name: system.decode_file_name(target.name()?.bytes else []) }
+  Destination {
+    path,
+    folder_path,
+    folder,
+    name: system.decode_file_name(target.name()?.bytes else []),
+  }
 }
 
-pub fn Place.is_same(self, other: Place) -> Bool {
+pub fn Destination.is_same(self, other: Destination) -> Bool {
   (here, there) = (file_details.metadata_of(@folder), file_details.metadata_of(other.folder))
   @name == other.name and (here.device, here.inode) == (there.device, there.inode)
 }
 
-// Whether the path now leads to another place, or to none. A link into a missing folder is denied.
-pub fn Place.has_moved(self) -> Bool {
-  now = Place.of(@path) catch io.Error { reason: :missing | :not_folder | :invalid | :denied, .. } {
+// Whether the path now leads somewhere else, or nowhere. A link into a missing folder is denied.
+pub fn Destination.has_moved(self) -> Bool {
+  now = Destination.of(@path) catch io.Error {
+    reason: :missing | :not_folder | :invalid | :denied,
+    ..,
+  } {
     return true
   }
 
   not @is_same(now)
 }
 
-// Whether the path leads to the very file that's at this place.
-pub fn Place.is_reached(self) -> Bool {
+// Whether the path leads to the very file that's here.
+pub fn Destination.is_reached(self) -> Bool {
   io.stat(@path) is some(reached) and @stat() is some(here) and reached.is_same_file(here)
 }
 
 // Removes the unfinished files that killed saves have left in the folder, if it can. A save by
 // itself misses those that were written beside another.
-pub fn Place.tidy(self) {
+pub fn Destination.tidy(self) {
   _ = file_changes.remove_temps(@folder_path) catch _ { 0 }
 }
 
 // These go by the folder that's held open, wherever the path leads by now.
-pub fn Place.stat(self) -> io.Stat? { @folder.stat(@name) }
+pub fn Destination.stat(self) -> io.Stat? { @folder.stat(@name) }
 
-pub fn Place.holds(self, contents: [u8]) -> Bool { @folder.read(@name) == contents }
+pub fn Destination.holds(self, contents: [u8]) -> Bool { @folder.read(@name) == contents }
 
-pub fn Place.restore(self, earlier: Snapshot) {
+pub fn Destination.restore(self, earlier: Snapshot) {
   // It changes no other name.
   claim never uses files except [io.Folder.save, io.Folder.remove]
   claim before io.Folder.save(folder, name) { identical(folder, @folder) and name == @name }
@@ -72,7 +80,7 @@ pub fn Place.restore(self, earlier: Snapshot) {
 
 // Waits until no other render has the folder's lock, and takes it. Locking the folder leaves no
 // file behind, even after a kill. Returns none if it can't be locked, as on some network disks.
-pub fn Place.take_turn(self, watch: Watch) -> io.Lock? {
+pub fn Destination.take_turn(self, watch: Watch) -> io.Lock? {
   var waited = 0s
   loop {
     {

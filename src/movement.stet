@@ -127,7 +127,7 @@ fn shares_at(by_spot: Map<SpotId, List<Share>>, frame: Size, step: Step) -> Map<
 
   var found = Map<SpotId, Share>()
   for id, shares in by_spot {
-    ramp = Ramp { from: shares[frame / step], to: shares[frame / step + 1], step }
+    ramp = ShareRamp { from: shares[frame / step], to: shares[frame / step + 1], step }
     share = ramp.share_at(F32(frame % step))
     if share > 0.0 { found[id] = min(share, 1.0) }  // Only rounding could take it past 0 or 1.
   }
@@ -168,7 +168,7 @@ pub fn has_share(shares: [Share], first: Size, end: Size, step: Step) -> Bool {
 }
 
 // Frames of a voice that are all in one step, with that step's ramp.
-pub data Piece { from: Size, count: Size, ramp: Ramp }
+pub data Piece { from: Size, count: Size, ramp: ShareRamp }
 
 // The share of its frame i.
 pub inline fn Piece.share_at(self, i: F32) -> F32 { @ramp.share_at(F32(@from % @ramp.step) + i) }
@@ -177,7 +177,7 @@ pub spec fn Piece.follows(self, shares: [Share], step: Step) -> Bool {
   k = @from / step
   0 < @count <= step - @from % step
     and k + 1 < shares.size
-    and identical(@ramp, Ramp { from: shares[k], to: shares[k + 1], step })
+    and identical(@ramp, ShareRamp { from: shares[k], to: shares[k + 1], step })
 }
 
 // Divides a voice's frames from `first` up to `end` into the steps in which a spot has a share.
@@ -204,7 +204,11 @@ pub fn pieces(shares: [Share], first: Size, end: Size, step: Step) -> List<Piece
     k = at / step
     count = min(step - at % step, end - at)
     if shares[k] > 0.0 or shares[k + 1] > 0.0 {
-      found.push(Piece { from: at, count, ramp: Ramp { from: shares[k], to: shares[k + 1], step } })
+      found.push(Piece {
+        from: at,
+        count,
+        ramp: ShareRamp { from: shares[k], to: shares[k + 1], step },
+      })
     }
 
     at += count
@@ -218,13 +222,15 @@ spec fn times_in(all: [Piece], frame: Int) -> Int {
 }
 
 // A share's path through one step.
-pub data Ramp { from: Share, to: Share, step: Step }
+pub data ShareRamp { from: Share, to: Share, step: Step }
 
-pub inline fn Ramp.share_at(self, frame: F32) -> F32 { @from + (@to - @from) / F32(@step) * frame }
+pub inline fn ShareRamp.share_at(self, frame: F32) -> F32 {
+  @from + (@to - @from) / F32(@step) * frame
+}
 
 // A share never changes by more than one step's worth between two samples, and each ramp ends where
 // the next one begins. Both hold to within rounding.
-pub proof fn ramps_never_jump(ramp: Ramp, frame: Int) {
+pub proof fn ramps_never_jump(ramp: ShareRamp, frame: Int) {
   require 0 <= frame < ramp.step
   claim (F64(ramp.share_at(F32(frame + 1))) - ramp.share_at(F32(frame))).abs()
     <= 1.0 / F64(ramp.step) + 2e-6
@@ -236,7 +242,7 @@ pub proof fn ramps_never_jump(ramp: Ramp, frame: Int) {
 pub spec fn share_of(shares: [Share], frame: Int, step: Step) -> F32 {
   require 0 <= frame, frame / step + 1 < shares.size
 
-  Ramp { from: shares[frame / step], to: shares[frame / step + 1], step }.share_at(
+  ShareRamp { from: shares[frame / step], to: shares[frame / step + 1], step }.share_at(
     F32(frame % step)
   )
 }
@@ -248,10 +254,10 @@ pub proof fn lines_never_jump(shares: [Share], frame: Int, step: Step) {
     <= 1.0 / F64(step) + 5e-6
 
   k = frame / step
-  ramp = Ramp { from: shares[k], to: shares[k + 1], step }
+  ramp = ShareRamp { from: shares[k], to: shares[k + 1], step }
   if frame % step == step - 1 {
     prove (frame + 1) / step == k + 1 and (frame + 1) % step == 0
-    joins_never_jump(ramp, Ramp { from: shares[k + 1], to: shares[k + 2], step })
+    joins_never_jump(ramp, ShareRamp { from: shares[k + 1], to: shares[k + 2], step })
   } else {
     prove (frame + 1) / step == k and (frame + 1) % step == frame % step + 1
     ramps_never_jump(ramp, frame % step)
@@ -259,7 +265,7 @@ pub proof fn lines_never_jump(shares: [Share], frame: Int, step: Step) {
   }
 }
 
-proof fn joins_never_jump(ramp: Ramp, next: Ramp) {
+proof fn joins_never_jump(ramp: ShareRamp, next: ShareRamp) {
   require identical(next.from, ramp.to)
   claim (F64(next.share_at(0.0)) - ramp.share_at(F32(ramp.step - 1))).abs()
     <= 1.0 / F64(ramp.step) + 5e-6
