@@ -1,6 +1,7 @@
 // A level that moves in straight lines, and never jumps.
 part proofs/envelope
 
+import ./smoothing
 import ./wav { Rate }
 
 // A level in amplitude, from silence up to 120 dB.
@@ -30,8 +31,7 @@ fn GainRamp.level_at(self, frame: At) -> Gain {
 }
 
 // Each ramp takes over at its start, even if the one before it isn't over.
-pub type Envelope { pub readonly shortest: Int, ramps: List<GainRamp> }
-  where 20 <= shortest <= 15_360
+pub type Envelope { pub readonly shortest: smoothing.Frames, ramps: List<GainRamp> }
   claim @ramps.size > 0 and @ramps[0].from == @ramps[0].to
   claim every ramp in @ramps { ramp.frames >= @shortest }
   claim every j in 0..@ramps.size {
@@ -47,7 +47,7 @@ pub fn Envelope.new(level: Gain, start: At, rate: Rate) -> Envelope {
   // No fade takes less than 20 ms.
   claim 50 * result.shortest >= rate
 
-  shortest = rate.ceil_div(50)
+  shortest = smoothing.shortest_fade_at(rate)
   Envelope { shortest, ramps: [GainRamp { start, frames: shortest, from: level, to: level }] }
 }
 

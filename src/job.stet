@@ -10,6 +10,7 @@ import ./mistakes { Mistakes }
 import ./mix { Mix }
 import ./movement
 import ./schedule { Feed, Schedule, Stretch }
+import ./smoothing
 import ./wav
 import ./words { Word }
 
@@ -215,7 +216,7 @@ fn Job.feed(self, mix: Mix, feed: Feed, edit samples: [F32]) {
   proved require @can_feed(mix, feed, samples.size)
   claim never panics
 
-  step = movement.step_at(mix.library.rate)
+  step = smoothing.step_at(mix.library.rate)
   speech = mix.speeches[feed.speech]
   excerpt = @stretch.excerpt_of(speech.line)
   layout = mix.library.header(speech.line.file).layout

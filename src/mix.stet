@@ -8,6 +8,7 @@ import ./fft
 import ./library { Library }
 import ./movement { Share, SpotId }
 import ./script { Space }
+import ./smoothing
 import ./stage { Line, Play, Scene }
 import ./wav
 import ./words { Word }
@@ -54,7 +55,7 @@ pub spec fn Speech.fits(self, library: Library, buses: Int) -> Bool {
     and 0 < @line.frames <= wav.max_frames
     and every send in @sends {
       send.bus < buses
-        and send.shares.size == @line.frames.ceil_div(movement.step_at(library.rate)) + 1
+        and send.shares.size == @line.frames.ceil_div(smoothing.step_at(library.rate)) + 1
     }
 }
 
@@ -77,7 +78,7 @@ pub fn Mix.new(spaces: [Space], scene: Scene, library: Library) -> Mix {
   claim identical(result.plays, scene.plays)
 
   plans = spaces.map(space => space.spots.map(spot => spot.point))
-  step = movement.step_at(library.rate)
+  step = smoothing.step_at(library.rate)
   var shared = parallel.map(
     scene.lines,
     line => movement.shares_of(line, scene.walks[line.actor], plans, step),
@@ -106,7 +107,7 @@ fn route(
   proved require shared.size == lines.size and every n, by_spot in shared {
     every id, shares in by_spot {
       is_spot(id, spaces)
-        and shares.size == lines[n].frames.ceil_div(movement.step_at(library.rate)) + 1
+        and shares.size == lines[n].frames.ceil_div(smoothing.step_at(library.rate)) + 1
     }
   }
 

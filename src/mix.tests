@@ -283,7 +283,7 @@ fn plain_mix(cues: [Str], sounds: Sounds) -> List<F64> {
   parsed = script.parse("{set}\n{cues.join("\n")}")
   scene = stage.follow(parsed, sounds.library())
   plans = parsed.spaces.map(space => space.spots.map(spot => spot.point))
-  step = movement.step_at(sounds.rate)
+  step = smoothing.step_at(sounds.rate)
   var mix = List<F64>()
   for line in scene.lines {
     voice = sounds.voices[line.file.text]

@@ -3,15 +3,14 @@
 // The actor's position is looked up once in each step of 20 ms, and each spot's share of the voice
 // moves in a straight line from one step to the next. So even a leap takes a whole step.
 import ./floor { Point }
+import ./smoothing
 import ./stage { Line, Place, Walk }
-import ./wav { Rate }
+import ./wav
 
 pub type Share = F32 where 0.0 <= it <= 1.0
 
 // The number of frames in a step.
-pub type Step = Int where 20 <= it <= 15_360
-
-pub fn step_at(rate: Rate) -> Step { rate / 50 }
+pub type Step = smoothing.Frames
 
 // Positions in the script's list of spaces, and in that space's list of spots.
 pub data SpotId { space: Size, spot: Size }

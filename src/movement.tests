@@ -111,7 +111,7 @@ test "a fade is the same however it's cut into pieces" (piece: u8) {
 }
 
 test "a piece that starts partway through the longest step carries on exactly along its ramp" {
-  ramp = ShareRamp { from: 0.25, to: 1.0, step: step_at(768_000) }
+  ramp = ShareRamp { from: 0.25, to: 1.0, step: smoothing.step_at(768_000) }
   first = each(0, 1, 7777, ramp.step - 1)
   piece = Piece { from: 1000 * ramp.step + first, count: ramp.step - first, ramp }
   expect every i in 0..piece.count { piece.share_at(F32(i)) == ramp.share_at(F32(first + i)) }

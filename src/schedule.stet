@@ -6,6 +6,7 @@ import ./convolve { Input, Tap }
 import ./fft { BlockSize }
 import ./mix { Mix, max_end }
 import ./movement
+import ./smoothing
 import ./stage { Line }
 
 // Each stretch reads all of its responses from memory, so a longer one is a little faster, and
@@ -435,7 +436,7 @@ fn has_share(mix: Mix, n: Size, k: Size, at: Size, end: Size) -> Bool {
     speech.sends[k].shares,
     max(at - line.start, 0),
     (end - line.start).clamp(0, line.frames),
-    movement.step_at(mix.library.rate),
+    smoothing.step_at(mix.library.rate),
   )
 }
 

@@ -43,7 +43,7 @@ pub spec fn is_due(mix: Mix, n: Size, k: Size, at: Int, end: Int) -> Bool {
   speech = mix.speeches.get(n) else return false
   send = speech.sends.get(k) else return false
   any frame in max(at - speech.line.start, 0)..min(end - speech.line.start, speech.line.frames) {
-    movement.is_heard(send.shares, frame, movement.step_at(mix.library.rate))
+    movement.is_heard(send.shares, frame, smoothing.step_at(mix.library.rate))
   }
 }
 

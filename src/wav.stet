@@ -1,8 +1,11 @@
 // Reads and writes WAV files.
 must only panic explicitly
 
+pub const min_rate = 1000
+pub const max_rate = 768_000
+
 // Frames in a second.
-pub type Rate = Int where 1000 <= it <= 768_000
+pub type Rate = Int where min_rate <= it <= max_rate
 
 pub table Problem | message: Str {
   not_wav         | "it isn't a WAV file"
