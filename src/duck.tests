@@ -8,7 +8,7 @@ fn depths(lines: [(Frame, Size)], frames: [Frame], rate: Rate = 1000) -> List<F6
     actor: "ann",
     entrance: 1,
     file,
-    decibels: 0.0,
+    level: 1.0,
     start,
     frames: end - start,
   })

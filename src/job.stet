@@ -4,7 +4,6 @@ part plays
 import ./bank
 import ./convolve { Convolver, Filter }
 import ./fft { Row, lanes }
-import ./level
 import ./library { Library }
 import ./mistakes { Mistakes }
 import ./mix { Mix }
@@ -222,7 +221,7 @@ fn Job.feed(self, mix: Mix, feed: Feed, edit samples: [F32]) {
   layout = mix.library.header(speech.line.file).layout
   size = layout.frame_size()
   voice = @bytes[@voices[feed.speech]..][..excerpt.frames * size]
-  gain = F32(level.ratio_of(speech.line.decibels))
+  gain = F32(speech.line.level)
   offset = @stretch.start + feed.block * samples.size - speech.line.start
   end = min(offset + samples.size, speech.line.frames)
   for piece in movement.pieces(speech.sends[feed.send].shares, max(offset, 0), end, step) {

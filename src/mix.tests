@@ -278,16 +278,23 @@ test "a motionless actor's recordings match direct convolution where they join" 
   )
 }
 
+// The gain of a `says`, from its own words, so that the model doesn't rely on the parser's.
+fn gain_in(cue: Str) -> F64 {
+  (_, some(written)) = cue.cut_text(" at ") else return 1.0
+  F64(10.0).pow((written.trim_suffix("dB").to_float() else panic("it's a level")) / 20.0)
+}
+
 // The mix by its definition: each line is shared between spots, and each share is convolved.
 fn plain_mix(cues: [Str], sounds: Sounds) -> List<F64> {
-  parsed = script.parse("{set}\n{cues.join("\n")}")
+  text = "{set}\n{cues.join("\n")}"
+  parsed = script.parse(text)
   scene = stage.follow(parsed, sounds.library())
   plans = parsed.spaces.map(space => space.spots.map(spot => spot.point))
   step = smoothing.step_at(sounds.rate)
   var mix = List<F64>()
   for line in scene.lines {
     voice = sounds.voices[line.file.text]
-    gain = F64(10.0).pow(line.decibels / 20.0)
+    gain = gain_in(text.lines()[line.file.span.line - 1])
     for id, shares in movement.shares_of(line, scene.walks[line.actor], plans, step) {
       faded = List.filled_by(voice.size, t => {
         (before, after) = (F64(shares[t / step]), F64(shares[t / step + 1]))

@@ -12,7 +12,7 @@ fn place(space: Size, x: F64) -> Place { Place { space, point: Point { x, y: 0.0
 // spot and takes one walk.
 fn shares_for(start: stage.Frame, end: stage.Frame, to: Place) -> List<(Size, Size, List<Share>)> {
   file = Word { text: "", span: Span { line: 1, start: 0, end: 0 } }
-  line = Line { actor: "ann", entrance: 1, file, decibels: 0.0, start: 100, frames: 80 }
+  line = Line { actor: "ann", entrance: 1, file, level: 1.0, start: 100, frames: 80 }
   from = place(0, 0.0)
   walks = [Walk { start: 0, end: 0, from, to: from }, Walk { start, end, from, to }]
   shares_of(line, walks, plans, 20).map((id, shares) => (id.space, id.spot, shares))
@@ -64,7 +64,7 @@ test "each step's shares add up to 1, and are the same as if they were worked ou
     actor: "ann",
     entrance: 1,
     file,
-    decibels: 0.0,
+    level: 1.0,
     start: 30,
     frames: 4 * Int(frames) + 1,
   }

@@ -22,7 +22,7 @@ pub type Action = actor(ActorAction) | track(TrackAction)
 
 pub type ActorAction =
   | enters(target: Target, space: Word)
-  | says(file: Word, decibels: F64)
+  | says(file: Word, level: Gain)
   | walks(target: Target, space: Word?, seconds: F64)
   | exits
 
@@ -235,7 +235,7 @@ fn read_action(verb: Verb, edit line: Words) -> Action {
     }
     :says => {
       file = line.read("the name of a WAV file", word => word)
-      :actor(:says(file, if line.accept("at") { line.read(a_level, as_decibels) } else { 0.0 }))
+      :actor(:says(file, read_level(edit line)))
     }
     :walks => {
       line.keyword("to", "a spot or a position")
@@ -247,7 +247,7 @@ fn read_action(verb: Verb, edit line: Words) -> Action {
     :exits => :actor(:exits)
     :plays => {
       file = line.read("the name of a WAV file", word => word)
-      gain = if line.accept("at") { line.read(a_level, as_gain) } else { 1.0 }
+      gain = read_level(edit line)
       is_looped = line.accept("looped")
       ducked = if line.accept("ducked") { line.read(a_duck, as_duck) } else { 1.0 }
       rise = if line.accept("over") { line.read(a_duration, as_duration) } else { none }
@@ -262,6 +262,11 @@ fn read_action(verb: Verb, edit line: Words) -> Action {
     :stops =>
       :track(:stops(if line.accept("over") { line.read(a_duration, as_duration) } else { 0.0 }))
   }
+}
+
+// A line or a play is at 0dB unless it has an `at`.
+fn read_level(edit line: Words) -> Gain {
+  if line.accept("at") { line.read(a_level, as_gain) } else { 1.0 }
 }
 
 fn read_target(edit line: Words) -> Target {

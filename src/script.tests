@@ -24,10 +24,11 @@ test "every kind of line is read" {
   expect cues.map(cue => cue.time.is_relative) == [false, true, false, false, true, true]
   expect cues[0].action
     is :actor(:enters(:spot(Word { text: "door", .. }), Word { text: "hall", .. }))
-  expect cues[1].action is :actor(:says(Word { text: "hello.wav", .. }, quiet)) and quiet == -6.0
+  expect cues[1].action is :actor(:says(Word { text: "hello.wav", .. }, quiet))
+    and quiet == F64(10.0).pow(-6.0 / 20.0)
   expect cues[2].action == :actor(:walks(:point(Point { x: 1.0, y: -2.0 }), none, 4.5))
   expect cues[3].action is :actor(:walks(:spot(_), some(Word { text: "cave", .. }), _))
-  expect cues[4].action is :actor(:says(_, plain)) and plain == 0.0
+  expect cues[4].action is :actor(:says(_, plain)) and plain == 1.0
   expect cues[5].action == :actor(:exits)
 }
 

@@ -20,7 +20,7 @@ pub data Place { space: Size, point: Point }
 pub data Walk { start: Frame, end: Frame, from: Place, to: Place }
 
 // `entrance` is the script's line on which its actor last entered.
-pub data Line { actor: Text, entrance: Size, file: Word, decibels: F64, start: Frame, frames: Size }
+pub data Line { actor: Text, entrance: Size, file: Word, level: Gain, start: Frame, frames: Size }
 
 pub fn Line.end(self) -> Size { @start + @frames }
 
@@ -209,19 +209,12 @@ fn Stage.follow_actor(edit self, cue: Cue, action: ActorAction, library: Library
       actor.speech.frame = start
       actor.walk.frame = start
     }
-    :says(file, decibels) => {
+    :says(file, level) => {
       _ = actor.place_for(cue)
       start = @once_over(actor.speech, "speaking", cue, time)
       frames = library.header(file).frames
       @last_line_end = later(start, F64(frames), span)
-      @scene.lines.push(Line {
-        actor: name,
-        entrance: actor.entrance,
-        file,
-        decibels,
-        start,
-        frames,
-      })
+      @scene.lines.push(Line { actor: name, entrance: actor.entrance, file, level, start, frames })
 
       actor.speech = Ending { frame: @last_line_end, line: span.line }
     }
