@@ -38,7 +38,7 @@ pub type Mix {
   pub readonly responses: List<Response>,
   pub readonly buses: List<List<Part>>,
   pub readonly speeches: List<Speech>,
-  pub readonly plays: List<Play> = [],
+  pub readonly plays: List<Play>,
   pub readonly dips: Envelope,
 }
   claim every response in @responses { @library.has_length(response.file, response.frames) }
@@ -84,42 +84,44 @@ pub fn Mix.new(spaces: [Space], scene: Scene, library: Library) -> Mix {
     line => movement.shares_of(line, scene.walks[line.actor], plans, step),
   )
   movement.join_lines(scene.lines, edit shared, proof_only(plans), step)
-  Mix { ..route(spaces, scene.lines, shared, library), plays: scene.plays }
+  assemble(spaces, scene, shared, library)
 }
 
 spec fn is_spot(id: SpotId, spaces: [Space]) -> Bool {
   id.space < spaces.size and id.spot < spaces[id.space].spots.size
 }
 
-// Sends the lines to buses, given each one's shares by spot.
-fn route(
+// Builds the whole mix, given each line's shares by spot.
+fn assemble(
   spaces: [Space],
-  lines: [Line],
+  scene: Scene,
   take shared: List<Map<SpotId, List<Share>>>,
   library: Library,
 ) -> Mix {
   from library
-  proved require every line in lines { library.has_length(line.file, line.frames) }
+  proved require every line in scene.lines { library.has_length(line.file, line.frames) }
+  proved require every play in scene.plays { library.has(play.file) }
   proved require every space in spaces {
     every spot in space.spots { library.has(spot.file) }
   }
 
-  proved require shared.size == lines.size and every n, by_spot in shared {
+  proved require shared.size == scene.lines.size and every n, by_spot in shared {
     every id, shares in by_spot {
       is_spot(id, spaces)
-        and shares.size == lines[n].frames.ceil_div(smoothing.step_at(library.rate)) + 1
+        and shares.size == scene.lines[n].frames.ceil_div(smoothing.step_at(library.rate)) + 1
     }
   }
 
   claim never panics
-  claim identical(result.library, library) and result.speeches.size == lines.size
+  claim identical(result.library, library) and result.speeches.size == scene.lines.size
+  claim identical(result.plays, scene.plays)
 
   var numbers = Map<SpotId, Size>(), speeches = List<Speech>()
   for n, by_spot in take shared {
     invariant every id, number in numbers { is_spot(id, spaces) and number < numbers.size }
     invariant speeches.size == n and every speech in speeches { speech.fits(library, numbers.size) }
 
-    speeches.push(Speech { line: lines[n], sends: sends_for(by_spot, edit numbers) })
+    speeches.push(Speech { line: scene.lines[n], sends: sends_for(by_spot, edit numbers) })
   }
 
   prove every id, _ in numbers { library.has(spaces[id.space].spots[id.spot].file) }
@@ -132,7 +134,8 @@ fn route(
     List<List<Part>>.filled_by(responses.size, response => [Part { response, share: 1.0 }])
   speeches.sort_by_int(speech => speech.line.start)
   blend_still_speeches(edit speeches, edit buses, proof_only(library))
-  Mix { library, responses, buses, speeches, dips: duck.depth(lines, library.rate) }
+  dips = duck.depth(scene.lines, library.rate)
+  Mix { library, responses, buses, speeches, plays: scene.plays, dips }
 }
 
 // Gives each spot that's new the next bus.

@@ -11,7 +11,7 @@ import ./wav { Rate }
 import ./words { Word }
 
 // A time, counted in samples from the start of the scene. No WAV file is longer than this.
-pub type Frame = Int where 0 <= it <= 1 << 32
+pub type Frame = Int where 0 <= it <= wav.max_frames
 
 // `space` is a position in the script's list of spaces.
 pub data Place { space: Size, point: Point }
@@ -265,7 +265,7 @@ fn Stage.once_over(self, ending: Ending, activity: Str, cue: Cue, time: Frame) -
 }
 
 fn later(start: Frame, frames: F64, span: Span) -> Frame {
-  (F64(start) + frames).round().to_int(0, 1 << 32)
+  (F64(start) + frames).round().to_int(0, wav.max_frames)
     else fail span.mistake("this goes on for longer than a WAV file can hold")
 }
 
