@@ -7,18 +7,18 @@ import sockets { Signals }
 import system
 import ./cue_sheet
 import ./destination { Destination }
+import ./failure { Failure }
 import ./interrupts { Interrupted, Watch }
 import ./labels
 import ./level { protected }
-import ./library { Library, NothingToMix }
 import ./mistakes { Mistakes }
 import ./mix { Mix }
 import ./render { Written }
 import ./sample/files as sample_files
 import ./schedule
-import ./script { Script }
 import ./sound_files { SoundFiles }
-import ./stage { Scene }
+import ./source { Production, Source }
+import ./stage
 import ./wav { Format }
 
 // Renders an audio drama scene, placing its voices in halls and caves.
@@ -42,9 +42,6 @@ data Check {
 Options is cli.Cli { command as "COMMAND" }
 Render is cli.Cli { format as "--format", labels as "--labels" }
 Check is cli.Cli { labels as "--labels" }
-
-// Why a command stopped. `mistakes` holds a finished report.
-type Failure = mistakes(Text) | refused(Text) | not_written(Text)
 
 fn main() -> u8 {
   options = cli.read<Options>("rooms") catch e { return cli.report(e) }
@@ -83,64 +80,11 @@ fn run(command: Command) {
     :render(script, out, options) => {
       is_labeled = options.labels and not is_null_device(out.path())
       labels_out = if is_labeled { labels.path_for(out.setting()) } else { none }
-      render_to_file(read_source(script), out.path(), options.format, labels_out)
+      render_to_file(Source.read(script), out.path(), options.format, labels_out)
     }
-    :check(script, options) => check(read_source(script), options)
+    :check(script, options) => check(Source.read(script), options)
     :sample(folder) => write_sample(folder.path()) catch io.Error(e) {
       fail Failure.not_written("{e}")
-    }
-  }
-}
-
-// A script's file. The files that it names are inside `folder`.
-type Source { name: Text, path: Path, stat: io.Stat, folder: Path, text: List<u8> }
-
-fn read_source(file: cli.File) -> Source {
-  path = file.path()
-  source = {
-    text = io.read(path)
-    stat = io.stat(path) else fail io.error(path, :missing)
-    Source { name: file.text(), path, stat, folder: "{file.setting().parent_folder()}", text }
-  } catch e {
-    fail Failure.refused("{e}")
-  }
-
-  // Sounds and UTF-16 have zero bytes. Text with a stray accent doesn't, and is shown at its line.
-  if source.text.has(0) {
-    fail Failure.refused("{path.display()} can't be a script, since it isn't UTF-8 text")
-  }
-
-  source
-}
-
-fn Source.failure(self, found: Mistakes) -> Failure {
-  proved require found.are_in(mistakes.line_sizes(@text))
-
-  :mistakes(found.report(@name, @text))
-}
-
-// A script that has passed every check, with its sounds.
-type Production { script: Script, sounds: SoundFiles, library: Library, scene: Scene }
-  claim identical(@library.script, @script) and @library.has_all(@script)
-  claim @sounds.agree_with(@library)
-  claim @scene.is_placed(@script.spaces.size)
-  claim every line in @scene.lines { @library.has_length(line.file, line.frames) }
-  claim every play in @scene.plays { @library.has(play.file) }
-
-fn Source.prepare(self) -> Production {
-  claim if succeeds { result.script.is_in(mistakes.line_sizes(@text)) }
-
-  {
-    script = script.parse(@text)
-    sounds = SoundFiles.inspect(@folder, library.files_in(script))
-    library = library.load(script, name => sounds.header(name))
-    scene = stage.follow(script, library)
-    Production { script, sounds, library, scene }
-  } catch failure {
-    fail match failure {
-      Mistakes(found) => @failure(found)
-      NothingToMix(_) =>
-        Failure.mistakes("{@name}: nobody says anything, so there's nothing to mix")
     }
   }
 }
@@ -164,7 +108,9 @@ type LabelFile { destination: Destination, text: Text }
 fn render_to_file(source: Source, out: Path, format: Format, labels_out: Path?) {
   // The only writes are atomic saves, to a path that was found not to be an input.
   claim before file_changes.save_by_writer(path, _, _) {
-    any Source.prepare(_) returned production { is_no_input(path, source, production.sounds) }
+    any Source.prepare(prepared) returned production {
+      identical(prepared, source) and production.is_no_input(path)
+    }
   }
 
   claim never uses files except [
@@ -200,8 +146,8 @@ fn render_to_file(source: Source, out: Path, format: Format, labels_out: Path?) 
   cores.use_huge_pages()
   production = source.prepare()
   rate = production.library.rate
-  refuse_if_input(out, source, production.sounds)
-  if labels_out is some(path) { refuse_if_input(path, source, production.sounds) }
+  production.refuse_if_input(out)
+  if labels_out is some(path) { production.refuse_if_input(path) }
 
   mix = Mix.new(production.script.spaces, production.scene, production.library)
   refuse_if_too_long(source, mix, format)
@@ -218,12 +164,9 @@ fn render_to_file(source: Source, out: Path, format: Format, labels_out: Path?) 
 
   peak = interrupts.watch(watch => {
     // Most mixes aren't too loud, and are saved at the first try. The others' peaks are then known.
-    found = save_mix(
-      source, production.sounds, mix, destination, label_file, format, level.ceiling, watch,
-    )
+    found = save_mix(production, mix, destination, label_file, format, level.ceiling, watch)
     if found > level.ceiling
-        and save_mix(source, production.sounds, mix, destination, label_file, format, found, watch)
-          != found {
+        and save_mix(production, mix, destination, label_file, format, found, watch) != found {
       fail Failure.mistakes("{source.name}: one of its sounds changed while it was being mixed")
     }
 
@@ -265,8 +208,7 @@ type WrongLevel { peak: F32 }
 // Returns the mix's peak. The mix is saved only if `loudest` is that peak, or is the ceiling and
 // the mix is no louder.
 fn save_mix(
-  source: Source,
-  sounds: SoundFiles,
+  production: Production,
   mix: Mix,
   out: Destination,
   label_file: LabelFile?,
@@ -274,8 +216,7 @@ fn save_mix(
   loudest: F32,
   watch: Watch,
 ) -> F32 {
-  proved require sounds.agree_with(mix.library),
-    mix.library.script.is_in(mistakes.line_sizes(source.text))
+  proved require identical(mix.library, production.library)
   proved require mix.frames() <= format.max_frames()
   claim if succeeds { result >= 0.0 }
   claim if succeeds and max(result, level.ceiling) == loudest {
@@ -284,19 +225,17 @@ fn save_mix(
 
   var peak: F32 = 0.0, unwritten: io.Error? = none
   {
-    peak = save_files(
-      source, sounds, mix, out, label_file, format, loudest, watch,
-    ) catch io.Error(e) {
+    peak = save_files(production, mix, out, label_file, format, loudest, watch) catch io.Error(e) {
       // A mistake in the scene comes before a failure to write it, and /dev/null only wants its
       // peak.
-      found = peak_of(mix, sounds, format, loudest, watch)
+      found = peak_of(mix, production.sounds, format, loudest, watch)
       if not is_null_device(out.path) { unwritten = e }
       refuse_if_moved(out, label_file?.destination)
       found
     }
   } catch failure {
     match failure {
-      Mistakes(found) => fail source.failure(found)
+      Mistakes(found) => fail production.source.failure(found)
       WrongLevel(wrong) => peak = wrong.peak
       Failure(refusal) => fail refusal
       Interrupted(interrupted) => fail interrupted
@@ -316,8 +255,7 @@ spec fn were_saved(out: Destination, label_file: LabelFile?) -> Bool {
 
 // Saves the mix and any labels together, and returns the mix's peak.
 fn save_files(
-  source: Source,
-  sounds: SoundFiles,
+  production: Production,
   mix: Mix,
   out: Destination,
   label_file: LabelFile?,
@@ -325,7 +263,7 @@ fn save_files(
   loudest: F32,
   watch: Watch,
 ) -> F32 {
-  proved require sounds.agree_with(mix.library), mix.frames() <= format.max_frames()
+  proved require identical(mix.library, production.library), mix.frames() <= format.max_frames()
   claim if fails Mistakes(found) { mix.library.is_blamed_by(found) }
   claim if fails WrongLevel { peak } { peak >= 0.0 and max(peak, level.ceiling) != loudest }
   claim if succeeds { result >= 0.0 and were_saved(out, label_file) }
@@ -339,7 +277,7 @@ fn save_files(
   // Nor does it succeed without another look at what it replaces, once the mix is on the disk. The
   // one save that isn't `durable` is the labels', and has its own claim.
   claim not (file_changes.save_by_writer(_, true, _) returned _)
-    or (last must_be_kept(out.path, :mix) returned false and is_no_input(out.path, source, sounds))
+    or (last must_be_kept(out.path, :mix) returned false and production.is_no_input(out.path))
   claim before file_changes.save_by_writer(path, durable, _) {
     if durable {
       path == out.path
@@ -366,7 +304,7 @@ fn save_files(
   file_changes.save_by_writer(out.path, (edit file) => {
     // A save follows the name just once, as it begins, and the name could move away and back.
     refuse_if_moved(out, label_file?.destination)
-    peak = write_mix(edit file, sounds, mix, format, loudest, watch).peak
+    peak = write_mix(edit file, production.sounds, mix, format, loudest, watch).peak
 
     // A file may have been put there meanwhile, and the sync can be much of that time.
     file.sync()
@@ -375,7 +313,7 @@ fn save_files(
       earlier = save_labels(wanted, out)
     }
 
-    refuse_if_input(out.path, source, sounds)
+    production.refuse_if_input(out.path)
     refuse_if_kept(out.path, :mix)
     refuse_if_moved(out, label_file?.destination)
   }) catch failure {
@@ -553,31 +491,6 @@ fn write_mix(
   if max(written.peak, level.ceiling) != loudest { fail WrongLevel { peak: written.peak } }
   proof level.own_peak_protects(written.samples, written.peak, loudest)
   written
-}
-
-// The system has said that there's nothing at `out`, or that it's another file than the script and
-// each of its sounds.
-spec fn is_no_input(out: Path, source: Source, sounds: SoundFiles) -> Bool {
-  any io.stat(asked) returned found {
-    asked == out
-      and if found is some(file) {
-        sound_files.is_other_than(file, source.path, source.stat) and sounds.are_other_than(file)
-      }
-  }
-}
-
-fn refuse_if_input(out: Path, source: Source, sounds: SoundFiles) {
-  claim if succeeds { is_no_input(out, source, sounds) }
-
-  is_input = (io.stat(out) is some(file)
-      and (sound_files.is_or_was_at(file, source.path, source.stat)
-        or sounds.has_file(file))) catch e {
-    fail Failure.not_written("{e}")
-  }
-
-  if is_input {
-    fail Failure.refused("{out.display()} is one of the scene's own files")
-  }
 }
 
 fn destination_of(path: Path) -> Destination {
