@@ -11,13 +11,12 @@ import ./failure { Failure }
 import ./interrupts { Interrupted, Watch }
 import ./labels
 import ./level { protected }
-import ./mistakes { Mistakes }
 import ./mix { Mix }
+import ./mixdown { Mixdown }
 import ./render { Written }
 import ./sample/files as sample_files
-import ./schedule
-import ./sound_files { SoundFiles }
-import ./source { Production, Source }
+import ./sound_files
+import ./source { Source }
 import ./stage
 import ./wav { Format }
 
@@ -149,8 +148,7 @@ fn render_to_file(source: Source, out: Path, format: Format, labels_out: Path?) 
   production.refuse_if_input(out)
   if labels_out is some(path) { production.refuse_if_input(path) }
 
-  mix = Mix.new(production.script.spaces, production.scene, production.library)
-  refuse_if_too_long(source, mix, format)
+  mixdown = Mixdown.new(production, format)
   destination = destination_of(out)
   label_file = if labels_out is some(path) {
     LabelFile { destination: destination_of(path), text: labels.of(production.scene, rate) }
@@ -164,16 +162,15 @@ fn render_to_file(source: Source, out: Path, format: Format, labels_out: Path?) 
 
   peak = interrupts.watch(watch => {
     // Most mixes aren't too loud, and are saved at the first try. The others' peaks are then known.
-    found = save_mix(production, mix, destination, label_file, format, level.ceiling, watch)
-    if found > level.ceiling
-        and save_mix(production, mix, destination, label_file, format, found, watch) != found {
+    found = save_mix(mixdown, destination, label_file, level.ceiling, watch)
+    if found > level.ceiling and save_mix(mixdown, destination, label_file, found, watch) != found {
       fail Failure.mistakes("{source.name}: one of its sounds changed while it was being mixed")
     }
 
     found
   })
 
-  length = stage.timecode(mix.frames(), rate)
+  length = stage.timecode(mixdown.mix.frames(), rate)
   Log.line(
     system.unquoted_line("wrote {out.display()}: {length} at {rate} Hz, {describe_level(peak)}")
   )
@@ -185,39 +182,18 @@ fn render_to_file(source: Source, out: Path, format: Format, labels_out: Path?) 
   }
 }
 
-fn refuse_if_too_long(source: Source, mix: Mix, format: Format) {
-  proved require mix.library.script.is_in(mistakes.line_sizes(source.text))
-  claim succeeds == (mix.frames() <= format.max_frames())
-
-  (file, what) = if mix.line_beyond(format.max_frames()) is some(line) {
-    (line.file, "this line rings on")
-  } else if mix.play_beyond(format.max_frames()) is some(play) {
-    (play.file, "this plays on")
-  } else {
-    return
-  }
-
-  limit = stage.timecode(format.max_frames(), mix.library.rate)
-  message = "{what} past {limit}, which is all that a {format.name} WAV file can hold"
-  fail source.failure(Mistakes { all: [file.span.mistake(message)] })
-}
-
 // Abandons a save whose mix isn't as loud as was allowed for.
 type WrongLevel { peak: F32 }
 
 // Returns the mix's peak. The mix is saved only if `loudest` is that peak, or is the ceiling and
 // the mix is no louder.
 fn save_mix(
-  production: Production,
-  mix: Mix,
+  mixdown: Mixdown,
   out: Destination,
   label_file: LabelFile?,
-  format: Format,
   loudest: F32,
   watch: Watch,
 ) -> F32 {
-  proved require identical(mix.library, production.library)
-  proved require mix.frames() <= format.max_frames()
   claim if succeeds { result >= 0.0 }
   claim if succeeds and max(result, level.ceiling) == loudest {
     is_null_device returned true or were_saved(out, label_file)
@@ -225,19 +201,19 @@ fn save_mix(
 
   var peak: F32 = 0.0, unwritten: io.Error? = none
   {
-    peak = save_files(production, mix, out, label_file, format, loudest, watch) catch io.Error(e) {
+    peak = save_files(mixdown, out, label_file, loudest, watch) catch io.Error(e) {
       // A mistake in the scene comes before a failure to write it, and /dev/null only wants its
       // peak.
-      found = peak_of(mix, production.sounds, format, loudest, watch)
+      found = mixdown.write(loudest, watch, _ => {}).peak
       if not is_null_device(out.path) { unwritten = e }
       refuse_if_moved(out, label_file?.destination)
       found
     }
   } catch failure {
     match failure {
-      Mistakes(found) => fail production.source.failure(found)
       WrongLevel(wrong) => peak = wrong.peak
       Failure(refusal) => fail refusal
+      io.Error(e) => unwritten = e
       Interrupted(interrupted) => fail interrupted
     }
   }
@@ -255,16 +231,12 @@ spec fn were_saved(out: Destination, label_file: LabelFile?) -> Bool {
 
 // Saves the mix and any labels together, and returns the mix's peak.
 fn save_files(
-  production: Production,
-  mix: Mix,
+  mixdown: Mixdown,
   out: Destination,
   label_file: LabelFile?,
-  format: Format,
   loudest: F32,
   watch: Watch,
 ) -> F32 {
-  proved require identical(mix.library, production.library), mix.frames() <= format.max_frames()
-  claim if fails Mistakes(found) { mix.library.is_blamed_by(found) }
   claim if fails WrongLevel { peak } { peak >= 0.0 and max(peak, level.ceiling) != loudest }
   claim if succeeds { result >= 0.0 and were_saved(out, label_file) }
 
@@ -277,7 +249,8 @@ fn save_files(
   // Nor does it succeed without another look at what it replaces, once the mix is on the disk. The
   // one save that isn't `durable` is the labels', and has its own claim.
   claim not (file_changes.save_by_writer(_, true, _) returned _)
-    or (last must_be_kept(out.path, :mix) returned false and production.is_no_input(out.path))
+    or (last must_be_kept(out.path, :mix) returned false
+      and mixdown.production.is_no_input(out.path))
   claim before file_changes.save_by_writer(path, durable, _) {
     if durable {
       path == out.path
@@ -304,7 +277,7 @@ fn save_files(
   file_changes.save_by_writer(out.path, (edit file) => {
     // A save follows the name just once, as it begins, and the name could move away and back.
     refuse_if_moved(out, label_file?.destination)
-    peak = write_mix(edit file, production.sounds, mix, format, loudest, watch).peak
+    peak = write_mix(edit file, mixdown, loudest, watch).peak
 
     // A file may have been put there meanwhile, and the sync can be much of that time.
     file.sync()
@@ -313,7 +286,7 @@ fn save_files(
       earlier = save_labels(wanted, out)
     }
 
-    production.refuse_if_input(out.path)
+    mixdown.production.refuse_if_input(out.path)
     refuse_if_kept(out.path, :mix)
     refuse_if_moved(out, label_file?.destination)
   }) catch failure {
@@ -431,21 +404,6 @@ fn put_back(saved: LabelFile, out: Destination, earlier: Earlier, may_be_saved: 
   }
 }
 
-fn peak_of(mix: Mix, sounds: SoundFiles, format: Format, loudest: F32, watch: Watch) -> F32 {
-  proved require sounds.agree_with(mix.library)
-  claim if fails Mistakes(found) { mix.library.is_blamed_by(found) }
-
-  render.write(
-    mix,
-    schedule.sizes_for(mix),
-    format,
-    loudest,
-    (name, at, edit bytes) => sounds.read(name, at, edit bytes),
-    _ => {},
-    () => watch.check(),
-  ).peak
-}
-
 fn is_null_device(path: Path) -> Bool {
   io.is_same_file(path, "/dev/null") catch _ { false }
 }
@@ -453,14 +411,12 @@ fn is_null_device(path: Path) -> Bool {
 // Fails, and so abandons the save, unless `loudest` turns out to be right.
 fn write_mix(
   edit file: file_changes.Writer,
-  sounds: SoundFiles,
-  mix: Mix,
-  format: Format,
+  mixdown: Mixdown,
   loudest: F32,
   watch: Watch,
 ) -> Written {
-  proved require sounds.agree_with(mix.library), mix.frames() <= format.max_frames()
-  claim if fails Mistakes(found) { mix.library.is_blamed_by(found) }
+  spec mix = mixdown.mix
+  spec format = mixdown.format
 
   // The file has every frame of the mix, and as many as its header says.
   claim if succeeds {
@@ -479,15 +435,7 @@ fn write_mix(
     render.is_file_of(result.bytes, result.samples, mix, format)
   }
 
-  written = render.write(
-    mix,
-    schedule.sizes_for(mix),
-    format,
-    loudest,
-    (name, at, edit bytes) => sounds.read(name, at, edit bytes),
-    bytes => file.add(bytes),
-    () => watch.check(),
-  )
+  written = mixdown.write(loudest, watch, bytes => file.add(bytes))
   if max(written.peak, level.ceiling) != loudest { fail WrongLevel { peak: written.peak } }
   proof level.own_peak_protects(written.samples, written.peak, loudest)
   written
