@@ -52,6 +52,7 @@ fn main() -> u8 {
       }
       Failure(:refused(message)) => io.report(2, "rooms: {system.unquoted_line(message)}")
       Failure(:not_written(message)) => io.report(3, "rooms: {system.unquoted_line(message)}")
+      io.Error(e) => io.report(3, "rooms: {system.unquoted_line("{e}")}")
       Interrupted { signal } => {
         Signals.exit_with_signal(signal)
         signal.exit_code()
@@ -82,9 +83,7 @@ fn run(command: Command) {
       render_to_file(Source.read(script), out.path(), options.format, labels_out)
     }
     :check(script, options) => check(Source.read(script), options)
-    :sample(folder) => write_sample(folder.path()) catch io.Error(e) {
-      fail Failure.not_written("{e}")
-    }
+    :sample(folder) => write_sample(folder.path())
   }
 }
 
@@ -98,7 +97,7 @@ fn check(source: Source, options: Check) {
     cue_sheet.of(production.scene, mix.frames(), rate)
   }
 
-  io.write_stdout(listing) catch e { fail Failure.not_written("{e}") }
+  io.write_stdout(listing)
 }
 
 // The labels, and where they go.
@@ -131,8 +130,8 @@ fn render_to_file(source: Source, out: Path, format: Format, labels_out: Path?) 
 
   // What's there was also found to be nothing that has to be kept.
   claim before file_changes.save_by_writer(path, _, _) {
-    (path == out and must_be_kept(path, :mix) returned false)
-      or (labels_out == path and must_be_kept(path, :labels) returned false)
+    (path == out and destination.must_be_kept(path, :mix) returned false)
+      or (labels_out == path and destination.must_be_kept(path, :labels) returned false)
   }
 
   // It only reports success if the mix and any labels were saved, or it was meant for /dev/null.
@@ -149,21 +148,24 @@ fn render_to_file(source: Source, out: Path, format: Format, labels_out: Path?) 
   if labels_out is some(path) { production.refuse_if_input(path) }
 
   mixdown = Mixdown.new(production, format)
-  destination = destination_of(out)
+  mix_out = Destination.of(out, :mix)
   label_file = if labels_out is some(path) {
-    LabelFile { destination: destination_of(path), text: labels.of(production.scene, rate) }
+    LabelFile {
+      destination: Destination.of(path, :labels),
+      text: labels.of(production.scene, rate),
+    }
   } else {
     none
   }
 
-  if label_file is some(wanted) { refuse_if_one_file(destination, wanted.destination) }
-  refuse_if_kept(out, :mix)
-  if labels_out is some(path) { refuse_if_kept(path, :labels) }
+  if label_file is some(wanted) { refuse_if_one_file(mix_out, wanted.destination) }
+  mix_out.refuse_if_kept()
+  if label_file is some(wanted) { wanted.destination.refuse_if_kept() }
 
   peak = interrupts.watch(watch => {
     // Most mixes aren't too loud, and are saved at the first try. The others' peaks are then known.
-    found = save_mix(mixdown, destination, label_file, level.ceiling, watch)
-    if found > level.ceiling and save_mix(mixdown, destination, label_file, found, watch) != found {
+    found = save_mix(mixdown, mix_out, label_file, level.ceiling, watch)
+    if found > level.ceiling and save_mix(mixdown, mix_out, label_file, found, watch) != found {
       fail Failure.mistakes("{source.name}: one of its sounds changed while it was being mixed")
     }
 
@@ -218,7 +220,7 @@ fn save_mix(
     }
   }
 
-  if unwritten is some(e) { fail Failure.not_written("{e}") }
+  if unwritten is some(e) { fail e }
   peak
 }
 
@@ -247,34 +249,27 @@ fn save_files(
   claim never uses file_changes.Writer.add except [write_mix, save_labels]
 
   // Nor does it succeed without another look at what it replaces, once the mix is on the disk. The
-  // one save that isn't `durable` is the labels', and has its own claim.
-  claim not (file_changes.save_by_writer(_, true, _) returned _)
-    or (last must_be_kept(out.path, :mix) returned false
+  // labels' save has its own claim.
+  claim not (Destination.save(out) returned _)
+    or (last destination.must_be_kept(out.path, :mix) returned false
       and mixdown.production.is_no_input(out.path))
-  claim before file_changes.save_by_writer(path, durable, _) {
-    if durable {
-      path == out.path
-    } else {
-      label_file?.destination.path == path and write_mix returned _
-    }
-  }
-
-  claim before must_be_kept(_, _) { file_changes.Writer.sync returned _ }
+  claim before destination.must_be_kept(_, _) { file_changes.Writer.sync returned _ }
 
   // Each look goes by a name, so it only counts if the names are then found not to have moved.
-  claim not (file_changes.save_by_writer(_, true, _) returned _)
-    or after must_be_kept returned _ { refuse_if_moved(out, label_file?.destination) returned _ }
+  claim not (Destination.save(out) returned _) or after destination.must_be_kept returned _ {
+    refuse_if_moved(out, label_file?.destination) returned _
+  }
 
-  // Labels are only saved once it's this render's turn at the mix's folder.
-  claim before save_labels(_, _) { Destination.take_turn(out) returned _ }
+  // Labels are only saved once the mix is written, and it's this render's turn at its folder.
+  claim before save_labels(_, _) {
+    write_mix returned _ and Destination.take_turn(out) returned _
+  }
 
   // However it ends, labels that it has saved are joined by their mix, or go to `put_back`.
-  claim not (save_labels returned _)
-    or file_changes.save_by_writer(out.path, true, _) returned _
-    or put_back called
+  claim not (save_labels returned _) or Destination.save(out) returned _ or put_back called
 
   var peak: F32 = 0.0, earlier: Earlier? = none, turn: io.Lock? = none
-  file_changes.save_by_writer(out.path, (edit file) => {
+  out.save((edit file) => {
     // A save follows the name just once, as it begins, and the name could move away and back.
     refuse_if_moved(out, label_file?.destination)
     peak = write_mix(edit file, mixdown, loudest, watch).peak
@@ -286,8 +281,13 @@ fn save_files(
       earlier = save_labels(wanted, out)
     }
 
-    mixdown.production.refuse_if_input(out.path)
-    refuse_if_kept(out.path, :mix)
+    {
+      mixdown.production.refuse_if_input(out.path)
+      out.refuse_if_kept()
+    } catch io.Error(e) {
+      fail Failure.of(e)
+    }
+
     refuse_if_moved(out, label_file?.destination)
   }) catch failure {
     if label_file is some(saved) and earlier is some(found) {
@@ -299,9 +299,9 @@ fn save_files(
     fail failure
   }
 
-  confirm_name(out)
+  out.confirm_name()
   if label_file is some(saved) {
-    confirm_name(saved.destination)
+    saved.destination.confirm_name()
     confirm_labels(saved)
   }
 
@@ -318,30 +318,8 @@ fn refuse_if_moved(out: Destination, labels_out: read Destination?) {
       and if labels_out is some(destination) { Destination.has_moved(destination) returned false }
   }
 
-  moved = {
-    if out.has_moved() {
-      out.path
-    } else if labels_out is some(destination) and destination.has_moved() {
-      destination.path
-    } else {
-      return
-    }
-  } catch e {
-    fail Failure.not_written("{e}")
-  }
-
-  fail Failure.not_written("{moved.display()} moved while the mix was being written")
-}
-
-// A name may have moved since the last look. The files are saved by now, so a disk that fails here
-// mustn't fail the render, and that can pass for a link that has moved.
-fn confirm_name(destination: Destination) {
-  if ((not destination.is_reached() and destination.has_moved()) catch _ { false }) {
-    name = destination.path.display()
-    fail Failure.not_written(
-      "{name} moved just as the mix was saved, so look where it used to lead"
-    )
-  }
+  out.refuse_if_moved()
+  if labels_out is some(destination) { destination.refuse_if_moved() }
 }
 
 // Another render can have replaced the labels where there's no lock, and any other program can.
@@ -362,24 +340,25 @@ type Earlier { mix: io.Stat?, labels: Snapshot }
 fn save_labels(wanted: LabelFile, out: Destination) -> Earlier {
   // It too looks again at what it replaces, once the labels are on the disk.
   claim not (file_changes.save_by_writer returned _)
-    or must_be_kept(wanted.destination.path, :labels) returned false
-  claim before must_be_kept(_, _) { file_changes.Writer.sync returned _ }
-  claim not (file_changes.save_by_writer returned _)
-    or after must_be_kept returned _ { refuse_if_moved(out, wanted.destination) returned _ }
+    or destination.must_be_kept(wanted.destination.path, :labels) returned false
+  claim before destination.must_be_kept(_, _) { file_changes.Writer.sync returned _ }
+  claim not (file_changes.save_by_writer returned _) or after destination.must_be_kept returned _ {
+    refuse_if_moved(out, wanted.destination) returned _
+  }
 
   var earlier: Earlier? = none
-  file_changes.save_by_writer(wanted.destination.path, durable: false, (edit file) => {
+  wanted.destination.save((edit file) => {
     refuse_if_moved(out, wanted.destination)
     file.add(wanted.text)
     file.sync()
-    refuse_if_kept(wanted.destination.path, :labels)
+    wanted.destination.refuse_if_kept()
     earlier = Earlier { mix: out.stat(), labels: file_changes.snapshot(wanted.destination.path) }
 
     // A mix that's going to be refused mustn't change the labels.
-    refuse_if_kept(out.path, :mix)
+    out.refuse_if_kept()
     refuse_if_moved(out, wanted.destination)
   }) catch io.Error(e) {
-    fail Failure.not_written("{e}")
+    fail Failure.of(e)
   }
 
   earlier else panic("the save has run")
@@ -441,42 +420,12 @@ fn write_mix(
   written
 }
 
-fn destination_of(path: Path) -> Destination {
-  claim if succeeds { result.path == path }
-
-  Destination.of(path) catch e { fail Failure.not_written("{e}") }
-}
-
 fn refuse_if_one_file(mix: Destination, labels_out: Destination) {
-  if (mix.is_same(labels_out) catch e { fail Failure.not_written("{e}") }) {
+  if mix.is_same(labels_out) {
     names = "{mix.path.display()} and {labels_out.path.display()}"
     fail Failure.refused(
       "the mix and its labels would be one file, since {names} lead to the same place"
     )
-  }
-}
-
-// What a render writes. `earlier` describes the only kind of file that it may replace.
-table Output | earlier: Str {
-  mix        | "an earlier mix"
-  labels     | "an earlier label track"
-}
-
-fn refuse_if_kept(path: Path, output: Output) {
-  if (must_be_kept(path, output) catch e { fail Failure.not_written("{e}") }) {
-    fail Failure.refused("{path.display()} isn't {output.earlier}, so it won't be replaced")
-  }
-}
-
-// Whether there's a file here that isn't empty, and couldn't be an earlier render's output of this
-// kind. A folder, a pipe or a device is left for the save to refuse.
-fn must_be_kept(path: Path, output: Output) -> Bool {
-  if io.stat(path)?.kind is not some(:file) { return false }
-  file = io.open(path)
-  size = file.size()
-  size > 0 and not match output {
-    :mix => wav.could_be_mix(size, (at, count) => sound_files.read_part(file, at, count))
-    :labels => labels.could_be_labels(size, count => sound_files.read_part(file, 0, count))
   }
 }
 

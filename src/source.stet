@@ -88,13 +88,8 @@ pub spec fn Production.is_no_input(self, out: Path) -> Bool {
 pub fn Production.refuse_if_input(self, out: Path) {
   claim if succeeds { @is_no_input(out) }
 
-  is_input = (io.stat(out) is some(file)
-      and (sound_files.is_or_was_at(file, @source.path, @source.stat)
-        or @sounds.has_file(file))) catch e {
-    fail Failure.not_written("{e}")
-  }
-
-  if is_input {
+  file = io.stat(out) else return
+  if sound_files.is_or_was_at(file, @source.path, @source.stat) or @sounds.has_file(file) {
     fail Failure.refused("{out.display()} is one of the scene's own files")
   }
 }
