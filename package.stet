@@ -6,5 +6,5 @@ limits src/main.stet
   // The labels go beside the mix, in any folder, and no narrower entry covers that. The claims in
   // src/main.stet say which files are changed.
   may edit anything
-  only src/main, src/destination may use files except files.read
-  only src/main, src/destination, src/sound_files, src/source may use files.read
+  only src/main, src/destination, src/saving may use files except files.read
+  only src/main, src/destination, src/saving, src/sound_files, src/source may use files.read

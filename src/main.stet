@@ -1,21 +1,20 @@
-// The command line, and all saving of files.
+// The command line, and the claims on which files each command may change.
 import cli
 import cores
-import file_changes { Snapshot }
+import file_changes
 import io
 import sockets { Signals }
 import system
 import ./cue_sheet
 import ./destination { Destination }
 import ./failure { Failure }
-import ./interrupts { Interrupted, Watch }
+import ./interrupts { Interrupted }
 import ./labels
-import ./level { protected }
+import ./level
 import ./mix { Mix }
 import ./mixdown { Mixdown }
-import ./render { Written }
 import ./sample/files as sample_files
-import ./sound_files
+import ./saving { Outputs }
 import ./source { Source }
 import ./stage
 import ./wav { Format }
@@ -78,7 +77,7 @@ fn run(command: Command) {
 
   match command {
     :render(script, out, options) => {
-      is_labeled = options.labels and not is_null_device(out.path())
+      is_labeled = options.labels and not saving.is_null_device(out.path())
       labels_out = if is_labeled { labels.path_for(out.setting()) } else { none }
       render_to_file(Source.read(script), out.path(), options.format, labels_out)
     }
@@ -100,9 +99,6 @@ fn check(source: Source, options: Check) {
   io.write_stdout(listing)
 }
 
-// The labels, and where they go.
-type LabelFile { destination: Destination, text: Text }
-
 fn render_to_file(source: Source, out: Path, format: Format, labels_out: Path?) {
   // The only writes are atomic saves, to a path that was found not to be an input.
   claim before file_changes.save_by_writer(path, _, _) {
@@ -119,13 +115,12 @@ fn render_to_file(source: Source, out: Path, format: Format, labels_out: Path?) 
     file_changes.save_by_writer,
     file_changes.Writer.add,
     file_changes.Writer.sync,
-    put_back,
+    Destination.restore,
   ]
 
   // Only labels that this render has saved are ever taken back.
-  claim before put_back(saved, _, _, _) {
-    labels_out == saved.destination.path
-      and file_changes.save_by_writer(saved.destination.path, _, _) returned _
+  claim before Destination.restore(restored, _) {
+    labels_out == restored.path and file_changes.save_by_writer(restored.path, _, _) returned _
   }
 
   // What's there was also found to be nothing that has to be kept.
@@ -136,296 +131,30 @@ fn render_to_file(source: Source, out: Path, format: Format, labels_out: Path?) 
 
   // It only reports success if the mix and any labels were saved, or it was meant for /dev/null.
   claim if succeeds {
-    is_null_device returned true
+    saving.is_null_device returned true
       or (file_changes.save_by_writer(out, _, _) returned _
         and if labels_out is some(path) { file_changes.save_by_writer(path, _, _) returned _ })
   }
 
   cores.use_huge_pages()
   production = source.prepare()
-  rate = production.library.rate
   production.refuse_if_input(out)
   if labels_out is some(path) { production.refuse_if_input(path) }
 
   mixdown = Mixdown.new(production, format)
-  mix_out = Destination.of(out, :mix)
-  label_file = if labels_out is some(path) {
-    LabelFile {
-      destination: Destination.of(path, :labels),
-      text: labels.of(production.scene, rate),
-    }
-  } else {
-    none
-  }
+  outputs = Outputs.new(out, labels_out, production)
+  peak = outputs.save(mixdown)
 
-  if label_file is some(wanted) { refuse_if_one_file(mix_out, wanted.destination) }
-  mix_out.refuse_if_kept()
-  if label_file is some(wanted) { wanted.destination.refuse_if_kept() }
-
-  peak = interrupts.watch(watch => {
-    // Most mixes aren't too loud, and are saved at the first try. The others' peaks are then known.
-    found = save_mix(mixdown, mix_out, label_file, level.ceiling, watch)
-    if found > level.ceiling and save_mix(mixdown, mix_out, label_file, found, watch) != found {
-      fail Failure.mistakes("{source.name}: one of its sounds changed while it was being mixed")
-    }
-
-    found
-  })
-
+  rate = production.library.rate
   length = stage.timecode(mixdown.mix.frames(), rate)
   Log.line(
     system.unquoted_line("wrote {out.display()}: {length} at {rate} Hz, {describe_level(peak)}")
   )
 
-  if label_file is some(written) {
+  if outputs.labels is some(written) {
     count = written.text.count("\n")
     noun = if count == 1 { "label" } else { "labels" }
     Log.line(system.unquoted_line("wrote {written.destination.path.display()}: {count} {noun}"))
-  }
-}
-
-// Abandons a save whose mix isn't as loud as was allowed for.
-type WrongLevel { peak: F32 }
-
-// Returns the mix's peak. The mix is saved only if `loudest` is that peak, or is the ceiling and
-// the mix is no louder.
-fn save_mix(
-  mixdown: Mixdown,
-  out: Destination,
-  label_file: LabelFile?,
-  loudest: F32,
-  watch: Watch,
-) -> F32 {
-  claim if succeeds { result >= 0.0 }
-  claim if succeeds and max(result, level.ceiling) == loudest {
-    is_null_device returned true or were_saved(out, label_file)
-  }
-
-  var peak: F32 = 0.0, unwritten: io.Error? = none
-  {
-    peak = save_files(mixdown, out, label_file, loudest, watch) catch io.Error(e) {
-      // A mistake in the scene comes before a failure to write it, and /dev/null only wants its
-      // peak.
-      found = mixdown.write(loudest, watch, _ => {}).peak
-      if not is_null_device(out.path) { unwritten = e }
-      refuse_if_moved(out, label_file?.destination)
-      found
-    }
-  } catch failure {
-    match failure {
-      WrongLevel(wrong) => peak = wrong.peak
-      Failure(refusal) => fail refusal
-      io.Error(e) => unwritten = e
-      Interrupted(interrupted) => fail interrupted
-    }
-  }
-
-  if unwritten is some(e) { fail e }
-  peak
-}
-
-spec fn were_saved(out: Destination, label_file: LabelFile?) -> Bool {
-  file_changes.save_by_writer(out.path, _, _) returned _
-    and if label_file is some(saved) {
-      file_changes.save_by_writer(saved.destination.path, _, _) returned _
-    }
-}
-
-// Saves the mix and any labels together, and returns the mix's peak.
-fn save_files(
-  mixdown: Mixdown,
-  out: Destination,
-  label_file: LabelFile?,
-  loudest: F32,
-  watch: Watch,
-) -> F32 {
-  claim if fails WrongLevel { peak } { peak >= 0.0 and max(peak, level.ceiling) != loudest }
-  claim if succeeds { result >= 0.0 and were_saved(out, label_file) }
-
-  // A save only succeeds if `write_mix` did, and nothing else writes to its file. `save_labels`
-  // isn't given that file, and has one of its own.
-  claim not (file_changes.save_by_writer returned _) or write_mix returned _
-  claim write_mix.calls.size <= 1
-  claim never uses file_changes.Writer.add except [write_mix, save_labels]
-
-  // Nor does it succeed without another look at what it replaces, once the mix is on the disk. The
-  // labels' save has its own claim.
-  claim not (Destination.save(out) returned _)
-    or (last destination.must_be_kept(out.path, :mix) returned false
-      and mixdown.production.is_no_input(out.path))
-  claim before destination.must_be_kept(_, _) { file_changes.Writer.sync returned _ }
-
-  // Each look goes by a name, so it only counts if the names are then found not to have moved.
-  claim not (Destination.save(out) returned _) or after destination.must_be_kept returned _ {
-    refuse_if_moved(out, label_file?.destination) returned _
-  }
-
-  // Labels are only saved once the mix is written, and it's this render's turn at its folder.
-  claim before save_labels(_, _) {
-    write_mix returned _ and Destination.take_turn(out) returned _
-  }
-
-  // However it ends, labels that it has saved are joined by their mix, or go to `put_back`.
-  claim not (save_labels returned _) or Destination.save(out) returned _ or put_back called
-
-  var peak: F32 = 0.0, earlier: Earlier? = none, turn: io.Lock? = none
-  out.save((edit file) => {
-    // A save follows the name just once, as it begins, and the name could move away and back.
-    refuse_if_moved(out, label_file?.destination)
-    peak = write_mix(edit file, mixdown, loudest, watch).peak
-
-    // A file may have been put there meanwhile, and the sync can be much of that time.
-    file.sync()
-    if label_file is some(wanted) {
-      turn = out.take_turn(watch)
-      earlier = save_labels(wanted, out)
-    }
-
-    {
-      mixdown.production.refuse_if_input(out.path)
-      out.refuse_if_kept()
-    } catch io.Error(e) {
-      fail Failure.of(e)
-    }
-
-    refuse_if_moved(out, label_file?.destination)
-  }) catch failure {
-    if label_file is some(saved) and earlier is some(found) {
-      put_back(saved, out, found, may_be_saved: failure is io.Error(_))
-    }
-
-    // A move can make other things go wrong first, and is then what's reported.
-    if failure is not Interrupted(_) { refuse_if_moved(out, label_file?.destination) }
-    fail failure
-  }
-
-  out.confirm_name()
-  if label_file is some(saved) {
-    saved.destination.confirm_name()
-    confirm_labels(saved)
-  }
-
-  // No other render with labels has come between the two renames, or before any `put_back`.
-  _ = take turn
-  out.tidy()
-  if label_file is some(saved) { saved.destination.tidy() }
-  peak
-}
-
-fn refuse_if_moved(out: Destination, labels_out: read Destination?) {
-  claim if succeeds {
-    Destination.has_moved(out) returned false
-      and if labels_out is some(destination) { Destination.has_moved(destination) returned false }
-  }
-
-  out.refuse_if_moved()
-  if labels_out is some(destination) { destination.refuse_if_moved() }
-}
-
-// Another render can have replaced the labels where there's no lock, and any other program can.
-fn confirm_labels(saved: LabelFile) {
-  if not (saved.destination.holds(saved.text) catch e { e.reason is not :missing }) {
-    name = saved.destination.path.display()
-    fail Failure.not_written(
-      "{name} changed just as the mix was saved, so the labels may not fit the mix"
-    )
-  }
-}
-
-// What was at the two outputs when the labels were saved.
-type Earlier { mix: io.Stat?, labels: Snapshot }
-
-// This comes just before the rename of the mix at `out`, so that labels that can't be saved leave
-// the earlier mix. The mix's sync of their folder makes both names last.
-fn save_labels(wanted: LabelFile, out: Destination) -> Earlier {
-  // It too looks again at what it replaces, once the labels are on the disk.
-  claim not (file_changes.save_by_writer returned _)
-    or destination.must_be_kept(wanted.destination.path, :labels) returned false
-  claim before destination.must_be_kept(_, _) { file_changes.Writer.sync returned _ }
-  claim not (file_changes.save_by_writer returned _) or after destination.must_be_kept returned _ {
-    refuse_if_moved(out, wanted.destination) returned _
-  }
-
-  var earlier: Earlier? = none
-  wanted.destination.save((edit file) => {
-    refuse_if_moved(out, wanted.destination)
-    file.add(wanted.text)
-    file.sync()
-    wanted.destination.refuse_if_kept()
-    earlier = Earlier { mix: out.stat(), labels: file_changes.snapshot(wanted.destination.path) }
-
-    // A mix that's going to be refused mustn't change the labels.
-    out.refuse_if_kept()
-    refuse_if_moved(out, wanted.destination)
-  }) catch io.Error(e) {
-    fail Failure.of(e)
-  }
-
-  earlier else panic("the save has run")
-}
-
-// Undoes `save_labels` when the mix's save has failed. If that failed at its very end, the mix
-// `may_be_saved` all the same, and then the labels fit it.
-fn put_back(saved: LabelFile, out: Destination, earlier: Earlier, may_be_saved: Bool) {
-  // It only changes the labels, and only if they're still as they were saved.
-  claim never uses files except [files.read, Destination.restore]
-  claim before Destination.restore(destination, _) {
-    identical(destination, saved.destination)
-      and last Destination.holds(saved.destination, saved.text.bytes) returned true
-  }
-
-  {
-    if may_be_saved and out.stat()?.inode != earlier.mix?.inode { return }
-    if not saved.destination.holds(saved.text) { fail io.error(saved.destination.path, :changed) }
-    saved.destination.restore(earlier.labels)
-  } catch e {
-    Log.line(system.unquoted_line("rooms: the labels may not fit the mix any more: {e}"))
-  }
-}
-
-fn is_null_device(path: Path) -> Bool {
-  io.is_same_file(path, "/dev/null") catch _ { false }
-}
-
-// Fails, and so abandons the save, unless `loudest` turns out to be right.
-fn write_mix(
-  edit file: file_changes.Writer,
-  mixdown: Mixdown,
-  loudest: F32,
-  watch: Watch,
-) -> Written {
-  spec mix = mixdown.mix
-  spec format = mixdown.format
-
-  // The file has every frame of the mix, and as many as its header says.
-  claim if succeeds {
-    result.samples.size == 2 * mix.frames()
-      and render.is_file_of(result.bytes, protected(result.samples, result.peak), mix, format)
-  }
-
-  // It's protected by its own peak, and none of its samples is above the ceiling.
-  claim if succeeds {
-    level.is_peak(result.peak, result.samples, 0.0)
-      and every sample in protected(result.samples, result.peak) { sample.abs() <= level.ceiling }
-  }
-
-  // A mix that's quiet enough is left as it is.
-  claim if succeeds and every sample in result.samples { sample.abs() <= level.ceiling } {
-    render.is_file_of(result.bytes, result.samples, mix, format)
-  }
-
-  written = mixdown.write(loudest, watch, bytes => file.add(bytes))
-  if max(written.peak, level.ceiling) != loudest { fail WrongLevel { peak: written.peak } }
-  proof level.own_peak_protects(written.samples, written.peak, loudest)
-  written
-}
-
-fn refuse_if_one_file(mix: Destination, labels_out: Destination) {
-  if mix.is_same(labels_out) {
-    names = "{mix.path.display()} and {labels_out.path.display()}"
-    fail Failure.refused(
-      "the mix and its labels would be one file, since {names} lead to the same place"
-    )
   }
 }
 
