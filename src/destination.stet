@@ -75,6 +75,8 @@ fn must_be_kept(path: Path, kind: Kind) -> Bool {
 
 // Has `write` fill a hidden file, which then takes the name, unless that fails.
 pub fn Destination.save<E>(self, write: fn(edit Writer) fails E | io.Error) {
+  claim succeeds == (file_changes.save_by_writer(@path, _, _) returned _) except [write]
+
   file_changes.save_by_writer(@path, @kind.is_durable, write)
 }
 

@@ -86,21 +86,28 @@ fn Outputs.make_pass(self, mixdown: Mixdown, loudest: F32, watch: Watch) -> F32 
     is_null_device returned true or @were_saved()
   }
 
+  if is_null_device(@mix.path) { return @measure(mixdown, loudest, watch) }
+
   @save_files(mixdown, loudest, watch) catch failure {
     match failure {
       WrongLevel(wrong) => wrong.peak
-      // A mistake in the scene comes before a failure to write it, and /dev/null only wants its
-      // peak.
       io.Error(e) => {
-        peak = mixdown.write(loudest, watch, _ => {}).peak
-        is_null = is_null_device(@mix.path)
-        @refuse_if_moved()
-        if is_null { peak } else { fail e }
+        // A mistake in the scene comes before a failure to write it.
+        _ = @measure(mixdown, loudest, watch)
+        fail e
       }
       Failure(reason) => fail reason
       Interrupted(interrupted) => fail interrupted
     }
   }
+}
+
+// Renders the mix without saving it, and returns its peak.
+fn Outputs.measure(self, mixdown: Mixdown, loudest: F32, watch: Watch) -> F32 {
+  @refuse_if_moved()
+  peak = mixdown.write(loudest, watch, _ => {}).peak
+  @refuse_if_moved()
+  peak
 }
 
 pub fn is_null_device(path: Path) -> Bool {
@@ -125,6 +132,7 @@ fn Outputs.save_files(self, mixdown: Mixdown, loudest: F32, watch: Watch) -> F32
   claim not (file_changes.save_by_writer returned _) or write_mix returned _
   claim write_mix.calls.size <= 1
   claim never uses file_changes.Writer.add except [write_mix, save_labels]
+  claim never uses file_changes.save_by_writer except [Destination.save]
   claim before file_changes.save_by_writer(path, durable, _) {
     (path == @mix.path and durable) or (@labels?.destination.path == path and write_mix returned _)
   }
