@@ -41,7 +41,7 @@ Options is cli.Cli { command as "COMMAND" }
 Render is cli.Cli { format as "--format", labels as "--labels" }
 Check is cli.Cli { labels as "--labels" }
 
-fn main() -> u8 {
+pub fn main() -> u8 {
   options = cli.read<Options>("rooms") catch e { return cli.report(e) }
   run(options.command) catch failure {
     return match failure {

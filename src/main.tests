@@ -8,38 +8,14 @@ import file_details
 import file_trees
 import sim
 import unix
+import ./machine {
+  all_files, by_hand, expect_saved_mix, file_names, hall, hall_and_cave, long_take, mistake_from,
+  new_labels, not_a_mix, not_a_number, not_labels, old_labels, old_mix, own_file, refused,
+  render_labels, render_scene, report_after, run_harmless, run_script, saved_labels, saved_mix,
+  scene, too_loud, wav_of, with_scene, write_old_render, write_script, write_sound,
+  write_two_stretches,
+}
 import ./signals { chunk, format_fields, riff }
-
-const scene = """
-  space hall
-  spot door at 0 0 uses rooms/door.wav
-  0 ann enters at door in hall
-  0.002 ann says "./line one.wav"
-  """
-
-fn wav_of(samples: [F32], is_stereo: Bool) -> List<u8> {
-  signals.float_file(samples, is_stereo, 1000)
-}
-
-fn with_scene(steps: fn()) {
-  scenarios.run(main, autostart: false, files: [("play/scene.txt", scene)], () => {
-    write_file("play/line one.wav", wav_of([0.5, -0.25], false))
-    write_file("play/rooms/door.wav", wav_of([1.0, 0.5, 0.0, 0.0, 0.25, -0.5], true))
-    steps()
-  })
-}
-
-const render_scene = "render play/scene.txt mix.wav"
-
-fn old_mix() -> List<u8> { wav_of([0.125, -0.125], true) }
-
-fn expect_saved_mix(scale: F64) {
-  sound = signals.sound_of(read_file_bytes("mix.wav") else panic("there's no mix"))
-  left = [0.0, 0.0, 0.5, -0.25, 0.125, -0.0625].map(x => x * scale)
-  right = [0.0, 0.0, 0.25, -0.125, -0.25, 0.125].map(x => x * scale)
-  expect sound.rate == 1000 and signals.worst_error(sound.left, left) < 2e-5
-  expect sound.right is some(samples) and signals.worst_error(samples, right) < 2e-5
-}
 
 test "a scene is rendered in each format" with scenarios {
   (option, size) = each(("", 80), (" --format pcm16", 68), (" --format float32", 106))
@@ -66,7 +42,7 @@ test "a scene that only gets loud after a stretch has been written is turned dow
     write_file("play/scene.txt", "{scene}\n20:00 ann says \"line one.wav\" at 20dB")
     expect run_command("{render_scene} --format pcm16").stderr
       .ends_with("turned down 15.0 dB to avoid clipping\n")
-    left = signals.sound_of(read_file_bytes("mix.wav") else panic("there's no mix")).left
+    left = signals.sound_of(saved_mix()).left
     expect left.size == 1_200_004
       and left[2].is_near(0.0891, 2e-5)
       and left[1_200_000].is_near(0.891, 2e-5)
@@ -82,15 +58,6 @@ test "voices and tracks are turned down by one gain, if they're too loud togethe
     left = [0.0, 0.0, 1.0, -0.25, 0.125, -0.0625, 0.25].map(x => 0.891 * x)
     expect signals.worst_error(signals.sound_of(saved_mix()).left, left) < 2e-5
   })
-}
-
-// Adds a line to the scene, and returns the first line of the report. The old mix has to survive.
-fn report_after(line: Str) -> Text {
-  write_file("mix.wav", old_mix())
-  write_file("play/scene.txt", "{scene}\n{line}")
-  result = run_command(render_scene)
-  expect result.exit_code == 1 and saved_mix() == old_mix()
-  result.stderr.lines()[0]
 }
 
 test "a mistake of any kind is reported, and nothing is written" with scenarios {
@@ -117,8 +84,6 @@ test "a mistake of any kind is reported, and nothing is written" with scenarios 
       == "play/scene.txt:5:20: this line rings on past 11930:27.872, which is all that a pcm24 WAV file can hold"
   })
 }
-
-const too_loud = "it has a sample more than 120 dB past full scale"
 
 test "a damaged sample is named at its line, but exactly 1,000,000 can be turned down"
     with scenarios {
@@ -190,7 +155,7 @@ test "a NaN or an infinity is reported as such, even after a sample that's too l
   with_scene(() => {
     write_file("play/long.wav", wav_of([1e30] + List<F32>.filled(70_000, 0.0) + [last], false))
     expect report_after("1 ann says long.wav")
-      == "play/scene.txt:5:12: can't use 'long.wav': one of its samples is infinite or isn't a number"
+      == "play/scene.txt:5:12: can't use 'long.wav': {not_a_number}"
   })
 }
 
@@ -210,13 +175,13 @@ test "a long recording is read in pieces, but a bad float at its end is found fi
     voice[69_999] = F32.nan()
     write_file("play/long.wav", wav_of(voice, false))
     expect report_after("1 ann says long.wav")
-      == "play/scene.txt:5:12: can't use 'long.wav': one of its samples is infinite or isn't a number"
+      == "play/scene.txt:5:12: can't use 'long.wav': {not_a_number}"
 
     voice[69_999] = 0.25
     write_file("play/long.wav", wav_of(voice, false))
     write_file("play/scene.txt", "{scene}\n9:00 ann says long.wav")
     expect run_command(render_scene).exit_code == 0
-    left = signals.sound_of(read_file_bytes("mix.wav") else panic("there's no mix")).left
+    left = signals.sound_of(saved_mix()).left
     expect left.size == 610_002 and left[609_999].is_near(0.25, 1e-6)
   })
 }
@@ -237,10 +202,8 @@ test "an empty script, and a missing one" with scenarios {
 test "a sound that's given as the script gets one message, and the script is kept" with scenarios {
   with_scene(() => {
     write_file("mix.wav", wav_of(signals.noise(1, 500), true))
-    expect run_command("render mix.wav play/scene.txt") == CommandResult {
-      exit_code: 2,
-      stderr: "rooms: mix.wav can't be a script, since it isn't UTF-8 text\n",
-    }
+    expect run_command("render mix.wav play/scene.txt")
+      == refused("mix.wav can't be a script, since it isn't UTF-8 text")
 
     expect read_file_bytes("play/scene.txt") == copy scene.bytes
   })
@@ -252,10 +215,8 @@ test "no sound, or script in UTF-16, is quoted as if it were text" (samples: Lis
   contents = each(wav_of(samples, false), utf16)
   with_scene(() => {
     write_file("other", contents)
-    expect run_command("check other") == CommandResult {
-      exit_code: 2,
-      stderr: "rooms: other can't be a script, since it isn't UTF-8 text\n",
-    }
+    expect run_command("check other")
+      == refused("other can't be a script, since it isn't UTF-8 text")
   })
 }
 
@@ -264,16 +225,8 @@ test "the mix never replaces one of the scene's own files" with scenarios {
   with_scene(() => {
     write_file("play/voice.wav", wav_of([0.5], false))
     write_file("play/scene.txt", "{scene}\n1 ann says voice.wav")
-    expect run_command("render play/scene.txt {out}")
-      == CommandResult { exit_code: 2, stderr: "rooms: {out} is one of the scene's own files\n" }
+    expect run_command("render play/scene.txt {out}") == own_file(out)
   })
-}
-
-fn not_a_mix(name: Str) -> CommandResult {
-  CommandResult {
-    exit_code: 2,
-    stderr: "rooms: {name} isn't an earlier mix, so it won't be replaced\n",
-  }
 }
 
 test "another script and a spare take are kept, but an empty file and a mix are replaced"
@@ -351,7 +304,7 @@ test "a file that can't be read is kept" with scenarios {
   contents = each(old_mix(), copy "notes".bytes)
   with_scene(() => {
     write_file("mix.wav", contents)
-    main_host().run_function(() => file_details.chmod("mix.wav", 0o200) catch e { panic("{e}") })
+    by_hand(() => file_details.chmod("mix.wav", 0o200))
 
     expect run_command(render_scene)
       == CommandResult { exit_code: 3, stderr: "rooms: \"mix.wav\": access is denied\n" }
@@ -433,10 +386,7 @@ test "a track's file is under the same rules as any other sound" with scenarios 
     // This could pass for an earlier mix.
     write_file("play/theme.wav", old_mix())
     write_file("play/scene.txt", "0 theme plays theme.wav")
-    expect run_command("render play/scene.txt play/theme.wav") == CommandResult {
-      exit_code: 2,
-      stderr: "rooms: play/theme.wav is one of the scene's own files\n",
-    }
+    expect run_command("render play/scene.txt play/theme.wav") == own_file("play/theme.wav")
   })
 }
 
@@ -457,39 +407,10 @@ test "check shows a mistake under its line" with scenarios {
 
 test "the sample isn't written over other files" with scenarios {
   with_scene(() => {
-    expect run_command("sample play") == CommandResult {
-      exit_code: 2,
-      stderr: "rooms: play isn't empty, so choose a new folder for the sample\n",
-    }
+    expect run_command("sample play")
+      == refused("play isn't empty, so choose a new folder for the sample")
   })
 }
-
-// A recording that's too long to be held in memory, with one sound in it.
-fn long_take(sample: F32, frames: Size = 2100) -> List<u8> {
-  wav_of([sample] + List<F32>.filled(frames - 1, 0.0), false)
-}
-
-// The mix has two stretches, since its second spot takes the place of its first. Each reads a part
-// of voice.wav, and the second also reads far.wav.
-fn write_two_stretches(level: Str) {
-  write_file("mix.wav", old_mix())
-  write_file("play/voice.wav", long_take(0.5))
-  write_file("play/far.wav", long_take(0.75))
-  write_file(
-    "play/scene.txt",
-    """
-      space hall
-      spot door at 0 0 uses rooms/door.wav
-      spot far at 9 0 uses far.wav
-      0 ann enters at door in hall
-      0 ann says voice.wav at {level}
-      3 ann walks to far over 0s
-      5 ann says voice.wav at {level}
-      """,
-  )
-}
-
-fn saved_mix() -> List<u8> { read_file_bytes("mix.wav") else panic("there's no mix") }
 
 // Runs a command once for each of its file operations, and makes a change just before that one.
 // Returns the outcomes in order, without repeats.
@@ -520,16 +441,12 @@ fn refusal(result: CommandResult) -> Text {
 
 // Writes a file in place, as an editor that keeps files' dates does.
 fn write_keeping_time(path: Path, contents: [u8]) {
-  main_host().run_function(() => {
-    {
-      file = io.open_to_write(path)
-      time = file.stat().modified
-      file.write_at(0, contents)
-      file.resize(contents.size)
-      file_details.set_times(path, time, time)
-    } catch e {
-      panic("{e}")
-    }
+  by_hand(() => {
+    file = io.open_to_write(path)
+    time = file.stat().modified
+    file.write_at(0, contents)
+    file.resize(contents.size)
+    file_details.set_times(path, time, time)
   })
 }
 
@@ -602,8 +519,7 @@ test "a loud mix is turned down by its own peak, even if a sound changes and kee
 
 test "a sound that's damaged during a render never reaches the mix, even if the disk doesn't date that"
     with scenarios {
-  (sample, reason): (F32, Str) =
-    each((1e30, too_loud), (F32.nan(), "one of its samples is infinite or isn't a number"))
+  (sample, reason): (F32, Str) = each((1e30, too_loud), (F32.nan(), not_a_number))
   level = each("0dB", "20dB")
   with_scene(() => {
     write_two_stretches(level)
@@ -693,8 +609,6 @@ fn interrupt(command: Str, signal: unix.SignalKind, operation: Int) -> Bool {
   true
 }
 
-fn file_names() -> Set<Text> { main_host().edit_disk(disk => Set.of(disk.files.keys())) }
-
 test "a signal at any moment of a render ends it, and leaves just the old mix or the new one"
     with scenarios {
   signal: unix.SignalKind = each(:int, :term, :hup)
@@ -725,27 +639,6 @@ test "nor does a signal leave an unfinished file among the sample's" with scenar
   })
 }
 
-// Runs a command on a script whose sounds are at 8,000 Hz.
-fn run_with_tracks(command: Str, script: Str) -> CommandResult {
-  var rain = List<u8>()
-  wav.write(
-    List<F32>.filled_by(16, i => if i % 2 == 0 { 0.5 } else { 0.125 }),
-    true,
-    8000,
-    :pcm16,
-    piece => rain.extend(piece),
-  )
-  write_file("rain.wav", rain)
-  for (name, frames) in [("door.wav", 1), ("line.wav", 8), ("bell.wav", 16)] {
-    write_file("./{name}", signals.float_file(List<F32>.filled(frames, 0.5), false, 8000))
-  }
-
-  write_file("scene.txt", script)
-  run_command(command)
-}
-
-const hall = "space hall\nspot door at 0 0 uses door.wav"
-
 test "check gives the end of each kind of play" with scenarios {
   script = """
     {hall}
@@ -760,7 +653,7 @@ test "check gives the end of each kind of play" with scenarios {
     +2.5 wind stops
     """
   with_scene(() => {
-    expect run_with_tracks("check scene.txt", script) == CommandResult {
+    expect run_script("check scene.txt", script) == CommandResult {
       stdout: """
         start     end       actor  voice
         0:00.000  0:06.501  rain   rain.wav
@@ -772,8 +665,7 @@ test "check gives the end of each kind of play" with scenarios {
         """,
     }
 
-    expect run_command("render scene.txt rain.wav")
-      == CommandResult { exit_code: 2, stderr: "rooms: rain.wav is one of the scene's own files\n" }
+    expect run_command("render scene.txt rain.wav") == own_file("rain.wav")
   })
 }
 
@@ -797,7 +689,7 @@ test "a mix's peak has its fades, its ducks and its voices" with scenarios {
     ),
   )
   with_scene(() => {
-    expect run_with_tracks("render scene.txt mix.wav", script)
+    expect run_script("render scene.txt mix.wav", script)
       == CommandResult { stderr: "wrote mix.wav: {report}\n" }
   })
 }
@@ -815,7 +707,7 @@ test "a mistake in a track's cues is shown at its line" with scenarios {
     ("0 rain stops", "scene.txt: nobody says anything, so there's nothing to mix"),
   )
   with_scene(() => {
-    result = run_with_tracks("check scene.txt", script)
+    result = run_script("check scene.txt", script)
     expect result.exit_code == 1 and result.stdout == "" and result.stderr.lines()[0] == report
   })
 }
@@ -866,7 +758,7 @@ const its_labels = """
 
 test "check prints the labels in its own order, and writes no file" with scenarios {
   with_scene(() => {
-    expect run_with_tracks("check scene.txt", labeled_script).exit_code == 0
+    expect run_script("check scene.txt", labeled_script).exit_code == 0
     names = file_names()
     expect run_command("check scene.txt --labels") == CommandResult { stdout: its_labels }
     expect file_names() == names
@@ -882,8 +774,8 @@ test "a line's label has its file as the script names it, and leaves out its ech
 
 test "a label's times are rounded to the nearest, and halves go up" with scenarios {
   with_scene(() => {
-    write_file("eight.wav", signals.float_file([0.5; 8], false, 1024))
-    write_file("one.wav", signals.float_file([0.5], false, 1024))
+    write_sound("eight.wav", [0.5; 8], 1024)
+    write_sound("one.wav", [0.5], 1024)
     write_file("scene.txt", "0 a plays eight.wav\n0.001 b plays one.wav\n1:02:03.5 c plays one.wav")
     expect run_command("check scene.txt --labels") == CommandResult {
       stdout: """
@@ -903,8 +795,8 @@ test "a label has no quotes or tabs in its names, and waits with its play" with 
     2 "Zoë's\tradio" stops
     """
   with_scene(() => {
-    write_file("old\tsong.wav", signals.float_file([0.5; 16], false, 8000))
-    expect run_with_tracks("check scene.txt --labels", script) == CommandResult {
+    write_sound("old\tsong.wav", [0.5; 16])
+    expect run_script("check scene.txt --labels", script) == CommandResult {
       stdout: """
         1.000000\t1.002000\tZoë's radio: old song.wav
         1.002000\t2.020000\tZoë's radio: old song.wav
@@ -914,10 +806,6 @@ test "a label has no quotes or tabs in its names, and waits with its play" with 
   })
 }
 
-const render_labels = "{render_scene} --labels"
-const old_labels = "1.000000\t2.000000\tbo: old.wav\n"
-const new_labels = "0.002000\t0.004000\tann: ./line one.wav\n"
-
 test "render writes the labels beside the mix, and says so" with scenarios {
   (arguments, mix, path) = each(
     ("mix.wav --labels", "mix.wav", "mix.txt"),
@@ -925,7 +813,7 @@ test "render writes the labels beside the mix, and says so" with scenarios {
     ("final.v2 --labels", "final.v2", "final.v2.txt"),
   )
   with_scene(() => {
-    expect run_with_tracks("render scene.txt {arguments}", labeled_script) == CommandResult {
+    expect run_script("render scene.txt {arguments}", labeled_script) == CommandResult {
       stderr: "wrote {mix}: 0:06.502 at 8000 Hz, peak -2.0 dBFS\nwrote {path}: 4 labels\n",
     }
 
@@ -954,7 +842,7 @@ test "rendering again brings the labels up to date, and the mix is the same as w
 
 test "a mistake gets no labels, and nor does /dev/null" with scenarios {
   with_scene(() => {
-    mistake = run_with_tracks("check scene.txt", "0 rain plays rain.wav looped")
+    mistake = run_script("check scene.txt", "0 rain plays rain.wav looped")
     names = file_names()
     expect mistake.exit_code == 1 and run_command("check scene.txt --labels") == mistake
     expect run_command("render scene.txt mix.wav --labels") == mistake
@@ -964,25 +852,12 @@ test "a mistake gets no labels, and nor does /dev/null" with scenarios {
   })
 }
 
-const not_labels = CommandResult {
-  exit_code: 2,
-  stderr: "rooms: mix.txt isn't an earlier label track, so it won't be replaced\n",
-}
-
-fn all_files() -> Map<Text, List<u8>> { main_host().edit_disk(disk => copy disk.files) }
-
 test "the labels never replace the script or a sound" with scenarios {
   name = each("play/scene", "play/voice")
   with_scene(() => {
     write_file("play/voice.txt", wav_of([0.5], false))
     write_file("play/scene.txt", "{scene}\n1 ann says voice.txt")
-    files = all_files()
-    expect run_command("render play/scene.txt {name}.wav --labels") == CommandResult {
-      exit_code: 2,
-      stderr: "rooms: {name}.txt is one of the scene's own files\n",
-    }
-
-    expect all_files() == files
+    expect run_harmless("render play/scene.txt {name}.wav --labels") == own_file("{name}.txt")
   })
 }
 
@@ -991,7 +866,7 @@ test "nor any other file that isn't labels, and then the earlier mix stays too" 
   with_scene(() => {
     write_file("mix.wav", old_mix())
     write_file("mix.txt", contents)
-    expect run_command(render_labels) == not_labels
+    expect run_command(render_labels) == not_labels()
     expect saved_mix() == old_mix() and read_file_bytes("mix.txt") == contents
   })
 }
@@ -1003,9 +878,8 @@ test "a mix doesn't replace labels" with scenarios {
 test "if either file can't be written, both stay as they were" with scenarios {
   (name, mode) = each(("mix.txt", 0o400), ("mix.txt", 0o200), ("mix.wav", 0o400))
   with_scene(() => {
-    write_file("mix.wav", old_mix())
-    write_file("mix.txt", old_labels)
-    main_host().run_function(() => file_details.chmod("./{name}", mode) catch e { panic("{e}") })
+    write_old_render()
+    by_hand(() => file_details.chmod("./{name}", mode))
     names = file_names()
 
     expect run_command(render_labels)
@@ -1022,7 +896,7 @@ fn write_earlier_render(level: Str) {
 // Renders with labels, and returns the two files.
 fn whole_render() -> (List<u8>, Text) {
   expect run_command(render_labels).exit_code == 0
-  (saved_mix(), read_file("mix.txt") else panic("there are no labels"))
+  (saved_mix(), saved_labels())
 }
 
 // Says whether the mix and its labels are each the old one or the new.
@@ -1109,8 +983,7 @@ test "labels that can't be put back are pointed out" with scenarios {
 test "a kill or a power cut leaves each file whole, and a finished render's labels last"
     with scenarios {
   with_scene(() => {
-    write_file("mix.wav", old_mix())
-    write_file("mix.txt", old_labels)
+    write_old_render()
 
     // With the same mix before and after, only the labels can differ.
     expect run_command(render_scene).exit_code == 0
@@ -1124,8 +997,7 @@ test "a file that's put at either name before the labels are all written is kept
     outcomes = outcomes_of_change(
       render_labels,
       () => {
-        write_file("mix.wav", old_mix())
-        write_file("mix.txt", old_labels)
+        write_old_render()
         remove_file("./{name}")
         write_file("moment", "too late")
       },
@@ -1141,7 +1013,7 @@ test "a file that's put at either name before the labels are all written is kept
           if name == "mix.wav" {
             expect result == not_a_mix(name) and read_file("mix.txt") == old_labels
           } else {
-            expect result == not_labels and saved_mix() == old_mix()
+            expect result == not_labels() and saved_mix() == old_mix()
           }
         }
 
@@ -1170,8 +1042,8 @@ test "any label marks just the samples of the mix in which its line or play is h
     "{at} plays take.wav looped\n0.1 {who} stops",
   )
   with_scene(() => {
-    write_file("door.wav", signals.float_file([1.0], false, rate))
-    write_file("take.wav", signals.float_file(List<F32>.filled(frames, 0.5), false, rate))
+    write_sound("door.wav", [1.0], rate)
+    write_sound("take.wav", List<F32>.filled(frames, 0.5), rate)
     write_file("scene.txt", "{hall}\n{cues}")
 
     // The second render has to know the first one's labels.
@@ -1179,7 +1051,7 @@ test "any label marks just the samples of the mix in which its line or play is h
       expect run_command("render scene.txt mix.wav --labels").exit_code == 0
     }
 
-    text = read_file("mix.txt") else panic("there are no labels")
+    text = saved_labels()
     expect run_command("check scene.txt --labels").stdout == text
     [start, end, _] = text.split('\t').list() else panic("it should have one label")
     marked = [start, end].map(it => ((it.to_float() else panic("it's a time")) * F64(rate)).round())
@@ -1198,12 +1070,10 @@ test "a take whose header gives too few samples is named at its line" with scena
   script = "{hall}\n0 ann enters at door in hall\n1 ann says take.wav"
   with_scene(() => {
     write_file("take.wav", take_with([0x21; 4097]))
-    mistake = run_with_tracks("check scene.txt", script)
+    mistake = run_script("check scene.txt", script)
     expect mistake.exit_code == 1 and mistake.stdout == ""
     expect mistake.stderr.lines()[0] == "scene.txt:4:12: can't use 'take.wav': {too_few}"
-
-    files = all_files()
-    expect run_command("render scene.txt mix.wav --labels") == mistake and all_files() == files
+    expect run_harmless("render scene.txt mix.wav --labels") == mistake
   })
 }
 
@@ -1220,7 +1090,7 @@ test "4,096 stray bytes can follow the samples, and so can long tags" with scena
     write_file("edge.wav", take_with([0x21; 4096]))
     tags = concat([chunk("iXML", ['x'; 4353]), chunk("id3 ", ['x'; 4352]), "TAG", [' '; 125]])
     write_file("tagged.wav", take_with(tags))
-    expect run_with_tracks("check scene.txt --labels", "0 a plays edge.wav\n1 b plays tagged.wav")
+    expect run_script("check scene.txt --labels", "0 a plays edge.wav\n1 b plays tagged.wav")
       == CommandResult {
         stdout: "0.000000\t0.001000\ta: edge.wav\n1.000000\t1.001000\tb: tagged.wav\n",
       }
@@ -1236,7 +1106,7 @@ test "a line break that hides a cue in a comment is a mistake" with scenarios {
     ("0 a plays rain.wav\r\n\r\n# The bell\u{b}  1 b plays bell.wav\r\n", "3:11"),
   )
   with_scene(() => {
-    mistake = run_with_tracks("check scene.txt --labels", script)
+    mistake = run_script("check scene.txt --labels", script)
     expect mistake.exit_code == 1 and mistake.stdout == ""
     expect mistake.stderr.lines()[0] == "scene.txt:{place}: {hidden}"
     expect run_command("render scene.txt mix.wav") == mistake and read_file_bytes("mix.wav") is none
@@ -1246,21 +1116,14 @@ test "a line break that hides a cue in a comment is a mistake" with scenarios {
 test "one that hides nothing isn't, and nor is one in a quoted name" with scenarios {
   script = "# Night\u{c}\r\n0 a plays line.wav # rain\u{2028} \t\r\n1 \"#b\u{b}c\" plays bell.wav # bell\r\n"
   with_scene(() => {
-    expect run_with_tracks("check scene.txt --labels", script) == CommandResult {
+    expect run_script("check scene.txt --labels", script) == CommandResult {
       stdout: "0.000000\t0.001000\ta: line.wav\n1.000000\t1.002000\t#b c: bell.wav\n",
     }
   })
 }
 
-// Changes the machine's files, as its user might.
-fn by_hand(change: fn() fails io.Error) {
-  main_host().run_function(() => change() catch e { panic("{e}") })
-}
-
-const one_file = CommandResult {
-  exit_code: 2,
-  stderr: "rooms: the mix and its labels would be one file, since mix.wav and mix.txt lead to the same place\n",
-}
+const one_file =
+  "the mix and its labels would be one file, since mix.wav and mix.txt lead to the same place"
 
 test "a link between the mix's name and the labels' is refused, and nothing changes"
     with scenarios {
@@ -1269,9 +1132,7 @@ test "a link between the mix's name and the labels' is refused, and nothing chan
   with_scene(() => {
     if is_there { write_file(target.display(), "") }
     by_hand(() => file_details.make_symlink(target, link))
-    files = all_files()
-    result = run_command(render_labels)
-    expect all_files() == files and result == one_file
+    expect run_harmless(render_labels) == refused(one_file)
     expect run_command(render_scene).exit_code == 0
   })
 }
@@ -1335,11 +1196,11 @@ test "wherever links lead, a render saves two files and changes no other, or els
     }
 
     if mix == labels_end {
-      expect result == one_file
+      expect result == refused(one_file)
     } else if contents[Int(mix)] is :earlier_labels | :mono_take {
       expect result == not_a_mix("mix.wav")
     } else if contents[Int(labels_end)] is :earlier_mix | :mono_take {
-      expect result == not_labels
+      expect result == not_labels()
     } else {
       expect result.exit_code == 0 and run_command("render play/scene.txt plain.wav").exit_code == 0
       expected["plain.wav"] = read_file_bytes("plain.wav") else panic("it was rendered")
@@ -1629,8 +1490,7 @@ test "one of the scene's own sounds is kept, even if it's given the mix's name d
       () => by_hand(() => io.rename("play/theme.wav", "mix.wav")),
     )
 
-    expect result
-      == CommandResult { exit_code: 2, stderr: "rooms: mix.wav is one of the scene's own files\n" }
+    expect result == own_file("mix.wav")
     expect saved_mix() == old_mix()
   })
 }
@@ -1644,8 +1504,7 @@ fn write_late_scene() { write_file("play/late.txt", scene.replace("0.002", "1.00
 // the other there for 5 s. Then it does something with the two, and lets the first one end.
 fn overlap(action: fn(HostProcess, HostProcess)) -> (HostProcess, HostProcess) {
   for operation in 1..1000 {
-    write_file("mix.wav", old_mix())
-    write_file("mix.txt", old_labels)
+    write_old_render()
     first = start_command(render_labels)
     (_, started) = sim.pause_at_file_operation(
       operation,
@@ -1759,23 +1618,6 @@ test "a render that's killed in its turn, or while it waits, holds up no other a
   })
 }
 
-// Writes scene.txt, with a line of eight samples and these responses, all at 8,000 Hz.
-fn write_rooms(script: Str, responses: [(Str, List<F32>)]) {
-  write_file("scene.txt", script)
-  write_file("line.wav", signals.float_file([0.5; 8], false, 8000))
-  for (name, samples) in responses {
-    write_file("./{name}", signals.float_file(samples, false, 8000))
-  }
-}
-
-// Runs a command that has to change no file.
-fn run_harmless(command: Str) -> CommandResult {
-  files = all_files()
-  result = run_command(command)
-  expect all_files() == files
-  result
-}
-
 test "a voice is shared between three spots by their influences" with scenarios {
   script = """
     {hall}
@@ -1785,18 +1627,14 @@ test "a voice is shared between three spots by their influences" with scenarios 
     0 ann says line.wav
     """
   with_scene(() => {
-    write_rooms(script, [("door.wav", [0.5]), ("fire.wav", [0.125]), ("stairs.wav", [0.75])])
+    write_script(script)
+    write_sound("door.wav", [0.5])
+    write_sound("fire.wav", [0.125])
+    write_sound("stairs.wav", [0.75])
     expect run_command("render scene.txt mix.wav")
       == CommandResult { stderr: "wrote mix.wav: 0:00.001 at 8000 Hz, peak -12.5 dBFS\n" }
   })
 }
-
-const hall_and_cave = """
-  {hall}
-  space cave
-  spot pool at 5 13 uses pool.wav
-  0 ann enters at door in hall
-  """
 
 test "a voice fades into another space along a walk, or from one line into the next after a leap"
     with scenarios {
@@ -1808,7 +1646,9 @@ test "a voice fades into another space along a walk, or from one line into the n
     ),
   )
   with_scene(() => {
-    write_rooms("{hall_and_cave}\n{cues}", [("door.wav", [0.125]), ("pool.wav", [0.75])])
+    write_script("{hall_and_cave}\n{cues}")
+    write_sound("door.wav", [0.125])
+    write_sound("pool.wav", [0.75])
     expect run_command("render scene.txt mix.wav")
       == CommandResult { stderr: "wrote mix.wav: {report} dBFS\n" }
   })
@@ -1824,7 +1664,9 @@ test "check ends with the last echo, in minutes, however long the actor walks on
     """
   echo = [0.5] + List<F32>.filled(15, 0.0) + [0.125]
   with_scene(() => {
-    write_rooms(script, [("door.wav", [0.125]), ("pool.wav", echo)])
+    write_script(script)
+    write_sound("door.wav", [0.125])
+    write_sound("pool.wav", echo)
     expect run_command("check scene.txt") == CommandResult {
       stdout: """
         start      end        actor  voice
@@ -1836,17 +1678,12 @@ test "check ends with the last echo, in minutes, however long the actor walks on
   })
 }
 
-// The first line of the report on a mistake, which has to change no file.
-fn mistake_from(command: Str) -> Text {
-  result = run_harmless(command)
-  expect result.exit_code == 1 and result.stdout == ""
-  result.stderr.lines()[0]
-}
-
 test "a walk to another space's spot is a mistake unless it names that space" with scenarios {
   script = "{hall_and_cave}\n1 ann walks to pool over 2s\n1 ann says line.wav"
   with_scene(() => {
-    write_rooms(script, [("door.wav", [0.125]), ("pool.wav", [0.75])])
+    write_script(script)
+    write_sound("door.wav", [0.125])
+    write_sound("pool.wav", [0.75])
     expect mistake_from("check scene.txt")
       == "scene.txt:6:16: 'hall' has no spot named 'pool' (it has door)"
   })
@@ -1855,8 +1692,10 @@ test "a walk to another space's spot is a mistake unless it names that space" wi
 test "a voice at another sample rate than the responses' is a mistake" with scenarios {
   script = "{hall_and_cave}\n1 ann says line.wav"
   with_scene(() => {
-    write_rooms(script, [("door.wav", [0.125]), ("pool.wav", [0.75])])
-    write_file("line.wav", signals.float_file([0.5; 8], false, 1024))
+    write_script(script)
+    write_sound("door.wav", [0.125])
+    write_sound("pool.wav", [0.75])
+    write_sound("line.wav", [0.5; 8], 1024)
     expect mistake_from("render scene.txt mix.wav")
       == "scene.txt:6:12: can't use 'line.wav': its sample rate is 1024 Hz, but that of 'door.wav' is 8000 Hz"
   })
@@ -1864,7 +1703,7 @@ test "a voice at another sample rate than the responses' is a mistake" with scen
 
 test "a play that goes on past what the chosen format can hold is a mistake" with scenarios {
   with_scene(() => {
-    write_file("bell.wav", signals.float_file([0.5; 8], false, 8000))
+    write_sound("bell.wav", [0.5; 8])
     write_file("scene.txt", "0 bell plays bell.wav\n19:00:00 bell plays bell.wav")
     expect mistake_from("render scene.txt mix.wav --format float32")
       == "scene.txt:2:21: this plays on past 1118:28.863, which is all that a float32 WAV file can hold"
@@ -1874,9 +1713,7 @@ test "a play that goes on past what the chosen format can hold is a mistake" wit
 test "the sample isn't put beside a file, even one that it wouldn't replace" with scenarios {
   with_scene(() => {
     write_file("demo/notes.txt", "Keep this.\n")
-    expect run_harmless("sample demo") == CommandResult {
-      exit_code: 2,
-      stderr: "rooms: demo isn't empty, so choose a new folder for the sample\n",
-    }
+    expect run_harmless("sample demo")
+      == refused("demo isn't empty, so choose a new folder for the sample")
   })
 }
