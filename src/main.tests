@@ -6,7 +6,6 @@ import server/scenarios {
 
 import file_details
 import file_trees
-import sim
 import unix
 import ./machine {
   all_files, by_hand, expect_saved_mix, file_names, hall, hall_and_cave, long_take, mistake_from,
@@ -15,6 +14,7 @@ import ./machine {
   scene, too_loud, wav_of, with_scene, write_old_render, write_script, write_sound,
   write_two_stretches,
 }
+import ./moments { at_each_moment, at_first_moment, at_moment, is_saving }
 import ./signals { chunk, format_fields, riff }
 
 test "a scene is rendered in each format" with scenarios {
@@ -412,28 +412,6 @@ test "the sample isn't written over other files" with scenarios {
   })
 }
 
-// Runs a command once for each of its file operations, and makes a change just before that one.
-// Returns the outcomes in order, without repeats.
-fn outcomes_of_change(
-  command: Str,
-  set_up: fn(),
-  change: fn(),
-  outcome: fn(CommandResult) -> Text,
-) -> List<Text> {
-  var outcomes = List<Text>(), operation = 1
-  loop {
-    set_up()
-    (result, changed) =
-      sim.pause_at_file_operation(operation, 1m, () => run_command(command), _ => change())
-    if changed is none { break }
-    outcomes.push(outcome(result))
-    operation += 1
-  }
-
-  outcomes.dedup()
-  outcomes
-}
-
 fn refusal(result: CommandResult) -> Text {
   expect result.exit_code == 1 and saved_mix() == old_mix()
   result.stderr.lines()[0]
@@ -465,15 +443,15 @@ test "a sound that changes at any moment of a render gives a whole mix, or leave
     expect run_command(render_scene).exit_code == 0
     after = saved_mix()
 
-    outcomes = outcomes_of_change(
+    outcomes = at_each_moment(
       render_scene,
       () => write_two_stretches(level),
-      () => if keeps_time {
+      _ => if keeps_time {
         write_keeping_time("play/{name}", changed)
       } else {
         write_file("play/{name}", changed)
       },
-      result => {
+      (result, _) => {
         if result.exit_code != 0 { return refusal(result) }
         if saved_mix() == after {
           "new sound"
@@ -499,11 +477,11 @@ test "a loud mix is turned down by its own peak, even if a sound changes and kee
     with scenarios {
   sample: F32 = each(0.25, 0.75)
   with_scene(() => {
-    outcomes = outcomes_of_change(
+    outcomes = at_each_moment(
       render_scene,
       () => write_two_stretches("20dB"),
-      () => main_host().edit_disk(disk => { disk.files["play/voice.wav"] = long_take(sample) }),
-      result => {
+      _ => main_host().edit_disk(disk => { disk.files["play/voice.wav"] = long_take(sample) }),
+      (result, _) => {
         if result.exit_code != 0 { return refusal(result) }
         peak = signals.sound_of(saved_mix()).left.map(it => it.abs()).max() else 0.0
         "peak {F64(peak).to_fixed(3)}"
@@ -526,11 +504,11 @@ test "a sound that's damaged during a render never reaches the mix, even if the 
     expect run_command(render_scene).exit_code == 0
     before = saved_mix()
 
-    outcomes = outcomes_of_change(
+    outcomes = at_each_moment(
       render_scene,
       () => write_two_stretches(level),
-      () => main_host().edit_disk(disk => { disk.files["play/far.wav"] = long_take(sample) }),
-      result => {
+      _ => main_host().edit_disk(disk => { disk.files["play/far.wav"] = long_take(sample) }),
+      (result, _) => {
         if result.exit_code != 0 { return refusal(result) }
         if saved_mix() == before { "old sound" } else { "wrong mix" }
       },
@@ -545,14 +523,14 @@ test "an input isn't overwritten even if an editor saves it at any moment of the
   own = each("play/scene.txt", "play/rooms/door.wav")
   with_scene(() => {
     contents = read_file_bytes(own) else panic("it's in the scene")
-    outcomes = outcomes_of_change(
+    outcomes = at_each_moment(
       "render play/scene.txt {own}",
       () => write_file(own, contents),
-      () => {
+      _ => {
         remove_file(own)
         write_file(own, contents)
       },
-      result => {
+      (result, _) => {
         if result.exit_code != 0 and read_file_bytes(own) == contents { "kept" } else { "lost" }
       },
     )
@@ -561,7 +539,17 @@ test "an input isn't overwritten even if an editor saves it at any moment of the
   })
 }
 
-// Nothing can guard the moment between the last look at the output and the rename that follows it.
+// Whether these bytes are all on the disk, under any name.
+fn is_written(contents: [u8]) -> Bool { all_files().any((_, bytes) => bytes == contents) }
+
+// Nothing can guard the moment between the last look at an output and the rename that follows it.
+// So this puts a file at the name only if it's in time to be seen, and says whether it did.
+fn put_notes(name: Str, unless_written: [u8]) -> Bool {
+  if is_written(unless_written) { return false }
+  write_file("./{name}", "notes")
+  true
+}
+
 test "a file that's put at the output before the new mix is all written is kept" with scenarios {
   level = each("0dB", "20dB")
   with_scene(() => {
@@ -569,24 +557,17 @@ test "a file that's put at the output before the new mix is all written is kept"
     expect run_command(render_scene).exit_code == 0
     whole = saved_mix()
 
-    outcomes = outcomes_of_change(
+    outcomes = at_each_moment(
       render_scene,
       () => {
         write_two_stretches(level)
         remove_file("mix.wav")
-        write_file("moment", "too late")
       },
-      () => if not main_host().edit_disk(disk => disk.files.any((_, bytes) => bytes == whole)) {
-        write_file("mix.wav", "notes")
-        write_file("moment", "in time")
-      },
-      result => {
-        moment = read_file("moment") else panic("it was written")
-        if moment == "in time" {
-          expect result == not_a_mix("mix.wav") and saved_mix() == "notes".bytes
-        }
-
-        moment
+      _ => put_notes("mix.wav", unless_written: whole),
+      (result, is_put) => {
+        if not is_put { return "too late" }
+        expect result == not_a_mix("mix.wav") and saved_mix() == "notes".bytes
+        "in time"
       },
     )
 
@@ -594,19 +575,9 @@ test "a file that's put at the output before the new mix is all written is kept"
   })
 }
 
-// Sends a signal just before one of a command's file operations, and expects the command to end by
-// it, with nothing to say. Returns false if the command ended before that operation.
-fn interrupt(command: Str, signal: unix.SignalKind, operation: Int) -> Bool {
-  process = start_command(command)
-  (code, sent) = sim.pause_at_file_operation(
-    operation,
-    1m,
-    () => process.wait_for_exit(1m),
-    _ => process.signal(signal),
-  )
-  if sent is none { return false }
-  expect code == Int(signal.exit_code()) and process.stderr() == ""
-  true
+// A command that ends by a signal has nothing to say.
+fn ended_by(signal: unix.SignalKind) -> CommandResult {
+  CommandResult { exit_code: signal.exit_code() }
 }
 
 test "a signal at any moment of a render ends it, and leaves just the old mix or the new one"
@@ -618,23 +589,25 @@ test "a signal at any moment of a render ends it, and leaves just the old mix or
     expect run_command(render_scene).exit_code == 0
     (whole, names) = (saved_mix(), file_names())
 
-    var are_new = List<Bool>()
-    loop {
-      write_file("mix.wav", old_mix())
-      if not interrupt(render_scene, signal, are_new.size + 1) { break }
-      expect file_names() == names and (saved_mix() == old_mix() or saved_mix() == whole)
-      are_new.push(saved_mix() == whole)
-    }
+    are_new = at_each_moment(
+      render_scene,
+      () => write_file("mix.wav", old_mix()),
+      render => render.signal(signal),
+      (result, _) => {
+        expect result == ended_by(signal) and file_names() == names
+        expect saved_mix() == old_mix() or saved_mix() == whole
+        saved_mix() == whole
+      },
+    )
 
-    are_new.dedup()
     expect are_new == [false, true]
   })
 }
 
 test "nor does a signal leave an unfinished file among the sample's" with scenarios {
-  operation = each(1..=30)
+  moment = each(1..=30)
   with_scene(() => {
-    expect interrupt("sample demo", :int, operation)
+    expect at_moment(moment, "sample demo", sample => sample.signal(:int))?.0 == ended_by(:int)
     expect file_names().all(name => name.ends_with(".wav") or name.ends_with(".txt"))
   })
 }
@@ -716,14 +689,14 @@ test "a track's file that changes at any moment of a render gives a whole mix, o
     with scenarios {
   with_scene(() => {
     write_file("play/scene.txt", "0 rain plays rain.wav looped\n10:00 rain stops")
-    outcomes = outcomes_of_change(
+    outcomes = at_each_moment(
       render_scene,
       () => {
         write_file("mix.wav", old_mix())
         write_file("play/rain.wav", long_take(0.5))
       },
-      () => write_file("play/rain.wav", long_take(0.25)),
-      result => {
+      _ => write_file("play/rain.wav", long_take(0.25)),
+      (result, _) => {
         if result.exit_code != 0 { return refusal(result) }
         left = signals.sound_of(saved_mix()).left
         "{left[0]} to {left[285 * 2100]}"
@@ -913,15 +886,16 @@ test "a signal at any moment leaves the mix and its labels both old or both new"
   with_scene(() => {
     write_earlier_render(level)
     (whole, names) = (whole_render(), file_names())
-    var outcomes = List<Text>()
-    loop {
-      write_earlier_render(level)
-      if not interrupt(render_labels, :int, outcomes.size + 1) { break }
-      expect file_names() == names
-      outcomes.push(ages(whole))
-    }
+    outcomes = at_each_moment(
+      render_labels,
+      () => write_earlier_render(level),
+      render => render.signal(:int),
+      (result, _) => {
+        expect result == ended_by(:int) and file_names() == names
+        ages(whole)
+      },
+    )
 
-    outcomes.dedup()
     expect outcomes == ["old mix, old labels", "new mix, new labels"]
   })
 }
@@ -994,30 +968,23 @@ test "a kill or a power cut leaves each file whole, and a finished render's labe
 test "a file that's put at either name before the labels are all written is kept" with scenarios {
   name = each("mix.wav", "mix.txt")
   with_scene(() => {
-    outcomes = outcomes_of_change(
+    outcomes = at_each_moment(
       render_labels,
       () => {
         write_old_render()
         remove_file("./{name}")
-        write_file("moment", "too late")
       },
-      () => if not main_host()
-          .edit_disk(disk => disk.files.any((_, bytes) => bytes == new_labels.bytes)) {
-        write_file("./{name}", "notes")
-        write_file("moment", "in time")
-      },
-      result => {
-        moment = read_file("moment") else panic("it was written")
-        if moment == "in time" {
-          expect read_file("./{name}") == "notes"
-          if name == "mix.wav" {
-            expect result == not_a_mix(name) and read_file("mix.txt") == old_labels
-          } else {
-            expect result == not_labels() and saved_mix() == old_mix()
-          }
+      _ => put_notes(name, unless_written: new_labels),
+      (result, is_put) => {
+        if not is_put { return "too late" }
+        expect read_file("./{name}") == "notes"
+        if name == "mix.wav" {
+          expect result == not_a_mix(name) and saved_labels() == old_labels
+        } else {
+          expect result == not_labels() and saved_mix() == old_mix()
         }
 
-        moment
+        "in time"
       },
     )
 
@@ -1215,13 +1182,16 @@ test "wherever links lead, a render saves two files and changes no other, or els
 // Reading fails here, which no change to the disk does.
 test "a failed look at the mix, just after its labels are saved, puts them back" with scenarios {
   with_scene(() => {
-    outcomes = outcomes_of_change(
+    outcomes = at_each_moment(
       render_labels,
       () => write_earlier_render("0dB"),
-      () => if read_file("mix.txt") != old_labels and saved_mix() == old_mix() {
+      _ => if read_file("mix.txt") != old_labels and saved_mix() == old_mix() {
         main_host().edit_disk(disk => { disk.failing_calls = [0] })
       },
-      result => "{result.exit_code}, {if read_file("mix.txt") == old_labels { "old" } else { "new" }} labels",
+      (
+        result,
+        _,
+      ) => "{result.exit_code}, {if read_file("mix.txt") == old_labels { "old" } else { "new" }} labels",
     )
 
     expect Set.of(outcomes) == Set.of(["0, new labels", "3, old labels"])
@@ -1230,14 +1200,17 @@ test "a failed look at the mix, just after its labels are saved, puts them back"
 
 test "so does a file that's put at the mix's name just then" with scenarios {
   with_scene(() => {
-    outcomes = outcomes_of_change(
+    outcomes = at_each_moment(
       render_labels,
       () => write_earlier_render("0dB"),
-      () => if read_file("mix.txt") != old_labels and saved_mix() == old_mix() {
+      _ => if read_file("mix.txt") != old_labels and saved_mix() == old_mix() {
         remove_file("mix.wav")
         write_file("mix.wav", "notes")
       },
-      result => "{result.exit_code}, {if read_file("mix.txt") == old_labels { "old" } else { "new" }} labels",
+      (
+        result,
+        _,
+      ) => "{result.exit_code}, {if read_file("mix.txt") == old_labels { "old" } else { "new" }} labels",
     )
 
     expect outcomes.has("2, old labels") and not outcomes.has("2, new labels")
@@ -1363,31 +1336,6 @@ fn Move.is_reported(self, result: CommandResult) -> Bool {
   )
 }
 
-fn is_saving() -> Bool {
-  file_names().any(name => file_trees.is_unfinished(name.cut_last('/').1 else name))
-}
-
-// Runs a command, and makes a change as soon as it has an unfinished file.
-fn run_with_change(command: Str, set_up: fn(), change: fn()) -> CommandResult {
-  for operation in 1..1000 {
-    set_up()
-    (result, is_changed) = sim.pause_at_file_operation(
-      operation,
-      1m,
-      () => run_command(command),
-      _ => {
-        if not is_saving() { return false }
-        change()
-        true
-      },
-    )
-
-    if is_changed == true { return result }
-  }
-
-  panic("it never had an unfinished file")
-}
-
 test "a take is kept in a folder that's put aside during a render, or where a link used to lead"
     with scenarios {
   move: Move = each(:folder_replaced, :link_repointed)
@@ -1396,10 +1344,11 @@ test "a take is kept in a folder that's put aside during a render, or where a li
     move.set_up("0dB")
     move.make(adds_take: true)
     files = all_files()
-    result = run_with_change(
+    (result, _) = at_first_moment(
+      is_saving,
       "{render_out}{option}",
       () => move.set_up("0dB"),
-      () => move.make(adds_take: true),
+      _ => move.make(adds_take: true),
     )
     expect move.is_reported(result)
     expect all_files() == files
@@ -1408,6 +1357,17 @@ test "a take is kept in a folder that's put aside during a render, or where a li
 
 // How far a render has got.
 type Progress = not_begun | writing | written | saved
+
+// A loud mix has no unfinished file between its two passes, but still counts as being written.
+fn Progress.brought_up_to_date(self, whole_mix: [u8]) -> Progress {
+  if is_written(whole_mix) {
+    if is_saving() { :written } else { :saved }
+  } else if is_saving() or self is :writing {
+    :writing
+  } else {
+    :not_begun
+  }
+}
 
 test "however and whenever a name moves, no file is lost, and a render that succeeds is at its names"
     with scenarios {
@@ -1429,35 +1389,22 @@ test "however and whenever a name moves, no file is lost, and a render that succ
       all_files()
     })
 
-    var latest = Progress.not_begun, operation = 1
+    var latest = Progress.not_begun, moment = 1
     loop {
       move.set_up(level)
       before = latest
-      (result, progress) = sim.pause_at_file_operation(
-        operation,
-        1m,
-        () => run_command(command),
-        _ => {
-          now: Progress = if all_files().any((_, bytes) => bytes == whole) {
-            if is_saving() { :written } else { :saved }
-          } else if is_saving() or before is :writing {
-            :writing
-          } else {
-            :not_begun
-          }
+      (result, progress) = at_moment(moment, command, _ => {
+        now = before.brought_up_to_date(whole)
+        move.make(adds_take: now is :writing)
+        now
+      }) else break
 
-          move.make(adds_take: now is :writing)
-          now
-        },
-      )
-
-      latest = progress else break
-      is_untouched = all_files() == untouched[if latest is :writing { 1 } else { 0 }]
+      is_untouched = all_files() == untouched[if progress is :writing { 1 } else { 0 }]
       expect not is_saving()
       is_at_names = result.exit_code == 0
         and by_name("play/out/mix.wav") == whole
         and (not is_labeled or by_name("play/out/mix.txt")?.utf8() == text)
-      match latest {
+      match progress {
         :not_begun => expect is_at_names
           or (is_untouched and (result.exit_code != 0 or move is :linked_to_null))
         :writing => expect move.is_reported(result) and is_untouched
@@ -1468,7 +1415,8 @@ test "however and whenever a name moves, no file is lost, and a render that succ
         :saved => {}
       }
 
-      operation += 1
+      latest = progress
+      moment += 1
     }
 
     expect latest is :saved
@@ -1484,10 +1432,11 @@ test "one of the scene's own sounds is kept, even if it's given the mix's name d
     with scenarios {
   with_scene(() => {
     write_file("play/scene.txt", "0 theme plays theme.wav")
-    result = run_with_change(
+    (result, _) = at_first_moment(
+      is_saving,
       render_scene,
       () => write_file("play/theme.wav", old_mix()),
-      () => by_hand(() => io.rename("play/theme.wav", "mix.wav")),
+      _ => by_hand(() => io.rename("play/theme.wav", "mix.wav")),
     )
 
     expect result == own_file("mix.wav")
@@ -1502,27 +1451,13 @@ fn write_late_scene() { write_file("play/late.txt", scene.replace("0.002", "1.00
 
 // Starts the late render just when another's labels have their name and its mix hasn't, and holds
 // the other there for 5 s. Then it does something with the two, and lets the first one end.
-fn overlap(action: fn(HostProcess, HostProcess)) -> (HostProcess, HostProcess) {
-  for operation in 1..1000 {
-    write_old_render()
-    first = start_command(render_labels)
-    (_, started) = sim.pause_at_file_operation(
-      operation,
-      1m,
-      () => first.wait_for_exit(2m),
-      _ => {
-        if read_file("mix.txt") != new_labels { return none }
-        second = start_command(render_late)
-        _ = second.wait_for_exit(5s)
-        action(first, second)
-        some(second)
-      },
-    )
-
-    if started is some(some(second)) { return (first, second) }
-  }
-
-  panic("it never saved its labels")
+fn overlap(action: fn(HostProcess, HostProcess)) -> (CommandResult, HostProcess) {
+  at_first_moment(() => saved_labels() == new_labels, render_labels, write_old_render, first => {
+    second = start_command(render_late)
+    _ = second.wait_for_exit(5s)
+    action(first, second)
+    second
+  })
 }
 
 test "two renders at once leave a mix with its own labels" with scenarios {
@@ -1532,7 +1467,7 @@ test "two renders at once leave a mix with its own labels" with scenarios {
     late = all_files()
 
     (first, second) = overlap((_, _) => {})
-    expect first.exit_code() == 0 and second.wait_for_exit(1m) == 0
+    expect first.exit_code == 0 and second.wait_for_exit(1m) == 0
     expect all_files() == late
   })
 }
@@ -1567,7 +1502,7 @@ test "a signal stops a render that's waiting its turn, and it changes nothing" w
       expect second.wait_for_exit(1s) == Int(signal.exit_code()) and second.stderr() == ""
     })
 
-    expect first.exit_code() == 0 and all_files() == early
+    expect first.exit_code == 0 and all_files() == early
   })
 }
 
@@ -1592,8 +1527,8 @@ test "where the folder can't be locked, a render whose labels are replaced says 
     }
 
     (first, second) = overlap((_, _) => {})
-    expect second.exit_code() == 0 and first.exit_code() == 3
-    expect first.stderr()
+    expect second.exit_code() == 0 and first.exit_code == 3
+    expect first.stderr
       == "rooms: mix.txt changed just as the mix was saved, so the labels may not fit the mix\n"
   })
 }
@@ -1611,7 +1546,7 @@ test "a render that's killed in its turn, or while it waits, holds up no other a
       if kills_first { holder.signal(:kill) }
     })
 
-    expect (first.wait_for_exit(1s) == 0) != kills_first
+    expect (first.exit_code == 0) != kills_first
     expect (second.wait_for_exit(1s) == 0) != kills_second
     expect run_command(render_labels).exit_code == 0
     expect file_names() == Set.of(early.keys()) and all_files() == early
