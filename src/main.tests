@@ -900,36 +900,62 @@ test "a signal at any moment leaves the mix and its labels both old or both new"
   })
 }
 
-test "a failure at any change to the disk leaves the mix and its labels as they were, or both new"
+// What the disk counts, to choose one to fail: just its changes, or its reads too.
+type Fault = change | call
+
+// Makes some fail, each after so many have passed. Returns any earlier ones that were never
+// reached.
+fn Fault.plan(self, failures: List<Int>) -> List<Int> {
+  main_host().edit_disk(disk => match self {
+    :change => replace(edit disk.failing_changes, failures)
+    :call => replace(edit disk.failing_calls, failures)
+  })
+}
+
+test "whichever change or call to the disk fails, the mix and its labels are as they were, or both new"
     with scenarios {
-  is_first = each(false, true)
+  fault = each(Fault.all)
+  (is_first, is_linked) = (each(false, true), each(false, true))
   with_scene(() => {
-    write_earlier_render("0dB")
-    whole = whole_render()
-    var failures = List<Text>(), change = 0
+    write_two_stretches("0dB")
+    if is_linked { by_hand(() => file_details.make_symlink("spare", "mix.txt")) }
+    labels_name = if is_linked { "spare" } else { "mix.txt" }
+    expect run_command(render_labels).exit_code == 0
+    whole = all_files()
+    var failures = List<Text>(), passed = 0
     loop {
-      write_earlier_render("0dB")
+      write_file("mix.wav", old_mix())
+      write_file(labels_name, old_labels)
       if is_first {
-        for name in ["mix.wav", "mix.txt"] { remove_file("./{name}") }
+        for name in ["mix.wav", labels_name] { remove_file(name) }
       }
 
       before = all_files()
-      main_host().edit_disk(disk => { disk.failing_changes = [change] })
+      _ = fault.plan([passed])
       result = run_command(render_labels)
-      unused = main_host().edit_disk(disk => replace(edit disk.failing_changes, []))
-      if not unused.is_empty() { break }
-      if result.exit_code == 0 {
-        expect ages(whole) == "new mix, new labels"
-      } else {
-        expect result.exit_code == 3 and result.stderr.lines().size == 1
-        failures.push(if all_files() == before { "as they were" } else { ages(whole) })
+      if not fault.plan([]).is_empty() { break }
+
+      // If std can't look at a file that it has just made, it leaves that for the next save.
+      for name, bytes in all_files() {
+        if fault is :call and file_trees.is_unfinished(name) and bytes.is_empty() {
+          remove_file(name)
+        }
       }
 
-      change += 1
+      if result.exit_code == 0 {
+        expect all_files() == whole
+      } else {
+        // A failed read may be blamed on the script or a sound.
+        expect fault is :call or (result.exit_code == 3 and result.stderr.lines().size == 1)
+        expect all_files() == before or all_files() == whole
+        failures.push(if all_files() == before { "as they were" } else { "both new" })
+      }
+
+      passed += 1
     }
 
-    // The last change is the sync of their folder.
-    expect failures.pop() == "new mix, new labels" and Set.of(failures) == Set.of(["as they were"])
+    // Only the last sync of their folder comes too late.
+    expect failures.pop() == "both new" and Set.of(failures) == Set.of(["as they were"])
   })
 }
 
@@ -940,9 +966,9 @@ test "labels that can't be put back are pointed out" with scenarios {
     var outcomes = Set<(Text, Bool)>()
     for change in 0..40 {
       write_earlier_render("0dB")
-      main_host().edit_disk(disk => { disk.failing_changes = [change] + [0; 20] })
+      _ = Fault.change.plan([change] + [0; 20])
       result = run_command(render_labels)
-      main_host().edit_disk(disk => { disk.failing_changes = [] })
+      _ = Fault.change.plan([])
       _ = outcomes.add((ages(whole), result.stderr.contains("the labels may not fit the mix")))
     }
 
@@ -1179,19 +1205,20 @@ test "wherever links lead, a render saves two files and changes no other, or els
   })
 }
 
+fn is_between_renames() -> Bool { saved_labels() != old_labels and saved_mix() == old_mix() }
+
+fn code_and_labels(result: CommandResult) -> Text {
+  "{result.exit_code}, {if saved_labels() == old_labels { "old" } else { "new" }} labels"
+}
+
 // Reading fails here, which no change to the disk does.
 test "a failed look at the mix, just after its labels are saved, puts them back" with scenarios {
   with_scene(() => {
     outcomes = at_each_moment(
       render_labels,
       () => write_earlier_render("0dB"),
-      _ => if read_file("mix.txt") != old_labels and saved_mix() == old_mix() {
-        main_host().edit_disk(disk => { disk.failing_calls = [0] })
-      },
-      (
-        result,
-        _,
-      ) => "{result.exit_code}, {if read_file("mix.txt") == old_labels { "old" } else { "new" }} labels",
+      _ => if is_between_renames() { _ = Fault.call.plan([0]) },
+      (result, _) => code_and_labels(result),
     )
 
     expect Set.of(outcomes) == Set.of(["0, new labels", "3, old labels"])
@@ -1203,60 +1230,14 @@ test "so does a file that's put at the mix's name just then" with scenarios {
     outcomes = at_each_moment(
       render_labels,
       () => write_earlier_render("0dB"),
-      _ => if read_file("mix.txt") != old_labels and saved_mix() == old_mix() {
+      _ => if is_between_renames() {
         remove_file("mix.wav")
         write_file("mix.wav", "notes")
       },
-      (
-        result,
-        _,
-      ) => "{result.exit_code}, {if read_file("mix.txt") == old_labels { "old" } else { "new" }} labels",
+      (result, _) => code_and_labels(result),
     )
 
     expect outcomes.has("2, old labels") and not outcomes.has("2, new labels")
-  })
-}
-
-test "whichever call to the disk fails, the mix and its labels are as they were, or both new"
-    with scenarios {
-  (is_first, is_linked) = (each(false, true), each(false, true))
-  with_scene(() => {
-    if is_linked { put(:mix_txt, :link(:spare)) }
-    labels_name = if is_linked { "spare" } else { "mix.txt" }
-    expect run_command(render_labels).exit_code == 0
-    whole = all_files()
-    var failures = List<Text>(), call = 0
-    loop {
-      write_file("mix.wav", old_mix())
-      write_file(labels_name, old_labels)
-      if is_first {
-        for name in ["mix.wav", labels_name] { remove_file(name) }
-      }
-
-      before = all_files()
-      main_host().edit_disk(disk => { disk.failing_calls = [call] })
-      result = run_command(render_labels)
-      if not main_host().edit_disk(disk => replace(edit disk.failing_calls, [])).is_empty() {
-        break
-      }
-
-      // If std can't look at a file that it has just made, it leaves that for the next save.
-      for name, bytes in all_files() {
-        if file_trees.is_unfinished(name) and bytes.is_empty() { remove_file(name) }
-      }
-
-      if result.exit_code == 0 {
-        expect all_files() == whole
-      } else {
-        expect all_files() == before or all_files() == whole
-        failures.push(if all_files() == before { "as they were" } else { "both new" })
-      }
-
-      call += 1
-    }
-
-    // Only the last sync of their folder comes too late.
-    expect failures.pop() == "both new" and Set.of(failures) == Set.of(["as they were"])
   })
 }
 
@@ -1452,7 +1433,7 @@ fn write_late_scene() { write_file("play/late.txt", scene.replace("0.002", "1.00
 // Starts the late render just when another's labels have their name and its mix hasn't, and holds
 // the other there for 5 s. Then it does something with the two, and lets the first one end.
 fn overlap(action: fn(HostProcess, HostProcess)) -> (CommandResult, HostProcess) {
-  at_first_moment(() => saved_labels() == new_labels, render_labels, write_old_render, first => {
+  at_first_moment(is_between_renames, render_labels, write_old_render, first => {
     second = start_command(render_late)
     _ = second.wait_for_exit(5s)
     action(first, second)
