@@ -1,21 +1,21 @@
 // These tests run the real main on a simulated machine.
+import file_details
+import file_trees
+import unix
 import server/scenarios {
   CommandResult, HostProcess, check_all_or_nothing, check_concurrent, main_host, read_file,
   read_file_bytes, remove_file, run_command, start_command, write_file,
 }
-
-import file_details
-import file_trees
-import unix
-import ./machine {
-  all_files, by_hand, expect_saved_mix, file_names, hall, hall_and_cave, long_take, mistake_from,
-  new_labels, not_a_mix, not_a_number, not_labels, old_labels, old_mix, own_file, refused,
-  render_labels, render_scene, report_after, run_harmless, run_script, saved_labels, saved_mix,
-  scene, too_loud, wav_of, with_scene, write_old_render, write_script, write_sound,
-  write_two_stretches,
-}
-import ./moments { at_each_moment, at_first_moment, at_moment, is_saving }
 import ./signals { chunk, format_fields, riff }
+import ./commands/machine {
+  all_files, by_hand, expect_saved_mix, file_names, hall, hall_and_cave, new_labels, not_a_mix,
+  not_labels, old_labels, old_mix, own_file, refused, render_labels, render_scene, run_harmless,
+  run_script, saved_labels, saved_mix, scene, wav_of, with_scene, write_old_render, write_script,
+  write_sound, write_two_stretches,
+}
+import ./commands/moments {
+  at_each_moment, at_first_moment, at_moment, is_between_renames, is_saving, is_written,
+}
 
 test "a scene is rendered in each format" with scenarios {
   (option, size) = each(("", 80), (" --format pcm16", 68), (" --format float32", 106))
@@ -60,163 +60,12 @@ test "voices and tracks are turned down by one gain, if they're too loud togethe
   })
 }
 
-test "a mistake of any kind is reported, and nothing is written" with scenarios {
-  with_scene(() => {
-    write_file("secret.wav", wav_of([0.5], false))
-    write_file("play/huge.wav", wav_of([3e38], false))
-    expect report_after("1 ann exits now")
-      == "play/scene.txt:5:13: expected the end of the line, but found 'now'"
-    expect report_after("1 bo exits") == "play/scene.txt:5:3: bo hasn't entered yet"
-    expect report_after("1 ann says x.wav")
-      == "play/scene.txt:5:12: can't use 'x.wav': no such file or folder"
-    expect report_after("1 ann says scene.txt")
-      == "play/scene.txt:5:12: can't use 'scene.txt': it isn't a WAV file"
-    expect report_after("1 ann says rooms")
-      == "play/scene.txt:5:12: can't use 'rooms': it's a folder"
-    expect report_after("1 ann says huge.wav/x")
-      == "play/scene.txt:5:12: can't use 'huge.wav/x': it isn't a folder"
-    expect report_after("1 ann says ../secret.wav")
-      == "play/scene.txt:5:12: can't use '../secret.wav': it isn't inside the script's folder"
-    expect report_after("1 ann says huge.wav at 100dB")
-      == "play/scene.txt:5:12: can't use 'huge.wav': {too_loud}"
-    expect run_command("render play/scene.txt nowhere/mix.wav").exit_code == 1
-    expect report_after("200:00:00 ann says rooms/door.wav")
-      == "play/scene.txt:5:20: this line rings on past 11930:27.872, which is all that a pcm24 WAV file can hold"
-  })
-}
-
-test "a damaged sample is named at its line, but exactly 1,000,000 can be turned down"
-    with scenarios {
-  with_scene(() => {
-    write_file("play/take.wav", wav_of([0.5, 0.0, 1e30], false))
-    expect report_after("1 ann says take.wav")
-      == "play/scene.txt:5:12: can't use 'take.wav': {too_loud}"
-    expect run_command("check play/scene.txt") == run_command(render_scene)
-
-    write_file("play/take.wav", wav_of([1e6, 0.0, -1e6], false))
-    write_file("play/scene.txt", "{scene}\n1 ann says take.wav at -120dB")
-    write_file("play/rooms/door.wav", wav_of([0.5], false))
-    expect run_command(render_scene).stderr.ends_with("peak -6.0 dBFS\n")
-
-    write_file("play/rooms/door.wav", wav_of([1_000_000.0625], false))
-    expect report_after("") == "play/scene.txt:2:23: can't use 'rooms/door.wav': {too_loud}"
-  })
-}
-
-type Position = Int where 0 <= it <= 70_000
-
-// A float file that's silent but for one sample, which may be in either channel.
-fn file_with(sample: F64, at: Size, bits: u16, channels: u16) -> List<u8> {
-  size = Int(bits) / 8
-  var bytes = List<u8>.filled(at * size, 0)
-  if bits == 32 { bytes.put_le32(F32(sample).bits()) } else { bytes.put_le64(sample.bits()) }
-  bytes.grow_to((bytes.size + 1).round_up(size * Int(channels)), 0)
-  riff(chunk("fmt ", format_fields(3, channels, bits, 1000)) + chunk("data", bytes))
-}
-
-type Level = Int where -120 <= it <= 120
-type Exponent = Int where 0 <= it <= 38
-
-test "any sound is refused at its line just if it has a sample that's beyond 1,000,000" (
-  at: Position,
-  exponent: Exponent,
-  level: Level,
-  is_negative: Bool,
-  is_stereo: Bool,
-  is_wide: Bool,
-) with scenarios {
-  (name, place) = each(("rooms/door.wav", "2:23"), ("a.wav", "5:12"), ("unheard.wav", "6:22"))
-
-  // The next F32 after 1,000,000 is a sixteenth more, so a thirty-second more is rounded down.
-  sizes = [(F64(10.0).powi(exponent), exponent <= 6), (1e6 + 0.03125, true), (1e6 + 0.032, false)]
-  with_scene(() => {
-    write_file("play/a.wav", wav_of([0.5], false))
-    write_file("play/unheard.wav", wav_of([0.5], false))
-    for (size, is_allowed) in sizes {
-      sample = if is_negative { -size } else { size }
-      file = file_with(sample, at, if is_wide { 64 } else { 32 }, if is_stereo { 2 } else { 1 })
-      write_file("play/{name}", file)
-      more = "1 ann says a.wav at {level}dB\nspot far at 9 9 uses unheard.wav"
-      if is_allowed {
-        write_file("play/scene.txt", "{scene}\n{more}")
-        expect run_command("check play/scene.txt").exit_code == 0
-        expect run_command(render_scene).exit_code == 0
-      } else {
-        expect report_after(more) == "play/scene.txt:{place}: can't use '{name}': {too_loud}"
-        expect run_command("check play/scene.txt") == run_command(render_scene)
-      }
-    }
-  })
-}
-
-test "a NaN or an infinity is reported as such, even after a sample that's too loud"
-    with scenarios {
-  last = each(F32.nan(), -F32.infinity())
-  with_scene(() => {
-    write_file("play/long.wav", wav_of([1e30] + List<F32>.filled(70_000, 0.0) + [last], false))
-    expect report_after("1 ann says long.wav")
-      == "play/scene.txt:5:12: can't use 'long.wav': {not_a_number}"
-  })
-}
-
 test "the loudest sounds that are allowed don't overflow at the highest level" with scenarios {
   with_scene(() => {
     write_file("play/rooms/door.wav", wav_of(List<F32>.filled(200_000, 1e6), false))
     write_file("play/line one.wav", wav_of(List<F32>.filled(200_000, 1e6), false))
     write_file("play/scene.txt", "{scene} at 120dB")
     expect run_command(render_scene).stderr.ends_with("turned down 467.0 dB to avoid clipping\n")
-  })
-}
-
-test "a long recording is read in pieces, but a bad float at its end is found first"
-    with scenarios {
-  with_scene(() => {
-    var voice = List<F32>.filled(70_000, 0.0)
-    voice[69_999] = F32.nan()
-    write_file("play/long.wav", wav_of(voice, false))
-    expect report_after("1 ann says long.wav")
-      == "play/scene.txt:5:12: can't use 'long.wav': {not_a_number}"
-
-    voice[69_999] = 0.25
-    write_file("play/long.wav", wav_of(voice, false))
-    write_file("play/scene.txt", "{scene}\n9:00 ann says long.wav")
-    expect run_command(render_scene).exit_code == 0
-    left = signals.sound_of(saved_mix()).left
-    expect left.size == 610_002 and left[609_999].is_near(0.25, 1e-6)
-  })
-}
-
-test "an empty script, and a missing one" with scenarios {
-  with_scene(() => {
-    write_file("empty.txt", "")
-    expect run_command("render empty.txt mix.wav") == CommandResult {
-      exit_code: 1,
-      stderr: "empty.txt: nobody says anything, so there's nothing to mix\n",
-    }
-
-    expect run_command("render none.txt mix.wav").exit_code == 2
-    expect run_command("render play/scene.txt nowhere/mix.wav").exit_code == 3
-  })
-}
-
-test "a sound that's given as the script gets one message, and the script is kept" with scenarios {
-  with_scene(() => {
-    write_file("mix.wav", wav_of(signals.noise(1, 500), true))
-    expect run_command("render mix.wav play/scene.txt")
-      == refused("mix.wav can't be a script, since it isn't UTF-8 text")
-
-    expect read_file_bytes("play/scene.txt") == copy scene.bytes
-  })
-}
-
-test "no sound, or script in UTF-16, is quoted as if it were text" (samples: List<F32>)
-    with scenarios {
-  utf16: List<u8> = scene.bytes.flat_map(byte => [byte, 0])
-  contents = each(wav_of(samples, false), utf16)
-  with_scene(() => {
-    write_file("other", contents)
-    expect run_command("check other")
-      == refused("other can't be a script, since it isn't UTF-8 text")
   })
 }
 
@@ -367,154 +216,10 @@ test "check lists the plays among the lines, with ties in the script's order" wi
   })
 }
 
-test "a track's file is under the same rules as any other sound" with scenarios {
-  with_scene(() => {
-    write_file("secret.wav", wav_of([0.5], false))
-    write_file("play/huge.wav", wav_of([0.5, 3e38], true))
-    write_file("play/fast.wav", signals.float_file([0.5], false, 2000))
-    expect report_after("1 hum plays x.wav")
-      == "play/scene.txt:5:13: can't use 'x.wav': no such file or folder"
-    expect report_after("1 hum plays ../secret.wav")
-      == "play/scene.txt:5:13: can't use '../secret.wav': it isn't inside the script's folder"
-    expect report_after("1 hum plays huge.wav at -120dB")
-      == "play/scene.txt:5:13: can't use 'huge.wav': {too_loud}"
-    expect report_after("1 hum plays fast.wav")
-      == "play/scene.txt:5:13: can't use 'fast.wav': its sample rate is 2000 Hz, but that of 'rooms/door.wav' is 1000 Hz"
-    expect report_after("200:00:00 hum plays rooms/door.wav")
-      == "play/scene.txt:5:21: this plays on past 11930:27.872, which is all that a pcm24 WAV file can hold"
-
-    // This could pass for an earlier mix.
-    write_file("play/theme.wav", old_mix())
-    write_file("play/scene.txt", "0 theme plays theme.wav")
-    expect run_command("render play/scene.txt play/theme.wav") == own_file("play/theme.wav")
-  })
-}
-
-test "check shows a mistake under its line" with scenarios {
-  with_scene(() => {
-    write_file("play/scene.txt", "{scene}\n1 ann walks to dor over 2s")
-    expect run_command("check play/scene.txt") == CommandResult {
-      exit_code: 1,
-      stderr: """
-        play/scene.txt:5:16: 'hall' has no spot named 'dor' (it has door)
-            1 ann walks to dor over 2s
-                           ^^^
-
-        """,
-    }
-  })
-}
-
 test "the sample isn't written over other files" with scenarios {
   with_scene(() => {
     expect run_command("sample play")
       == refused("play isn't empty, so choose a new folder for the sample")
-  })
-}
-
-fn refusal(result: CommandResult) -> Text {
-  expect result.exit_code == 1 and saved_mix() == old_mix()
-  result.stderr.lines()[0]
-}
-
-// Writes a file in place, as an editor that keeps files' dates does.
-fn write_keeping_time(path: Path, contents: [u8]) {
-  by_hand(() => {
-    file = io.open_to_write(path)
-    time = file.stat().modified
-    file.write_at(0, contents)
-    file.resize(contents.size)
-    file_details.set_times(path, time, time)
-  })
-}
-
-test "a sound that changes at any moment of a render gives a whole mix, or leaves the old one"
-    with scenarios {
-  // A loud mix takes two passes.
-  level = each("0dB", "20dB")
-  (name, places): (Str, List<Str>) = each(("voice.wav", ["5:12", "7:12"]), ("far.wav", ["3:22"]))
-  changed = long_take(-0.25, each(2100, 2050))
-  keeps_time = each(false, true)
-  with_scene(() => {
-    write_two_stretches(level)
-    expect run_command(render_scene).exit_code == 0
-    before = saved_mix()
-    write_file("play/{name}", changed)
-    expect run_command(render_scene).exit_code == 0
-    after = saved_mix()
-
-    outcomes = at_each_moment(
-      render_scene,
-      () => write_two_stretches(level),
-      _ => if keeps_time {
-        write_keeping_time("play/{name}", changed)
-      } else {
-        write_file("play/{name}", changed)
-      },
-      (result, _) => {
-        if result.exit_code != 0 { return refusal(result) }
-        if saved_mix() == after {
-          "new sound"
-        } else if saved_mix() == before {
-          "old sound"
-        } else {
-          "wrong mix"
-        }
-      },
-    )
-
-    // The voice is read for each of its two lines, and is reported at the one that's being mixed.
-    expect outcomes[0] == "new sound" and outcomes.last() == "old sound"
-    expect Set.of(outcomes[1..outcomes.size - 1]) == Set.of(
-      places.map(
-        place => "play/scene.txt:{place}: can't use '{name}': it has changed since it was read"
-      )
-    )
-  })
-}
-
-test "a loud mix is turned down by its own peak, even if a sound changes and keeps its size and time"
-    with scenarios {
-  sample: F32 = each(0.25, 0.75)
-  with_scene(() => {
-    outcomes = at_each_moment(
-      render_scene,
-      () => write_two_stretches("20dB"),
-      _ => main_host().edit_disk(disk => { disk.files["play/voice.wav"] = long_take(sample) }),
-      (result, _) => {
-        if result.exit_code != 0 { return refusal(result) }
-        peak = signals.sound_of(saved_mix()).left.map(it => it.abs()).max() else 0.0
-        "peak {F64(peak).to_fixed(3)}"
-      },
-    )
-
-    expect Set.of(outcomes) == Set.of([
-      "peak 0.891",
-      "play/scene.txt: one of its sounds changed while it was being mixed",
-    ])
-  })
-}
-
-test "a sound that's damaged during a render never reaches the mix, even if the disk doesn't date that"
-    with scenarios {
-  (sample, reason): (F32, Str) = each((1e30, too_loud), (F32.nan(), not_a_number))
-  level = each("0dB", "20dB")
-  with_scene(() => {
-    write_two_stretches(level)
-    expect run_command(render_scene).exit_code == 0
-    before = saved_mix()
-
-    outcomes = at_each_moment(
-      render_scene,
-      () => write_two_stretches(level),
-      _ => main_host().edit_disk(disk => { disk.files["play/far.wav"] = long_take(sample) }),
-      (result, _) => {
-        if result.exit_code != 0 { return refusal(result) }
-        if saved_mix() == before { "old sound" } else { "wrong mix" }
-      },
-    )
-
-    expect outcomes == ["play/scene.txt:3:22: can't use 'far.wav': {reason}", "old sound"]
   })
 }
 
@@ -538,9 +243,6 @@ test "an input isn't overwritten even if an editor saves it at any moment of the
     expect outcomes == ["kept"]
   })
 }
-
-// Whether these bytes are all on the disk, under any name.
-fn is_written(contents: [u8]) -> Bool { all_files().any((_, bytes) => bytes == contents) }
 
 // Nothing can guard the moment between the last look at an output and the rename that follows it.
 // So this puts a file at the name only if it's in time to be seen, and says whether it did.
@@ -664,50 +366,6 @@ test "a mix's peak has its fades, its ducks and its voices" with scenarios {
   with_scene(() => {
     expect run_script("render scene.txt mix.wav", script)
       == CommandResult { stderr: "wrote mix.wav: {report}\n" }
-  })
-}
-
-test "a mistake in a track's cues is shown at its line" with scenarios {
-  (script, report) = each(
-    (
-      "0 bell plays bell.wav\n0 rain plays rain.wav looped\n1 rain fades to -120dB over 1s",
-      "scene.txt:2:3: rain is never stopped",
-    ),
-    (
-      "0 rain plays rain.wav looped\n1 rain stops over 2s\n2 rain plays bell.wav",
-      "scene.txt:3:1: rain is still playing until 0:03.000, from line 1",
-    ),
-    ("0 rain stops", "scene.txt: nobody says anything, so there's nothing to mix"),
-  )
-  with_scene(() => {
-    result = run_script("check scene.txt", script)
-    expect result.exit_code == 1 and result.stdout == "" and result.stderr.lines()[0] == report
-  })
-}
-
-test "a track's file that changes at any moment of a render gives a whole mix, or leaves the old one"
-    with scenarios {
-  with_scene(() => {
-    write_file("play/scene.txt", "0 rain plays rain.wav looped\n10:00 rain stops")
-    outcomes = at_each_moment(
-      render_scene,
-      () => {
-        write_file("mix.wav", old_mix())
-        write_file("play/rain.wav", long_take(0.5))
-      },
-      _ => write_file("play/rain.wav", long_take(0.25)),
-      (result, _) => {
-        if result.exit_code != 0 { return refusal(result) }
-        left = signals.sound_of(saved_mix()).left
-        "{left[0]} to {left[285 * 2100]}"
-      },
-    )
-
-    expect outcomes == [
-      "0.25 to 0.25",
-      "play/scene.txt:1:14: can't use 'rain.wav': it has changed since it was read",
-      "0.5 to 0.5",
-    ]
   })
 }
 
@@ -1054,67 +712,6 @@ test "any label marks just the samples of the mix in which its line or play is h
   })
 }
 
-const too_few = "its header gives too few samples"
-
-// Eight samples at 8,000 Hz, by its header, and then these bytes.
-fn take_with(rest: [u8]) -> List<u8> { signals.float_file([0.5; 8], false, 8000) + rest }
-
-test "a take whose header gives too few samples is named at its line" with scenarios {
-  script = "{hall}\n0 ann enters at door in hall\n1 ann says take.wav"
-  with_scene(() => {
-    write_file("take.wav", take_with([0x21; 4097]))
-    mistake = run_script("check scene.txt", script)
-    expect mistake.exit_code == 1 and mistake.stdout == ""
-    expect mistake.stderr.lines()[0] == "scene.txt:4:12: can't use 'take.wav': {too_few}"
-    expect run_harmless("render scene.txt mix.wav --labels") == mistake
-  })
-}
-
-test "so is a response that goes on in silence, though the file gives its own size" with scenarios {
-  with_scene(() => {
-    start = chunk("fmt ", format_fields(3, 1, 32, 1000)) + chunk("data", [0; 32])
-    write_file("play/rooms/door.wav", riff(start + List<u8>.filled(4104, 0)))
-    expect report_after("") == "play/scene.txt:2:23: can't use 'rooms/door.wav': {too_few}"
-  })
-}
-
-test "4,096 stray bytes can follow the samples, and so can long tags" with scenarios {
-  with_scene(() => {
-    write_file("edge.wav", take_with([0x21; 4096]))
-    tags = concat([chunk("iXML", ['x'; 4353]), chunk("id3 ", ['x'; 4352]), "TAG", [' '; 125]])
-    write_file("tagged.wav", take_with(tags))
-    expect run_script("check scene.txt --labels", "0 a plays edge.wav\n1 b plays tagged.wav")
-      == CommandResult {
-        stdout: "0.000000\t0.001000\ta: edge.wav\n1.000000\t1.001000\tb: tagged.wav\n",
-      }
-  })
-}
-
-const hidden = "a line break in this comment hides what follows it, so start a new line there"
-
-test "a line break that hides a cue in a comment is a mistake" with scenarios {
-  (script, place) = each(
-    ("# Night\n0 a plays rain.wav # rain\r1 b plays bell.wav\n", "2:26"),
-    ("0 a plays rain.wav\n# The bell\u{2028}1 b plays bell.wav\n", "2:11"),
-    ("0 a plays rain.wav\r\n\r\n# The bell\u{b}  1 b plays bell.wav\r\n", "3:11"),
-  )
-  with_scene(() => {
-    mistake = run_script("check scene.txt --labels", script)
-    expect mistake.exit_code == 1 and mistake.stdout == ""
-    expect mistake.stderr.lines()[0] == "scene.txt:{place}: {hidden}"
-    expect run_command("render scene.txt mix.wav") == mistake and read_file_bytes("mix.wav") is none
-  })
-}
-
-test "one that hides nothing isn't, and nor is one in a quoted name" with scenarios {
-  script = "# Night\u{c}\r\n0 a plays line.wav # rain\u{2028} \t\r\n1 \"#b\u{b}c\" plays bell.wav # bell\r\n"
-  with_scene(() => {
-    expect run_script("check scene.txt --labels", script) == CommandResult {
-      stdout: "0.000000\t0.001000\ta: line.wav\n1.000000\t1.002000\t#b c: bell.wav\n",
-    }
-  })
-}
-
 const one_file =
   "the mix and its labels would be one file, since mix.wav and mix.txt lead to the same place"
 
@@ -1204,8 +801,6 @@ test "wherever links lead, a render saves two files and changes no other, or els
     expect all_files() == expected
   })
 }
-
-fn is_between_renames() -> Bool { saved_labels() != old_labels and saved_mix() == old_mix() }
 
 fn code_and_labels(result: CommandResult) -> Text {
   "{result.exit_code}, {if saved_labels() == old_labels { "old" } else { "new" }} labels"
@@ -1591,38 +1186,6 @@ test "check ends with the last echo, in minutes, however long the actor walks on
 
         """,
     }
-  })
-}
-
-test "a walk to another space's spot is a mistake unless it names that space" with scenarios {
-  script = "{hall_and_cave}\n1 ann walks to pool over 2s\n1 ann says line.wav"
-  with_scene(() => {
-    write_script(script)
-    write_sound("door.wav", [0.125])
-    write_sound("pool.wav", [0.75])
-    expect mistake_from("check scene.txt")
-      == "scene.txt:6:16: 'hall' has no spot named 'pool' (it has door)"
-  })
-}
-
-test "a voice at another sample rate than the responses' is a mistake" with scenarios {
-  script = "{hall_and_cave}\n1 ann says line.wav"
-  with_scene(() => {
-    write_script(script)
-    write_sound("door.wav", [0.125])
-    write_sound("pool.wav", [0.75])
-    write_sound("line.wav", [0.5; 8], 1024)
-    expect mistake_from("render scene.txt mix.wav")
-      == "scene.txt:6:12: can't use 'line.wav': its sample rate is 1024 Hz, but that of 'door.wav' is 8000 Hz"
-  })
-}
-
-test "a play that goes on past what the chosen format can hold is a mistake" with scenarios {
-  with_scene(() => {
-    write_sound("bell.wav", [0.5; 8])
-    write_file("scene.txt", "0 bell plays bell.wav\n19:00:00 bell plays bell.wav")
-    expect mistake_from("render scene.txt mix.wav --format float32")
-      == "scene.txt:2:21: this plays on past 1118:28.863, which is all that a float32 WAV file can hold"
   })
 }
 

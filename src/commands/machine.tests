@@ -4,9 +4,9 @@ import server/scenarios {
 }
 
 import io
-import ./main
-import ./signals
-import ./wav
+import /src/main
+import /src/signals
+import /src/wav
 
 // The scene that each machine starts with, in play/. Its sounds are at 1,000 Hz.
 pub const scene = """

@@ -4,7 +4,7 @@ import server/scenarios { CommandResult, HostProcess, start_command }
 
 import file_trees
 import sim
-import ./machine { file_names }
+import ./machine { all_files, file_names, old_labels, old_mix, saved_labels, saved_mix }
 
 // Runs a command, and holds it at this moment, counted from 1, while `step_in` runs. Returns how it
 // ended and what `step_in` gave, or none if it ended before that moment.
@@ -64,3 +64,9 @@ pub fn at_first_moment<T>(
 pub fn is_saving() -> Bool {
   file_names().any(name => file_trees.is_unfinished(name.cut_last('/').1 else name))
 }
+
+// Whether these bytes are all on the disk, under any name.
+pub fn is_written(contents: [u8]) -> Bool { all_files().any((_, bytes) => bytes == contents) }
+
+// Whether a render over `write_old_render`'s files has saved its labels, but not yet its mix.
+pub fn is_between_renames() -> Bool { saved_labels() != old_labels and saved_mix() == old_mix() }
