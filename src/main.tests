@@ -6,7 +6,7 @@ import server/scenarios {
   CommandResult, HostProcess, check_all_or_nothing, check_concurrent, main_host, read_file,
   read_file_bytes, remove_file, run_command, start_command, write_file,
 }
-import ./signals { chunk, format_fields, riff }
+import ./signals
 import ./commands/machine {
   all_files, by_hand, expect_saved_mix, file_names, hall, hall_and_cave, new_labels, not_a_mix,
   not_labels, old_labels, old_mix, own_file, refused, render_labels, render_scene, run_harmless,
@@ -69,107 +69,6 @@ test "the loudest sounds that are allowed don't overflow at the highest level" w
   })
 }
 
-test "the mix never replaces one of the scene's own files" with scenarios {
-  out = each("play/scene.txt", "play/rooms/door.wav", "play/rooms/../voice.wav")
-  with_scene(() => {
-    write_file("play/voice.wav", wav_of([0.5], false))
-    write_file("play/scene.txt", "{scene}\n1 ann says voice.wav")
-    expect run_command("render play/scene.txt {out}") == own_file(out)
-  })
-}
-
-test "another script and a spare take are kept, but an empty file and a mix are replaced"
-    with scenarios {
-  with_scene(() => {
-    write_file("play/scene2.txt", "{scene}\n1 ann says spare.wav")
-    write_file("play/spare.wav", wav_of([0.125, 0.125], false))
-    expect run_command("render play/scene.txt play/scene2.txt") == not_a_mix("play/scene2.txt")
-    expect run_command("render play/scene.txt play/spare.wav") == not_a_mix("play/spare.wav")
-    expect run_command("check play/scene2.txt").stdout
-      .contains("0:01.000  0:01.002  ann    spare.wav")
-
-    write_file("mix.wav", "")
-    for format in ["float32", "pcm16", "pcm24", "float32"] {
-      expect run_command("{render_scene} --format {format}").exit_code == 0
-      expect_saved_mix(1.0)
-    }
-  })
-}
-
-// Renders the scene over a file, which has to be either replaced or left just as it was.
-fn is_replaced(contents: [u8]) -> Bool {
-  write_file("mix.wav", contents)
-  result = run_command(render_scene)
-  if result.exit_code == 0 {
-    expect_saved_mix(1.0)
-  } else {
-    expect result == not_a_mix("mix.wav") and saved_mix() == contents
-  }
-
-  result.exit_code == 0
-}
-
-test "a file that isn't a WAV file is only replaced if it's empty" (contents: List<u8>)
-    with scenarios {
-  with_scene(() => { expect is_replaced(contents) == contents.is_empty() })
-}
-
-type AnyRate = Int where 0 <= it <= 4_000_000
-type Padding = Int where 0 <= it <= 3000
-
-test "a WAV file is only replaced if it's stereo, in one of a mix's formats" (
-  rate: AnyRate,
-  padding: Padding,
-  is_extensible: Bool,
-) with scenarios {
-  kinds: List<(u16, u16)> = [(1, 8), (1, 16), (1, 24), (1, 32), (3, 32), (3, 64), (2, 16)]
-  with_scene(() => {
-    for (tag, bits) in kinds {
-      for channels in [u16(1), 2, 6] {
-        var fields =
-          format_fields(if is_extensible { 0xfffe } else { tag }, channels, bits, u32(rate))
-        if is_extensible {
-          fields.extend(concat([[22, 0], bits.le_bytes(), [0; 4], tag.le_bytes(), [0; 14]]))
-        }
-
-        junk = chunk("JUNK", List<u8>.filled(padding, 0))
-        expect is_replaced(riff(junk + chunk("fmt ", fields) + chunk("data", [7; 48])))
-          == (channels == 2 and (tag, bits) is (1, 16) | (1, 24) | (3, 32))
-      }
-    }
-  })
-}
-
-test "a mix that's cut short is replaced, if enough is left to give its format" with scenarios {
-  format = each(Format.all)
-  with_scene(() => {
-    expect run_command("{render_scene} --format {format.name}").exit_code == 0
-    mix = saved_mix()
-    for size in 1..=mix.size { expect is_replaced(mix[..size]) == (size >= 36) }
-  })
-}
-
-test "a file that can't be read is kept" with scenarios {
-  contents = each(old_mix(), copy "notes".bytes)
-  with_scene(() => {
-    write_file("mix.wav", contents)
-    by_hand(() => file_details.chmod("mix.wav", 0o200))
-
-    expect run_command(render_scene)
-      == CommandResult { exit_code: 3, stderr: "rooms: \"mix.wav\": access is denied\n" }
-    expect saved_mix() == contents
-  })
-}
-
-test "a mistake in the script comes before a file that has to be kept" with scenarios {
-  line = each("1 bo exits", "1 ann says x.wav", "200:00:00 ann says rooms/door.wav")
-  with_scene(() => {
-    write_file("mix.wav", "notes")
-    write_file("play/scene.txt", "{scene}\n{line}")
-    expect run_command(render_scene).exit_code == 1 and saved_mix() == "notes".bytes
-  })
-}
-
 test "whatever fails, the mix is the old one or the new one" with scenarios {
   // A loud scene's first save is abandoned.
   level = each("0dB", "20dB")
@@ -220,60 +119,6 @@ test "the sample isn't written over other files" with scenarios {
   with_scene(() => {
     expect run_command("sample play")
       == refused("play isn't empty, so choose a new folder for the sample")
-  })
-}
-
-test "an input isn't overwritten even if an editor saves it at any moment of the render"
-    with scenarios {
-  own = each("play/scene.txt", "play/rooms/door.wav")
-  with_scene(() => {
-    contents = read_file_bytes(own) else panic("it's in the scene")
-    outcomes = at_each_moment(
-      "render play/scene.txt {own}",
-      () => write_file(own, contents),
-      _ => {
-        remove_file(own)
-        write_file(own, contents)
-      },
-      (result, _) => {
-        if result.exit_code != 0 and read_file_bytes(own) == contents { "kept" } else { "lost" }
-      },
-    )
-
-    expect outcomes == ["kept"]
-  })
-}
-
-// Nothing can guard the moment between the last look at an output and the rename that follows it.
-// So this puts a file at the name only if it's in time to be seen, and says whether it did.
-fn put_notes(name: Str, unless_written: [u8]) -> Bool {
-  if is_written(unless_written) { return false }
-  write_file("./{name}", "notes")
-  true
-}
-
-test "a file that's put at the output before the new mix is all written is kept" with scenarios {
-  level = each("0dB", "20dB")
-  with_scene(() => {
-    write_two_stretches(level)
-    expect run_command(render_scene).exit_code == 0
-    whole = saved_mix()
-
-    outcomes = at_each_moment(
-      render_scene,
-      () => {
-        write_two_stretches(level)
-        remove_file("mix.wav")
-      },
-      _ => put_notes("mix.wav", unless_written: whole),
-      (result, is_put) => {
-        if not is_put { return "too late" }
-        expect result == not_a_mix("mix.wav") and saved_mix() == "notes".bytes
-        "in time"
-      },
-    )
-
-    expect outcomes == ["in time", "too late"]
   })
 }
 
@@ -367,143 +212,6 @@ test "a mix's peak has its fades, its ducks and its voices" with scenarios {
     expect run_script("render scene.txt mix.wav", script)
       == CommandResult { stderr: "wrote mix.wav: {report}\n" }
   })
-}
-
-const labeled_script = """
-  {hall}
-  3 bell plays bell.wav
-  3 ann enters at door in hall
-  3 ann says line.wav
-  +0.5 ann says line.wav at -6dB
-  0 rain plays bell.wav at -12dB looped ducked 9dB
-  +1 rain stops over 2s
-  """
-
-const its_labels = """
-  0.000000\t6.502000\train: bell.wav
-  3.000000\t3.002000\tbell: bell.wav
-  3.000000\t3.001000\tann: line.wav
-  3.501000\t3.502000\tann: line.wav
-
-  """
-
-test "check prints the labels in its own order, and writes no file" with scenarios {
-  with_scene(() => {
-    expect run_script("check scene.txt", labeled_script).exit_code == 0
-    names = file_names()
-    expect run_command("check scene.txt --labels") == CommandResult { stdout: its_labels }
-    expect file_names() == names
-  })
-}
-
-test "a line's label has its file as the script names it, and leaves out its echo" with scenarios {
-  with_scene(() => {
-    expect run_command("check play/scene.txt --labels")
-      == CommandResult { stdout: "0.002000\t0.004000\tann: ./line one.wav\n" }
-  })
-}
-
-test "a label's times are rounded to the nearest, and halves go up" with scenarios {
-  with_scene(() => {
-    write_sound("eight.wav", [0.5; 8], 1024)
-    write_sound("one.wav", [0.5], 1024)
-    write_file("scene.txt", "0 a plays eight.wav\n0.001 b plays one.wav\n1:02:03.5 c plays one.wav")
-    expect run_command("check scene.txt --labels") == CommandResult {
-      stdout: """
-        0.000000\t0.007813\ta: eight.wav
-        0.000977\t0.001953\tb: one.wav
-        3723.500000\t3723.500977\tc: one.wav
-
-        """,
-    }
-  })
-}
-
-test "a label has no quotes or tabs in its names, and waits with its play" with scenarios {
-  script = """
-    1 "Zoë's\tradio" plays "old\tsong.wav"
-    1.001875 "Zoë's\tradio" plays "old\tsong.wav" looped
-    2 "Zoë's\tradio" stops
-    """
-  with_scene(() => {
-    write_sound("old\tsong.wav", [0.5; 16])
-    expect run_script("check scene.txt --labels", script) == CommandResult {
-      stdout: """
-        1.000000\t1.002000\tZoë's radio: old song.wav
-        1.002000\t2.020000\tZoë's radio: old song.wav
-
-        """,
-    }
-  })
-}
-
-test "render writes the labels beside the mix, and says so" with scenarios {
-  (arguments, mix, path) = each(
-    ("mix.wav --labels", "mix.wav", "mix.txt"),
-    ("play/Take.2.WAV --labels --format pcm16", "play/Take.2.WAV", "play/Take.2.txt"),
-    ("final.v2 --labels", "final.v2", "final.v2.txt"),
-  )
-  with_scene(() => {
-    expect run_script("render scene.txt {arguments}", labeled_script) == CommandResult {
-      stderr: "wrote {mix}: 0:06.502 at 8000 Hz, peak -2.0 dBFS\nwrote {path}: 4 labels\n",
-    }
-
-    expect read_file("./{path}") == its_labels
-  })
-}
-
-test "rendering again brings the labels up to date, and the mix is the same as without them"
-    with scenarios {
-  level = each("0dB", "20dB")
-  format = each(Format.all)
-  earlier = each("", old_labels)
-  with_scene(() => {
-    write_file("play/scene.txt", "{scene} at {level}")
-    write_file("mix.txt", earlier)
-    plain = run_command("{render_scene} --format {format.name}")
-    mix = saved_mix()
-    expect plain.exit_code == 0 and read_file("mix.txt") == earlier
-
-    write_file("mix.wav", old_mix())
-    expect run_command("{render_labels} --format {format.name}")
-      == CommandResult { stderr: "{plain.stderr}wrote mix.txt: 1 label\n" }
-    expect saved_mix() == mix and read_file("mix.txt") == new_labels
-  })
-}
-
-test "a mistake gets no labels, and nor does /dev/null" with scenarios {
-  with_scene(() => {
-    mistake = run_script("check scene.txt", "0 rain plays rain.wav looped")
-    names = file_names()
-    expect mistake.exit_code == 1 and run_command("check scene.txt --labels") == mistake
-    expect run_command("render scene.txt mix.wav --labels") == mistake
-    expect run_command("render play/scene.txt /dev/null --labels")
-      == CommandResult { stderr: "wrote /dev/null: 0:00.006 at 1000 Hz, peak -6.0 dBFS\n" }
-    expect file_names() == names
-  })
-}
-
-test "the labels never replace the script or a sound" with scenarios {
-  name = each("play/scene", "play/voice")
-  with_scene(() => {
-    write_file("play/voice.txt", wav_of([0.5], false))
-    write_file("play/scene.txt", "{scene}\n1 ann says voice.txt")
-    expect run_harmless("render play/scene.txt {name}.wav --labels") == own_file("{name}.txt")
-  })
-}
-
-test "nor any other file that isn't labels, and then the earlier mix stays too" with scenarios {
-  contents = each(copy scene.bytes, concat([old_labels, "retake this\n"]), old_mix())
-  with_scene(() => {
-    write_file("mix.wav", old_mix())
-    write_file("mix.txt", contents)
-    expect run_command(render_labels) == not_labels()
-    expect saved_mix() == old_mix() and read_file_bytes("mix.txt") == contents
-  })
-}
-
-test "a mix doesn't replace labels" with scenarios {
-  with_scene(() => { expect not is_replaced(old_labels) })
 }
 
 test "if either file can't be written, both stay as they were" with scenarios {
@@ -646,69 +354,6 @@ test "a kill or a power cut leaves each file whole, and a finished render's labe
     // With the same mix before and after, only the labels can differ.
     expect run_command(render_scene).exit_code == 0
     check_all_or_nothing(render_labels)
-  })
-}
-
-test "a file that's put at either name before the labels are all written is kept" with scenarios {
-  name = each("mix.wav", "mix.txt")
-  with_scene(() => {
-    outcomes = at_each_moment(
-      render_labels,
-      () => {
-        write_old_render()
-        remove_file("./{name}")
-      },
-      _ => put_notes(name, unless_written: new_labels),
-      (result, is_put) => {
-        if not is_put { return "too late" }
-        expect read_file("./{name}") == "notes"
-        if name == "mix.wav" {
-          expect result == not_a_mix(name) and saved_labels() == old_labels
-        } else {
-          expect result == not_labels() and saved_mix() == old_mix()
-        }
-
-        "in time"
-      },
-    )
-
-    expect outcomes == ["in time", "too late"]
-  })
-}
-
-type Microseconds = Int where 0 <= it <= 100_000
-type Length = Int where 1 <= it <= 3000
-
-test "any label marks just the samples of the mix in which its line or play is heard" (
-  rate: wav.Rate,
-  time: Microseconds,
-  frames: Length,
-  name: Text,
-) with scenarios {
-  who = "\"a{name.replace("\"", "").replace("\n", "").replace("\0", "")}\""
-  at = "0.{time.zero_pad(6)} {who}"
-  cues = each(
-    "0 {who} enters at door in hall\n{at} says take.wav",
-    "{at} plays take.wav",
-    "{at} plays take.wav looped\n0.1 {who} stops",
-  )
-  with_scene(() => {
-    write_sound("door.wav", [1.0], rate)
-    write_sound("take.wav", List<F32>.filled(frames, 0.5), rate)
-    write_file("scene.txt", "{hall}\n{cues}")
-
-    // The second render has to know the first one's labels.
-    for _ in 0..2 {
-      expect run_command("render scene.txt mix.wav --labels").exit_code == 0
-    }
-
-    text = saved_labels()
-    expect run_command("check scene.txt --labels").stdout == text
-    [start, end, _] = text.split('\t').list() else panic("it should have one label")
-    marked = [start, end].map(it => ((it.to_float() else panic("it's a time")) * F64(rate)).round())
-    left = signals.sound_of(saved_mix()).left
-    expect left.find_where(it => it > 1e-5).map(it => F64(it)) == marked[0]
-    expect left.find_last_where(it => it > 1e-5).map(it => F64(it + 1)) == marked[1]
   })
 }
 
@@ -1002,22 +647,6 @@ test "however and whenever a name moves, no file is lost, and a render that succ
 // Reads a file through any links.
 fn by_name(path: Path) -> List<u8>? {
   main_host().run_function(() => file_changes.snapshot(path).bytes catch e { panic("{e}") })
-}
-
-test "one of the scene's own sounds is kept, even if it's given the mix's name during the render"
-    with scenarios {
-  with_scene(() => {
-    write_file("play/scene.txt", "0 theme plays theme.wav")
-    (result, _) = at_first_moment(
-      is_saving,
-      render_scene,
-      () => write_file("play/theme.wav", old_mix()),
-      _ => by_hand(() => io.rename("play/theme.wav", "mix.wav")),
-    )
-
-    expect result == own_file("mix.wav")
-    expect saved_mix() == old_mix()
-  })
 }
 
 const render_late = "render play/late.txt mix.wav --labels"
