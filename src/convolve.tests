@@ -76,7 +76,7 @@ fn expect_direct_convolution(inputs: [List<F32>], responses: [Response], block: 
   expect worst_error(mix, expected) <= tolerance(expected)
 }
 
-test "it matches direct convolution on each side of a block's and a stretch's end" {
+test "the convolver matches direct convolution on each side of a block's and a stretch's end" {
   edge = 1024 * stretch_blocks
   input = clicks(each(1, 1023, 1024, 1025, edge - 1, edge, edge + 1), each(1, 31))
   expect_direct_convolution(
@@ -86,7 +86,7 @@ test "it matches direct convolution on each side of a block's and a stretch's en
   )
 }
 
-test "it matches direct convolution for any number of partitions" {
+test "the convolver matches direct convolution for any number of partitions" {
   expect_direct_convolution(
     [clicks(2500, each(1, 31))],
     [noisy_response(2, 1024 * each(1..=2 * group_parts + 1))],
@@ -105,7 +105,7 @@ test "bursts between silences, in different responses, add up" (bursts: Bursts, 
   expect_direct_convolution(inputs, responses, 1024)
 }
 
-test "it matches direct convolution when a spectrum has several bands" {
+test "the convolver matches direct convolution when a spectrum has several bands" {
   var input = List<F32>.filled(9000, 0.0)
   for t in 0..input.size by 397 { input[t] = 0.5 }
   expect_direct_convolution([input], [noisy_response(3, 9000)], 4096)

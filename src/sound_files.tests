@@ -20,7 +20,7 @@ test "a file that changes after it's inspected is a mistake at its line" {
     and all == [name.span.mistake("can't use 'a.wav': {system.FsError.changed}")]
 }
 
-test "so is one that's rewritten in place, and has its time put back" {
+test "a file that's rewritten in place is a mistake, even if its time is put back" {
   name = Word { text: "a.wav", span: Span { line: 3, start: 0, end: 5 } }
   io.make_folders("play")
   io.save("play/a.wav", signals.float_file(signals.noise(1, 5000), false, 8000))

@@ -100,7 +100,8 @@ test "a line break that hides a cue in a comment is a mistake" with scenarios {
   })
 }
 
-test "one that hides nothing isn't, and nor is one in a quoted name" with scenarios {
+test "a line break isn't a mistake if it hides nothing in a comment, or is in a quoted name"
+    with scenarios {
   script = "# Night\u{c}\r\n0 a plays line.wav # rain\u{2028} \t\r\n1 \"#b\u{b}c\" plays bell.wav # bell\r\n"
   with_scene(() => {
     expect run_script("check scene.txt --labels", script) == CommandResult {
@@ -109,7 +110,8 @@ test "one that hides nothing isn't, and nor is one in a quoted name" with scenar
   })
 }
 
-test "an empty script, and a missing one" with scenarios {
+test "an empty script exits with 1, a missing one with 2, and a missing folder for the mix with 3"
+    with scenarios {
   with_scene(() => {
     write_file("empty.txt", "")
     expect run_command("render empty.txt mix.wav") == CommandResult {

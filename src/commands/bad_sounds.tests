@@ -150,7 +150,8 @@ test "a take whose header gives too few samples is named at its line" with scena
   })
 }
 
-test "so is a response that goes on in silence, though the file gives its own size" with scenarios {
+test "a response that goes on in silence past its samples is named, though the file's own size is right"
+    with scenarios {
   with_scene(() => {
     start = chunk("fmt ", format_fields(3, 1, 32, 1000)) + chunk("data", [0; 32])
     write_file("play/rooms/door.wav", riff(start + List<u8>.filled(4104, 0)))

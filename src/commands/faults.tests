@@ -79,7 +79,7 @@ test "a signal at any moment leaves the mix and its labels both old or both new"
   })
 }
 
-test "nor does a signal leave an unfinished file among the sample's" with scenarios {
+test "a signal leaves no unfinished file among the sample's" with scenarios {
   moment = each(1..=30)
   with_scene(() => {
     expect at_moment(moment, "sample demo", sample => sample.signal(:int))?.0 == ended_by(:int)
@@ -198,7 +198,8 @@ test "a failed look at the mix, just after its labels are saved, puts them back"
   })
 }
 
-test "so does a file that's put at the mix's name just then" with scenarios {
+test "a file that's put at the mix's name, just after its labels are saved, puts them back"
+    with scenarios {
   with_scene(() => {
     outcomes = at_each_moment(
       render_labels,

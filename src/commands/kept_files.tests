@@ -164,7 +164,8 @@ test "a mistake in the script comes before a file that has to be kept" with scen
   })
 }
 
-test "nor any other file that isn't labels, and then the earlier mix stays too" with scenarios {
+test "the labels never replace a file that isn't labels, and then the earlier mix stays too"
+    with scenarios {
   contents = each(copy scene.bytes, concat([old_labels, "retake this\n"]), old_mix())
   with_scene(() => {
     write_file("mix.wav", old_mix())
