@@ -7,19 +7,12 @@ seconds. Half are spoken while walking, and one in five overlaps the next. The s
 import os
 import random
 import sys
-import wave
 
-RATE = 48000
+from helpers import RATE, noise, write_text, write_wav
+
 SPACES = ["hall", "cave", "crypt", "barn"]
 ACTORS = ["ann", "bo", "cy", "di", "ed", "flo", "gus", "hal"]
 ACT_SECONDS = 300
-
-
-def noise(rng, samples, level):
-    """Returns 24-bit samples that are below `level` 128ths of full scale."""
-    data = bytearray(rng.randbytes(3 * samples))
-    data[2::3] = data[2::3].translate(bytes((n % (2 * level) - level) % 256 for n in range(256)))
-    return data
 
 
 def response(rng):
@@ -32,12 +25,6 @@ def response(rng):
     return data
 
 
-def write(name, channels, data):
-    with wave.open(name, "wb") as file:
-        file.setparams((channels, 3, RATE, 0, "NONE", ""))
-        file.writeframes(data)
-
-
 def make(folder, minutes):
     rng = random.Random(1)
     os.makedirs(f"{folder}/rooms")
@@ -48,7 +35,7 @@ def make(folder, minutes):
         for n in range(12):
             x, y = 4 * (n % 4) + rng.uniform(-1, 1), 4 * (n // 4) + rng.uniform(-1, 1)
             script.append(f"spot s{n} at {x:.2f} {y:.2f} uses rooms/{space}-{n}.wav")
-            write(f"{folder}/rooms/{space}-{n}.wav", 2, response(rng))
+            write_wav(f"{folder}/rooms/{space}-{n}.wav", response(rng), channels=2, bits=24)
 
     def any_place():
         if rng.random() < 0.5:
@@ -70,7 +57,7 @@ def make(folder, minutes):
 
         actor = rng.choice([actor for actor in ACTORS if free_at[actor] <= now])
         seconds = round(1 + 7 * rng.random() ** 1.5, 3)
-        write(f"{folder}/voices/{count}.wav", 1, noise(rng, round(seconds * RATE), 32))
+        write_wav(f"{folder}/voices/{count}.wav", noise(rng, round(seconds * RATE), 32), bits=24)
         if rng.random() < 0.5:
             script.append(f"{now:.3f} {actor} walks to {any_place()} over {seconds}s")
         script.append(f"{now:.3f} {actor} says voices/{count}.wav")
@@ -78,8 +65,7 @@ def make(folder, minutes):
         free_at[actor] = now + seconds + 0.01
         now += seconds * rng.uniform(0.4, 0.8) if rng.random() < 0.2 else seconds + 0.1
 
-    with open(f"{folder}/episode.txt", "w") as file:
-        file.write("\n".join(script) + "\n")
+    write_text(f"{folder}/episode.txt", "\n".join(script) + "\n")
 
 
 if __name__ == "__main__":

@@ -1,49 +1,23 @@
 #!/usr/bin/env python3
-"""Checks the built program's sound and speed at 48 kHz, with the sample's three-second echoes.
-
-The files are read and written by Python's own wave module, so nothing here shares code with the
-program.
-"""
+"""Checks the built program's sound and speed at 48 kHz, with the sample's three-second echoes."""
 import math
 import operator
 import os
 import random
-import struct
 import subprocess
 import time
-import wave
+
+from helpers import RATE, pcm16, read_wav, write_text, write_wav
 
 PROGRAM = os.environ["PROGRAM"]
-RATE = 48000
 ECHO = 3 * RATE
-
-
-def read(name):
-    """Returns each channel's samples."""
-    with wave.open(name) as file:
-        assert file.getframerate() == RATE
-        size, channels = file.getsampwidth(), file.getnchannels()
-        data = file.readframes(file.getnframes())
-    scale = 1 << (8 * size - 1)
-    samples = [
-        int.from_bytes(data[at : at + size], "little", signed=True) / scale
-        for at in range(0, len(data), size)
-    ]
-    return [samples[channel::channels] for channel in range(channels)]
-
-
-def write_voice(name, data):
-    with wave.open(name, "wb") as file:
-        file.setparams((1, 2, RATE, 0, "NONE", ""))
-        file.writeframes(data)
 
 
 def render(cues, *options):
     """Renders cues in the sample's spaces to mix.wav, and returns the seconds that it took."""
     with open("demo/scene.txt") as file:
         spaces = [line for line in file if line.split()[:1] in (["space"], ["spot"])]
-    with open("demo/test.txt", "w") as file:
-        file.write("".join(spaces) + "\n".join(cues))
+    write_text("demo/test.txt", "".join(spaces) + "\n".join(cues))
     start = time.monotonic()
     subprocess.run([PROGRAM, "render", "demo/test.txt", "mix.wav", *options], check=True)
     return time.monotonic() - start
@@ -54,13 +28,13 @@ def test_a_motionless_actor_matches_direct_convolution():
     # echo from one stretch of the mix into the next at frame 524,288.
     start = 7 * RATE
     render(["0 pip enters at pool in cave", "7 pip says voices/pip-04.wav"])
-    [voice] = read("demo/voices/pip-04.wav")
+    [voice] = read_wav("demo/voices/pip-04.wav")
     backward = voice[::-1]
     end = start + len(voice) + ECHO - 1
     frames = [*range(start, end, 2999), *range(end - 8, end)]
     frames += [*range(393_200, 393_232), *range(524_272, 524_304)]
     worst = 0
-    for ear, response in zip(read("mix.wav"), read("demo/rooms/cave-pool.wav")):
+    for ear, response in zip(read_wav("mix.wav"), read_wav("demo/rooms/cave-pool.wav")):
         assert len(ear) == end and len(response) == ECHO
         assert not any(ear[:start])
         padded = [0.0] * (len(voice) - 1) + response
@@ -77,7 +51,7 @@ def test_moves_add_no_clicks():
     size = 4 * RATE
     swell = (min(t, size - t, RATE // 4) / (RATE // 4) for t in range(size))
     hum = [round(8000 * s * math.sin(math.tau * 110 * t / RATE)) for t, s in enumerate(swell)]
-    write_voice("demo/hum.wav", struct.pack(f"<{size}h", *hum))
+    write_wav("demo/hum.wav", pcm16(hum))
     render([
         "0 ann enters at window in hall",
         "0 ann says hum.wav",
@@ -87,7 +61,7 @@ def test_moves_add_no_clicks():
         "2.5021 ann walks to mouth in cave over 0s",
         "3 ann walks to ledge over 0.3s",
     ])
-    for x in read("mix.wav"):
+    for x in read_wav("mix.wav"):
         assert max(x) > 0.05
         roughest = max(abs(a - 3 * b + 3 * c - d) for a, b, c, d in zip(x, x[1:], x[2:], x[3:]))
         print(f"largest third difference: {roughest:.2g}")
@@ -98,7 +72,7 @@ def test_four_voices_that_never_stop_talking_or_walking_render_in_seconds():
     rng = random.Random(1)
     cues = []
     for actor, space in zip("abcd", ["hall", "hall", "cave", "cave"]):
-        write_voice(f"demo/{actor}.wav", rng.randbytes(2 * 120 * RATE))
+        write_wav(f"demo/{actor}.wav", rng.randbytes(2 * 120 * RATE))
         cues += [f"0 {actor} enters at 0 8 in {space}", f"0 {actor} says {actor}.wav at 12dB"]
         for second in range(0, 120, 2):
             x, y = rng.randint(-8, 8), rng.randint(0, 25)
@@ -108,10 +82,9 @@ def test_four_voices_that_never_stop_talking_or_walking_render_in_seconds():
     assert seconds < 10
 
     # This mix is far too loud, so its peak has to have been brought to the ceiling.
-    with wave.open("mix.wav") as file:
-        assert file.getnframes() == 120 * RATE + ECHO - 1
-        samples = memoryview(file.readframes(file.getnframes())).cast("h")
-    assert max(max(samples), -min(samples)) == round(0.891 * 32768)
+    ears = read_wav("mix.wav")
+    assert len(ears[0]) == 120 * RATE + ECHO - 1
+    assert max(max(map(abs, ear)) for ear in ears) == round(0.891 * 32768) / 32768
 
 
 subprocess.run([PROGRAM, "sample", "demo"], check=True)

@@ -3,24 +3,13 @@
 import os
 import random
 import signal
-import struct
 import subprocess
 import time
-import wave
+
+from helpers import RATE, contents, pcm16, write_text, write_wav
 
 PROGRAM = os.environ["PROGRAM"]
 SIGNALS = [signal.SIGINT, signal.SIGTERM, signal.SIGHUP]
-
-
-def write(name, channels, data):
-    with wave.open(name, "wb") as file:
-        file.setparams((channels, 2, 48000, 0, "NONE", ""))
-        file.writeframes(data)
-
-
-def contents(name):
-    with open(name, "rb") as file:
-        return file.read()
 
 
 def unfinished_bytes():
@@ -40,8 +29,7 @@ def allow_signals():
 
 def interrupt(name, script, after_bytes):
     """Stops a render by each signal, once its unfinished file has so many bytes."""
-    with open("scene.txt", "w") as file:
-        file.write("\n".join(script))
+    write_text("scene.txt", "\n".join(script))
     before = contents("out/mix.wav")
     command = [PROGRAM, "render", "scene.txt", "out/mix.wav"]
     for number in SIGNALS:
@@ -80,9 +68,9 @@ def crowd():
 
 
 os.mkdir("out")
-write("out/mix.wav", 2, bytes(4))
-write("click.wav", 1, struct.pack("<h", 16384))
-write("noise.wav", 1, random.Random(1).randbytes(2 * 20 * 48000))
+write_wav("out/mix.wav", bytes(4), channels=2)
+write_wav("click.wav", pcm16([16384]))
+write_wav("noise.wav", random.Random(1).randbytes(2 * 20 * RATE))
 
 # A loud mix's first pass writes nothing once it's found to be too loud.
 interrupt("the only pass", clicks(0), 20e6)

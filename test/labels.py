@@ -1,10 +1,10 @@
 #!/usr/bin/env python3
 """Runs the built program with --labels, on a very long script and on awkward outputs."""
 import os
-import struct
 import subprocess
-import wave
 from decimal import ROUND_HALF_UP, Decimal
+
+from helpers import contents, pcm16, write_text, write_wav
 
 PROGRAM = os.environ["PROGRAM"]
 RATE = 44100
@@ -19,31 +19,19 @@ def render(out, script="short.txt"):
     return run("render", script, out, "--labels").returncode
 
 
-def contents(name):
-    with open(name, "rb") as file:
-        return file.read()
-
-
-def write(name, text):
-    with open(name, "w") as file:
-        file.write(text)
-
-
 def seconds(frame):
     return (Decimal(frame) / RATE).quantize(Decimal("0.000001"), ROUND_HALF_UP)
 
 
-with wave.open("tick.wav", "wb") as file:
-    file.setparams((1, 2, RATE, 0, "NONE", ""))
-    file.writeframes(struct.pack("<3h", 8000, 8000, 8000))
-write("short.txt", "1 tick plays tick.wav")
+write_wav("tick.wav", pcm16([8000] * 3), rate=RATE)
+write_text("short.txt", "1 tick plays tick.wav")
 
 for command in [[], ["render"], ["check"]]:
     assert b"--labels" in run(*command, "--help").stdout
 
 # Every label of a long script is right, in a folder other than the working one.
 starts = [37 * n for n in range(PLAYS)]
-write("long.txt", "".join(f"{start / RATE:.9f} tick plays tick.wav\n" for start in starts))
+write_text("long.txt", "".join(f"{start / RATE:.9f} tick plays tick.wav\n" for start in starts))
 expected = "".join(f"{seconds(at)}\t{seconds(at + 3)}\ttick: tick.wav\n" for at in starts).encode()
 assert run("check", "long.txt", "--labels").stdout == expected
 os.mkdir("out")

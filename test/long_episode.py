@@ -8,25 +8,12 @@ import operator
 import os
 import random
 import subprocess
-import sys
-import wave
 
-sys.path.insert(0, os.path.dirname(__file__))
 import episode
-from episode import RATE
+from helpers import RATE, frames_in, read_frame, read_wav
 
 STEP = RATE // 50
 ECHO = 3 * RATE
-
-
-def read(name, start=0, count=1 << 30):
-    with wave.open(name) as file:
-        file.setpos(start)
-        data = file.readframes(count)
-    return [
-        int.from_bytes(data[at : at + 3], "little", signed=True) / (1 << 23)
-        for at in range(0, len(data), 3)
-    ]
 
 
 def follow(script):
@@ -54,8 +41,8 @@ def follow(script):
                 end = start + round(float(words[-1][:-1]) * RATE)
                 walks[actor].append((start, end, here, place(words[4:], here[0])))
             else:
-                with wave.open(f"play/{words[3]}") as file:
-                    lines.append((start, file.getnframes(), f"play/{words[3]}", walks[actor]))
+                name = f"play/{words[3]}"
+                lines.append((start, frames_in(name), name, walks[actor]))
     return spaces, lines
 
 
@@ -79,7 +66,7 @@ def model(spaces, lines, frame):
     for start, size, name, walks in lines:
         if not start <= frame < start + size + ECHO:
             continue
-        voice = read(name)
+        [voice] = read_wav(name)
         for at in range(0, size, STEP):
             before = shares(spaces, walks, start + at)
             after = shares(spaces, walks, start + min(at + STEP, size - 1))
@@ -89,22 +76,21 @@ def model(spaces, lines, frame):
                 for t in range(at, min(at + STEP, size)):
                     if 0 <= frame - start - t < ECHO:
                         by_delay[frame - start - t] += voice[t] * (a + (b - a) * (t - at) / STEP)
-    heard = [(by_delay, read(spot)) for spot, by_delay in inputs.items()]
-    return [sum(math.fsum(map(operator.mul, x, h[ear::2])) for x, h in heard) for ear in (0, 1)]
+    heard = [(by_delay, read_wav(spot)) for spot, by_delay in inputs.items()]
+    return [sum(math.fsum(map(operator.mul, x, h[ear])) for x, h in heard) for ear in (0, 1)]
 
 
 episode.make("play", 21)
 subprocess.run([os.environ["PROGRAM"], "render", "play/episode.txt", "mix.wav"], check=True)
 spaces, lines = follow("play/episode.txt")
-with wave.open("mix.wav") as file:
-    frames = file.getnframes()
+frames = frames_in("mix.wav")
 assert frames == max(start + size for start, size, _, _ in lines) + ECHO - 1
 
 rng = random.Random(2)
 moves = [(episode.ACT_SECONDS * act + 5) * RATE for act in (1, 4)]
 worst = 0
 for frame in [*moves, frames - RATE, *(rng.randrange(frames) for _ in range(5))]:
-    for actual, expected in zip(read("mix.wav", frame, 1), model(spaces, lines, frame)):
+    for actual, expected in zip(read_frame("mix.wav", frame), model(spaces, lines, frame)):
         worst = max(worst, abs(actual - expected))
 print(f"worst error: {worst:.2g} of full scale")
 assert worst < 3e-7  # A 24-bit step is 1.2e-7.

@@ -4,10 +4,10 @@ import fcntl
 import os
 import shutil
 import signal
-import struct
 import subprocess
 import time
-import wave
+
+from helpers import contents, pcm16, write_text, write_wav
 
 PROGRAM = os.environ["PROGRAM"]
 
@@ -27,11 +27,7 @@ def finish(render):
 
 
 def files(folder):
-    found = {}
-    for name in os.listdir(folder):
-        with open(f"{folder}/{name}", "rb") as file:
-            found[name] = file.read()
-    return found
+    return {name: contents(f"{folder}/{name}") for name in os.listdir(folder)}
 
 
 def wait_for_unfinished(count, renders):
@@ -45,12 +41,9 @@ def saved_by(script):
     return files("out")
 
 
-with wave.open("tick.wav", "wb") as file:
-    file.setparams((1, 2, 48000, 0, "NONE", ""))
-    file.writeframes(struct.pack("<3h", 8000, 8000, 8000))
+write_wav("tick.wav", pcm16([8000] * 3))
 for name, at in [("early", "1"), ("late", "2"), ("hour", "1:00:00")]:
-    with open(f"{name}.txt", "w") as file:
-        file.write(f"{at} tick plays tick.wav")
+    write_text(f"{name}.txt", f"{at} tick plays tick.wav")
 os.mkdir("out")
 os.mkdir("apart")
 late, early = saved_by("late.txt"), saved_by("early.txt")

@@ -4,33 +4,21 @@ import os
 import random
 import struct
 import subprocess
-import sys
-import wave
 
-sys.path.insert(0, os.path.dirname(__file__))
-import episode
-from episode import RATE
+from helpers import RATE, frames_in, noise, pcm16, read_frame, write_text, write_wav
 
 PROGRAM = os.environ["PROGRAM"]
 
 
 def render(script, out, *options):
     """Returns the report, and the megabytes of memory that the render took."""
-    with open("demo/test.txt", "w") as file:
-        file.write(script)
+    write_text("demo/test.txt", script)
     with open("log", "w") as log:
         child = subprocess.Popen([PROGRAM, "render", "demo/test.txt", out, *options], stderr=log)
     _, status, usage = os.wait4(child.pid, 0)
     report = open("log").read()
     assert status == 0, report
     return report, usage.ru_maxrss // 1024
-
-
-def frame_of(file, frame):
-    """Returns the left and right of a 24-bit file, which is silent after its end."""
-    file.setpos(min(frame, file.getnframes()))
-    data = file.readframes(1)
-    return [int.from_bytes(data[at : at + 3], "little", signed=True) / (1 << 23) for at in (0, 3)]
 
 
 def test_the_sample_with_rain_is_the_sample_plus_the_rain():
@@ -54,8 +42,7 @@ def test_the_sample_with_rain_is_the_sample_plus_the_rain():
         if words[2:3] == ["says"]:
             seconds = sum(float(x) * 60**n for n, x in enumerate(reversed(words[0].split(":"))))
             start = round(seconds * RATE) + (last_end if words[0].startswith("+") else 0)
-            with wave.open(f"demo/{words[3]}") as file:
-                last_end = start + file.getnframes()
+            last_end = start + frames_in(f"demo/{words[3]}")
             lines.append((start, last_end))
 
     def depth(frame):
@@ -65,13 +52,14 @@ def test_the_sample_with_rain_is_the_sample_plus_the_rain():
         until = min((start - frame for start, _ in lines if start > frame), default=1e9) / RATE
         return 1 if since + until < 2 else max(1 - since, 1 - until / 0.2, 0)
 
-    mix, voices, rain = map(wave.open, ["mix.wav", "voices.wav", "demo/rain.wav"])
-    assert mix.getnframes() == 125 * RATE
+    assert frames_in("mix.wav") == 125 * RATE
+    loop = frames_in("demo/rain.wav")
     worst = 0
     for frame in range(0, 125 * RATE, 499):
         gain = level(frame / RATE) * (1 - depth(frame) * (1 - 10 ** (-9 / 20)))
-        dry = frame_of(rain, (frame - RATE // 2) % rain.getnframes())
-        for actual, voice, drop in zip(frame_of(mix, frame), frame_of(voices, frame), dry):
+        dry = read_frame("demo/rain.wav", (frame - RATE // 2) % loop)
+        mix, voices = read_frame("mix.wav", frame), read_frame("voices.wav", frame)
+        for actual, voice, drop in zip(mix, voices, dry):
             worst = max(worst, abs(actual - voice - gain * drop))
     print(f"worst error: {worst:.2g} of full scale")
     assert worst < 3e-7  # A 24-bit step is 1.2e-7.
@@ -85,7 +73,7 @@ def test_the_longest_play_stays_out_of_memory():
         file.write(b"RIFF" + struct.pack("<I", 36 + size) + b"WAVEfmt " + fields)
         file.write(b"data" + struct.pack("<I", size))
         file.seek(size - 4, os.SEEK_CUR)
-        file.write(struct.pack("<hh", 0, 16384))
+        file.write(pcm16([0, 16384]))
     report, megabytes = render("0 theme plays long.wav", "/dev/null", "--format", "pcm16")
     os.remove("demo/long.wav")
     assert report == "wrote /dev/null: 372:00.000 at 48000 Hz, peak -6.0 dBFS\n"
@@ -100,7 +88,7 @@ def test_a_crowd_of_tracks_stays_out_of_memory():
 
 
 subprocess.run([PROGRAM, "sample", "demo"], check=True)
-episode.write("demo/rain.wav", 2, episode.noise(random.Random(1), 2 * (3 * RATE + 1), 16))
+write_wav("demo/rain.wav", noise(random.Random(1), 2 * (3 * RATE + 1), 16), channels=2, bits=24)
 test_the_sample_with_rain_is_the_sample_plus_the_rain()
 test_the_longest_play_stays_out_of_memory()
 test_a_crowd_of_tracks_stays_out_of_memory()
