@@ -21,6 +21,10 @@ pub type LabelFile { pub readonly destination: Destination, pub readonly text: T
 
 // Finds where the names lead, and refuses them unless both files may be saved there.
 pub fn Outputs.new(mix_path: Path, labels_path: Path?, production: Production) -> Outputs {
+  claim if succeeds {
+    result.mix.path == mix_path and result.labels?.destination.path == labels_path
+  }
+
   mix = Destination.of(mix_path, :mix)
   label_file = if labels_path is some(path) {
     labels_out = Destination.of(path, :labels)
@@ -157,6 +161,12 @@ fn Outputs.save_files(self, mixdown: Mixdown, loudest: F32, watch: Watch) -> F32
     or Destination.save(@mix) returned _
     or SavedLabels.put_back called
 
+  // Nothing else is put back.
+  claim before Destination.restore(restored, _) {
+    @labels?.destination.path == restored.path
+      and file_changes.save_by_writer(restored.path, _, _) returned _
+  }
+
   var peak: F32 = 0.0, saved: SavedLabels? = none
   @mix.save((edit file) => {
     // 1. Write the mix to a hidden file. A save follows the name just once, as it begins, and the
@@ -243,6 +253,7 @@ type Earlier { mix: io.Stat?, labels: Snapshot }
 
 fn save_labels(wanted: LabelFile, outputs: Outputs, take turn: io.Lock?) -> SavedLabels {
   from wanted
+  claim if succeeds { identical(result.labels, wanted) }
 
   // It too looks again at what it replaces, once the labels are on the disk.
   claim not (file_changes.save_by_writer returned _)
